@@ -1,0 +1,74 @@
+// What is known about a cell once it's solved: the rainfall that tips it, its class and its band.
+
+// A steady rainfall, in mm a day.
+pub type Rain = F32 where 0.0 <= it <= F32.max_value()
+
+// The least steady rainfall, in mm a day, at which a cell fails. It's a single float, so that the
+// SIMD loop can write it: 0 if the cell fails dry, infinity if it never does, and NaN if unknown.
+pub data Threshold { rain: F32 }
+
+pub const always_unstable = Threshold { rain: 0.0 }
+pub const always_stable = Threshold { rain: F32.infinity() }
+pub const unknown = Threshold { rain: F32.nan() }
+
+// The classes, from the most urgent to the least.
+pub type Class = always_unstable | rain_dependent | unknown | always_stable
+
+// The map's bands, in the same order. Unknown comes before stable, so that wherever several cells
+// are shown as their most urgent one, stable ground can't hide a gap in the data.
+pub table Band    | class: Class     | label: Str {
+  always_unstable | :always_unstable | "always unstable"
+  up_to_10        | :rain_dependent  | "0-10 mm/day"
+  up_to_25        | :rain_dependent  | "10-25 mm/day"
+  up_to_50        | :rain_dependent  | "25-50 mm/day"
+  up_to_100       | :rain_dependent  | "50-100 mm/day"
+  up_to_200       | :rain_dependent  | "100-200 mm/day"
+  over_200        | :rain_dependent  | "over 200 mm/day"
+  unknown         | :unknown         | "unknown"
+  always_stable   | :always_stable   | "always stable"
+}
+
+pub const band_count = 9
+
+// Whether the cell is known to fail in this rain.
+pub fn Threshold.fails_in(self, rain: Rain) -> Bool { @rain <= rain }
+
+pub fn Threshold.class(self) -> Class {
+  if @rain.is_nan() { return :unknown }
+  if @fails_in(0.0) { return :always_unstable }
+  if @rain == F32.infinity() { :always_stable } else { :rain_dependent }
+}
+
+pub fn Threshold.band(self) -> Band {
+  claim result.class == @class()
+
+  if @rain.is_nan() { return :unknown }
+  if @rain == F32.infinity() { return :always_stable }
+  if @fails_in(0.0) { return :always_unstable }
+  if @fails_in(10.0) { return :up_to_10 }
+  if @fails_in(25.0) { return :up_to_25 }
+  if @fails_in(50.0) { return :up_to_50 }
+  if @fails_in(100.0) { return :up_to_100 }
+  if @fails_in(200.0) { :up_to_200 } else { :over_200 }
+}
+
+pub proof fn more_rain_is_never_safer(cell: Threshold, less: Rain, more: Rain) {
+  require less <= more
+
+  claim if cell.fails_in(less) { cell.fails_in(more) }
+}
+
+pub proof fn classes_mean_what_they_say(cell: Threshold, rain: Rain) {
+  claim if cell.class() is :always_unstable { cell.fails_in(rain) }
+  claim if cell.class() is :always_stable { not cell.fails_in(rain) }
+  claim if cell.class() is :rain_dependent {
+    not cell.fails_in(0.0) and cell.fails_in(F32.max_value())
+  }
+}
+
+// If some rain tips one cell and not another, the map never shows the first as the safer.
+pub proof fn bands_follow_the_rain(tipped: Threshold, standing: Threshold, rain: Rain) {
+  require tipped.fails_in(rain), not standing.fails_in(rain)
+
+  claim Int(tipped.band()) <= Int(standing.band())
+}
