@@ -1,0 +1,70 @@
+import sim
+
+fn sand(slope: F32, depth: F32 = 1.0, area: F32 = 1000.0, cohesion: F64 = 0.0) -> Threshold {
+  solve(Cell { slope, depth, area, soil: Strength(cohesion, 35.0, 19.62, 10.0) }, 10.0)
+}
+
+// Without cohesion, q = T sin(t) (b / A) (g / g_water) (1 - tan(t) / tan(friction)), which here is
+// 8660.25 * 0.5 * 0.01 * 2 * 0.175458.
+expect sand(30.0).rain.is_near(15.1951, 0.001)
+
+expect sand(0.0).class() == :always_stable
+expect sand(19.2).class() == :always_stable  // The edge is at atan(tan(35) / 2) = 19.3 degrees.
+expect sand(19.4).class() == :rain_dependent
+expect sand(34.999).class() == :rain_dependent
+expect sand(35.0).class() == :always_unstable
+expect sand(0.0, depth: 0.0).class() == :unknown
+expect sand(30.0, area: 0.0) == sand(30.0, area: 100.0)
+
+test "a cliff isn't safer than a steep slope of the same soil" {
+  expect sand(F32(each(60..=90)), depth: 2.0, cohesion: 5.0).class() == :always_unstable
+}
+
+// The textbook's factor of safety, worked forward from the rain. It shares no code with `solve`.
+data Textbook {
+  slope: F64,
+  depth: F64,
+  area: F64,
+  width: F64,
+  cohesion: F64,
+  friction: F64,
+  unit_weight: F64,
+  conductivity: F64,
+}
+
+fn Textbook.safety(self, mm_a_day: F64) -> F64 {
+  t = min(@slope, 45.0 + @friction / 2.0).to_radians()
+  transmissivity = @conductivity * @depth * t.cos()
+  wetness = min(1.0, mm_a_day / 1000.0 * @area / (@width * transmissivity * t.sin()))
+  normal_stress = (@unit_weight - wetness * 9.81) * @depth * t.cos() * t.cos()
+  resisting = @cohesion + normal_stress * @friction.to_radians().tan()
+  resisting / (@unit_weight * @depth * t.sin() * t.cos())
+}
+
+fn between(low: F64, high: F64) -> F64 { low + (high - low) * F64(Sim.below(10_001)) / 10_000.0 }
+
+test "the rain that's solved for brings the textbook's factor of safety to 1" (_round: u8) {
+  for _ in 0..20 {
+    width = sim.one_of([1.0, 5.0, 12.5, 30.0])
+    book = Textbook {
+      slope: between(0.1, 90.0),
+      depth: between(0.05, 8.0),
+      area: width * width * between(1.0, 500.0),
+      width,
+      cohesion: max(0.0, between(-3.0, 15.0)),
+      friction: between(0.0, 50.0),
+      unit_weight: between(12.0, 24.0),
+      conductivity: between(0.01, 80.0),
+    }
+
+    soil = Strength(book.cohesion, book.friction, book.unit_weight, book.conductivity)
+    cell = Cell { slope: F32(book.slope), depth: F32(book.depth), area: F32(book.area), soil }
+    solved = solve(cell, F32(width))
+    expect match solved.class() {
+      :always_unstable => book.safety(0.0) <= 1.00001
+      :rain_dependent => book.safety(solved.rain).is_near(1.0, 0.00001)
+      :always_stable => book.safety(1e30) >= 0.99999
+      :unknown => false
+    }
+  }
+}
