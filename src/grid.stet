@@ -1,0 +1,84 @@
+// Reads an Esri ASCII grid, a piece at a time, on all cores.
+import cores
+import io
+import ./frame { Frame }
+import ./invalid { Invalid }
+import ./layer { Layer }
+
+pub data Grid<T> { frame: Frame, cells: List<T> }
+
+// The cells in a piece of text, as far as the first word that isn't one.
+type Piece<T> { cells: List<T>, refused: Text? }
+
+type Source { reader: io.Reader, piece_bytes: Size }
+
+pub fn read<T: Plain>(path: Path, kind: Layer<T>, piece_bytes: Size = 1 << 18) -> Grid<T> {
+  var reader = io.reader(path)
+  _ = reader.fill(4096)  // A header is six short lines.
+  header = frame.parse_header(reader.buffered())
+  reader.skip(header.size)
+
+  // The list grows as cells arrive, so a damaged header can't ask for memory.
+  (cells, _) = cores.fold_stream(
+    Source { reader, piece_bytes },
+    Source.next,
+    :in_order,
+    List<T>(),
+    text => parse_piece(text, header.no_data, kind),
+    (edit cells, take piece) => add_piece(edit cells, piece, header.frame, kind.expected),
+  )
+
+  wanted = header.frame.cell_count()
+  if cells.size < wanted {
+    fail Invalid { message: "it ends after {cells.size} of its {wanted} cells" }
+  }
+
+  Grid { frame: header.frame, cells }
+}
+
+// Returns the next piece of text, which never ends inside a word.
+fn Source.next(edit self) -> List<u8>? {
+  var wanted = @piece_bytes
+  loop {
+    is_last = @reader.fill(wanted) < wanted
+    text = @reader.buffered().first_items(wanted)
+    if text.is_empty() { return none }
+    last = if is_last { text.size - 1 } else { text.find_last_where(byte => frame.blank.has(byte)) }
+    if last is some(at) {
+      piece = copy text[..at + 1]
+      @reader.skip(piece.size)
+      return piece
+    }
+
+    wanted *= 2
+  }
+}
+
+fn parse_piece<T: Plain>(text: [u8], no_data: F64, kind: Layer<T>) -> Piece<T> {
+  var cells = List<T>()
+  for word in text.words() {
+    cell = parse_cell(word, no_data, kind)
+      else return Piece { cells, refused: word.first_items(40).utf8_lossy() }
+
+    cells.push(cell)
+  }
+
+  Piece { cells, refused: none }
+}
+
+fn parse_cell<T: Plain>(word: [u8], no_data: F64, kind: Layer<T>) -> T? {
+  value = try frame.parse_number(word)
+  if value == no_data or value.is_nan() { kind.missing } else { kind.accept(value) }
+}
+
+fn add_piece<T: Plain>(edit cells: List<T>, piece: Piece<T>, whole: Frame, expected: Str) {
+  cells.extend(piece.cells)
+  if cells.size + Int(piece.refused is not none) > whole.cell_count() {
+    fail Invalid { message: "it goes on after its {whole.cell_count()} cells" }
+  }
+
+  if piece.refused is some(word) {
+    (row, column) = (cells.size / whole.columns + 1, cells.size % whole.columns + 1)
+    fail Invalid { message: "row {row}, column {column}: expected {expected}, but found {word}" }
+  }
+}

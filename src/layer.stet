@@ -1,0 +1,54 @@
+// What each kind of grid may hold, and how its cells are stored.
+
+// A whole number that names a soil type or a path.
+pub type Code = u32
+
+pub const no_code: Code = u32.max_value()
+
+pub type Survey = not_surveyed | no_slide | slide
+
+pub data Layer<T> {
+  expected: Text,
+  missing: T,
+  accept: fn(F64) -> T?,  // This gives none for a number that the grid can't hold.
+}
+
+pub fn slope() -> Layer<F32> {
+  Layer { expected: "a slope from 0 to 90 degrees", missing: F32.nan(), accept: up_to(_, 90.0) }
+}
+
+// The limit catches an undeclared mark for missing data, such as 9999, which would otherwise make
+// flat ground stable.
+pub fn depth() -> Layer<F32> {
+  Layer { expected: "a depth from 0 to 1000 m", missing: F32.nan(), accept: up_to(_, 1000.0) }
+}
+
+pub fn area() -> Layer<F32> {
+  most = F64(F32.max_value())
+  Layer { expected: "an area of 0 m2 or more", missing: F32.nan(), accept: up_to(_, most) }
+}
+
+pub fn codes() -> Layer<Code> {
+  Layer { expected: "a whole number from 0 to {no_code - 1}", missing: no_code, accept: code(_) }
+}
+
+pub fn slides() -> Layer<Survey> {
+  Layer {
+    expected: "0 for no slide, or more for a slide",
+    missing: :not_surveyed,
+    accept: survey(_),
+  }
+}
+
+fn up_to(value: F64, most: F64) -> F32? {
+  if 0.0 <= value <= most { F32(value) } else { none }
+}
+
+fn code(value: F64) -> Code? {
+  whole = try value.to_int(0, no_code - 1)
+  if F64(whole) == value { u32(whole) } else { none }
+}
+
+fn survey(value: F64) -> Survey? {
+  if value > 0.0 { :slide } else if value == 0.0 { :no_slide } else { none }
+}
