@@ -1,0 +1,85 @@
+// The table of soil types, with a weak and a strong assumption about each.
+import csv
+import ./invalid { Invalid }
+import ./layer { Code }
+import ./strength { Cohesion, Conductivity, Friction, Strength, UnitWeight }
+import ./terrain { no_soil }
+
+pub type Assumption = weak | strong
+
+// One value for each assumption.
+pub data Both<T> { weak: T, strong: T }
+
+pub fn Both.under(self, assumption: Assumption) -> read T {
+  match assumption {
+    :weak => @weak
+    :strong => @strong
+  }
+}
+
+data Row {
+  code: Code,
+  unit_weight: UnitWeight,
+  weak_cohesion: Cohesion,
+  strong_cohesion: Cohesion,
+  weak_friction: Friction,
+  strong_friction: Friction,
+  weak_conductivity: Conductivity,
+  strong_conductivity: Conductivity,
+}
+
+Row is csv.Csv
+
+pub type Soils { positions: Map<Code, u16>, pub readonly strengths: Both<List<Strength>> }
+
+pub fn parse(text: Str) -> Soils {
+  rows = csv.decode<Row>(text, ',') catch e { fail Invalid { message: "{e}" } }
+  if not (0 < rows.size <= no_soil) {
+    fail Invalid { message: "it must list from 1 to {no_soil} soils" }
+  }
+
+  var positions = Map<Code, u16>()
+  for at, row in rows {
+    if row.problem() is some(problem) { fail Invalid { message: "soil {row.code}: {problem}" } }
+    if positions.has(row.code) { fail Invalid { message: "soil {row.code} is listed twice" } }
+    positions[row.code] = u16(at)
+  }
+
+  Soils { positions, strengths: Both { weak: rows.map(Row.weak), strong: rows.map(Row.strong) } }
+}
+
+fn Row.problem(self) -> Str? {
+  if @code == layer.no_code { return "its code is too large" }
+  if @weak_cohesion > @strong_cohesion { return "its weak cohesion is above its strong one" }
+  if @weak_friction > @strong_friction { return "its weak friction is above its strong one" }
+  if @weak_conductivity > @strong_conductivity {
+    return "its weak conductivity is above its strong one, but soil that drains slowly is weaker"
+  }
+
+  none
+}
+
+fn Row.weak(self) -> Strength {
+  Strength(@weak_cohesion, @weak_friction, @unit_weight, @weak_conductivity)
+}
+
+fn Row.strong(self) -> Strength {
+  Strength(@strong_cohesion, @strong_friction, @unit_weight, @strong_conductivity)
+}
+
+// Returns each cell's position in the table. A code that the table lacks counts as missing data,
+// and is added to `unlisted`.
+pub fn Soils.look_up(self, codes: [Code], edit unlisted: Set<Code>) -> List<u16> {
+  var positions = List.filled(codes.size, no_soil), previous = layer.no_code, position = no_soil
+  for at, code in codes {
+    if code != previous {  // Soils come in patches, so most cells need no search.
+      previous = code
+      position = @positions.get(code) else no_soil
+      if position == no_soil and code != layer.no_code { unlisted.add(code) }
+    }
+
+    positions[at] = position
+  }
+
+  positions
+}
