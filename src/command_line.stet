@@ -1,0 +1,16 @@
+import cli
+import ./soils { Assumption }
+
+// Finds the steady rainfall that would tip each cell of a hillside, and compares it with past
+// slides. Every grid is an Esri ASCII file, in metres, and all must line up.
+pub data Options {
+  slope: cli.File,       // grid of slope, in degrees
+  depth: cli.File,       // grid of vertical soil depth, in m
+  soil: cli.File,        // grid of soil type codes
+  area: cli.File,        // grid of uphill drainage area, in m2
+  slides: cli.File,      // grid of past slides: 1 where one started, 0 where none did
+  soil_table: cli.File,  // CSV of each soil type's weak and strong values
+  assume: Assumption?,   // map this soil, and not the one that fits past slides better
+}
+
+pub Options is cli.Cli { assume as "--assume" }

@@ -1,0 +1,46 @@
+// The table that compares the two assumptions with past slides.
+import ./fit { Choice, Fit }
+import ./soils { Assumption, Both }
+import ./threshold { Band }
+
+pub fn text(fits: Both<Fit>, choice: Choice) -> Text {
+  var report = ""
+  for assumption in Assumption.all { report.add(section(assumption, fits.under(assumption))) }
+  report + "The map and the list use {choice.assumption.name} soil, {choice.reason.text}.\n"
+}
+
+fn section(assumption: Assumption, tested: Fit) -> Text {
+  var lines =
+    line("{assumption.name} soil", ["cells", "slide cells", "slides caught", "false alarms"])
+  var caught = 0, false_alarms = 0
+  for band in Band.all {
+    var columns: List<Text> = ["{tested.cells_in(band)}", "{tested.count(band, :slide)}"]
+    if band.class is :always_unstable | :rain_dependent {
+      caught += tested.count(band, :slide)
+      false_alarms += tested.count(band, :no_slide)
+      columns.push(percent(caught, tested.known_count(:slide)))
+      columns.push(percent(false_alarms, tested.known_count(:no_slide)))
+    }
+
+    lines.add(line("  {band.label}", columns))
+  }
+
+  lines + "  fit (AUC): {verdict(tested)}\n\n"
+}
+
+fn verdict(tested: Fit) -> Text {
+  if tested.score() is some(score) {
+    return score.to_fixed(3) + if score <= 0.5 { ", which is no better than chance" } else { "" }
+  }
+
+  if tested.known_count(:slide) == 0 { return "not tested, as no slide is on known ground" }
+  "not tested, as no known ground is marked 0 for no slide"
+}
+
+fn line(label: Str, columns: [Text]) -> Text {
+  label.pad_end(17) + columns.map(column => column.pad_start(15)).join("") + "\n"
+}
+
+fn percent(part: Int, whole: Int) -> Text {
+  if whole == 0 { "-" } else { "{(100.0 * F64(part) / F64(whole)).to_fixed(1)}%" }
+}
