@@ -10,7 +10,12 @@ pub data Options {
   area: cli.File,        // grid of uphill drainage area, in m2
   slides: cli.File,      // grid of past slides: 1 where one started, 0 where none did
   soil_table: cli.File,  // CSV of each soil type's weak and strong values
+  out: cli.File,         // folder for the results
   assume: Assumption?,   // map this soil, and not the one that fits past slides better
 }
 
 pub Options is cli.Cli { assume as "--assume" }
+
+pub fn Options.inputs(self) -> List<cli.File> {
+  [@slope, @depth, @soil, @area, @slides, @soil_table]
+}

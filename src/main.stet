@@ -4,11 +4,13 @@ import system
 import ./command_line { Options }
 import ./fit { Fit }
 import ./invalid { Invalid }
+import ./outputs
 import ./report
 import ./soils { Both }
 import ./study { Study }
 
 fn run(options: Options) {
+  outputs.refuse_to_replace_inputs(options)
   loaded = study.load(options)
   warn_of_unlisted_soils(loaded)
   fits = Both {
@@ -17,7 +19,9 @@ fn run(options: Options) {
   }
 
   choice = fit.choose(Both { weak: fits.weak.score(), strong: fits.strong.score() }, options.assume)
-  io.write_stdout(report.text(fits, choice))
+  summary = report.text(fits, choice)
+  outputs.save(options.out.path(), loaded, choice.assumption, summary)
+  io.write_stdout(summary)
 }
 
 fn warn_of_unlisted_soils(loaded: Study) {

@@ -1,5 +1,5 @@
 // These tests run the real main on a simulated machine.
-import server/scenarios { CommandResult, run_command, write_file }
+import server/scenarios { CommandResult, check_concurrent, read_file, run_command, write_file }
 
 const header = "ncols 3\nnrows 2\nxllcorner 1000\nyllcorner 2000\ncellsize 10\nNODATA_value -9999\n"
 
@@ -18,7 +18,7 @@ const files: List<(Text, Text)> = [
 ]
 
 const command = "--slope slope.asc --depth depth.asc --soil soil.asc --area area.asc "
-  + "--slides slides.asc --soil-table soils.csv"
+  + "--slides slides.asc --soil-table soils.csv --out out"
 
 fn with_tool(scene: fn()) {
   scenarios.run(main, autostart: false, files: files.map(file => (file.0[..], file.1.bytes)), scene)
@@ -112,4 +112,28 @@ test "damaged input is used or refused, and never crashes the program" (
     ran = run_command(command)
     expect ran.exit_code == if ran.stdout.is_empty() { 1 } else { 0 }
   })
+}
+
+test "the map is saved under the assumption that was chosen" with scenarios {
+  with_tool(() => {
+    expect run_command(command).exit_code == 0
+    expect read_file("out/bands.asc") == header + "8 3 1\n6 -9999 -9999\n"
+    expect read_file("out/report.txt") == expected_report
+    expect run_command(command + " --assume strong").stdout.ends_with("strong soil, as asked.\n")
+    expect read_file("out/bands.asc") == header + "8 8 1\n8 -9999 -9999\n"
+    expect read_file("out/rain.asc") == header + "-1 -1 0\n-1 -9999 -9999\n"
+  })
+}
+
+test "an input is never replaced" with scenarios {
+  with_tool(() => {
+    write_file("rain.asc", header + "1 1 1 1 1 1")
+    expect run_command(command.replace("area.asc", "rain.asc").replace("--out out", "--out ."))
+      == refusal("rain.asc: the results would replace it: choose another --out")
+    expect read_file("rain.asc") == header + "1 1 1 1 1 1"
+  })
+}
+
+test "two runs into one folder don't mix their results" with scenarios {
+  with_tool(() => check_concurrent(command + " --assume weak", command + " --assume strong"))
 }

@@ -4,5 +4,5 @@ set -eu
 
 python3 "$(dirname "$0")/../example/make_hillside.py" .
 "$PROGRAM" --slope slope.asc --depth depth.asc --soil soil.asc --area area.asc \
-  --slides slides.asc --soil-table soils.csv > report
+  --slides slides.asc --soil-table soils.csv --out out > report
 grep -q 'which fits past slides better' report
