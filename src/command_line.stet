@@ -11,11 +11,14 @@ pub data Options {
   slides: cli.File,      // grid of past slides: 1 where one started, 0 where none did
   soil_table: cli.File,  // CSV of each soil type's weak and strong values
   out: cli.File,         // folder for the results
+  paths: cli.File?,      // grid of path and stairway numbers, with 0 for none
   assume: Assumption?,   // map this soil, and not the one that fits past slides better
 }
 
 pub Options is cli.Cli { assume as "--assume" }
 
 pub fn Options.inputs(self) -> List<cli.File> {
-  [@slope, @depth, @soil, @area, @slides, @soil_table]
+  var files: List<cli.File> = [@slope, @depth, @soil, @area, @slides, @soil_table]
+  if @paths is some(file) { files.push(file) }
+  files
 }

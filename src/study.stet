@@ -14,6 +14,7 @@ pub data Study {
   frame: Frame,
   solved: Both<List<Threshold>>,
   slides: List<Survey>,
+  paths: List<Code>?,
   unlisted_soils: Set<Code>,
 }
 
@@ -40,6 +41,7 @@ pub fn load(options: Options) -> Study {
     frame: whole,
     solved: Both { weak: hillside.solve(strengths.weak), strong: hillside.solve(strengths.strong) },
     slides: read_aligned(options.slides, layer.slides(), whole),
+    paths: options.paths.map(file => read_aligned(file, layer.codes(), whole)),
     unlisted_soils,
   }
 }

@@ -52,6 +52,13 @@ pub fn Threshold.band(self) -> Band {
   if @fails_in(200.0) { :up_to_200 } else { :over_200 }
 }
 
+// A key that sorts thresholds as their classes are ordered, and then by rain. Lower is more urgent.
+pub fn Threshold.urgency(self) -> F64 {
+  claim not result.is_nan()
+
+  if @rain.is_nan() { F64.max_value() } else { F64(@rain) }
+}
+
 pub proof fn more_rain_is_never_safer(cell: Threshold, less: Rain, more: Rain) {
   require less <= more
 
@@ -66,9 +73,10 @@ pub proof fn classes_mean_what_they_say(cell: Threshold, rain: Rain) {
   }
 }
 
-// If some rain tips one cell and not another, the map never shows the first as the safer.
-pub proof fn bands_follow_the_rain(tipped: Threshold, standing: Threshold, rain: Rain) {
+// If some rain tips one cell and not another, neither the map nor the list has the first as safer.
+pub proof fn order_follows_the_rain(tipped: Threshold, standing: Threshold, rain: Rain) {
   require tipped.fails_in(rain), not standing.fails_in(rain)
 
   claim Int(tipped.band()) <= Int(standing.band())
+  claim tipped.urgency() < standing.urgency()
 }

@@ -1,0 +1,71 @@
+import ./frame { Frame }
+import ./layer { Survey }
+
+// From the most urgent to the least. The two storms share a band.
+table Sample | rain: F32      | band: Int {
+  unstable   | 0.0            | 1
+  storm      | 60.0           | 5
+  big_storm  | 80.0           | 5
+  deluge     | 3e38           | 7
+  unknown    | F32.nan()      | 0
+  stable     | F32.infinity() | 8
+}
+
+data Spot {
+  weak: Sample,
+  strong: Sample = :stable,
+  survey: Survey = :no_slide,
+  path: u8 where it <= 3,
+}
+
+fn study_of(spots: [Spot], columns: Side, rows: Side) -> Study {
+  Study {
+    frame: Frame { columns, rows, west: 0.0, south: 0.0, cell_width: 1.0 },
+    solved: Both {
+      weak: spots.map(spot => Threshold { rain: spot.weak.rain }),
+      strong: spots.map(spot => Threshold { rain: spot.strong.rain }),
+    },
+    slides: spots.map(spot => spot.survey),
+    paths: none,
+    unlisted_soils: Set(),
+  }
+}
+
+test "paths are summed up and ranked as a slow model does it" (
+  spots: List<Spot>,
+  assumption: Assumption,
+) {
+  var expected = List<(Int, Int, Int, Int, Int)>()
+  for path in 1..=3 {
+    on_path = spots.filter(spot => spot.path == path)
+    samples = on_path.map(spot => if assumption is :weak { spot.weak } else { spot.strong })
+    worst = samples.min_by(sample => Int(sample)) else continue
+    in_band = samples.count(sample => sample.band == worst.band)
+    slid = on_path.count(spot => spot.survey is :slide)
+    expected.push((Int(worst), -in_band, -slid, path, samples.count(sample => sample is :unknown)))
+  }
+
+  var found = paths(study_of(spots, max(spots.size, 1), 1), spots.map(spot => u32(spot.path)))
+  rank(edit found, assumption)
+  expect found.size == expected.size
+  for at, (sample, in_band, slid, path, unknown_cells) in expected.sorted() {
+    worst = found[at].worst.under(assumption)
+    expect worst.threshold.rain.bits() == Sample.all[sample].rain.bits()
+    expect (worst.cells_in_band, worst.unknown_cells) == (-in_band, unknown_cells)
+    expect (found[at].id, found[at].slide_cells) == (path, -slid)
+    spot = spots[worst.cell]
+    expect spot.path == path
+      and Int(if assumption is :weak { spot.weak } else { spot.strong }) == sample
+  }
+}
+
+test "blocks cover every cell once, even at ragged edges" {
+  var spots = List.filled(15, Spot { weak: :stable, path: 0 })
+  spots[8].weak = :unknown
+  spots[14].weak = :storm
+  var found = blocks(study_of(spots, 5, 3), 2)
+  expect found.map(site => site.cells) == [4, 4, 2, 2, 2, 1]
+  rank(edit found, :weak)
+  expect found.map(site => site.id) == [6, 2, 1, 3, 4, 5]
+  expect found.map(site => site.worst.weak.cell) == [14, 8, 0, 4, 10, 12]
+}
