@@ -1,4 +1,5 @@
 import cli
+import ./frame { Side }
 import ./soils { Assumption }
 
 // Finds the steady rainfall that would tip each cell of a hillside, and compares it with past
@@ -12,6 +13,7 @@ pub data Options {
   soil_table: cli.File,  // CSV of each soil type's weak and strong values
   out: cli.File,         // folder for the results
   paths: cli.File?,      // grid of path and stairway numbers, with 0 for none
+  block: Side = 10,      // without --paths, rank squares of N by N cells
   assume: Assumption?,   // map this soil, and not the one that fits past slides better
 }
 

@@ -3,6 +3,7 @@ import io
 import system
 import ./command_line { Options }
 import ./fit { Fit }
+import ./inspection
 import ./invalid { Invalid }
 import ./outputs
 import ./report
@@ -19,8 +20,9 @@ fn run(options: Options) {
   }
 
   choice = fit.choose(Both { weak: fits.weak.score(), strong: fits.strong.score() }, options.assume)
+  ranked = inspection.list(loaded, choice.assumption, options.block)
   summary = report.text(fits, choice)
-  outputs.save(options.out.path(), loaded, choice.assumption, summary)
+  outputs.save(options.out.path(), loaded, choice.assumption, ranked, summary)
   io.write_stdout(summary)
 }
 

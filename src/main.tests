@@ -137,3 +137,36 @@ test "an input is never replaced" with scenarios {
 test "two runs into one folder don't mix their results" with scenarios {
   with_tool(() => check_concurrent(command + " --assume weak", command + " --assume strong"))
 }
+
+const headings = "class,weak_class,weak_mm_day,strong_class,strong_mm_day,"
+  + "easting,northing,cells,cells_in_worst_band,unknown_cells,past_slide_cells"
+
+test "every path is listed, and one with a gap in its soil isn't called stable" with scenarios {
+  with_tool(() => {
+    write_file("slope.asc", header + "5 30 5\n30 5 5\n")
+    write_file("paths.asc", header + "11 14 12\n14 0 12\n")
+    expect run_command(command + " --paths paths.asc --assume weak").exit_code == 0
+    expect read_file("out/inspect.csv") == """
+      rank,path,{headings}
+      1,14,rain_dependent,rain_dependent,15.19,always_stable,,1015.00,2015.00,2,1,0,1
+      2,12,unknown,unknown,,unknown,,1025.00,2005.00,2,1,1,1
+      3,11,always_stable,always_stable,,always_stable,,1005.00,2015.00,1,1,0,0
+
+      """
+  })
+}
+
+test "without paths, a block is left out only if both assumptions call it stable" with scenarios {
+  with_tool(() => {
+    expect run_command(command + " --block 1 --assume strong").exit_code == 0
+    expect read_file("out/inspect.csv") == """
+      rank,block,{headings}
+      1,3,always_unstable,always_unstable,0.00,always_unstable,0.00,1025.00,2015.00,1,1,0,1
+      2,5,unknown,unknown,,unknown,,1015.00,2005.00,1,1,1,1
+      3,6,unknown,unknown,,unknown,,1025.00,2005.00,1,1,1,0
+      4,2,always_stable,rain_dependent,15.19,always_stable,,1015.00,2015.00,1,1,0,1
+      5,4,always_stable,rain_dependent,151.95,always_stable,,1005.00,2005.00,1,1,0,0
+
+      """
+  })
+}

@@ -1,14 +1,17 @@
 // Saves a run's results in the output folder.
 import io
 import ./command_line { Options }
+import ./inspection
 import ./invalid { Invalid }
 import ./map_grids
+import ./sites { Site }
 import ./soils { Assumption }
 import ./study { Study }
 
 table Output | file_name: Str {
   bands      | "bands.asc"
   rain       | "rain.asc"
+  list       | "inspect.csv"
   report     | "report.txt"  // This is saved last, so a folder that has it is complete.
 }
 
@@ -24,7 +27,7 @@ pub fn refuse_to_replace_inputs(options: Options) {
   }
 }
 
-pub fn save(folder: Path, loaded: Study, assumption: Assumption, report: Str) {
+pub fn save(folder: Path, loaded: Study, assumption: Assumption, ranked: [Site], report: Str) {
   io.make_folders(folder)
   _lock = io.lock("{folder}/")
 
@@ -36,6 +39,7 @@ pub fn save(folder: Path, loaded: Study, assumption: Assumption, report: Str) {
     io.save_with("{folder}/{output.file_name}", add => match output {
       :bands => map_grids.write(:band, loaded.frame, solved, add)
       :rain => map_grids.write(:rain, loaded.frame, solved, add)
+      :list => inspection.write(loaded, ranked, assumption, add)
       :report => add(report)
     })
   }
