@@ -1,0 +1,67 @@
+// Encodes a canvas as a PNG with four bits for each pixel. It isn't compressed, since a map's
+// picture is under a megabyte as it is.
+import crc
+import ./canvas { Canvas }
+
+const signature: [u8; 8] = [0x89, 'P', 'N', 'G', '\r', '\n', 0x1a, '\n']
+const max_block_bytes = 65_535
+
+// Each of the palette's colors is 0xRRGGBB.
+pub fn encode(picture: Canvas, palette: [u32]) -> List<u8> {
+  var header = List<u8>(), file = List<u8>()
+  header.put_be32(u32(picture.width))
+  header.put_be32(u32(picture.height))
+  header.extend([4, 3, 0, 0, 0])  // 4 bits, from a palette, not interlaced
+
+  file.extend(signature)
+  add_chunk(edit file, "IHDR", header)
+  add_chunk(edit file, "PLTE", palette.flat_map(color => copy color.be_bytes()[1..]))
+  add_chunk(edit file, "IDAT", zlib_stored(scanlines(picture)))
+  add_chunk(edit file, "IEND", [])
+  file
+}
+
+fn add_chunk(edit file: List<u8>, name: Str, contents: [u8]) {
+  file.put_be32(u32(contents.size))
+  file.extend(name)
+  file.extend(contents)
+  file.put_be32(crc.crc32(crc.crc32(0, name), contents))
+}
+
+fn scanlines(picture: Canvas) -> List<u8> {
+  var lines = List<u8>()
+  for y in 0..picture.height {
+    lines.push(0)  // no filter
+    for pair in picture.row(y).chunks(2) { lines.push((pair[0] << 4) | (pair.get(1) else 0)) }
+  }
+
+  lines
+}
+
+fn zlib_stored(bytes: [u8]) -> List<u8> {
+  var stream: List<u8> = [0x78, 0x01]
+  for start in 0..bytes.size by max_block_bytes {
+    block = bytes[start..].first_items(max_block_bytes)
+    stream.push(if start + block.size == bytes.size { 1 } else { 0 })
+    stream.put_le16(u16(block.size))
+    stream.put_le16(~u16(block.size))
+    stream.extend(block)
+  }
+
+  stream.put_be32(adler32(bytes))
+  stream
+}
+
+fn adler32(bytes: [u8]) -> u32 {
+  var sum: u32 = 1, sum_of_sums: u32 = 0
+  for byte in bytes {
+    sum = (sum + byte) % 65_521
+    sum_of_sums = (sum_of_sums + sum) % 65_521
+  }
+
+  (sum_of_sums << 16) | sum
+}
+
+expect zlib_stored("abc") == [0x78, 1, 1, 3, 0, 0xfc, 0xff, 'a', 'b', 'c', 0x02, 0x4d, 0x01, 0x27]
+expect scanlines(Canvas(3, 2, 9)) == [0, 0x99, 0x90, 0, 0x99, 0x90]
+expect encode(Canvas(1, 1, 0), [0xffffff]).ends_with(['I', 'E', 'N', 'D', 0xae, 0x42, 0x60, 0x82])
