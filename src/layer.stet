@@ -5,6 +5,9 @@ pub type Code = u32
 
 pub const no_code: Code = u32.max_value()
 
+// In a grid of paths, 0 means that the cell has none.
+pub fn is_path(number: Code) -> Bool { number != 0 and number != no_code }
+
 pub type Survey = not_surveyed | no_slide | slide
 
 pub data Layer<T> {

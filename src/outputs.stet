@@ -4,6 +4,8 @@ import ./command_line { Options }
 import ./inspection
 import ./invalid { Invalid }
 import ./map_grids
+import ./picture
+import ./png
 import ./sites { Site }
 import ./soils { Assumption }
 import ./study { Study }
@@ -11,6 +13,7 @@ import ./study { Study }
 table Output | file_name: Str {
   bands      | "bands.asc"
   rain       | "rain.asc"
+  picture    | "map.png"
   list       | "inspect.csv"
   report     | "report.txt"  // This is saved last, so a folder that has it is complete.
 }
@@ -39,6 +42,7 @@ pub fn save(folder: Path, loaded: Study, assumption: Assumption, ranked: [Site],
     io.save_with("{folder}/{output.file_name}", add => match output {
       :bands => map_grids.write(:band, loaded.frame, solved, add)
       :rain => map_grids.write(:rain, loaded.frame, solved, add)
+      :picture => add(png.encode(picture.draw(loaded, assumption, ranked), picture.palette))
       :list => inspection.write(loaded, ranked, assumption, add)
       :report => add(report)
     })

@@ -52,11 +52,11 @@ fn Site.add(edit self, cell: Int, loaded: Study) {
   @slide_cells += Int(loaded.slides[cell] is :slide)
 }
 
-// A site for each path. A code of 0 means that the cell has none.
+// A site for each path.
 pub fn paths(loaded: Study, codes: [Code]) -> List<Site> {
   var by_code = Map<Code, Site>()
   for cell, code in codes {
-    if code == 0 or code == layer.no_code { continue }
+    if not layer.is_path(code) { continue }
     by_code.get_or_insert(code, Site(code, cell)).add(cell, loaded)
   }
 

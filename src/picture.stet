@@ -1,0 +1,162 @@
+// Draws the banded map, with past slides, paths, the top of the list and a legend.
+import parallel
+import ./canvas { Canvas, Color, letter_height, letter_width }
+import ./frame { Frame }
+import ./layer
+import ./sites { Site }
+import ./soils { Assumption }
+import ./study { Study }
+import ./threshold { Band }
+
+// The bands come first, in their order. Darker is more urgent, and no red is set against green.
+pub const palette: [u32; 12] = [
+  0x7a0c3e, 0xc8202b, 0xef5a28, 0xfa9441, 0xfdc45f, 0xfee699, 0xfffbd0, 0x9a9a9a, 0xcfe8f0,
+  0xffffff, 0x000000, 0x1560f0,
+]
+
+const white: Color = 9
+const black: Color = 10
+const blue: Color = 11
+
+const max_map_pixels = 1200
+const margin = 20
+const legend_width = 270
+const legend_height = 520
+const line_height = 30
+const marked_sites = 10
+
+// The map is made of square tiles. A small grid has one cell in each, and a large one has many.
+data Scale { tile_cells: Int, tile_pixels: Int }
+
+data Tile { band: Band = :always_stable, has_slide: Bool = false, has_path: Bool = false }
+
+fn Scale.new(whole: Frame) -> Scale {
+  longest = max(whole.columns, whole.rows)
+  Scale {
+    tile_cells: longest.ceil_div(max_map_pixels),
+    tile_pixels: max(max_map_pixels / longest, 1),
+  }
+}
+
+// The pixel in the middle of the tile that has this row or column of cells.
+fn Scale.pixel(self, cell: Int) -> Int {
+  margin + cell / @tile_cells * @tile_pixels + @tile_pixels / 2
+}
+
+fn color(band: Band) -> Color { u8(Int(band)) }
+
+pub fn draw(loaded: Study, assumption: Assumption, ranked: [Site]) -> Canvas {
+  whole = loaded.frame
+  scale = Scale(whole)
+  (across, down) = (whole.columns.ceil_div(scale.tile_cells), whole.rows.ceil_div(scale.tile_cells))
+  tiles = parallel.filled_by(down, y => {
+    List.filled_by(across, x => tile_at(loaded, assumption, x, y, scale.tile_cells))
+  })
+
+  legend_left = across * scale.tile_pixels + 2 * margin
+  height = max(down * scale.tile_pixels + 2 * margin, legend_height)
+  var drawn = Canvas(legend_left + legend_width, height, white)
+  draw_tiles(edit drawn, tiles, scale.tile_pixels)
+  for at, site in reverse ranked.first_items(marked_sites) {
+    cell = site.worst.under(assumption).cell
+    draw_marker(
+      edit drawn,
+      scale.pixel(cell % whole.columns),
+      scale.pixel(cell / whole.columns),
+      at + 1,
+    )
+  }
+
+  metres_per_pixel = whole.cell_width * F64(scale.tile_cells) / F64(scale.tile_pixels)
+  draw_legend(edit drawn, legend_left, assumption)
+  draw_scale_bar(edit drawn, legend_left, legend_height - 55, metres_per_pixel)
+  drawn
+}
+
+// A tile shows its most urgent cell, so shrinking the map hides no danger and no missing data
+// behind stable ground.
+fn tile_at(loaded: Study, assumption: Assumption, x: Int, y: Int, side: Int) -> Tile {
+  whole = loaded.frame
+  solved = loaded.solved.under(assumption)
+  var tile = Tile {}
+  for row in y * side..min((y + 1) * side, whole.rows) {
+    for column in x * side..min((x + 1) * side, whole.columns) {
+      cell = row * whole.columns + column
+      band = solved[cell].band()
+      if Int(band) < Int(tile.band) { tile.band = band }
+      if loaded.slides[cell] is :slide { tile.has_slide = true }
+      if loaded.paths is some(codes) and layer.is_path(codes[cell]) { tile.has_path = true }
+    }
+  }
+
+  tile
+}
+
+// Paths are dotted and slides are outlined, so that the band beneath them can be seen.
+fn draw_tiles(edit drawn: Canvas, tiles: [List<Tile>], size: Int) {
+  (inset, pen) = ((size + 1) / 4, size / 5 + 1)
+  for y, row in tiles {
+    for x, tile in row {
+      (left, top) = (margin + x * size, margin + y * size)
+      drawn.fill(left, top, size, size, color(tile.band))
+      if tile.has_path {
+        drawn.fill(left + inset, top + inset, size - 2 * inset, size - 2 * inset, blue)
+      }
+
+      if not tile.has_slide { continue }
+      if not has_slide(tiles, x, y - 1) { drawn.fill(left, top, size, pen, black) }
+      if not has_slide(tiles, x, y + 1) { drawn.fill(left, top + size - pen, size, pen, black) }
+      if not has_slide(tiles, x - 1, y) { drawn.fill(left, top, pen, size, black) }
+      if not has_slide(tiles, x + 1, y) { drawn.fill(left + size - pen, top, pen, size, black) }
+    }
+  }
+}
+
+fn has_slide(tiles: [List<Tile>], x: Int, y: Int) -> Bool {
+  tiles.get(y) is some(row) and row.get(x) is some(tile) and tile.has_slide
+}
+
+fn draw_box(edit drawn: Canvas, left: Int, top: Int, width: Int, height: Int, inside: Color) {
+  drawn.fill(left, top, width, height, black)
+  drawn.fill(left + 2, top + 2, width - 4, height - 4, inside)
+}
+
+fn draw_marker(edit drawn: Canvas, x: Int, y: Int, rank: Int) {
+  label = "{rank}"
+  (width, height) = (label.size * letter_width + 8, letter_height + 10)
+  draw_box(edit drawn, x - width / 2, y - height / 2, width, height, white)
+  drawn.write(x - width / 2 + 5, y - height / 2 + 5, label, black)
+}
+
+fn draw_legend(edit drawn: Canvas, left: Int, assumption: Assumption) {
+  drawn.write(left, margin, "steady rain to fail", black)
+  drawn.write(left, margin + 22, "with {assumption.name} soil", black)
+
+  var top = margin + 2 * line_height
+  for band in Band.all {
+    drawn.fill(left, top, 24, 20, color(band))
+    drawn.write(left + 36, top + 3, band.label, black)
+    top += line_height
+  }
+
+  top += 10
+  draw_box(edit drawn, left, top, 24, 20, white)
+  for dot in 0..4 {
+    drawn.fill(left + 1 + dot * 6, top + line_height + 8, 4, 4, blue)
+  }
+
+  draw_marker(edit drawn, left + 12, top + 2 * line_height + 10, 1)
+  for at, label in ["past slide", "path or stairway", "rank in the list"] {
+    drawn.write(left + 36, top + at * line_height + 3, label, black)
+  }
+}
+
+// The bar is the longest of 1, 2 or 5 times a power of ten that fits.
+fn draw_scale_bar(edit drawn: Canvas, left: Int, top: Int, metres_per_pixel: F64) {
+  most = metres_per_pixel * F64(legend_width - 2 * margin)
+  power = F64(10).pow(most.log10().floor())
+  metres = power * if most >= 5.0 * power { 5.0 } else if most >= 2.0 * power { 2.0 } else { 1.0 }
+  pixels = (metres / metres_per_pixel).round().to_int() else panic("a cell has a width")
+  drawn.fill(left, top, pixels, 6, black)
+  drawn.write(left, top + 14, "{metres.round_to(3)} m - north is up", black)
+}
