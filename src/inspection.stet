@@ -15,15 +15,13 @@ pub fn list(loaded: Study, assumption: Assumption, block_side: Side) -> List<Sit
     sites.paths(loaded, codes)
   } else {
     var blocks = sites.blocks(loaded, block_side)
-    blocks.retain(block => may_fail(block.worst.weak) or may_fail(block.worst.strong))
+    blocks.retain(Site.needs_inspection)
     blocks
   }
 
   sites.rank(edit found, assumption)
   found
 }
-
-fn may_fail(worst: sites.Worst) -> Bool { worst.threshold.class() is not :always_stable }
 
 pub fn write(loaded: Study, ranked: [Site], assumption: Assumption, add: fn([u8]) fails io.Error) {
   add("rank,{if loaded.paths is none { "block" } else { "path" }},{headings}\n")
@@ -32,7 +30,7 @@ pub fn write(loaded: Study, ranked: [Site], assumption: Assumption, add: fn([u8]
 
 fn row(rank: Int, site: Site, assumption: Assumption, whole: Frame) -> Text {
   worst = site.worst.under(assumption)
-  (easting, northing) = whole.center(worst.cell)
+  (easting, northing) = whole.center(site.worst_cell(assumption))
   "{rank},{site.id},{worst.threshold.class().name},"
     + "{class_and_rain(site.worst.weak.threshold)},{class_and_rain(site.worst.strong.threshold)},"
     + "{easting.to_fixed(2)},{northing.to_fixed(2)},"

@@ -58,7 +58,8 @@ pub fn draw(loaded: Study, assumption: Assumption, ranked: [Site]) -> Canvas {
   var drawn = Canvas(legend_left + legend_width, height, white)
   draw_tiles(edit drawn, tiles, scale.tile_pixels)
   for at, site in reverse ranked.first_items(marked_sites) {
-    cell = site.worst.under(assumption).cell
+    if not site.needs_inspection() { continue }
+    cell = site.worst_cell(assumption)
     draw_marker(
       edit drawn,
       scale.pixel(cell % whole.columns),

@@ -52,6 +52,18 @@ fn Site.add(edit self, cell: Int, loaded: Study) {
   @slide_cells += Int(loaded.slides[cell] is :slide)
 }
 
+fn Worst.is_stable(self) -> Bool { @threshold.class() is :always_stable }
+
+pub fn Site.needs_inspection(self) -> Bool {
+  not (@worst.weak.is_stable() and @worst.strong.is_stable())
+}
+
+// Where to look. If the site is stable under this assumption, the other one may still say.
+pub fn Site.worst_cell(self, assumption: Assumption) -> Int {
+  worst = @worst.under(assumption)
+  if worst.is_stable() { @worst.under(assumption.other()).cell } else { worst.cell }
+}
+
 // A site for each path.
 pub fn paths(loaded: Study, codes: [Code]) -> List<Site> {
   var by_code = Map<Code, Site>()
@@ -78,8 +90,8 @@ pub fn blocks(loaded: Study, side: Side) -> List<Site> {
   })
 }
 
-// Puts the sites that take the least rain first. Among equals, more ground in that band comes
-// first, and then more ground that has slid before.
+// Puts the sites that take the least rain first. Ties go by the other assumption, then by how
+// much ground is in the worst band, and then by how much has slid before.
 pub fn rank(edit sites: List<Site>, assumption: Assumption) {
   claim is_permutation(sites, old sites)
   claim every later in 0..sites.size {
@@ -91,6 +103,7 @@ pub fn rank(edit sites: List<Site>, assumption: Assumption) {
   sites.sort_by(
     site => (
       site.urgency(assumption),
+      site.urgency(assumption.other()),
       -site.worst.under(assumption).cells_in_band,
       -site.slide_cells,
       site.id,

@@ -35,20 +35,24 @@ test "paths are summed up and ranked as a slow model does it" (
   spots: List<Spot>,
   assumption: Assumption,
 ) {
-  var expected = List<(Int, Int, Int, Int, Int)>()
+  var expected = List<(Int, Int, Int, Int, Int, Int)>()
   for path in 1..=3 {
     on_path = spots.filter(spot => spot.path == path)
     samples = on_path.map(spot => if assumption is :weak { spot.weak } else { spot.strong })
     worst = samples.min_by(sample => Int(sample)) else continue
+    others = on_path.map(spot => Int(if assumption is :weak { spot.strong } else { spot.weak }))
+    other = others.sorted()[0]
     in_band = samples.count(sample => sample.band == worst.band)
     slid = on_path.count(spot => spot.survey is :slide)
-    expected.push((Int(worst), -in_band, -slid, path, samples.count(sample => sample is :unknown)))
+    expected.push(
+      (Int(worst), other, -in_band, -slid, path, samples.count(sample => sample is :unknown))
+    )
   }
 
   var found = paths(study_of(spots, max(spots.size, 1), 1), spots.map(spot => u32(spot.path)))
   rank(edit found, assumption)
   expect found.size == expected.size
-  for at, (sample, in_band, slid, path, unknown_cells) in expected.sorted() {
+  for at, (sample, _, in_band, slid, path, unknown_cells) in expected.sorted() {
     worst = found[at].worst.under(assumption)
     expect worst.threshold.rain.bits() == Sample.all[sample].rain.bits()
     expect (worst.cells_in_band, worst.unknown_cells) == (-in_band, unknown_cells)
@@ -68,4 +72,13 @@ test "blocks cover every cell once, even at ragged edges" {
   rank(edit found, :weak)
   expect found.map(site => site.id) == [6, 2, 1, 3, 4, 5]
   expect found.map(site => site.worst.weak.cell) == [14, 8, 0, 4, 10, 12]
+}
+
+test "a short path that only weak soil would tip comes before a long one that nothing would" {
+  var spots = List.filled(5, Spot { weak: :stable, path: 0 })
+  spots[4].weak = :storm
+  var found = paths(study_of(spots, 5, 1), [1, 1, 1, 2, 2])
+  rank(edit found, :strong)
+  expect found.map(site => (site.id, site.needs_inspection())) == [(2, true), (1, false)]
+  expect found[0].worst_cell(:strong) == 4
 }

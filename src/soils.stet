@@ -7,6 +7,10 @@ import ./terrain { no_soil }
 
 pub type Assumption = weak | strong
 
+pub fn Assumption.other(self) -> Assumption {
+  if self is :weak { :strong } else { :weak }
+}
+
 // One value for each assumption.
 pub data Both<T> { weak: T, strong: T }
 
