@@ -1,0 +1,101 @@
+#!/usr/bin/env python3
+"""Runs the built program, $PROGRAM, on the example hillside, and checks each cell by the textbook's
+formula. Then it tiles the hillside N by N times (10, or the argument), and expects the same map."""
+import csv
+import math
+import os
+import struct
+import subprocess
+import sys
+import time
+import zlib
+from pathlib import Path
+
+GRIDS = ["slope", "depth", "soil", "area", "slides", "paths"]
+NO_DATA = -9999
+
+
+def run(folder, assumption):
+    options = [f"--{name}={folder}/{name}.asc" for name in GRIDS]
+    options += ["--soil-table=small/soils.csv", f"--out={folder}/out", f"--assume={assumption}"]
+    subprocess.run([os.environ["PROGRAM"], *options], check=True, stdout=subprocess.DEVNULL)
+
+
+def cells(name):
+    return [float(word) for word in Path(f"small/{name}.asc").read_text().split()[12:]]
+
+
+def safety(slope, depth, area, soil, assumption, mm_a_day):
+    cohesion, friction, conductivity = (
+        float(soil[f"{assumption}_{name}"]) for name in ("cohesion", "friction", "conductivity")
+    )
+    weight, angle = float(soil["unit_weight"]), math.radians(min(slope, 45 + friction / 2))
+    sin, cos = math.sin(angle), math.cos(angle)
+    if sin == 0:
+        return math.inf
+    wetness = min(1, mm_a_day / 1000 * area / (5 * conductivity * depth * cos * sin))
+    grip = (weight - 9.81 * wetness) * depth * cos * cos * math.tan(math.radians(friction))
+    return (cohesion + grip) / (weight * depth * sin * cos)
+
+
+def check_grids(assumption):
+    soils = {int(row["code"]): row for row in csv.DictReader(open("small/soils.csv"))}
+    for cell in zip(*map(cells, ["slope", "depth", "area", "soil", "out/rain", "out/bands"])):
+        slope, depth, area, code, rain, band = cell
+        if code == NO_DATA:
+            assert rain == band == NO_DATA, cell
+        elif rain == -1:
+            assert band == 8 and safety(slope, depth, area, soils[code], assumption, 1e30) > 1, cell
+        else:
+            factor = safety(slope, depth, area, soils[code], assumption, rain)
+            assert factor <= 1.00001 and (rain == 0 or factor >= 0.99999), cell
+            assert band == 1 + sum(rain > edge for edge in (0, 10, 25, 50, 100, 200)), cell
+
+
+def check_picture():
+    rest, chunks = Path("small/out/map.png").read_bytes()[8:], {}
+    while rest:
+        end = 8 + int.from_bytes(rest[:4], "big")
+        assert zlib.crc32(rest[4:end]) == int.from_bytes(rest[end:end + 4], "big")
+        chunks[rest[4:8]], rest = rest[8:end], rest[end + 4:]
+    width, height = struct.unpack(">II", chunks[b"IHDR"][:8])
+    lines, stride = zlib.decompress(chunks[b"IDAT"]), 1 + (width + 1) // 2
+    assert len(lines) == height * stride
+    covered = 0
+    for at, band in enumerate(cells("out/bands")):
+        x, y = 20 + at % 240 * 5, 20 + at // 240 * 5
+        color = lines[y * stride + 1 + x // 2] >> (0 if x % 2 else 4) & 15
+        if color > 8:  # A slide's outline or a marker is drawn over the cell.
+            covered += 1
+        else:
+            assert color == {NO_DATA: 7, 8: 8}.get(band, band - 1), at
+    assert 0 < covered < 600
+
+
+def tiled(name, times):
+    """Yields the text of a small grid that's repeated across and down, a strip at a time."""
+    lines = Path(f"small/{name}.asc").read_text().splitlines()
+    yield "\n".join([f"ncols {240 * times}", f"nrows {180 * times}", *lines[2:6], ""])
+    yield from ["".join(" ".join([row] * times) + "\n" for row in lines[6:])] * times
+
+
+def check_large(times):
+    Path("large").mkdir(exist_ok=True)
+    for name in GRIDS:
+        with open(f"large/{name}.asc", "w") as file:
+            file.writelines(tiled(name, times))
+    start = time.monotonic()
+    run("large", "strong")
+    print(f"{240 * 180 * times * times} cells in {time.monotonic() - start:.2f} s")
+    for name in ("out/bands", "out/rain"):
+        with open(f"large/{name}.asc") as file:
+            assert all(file.read(len(part)) == part for part in tiled(name, times)), name
+            assert file.read() == "", name
+
+
+subprocess.run([sys.executable, Path(__file__).parent / "../example/make_hillside.py", "small"], check=True)
+for assumption in ("weak", "strong"):
+    run("small", assumption)
+    check_grids(assumption)
+    check_picture()
+check_large(int(sys.argv[1]) if len(sys.argv) > 1 else 10)
