@@ -1,5 +1,6 @@
 // Where a grid lies on the ground, and the header of an Esri ASCII grid, which says so.
 import ./invalid { Invalid }
+import ./numbers { blank }
 
 // The format keeps its counts of rows and columns in 32 bits.
 pub type Side = Int where 1 <= it < 1 << 31
@@ -8,8 +9,6 @@ pub type Side = Int where 1 <= it < 1 << 31
 pub data Frame { columns: Side, rows: Side, west: F64, south: F64, cell_width: F64 }
 
 pub data Header { frame: Frame, no_data: F64, size: Size }
-
-pub const blank = ascii_set(" \t\r\n")
 
 type Key = ncols | nrows | xllcorner | xllcenter | yllcorner | yllcenter | cellsize | nodata_value
 
@@ -44,16 +43,6 @@ pub fn Frame.header(self, no_data: Str) -> Text {
     + "cellsize {@cell_width}\nNODATA_value {no_data}\n"
 }
 
-// GDAL writes a missing value as nan or -nan.
-pub fn parse_number(word: [u8]) -> F64? {
-  if word.to_float() is some(number) { return number }
-  if word.equals_no_case_ascii("nan") or word.equals_no_case_ascii("-nan") {
-    F64.nan()
-  } else {
-    none
-  }
-}
-
 // Reads the header at the start of a file. It ends at the first word that isn't one of its keys.
 pub fn parse_header(text: [u8]) -> Header {
   var values = Map<Key, F64>(), size: Size = if text.starts_with("\u{feff}") { 3 } else { 0 }
@@ -62,7 +51,7 @@ pub fn parse_header(text: [u8]) -> Header {
     key = Key.from_name(name.lower_ascii().utf8_lossy()) else break
     if values.has(key) { fail Invalid { message: "its header has {key.name} twice" } }
     (word, after_word) = next_word(text, after_name)
-    values[key] = parse_number(word) else fail Invalid { message: "its {key.name} isn't a number" }
+    values[key] = numbers.parse(word) else fail Invalid { message: "its {key.name} isn't a number" }
     size = after_word
   }
 

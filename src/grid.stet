@@ -4,6 +4,7 @@ import io
 import ./frame { Frame }
 import ./invalid { Invalid }
 import ./layer { Layer }
+import ./numbers
 
 pub data Grid<T> { frame: Frame, cells: List<T> }
 
@@ -43,7 +44,12 @@ fn Source.next(edit self) -> List<u8>? {
     is_last = @reader.fill(wanted) < wanted
     text = @reader.buffered().first_items(wanted)
     if text.is_empty() { return none }
-    last = if is_last { text.size - 1 } else { text.find_last_where(byte => frame.blank.has(byte)) }
+    last = if is_last {
+      text.size - 1
+    } else {
+      text.find_last_where(byte => numbers.blank.has(byte))
+    }
+
     if last is some(at) {
       piece = copy text[..at + 1]
       @reader.skip(piece.size)
@@ -55,19 +61,26 @@ fn Source.next(edit self) -> List<u8>? {
 }
 
 fn parse_piece<T: Plain>(text: [u8], no_data: F64, kind: Layer<T>) -> Piece<T> {
-  var cells = List<T>()
-  for word in text.words() {
-    cell = parse_cell(word, no_data, kind)
-      else return Piece { cells, refused: word.first_items(40).utf8_lossy() }
+  var cells = List<T>(), at: Size = 0
+  while at < text.size {
+    if numbers.blank.has(text[at]) {
+      at += 1
+      continue
+    }
+
+    (number, end) = numbers.read(text, at)
+    cell = to_cell(number, no_data, kind)
+      else return Piece { cells, refused: text[at..end].first_items(40).utf8_lossy() }
 
     cells.push(cell)
+    at = end + 1
   }
 
   Piece { cells, refused: none }
 }
 
-fn parse_cell<T: Plain>(word: [u8], no_data: F64, kind: Layer<T>) -> T? {
-  value = try frame.parse_number(word)
+fn to_cell<T: Plain>(number: F64?, no_data: F64, kind: Layer<T>) -> T? {
+  value = try number
   if value == no_data or value.is_nan() { kind.missing } else { kind.accept(value) }
 }
 
