@@ -1,5 +1,7 @@
 // These tests run the real main on a simulated machine.
-import server/scenarios { CommandResult, check_concurrent, read_file, run_command, write_file }
+import server/scenarios {
+  CommandResult, check_concurrent, read_file, read_file_bytes, run_command, write_file,
+}
 
 const header = "ncols 3\nnrows 2\nxllcorner 1000\nyllcorner 2000\ncellsize 10\nNODATA_value -9999\n"
 
@@ -168,5 +170,19 @@ test "without paths, a block is left out only if both assumptions call it stable
       5,4,always_stable,rain_dependent,151.95,always_stable,,1005.00,2005.00,1,1,0,0
 
       """
+  })
+}
+
+test "a failed run never mixes its results with older ones, or leaves a report early"
+    with scenarios {
+  names = ["report.txt", "bands.asc", "rain.asc", "map.png", "inspect.csv"]
+  with_tool(() => {
+    for name in names { write_file("out/{name}", "old") }
+    simulate(() => { _ = run_command(command) })
+
+    kept = names.filter_map(name => read_file_bytes("out/{name}"))
+    old_count = kept.count(file => file == "old".bytes)
+    expect old_count == 0 or old_count == kept.size
+    if read_file("out/report.txt") is not none { expect kept.size == names.size }
   })
 }

@@ -68,3 +68,14 @@ test "the rain that's solved for brings the textbook's factor of safety to 1" (_
     }
   }
 }
+
+test "at the ends of every range, a complete cell is known, and flat ground with friction stands" {
+  friction = each(0.0, 30.0, 89.0)
+  soil = Strength(each(0.0, 1000.0), friction, each(10.0, 100.0), each(1e-12, 1e6))
+  (slope, depth, area) = (F32(each(0.0, 90.0)), F32(each(1e-6, 1000.0)), F32(each(0.0, 3e38)))
+  for width in [0.01, 1e6] {
+    class = solve(Cell { slope, depth, area, soil }, F32(width)).class()
+    expect class != :unknown
+    if slope == 0.0 and friction > 0.0 { expect class == :always_stable }
+  }
+}

@@ -31,7 +31,7 @@ test "a table that can't be right is refused" {
   expect refusal("7,,18,3,2,30,34,5,20") == "soil 7: its weak cohesion is above its strong one"
   expect refusal("7,,18,0,2,35,34,5,20") == "soil 7: its weak friction is above its strong one"
   expect refusal("7,,18,0,2,30,34,20,5").starts_with("soil 7: its weak conductivity is above")
-  expect refusal("7,,1800,0,2,30,34,5,20")
-    == "unit_weight: must be from 9.81 to 100 kN/m3, on line 2"
+  expect refusal("7,,1800,0,2,30,34,5,20") == "unit_weight: must be from 10 to 100 kN/m3, on line 2"
+  expect refusal("7,,9.81,0,2,30,34,5,20").starts_with("unit_weight: must be from 10")
   expect refusal("7,,18,,2,30,34,5,20").contains("weak_cohesion")
 }

@@ -1,10 +1,10 @@
 // One assumption about a soil, and the sine that the balance of forces is written in.
 
 // These ranges are far wider than any soil's. They catch a value in the wrong unit, such as Pa or
-// kg/m3, and keep the balance from overflowing.
+// kg/m3, and keep the balance from overflowing. A soil has to outweigh water, or it would float.
 pub type Cohesion = F64 where 0.0 <= it <= 1000.0, "must be from 0 to 1000 kPa"
 pub type Friction = F64 where 0.0 <= it <= 89.0, "must be from 0 to 89 degrees"
-pub type UnitWeight = F64 where 9.81 <= it <= 100.0, "must be from 9.81 to 100 kN/m3"
+pub type UnitWeight = F64 where 10.0 <= it <= 100.0, "must be from 10 to 100 kN/m3"
 pub type Conductivity = F64 where 1e-12 <= it <= 1e6, "must be from 1e-12 to 1e6 m/day"
 
 const water_unit_weight = 9.81  // kN/m3

@@ -33,6 +33,11 @@ pub fn Terrain.solve(self, strengths: [Strength]) -> List<Threshold> {
     identical(result[at], plain.solve(@cell(at, strengths), @cell_width))
   }
 
+  // Missing soil data is never stable ground.
+  claim every at in 0..result.size {
+    if @soils[at] == no_soil or @depths[at].is_nan() { result[at].band() is :unknown }
+  }
+
   var solved = List.filled(@slopes.size, threshold.unknown)
   solved.parallel_chunks(
     cells_per_job,
