@@ -4,6 +4,7 @@
 - **Which model?** The spec names none. This is the infinite slope with steady seepage and cohesion (SHALSTAB, after Montgomery and Dietrich), which takes exactly the four grids that the spec lists. It finds where a slide starts, and not where its debris goes.
 - **Where are the paths?** The spec's inputs don't include them. The list ranks paths if a grid of them is given, and square blocks of hillside otherwise.
 - **Which assumption is mapped?** The one that fits past slides better, or the weak one if the slides can't decide. The user can choose instead, and the list always gives the rainfall under both.
+- **Is a depth of 0 bare rock, or a gap?** A GIS often fills gaps with 0, and the model says nothing about rock, so the cell is unknown either way.
 - **What is "the plain version"?** It's taken to be the same calculation, done one cell at a time without SIMD.
 
 ## Rules that must always hold
@@ -13,3 +14,15 @@
 4. The rainfall given for a cell is the one at which its weight just matches its friction and cohesion.
 5. No path is left off the list, or listed below one that takes more rain to fail.
 6. Damaged or misaligned input is refused, and no input is ever overwritten.
+
+## Other rules that a user would notice
+- A drainage area below one cell's area counts as one cell's, since a ridge catches its own rain.
+- A value that no hillside has stops the run, with its row and column: a slope outside 0 to 90, a depth over 1000 m, or a negative number that isn't the grid's NODATA_value. So does a cell size under 1 cm, which means degrees, or over 1000 km.
+- `nan` is missing data in any grid, and so is -9999 if the header has no NODATA_value.
+- The soil table has 1 to 65,535 rows with no blank values. Cohesion is 0 to 1000, friction 0 to 89, unit weight 10 to 100 and conductivity 1e-12 to 1e6, and no weak value is above its strong one.
+- A soil with neither cohesion nor friction is always unstable, even on flat ground.
+- Unknown cells, and cells where nobody looked for slides, are left out of the fit. It counts cells, so a large slide weighs more than a small one.
+- Blocks are numbered from 1, row by row from the north-west. One that's always stable under both assumptions is left off the list. Such a path is listed last, and gets no marker on the map.
+- The list rounds rainfall down to 0.01 mm/day. If a site is stable under the chosen assumption, its coordinates are those of its worst cell under the other.
+- A grid of over 1200 cells a side is shrunk for the picture, and each pixel shows its most urgent cell.
+- Once its inputs are accepted, a run removes the folder's earlier results, and saves report.txt last. A folder without it is incomplete.
