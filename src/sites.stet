@@ -96,7 +96,8 @@ pub fn rank(edit sites: List<Site>, assumption: Assumption) {
   claim is_permutation(sites, old sites)
   claim every later in 0..sites.size {
     every earlier in 0..later {
-      sites[earlier].urgency(assumption) <= sites[later].urgency(assumption)
+      sites[earlier].worst.under(assumption).threshold.urgency()
+        <= sites[later].worst.under(assumption).threshold.urgency()
     }
   }
 

@@ -15,6 +15,8 @@ pub fn Assumption.other(self) -> Assumption {
 pub data Both<T> { weak: T, strong: T }
 
 pub fn Both.under(self, assumption: Assumption) -> read T {
+  claim identical(result, if assumption is :weak { @weak } else { @strong })
+
   match assumption {
     :weak => @weak
     :strong => @strong
