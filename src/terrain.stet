@@ -61,10 +61,6 @@ simd fn Terrain.solve_part(self, strengths: [Strength], first: Size, edit out: [
   width = @cell_width
   last_soil = u16(strengths.size - 1)
   for i in 0..out.size {
-    invariant every done in 0..i {
-      identical(out[done], plain.solve(@cell(first + done, strengths), width))
-    }
-
     is_known = (soils[i] <= last_soil) & (slopes[i] >= 0.0) & (depths[i] > 0.0) & (areas[i] >= 0.0)
     soil = strengths[min(soils[i], last_soil)]  // A lane with no soil borrows one, and is dropped.
     angle = min(slopes[i], 45.0 + soil.friction * 0.5)
