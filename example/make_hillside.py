@@ -52,23 +52,38 @@ def stairway_at(x, y):
     return 0
 
 
-def main(folder):
-    def write(name, value_at):
-        header = f"ncols {COLUMNS}\nnrows {ROWS}\nxllcorner 284000\nyllcorner 8676000\n"
-        header += f"cellsize {WIDTH}\nNODATA_value {NO_DATA}\n"
-        rows = (" ".join(str(round(value_at(x, y), 2)) for x in range(COLUMNS)) for y in range(ROWS))
-        (folder / f"{name}.asc").write_text(header + "\n".join(rows) + "\n")
+def grids():
+    """Returns each grid's rows, by its name."""
+    def rows(value_at):
+        return [[value_at(x, y) for x in range(COLUMNS)] for y in range(ROWS)]
 
     areas = drainage_areas()
     hollows = [cell for cell in CELLS if slope_at(*cell) > 29 and areas[cell] > 1200]
     scars = random.Random(1).sample(hollows, 16)
+    return {
+        "slope": rows(slope_at),
+        "depth": rows(lambda x, y: 0.9 + 0.45 * math.log10(areas[x, y]) - slope_at(x, y) / 45),
+        "soil": rows(soil_at),
+        "area": rows(lambda x, y: areas[x, y]),
+        "slides": rows(lambda x, y: int(any(math.hypot(x - a, (y - b) / 1.5) < 2.3 for a, b in scars))),
+        "paths": rows(stairway_at),
+    }
+
+
+def header(columns, rows):
+    place = f"xllcorner 284000\nyllcorner 8676000\ncellsize {WIDTH}\n"
+    return f"ncols {columns}\nnrows {rows}\n{place}NODATA_value {NO_DATA}\n"
+
+
+def rounded(value):
+    return str(round(value, 2))
+
+
+def main(folder):
     folder.mkdir(parents=True, exist_ok=True)
-    write("slope", slope_at)
-    write("depth", lambda x, y: 0.9 + 0.45 * math.log10(areas[x, y]) - slope_at(x, y) / 45)
-    write("soil", soil_at)
-    write("area", lambda x, y: areas[x, y])
-    write("slides", lambda x, y: int(any(math.hypot(x - a, (y - b) / 1.5) < 2.3 for a, b in scars)))
-    write("paths", stairway_at)
+    for name, rows in grids().items():
+        lines = (" ".join(map(rounded, row)) + "\n" for row in rows)
+        (folder / f"{name}.asc").write_text(header(COLUMNS, ROWS) + "".join(lines))
     (folder / "soils.csv").write_text(SOILS)
 
 
