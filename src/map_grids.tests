@@ -15,3 +15,10 @@ test "rows stay whole where one job ends and the next begins" {
   rows = cells_per_job / 3 + 2
   expect written(:rain, 3, List.filled_by(rows * 3, i => F32(i % 3))) == "0 1 2\n".repeat(rows)
 }
+
+test "a long row has the codes that each cell has alone" (stretches: List<(Band, u8)>) {
+  bands = stretches.flat_map(((band, count)) => List.filled(count % 70, band))
+  var text = List.filled(bands.size * rain_text.max_cell_bytes, u8(0))
+  size = write_bands(bands.map(Band.number), edit text, 0)
+  expect text[..size].utf8_lossy() == bands.map(band => "{band_code(band)} ").join("")
+}
