@@ -1,44 +1,127 @@
 // The ranked inspection list.
 import io
+import parallel
 import ./frame { Frame, Side }
-import ./sites { Site }
+import ./ranking { Entry, Pile, Piles }
+import ./sites
 import ./soils { Assumption }
 import ./study { Study }
-import ./threshold { Threshold }
+import ./threshold { Class, Threshold }
 
 const headings = "class,weak_class,weak_mm_day,strong_class,strong_mm_day,"
   + "easting,northing,cells,cells_in_worst_band,unknown_cells,past_slide_cells"
 
+// A row has 3 classes, 6 whole numbers, 2 rains of up to 42 bytes and 2 coordinates of up to 313.
+const max_row_bytes = 1024
+const usual_row_bytes = 112
+
+// Each class's name and a comma, padded to 16 bytes.
+const class_names: List<u8> = Class.all.flat_map(class => "{class.name},".pad_end(16).into_bytes())
+
 // Returns every path, or without paths, every block that isn't known to be stable throughout.
-pub fn list(loaded: Study, assumption: Assumption, block_side: Side) -> List<Site> {
-  var found = if loaded.paths is some(codes) {
-    sites.paths(loaded, codes)
+pub fn list(loaded: Study, assumption: Assumption, block_side: Side) -> List<Pile> {
+  var piles = Piles()
+  if loaded.paths is some(codes) {
+    for site in sites.paths(loaded, codes) { piles.add(Entry(site, assumption)) }
   } else {
-    var blocks = sites.blocks(loaded, block_side)
-    blocks.retain(Site.needs_inspection)
-    blocks
+    for site in sites.blocks(loaded, block_side) {
+      entry = Entry(site, assumption)
+      if entry.needs_inspection() { piles.add(entry) }
+    }
   }
 
-  sites.rank(edit found, assumption)
-  found
+  piles.in_order()
 }
 
-pub fn write(loaded: Study, ranked: [Site], assumption: Assumption, add: fn([u8]) fails io.Error) {
+pub fn write(loaded: Study, ranked: [Pile], assumption: Assumption, add: fn([u8]) fails io.Error) {
   add("rank,{if loaded.paths is none { "block" } else { "path" }},{headings}\n")
-  for at, site in ranked { add(row(at + 1, site, assumption, loaded.frame)) }
+  for batch in ranked.chunks(64) {
+    for text in parallel.map(batch, pile => rows(pile, assumption, loaded.frame)) { add(text) }
+  }
 }
 
-fn row(rank: Int, site: Site, assumption: Assumption, whole: Frame) -> Text {
-  worst = site.worst.under(assumption)
-  (easting, northing) = whole.center(site.worst_cell(assumption))
-  "{rank},{site.id},{worst.threshold.class().name},"
-    + "{class_and_rain(site.worst.weak.threshold)},{class_and_rain(site.worst.strong.threshold)},"
-    + "{easting.to_fixed(2)},{northing.to_fixed(2)},"
-    + "{site.cells},{worst.cells_in_band},{worst.unknown_cells},{site.slide_cells}\n"
+pub fn rows(pile: Pile, assumption: Assumption, whole: Frame) -> List<u8> {
+  entries = pile.ranked()
+  var text = List<u8>(), row = Row {}
+  text.reserve(entries.size * usual_row_bytes)
+  for at, entry in entries {
+    row.spell(pile.first_rank + at, entry, assumption, whole)
+    text.extend(row.bytes[..row.size])
+  }
+
+  text
+}
+
+// Each `add` method writes one column and a comma.
+type Row { bytes: [u8; max_row_bytes] = [0; max_row_bytes], size: Size = 0 }
+
+fn Row.spell(edit self, rank: Int, entry: Entry, assumption: Assumption, whole: Frame) {
+  @size = 0
+  @add_whole(rank)
+  @add_whole(entry.id)
+  @add_class(entry.worst.class())
+  for column in Assumption.all {
+    worst = if column == assumption { entry.worst } else { entry.other }
+    @add_class(worst.class())
+    @add_rain(worst)
+  }
+
+  (easting, northing) = whole.center(entry.cell)
+  @add_two_places(easting)
+  @add_two_places(northing)
+  for count in [entry.cells, entry.cells_in_band, entry.unknown_cells, entry.slide_cells] {
+    @add_whole(count)
+  }
+
+  @bytes[@size - 1] = '\n'
+}
+
+fn Row.add_text(edit self, text: Str) {
+  @bytes[@size..][..text.size].copy_from(text)
+  @bytes[@size + text.size] = ','
+  @size += text.size + 1
+}
+
+inline fn Row.add_class(edit self, class: Class) {
+  @bytes[@size..][..16].copy_from(class_names.chunk(Int(class), 16))
+  @size += class.name.size + 1
 }
 
 // The rain is rounded down, so that a site never seems to take more than it does.
-fn class_and_rain(worst: Threshold) -> Text {
-  if not worst.rain.is_finite() { return "{worst.class().name}," }
-  "{worst.class().name},{((F64(worst.rain) * 100.0).floor() / 100.0).to_fixed(2)}"
+inline fn Row.add_rain(edit self, worst: Threshold) {
+  if not worst.rain.is_finite() { return @add_text("") }
+  @add_two_places((F64(worst.rain) * 100.0).floor() / 100.0)
 }
+
+// Gives what `to_fixed(2)` does, and leaves that the numbers that are negative, huge or near a tie.
+inline fn Row.add_two_places(edit self, number: F64) {
+  nearest = (number * 100.0).round_half_even()
+  if number >= 0.0
+      and (number * 100.0 - nearest).abs() < 0.49
+      and nearest.to_int(0, 1_000_000_000_000) is some(hundredths) {
+    @add_whole(hundredths / 100)
+    (tens, ones) = (u32(hundredths / 10 % 10), u32(hundredths % 10))
+    @bytes.store_le32(@size - 1, ".00,".bytes.load_le32(0) + (tens << 8) + (ones << 16))
+    @size += 3
+  } else {
+    @add_text(number.to_fixed(2))
+  }
+}
+
+inline fn Row.add_whole(edit self, number: Int) {
+  if not (0 <= number < 100_000_000) { return @add_text("{number}") }
+  digits = if number < 10_000 {
+    u64(four_digits[number]) << 32
+  } else {
+    u64(four_digits[number / 10_000]) | (u64(four_digits[number % 10_000]) << 32)
+  }
+
+  zeros = min(digits.trailing_zeros() / 8, 7)
+  @bytes.store_le64(@size, (digits | "00000000".bytes.load_le64(0)) >> (8 * zeros))
+  @size += 9 - zeros
+  @bytes[@size - 1] = ','
+}
+
+// For each number below 10,000, a byte for each of its digits, with the first in the lowest.
+const four_digits: List<u32> =
+  List.filled_by(10_000, n => n.zero_pad(4).bytes.load_le32(0) & 0x0f0f_0f0f)

@@ -6,7 +6,7 @@ import ./invalid { Invalid }
 import ./map_grids
 import ./picture
 import ./png
-import ./sites { Site }
+import ./ranking { Pile }
 import ./soils { Assumption }
 import ./study { Study }
 
@@ -30,19 +30,20 @@ pub fn refuse_to_replace_inputs(options: Options) {
   }
 }
 
-pub fn save(folder: Path, loaded: Study, assumption: Assumption, ranked: [Site], report: Str) {
+pub fn save(folder: Path, loaded: Study, assumption: Assumption, ranked: [Pile], report: Str) {
   io.make_folders(folder)
   _lock = io.lock("{folder}/")
 
   // If this run is cut short, no earlier run's map may be left beside its list.
   for output in reverse Output.all { io.remove("{folder}/{output.file_name}") }
 
+  top = ranking.top(ranked, picture.marked_sites)
   solved = loaded.solved.under(assumption)
   for output in Output.all {
     io.save_with("{folder}/{output.file_name}", add => match output {
       :bands => map_grids.write(:band, loaded.frame, solved, add)
       :rain => map_grids.write(:rain, loaded.frame, solved, add)
-      :picture => add(png.encode(picture.draw(loaded, assumption, ranked), picture.palette))
+      :picture => add(png.encode(picture.draw(loaded, assumption, top), picture.palette))
       :list => inspection.write(loaded, ranked, assumption, add)
       :report => add(report)
     })

@@ -3,7 +3,7 @@ import parallel
 import ./canvas { Canvas, Color, letter_height, letter_width }
 import ./frame { Frame }
 import ./layer
-import ./sites { Site }
+import ./ranking { Entry }
 import ./soils { Assumption }
 import ./study { Study }
 import ./threshold { Band }
@@ -23,7 +23,7 @@ const margin = 20
 const legend_width = 270
 const legend_height = 520
 const line_height = 30
-const marked_sites = 10
+pub const marked_sites = 10
 
 // The map is made of square tiles. A small grid has one cell in each, and a large one has many.
 data Scale { tile_cells: Int, tile_pixels: Int }
@@ -45,7 +45,7 @@ fn Scale.pixel(self, cell: Int) -> Int {
 
 fn color(band: Band) -> Color { u8(Int(band)) }
 
-pub fn draw(loaded: Study, assumption: Assumption, ranked: [Site]) -> Canvas {
+pub fn draw(loaded: Study, assumption: Assumption, ranked: [Entry]) -> Canvas {
   whole = loaded.frame
   scale = Scale(whole)
   (across, down) = (whole.columns.ceil_div(scale.tile_cells), whole.rows.ceil_div(scale.tile_cells))
@@ -59,7 +59,7 @@ pub fn draw(loaded: Study, assumption: Assumption, ranked: [Site]) -> Canvas {
   draw_tiles(edit drawn, tiles, scale.tile_pixels)
   for at, site in reverse ranked.first_items(marked_sites) {
     if not site.needs_inspection() { continue }
-    cell = site.worst_cell(assumption)
+    cell = site.cell
     draw_marker(
       edit drawn,
       scale.pixel(cell % whole.columns),

@@ -1,4 +1,4 @@
-// The places to inspect, which are paths or blocks of hillside, and their order.
+// The places to inspect, which are paths or blocks of hillside.
 import parallel
 import ./frame { Side }
 import ./layer { Code }
@@ -54,10 +54,6 @@ fn Site.add(edit self, cell: Int, loaded: Study) {
 
 fn Worst.is_stable(self) -> Bool { @threshold.class() is :always_stable }
 
-pub fn Site.needs_inspection(self) -> Bool {
-  not (@worst.weak.is_stable() and @worst.strong.is_stable())
-}
-
 // Where to look. If the site is stable under this assumption, the other one may still say.
 pub fn Site.worst_cell(self, assumption: Assumption) -> Int {
   worst = @worst.under(assumption)
@@ -88,30 +84,4 @@ pub fn blocks(loaded: Study, side: Side) -> List<Site> {
 
     site
   })
-}
-
-// Puts the sites that take the least rain first. Ties go by the other assumption, then by how
-// much ground is in the worst band, and then by how much has slid before.
-pub fn rank(edit sites: List<Site>, assumption: Assumption) {
-  claim is_permutation(sites, old sites)
-  claim every later in 0..sites.size {
-    every earlier in 0..later {
-      sites[earlier].worst.under(assumption).threshold.urgency()
-        <= sites[later].worst.under(assumption).threshold.urgency()
-    }
-  }
-
-  sites.sort_by(
-    site => (
-      site.urgency(assumption),
-      site.urgency(assumption.other()),
-      -site.worst.under(assumption).cells_in_band,
-      -site.slide_cells,
-      site.id,
-    )
-  )
-}
-
-fn Site.urgency(self, assumption: Assumption) -> F64 {
-  @worst.under(assumption).threshold.urgency()
 }

@@ -1,5 +1,6 @@
 import ./frame { Frame }
 import ./layer { Survey }
+import ./ranking { Entry }
 
 // From the most urgent to the least. The two storms share a band.
 table Sample | rain: F32      | band: Int {
@@ -31,6 +32,12 @@ fn study_of(spots: [Spot], columns: Side, rows: Side) -> Study {
   }
 }
 
+fn ranked(found: [Site], assumption: Assumption) -> List<Entry> {
+  var piles = ranking.Piles()
+  for site in found { piles.add(Entry(site, assumption)) }
+  ranking.top(piles.in_order(), found.size)
+}
+
 test "paths are summed up and ranked as a slow model does it" (
   spots: List<Spot>,
   assumption: Assumption,
@@ -49,13 +56,14 @@ test "paths are summed up and ranked as a slow model does it" (
     )
   }
 
-  var found = paths(study_of(spots, max(spots.size, 1), 1), spots.map(spot => u32(spot.path)))
-  rank(edit found, assumption)
+  gathered = paths(study_of(spots, max(spots.size, 1), 1), spots.map(spot => u32(spot.path)))
+  found = ranked(gathered, assumption)
   expect found.size == expected.size
   for at, (sample, _, in_band, slid, path, unknown_cells) in expected.sorted() {
-    worst = found[at].worst.under(assumption)
-    expect worst.threshold.rain.bits() == Sample.all[sample].rain.bits()
-    expect (worst.cells_in_band, worst.unknown_cells) == (-in_band, unknown_cells)
+    site = gathered.first_where(site => site.id == path) else panic("it was found")
+    worst = site.worst.under(assumption)
+    expect found[at].worst.rain.bits() == Sample.all[sample].rain.bits()
+    expect (found[at].cells_in_band, found[at].unknown_cells) == (-in_band, unknown_cells)
     expect (found[at].id, found[at].slide_cells) == (path, -slid)
     spot = spots[worst.cell]
     expect spot.path == path
@@ -67,18 +75,16 @@ test "blocks cover every cell once, even at ragged edges" {
   var spots = List.filled(15, Spot { weak: :stable, path: 0 })
   spots[8].weak = :unknown
   spots[14].weak = :storm
-  var found = blocks(study_of(spots, 5, 3), 2)
+  found = blocks(study_of(spots, 5, 3), 2)
   expect found.map(site => site.cells) == [4, 4, 2, 2, 2, 1]
-  rank(edit found, :weak)
-  expect found.map(site => site.id) == [6, 2, 1, 3, 4, 5]
-  expect found.map(site => site.worst.weak.cell) == [14, 8, 0, 4, 10, 12]
+  expect ranked(found, :weak).map(site => site.id) == [6, 2, 1, 3, 4, 5]
+  expect ranked(found, :weak).map(site => site.cell) == [14, 8, 0, 4, 10, 12]
 }
 
 test "a short path that only weak soil would tip comes before a long one that nothing would" {
   var spots = List.filled(5, Spot { weak: :stable, path: 0 })
   spots[4].weak = :storm
-  var found = paths(study_of(spots, 5, 1), [1, 1, 1, 2, 2])
-  rank(edit found, :strong)
+  found = ranked(paths(study_of(spots, 5, 1), [1, 1, 1, 2, 2]), :strong)
   expect found.map(site => (site.id, site.needs_inspection())) == [(2, true), (1, false)]
-  expect found[0].worst_cell(:strong) == 4
+  expect found[0].cell == 4
 }

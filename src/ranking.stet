@@ -1,0 +1,150 @@
+// The order of the inspection list.
+//
+// A city has hundreds of thousands of blocks. So as each site is finished, its entry is packed into
+// a few bytes, on a *pile* of entries that rank near it. Each pile is later ranked by itself.
+import leb128
+import ./sites { Site }
+import ./soils { Assumption }
+import ./threshold { Threshold }
+
+// What the list says of a site, under the chosen assumption.
+pub data Entry {
+  id: Int,
+  worst: Threshold,
+  other: Threshold,  // its worst cell under the other assumption
+  cell: Int,         // where to look
+  cells: Int,
+  cells_in_band: Int,
+  unknown_cells: Int,
+  slide_cells: Int,
+}
+
+pub fn Entry.new(site: Site, assumption: Assumption) -> Entry {
+  worst = site.worst.under(assumption)
+  Entry {
+    id: site.id,
+    worst: worst.threshold,
+    other: site.worst.under(assumption.other()).threshold,
+    cell: site.worst_cell(assumption),
+    cells: site.cells,
+    cells_in_band: worst.cells_in_band,
+    unknown_cells: worst.unknown_cells,
+    slide_cells: site.slide_cells,
+  }
+}
+
+pub fn Entry.needs_inspection(self) -> Bool {
+  not (@worst.class() is :always_stable and @other.class() is :always_stable)
+}
+
+// Puts the sites that take the least rain first. Ties go by the other assumption, then by how
+// much ground is in the worst band, and then by how much has slid before.
+pub fn rank(edit entries: List<Entry>) {
+  tested claim is_permutation(entries, old entries)
+  tested claim every later in 0..entries.size {
+    every earlier in 0..later {
+      entries[earlier].worst.urgency() <= entries[later].worst.urgency()
+    }
+  }
+
+  entries.sort_by(
+    entry => (
+      entry.worst.urgency(),
+      entry.other.urgency(),
+      -entry.cells_in_band,
+      -entry.slide_cells,
+      entry.id,
+    )
+  )
+}
+
+pub type Pile { bytes: List<u8> = [], count: Size = 0, pub readonly first_rank: Int = 1 }
+
+fn Pile.add(edit self, entry: Entry) {
+  @bytes.put_le32(entry.worst.rain.bits())
+  @bytes.put_le32(entry.other.rain.bits())
+  for number in [
+    entry.id,
+    entry.cell,
+    entry.cells,
+    entry.cells_in_band,
+    entry.unknown_cells,
+    entry.slide_cells,
+  ] {
+    leb128.put(edit @bytes, u64(number))
+  }
+
+  @count += 1
+}
+
+pub fn Pile.ranked(self) -> List<Entry> {
+  var entries = List<Entry>(), at = 0
+  entries.reserve(@count)
+  while at < @bytes.size {
+    worst = Threshold { rain: F32.from_bits(@bytes.load_le32(at)) }
+    other = Threshold { rain: F32.from_bits(@bytes.load_le32(at + 4)) }
+    at += 8
+    var numbers = [0; 6]
+    for edit number in numbers {
+      number = Int(leb128.read(@bytes, edit at) else panic("an entry has six numbers"))
+    }
+
+    [id, cell, cells, cells_in_band, unknown_cells, slide_cells] = numbers
+    entries.push(Entry { id, worst, other, cell, cells, cells_in_band, unknown_cells, slide_cells })
+  }
+
+  rank(edit entries)
+  entries
+}
+
+pub type Piles { by_number: Map<Int, Pile> }
+
+pub fn Piles.new() -> Piles { Piles { by_number: Map() } }
+
+pub fn Piles.add(edit self, entry: Entry) {
+  @by_number.get_or_insert(pile_number(entry), Pile {}).add(entry)
+}
+
+// Returns the piles from the top of the list to its end.
+pub fn Piles.in_order(take self) -> List<Pile> {
+  var piles = List<Pile>(), next_rank = 1
+  for number in @by_number.keys().sorted() {
+    var pile = @by_number.swap_remove(number) else panic("it's one of the keys")
+    pile.first_rank = next_rank
+    next_rank += pile.count
+    piles.push(pile)
+  }
+
+  piles
+}
+
+// Returns the first entries of the list.
+pub fn top(piles: [Pile], count: Size) -> List<Entry> {
+  var entries = List<Entry>()
+  for pile in piles {
+    if entries.size >= count { break }
+    entries.extend(pile.ranked().first_items(count - entries.size))
+  }
+
+  entries
+}
+
+// A pile with a lower number has only entries that rank higher. Many sites have no rainfall to set
+// them apart, so those are spread over piles by the ways that ties are broken.
+fn pile_number(entry: Entry) -> Int {
+  by_worst = coarse_urgency(entry.worst) << 24
+  if entry.worst.class() is :rain_dependent { return by_worst }
+  by_both = by_worst + (coarse_urgency(entry.other) << 8)
+  if entry.other.class() is :rain_dependent { return by_both }
+  by_both + 255 - min(entry.cells_in_band, 255)
+}
+
+// Rainfalls share a number only if they're within a sixteenth of each other.
+fn coarse_urgency(worst: Threshold) -> Int {
+  match worst.class() {
+    :always_unstable => 0
+    :rain_dependent => 1 + Int(worst.rain.bits() >> 19)
+    :unknown => 0xfffe
+    :always_stable => 0xffff
+  }
+}

@@ -1,0 +1,44 @@
+import sim
+
+// Many of these tie, or fall on the edge of a pile.
+fn any_threshold() -> Threshold {
+  Threshold {
+    rain: sim.one_of([
+      F32(0.0),
+      1e-45,
+      1e-30,
+      15.999999,
+      16.0,
+      16.5,
+      17.0,
+      3.4e38,
+      F32.nan(),
+      F32.infinity(),
+    ]),
+  }
+}
+
+fn any_count() -> Int { sim.one_of([0, 1, 127, 128, 254, 255, 256, 1 << 40]) }
+
+test "the piles, one after another, are the whole list in order" (size: u8) {
+  var entries = List.filled_by(size, id => Entry {
+    id,
+    worst: any_threshold(),
+    other: any_threshold(),
+    cell: any_count(),
+    cells: any_count(),
+    cells_in_band: any_count(),
+    unknown_cells: any_count(),
+    slide_cells: any_count(),
+  })
+
+  var unordered = Piles()
+  for entry in reverse entries { unordered.add(entry) }
+  piles = unordered.in_order()
+  rank(edit entries)
+  expect "{piles.flat_map(Pile.ranked)}" == "{entries}"
+  expect "{top(piles, 10)}" == "{entries.first_items(10)}"
+  for pile in piles {
+    expect pile.ranked()[0].id == entries[pile.first_rank - 1].id
+  }
+}
