@@ -2,6 +2,7 @@
 import csv
 import ./invalid { Invalid }
 import ./layer { Code }
+import ./runs { Run }
 import ./strength { Cohesion, Conductivity, Friction, Strength, UnitWeight }
 import ./terrain { no_soil }
 
@@ -73,19 +74,12 @@ fn Row.strong(self) -> Strength {
   Strength(@strong_cohesion, @strong_friction, @unit_weight, @strong_conductivity)
 }
 
-// Returns each cell's position in the table. A code that the table lacks counts as missing data,
+// Returns each run's position in the table. A code that the table lacks counts as missing data,
 // and is added to `unlisted`.
-pub fn Soils.look_up(self, codes: [Code], edit unlisted: Set<Code>) -> List<u16> {
-  var positions = List.filled(codes.size, no_soil), previous = layer.no_code, position = no_soil
-  for at, code in codes {
-    if code != previous {  // Soils come in patches, so most cells need no search.
-      previous = code
-      position = @positions.get(code) else no_soil
-      if position == no_soil and code != layer.no_code { unlisted.add(code) }
-    }
-
-    positions[at] = position
-  }
-
-  positions
+pub fn Soils.look_up(self, codes: [Run<Code>], edit unlisted: Set<Code>) -> List<Run<u16>> {
+  codes.map(run => {
+    position = @positions.get(run.value) else no_soil
+    if position == no_soil and run.value != layer.no_code { unlisted.add(run.value) }
+    Run { value: position, start: run.start, end: run.end }
+  })
 }

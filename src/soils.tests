@@ -19,8 +19,8 @@ test "each row gives a weak and a strong soil" {
 test "a code that the table lacks is missing data" {
   soils = with_rows("7,sand,18,0,2,30,34,5,20\n0,clay,17,4,9,20,26,0.1,1")
   var unlisted = Set<Code>()
-  expect soils.look_up([layer.no_code, 0, 0, 3, 3, 7, layer.no_code], edit unlisted)
-    == [no_soil, 1, 1, no_soil, no_soil, 0, no_soil]
+  expect soils.look_up(runs.of([layer.no_code, 0, 0, 3, 3, 7, layer.no_code]), edit unlisted)
+    == runs.of([no_soil, 1, 1, no_soil, no_soil, 0, no_soil])
   expect unlisted == Set.of([3])
 }
 

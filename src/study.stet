@@ -6,7 +6,9 @@ import ./grid { Grid }
 import ./invalid { Invalid }
 import ./layer { Code, Layer, Survey }
 import ./command_line { Options }
+import ./runs
 import ./soils { Both }
+import ./strength { Strength }
 import ./terrain { Terrain }
 import ./threshold { Threshold }
 
@@ -25,10 +27,10 @@ pub fn load(options: Options) -> Study {
 
   Grid { frame: whole, cells: slopes } = read_grid(options.slope, layer.slope())
   var unlisted_soils = Set<Code>()
-  hillside = Terrain {
+  var hillside = Terrain {
     slopes,
     soils: known_soils.look_up(
-      read_aligned(options.soil, layer.codes(), whole),
+      runs.of(read_aligned(options.soil, layer.codes(), whole)),
       edit unlisted_soils,
     ),
     depths: read_aligned(options.depth, layer.depth(), whole),
@@ -36,14 +38,27 @@ pub fn load(options: Options) -> Study {
     cell_width: F32(whole.cell_width),
   }
 
+  hillside.slopes.grow_by(terrain.lanes, 0.0)
+  hillside.depths.grow_by(terrain.lanes, 0.0)
+  hillside.areas.grow_by(terrain.lanes, 0.0)
   strengths = known_soils.strengths
   Study {
     frame: whole,
-    solved: Both { weak: hillside.solve(strengths.weak), strong: hillside.solve(strengths.strong) },
+    solved: Both {
+      weak: solve(hillside, strengths.weak),
+      strong: solve(hillside, strengths.strong),
+    },
     slides: read_aligned(options.slides, layer.slides(), whole),
     paths: options.paths.map(file => read_aligned(file, layer.codes(), whole)),
     unlisted_soils,
   }
+}
+
+fn solve(hillside: Terrain, strengths: [Strength]) -> List<Threshold> {
+  var solved = List.filled(hillside.slopes.size, threshold.unknown)
+  hillside.solve(strengths, edit solved)
+  solved.truncate(solved.size - terrain.lanes)
+  solved
 }
 
 fn read_grid<T: Plain>(file: cli.File, kind: Layer<T>) -> Grid<T> {
