@@ -1,17 +1,40 @@
 // Tests an assumption against the mapped past slides.
+import masks
+import cpu/simd512
 import ./layer { Survey }
+import ./runs { Run }
 import ./soils { Assumption, Both }
-import ./threshold { Band, Threshold, band_count }
+import ./threshold { Band, BandNumber, band_count }
 
 // How many cells there are of each band and survey result.
 pub type Fit { counts: [[Int; 3]; band_count] }
 
-pub fn Fit.new(solved: [Threshold], slides: [Survey]) -> Fit {
-  require solved.size == slides.size
+pub fn Fit.new() -> Fit { Fit { counts: [[0; 3]; band_count] } }
 
-  var counts = [[0; 3]; band_count]
-  for at, cell in solved { counts[Int(cell.band())][Int(slides[at])] += 1 }
-  Fit { counts }
+// Counts the cells in the runs, 64 at a time. `bands` has that many spare ones at its end.
+pub simd fn of(bands: [BandNumber], slides: [Run<Survey>]) -> Fit {
+  simd512.enable()
+  var tested = Fit()
+  for run in slides {
+    var counts = [0; band_count]
+    for at in run.start..run.end by 64 {
+      group = bands[at..at + 64]
+      in_run = u64.max_value() >> (64 - min(run.end - at, 64))
+      for band in 0..band_count {
+        counts[band] += (masks.bitmask_x64(k => group[k] == u8(band)) & in_run).count_ones()
+      }
+    }
+
+    for band in 0..band_count { tested.counts[band][Int(run.value)] += counts[band] }
+  }
+
+  tested
+}
+
+pub fn Fit.merge(edit self, other: Fit) {
+  for band in 0..band_count {
+    for survey in 0..3 { @counts[band][survey] += other.counts[band][survey] }
+  }
 }
 
 pub fn Fit.count(self, band: Band, survey: Survey) -> Int { @counts[Int(band)][Int(survey)] }

@@ -9,7 +9,9 @@ table Sample | rain: F32 {
 }
 
 fn score_of(cells: [(Sample, Survey)]) -> F64? {
-  Fit(cells.map(cell => Threshold { rain: cell.0.rain }), cells.map(cell => cell.1)).score()
+  var bands = cells.map(cell => threshold.Threshold { rain: cell.0.rain }.band().number())
+  bands.grow_by(64, 0)
+  of(bands, runs.of(cells.map(cell => cell.1))).score()
 }
 
 expect score_of([(:drizzle, :slide), (:stable, :no_slide), (:unknown, :slide)]) == 1.0

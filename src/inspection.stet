@@ -1,11 +1,9 @@
 // The ranked inspection list.
-import io
-import parallel
-import ./frame { Frame, Side }
-import ./ranking { Entry, Pile, Piles }
-import ./sites
+import cores
+import ./frame { Frame }
+import ./outputs { Draft }
+import ./ranking { Entry, Pile }
 import ./soils { Assumption }
-import ./study { Study }
 import ./threshold { Class, Threshold }
 
 const headings = "class,weak_class,weak_mm_day,strong_class,strong_mm_day,"
@@ -18,29 +16,18 @@ const usual_row_bytes = 112
 // Each class's name and a comma, padded to 16 bytes.
 const class_names: List<u8> = Class.all.flat_map(class => "{class.name},".pad_end(16).into_bytes())
 
-// Returns every path, or without paths, every block that isn't known to be stable throughout.
-pub fn list(loaded: Study, assumption: Assumption, block_side: Side) -> List<Pile> {
-  var piles = Piles()
-  if loaded.paths is some(codes) {
-    for site in sites.paths(loaded, codes) { piles.add(Entry(site, assumption)) }
-  } else {
-    for site in sites.blocks(loaded, block_side) {
-      entry = Entry(site, assumption)
-      if entry.needs_inspection() { piles.add(entry) }
-    }
-  }
-
-  piles.in_order()
+pub fn write(list: Draft, piles: [Pile], assumption: Assumption, whole: Frame, has_paths: Bool) {
+  start = list.write_at(0, "rank,{if has_paths { "path" } else { "block" }},{headings}\n")
+  _ = cores.fold(
+    piles,
+    :in_order,
+    start,
+    pile => rows(pile, assumption, whole),
+    (edit offset, take text) => { offset = list.write_at(offset, text) },
+  )
 }
 
-pub fn write(loaded: Study, ranked: [Pile], assumption: Assumption, add: fn([u8]) fails io.Error) {
-  add("rank,{if loaded.paths is none { "block" } else { "path" }},{headings}\n")
-  for batch in ranked.chunks(64) {
-    for text in parallel.map(batch, pile => rows(pile, assumption, loaded.frame)) { add(text) }
-  }
-}
-
-pub fn rows(pile: Pile, assumption: Assumption, whole: Frame) -> List<u8> {
+fn rows(pile: Pile, assumption: Assumption, whole: Frame) -> List<u8> {
   entries = pile.ranked()
   var text = List<u8>(), row = Row {}
   text.reserve(entries.size * usual_row_bytes)

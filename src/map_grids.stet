@@ -1,18 +1,13 @@
 // Writes the map as Esri ASCII grids, for a GIS.
-import io
 import masks
-import parallel
 import cpu/simd512
 import ./frame { Frame }
 import ./rain_text { Speller }
+import ./strips { Plan, Strip }
 import ./threshold { Band, BandNumber, Threshold }
-
-pub type Quantity = band | rain
 
 const no_data = "-9999"
 const no_data_run: List<u8> = copy "{no_data} ".repeat(32).bytes
-const cells_per_job = 1 << 15
-const jobs_per_batch = 64
 
 table band_code(band: Band) -> Str {
   :always_unstable => "1"
@@ -26,63 +21,40 @@ table band_code(band: Band) -> Str {
   :unknown         => no_data
 }
 
-pub fn write(quantity: Quantity, whole: Frame, solved: [Threshold], add: fn([u8]) fails io.Error) {
-  add(whole.header(no_data))
-  job_count = solved.size.ceil_div(cells_per_job)
-  for first_job in 0..job_count by jobs_per_batch {
-    pieces = parallel.filled_by(min(jobs_per_batch, job_count - first_job), job => {
-      first = (first_job + job) * cells_per_job
-      piece(
-        quantity,
-        solved[first..].first_items(cells_per_job),
-        first % whole.columns,
-        whole.columns,
-      )
-    })
+// One strip's text in one of the grids. The first strip's begins with the header.
+pub type Page { whole: Frame, header: Text, speller: Speller, bytes: List<u8>, size: Size = 0 }
 
-    for text in pieces { add(text) }
+pub fn Page.new(plan: Plan) -> Page {
+  header = plan.frame.header(no_data)
+  bytes = List.filled(header.size + plan.most_cells() * rain_text.max_cell_bytes, u8(0))
+  Page { whole: plan.frame, header, speller: Speller(), bytes }
+}
+
+pub fn Page.text(self) -> [u8] { @bytes[..@size] }
+
+pub fn Page.spell_bands(edit self, strip: Strip, bands: [BandNumber]) {
+  @begin(strip)
+  for row in bands[..strip.cell_count()].chunks(strip.columns) {
+    @end_row(strip, write_bands(row, edit @bytes, @size))
   }
 }
 
-fn piece(quantity: Quantity, cells: [Threshold], first_column: Int, columns: Int) -> List<u8> {
-  var text = List.filled(cells.size * rain_text.max_cell_bytes, u8(0))
-  size = match quantity {
-    :band => {
-      var bands = List.filled(cells.size, Band.unknown.number())
-      threshold.find_bands(cells, edit bands)
-      in_rows(cells.size, first_column, columns, edit text, (from, to, edit out, at) => {
-        write_bands(bands[from..to], edit out, at)
-      })
-    }
-    :rain => {
-      var speller = Speller()
-      in_rows(cells.size, first_column, columns, edit text, (from, to, edit out, at) => {
-        speller.write(cells[from..to], edit out, at)
-      })
-    }
+pub fn Page.spell_rain(edit self, strip: Strip, cells: [Threshold]) {
+  @begin(strip)
+  for row in cells[..strip.cell_count()].chunks(strip.columns) {
+    @end_row(strip, @speller.write(row, edit @bytes, @size))
   }
-
-  copy text[..size]
 }
 
-// Has `write_cells` write each row's cells, with a space after each, and turns the space at the end
-// of a row into a newline. Returns the size of the text.
-fn in_rows(
-  count: Size,
-  first_column: Int,
-  columns: Int,
-  edit text: [u8],
-  write_cells: fn(Size, Size, edit [u8], Size) -> Size,
-) -> Size {
-  var from: Size = 0, row_end = columns - first_column, size: Size = 0
-  while from < count {
-    to = min(row_end, count)
-    size = write_cells(from, to, edit text, size)
-    if to == row_end { text[size - 1] = '\n' }
-    (from, row_end) = (to, row_end + columns)
-  }
+fn Page.begin(edit self, strip: Strip) {
+  @size = if strip.number == 0 { @header.size } else { 0 }
+  @bytes[..@size].copy_from(@header.bytes[..@size])
+}
 
-  size
+// The space after the grid's last column becomes a newline.
+fn Page.end_row(edit self, strip: Strip, end: Size) {
+  @size = end
+  if strip.left + strip.columns == @whole.columns { @bytes[end - 1] = '\n' }
 }
 
 // Writes each band's code and a space, from `start` on, and returns where they end. It writes 32

@@ -1,7 +1,22 @@
+type Quantity = band | rain
+
+const strip_cells = 100
+
 fn written(quantity: Quantity, columns: frame.Side, rains: [F32]) -> Text {
   whole = Frame { columns, rows: rains.size / columns, west: 0.0, south: 0.0, cell_width: 1.0 }
-  var text = List<u8>()
-  write(quantity, whole, rains.map(rain => Threshold { rain }), bytes => text.extend(bytes))
+  plan = Plan(whole, strip_cells, 1)
+  var text = List<u8>(), page = Page(plan)
+  for number in 0..plan.count() {
+    strip = plan.strip(number)
+    cells = rains[strip.first_cell..].map(rain => Threshold { rain })
+    match quantity {
+      :band => page.spell_bands(strip, cells.map(cell => cell.band().number()))
+      :rain => page.spell_rain(strip, cells)
+    }
+
+    text.extend(page.text())
+  }
+
   text[whole.header(no_data).size..].utf8_lossy()
 }
 
@@ -11,9 +26,10 @@ test "each band has a code of its own, and unknown is no data" {
   expect written(:rain, 3, rains) == "0 0.125 10.000001\n50 51 200\n999 -1 -9999\n"
 }
 
-test "rows stay whole where one job ends and the next begins" {
-  rows = cells_per_job / 3 + 2
+test "rows stay whole where one strip ends and the next begins" {
+  rows = strip_cells / 3 + 2
   expect written(:rain, 3, List.filled_by(rows * 3, i => F32(i % 3))) == "0 1 2\n".repeat(rows)
+  expect written(:rain, 250, List.filled(500, 0.0)) == ("0 ".repeat(249) + "0\n").repeat(2)
 }
 
 test "a long row has the codes that each cell has alone" (stretches: List<(Band, u8)>) {

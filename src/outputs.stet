@@ -1,14 +1,9 @@
 // Saves a run's results in the output folder.
+import file_changes { SaveOptions }
 import io
+import system { FileId, OpenFile }
 import ./command_line { Options }
-import ./inspection
 import ./invalid { Invalid }
-import ./map_grids
-import ./picture
-import ./png
-import ./ranking { Pile }
-import ./soils { Assumption }
-import ./study { Study }
 
 table Output | file_name: Str {
   bands      | "bands.asc"
@@ -30,22 +25,44 @@ pub fn refuse_to_replace_inputs(options: Options) {
   }
 }
 
-pub fn save(folder: Path, loaded: Study, assumption: Assumption, ranked: [Pile], report: Str) {
-  io.make_folders(folder)
-  _lock = io.lock("{folder}/")
+// Removes an earlier run's results. If this run is cut short, no older map may be left beside its
+// list.
+pub fn clear(folder: io.Folder) {
+  for output in reverse Output.all { folder.remove(output.file_name) }
+}
 
-  // If this run is cut short, no earlier run's map may be left beside its list.
-  for output in reverse Output.all { io.remove("{folder}/{output.file_name}") }
+// A result that doesn't have its name yet. Any core may write to it.
+pub type Draft { file: FileId, name: Text }
 
-  top = ranking.top(ranked, picture.marked_sites)
-  solved = loaded.solved.under(assumption)
-  for output in Output.all {
-    io.save_with("{folder}/{output.file_name}", add => match output {
-      :bands => map_grids.write(:band, loaded.frame, solved, add)
-      :rain => map_grids.write(:rain, loaded.frame, solved, add)
-      :picture => add(png.encode(picture.draw(loaded, assumption, top), picture.palette))
-      :list => inspection.write(loaded, ranked, assumption, add)
-      :report => add(report)
-    })
-  }
+pub data Drafts { bands: Draft, rain: Draft, picture: Draft, list: Draft }
+
+// Returns the offset after what it wrote.
+pub fn Draft.write_at(self, offset: Size, bytes: [u8]) -> Size {
+  OpenFile.write_at(@file, offset, bytes) catch reason { fail io.Error { path: @name, reason } }
+  offset + bytes.size
+}
+
+// Has `fill` write the drafts and return the report, and then saves them all.
+pub fn with_drafts<E>(folder: io.Folder, fill: fn(Drafts) -> Text fails E | io.Error) -> Text {
+  report = with_draft(folder, :list, list => with_draft(folder, :picture, picture => {
+    with_draft(folder, :rain, rain => with_draft(folder, :bands, bands => {
+      fill(Drafts { bands, rain, picture, list })
+    }))
+  }))
+
+  folder.save(Output.report.file_name, report)
+  report
+}
+
+fn with_draft<E>(
+  folder: io.Folder,
+  output: Output,
+  fill: fn(Draft) -> Text fails E | io.Error,
+) -> Text {
+  options = SaveOptions { mode: 0o666, overwrite: :anything }
+  file_changes.with_uncommitted_file_in(folder, output.file_name, options, pending => {
+    report = fill(Draft { file: pending.file, name: folder.name_of(output.file_name) })
+    pending.commit()
+    report
+  })
 }

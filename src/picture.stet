@@ -1,12 +1,10 @@
 // Draws the banded map, with past slides, paths, the top of the list and a legend.
-import parallel
 import ./canvas { Canvas, Color, letter_height, letter_width }
 import ./frame { Frame }
-import ./layer
 import ./ranking { Entry }
 import ./soils { Assumption }
-import ./study { Study }
 import ./threshold { Band }
+import ./tiles { Tiles, max_tiles }
 
 // The bands come first, in their order. Darker is more urgent, and no red is set against green.
 pub const palette: [u32; 12] = [
@@ -18,25 +16,13 @@ const white: Color = 9
 const black: Color = 10
 const blue: Color = 11
 
-const max_map_pixels = 1200
 const margin = 20
 const legend_width = 270
 const legend_height = 520
 const line_height = 30
 pub const marked_sites = 10
 
-// The map is made of square tiles. A small grid has one cell in each, and a large one has many.
 data Scale { tile_cells: Int, tile_pixels: Int }
-
-data Tile { band: Band = :always_stable, has_slide: Bool = false, has_path: Bool = false }
-
-fn Scale.new(whole: Frame) -> Scale {
-  longest = max(whole.columns, whole.rows)
-  Scale {
-    tile_cells: longest.ceil_div(max_map_pixels),
-    tile_pixels: max(max_map_pixels / longest, 1),
-  }
-}
 
 // The pixel in the middle of the tile that has this row or column of cells.
 fn Scale.pixel(self, cell: Int) -> Int {
@@ -45,13 +31,12 @@ fn Scale.pixel(self, cell: Int) -> Int {
 
 fn color(band: Band) -> Color { u8(Int(band)) }
 
-pub fn draw(loaded: Study, assumption: Assumption, ranked: [Entry]) -> Canvas {
-  whole = loaded.frame
-  scale = Scale(whole)
-  (across, down) = (whole.columns.ceil_div(scale.tile_cells), whole.rows.ceil_div(scale.tile_cells))
-  tiles = parallel.filled_by(down, y => {
-    List.filled_by(across, x => tile_at(loaded, assumption, x, y, scale.tile_cells))
-  })
+pub fn draw(whole: Frame, tiles: Tiles, assumption: Assumption, ranked: [Entry]) -> Canvas {
+  (across, down) = (tiles.across, tiles.down)
+  scale = Scale {
+    tile_cells: tiles.side,
+    tile_pixels: max(max_tiles / max(whole.columns, whole.rows), 1),
+  }
 
   legend_left = across * scale.tile_pixels + 2 * margin
   height = max(down * scale.tile_pixels + 2 * margin, legend_height)
@@ -74,37 +59,18 @@ pub fn draw(loaded: Study, assumption: Assumption, ranked: [Entry]) -> Canvas {
   drawn
 }
 
-// A tile shows its most urgent cell, so shrinking the map hides no danger and no missing data
-// behind stable ground.
-fn tile_at(loaded: Study, assumption: Assumption, x: Int, y: Int, side: Int) -> Tile {
-  whole = loaded.frame
-  solved = loaded.solved.under(assumption)
-  var tile = Tile {}
-  for row in y * side..min((y + 1) * side, whole.rows) {
-    for column in x * side..min((x + 1) * side, whole.columns) {
-      cell = row * whole.columns + column
-      band = solved[cell].band()
-      if Int(band) < Int(tile.band) { tile.band = band }
-      if loaded.slides[cell] is :slide { tile.has_slide = true }
-      if loaded.paths is some(codes) and layer.is_path(codes[cell]) { tile.has_path = true }
-    }
-  }
-
-  tile
-}
-
 // Paths are dotted and slides are outlined, so that the band beneath them can be seen.
-fn draw_tiles(edit drawn: Canvas, tiles: [List<Tile>], size: Int) {
+fn draw_tiles(edit drawn: Canvas, tiles: Tiles, size: Int) {
   (inset, pen) = ((size + 1) / 4, size / 5 + 1)
-  for y, row in tiles {
-    for x, tile in row {
+  for y in 0..tiles.down {
+    for x, tile in tiles.row(y) {
       (left, top) = (margin + x * size, margin + y * size)
-      drawn.fill(left, top, size, size, color(tile.band))
-      if tile.has_path {
+      drawn.fill(left, top, size, size, tile.band())
+      if tile.has_path() {
         drawn.fill(left + inset, top + inset, size - 2 * inset, size - 2 * inset, blue)
       }
 
-      if not tile.has_slide { continue }
+      if not tile.has_slide() { continue }
       if not has_slide(tiles, x, y - 1) { drawn.fill(left, top, size, pen, black) }
       if not has_slide(tiles, x, y + 1) { drawn.fill(left, top + size - pen, size, pen, black) }
       if not has_slide(tiles, x - 1, y) { drawn.fill(left, top, pen, size, black) }
@@ -113,8 +79,8 @@ fn draw_tiles(edit drawn: Canvas, tiles: [List<Tile>], size: Int) {
   }
 }
 
-fn has_slide(tiles: [List<Tile>], x: Int, y: Int) -> Bool {
-  tiles.get(y) is some(row) and row.get(x) is some(tile) and tile.has_slide
+fn has_slide(tiles: Tiles, x: Int, y: Int) -> Bool {
+  0 <= y < tiles.down and tiles.row(y).get(x) is some(tile) and tile.has_slide()
 }
 
 fn draw_box(edit drawn: Canvas, left: Int, top: Int, width: Int, height: Int, inside: Color) {

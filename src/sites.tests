@@ -1,6 +1,5 @@
-import ./frame { Frame }
 import ./layer { Survey }
-import ./ranking { Entry }
+import ./runs
 
 // From the most urgent to the least. The two storms share a band.
 table Sample | rain: F32      | band: Int {
@@ -19,23 +18,34 @@ data Spot {
   path: u8 where it <= 3,
 }
 
-fn study_of(spots: [Spot], columns: Side, rows: Side) -> Study {
-  Study {
-    frame: Frame { columns, rows, west: 0.0, south: 0.0, cell_width: 1.0 },
-    solved: Both {
-      weak: spots.map(spot => Threshold { rain: spot.weak.rain }),
-      strong: spots.map(spot => Threshold { rain: spot.strong.rain }),
-    },
-    slides: spots.map(spot => spot.survey),
-    paths: none,
-    unlisted_soils: Set(),
-  }
+fn solved_as(samples: [Sample]) -> Solved {
+  var cells = samples.map(sample => Threshold { rain: sample.rain })
+  cells.grow_by(ground.spare_cells, threshold.always_unstable)
+  Solved { cells, bands: cells.map(cell => cell.band().number()) }
 }
 
-fn ranked(found: [Site], assumption: Assumption) -> List<Entry> {
-  var piles = ranking.Piles()
-  for site in found { piles.add(Entry(site, assumption)) }
-  ranking.top(piles.in_order(), found.size)
+// Ranks the blocks if there's a side, and otherwise the paths.
+fn ranked(spots: [Spot], columns: Side, side: Side?, assumption: Assumption) -> List<Entry> {
+  if spots.is_empty() { return [] }
+  whole = Frame { columns, rows: spots.size / columns, west: 0.0, south: 0.0, cell_width: 1.0 }
+  plan = strips.Plan(whole, each(2, 5, 100), 1)
+  var found = Sites(assumption), here = Ground(plan), pieces = List<Piece>()
+  for number in 0..plan.count() {
+    strip = plan.strip(number)
+    part = spots[strip.first_cell..][..strip.cell_count()]
+    here.solved.weak = solved_as(part.map(spot => spot.weak))
+    here.solved.strong = solved_as(part.map(spot => spot.strong))
+    here.slides = runs.of(part.map(spot => spot.survey))
+    here.paths = runs.of(part.map(spot => u32(spot.path)))
+    if side is some(cells) {
+      cut_blocks(whole, cells, strip, here, edit pieces)
+      found.add_blocks(pieces)
+    } else {
+      found.add_paths(strip, here)
+    }
+  }
+
+  ranking.top(found.finish(), spots.size)
 }
 
 test "paths are summed up and ranked as a slow model does it" (
@@ -56,35 +66,33 @@ test "paths are summed up and ranked as a slow model does it" (
     )
   }
 
-  gathered = paths(study_of(spots, max(spots.size, 1), 1), spots.map(spot => u32(spot.path)))
-  found = ranked(gathered, assumption)
+  found = ranked(spots, max(spots.size, 1), none, assumption)
   expect found.size == expected.size
-  for at, (sample, _, in_band, slid, path, unknown_cells) in expected.sorted() {
-    site = gathered.first_where(site => site.id == path) else panic("it was found")
-    worst = site.worst.under(assumption)
+  for at, (sample, other, in_band, slid, path, unknown_cells) in expected.sorted() {
     expect found[at].worst.rain.bits() == Sample.all[sample].rain.bits()
     expect (found[at].cells_in_band, found[at].unknown_cells) == (-in_band, unknown_cells)
     expect (found[at].id, found[at].slide_cells) == (path, -slid)
-    spot = spots[worst.cell]
-    expect spot.path == path
-      and Int(if assumption is :weak { spot.weak } else { spot.strong }) == sample
+    spot = spots[found[at].cell]
+    samples = if assumption is :weak { (spot.weak, spot.strong) } else { (spot.strong, spot.weak) }
+    expect spot.path == path and Int(samples.0) == sample
+    if samples.0 is :stable { expect Int(samples.1) == other }
   }
 }
 
 test "blocks cover every cell once, even at ragged edges" {
-  var spots = List.filled(15, Spot { weak: :stable, path: 0 })
+  var spots = List.filled(15, Spot { weak: :stable, strong: :deluge, path: 0 })
   spots[8].weak = :unknown
   spots[14].weak = :storm
-  found = blocks(study_of(spots, 5, 3), 2)
-  expect found.map(site => site.cells) == [4, 4, 2, 2, 2, 1]
-  expect ranked(found, :weak).map(site => site.id) == [6, 2, 1, 3, 4, 5]
-  expect ranked(found, :weak).map(site => site.cell) == [14, 8, 0, 4, 10, 12]
+  found = ranked(spots, 5, 2, :weak)
+  expect found.map(site => site.id) == [6, 2, 1, 3, 4, 5]
+  expect found.map(site => site.cells) == [1, 4, 4, 2, 2, 2]
+  expect found.map(site => site.cell) == [14, 8, 0, 4, 10, 12]
 }
 
 test "a short path that only weak soil would tip comes before a long one that nothing would" {
-  var spots = List.filled(5, Spot { weak: :stable, path: 0 })
+  var spots = List.filled_by(5, at => Spot { weak: :stable, path: if at < 3 { 1 } else { 2 } })
   spots[4].weak = :storm
-  found = ranked(paths(study_of(spots, 5, 1), [1, 1, 1, 2, 2]), :strong)
+  found = ranked(spots, 5, none, :strong)
   expect found.map(site => (site.id, site.needs_inspection())) == [(2, true), (1, false)]
   expect found[0].cell == 4
 }

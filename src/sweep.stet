@@ -1,0 +1,99 @@
+// Goes through a study a strip at a time, on all cores.
+import cores
+import ./fit { Fit }
+import ./ground { Ground }
+import ./layer { Code }
+import ./map_grids { Page }
+import ./outputs { Drafts }
+import ./ranking { Pile }
+import ./sites { Piece, Sites }
+import ./soils { Assumption, Both }
+import ./strips { Plan, Strip }
+import ./study { Study }
+import ./tiles { Tiles }
+import ./turns { Rota, Turns, in_turn }
+
+// How the strips so far compare with past slides, and what the soil table lacks.
+pub data Evidence {
+  fits: Both<Fit> = Both { weak: Fit(), strong: Fit() },
+  unlisted_soils: Set<Code> = Set(),
+}
+
+// All that's kept of the strips.
+pub data Totals { evidence: Evidence, tiles: Tiles, piles: List<Pile> }
+
+locked port Scores = Scorer
+
+port type Scorer { evidence: Evidence = Evidence {} }
+
+internal fn Scorer.add(edit self, fits: Both<Fit>, unlisted_soils: Set<Code>) {
+  @evidence.fits.weak.merge(fits.weak)
+  @evidence.fits.strong.merge(fits.strong)
+  @evidence.unlisted_soils.add_all(unlisted_soils)
+}
+
+internal fn Scorer.finish(edit self) -> Evidence { replace(edit @evidence, Evidence {}) }
+
+locked port Places = Mapper
+
+port type Mapper { assumption: Assumption, tiles: Tiles, sites: Sites }
+
+internal fn Mapper.add(edit self, strip: Strip, here: Ground, blocks: [Piece]) {
+  @tiles.add(strip, here.solved.under(@assumption).bands, here.slides, here.paths)
+  @sites.add_paths(strip, here)
+  @sites.add_blocks(blocks)
+}
+
+internal fn Mapper.finish(edit self) -> (Tiles, List<Pile>) { (@tiles, @sites.finish()) }
+
+// Solves the first `count` strips, just to see which assumption fits them.
+pub fn scout(inputs: Study, count: Size) -> Evidence {
+  with Turns = Rota(), Scores = Scorer {} {
+    cores.each(min(cores.count(), count), _ => each_strip(inputs, count, (_, _) => {}))
+    Scores.finish()
+  }
+}
+
+// Solves every strip, and writes the two grids under one assumption.
+pub fn map(inputs: Study, assumption: Assumption, drafts: Drafts) -> Totals {
+  mapper = Mapper { assumption, tiles: Tiles(inputs.plan.frame), sites: Sites(assumption) }
+  with Turns = Rota(), Scores = Scorer {}, Places = mapper {
+    cores.each(min(cores.count(), inputs.plan.count()), _ => map_strips(inputs, assumption, drafts))
+    (tiles, piles) = Places.finish()
+    Totals { evidence: Scores.finish(), tiles, piles }
+  }
+}
+
+fn map_strips(inputs: Study, assumption: Assumption, drafts: Drafts) {
+  plan = inputs.plan
+  var page = Page(plan), blocks = List<Piece>()
+  each_strip(inputs, plan.count(), (strip, here) => {
+    solved = here.solved.under(assumption)
+    page.spell_bands(strip, solved.bands)
+    in_turn(:bands, strip.number, offset => drafts.bands.write_at(offset, page.text()))
+    page.spell_rain(strip, solved.cells)
+    in_turn(:rain, strip.number, offset => drafts.rain.write_at(offset, page.text()))
+
+    if inputs.block is some(side) { sites.cut_blocks(plan.frame, side, strip, here, edit blocks) }
+    in_turn(:places, strip.number, _ => {
+      Places.add(strip, here, blocks)
+      0
+    })
+  })
+}
+
+// Reads, solves and scores the strips that this core is dealt.
+fn each_strip<E>(inputs: Study, count: Size, visit: fn(Strip, Ground) fails E) {
+  var here = Ground(inputs.plan)
+  loop {
+    number = Turns.deal()
+    if number >= count { return }
+    strip = inputs.plan.strip(number)
+    inputs.read(strip, edit here)
+    here.solve(inputs.soils.strengths)
+    weak = fit.of(here.solved.weak.bands, here.slides)
+    strong = fit.of(here.solved.strong.bands, here.slides)
+    Scores.add(Both { weak, strong }, here.unlisted_soils)
+    visit(strip, here)
+  }
+}
