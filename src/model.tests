@@ -1,0 +1,146 @@
+// The plain version of a whole run: it holds every cell, and goes through them one at a time.
+import ./fit { Fit }
+import ./frame { Frame, Side }
+import ./layer { Code, Survey }
+import ./numbers
+import ./plain { Cell }
+import ./rain_text
+import ./report
+import ./runs
+import ./soils { Assumption, Both }
+import ./strength { Strength }
+import ./threshold { Band, Threshold }
+
+pub const soil_table = "code,unit_weight,weak_cohesion,strong_cohesion,weak_friction,"
+  + "strong_friction,weak_conductivity,strong_conductivity\n1,18,0,1.5,29,34,4,10\n"
+  + "200,19,0.5,2.5,31,36,0.003,6000\n"
+
+fn strength_of(code: F64?, assumption: Assumption) -> Strength? {
+  is_weak = assumption is :weak
+  if code == 1.0 {
+    return if is_weak { Strength(0.0, 29.0, 18.0, 4.0) } else { Strength(1.5, 34.0, 18.0, 10.0) }
+  }
+
+  if code != 200.0 { return none }
+  if is_weak { Strength(0.5, 31.0, 19.0, 0.003) } else { Strength(2.5, 36.0, 19.0, 6000.0) }
+}
+
+// Each grid is a list of valid words, where -9999 and nan mean no data.
+pub data Model {
+  frame: Frame,
+  slopes: List<Text>,
+  depths: List<Text>,
+  areas: List<Text>,
+  soils: List<Text>,
+  slides: List<Text>,
+  paths: List<Text>?,
+  block: Side,
+}
+
+pub data Results { report: Text, bands: Text, rain: Text, list: Text }
+
+fn value(word: Str) -> F64? {
+  number = numbers.parse(word) else panic("the words are valid")
+  if number == -9999.0 or number.is_nan() { none } else { number }
+}
+
+fn measurement(word: Str) -> F32 { F32(value(word) else F64.nan()) }
+
+fn Model.solve(self, assumption: Assumption) -> List<Threshold> {
+  List.filled_by(@slopes.size, at => {
+    cell = Cell {
+      slope: measurement(@slopes[at]),
+      depth: measurement(@depths[at]),
+      area: measurement(@areas[at]),
+      soil: strength_of(value(@soils[at]), assumption),
+    }
+
+    plain.solve(cell, F32(@frame.cell_width))
+  })
+}
+
+fn Model.survey(self, at: Int) -> Survey {
+  number = value(@slides[at]) else return :not_surveyed
+  if number > 0.0 { :slide } else { :no_slide }
+}
+
+fn Model.fit(self, solved: [Threshold]) -> Fit {
+  var total = Fit()
+  for at, cell in solved {
+    total.merge(fit.of([cell.band().number(); 64], runs.of([@survey(at)])))
+  }
+
+  total
+}
+
+fn Model.grid(self, words: [Text]) -> Text {
+  @frame.header("-9999") + words.chunks(@frame.columns).map(row => row.join(" ") + "\n").join("")
+}
+
+fn band_code(cell: Threshold) -> Text {
+  ["1", "2", "3", "4", "5", "6", "7", "-9999", "8"][Int(cell.band())]
+}
+
+// Returns each site's cells, by its number.
+fn Model.sites(self) -> Map<Int, List<Int>> {
+  var sites = Map<Int, List<Int>>()
+  columns = @frame.columns
+  for at in 0..@slopes.size {
+    id = if @paths is some(words) {
+      (value(words[at]) else 0.0).to_int() else panic("a path's number is whole")
+    } else {
+      at / columns / @block * columns.ceil_div(@block) + at % columns / @block + 1
+    }
+
+    if id != 0 { sites.get_or_insert(id, []).push(at) }
+  }
+
+  sites
+}
+
+fn worst_cell(cells: [Int], solved: [Threshold]) -> Int {
+  cells.sorted_by(at => (solved[at].urgency(), at))[0]
+}
+
+fn class_and_rain(worst: Threshold) -> Text {
+  if not worst.rain.is_finite() { return "{worst.class().name}," }
+  "{worst.class().name},{((F64(worst.rain) * 100.0).floor() / 100.0).to_fixed(2)}"
+}
+
+fn Model.list(self, solved: Both<List<Threshold>>, assumption: Assumption) -> Text {
+  (chosen, other) = (solved.under(assumption), solved.under(assumption.other()))
+  var rows = List<((F64, F64, Int, Int, Int), Text)>()
+  for id, cells in @sites() {
+    (at, other_at) = (worst_cell(cells, chosen), worst_cell(cells, other))
+    is_stable = chosen[at].class() is :always_stable
+    if @paths is none and is_stable and other[other_at].class() is :always_stable { continue }
+
+    in_band = cells.count(cell => chosen[cell].band() == chosen[at].band())
+    unknown = cells.count(cell => chosen[cell].class() is :unknown)
+    slid = cells.count(cell => @survey(cell) is :slide)
+    weak = class_and_rain(solved.weak[worst_cell(cells, solved.weak)])
+    strong = class_and_rain(solved.strong[worst_cell(cells, solved.strong)])
+    (easting, northing) = @frame.center(if is_stable { other_at } else { at })
+    row = "{id},{chosen[at].class().name},{weak},{strong},"
+      + "{easting.to_fixed(2)},{northing.to_fixed(2)},{cells.size},{in_band},{unknown},{slid}\n"
+    rows.push(((chosen[at].urgency(), other[other_at].urgency(), -in_band, -slid, id), row))
+  }
+
+  var text = ""
+  for at, (_, row) in rows.sorted_by(row => row.0) { text.add("{at + 1},{row}") }
+  text
+}
+
+// The list has no headings.
+pub fn Model.results(self, asked_for: Assumption?) -> Results {
+  solved = Both { weak: @solve(:weak), strong: @solve(:strong) }
+  fits = Both { weak: @fit(solved.weak), strong: @fit(solved.strong) }
+  choice = fit.choose(Both { weak: fits.weak.score(), strong: fits.strong.score() }, asked_for)
+  chosen = solved.under(choice.assumption)
+  Results {
+    report: report.text(fits, choice),
+    bands: @grid(chosen.map(band_code)),
+    rain: @grid(chosen.map(rain_text.text)),
+    list: @list(solved, choice.assumption),
+  }
+}
