@@ -69,7 +69,7 @@ fn parse_piece<T: Plain>(text: [u8], no_data: F64, kind: Layer<T>) -> Piece<T> {
     }
 
     (number, end) = numbers.read(text, at)
-    cell = to_cell(number, no_data, kind)
+    cell = kind.cell(number, no_data)
       else return Piece { cells, refused: text[at..end].first_items(40).utf8_lossy() }
 
     cells.push(cell)
@@ -77,11 +77,6 @@ fn parse_piece<T: Plain>(text: [u8], no_data: F64, kind: Layer<T>) -> Piece<T> {
   }
 
   Piece { cells, refused: none }
-}
-
-fn to_cell<T: Plain>(number: F64?, no_data: F64, kind: Layer<T>) -> T? {
-  value = try number
-  if value == no_data or value.is_nan() { kind.missing } else { kind.accept(value) }
 }
 
 fn add_piece<T: Plain>(edit cells: List<T>, piece: Piece<T>, whole: Frame, expected: Str) {

@@ -16,19 +16,34 @@ pub data Layer<T> {
   accept: fn(F64) -> T?,  // This gives none for a number that the grid can't hold.
 }
 
-pub fn slope() -> Layer<F32> {
-  Layer { expected: "a slope from 0 to 90 degrees", missing: F32.nan(), accept: up_to(_, 90.0) }
+// Returns none if a word wasn't a number, or is one that the grid can't hold.
+pub inline fn Layer.cell<T: Plain>(self, number: F64?, no_data: F64) -> T? {
+  value = try number
+  if value == no_data or value.is_nan() { @missing } else { @accept(value) }
 }
 
-// The limit catches an undeclared mark for missing data, such as 9999, which would otherwise make
-// flat ground stable.
+pub const max_slope: F32 = 90.0
+
+// This catches an undeclared mark for missing data, such as 9999, which would otherwise make flat
+// ground stable.
+pub const max_depth: F32 = 1000.0
+
+pub const max_area = F32.max_value()
+
+pub fn slope() -> Layer<F32> {
+  Layer {
+    expected: "a slope from 0 to 90 degrees",
+    missing: F32.nan(),
+    accept: up_to(_, max_slope),
+  }
+}
+
 pub fn depth() -> Layer<F32> {
-  Layer { expected: "a depth from 0 to 1000 m", missing: F32.nan(), accept: up_to(_, 1000.0) }
+  Layer { expected: "a depth from 0 to 1000 m", missing: F32.nan(), accept: up_to(_, max_depth) }
 }
 
 pub fn area() -> Layer<F32> {
-  most = F64(F32.max_value())
-  Layer { expected: "an area of 0 m2 or more", missing: F32.nan(), accept: up_to(_, most) }
+  Layer { expected: "an area of 0 m2 or more", missing: F32.nan(), accept: up_to(_, max_area) }
 }
 
 pub fn codes() -> Layer<Code> {
@@ -43,8 +58,8 @@ pub fn slides() -> Layer<Survey> {
   }
 }
 
-fn up_to(value: F64, most: F64) -> F32? {
-  if 0.0 <= value <= most { F32(value) } else { none }
+fn up_to(value: F64, most: F32) -> F32? {
+  if 0.0 <= value <= F64(most) { F32(value) } else { none }
 }
 
 fn code(value: F64) -> Code? {

@@ -1,0 +1,75 @@
+import sim
+import ./spellings { any_text, bad_words, odd_words, padded, plain_cells }
+
+// Reads `step` cells at a time, each time from where the last read stopped.
+fn read_all(
+  text: Str,
+  step: Size,
+  no_data: F64,
+  kind: Layer<F32>,
+  most: F32,
+  has_wide_shuffles: Bool,
+) -> List<F32>? {
+  var parser = Parser { ..Parser(:bytes64), has_wide_shuffles }
+  var cells = List<F32>(), out = List.filled(step + lanes, F32(0)), at: Size = 0
+  whole = padded(text).into_bytes()
+  while at < text.size {
+    progress = parser.read(whole[at..], step, no_data, kind, most, edit out) catch _ { return none }
+    cells.extend(out[..progress.cells])
+    at += progress.bytes
+    expect progress.cells == step or at == text.size
+  }
+
+  cells
+}
+
+fn bits(cells: List<F32>?) -> List<u32>? { cells.map(found => found.map(F32.bits)) }
+
+fn expect_same_as_plain(text: Str, step: Size, no_data: F64, kind: Layer<F32>, most: F32) {
+  expected = bits(plain_cells(text, no_data, kind))
+  for has_wide_shuffles in [false, true] {
+    expect bits(read_all(text, step, no_data, kind, most, has_wide_shuffles)) == expected
+  }
+}
+
+test "odd and bad words are judged as the plain parser judges them, among short or long ones" {
+  (before, shift) = (each("1.5 ", "14.810894012451171875 "), each(0, 28, 41, 59))
+  for word in odd_words + bad_words {
+    text = before + " ".repeat(shift) + word + " 2"
+    expect_same_as_plain(text, 9, -9999.0, layer.area(), layer.max_area)
+    expect_same_as_plain(text, 9, 9999.0, layer.slope(), layer.max_slope)
+  }
+}
+
+test "a number that only rounds to the mark for missing data isn't missing" {
+  expect_same_as_plain(
+    "0.1 0.10000000001 0.10 0",
+    9,
+    each(0.1, 0.0),
+    layer.depth(),
+    layer.max_depth,
+  )
+}
+
+test "so is any text" (count: u8) {
+  step = sim.one_of([1, 17, batch_words + 3])
+  no_data = sim.one_of([-9999.0, 0.0, 5.0, F64.nan(), -3.4028234663852885981e+38])
+  text = any_text(if step == 1 { count / 16 } else { count })
+  expect_same_as_plain(text, step, no_data, layer.area(), layer.max_area)
+}
+
+test "a text of several batches, whose words become long, is read whole" {
+  text =
+    List.filled_by(2 * batch_words + 70, i => (F64(i) / 7.0).to_fixed(if i < 900 { 1 } else { 9 }))
+  expect_same_as_plain(text.join(" "), 9999, -9999.0, layer.area(), layer.max_area)
+}
+
+test "usual words leave no doubt" {
+  var slots = List.filled((batch_words + 64) * 16, u8(0)), values = [F32(0); lanes]
+  _ = fill_slots<8>(padded("0 7 12345.67 0.25"), 9, true, edit slots)
+  convert_short(slots, edit values)
+  expect values[..4] == [0.0, 7.0, 12345.67, 0.25]
+  _ = fill_slots<16>(padded("0 25 14.810894012451171875 0.1"), 9, true, edit slots)
+  convert_long(slots, edit values)
+  expect values[..4] == [0.0, 25.0, 14.810894, 0.1]
+}
