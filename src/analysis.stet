@@ -2,7 +2,6 @@
 import io
 import ./command_line { Options }
 import ./fit { Choice }
-import ./frame { Side }
 import ./inspection
 import ./outputs
 import ./picture
@@ -10,15 +9,20 @@ import ./png
 import ./ranking
 import ./report
 import ./soils { Assumption, Both }
-import ./strips
-import ./study { Study }
+import ./study { Sizes, Study }
 import ./sweep { Evidence }
 
 // Saves the results, and returns the report.
-pub fn run(options: Options, strip_cells: Side = strips.usual_cells) -> Text {
+pub fn run(options: Options, sizes: Sizes = Sizes {}) -> Text {
   outputs.refuse_to_replace_inputs(options)
-  inputs = study.load(options, strip_cells)
-  evidence = sweep.scout(inputs, inputs.plan.count())
+  known_soils = study.read_soils(options)
+  streamed = {
+    if study.open(options, known_soils, sizes) is some(opened) { scouted(opened) } else { none }
+  } catch _ {
+    none
+  }
+
+  (inputs, evidence) = streamed else scouted(study.load(options, known_soils, sizes))
   warn_of_unlisted_soils(evidence)
   choice = choose(evidence, options.assume)
 
@@ -27,6 +31,11 @@ pub fn run(options: Options, strip_cells: Side = strips.usual_cells) -> Text {
   _lock = folder.lock()
   outputs.clear(folder)
   save(folder, inputs, choice)
+}
+
+fn scouted(take inputs: Study) -> (Study, Evidence) {
+  evidence = sweep.scout(inputs, inputs.plan.count())
+  (inputs, evidence)
 }
 
 fn choose(evidence: Evidence, asked_for: Assumption?) -> Choice {

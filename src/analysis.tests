@@ -10,7 +10,7 @@ const command = "--slope slope.asc --depth depth.asc --soil soil.asc --area area
 
 fn main_in_tiny_strips() -> u8 {
   options = cli.read<Options>("slope-rain") catch e { return cli.report(e) }
-  _ = run(options, strip_cells: 20) catch _ { return 1 }
+  _ = run(options, Sizes { strip_cells: 20, read_bytes: 100 }) catch _ { return 1 }
   0
 }
 

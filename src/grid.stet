@@ -1,7 +1,8 @@
-// Reads an Esri ASCII grid, a piece at a time, on all cores.
+// The plain reader of an Esri ASCII grid. It keeps every cell, and says what's wrong with a bad
+// one.
 import cores
 import io
-import ./frame { Frame }
+import ./frame { Frame, Header }
 import ./invalid { Invalid }
 import ./layer { Layer }
 import ./numbers
@@ -15,9 +16,7 @@ type Source { reader: io.Reader, piece_bytes: Size }
 
 pub fn read<T: Plain>(path: Path, kind: Layer<T>, piece_bytes: Size = 1 << 18) -> Grid<T> {
   var reader = io.reader(path)
-  _ = reader.fill(4096)  // A header is six short lines.
-  header = frame.parse_header(reader.buffered())
-  reader.skip(header.size)
+  header = read_header(edit reader)
 
   // The list grows as cells arrive, so a damaged header can't ask for memory.
   (cells, _) = cores.fold_stream(
@@ -35,6 +34,13 @@ pub fn read<T: Plain>(path: Path, kind: Layer<T>, piece_bytes: Size = 1 << 18) -
   }
 
   Grid { frame: header.frame, cells }
+}
+
+pub fn read_header(edit reader: io.Reader) -> Header {
+  _ = reader.fill(4096)  // A header is six short lines.
+  header = frame.parse_header(reader.buffered())
+  reader.skip(header.size)
+  header
 }
 
 // Returns the next piece of text, which never ends inside a word.

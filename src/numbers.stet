@@ -1,4 +1,4 @@
-// Reads the numbers in a grid, which is where a run spends most of its time.
+// Reads the numbers in a grid, one at a time.
 
 pub const blank = ascii_set(" \t\r\n")
 

@@ -1,21 +1,44 @@
 // Reads a study's files, and checks that they belong together.
+import chip
 import cli
 import io
 import ./command_line { Options }
+import ./decimals { Parser }
 import ./frame { Frame, Side }
 import ./grid { Grid }
+import ./grid_file { GridFile }
 import ./ground { Ground }
 import ./invalid { Invalid }
 import ./layer { Code, Layer, Survey }
-import ./runs
+import ./runs { Run }
 import ./soils { Soils }
 import ./strips { Plan, Strip }
+import ./turns { Stage }
+import ./words
+
+// Tests make these small.
+pub data Sizes {
+  strip_cells: Side = strips.usual_cells,
+  read_bytes: Side = grid_file.usual_read_bytes,
+}
 
 pub type Study {
   pub readonly plan: Plan,
   pub readonly soils: Soils,
   pub readonly block: Side?,  // This is none if the sites are paths.
-  grids: Held,
+  read_bytes: Side,
+  grids: Grids,
+}
+
+type Grids = in_files(Files) | held(Held)
+
+type Files {
+  slope: GridFile,
+  soil: GridFile,
+  depth: GridFile,
+  area: GridFile,
+  slides: GridFile,
+  paths: GridFile?,
 }
 
 // Every cell of every grid.
@@ -28,13 +51,33 @@ data Held {
   paths: List<Code>?,
 }
 
-pub fn load(options: Options, strip_cells: Side) -> Study {
-  known_soils = soils.parse(io.read(options.soil_table.path()).utf8_lossy()) catch Invalid(e) {
+pub fn read_soils(options: Options) -> Soils {
+  soils.parse(io.read(options.soil_table.path()).utf8_lossy()) catch Invalid(e) {
     fail in_file(options.soil_table, e.message)
   }
+}
 
+// Reads only the headers, and leaves the cells to be read as they're needed. Returns none if the
+// grids aren't all files that line up.
+pub fn open(options: Options, known_soils: Soils, sizes: Sizes) -> Study? {
+  slope = try grid_file.open(options.slope.path(), :slope)
+  whole = slope.header.frame
+  files = Files {
+    slope,
+    soil: try open_aligned(options.soil, :soil, whole),
+    depth: try open_aligned(options.depth, :depth, whole),
+    area: try open_aligned(options.area, :area, whole),
+    slides: try open_aligned(options.slides, :slides, whole),
+    paths: if options.paths is some(file) { try open_aligned(file, :paths, whole) } else { none },
+  }
+
+  Study(options, known_soils, sizes, whole, :in_files(files))
+}
+
+// Reads every cell now, and says what's wrong with the first grid that can't be used.
+pub fn load(options: Options, known_soils: Soils, sizes: Sizes) -> Study {
   Grid { frame: whole, cells: slopes } = read_grid(options.slope, layer.slope())
-  grids = Held {
+  held = Held {
     slopes,
     soils: read_aligned(options.soil, layer.codes(), whole),
     depths: read_aligned(options.depth, layer.depth(), whole),
@@ -43,21 +86,91 @@ pub fn load(options: Options, strip_cells: Side) -> Study {
     paths: options.paths.map(file => read_aligned(file, layer.codes(), whole)),
   }
 
+  Study(options, known_soils, sizes, whole, :held(held))
+}
+
+fn Study.new(
+  options: Options,
+  known: Soils,
+  sizes: Sizes,
+  whole: Frame,
+  take grids: Grids,
+) -> Study {
   block: Side? = if options.paths is none { options.block } else { none }
-  Study { plan: Plan(whole, strip_cells, block else 1), soils: known_soils, block, grids }
+  plan = Plan(whole, sizes.strip_cells, block else 1)
+  Study { plan, soils: known, block, read_bytes: sizes.read_bytes, grids }
+}
+
+// One core's scratch space for reading.
+pub type Reader { buffer: List<u8>, parser: Parser, soil_codes: List<Run<Code>> = [] }
+
+pub fn Study.reader(self) -> Reader {
+  Reader { buffer: grid_file.new_buffer(@read_bytes), parser: Parser(Chip.vector_width()) }
 }
 
 // Puts a strip's inputs in `here`.
-pub fn Study.read(self, strip: Strip, edit here: Ground) {
-  (first, count) = (strip.first_cell, strip.cell_count())
-  here.terrain.slopes[..count].copy_from(@grids.slopes[first..][..count])
-  here.terrain.depths[..count].copy_from(@grids.depths[first..][..count])
-  here.terrain.areas[..count].copy_from(@grids.areas[first..][..count])
+pub fn Study.read(self, strip: Strip, edit reader: Reader, edit here: Ground) {
+  match @grids {
+    :in_files(files) => reader.read_files(files, strip, edit here)
+    :held(held) => reader.copy_held(held, strip, edit here)
+  }
+
   here.unlisted_soils.clear()
-  here.terrain.soils =
-    @soils.look_up(runs.of(@grids.soils[first..][..count]), edit here.unlisted_soils)
-  here.slides = runs.of(@grids.slides[first..][..count])
-  if @grids.paths is some(codes) { here.paths = runs.of(codes[first..][..count]) }
+  here.terrain.soils = @soils.look_up(reader.soil_codes, edit here.unlisted_soils)
+}
+
+fn Reader.read_files(edit self, files: Files, strip: Strip, edit here: Ground) {
+  edit hillside = here.terrain
+  @read_measurements(files.slope, strip, layer.slope(), layer.max_slope, edit hillside.slopes)
+  @read_measurements(files.depth, strip, layer.depth(), layer.max_depth, edit hillside.depths)
+  @read_measurements(files.area, strip, layer.area(), layer.max_area, edit hillside.areas)
+  read_runs(files.soil, strip, layer.codes(), edit @buffer, edit @soil_codes)
+  read_runs(files.slides, strip, layer.slides(), edit @buffer, edit here.slides)
+  if files.paths is some(file) {
+    read_runs(file, strip, layer.codes(), edit @buffer, edit here.paths)
+  }
+}
+
+fn Reader.read_measurements(
+  edit self,
+  file: GridFile,
+  strip: Strip,
+  kind: Layer<F32>,
+  most: F32,
+  edit out: [F32],
+) {
+  edit parser = @parser
+  file.read(strip, edit @buffer, (text, done) => {
+    parser.read(text, strip.cell_count() - done, file.header.no_data, kind, most, edit out[done..])
+  })
+}
+
+fn read_runs<T: Plain + Equal>(
+  file: GridFile,
+  strip: Strip,
+  kind: Layer<T>,
+  edit buffer: [u8],
+  edit found: List<Run<T>>,
+) {
+  found.clear()
+  file.read(strip, edit buffer, (text, done) => {
+    words.read_runs(text, strip.cell_count() - done, file.header.no_data, kind, edit found)
+  })
+}
+
+fn Reader.copy_held(edit self, held: Held, strip: Strip, edit here: Ground) {
+  (first, count) = (strip.first_cell, strip.cell_count())
+  here.terrain.slopes[..count].copy_from(held.slopes[first..][..count])
+  here.terrain.depths[..count].copy_from(held.depths[first..][..count])
+  here.terrain.areas[..count].copy_from(held.areas[first..][..count])
+  @soil_codes = runs.of(held.soils[first..][..count])
+  here.slides = runs.of(held.slides[first..][..count])
+  if held.paths is some(codes) { here.paths = runs.of(codes[first..][..count]) }
+}
+
+fn open_aligned(file: cli.File, stage: Stage, whole: Frame) -> GridFile? {
+  opened = try grid_file.open(file.path(), stage)
+  if whole.lines_up_with(opened.header.frame) { opened } else { none }
 }
 
 fn read_grid<T: Plain>(file: cli.File, kind: Layer<T>) -> Grid<T> {

@@ -1,5 +1,6 @@
 // Goes through a study a strip at a time, on all cores.
 import cores
+import io
 import ./fit { Fit }
 import ./ground { Ground }
 import ./layer { Code }
@@ -83,13 +84,13 @@ fn map_strips(inputs: Study, assumption: Assumption, drafts: Drafts) {
 }
 
 // Reads, solves and scores the strips that this core is dealt.
-fn each_strip<E>(inputs: Study, count: Size, visit: fn(Strip, Ground) fails E) {
-  var here = Ground(inputs.plan)
+fn each_strip<E>(inputs: Study, count: Size, visit: fn(Strip, Ground) fails E | io.Error) {
+  var here = Ground(inputs.plan), reader = inputs.reader()
   loop {
     number = Turns.deal()
     if number >= count { return }
     strip = inputs.plan.strip(number)
-    inputs.read(strip, edit here)
+    inputs.read(strip, edit reader, edit here)
     here.solve(inputs.soils.strengths)
     weak = fit.of(here.solved.weak.bands, here.slides)
     strong = fit.of(here.solved.strong.bands, here.slides)

@@ -3,7 +3,7 @@
 import io
 import tasks
 
-pub type Stage = places | bands | rain
+pub type Stage = slope | depth | area | soil | slides | paths | bands | rain | places
 
 // Whose turn it is at a stage, and how far through its file the last turn got.
 type Turn { strip: Size = 0, offset: Size = 0 }

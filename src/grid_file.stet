@@ -1,0 +1,71 @@
+// A grid that's read from its file a strip at a time, by whichever core has that strip.
+import io
+import ./frame { Header }
+import ./grid
+import ./numbers { blank }
+import ./strips { Strip }
+import ./turns { Stage, in_turn }
+import ./words { Damaged, Progress, padding }
+
+pub const usual_read_bytes = 1 << 18
+
+const least_read_bytes = 4096
+
+pub type GridFile { file: io.File, size: Size, stage: Stage, pub readonly header: Header }
+
+// Returns none for a pipe, which can't be read again, and for a file that's too short for its
+// header to be true.
+pub fn open(path: Path, stage: Stage) -> GridFile? {
+  if io.stat(path)?.kind is not some(:file) { return none }
+  file = io.open(path)
+  var reader = file.reader()
+  header = grid.read_header(edit reader)
+  size = file.size()
+  if size / 2 < header.frame.cell_count() { return none }
+  GridFile { file, size, stage, header }
+}
+
+// Room for a piece of any grid's text.
+pub fn new_buffer(read_bytes: Size) -> List<u8> { List.filled(read_bytes + padding, 0) }
+
+// Has `parse` read the strip's cells, from one piece of text after another. It's told how many it
+// has read so far. A strip starts where the last one ended, so the cores take turns at each file.
+pub fn GridFile.read(
+  self,
+  strip: Strip,
+  edit buffer: [u8],
+  parse: fn([u8], Size) -> Progress fails Damaged,
+) {
+  all_cells = @header.frame.cell_count()
+  in_turn(@stage, strip.number, last_end => {
+    var offset = if strip.number == 0 { @header.size } else { last_end }, cells: Size = 0
+    while cells < strip.cell_count() {
+      likely_bytes = F64(strip.cell_count() - cells) * F64(@size) / F64(all_cells)
+      size = @fill(offset, (1.03 * likely_bytes).to_int_clamped(0, buffer.size), edit buffer)
+      progress = parse(buffer[..size + padding], cells)
+      (offset, cells) = (offset + progress.bytes, cells + progress.cells)
+    }
+
+    // Only blanks may come after the last cell.
+    while strip.first_cell + cells == all_cells and offset < @size {
+      size = @fill(offset, buffer.size, edit buffer)
+      if buffer[..size].skip(0, blank) < size { fail Damaged {} }
+      offset += size
+    }
+
+    offset
+  })
+}
+
+// Reads about `wanted` bytes of whole words, pads them, and returns their size, which isn't 0.
+// A word that's thousands of bytes long is left to the plain reader too.
+fn GridFile.fill(self, offset: Size, wanted: Size, edit buffer: [u8]) -> Size {
+  var size = min(min(wanted + least_read_bytes, buffer.size - padding), @size - offset)
+  if size == 0 or @file.read_at(offset, edit buffer[..size]) < size { fail Damaged {} }
+  if offset + size < @size {
+    size = 1 + (buffer[..size].find_last_where(byte => blank.has(byte)) else fail Damaged {})
+  }
+
+  buffer[size..][..padding].fill(' ')
+  size
+}
