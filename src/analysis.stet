@@ -1,41 +1,73 @@
 // A whole run, from the inputs to the saved results.
+//
+// Which assumption is mapped depends on every cell, but keeping them all takes time and memory. So
+// a run guesses from the first rows, and writes drafts as it reads. If it guessed wrong, it reads
+// the grids again.
+import cores
 import io
+import tasks
 import ./command_line { Options }
 import ./fit { Choice }
 import ./inspection
-import ./outputs
+import ./outputs { Drafts }
 import ./picture
 import ./png
 import ./ranking
 import ./report
-import ./soils { Assumption, Both }
+import ./soils { Assumption, Both, Soils }
 import ./study { Sizes, Study }
-import ./sweep { Evidence }
+import ./sweep { Evidence, Totals }
+import ./words { Damaged }
+
+// A guess is made from the first 32nd of the grid, or if that doesn't decide it, the first 8th.
+const scouted_shares: [Int; 2] = [32, 8]
+
+data WrongGuess { better: Assumption }
+
+type Run { options: Options, known_soils: Soils, sizes: Sizes, has_warned: Bool = false }
 
 // Saves the results, and returns the report.
 pub fn run(options: Options, sizes: Sizes = Sizes {}) -> Text {
   outputs.refuse_to_replace_inputs(options)
-  known_soils = study.read_soils(options)
-  streamed = {
-    if study.open(options, known_soils, sizes) is some(opened) { scouted(opened) } else { none }
-  } catch _ {
-    none
-  }
+  var this = Run { options, known_soils: study.read_soils(options), sizes }
 
-  (inputs, evidence) = streamed else scouted(study.load(options, known_soils, sizes))
-  warn_of_unlisted_soils(evidence)
-  choice = choose(evidence, options.assume)
-
-  io.make_folders(options.out.path())
-  folder = io.Folder.open_to_edit(options.out.path())
-  _lock = folder.lock()
-  outputs.clear(folder)
-  save(folder, inputs, choice)
+  // Whatever stops the quick way, the careful one either gets past it or says what's wrong.
+  (this.quickly() catch _ { none }) else (this.carefully() catch WrongGuess { .. } | Damaged {} {
+    panic("cells that are held in memory were accepted, and don't change")
+  })
 }
 
-fn scouted(take inputs: Study) -> (Study, Evidence) {
+// Returns none if the grids can't be read a strip at a time.
+fn Run.quickly(edit self) -> Text? {
+  inputs = try study.open(@options, @known_soils, @sizes)
+  guessed = @options.assume else guess(inputs)
+  outputs.with_trial_folder(
+    @options.out.path(),
+    check_inputs: () => { _ = sweep.scout(inputs, inputs.plan.count()) },
+    folder => {
+      @save(folder, inputs, guessed) catch WrongGuess { better } { @save(folder, inputs, better) }
+    },
+  )
+}
+
+// Accepts all of the inputs before it touches the folder, and makes room there before it writes.
+fn Run.carefully(edit self) -> Text {
+  inputs = study.load(@options, @known_soils, @sizes)
   evidence = sweep.scout(inputs, inputs.plan.count())
-  (inputs, evidence)
+  @warn_of_unlisted_soils(evidence)
+  outputs.with_folder(@options.out.path(), folder => {
+    outputs.clear(folder)
+    @save(folder, inputs, choose(evidence, @options.assume).assumption)
+  })
+}
+
+fn guess(inputs: Study) -> Assumption {
+  for share in scouted_shares {
+    choice = choose(sweep.scout(inputs, inputs.plan.count().ceil_div(share)), none)
+    if choice.reason is :fits_better { return choice.assumption }
+  }
+
+  :weak
 }
 
 fn choose(evidence: Evidence, asked_for: Assumption?) -> Choice {
@@ -43,21 +75,50 @@ fn choose(evidence: Evidence, asked_for: Assumption?) -> Choice {
   fit.choose(Both { weak: fits.weak.score(), strong: fits.strong.score() }, asked_for)
 }
 
-fn save(folder: io.Folder, inputs: Study, choice: Choice) -> Text {
-  (whole, assumption) = (inputs.plan.frame, choice.assumption)
+// The folder's earlier results stay unless every cell is accepted, and the assumption is right.
+fn Run.save(edit self, folder: io.Folder, inputs: Study, assumption: Assumption) -> Text {
   outputs.with_drafts(folder, drafts => {
     totals = sweep.map(inputs, assumption, drafts)
-    piles = totals.piles
-    inspection.write(drafts.list, piles, assumption, whole, inputs.block is none)
-    drawn = picture.draw(whole, totals.tiles, assumption, ranking.top(piles, picture.marked_sites))
-    _ = drafts.picture.write_at(0, png.encode(drawn, picture.palette))
+    choice = choose(totals.evidence, @options.assume)
+    if choice.assumption != assumption { fail WrongGuess { better: choice.assumption } }
+
+    @warn_of_unlisted_soils(totals.evidence)
+    finish_drafts(folder, drafts, inputs, totals, assumption)
     report.text(totals.evidence.fits, choice)
   })
 }
 
-fn warn_of_unlisted_soils(evidence: Evidence) {
+// These jobs take a few milliseconds each, and most of that is waiting for the disk.
+fn finish_drafts(
+  folder: io.Folder,
+  drafts: Drafts,
+  inputs: Study,
+  totals: Totals,
+  assumption: Assumption,
+) {
+  whole = inputs.plan.frame
+  _ = tasks.all(
+    () => {
+      inspection.write(drafts.list, totals.piles, assumption, whole, inputs.block is none)
+      drafts.list.sync()
+    },
+    () => {
+      encoded = cores.compute(() => {
+        top = ranking.top(totals.piles, picture.marked_sites)
+        png.encode(picture.draw(whole, totals.tiles, assumption, top), picture.palette)
+      })
+
+      _ = drafts.picture.write_at(0, encoded else fail folder.error("", :canceled))
+    },
+    () => outputs.clear(folder),
+    () => drafts.sync_grids(),
+  )
+}
+
+fn Run.warn_of_unlisted_soils(edit self, evidence: Evidence) {
   codes = evidence.unlisted_soils.keys().sorted()
-  if codes.is_empty() { return }
+  if codes.is_empty() or @has_warned { return }
+  @has_warned = true
   var listed = codes.first_items(10).map(code => "{code}").join(", ")
   if codes.size > 10 { listed.add(" and {codes.size - 10} more") }
   io.print_error(

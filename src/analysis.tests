@@ -8,10 +8,29 @@ import ./model { Model, Results }
 const command = "--slope slope.asc --depth depth.asc --soil soil.asc --area area.asc "
   + "--slides slides.asc --soil-table soils.csv --out out"
 
-fn main_in_tiny_strips() -> u8 {
+const tiny = Sizes { strip_cells: 20, read_bytes: 100 }
+
+// A whole run falls back on the careful way, which would hide a fault in the quick one.
+type Way = whole | quickly | carefully
+
+fn main_by(way: Way) -> u8 {
   options = cli.read<Options>("slope-rain") catch e { return cli.report(e) }
-  _ = run(options, Sizes { strip_cells: 20, read_bytes: 100 }) catch _ { return 1 }
+  {
+    var this = Run { options, known_soils: study.read_soils(options), sizes: tiny }
+    match way {
+      :whole => _ = run(options, tiny)
+      :quickly => _ = this.quickly() else return 1
+      :carefully => _ = this.carefully()
+    }
+  } catch _ {
+    return 1
+  }
+
   0
+}
+
+fn with_tool(way: Way, scene: fn()) {
+  scenarios.run(() => main_by(way), autostart: false, settings: ["STET_CORES=3"], scene)
 }
 
 // Words come in stretches, some of one word and some of many.
@@ -47,21 +66,21 @@ fn any_model() -> Model {
 }
 
 // Writes the model's files, and returns the command that runs it.
-fn write_study(study: Model) -> Text {
+fn write_study(made: Model) -> Text {
   write_file("soils.csv", model.soil_table)
   blank = sim.one_of([" ", "\r\n", " \t "])
   for (name, words) in [
-    ("slope", study.slopes),
-    ("depth", study.depths),
-    ("area", study.areas),
-    ("soil", study.soils),
-    ("slides", study.slides),
-    ("paths", study.paths else []),
+    ("slope", made.slopes),
+    ("depth", made.depths),
+    ("area", made.areas),
+    ("soil", made.soils),
+    ("slides", made.slides),
+    ("paths", made.paths else []),
   ] {
-    write_file("{name}.asc", study.frame.header("-9999") + words.join(blank))
+    write_file("{name}.asc", made.frame.header("-9999") + words.join(blank))
   }
 
-  command + if study.paths is none { " --block {study.block}" } else { " --paths paths.asc" }
+  command + if made.paths is none { " --block {made.block}" } else { " --paths paths.asc" }
 }
 
 fn saved_results() -> Results? {
@@ -75,20 +94,67 @@ fn saved_results() -> Results? {
 
 test "a run saves what the plain version would" (asked_for: Assumption?, _round: u8)
     with scenarios {
-  study = any_model()
-  scenarios.run(main_in_tiny_strips, autostart: false, () => {
+  made = any_model()
+  with_tool(each(:quickly, :carefully), () => {
     assume = if asked_for is some(assumption) { " --assume {assumption.name}" } else { "" }
-    expect run_command(write_study(study) + assume).exit_code == 0
-    expect saved_results() == study.results(asked_for)
+    expect run_command(write_study(made) + assume).exit_code == 0
+    expect saved_results() == made.results(asked_for)
   })
 }
 
 test "however the cores are delayed, a run that succeeds saves the same" with scenarios {
-  study = any_model()
-  scenarios.run(main_in_tiny_strips, autostart: false, () => {
-    line = write_study(study)
+  made = any_model()
+  with_tool(:whole, () => {
+    line = write_study(made)
     var exit_code: Int? = none
     simulate(() => { exit_code = run_command(line).exit_code })
-    if exit_code == 0 { expect saved_results() == study.results(none) }
+    if exit_code == 0 { expect saved_results() == made.results(none) }
+  })
+}
+
+// Only strong soil tells 50 degrees from 33, and only weak soil tells 15 degrees from 5. The first
+// two cells are all that there is to guess from, until the last 60.
+fn misleading_model(first: [Text; 2], last: [Text; 2], count: Size) -> Model {
+  Model {
+    frame: Frame { columns: 20, rows: count / 20, west: 0.0, south: 0.0, cell_width: 5.0 },
+    slopes: List.filled_by(count, at => if at < 2 { first[at] } else { last[at % 2] }),
+    depths: List.filled(count, "2"),
+    areas: List.filled(count, "25"),
+    soils: List.filled(count, "1"),
+    slides: List.filled_by(count, at => if 2 <= at < count - 60 { "nan" } else { "{1 - at % 2}" }),
+    paths: none,
+    block: 3,
+  }
+}
+
+test "a wrong guess is put right, on a grid that's long enough to be synced as it's written"
+    with scenarios {
+  (for_strong, for_weak): ([Text; 2], [Text; 2]) = (["50", "33"], ["15", "5"])
+  count = 20 * 35
+  (made, better) = each(
+    (misleading_model(for_weak, for_strong, count), "strong"),
+    (misleading_model(for_strong, for_weak, count), "weak"),
+  )
+  expected = made.results(none)
+  expect expected.report.ends_with("use {better} soil, which fits past slides better.\n")
+  first_rows = Model { ..made, slides: made.slides[..20].list() + List.filled(count - 20, "nan") }
+  expect not first_rows.results(none).report.contains("use {better} soil, which")
+  with_tool(:quickly, () => {
+    expect run_command(write_study(made)).exit_code == 0
+    expect saved_results() == expected
+  })
+}
+
+test "damage in the last strip leaves the earlier results as they were" with scenarios {
+  made = any_model()
+  with_tool(:whole, () => {
+    line = write_study(made)
+    expect run_command(line).exit_code == 0
+    name = each("slope.asc", "slides.asc")
+    text = read_file(name) else panic("it was written")
+    (all_but_last, _) = text.cut_last(if text.contains("\r") { '\r' } else { ' ' })
+    write_file(name, each(all_but_last + "", all_but_last + " x", text + " 0"))
+    expect run_command(line).exit_code == 1
+    expect saved_results() == made.results(none)
   })
 }

@@ -4,14 +4,12 @@ import system
 import ./analysis
 import ./command_line { Options }
 import ./invalid { Invalid }
-import ./words { Damaged }
 
 fn main() -> u8 {
   options = cli.read<Options>("slope-rain") catch e { return cli.report(e) }
   io.write_stdout(analysis.run(options)) catch failure {
     return match failure {
       Invalid(e) => io.report(1, "slope-rain: {system.unquoted_line(e.message)}")
-      Damaged(_) => io.report(1, "slope-rain: a grid changed while it was being read")
       io.Error(e) => io.report(1, "slope-rain: {system.unquoted_line(e.unquoted())}")
     }
   }

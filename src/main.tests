@@ -100,6 +100,24 @@ test "a bad input is refused by name" with scenarios {
   })
 }
 
+test "of two bad grids, the one that's named doesn't depend on which is noticed first"
+    with scenarios {
+  with_tool(() => {
+    write_file("depth.asc", header + "x 1 1 1 1 1")
+    write_file("soil.asc", header + "4 4 4 4 4 4.5")
+    expect run_command(command) == refusal(
+      "soil.asc: row 2, column 3: expected a whole number from 0 to 4294967294, but found 4.5"
+    )
+  })
+}
+
+test "a run that's refused doesn't disturb one that shares its new folder" with scenarios {
+  with_tool(() => {
+    write_file("bad.asc", header + "1 1 1 1 1 x")
+    check_concurrent(command, command.replace("area.asc", "bad.asc"))
+  })
+}
+
 test "damaged input is used or refused, and never crashes the program" (
   which: u8,
   position: u16,

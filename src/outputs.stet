@@ -1,5 +1,6 @@
 // Saves a run's results in the output folder.
 import file_changes { SaveOptions }
+import file_details
 import io
 import system { FileId, OpenFile }
 import ./command_line { Options }
@@ -25,6 +26,39 @@ pub fn refuse_to_replace_inputs(options: Options) {
   }
 }
 
+// Makes the folder if it's missing, and keeps other runs out of it while `save` runs.
+pub fn with_folder<E>(path: Path, save: fn(io.Folder) -> Text fails E | io.Error) -> Text {
+  loop {
+    // A run that's refused may remove an empty folder, even while this one is waiting for it.
+    io.make_folders(path)
+    folder = io.Folder.open_to_edit(path) catch io.Error { reason: :missing, .. } { continue }
+    _lock = folder.lock()
+    if io.stat(path) is some(named) and folder.stat() is some(held) and named.is_same_file(held) {
+      return save(folder)
+    }
+  }
+}
+
+// Like `with_folder`, for inputs that may yet be refused, which mustn't leave a new folder behind.
+// The program may not remove the folders above this one, so before it makes those, it has the
+// inputs checked.
+pub fn with_trial_folder<E>(
+  path: Path,
+  check_inputs: fn() fails E | io.Error,
+  save: fn(io.Folder) -> Text fails E | io.Error,
+) -> Text {
+  var is_new = true
+  file_details.make_folder(path, 0o777, durable: false) catch e {
+    is_new = false
+    if e.reason is not :exists { check_inputs() }
+  }
+
+  with_folder(path, folder => save(folder) catch e {
+    if is_new { _ = io.remove_folder_if_empty(path) }
+    fail e
+  })
+}
+
 // Removes an earlier run's results. If this run is cut short, no older map may be left beside its
 // list.
 pub fn clear(folder: io.Folder) {
@@ -40,6 +74,16 @@ pub data Drafts { bands: Draft, rain: Draft, picture: Draft, list: Draft }
 pub fn Draft.write_at(self, offset: Size, bytes: [u8]) -> Size {
   OpenFile.write_at(@file, offset, bytes) catch reason { fail io.Error { path: @name, reason } }
   offset + bytes.size
+}
+
+// Waits for the disk to have what's been written so far.
+pub fn Draft.sync(self) {
+  OpenFile.sync(@file) catch reason { fail io.Error { path: @name, reason } }
+}
+
+pub fn Drafts.sync_grids(self) {
+  @bands.sync()
+  @rain.sync()
 }
 
 // Has `fill` write the drafts and return the report, and then saves them all.

@@ -14,6 +14,8 @@ import ./study { Study }
 import ./tiles { Tiles }
 import ./turns { Rota, Turns, in_turn }
 
+const strips_per_sync = 32
+
 // How the strips so far compare with past slides, and what the soil table lacks.
 pub data Evidence {
   fits: Both<Fit> = Both { weak: Fit(), strong: Fit() },
@@ -59,9 +61,27 @@ pub fn scout(inputs: Study, count: Size) -> Evidence {
 pub fn map(inputs: Study, assumption: Assumption, drafts: Drafts) -> Totals {
   mapper = Mapper { assumption, tiles: Tiles(inputs.plan.frame), sites: Sites(assumption) }
   with Turns = Rota(), Scores = Scorer {}, Places = mapper {
-    cores.each(min(cores.count(), inputs.plan.count()), _ => map_strips(inputs, assumption, drafts))
+    count = inputs.plan.count()
+    workers = min(min(cores.count(), count), cores.most_threads)
+    cores.each(workers + Int(count > strips_per_sync), core => {
+      if core < workers {
+        map_strips(inputs, assumption, drafts)
+      } else {
+        keep_syncing(drafts, count)
+      }
+    })
+
     (tiles, piles) = Places.finish()
     Totals { evidence: Scores.finish(), tiles, piles }
+  }
+}
+
+// Keeps the disk busy while the cores work, so that little is left for the last sync.
+fn keep_syncing(drafts: Drafts, strip_count: Size) {
+  var synced: Size = 0
+  while synced + strips_per_sync < strip_count {
+    synced = turns.wait_for(:rain, synced + strips_per_sync) else return
+    drafts.sync_grids()
   }
 }
 

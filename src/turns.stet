@@ -27,10 +27,22 @@ internal fn Rota.offset_for(self, stage: Stage, strip: Size) -> Size? {
   if turn.strip == strip { turn.offset } else { none }
 }
 
+internal fn Rota.finished(self, stage: Stage) -> Size { @turns[Int(stage)].strip }
+
 internal fn Rota.pass(edit self, stage: Stage, offset: Size) {
   edit turn = @turns[Int(stage)]
   turn = Turn { strip: turn.strip + 1, offset }
   passed.derive(turn.strip).wake_all()
+}
+
+// Waits until at least `count` strips have finished a stage, and returns how many have. It returns
+// none if another core fails first.
+pub fn wait_for(stage: Stage, count: Size) -> Size? {
+  if not passed.derive(count).wait_until(forever, () => Turns.finished(stage) >= count) {
+    return none
+  }
+
+  Turns.finished(stage)
 }
 
 // Waits for the earlier strips to finish a stage. `work` takes the offset that the last of them

@@ -72,6 +72,26 @@ def check_picture():
     assert 0 < covered < 600
 
 
+def check_other_ways_in():
+    """Pipes give the same results as files, and a refused run leaves no folder behind."""
+    options = [f"--{name}=small/{name}.asc" for name in GRIDS if name != "area"]
+    command = [os.environ["PROGRAM"], *options, "--soil-table=small/soils.csv", "--assume=strong"]
+    area = Path("small/area.asc").read_bytes()
+    subprocess.run([*command, "--area=/dev/stdin", "--out=piped"], input=area, check=True, capture_output=True)
+    subprocess.run([*command, "--area=small/area.asc", "--out=deep/er"], check=True, capture_output=True)
+    for folder in ("piped", "deep/er"):
+        assert contents(folder) == contents("small/out"), folder
+    Path("bad.asc").write_bytes(area + b"1")
+    for folder in ("refused", "refused/deeper"):
+        ran = subprocess.run([*command, "--area=bad.asc", f"--out={folder}"], capture_output=True)
+        assert (ran.returncode, ran.stderr) == (1, b"slope-rain: bad.asc: it goes on after its 43200 cells\n")
+        assert not Path("refused").exists()
+
+
+def contents(folder):
+    return {file.name: file.read_bytes() for file in Path(folder).iterdir()}
+
+
 def tiled(name, times):
     """Yields the text of a small grid that's repeated across and down, a strip at a time."""
     lines = Path(f"small/{name}.asc").read_text().splitlines()
@@ -98,4 +118,5 @@ for assumption in ("weak", "strong"):
     run("small", assumption)
     check_grids(assumption)
     check_picture()
+check_other_ways_in()
 check_large(int(sys.argv[1]) if len(sys.argv) > 1 else 10)
