@@ -14,8 +14,6 @@ import ./study { Study }
 import ./tiles { Tiles }
 import ./turns { Rota, Turns, in_turn }
 
-const strips_per_sync = 32
-
 // How the strips so far compare with past slides, and what the soil table lacks.
 pub data Evidence {
   fits: Both<Fit> = Both { weak: Fit(), strong: Fit() },
@@ -61,27 +59,9 @@ pub fn scout(inputs: Study, count: Size) -> Evidence {
 pub fn map(inputs: Study, assumption: Assumption, drafts: Drafts) -> Totals {
   mapper = Mapper { assumption, tiles: Tiles(inputs.plan.frame), sites: Sites(assumption) }
   with Turns = Rota(), Scores = Scorer {}, Places = mapper {
-    count = inputs.plan.count()
-    workers = min(min(cores.count(), count), cores.most_threads)
-    cores.each(workers + Int(count > strips_per_sync), core => {
-      if core < workers {
-        map_strips(inputs, assumption, drafts)
-      } else {
-        keep_syncing(drafts, count)
-      }
-    })
-
+    cores.each(min(cores.count(), inputs.plan.count()), _ => map_strips(inputs, assumption, drafts))
     (tiles, piles) = Places.finish()
     Totals { evidence: Scores.finish(), tiles, piles }
-  }
-}
-
-// Keeps the disk busy while the cores work, so that little is left for the last sync.
-fn keep_syncing(drafts: Drafts, strip_count: Size) {
-  var synced: Size = 0
-  while synced + strips_per_sync < strip_count {
-    synced = turns.wait_for(:rain, synced + strips_per_sync) else return
-    drafts.sync_grids()
   }
 }
 
@@ -100,6 +80,12 @@ fn map_strips(inputs: Study, assumption: Assumption, drafts: Drafts) {
       Places.add(strip, here, blocks)
       0
     })
+
+    // Little is then left for the last sync. This core holds up no other, as it's between strips.
+    if Turns.start_sync(strip.number) {
+      drafts.sync_grids()
+      Turns.end_sync()
+    }
   })
 }
 

@@ -10,8 +10,14 @@ type Turn { strip: Size = 0, offset: Size = 0 }
 
 pub locked port Turns = Rota
 
-pub port type Rota { dealt: Size = 0, turns: List<Turn> }
+pub port type Rota {
+  dealt: Size = 0,
+  turns: List<Turn>,
+  synced: Size = 0,  // the strip after which the last sync began
+  is_syncing: Bool = false,
+}
 
+const strips_per_sync = 100
 const passed = tasks.Notify.new()
 
 pub fn Rota.new() -> Rota { Rota { turns: List.filled(Stage.all.size, Turn {}) } }
@@ -22,27 +28,24 @@ pub fn Rota.deal(edit self) -> Size {
   @dealt - 1
 }
 
+// Returns true if it's time for the core that has finished this strip to sync the grids.
+pub fn Rota.start_sync(edit self, strip: Size) -> Bool {
+  if @is_syncing or strip < @synced + strips_per_sync { return false }
+  (@synced, @is_syncing) = (strip, true)
+  true
+}
+
+pub fn Rota.end_sync(edit self) { @is_syncing = false }
+
 internal fn Rota.offset_for(self, stage: Stage, strip: Size) -> Size? {
   turn = @turns[Int(stage)]
   if turn.strip == strip { turn.offset } else { none }
 }
 
-internal fn Rota.finished(self, stage: Stage) -> Size { @turns[Int(stage)].strip }
-
 internal fn Rota.pass(edit self, stage: Stage, offset: Size) {
   edit turn = @turns[Int(stage)]
   turn = Turn { strip: turn.strip + 1, offset }
   passed.derive(turn.strip).wake_all()
-}
-
-// Waits until at least `count` strips have finished a stage, and returns how many have. It returns
-// none if another core fails first.
-pub fn wait_for(stage: Stage, count: Size) -> Size? {
-  if not passed.derive(count).wait_until(forever, () => Turns.finished(stage) >= count) {
-    return none
-  }
-
-  Turns.finished(stage)
 }
 
 // Waits for the earlier strips to finish a stage. `work` takes the offset that the last of them
