@@ -3,8 +3,6 @@
 // A city has hundreds of thousands of blocks. So as each site is finished, its entry is packed into
 // a few bytes, on a *pile* of entries that rank near it. Each pile is later ranked by itself.
 import leb128
-import ./sites { Site }
-import ./soils { Assumption }
 import ./threshold { Threshold }
 
 // What the list says of a site, under the chosen assumption.
@@ -17,20 +15,6 @@ pub data Entry {
   cells_in_band: Int,
   unknown_cells: Int,
   slide_cells: Int,
-}
-
-pub fn Entry.new(site: Site, assumption: Assumption) -> Entry {
-  worst = site.worst.under(assumption)
-  Entry {
-    id: site.id,
-    worst: worst.threshold,
-    other: site.worst.under(assumption.other()).threshold,
-    cell: site.worst_cell(assumption),
-    cells: site.cells,
-    cells_in_band: worst.cells_in_band,
-    unknown_cells: worst.unknown_cells,
-    slide_cells: site.slide_cells,
-  }
 }
 
 pub fn Entry.needs_inspection(self) -> Bool {

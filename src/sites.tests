@@ -1,3 +1,4 @@
+import ./ground { Solved }
 import ./layer { Survey }
 import ./runs
 
@@ -29,7 +30,9 @@ fn ranked(spots: [Spot], columns: Side, side: Side?, assumption: Assumption) -> 
   if spots.is_empty() { return [] }
   whole = Frame { columns, rows: spots.size / columns, west: 0.0, south: 0.0, cell_width: 1.0 }
   plan = strips.Plan(whole, each(2, 5, 100), 1)
-  var found = Sites(assumption), here = Ground(plan), pieces = List<Piece>()
+  var found = Sites(assumption)
+  var here = Ground(plan)
+  var cutter = Cutter(whole, side else 1, assumption)
   for number in 0..plan.count() {
     strip = plan.strip(number)
     part = spots[strip.first_cell..][..strip.cell_count()]
@@ -37,9 +40,9 @@ fn ranked(spots: [Spot], columns: Side, side: Side?, assumption: Assumption) -> 
     here.solved.strong = solved_as(part.map(spot => spot.strong))
     here.slides = runs.of(part.map(spot => spot.survey))
     here.paths = runs.of(part.map(spot => u32(spot.path)))
-    if side is some(cells) {
-      cut_blocks(whole, cells, strip, here, edit pieces)
-      found.add_blocks(pieces)
+    if side is not none {
+      cutter.cut(strip, here)
+      found.add_blocks(cutter.pieces)
     } else {
       found.add_paths(strip, here)
     }

@@ -7,7 +7,7 @@ import ./layer { Code }
 import ./map_grids { Page }
 import ./outputs { Drafts }
 import ./ranking { Pile }
-import ./sites { Piece, Sites }
+import ./sites { Cutter, Piece, Sites }
 import ./soils { Assumption, Both }
 import ./strips { Plan, Strip }
 import ./study { Study }
@@ -67,7 +67,7 @@ pub fn map(inputs: Study, assumption: Assumption, drafts: Drafts) -> Totals {
 
 fn map_strips(inputs: Study, assumption: Assumption, drafts: Drafts) {
   plan = inputs.plan
-  var page = Page(plan), blocks = List<Piece>()
+  var page = Page(plan), cutter = Cutter(plan.frame, inputs.block else 1, assumption)
   each_strip(inputs, plan.count(), (strip, here) => {
     solved = here.solved.under(assumption)
     page.spell_bands(strip, solved.bands)
@@ -75,9 +75,9 @@ fn map_strips(inputs: Study, assumption: Assumption, drafts: Drafts) {
     page.spell_rain(strip, solved.cells)
     in_turn(:rain, strip.number, offset => drafts.rain.write_at(offset, page.text()))
 
-    if inputs.block is some(side) { sites.cut_blocks(plan.frame, side, strip, here, edit blocks) }
+    if inputs.block is not none { cutter.cut(strip, here) }
     in_turn(:places, strip.number, _ => {
-      Places.add(strip, here, blocks)
+      Places.add(strip, here, cutter.pieces)
       0
     })
 

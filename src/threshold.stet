@@ -36,9 +36,6 @@ pub type BandNumber = u8 where it < band_count
 
 pub inline fn Band.number(self) -> BandNumber { u8(Int(self)) }
 
-// For each band that some rain can tip, by its number, the most rain that a cell in it takes.
-pub const most_rain: [F32; 7] = [0.0, 10.0, 25.0, 50.0, 100.0, 200.0, F32.max_value()]
-
 // Whether the cell is known to fail in this rain.
 pub fn Threshold.fails_in(self, rain: Rain) -> Bool { @rain <= rain }
 
