@@ -1,6 +1,6 @@
 // Sums up each column of a few rows of cells, 16 columns at a time, and then joins columns.
 import cpu/simd512
-import ./ground { Solved }
+import ./terrain { Solved }
 import ./threshold { Band, BandNumber, Threshold }
 
 const lanes = 16

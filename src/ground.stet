@@ -4,13 +4,10 @@ import ./runs { Run }
 import ./soils { Assumption, Both }
 import ./strength { Strength }
 import ./strips { Plan }
-import ./terrain { Terrain }
-import ./threshold { BandNumber, Threshold }
+import ./terrain { Solved, Terrain }
 
 // SIMD loops read this far past a strip's last cell, and ignore what they find.
 pub const spare_cells = 64
-
-pub data Solved { cells: List<Threshold>, bands: List<BandNumber> }
 
 pub data Ground {
   terrain: Terrain,
@@ -35,15 +32,5 @@ pub fn Ground.new(plan: Plan) -> Ground {
 }
 
 pub fn Ground.solve(edit self, strengths: Both<List<Strength>>) {
-  @solved.weak.solve(@terrain, strengths.weak)
-  @solved.strong.solve(@terrain, strengths.strong)
-}
-
-fn Solved.new(size: Size) -> Solved {
-  Solved { cells: List.filled(size, threshold.always_unstable), bands: List.filled(size, 0) }
-}
-
-fn Solved.solve(edit self, hillside: Terrain, strengths: [Strength]) {
-  hillside.solve(strengths, edit @cells)
-  threshold.find_bands(@cells, edit @bands)
+  @terrain.solve(strengths, edit @solved.weak, edit @solved.strong)
 }

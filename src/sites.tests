@@ -1,4 +1,4 @@
-import ./ground { Solved }
+import ./terrain { Solved }
 import ./layer { Survey }
 import ./runs
 

@@ -1,5 +1,4 @@
 // What is known about a cell once it's solved: the rainfall that tips it, its class and its band.
-import cpu/simd512
 
 // A steady rainfall, in mm a day.
 pub type Rain = F32 where 0.0 <= it <= F32.max_value()
@@ -58,25 +57,18 @@ pub fn Threshold.band(self) -> Band {
   if @fails_in(200.0) { :up_to_200 } else { :over_200 }
 }
 
-// Finds the band of each cell, without a branch.
-pub simd fn find_bands(cells: [Threshold], edit bands: [BandNumber]) {
-  require bands.size == cells.size
+// This is `band` without its branches, for a SIMD loop.
+pub inline fn Threshold.band_number(self) -> u32 {
+  tested claim result == @band().number()
 
-  tested claim every i in 0..bands.size { bands[i] == cells[i].band().number() }
-
-  simd512.enable()
-  for i in 0..cells.size {
-    rain = cells[i].rain
-    var band: u32 = if rain <= 0.0 { 0 } else { Band.unknown.number() }
-    band = if rain > 0.0 { 1 } else { band }
-    band = if rain > 10.0 { 2 } else { band }
-    band = if rain > 25.0 { 3 } else { band }
-    band = if rain > 50.0 { 4 } else { band }
-    band = if rain > 100.0 { 5 } else { band }
-    band = if rain > 200.0 { 6 } else { band }
-    band = if rain == F32.infinity() { Band.always_stable.number() } else { band }
-    bands[i] = u8(band)
-  }
+  var band: u32 = if @rain <= 0.0 { 0 } else { Band.unknown.number() }
+  band = if @rain > 0.0 { 1 } else { band }
+  band = if @rain > 10.0 { 2 } else { band }
+  band = if @rain > 25.0 { 3 } else { band }
+  band = if @rain > 50.0 { 4 } else { band }
+  band = if @rain > 100.0 { 5 } else { band }
+  band = if @rain > 200.0 { 6 } else { band }
+  if @rain == F32.infinity() { Band.always_stable.number() } else { band }
 }
 
 // A key that sorts thresholds as their classes are ordered, and then by rain. Lower is more urgent.

@@ -8,5 +8,8 @@ test "a rainfall on the edge between two bands is in the more urgent one" {
   for position, edge in edges {
     expect Threshold { rain: edge }.band() == Band.all[position]
     expect Threshold { rain: edge.nextafter(1000.0) }.band() == Band.all[position + 1]
+    for rain in [edge, edge.nextafter(1000.0)] {
+      expect Threshold { rain }.band_number() == Threshold { rain }.band().number()
+    }
   }
 }
