@@ -3,21 +3,16 @@
 // Which assumption is mapped depends on every cell, but keeping them all takes time and memory. So
 // a run guesses from the first rows, and writes drafts as it reads. If it guessed wrong, it reads
 // the grids again.
-import cores
 import io
-import tasks
 import ./command_line { Options }
 import ./fit { Choice }
-import ./inspection
-import ./outputs { Drafts }
-import ./picture
-import ./png
-import ./ranking
+import ./outputs
 import ./report
 import ./soils { Assumption, Both, Soils }
 import ./study { Sizes, Study }
-import ./sweep { Evidence, Totals }
+import ./sweep { Evidence }
 import ./words { Damaged }
+import ./wrap_up
 
 // A guess is made from the first 32nd of the grid, or if that doesn't decide it, the first 8th.
 const scouted_shares: [Int; 2] = [32, 8]
@@ -83,36 +78,9 @@ fn Run.save(edit self, folder: io.Folder, inputs: Study, assumption: Assumption)
     if choice.assumption != assumption { fail WrongGuess { better: choice.assumption } }
 
     @warn_of_unlisted_soils(totals.evidence)
-    finish_drafts(folder, drafts, inputs, totals, assumption)
+    wrap_up.run(folder, drafts, inputs, totals, assumption)
     report.text(totals.evidence.fits, choice)
   })
-}
-
-// These jobs take a few milliseconds each, and most of that is waiting for the disk.
-fn finish_drafts(
-  folder: io.Folder,
-  drafts: Drafts,
-  inputs: Study,
-  totals: Totals,
-  assumption: Assumption,
-) {
-  whole = inputs.plan.frame
-  _ = tasks.all(
-    () => {
-      inspection.write(drafts.list, totals.piles, assumption, whole, inputs.block is none)
-      drafts.list.sync()
-    },
-    () => {
-      encoded = cores.compute(() => {
-        top = ranking.top(totals.piles, picture.marked_sites)
-        png.encode(picture.draw(whole, totals.tiles, assumption, top), picture.palette)
-      })
-
-      _ = drafts.picture.write_at(0, encoded else fail folder.error("", :canceled))
-    },
-    () => outputs.clear(folder),
-    () => drafts.sync_grids(),
-  )
 }
 
 fn Run.warn_of_unlisted_soils(edit self, evidence: Evidence) {

@@ -21,6 +21,16 @@ pub fn Canvas.fill(edit self, left: Int, top: Int, width: Int, height: Int, colo
   }
 }
 
+// Draws a row of squares, which have to be inside the canvas.
+pub fn Canvas.fill_squares(edit self, left: Int, top: Int, size: Int, colors: [Color]) {
+  edit first = @pixels[top * @width + left..][..colors.size * size]
+  if size == 1 { return first.copy_from(colors) }
+  for at, color in colors { first.chunk(at, size).fill(color) }
+  for y in top + 1..top + size {
+    @pixels.copy_items(top * @width + left, y * @width + left, colors.size * size)
+  }
+}
+
 // Letters are drawn as capitals.
 pub fn Canvas.write(edit self, left: Int, top: Int, text: Str, color: Color) {
   for at, letter in text.bytes {

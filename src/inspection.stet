@@ -1,49 +1,41 @@
 // The ranked inspection list.
-import cores
 import ./frame { Frame }
-import ./outputs { Draft }
 import ./ranking { Entry, Pile }
 import ./soils { Assumption }
 import ./threshold { Class, Threshold }
 
-const headings = "class,weak_class,weak_mm_day,strong_class,strong_mm_day,"
+const later_headings = "class,weak_class,weak_mm_day,strong_class,strong_mm_day,"
   + "easting,northing,cells,cells_in_worst_band,unknown_cells,past_slide_cells"
 
 // A row has 3 classes, 6 whole numbers, 2 rains of up to 42 bytes and 2 coordinates of up to 313.
 const max_row_bytes = 1024
-const usual_row_bytes = 112
 
 // Each class's name and a comma, padded to 16 bytes.
 const class_names: List<u8> = Class.all.flat_map(class => "{class.name},".pad_end(16).into_bytes())
 
-pub fn write(list: Draft, piles: [Pile], assumption: Assumption, whole: Frame, has_paths: Bool) {
-  start = list.write_at(0, "rank,{if has_paths { "path" } else { "block" }},{headings}\n")
-  _ = cores.fold(
-    piles,
-    :in_order,
-    start,
-    pile => rows(pile, assumption, whole),
-    (edit offset, take text) => { offset = list.write_at(offset, text) },
-  )
+pub fn headings(has_paths: Bool) -> Text {
+  "rank,{if has_paths { "path" } else { "block" }},{later_headings}\n"
 }
 
-fn rows(pile: Pile, assumption: Assumption, whole: Frame) -> List<u8> {
-  entries = pile.ranked()
-  var text = List<u8>(), row = Row {}
-  text.reserve(entries.size * usual_row_bytes)
-  for at, entry in entries {
-    row.spell(pile.first_rank + at, entry, assumption, whole)
-    text.extend(row.bytes[..row.size])
-  }
+// The text of some of the list's rows. Each `add` method writes one column and a comma.
+pub type Rows { bytes: List<u8>, size: Size = 0 }
 
-  text
-}
+pub fn Rows.new() -> Rows { Rows { bytes: List.filled(max_row_bytes, 0) } }
 
-// Each `add` method writes one column and a comma.
-type Row { bytes: [u8; max_row_bytes] = [0; max_row_bytes], size: Size = 0 }
+pub fn Rows.text(self) -> [u8] { @bytes[..@size] }
 
-fn Row.spell(edit self, rank: Int, entry: Entry, assumption: Assumption, whole: Frame) {
+// Replaces the text with these piles' rows.
+pub fn Rows.spell(edit self, piles: [Pile], assumption: Assumption, whole: Frame) {
   @size = 0
+  for pile in piles {
+    for at, entry in pile.ranked() {
+      if @bytes.size - @size < max_row_bytes { @bytes.grow_by(64 * max_row_bytes, 0) }
+      @add_row(pile.first_rank + at, entry, assumption, whole)
+    }
+  }
+}
+
+fn Rows.add_row(edit self, rank: Int, entry: Entry, assumption: Assumption, whole: Frame) {
   @add_whole(rank)
   @add_whole(entry.id)
   @add_class(entry.worst.class())
@@ -63,25 +55,30 @@ fn Row.spell(edit self, rank: Int, entry: Entry, assumption: Assumption, whole: 
   @bytes[@size - 1] = '\n'
 }
 
-fn Row.add_text(edit self, text: Str) {
+fn Rows.add_text(edit self, text: Str) {
   @bytes[@size..][..text.size].copy_from(text)
   @bytes[@size + text.size] = ','
   @size += text.size + 1
 }
 
-inline fn Row.add_class(edit self, class: Class) {
+inline fn Rows.add_class(edit self, class: Class) {
   @bytes[@size..][..16].copy_from(class_names.chunk(Int(class), 16))
   @size += class.name.size + 1
 }
 
 // The rain is rounded down, so that a site never seems to take more than it does.
-inline fn Row.add_rain(edit self, worst: Threshold) {
-  if not worst.rain.is_finite() { return @add_text("") }
+inline fn Rows.add_rain(edit self, worst: Threshold) {
+  if not worst.rain.is_finite() {
+    @bytes[@size] = ','
+    @size += 1
+    return
+  }
+
   @add_two_places((F64(worst.rain) * 100.0).floor() / 100.0)
 }
 
 // Gives what `to_fixed(2)` does, and leaves that the numbers that are negative, huge or near a tie.
-inline fn Row.add_two_places(edit self, number: F64) {
+inline fn Rows.add_two_places(edit self, number: F64) {
   nearest = (number * 100.0).round_half_even()
   if number >= 0.0
       and (number * 100.0 - nearest).abs() < 0.49
@@ -95,7 +92,7 @@ inline fn Row.add_two_places(edit self, number: F64) {
   }
 }
 
-inline fn Row.add_whole(edit self, number: Int) {
+inline fn Rows.add_whole(edit self, number: Int) {
   if not (0 <= number < 100_000_000) { return @add_text("{number}") }
   digits = if number < 10_000 {
     u64(four_digits[number]) << 32

@@ -1,7 +1,7 @@
 import sim
 
-fn written(add: fn(edit Row)) -> Text {
-  var row = Row {}
+fn written(add: fn(edit Rows)) -> Text {
+  var row = Rows()
   add(edit row)
   row.bytes[..row.size].utf8_lossy()
 }
@@ -34,5 +34,5 @@ test "the longest row fits" {
   }
 
   whole = Frame { columns: 1, rows: 1, west: far, south: far, cell_width: 1.0 }
-  expect written((edit row) => row.spell(most, entry, :weak, whole)).ends_with(",{most}\n")
+  expect written((edit row) => row.add_row(most, entry, :weak, whole)).ends_with(",{most}\n")
 }

@@ -6,12 +6,12 @@ import system { FileId, OpenFile }
 import ./command_line { Options }
 import ./invalid { Invalid }
 
-table Output | file_name: Str {
-  bands      | "bands.asc"
-  rain       | "rain.asc"
-  picture    | "map.png"
-  list       | "inspect.csv"
-  report     | "report.txt"  // This is saved last, so a folder that has it is complete.
+pub table Output | file_name: Str {
+  bands          | "bands.asc"
+  rain           | "rain.asc"
+  picture        | "map.png"
+  list           | "inspect.csv"
+  report         | "report.txt"  // This is saved last, so a folder that has it is complete.
 }
 
 pub fn refuse_to_replace_inputs(options: Options) {
@@ -62,8 +62,10 @@ pub fn with_trial_folder<E>(
 // Removes an earlier run's results. If this run is cut short, no older map may be left beside its
 // list.
 pub fn clear(folder: io.Folder) {
-  for output in reverse Output.all { folder.remove(output.file_name) }
+  for output in reverse Output.all { remove(folder, output) }
 }
+
+pub fn remove(folder: io.Folder, output: Output) { folder.remove(output.file_name) }
 
 // A result that doesn't have its name yet. Any core may write to it.
 pub type Draft { file: FileId, name: Text }

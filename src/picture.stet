@@ -63,9 +63,9 @@ pub fn draw(whole: Frame, tiles: Tiles, assumption: Assumption, ranked: [Entry])
 fn draw_tiles(edit drawn: Canvas, tiles: Tiles, size: Int) {
   (inset, pen) = ((size + 1) / 4, size / 5 + 1)
   for y in 0..tiles.down {
+    drawn.fill_squares(margin, margin + y * size, size, tiles.row(y).map(tile => tile.band()))
     for x, tile in tiles.row(y) {
       (left, top) = (margin + x * size, margin + y * size)
-      drawn.fill(left, top, size, size, tile.band())
       if tile.has_path() {
         drawn.fill(left + inset, top + inset, size - 2 * inset, size - 2 * inset, blue)
       }

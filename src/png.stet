@@ -28,11 +28,15 @@ fn add_chunk(edit file: List<u8>, name: Str, contents: [u8]) {
   file.put_be32(crc.crc32(crc.crc32(0, name), contents))
 }
 
+// Each line begins with a 0, for no filter.
 fn scanlines(picture: Canvas) -> List<u8> {
-  var lines = List<u8>()
+  line_bytes = 1 + picture.width.ceil_div(2)
+  var lines = List.filled(picture.height * line_bytes, u8(0))
   for y in 0..picture.height {
-    lines.push(0)  // no filter
-    for pair in picture.row(y).chunks(2) { lines.push((pair[0] << 4) | (pair.get(1) else 0)) }
+    row = picture.row(y)
+    edit pairs = lines.chunk(y, line_bytes)[1..]
+    for x in 0..row.size / 2 { pairs[x] = (row[2 * x] << 4) | row[2 * x + 1] }
+    if row.size % 2 == 1 { pairs[row.size / 2] = row[row.size - 1] << 4 }
   }
 
   lines
@@ -53,13 +57,17 @@ fn zlib_stored(bytes: [u8]) -> List<u8> {
 }
 
 fn adler32(bytes: [u8]) -> u32 {
-  var sum: u32 = 1, sum_of_sums: u32 = 0
-  for byte in bytes {
-    sum = (sum + byte) % 65_521
-    sum_of_sums = (sum_of_sums + sum) % 65_521
+  var sum = 1, sum_of_sums = 0
+  for piece in bytes.chunks(1 << 16) {
+    for byte in piece {
+      sum += byte
+      sum_of_sums += sum
+    }
+
+    (sum, sum_of_sums) = (sum % 65_521, sum_of_sums % 65_521)
   }
 
-  (sum_of_sums << 16) | sum
+  u32((sum_of_sums << 16) | sum)
 }
 
 expect zlib_stored("abc") == [0x78, 1, 1, 3, 0, 0xfc, 0xff, 'a', 'b', 'c', 0x02, 0x4d, 0x01, 0x27]

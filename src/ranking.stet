@@ -102,6 +102,20 @@ pub fn Piles.in_order(take self) -> List<Pile> {
   piles
 }
 
+// Groups the piles so that each batch but the last has at least `rows` entries. Returns the
+// position of each batch's first pile, and the position after its last.
+pub fn in_batches(piles: [Pile], rows: Size) -> List<(Size, Size)> {
+  var batches = List<(Size, Size)>(), first: Size = 0
+  for at, pile in piles {
+    if pile.first_rank + pile.count - piles[first].first_rank >= rows or at + 1 == piles.size {
+      batches.push((first, at + 1))
+      first = at + 1
+    }
+  }
+
+  batches
+}
+
 // Returns the first entries of the list.
 pub fn top(piles: [Pile], count: Size) -> List<Entry> {
   var entries = List<Entry>()

@@ -38,6 +38,8 @@ test "the piles, one after another, are the whole list in order" (size: u8) {
   rank(edit entries)
   expect "{piles.flat_map(Pile.ranked)}" == "{entries}"
   expect "{top(piles, 10)}" == "{entries.first_items(10)}"
+  batched = in_batches(piles, 9).flat_map(((first, end)) => piles[first..end].flat_map(Pile.ranked))
+  expect "{batched}" == "{entries}"
   for pile in piles {
     expect pile.ranked()[0].id == entries[pile.first_rank - 1].id
   }

@@ -3,7 +3,7 @@
 import io
 import tasks
 
-pub type Stage = slope | depth | area | soil | slides | paths | bands | rain | places
+pub type Stage = slope | depth | area | soil | slides | paths | bands | rain | places | list
 
 // Whose turn it is at a stage, and how far through its file the last turn got.
 type Turn { strip: Size = 0, offset: Size = 0 }
