@@ -20,13 +20,14 @@ import ./words
 pub data Sizes {
   strip_cells: Side = strips.usual_cells,
   read_bytes: Side = grid_file.usual_read_bytes,
+  polls: Size = turns.usual_polls,
 }
 
 pub type Study {
   pub readonly plan: Plan,
   pub readonly soils: Soils,
   pub readonly block: Side?,  // This is none if the sites are paths.
-  read_bytes: Side,
+  pub readonly sizes: Sizes,
   grids: Grids,
 }
 
@@ -98,14 +99,14 @@ fn Study.new(
 ) -> Study {
   block: Side? = if options.paths is none { options.block } else { none }
   plan = Plan(whole, sizes.strip_cells, block else 1)
-  Study { plan, soils: known, block, read_bytes: sizes.read_bytes, grids }
+  Study { plan, soils: known, block, sizes, grids }
 }
 
 // One core's scratch space for reading.
 pub type Reader { buffer: List<u8>, parser: Parser, soil_codes: List<Run<Code>> = [] }
 
 pub fn Study.reader(self) -> Reader {
-  Reader { buffer: grid_file.new_buffer(@read_bytes), parser: Parser(Chip.vector_width()) }
+  Reader { buffer: grid_file.new_buffer(@sizes.read_bytes), parser: Parser(Chip.vector_width()) }
 }
 
 // Puts a strip's inputs in `here`.

@@ -49,7 +49,7 @@ internal fn Mapper.finish(edit self) -> (Tiles, List<Pile>) { (@tiles, @sites.fi
 
 // Solves the first `count` strips, just to see which assumption fits them.
 pub fn scout(inputs: Study, count: Size) -> Evidence {
-  with Turns = Rota(), Scores = Scorer {} {
+  with Turns = Rota(inputs.sizes.polls), Scores = Scorer {} {
     cores.each(min(cores.count(), count), _ => each_strip(inputs, count, (_, _) => {}))
     Scores.finish()
   }
@@ -58,7 +58,7 @@ pub fn scout(inputs: Study, count: Size) -> Evidence {
 // Solves every strip, and writes the two grids under one assumption.
 pub fn map(inputs: Study, assumption: Assumption, drafts: Drafts) -> Totals {
   mapper = Mapper { assumption, tiles: Tiles(inputs.plan.frame), sites: Sites(assumption) }
-  with Turns = Rota(), Scores = Scorer {}, Places = mapper {
+  with Turns = Rota(inputs.sizes.polls), Scores = Scorer {}, Places = mapper {
     cores.each(min(cores.count(), inputs.plan.count()), _ => map_strips(inputs, assumption, drafts))
     (tiles, piles) = Places.finish()
     Totals { evidence: Scores.finish(), tiles, piles }

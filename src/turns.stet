@@ -11,16 +11,21 @@ type Turn { strip: Size = 0, offset: Size = 0 }
 pub locked port Turns = Rota
 
 pub port type Rota {
+  polls: Size,
   dealt: Size = 0,
   turns: List<Turn>,
   synced: Size = 0,  // the strip after which the last sync began
   is_syncing: Bool = false,
 }
 
+// Waking a core takes longer than most waits last. This many polls take about 2 ms.
+pub const usual_polls = 2000
+
 const strips_per_sync = 100
 const passed = tasks.Notify.new()
 
-pub fn Rota.new() -> Rota { Rota { turns: List.filled(Stage.all.size, Turn {}) } }
+// A core looks `polls` times for its turn before it sleeps.
+pub fn Rota.new(polls: Size) -> Rota { Rota { polls, turns: List.filled(Stage.all.size, Turn {}) } }
 
 // Returns the number of the first strip that no core has had.
 pub fn Rota.deal(edit self) -> Size {
@@ -37,6 +42,8 @@ pub fn Rota.start_sync(edit self, strip: Size) -> Bool {
 
 pub fn Rota.end_sync(edit self) { @is_syncing = false }
 
+internal fn Rota.most_polls(self) -> Size { @polls }
+
 internal fn Rota.offset_for(self, stage: Stage, strip: Size) -> Size? {
   turn = @turns[Int(stage)]
   if turn.strip == strip { turn.offset } else { none }
@@ -52,12 +59,23 @@ internal fn Rota.pass(edit self, stage: Stage, offset: Size) {
 // returned, and returns the next.
 pub fn in_turn<E>(stage: Stage, strip: Size, work: fn(Size) -> Size fails E | io.Error)
     fails E | io.Error {
-  var offset: Size? = none
-  _ = passed.derive(strip).wait_until(forever, () => {
-    offset = Turns.offset_for(stage, strip)
-    offset is not none
-  })
+  Turns.pass(stage, work(poll(stage, strip) else sleep_until_turn(stage, strip)))
+}
+
+fn poll(stage: Stage, strip: Size) -> Size? {
+  for _ in 0..Turns.most_polls() {
+    if Turns.offset_for(stage, strip) is some(offset) { return offset }
+
+    // This leaves the lock free for about a microsecond, for the core that has to pass the turn.
+    for _ in 0..32 { _ = Clock.monotonic() }
+  }
+
+  none
+}
+
+fn sleep_until_turn(stage: Stage, strip: Size) -> Size {
+  _ = passed.derive(strip).wait_until(forever, () => Turns.offset_for(stage, strip) is not none)
 
   // The wait is canceled if another core fails, and it's that failure that's reported.
-  Turns.pass(stage, work(offset else fail io.Error { path: "", reason: :canceled }))
+  Turns.offset_for(stage, strip) else fail io.Error { path: "", reason: :canceled }
 }

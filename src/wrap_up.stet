@@ -30,7 +30,7 @@ pub fn run(
   outputs.remove(folder, :report)
   start = drafts.list.write_at(0, inspection.headings(has_paths: inputs.block is none))
   workers = min(min(cores.count(), batches.size + 1), cores.most_threads - Chore.all.size)
-  with Turns = Rota() {
+  with Turns = Rota(inputs.sizes.polls) {
     cores.each(workers + Chore.all.size, core => {
       if core >= workers { return do_chore(Chore.all[core - workers], folder, drafts) }
       if core == 0 {
