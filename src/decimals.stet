@@ -61,9 +61,17 @@ pub fn Parser.read(
     }
 
     edit values = out[cells..][..batch.cells.round_up(lanes)]
-    if are_long { convert_long(@slots, edit values) } else { convert_short(@slots, edit values) }
-    settled = settle(rest, no_data, kind, limits, edit values[..batch.cells])
-    if settled > batch_words / 32 { are_long = true }
+    has_doubts = if are_long {
+      convert_long(@slots, limits, edit values)
+    } else {
+      convert_short(@slots, limits, edit values)
+    }
+
+    if has_doubts {
+      settled = settle(rest, no_data, kind, limits, edit values[..batch.cells])
+      if settled > batch_words / 32 { are_long = true }
+    }
+
     (cells, bytes) = (cells + batch.cells, bytes + batch.bytes)
   }
 
@@ -216,9 +224,11 @@ inline fn eight_digits(digits: [u64; lanes]) -> [i32; lanes] {
 }
 
 // Seven digits and their power of ten are both exact as F32s, so one division rounds correctly. A
-// quotient that's rounded to an F64 first comes to the same F32.
-simd fn convert_short(slots: [u8], edit out: [F32]) {
+// quotient that's rounded to an F64 first comes to the same F32. Both of these return whether any
+// value is in doubt.
+simd fn convert_short(slots: [u8], limits: Limits, edit out: [F32]) -> Bool {
   simd512.enable()
+  var doubts: u16 = 0
   for group in 0..out.size / lanes {
     group_slots = slots.chunk(group, 8 * lanes)
     var digits = [u64(0); lanes], wholes = [u32(0); lanes], values = [F32(0); lanes]
@@ -233,13 +243,17 @@ simd fn convert_short(slots: [u8], edit out: [F32]) {
     for k in 0..lanes { values[k] = F32(numbers[k]) / short_divisors[wholes[k] & 7] }
     edit cells = out.chunk(group, lanes)
     for k in 0..lanes { cells[k] = values[k] }
+    doubts |= masks.bitmask_x16(k => limits.doubts(values[k]))
   }
+
+  doubts != 0
 }
 
 // Fifteen digits put the number in a narrow range, which allows for the digits after them and for
 // rounding. There's no doubt if both ends of that range round to the same F32.
-simd fn convert_long(slots: [u8], edit out: [F32]) {
+simd fn convert_long(slots: [u8], limits: Limits, edit out: [F32]) -> Bool {
   simd512.enable()
+  var doubts: u16 = 0
   for group in 0..out.size / lanes {
     group_slots = slots.chunk(group, 16 * lanes)
     var halves = [u64(0); 2 * lanes], heads = [u64(0); lanes], tails = [u64(0); lanes]
@@ -264,7 +278,10 @@ simd fn convert_long(slots: [u8], edit out: [F32]) {
 
     edit cells = out.chunk(group, lanes)
     for k in 0..lanes { cells[k] = values[k] }
+    doubts |= masks.bitmask_x16(k => limits.doubts(values[k]))
   }
+
+  doubts != 0
 }
 
 // Rounding to an F32 hides whether a number is just at one of these, or a little way off.

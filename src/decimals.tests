@@ -67,9 +67,10 @@ test "a text of several batches, whose words become long, is read whole" {
 test "usual words leave no doubt" {
   var slots = List.filled((batch_words + 64) * 16, u8(0)), values = [F32(0); lanes]
   _ = fill_slots<8>(padded("0 7 12345.67 0.25"), 9, true, edit slots)
-  convert_short(slots, edit values)
+  limits = Limits { no_data: -9999.0, most: 1e5 }
+  _ = convert_short(slots, limits, edit values)
   expect values[..4] == [0.0, 7.0, 12345.67, 0.25]
   _ = fill_slots<16>(padded("0 25 14.810894012451171875 0.1"), 9, true, edit slots)
-  convert_long(slots, edit values)
+  _ = convert_long(slots, limits, edit values)
   expect values[..4] == [0.0, 25.0, 14.810894, 0.1]
 }

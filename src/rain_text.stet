@@ -29,11 +29,19 @@ type Kind = stable | unstable | mixed | too_many_digits
 // A row has four bytes for each cell of a group, so a slot is spread over four of them.
 type Row = [u32; lanes]
 
+// The places of each rainfall's shortest decimal. It has `4 + extra` of them, counting any zeros at
+// its end, and as a whole number they're `10 * tens + ones`. `ones` is from -5 to 5.
+data Shortest {
+  tens: [F32; lanes] = [0.0; lanes],
+  ones: [F32; lanes] = [0.0; lanes],
+  extra: Row = [0; lanes],
+}
+
 // Scratch space, for one batch of cells.
 pub type Speller {
   kinds: [Kind; batch_groups] = [:mixed; batch_groups],
   rains: [[F32; lanes]; batch_groups] = [[0.0; lanes]; batch_groups],
-  places: [[F64; lanes]; batch_groups] = [[0.0; lanes]; batch_groups],
+  shortest: [Shortest; batch_groups] = [Shortest {}; batch_groups],
   slots: [[Row; 4]; batch_groups] = [[[0; lanes]; 4]; batch_groups],
 }
 
@@ -111,13 +119,8 @@ simd fn Speller.fill_slots(edit self, groups: Size) {
   require groups <= batch_groups
 
   simd512.enable()
-  for g in 0..groups {
-    var places = [0.0; lanes]
-    for k in 0..lanes { places[k] = ten_places(finite_or_zero(@rains[g][k])) }
-    @places[g] = places
-  }
-
-  for g in 0..groups { @slots[g] = quarters(@rains[g], @places[g]) }
+  for g in 0..groups { @shortest[g] = Shortest.of(@rains[g]) }
+  for g in 0..groups { @slots[g] = quarters(@rains[g], @shortest[g]) }
   for g in 0..groups {
     for q in 0..4 { @slots[g][q] = four_digits(@slots[g][q]) }
   }
@@ -160,37 +163,48 @@ inline fn finite_or_zero(rain: F32) -> F32 {
   if rain <= most { rain } else { 0.0 }
 }
 
-// The first ten places of the shortest decimal that reads back as `rain`, as a whole number.
-//
-// Scaled so that floats are 1 to 10 apart, at most one multiple of 10 is nearer to this float than
-// to any other. That's the shortest, or if there's none, the nearest whole number is. The scaling
-// is exact. For 0 the exponent's arithmetic wraps, and any scale gives 0.
-inline fn ten_places(rain: F32) -> F64 {
-  exponent = rain.bits() >> 23
-  places = (((150 -% exponent) *% 1233) >> 12) +% 1  // 1233 / 4096 is log10(2).
-  scale = powers_of_ten[Int((places -% 3) & 7)] * 1000.0
-  half_gap = F32.from_bits((exponent -% 24) <<% 23) * scale
-  scaled = F64(rain - rain.floor()) * F64(scale)
-  tens = (scaled * 0.1).round_half_even() * 10.0
-  digits = if (tens - scaled).abs() < F64(half_gap) { tens } else { (scaled + 0.5).floor() }
-  digits * F64(powers_of_ten[Int((10 -% places) & 7)])
+// Scaled so that floats are a tenth to one apart, at most one whole number is nearer to this float
+// than to any other. That's the shortest decimal, or if there's none, the nearest tenth is. What's
+// left over from the scaling is exact. For 0 the exponent's arithmetic wraps, and any scale
+// gives 0.
+inline fn Shortest.of(rains: [F32; lanes]) -> Shortest {
+  var tens = [F32(0); lanes], ones = [F32(0); lanes], extra = [u32(0); lanes]
+  for k in 0..lanes {
+    rain = finite_or_zero(rains[k])
+    (exponent, fraction) = (rain.bits() >> 23, rain - rain.floor())
+    extra[k] = ((((150 -% exponent) *% 1233) >> 12) -% 3) & 7  // 1233 / 4096 is log10(2).
+    scale = powers_of_ten[Int(extra[k])] * 1000.0
+    half_gap = F32.from_bits((exponent -% 24) <<% 23) * scale
+    below = (fraction * scale).floor()
+    above_by = fraction.mul_add(scale, -below)
+    off_by = above_by - above_by.round_half_even()
+    tens[k] = below + above_by.round_half_even()
+    ones[k] = if off_by.abs() < half_gap { 0.0 } else { off_by.mul_add(10.0, 0.5).floor() }
+  }
+
+  Shortest { tens, ones, extra }
 }
 
 // The four numbers in each slot: the whole part, 3 places after the point, 4 more, and 3 before
-// the space.
-inline fn quarters(rains: [F32; lanes], places: [F64; lanes]) -> [Row; 4] {
-  var numbers = [[u32(0); lanes]; 4]
+// the space. The first 3 places are estimated, and may be out by one.
+inline fn quarters(rains: [F32; lanes], places: Shortest) -> [Row; 4] {
+  var wholes = [u32(0); lanes], firsts = [u32(0); lanes]
+  var middles = [u32(0); lanes], lasts = [u32(0); lanes]
   for k in 0..lanes {
-    first_three = places[k].mul_add(1e-7, 0.5e-7).floor()
-    last_seven = F32(first_three.mul_add(-1e7, places[k]))
+    rain = finite_or_zero(rains[k])
+    estimate = ((rain - rain.floor()) * 1000.0).floor()
+    later_tens = estimate.mul_add(-powers_of_ten[Int(places.extra[k] & 7)], places.tens[k])
+    rest = later_tens.mul_add(10.0, places.ones[k]) * powers_of_ten[Int((6 -% places.extra[k]) & 7)]
+    carry: F32 = if rest < 0.0 { -1.0 } else if rest >= 1e7 { 1.0 } else { 0.0 }
+    last_seven = carry.mul_add(-1e7, rest)
     middle_four = (last_seven / 1000.0).floor()
-    numbers[0][k] = to_whole(finite_or_zero(rains[k]).floor())
-    numbers[1][k] = to_whole(F32(first_three))
-    numbers[2][k] = to_whole(middle_four)
-    numbers[3][k] = to_whole(middle_four.mul_add(-1000.0, last_seven) * 10.0)
+    wholes[k] = to_whole(rain.floor())
+    firsts[k] = to_whole(estimate + carry)
+    middles[k] = to_whole(middle_four)
+    lasts[k] = to_whole(middle_four.mul_add(-1000.0, last_seven) * 10.0)
   }
 
-  numbers
+  [wholes, firsts, middles, lasts]
 }
 
 // Adding 2^23 to a small whole number leaves it in the float's low bits.
