@@ -69,6 +69,16 @@ pub fn Parser.read(
 
     if has_doubts {
       settled = settle(rest, no_data, kind, limits, edit values[..batch.cells])
+      if settled > batch_words / 2 and are_long {
+        // Few of these words are plain decimals, so slots would only add to the work.
+        later =
+          words.read_each(rest[batch.bytes..], no_data, kind, edit out[cells + batch.cells..wanted])
+        return Progress {
+          cells: cells + batch.cells + later.cells,
+          bytes: bytes + batch.bytes + later.bytes,
+        }
+      }
+
       if settled > batch_words / 32 { are_long = true }
     }
 

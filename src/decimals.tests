@@ -64,6 +64,11 @@ test "a text of several batches, whose words become long, is read whole" {
   expect_same_as_plain(text.join(" "), 9999, -9999.0, layer.area(), layer.max_area)
 }
 
+test "so is one whose words all have exponents, unless one of the last is bad" {
+  text = List.filled_by(batch_words + 70, i => "{i}.25000000e-01").join(" ") + each(" 1", " x")
+  expect_same_as_plain(text, each(batch_words + 9, 9999), -9999.0, layer.area(), layer.max_area)
+}
+
 test "usual words leave no doubt" {
   var slots = List.filled((batch_words + 64) * 16, u8(0)), values = [F32(0); lanes]
   _ = fill_slots<8>(padded("0 7 12345.67 0.25"), 9, true, edit slots)

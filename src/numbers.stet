@@ -17,14 +17,15 @@ pub fn parse(word: [u8]) -> F64? {
 
 // Returns what `parse` would for the word at `start`, and where that word ends.
 //
-// A short, unsigned decimal is read in one pass. Its digits and its power of ten are both exact as
+// A short decimal is read in one pass. Its digits and its power of ten are both exact as
 // floats, so one division rounds it correctly.
 pub inline fn read(text: [u8], start: Size) -> (F64?, Size) {
   require start < text.size
 
-  var at = start, digits = 0, places = 0
+  is_negative = text[start] == '-'
+  var at: Size = start + Int(is_negative), digits = 0, places = 0
   add_digits(text, edit at, edit digits)
-  has_whole_part = at > start
+  has_whole_part = at > start + Int(is_negative)
   if at < text.size and text[at] == '.' {
     at += 1
     first_place = at
@@ -33,7 +34,8 @@ pub inline fn read(text: [u8], start: Size) -> (F64?, Size) {
   }
 
   if has_whole_part and at - start <= max_short_bytes and at < text.size and blank.has(text[at]) {
-    return (if places == 0 { F64(digits) } else { F64(digits) / powers_of_ten[places] }, at)
+    size = if places == 0 { F64(digits) } else { F64(digits) / powers_of_ten[places] }
+    return (if is_negative { -size } else { size }, at)
   }
 
   end = at + text[at..].find_in_or_end(blank)

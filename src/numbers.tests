@@ -9,7 +9,7 @@ fn expect_same_as_parse(word: Str) {
 }
 
 test "odd words are read as the library's parser reads them" {
-  words = "0 -0 5. .5 . 1.2.3 1e5 +4 -9999 nan 1,5 0.3 999999999999999 9007199254740993 "
+  words = "0 -0 - -. -.5 --1 -1.25 5. .5 . 1.2.3 1e5 +4 -9999 nan 1,5 0.3 999999999999999 9007199254740993 "
     + "0.0000000000001 18446744073709551617 31.299999237060546875 -3.4028234663852885981e+38"
   for word in words.words() { expect_same_as_parse(word) }
 }

@@ -49,6 +49,24 @@ pub inline fn repeat_at<T: Plain>(
   Repeat { cell, count: min(1 + repeats, most), period }
 }
 
+// Fills `out`, or as much of it as there are words for, one word at a time.
+pub fn read_each<T: Plain>(text: [u8], no_data: F64, kind: Layer<T>, edit out: [T]) -> Progress {
+  size = text.size - padding
+  var at: Size = 0, cells: Size = 0
+  while at < size and cells < out.size {
+    if blank.has(text[at]) {
+      at += 1
+      continue
+    }
+
+    (number, end) = numbers.read(text, at)
+    out[cells] = kind.cell(number, no_data) else fail Damaged {}
+    (at, cells) = (end + 1, cells + 1)
+  }
+
+  Progress { cells, bytes: min(at, size) }
+}
+
 // Adds up to `wanted` cells to the runs.
 pub simd fn read_runs<T: Plain + Equal>(
   text: [u8],
