@@ -7,7 +7,7 @@ import ./strips { Strip }
 import ./turns { Stage, in_turn }
 import ./words { Damaged, Progress, padding }
 
-pub const usual_read_bytes = 1 << 18
+pub const usual_read_bytes = 1 << 17
 
 const least_read_bytes = 4096
 

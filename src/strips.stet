@@ -2,7 +2,7 @@
 import ./frame { Frame, Side }
 import ./runs { Run }
 
-pub const usual_cells = 1 << 16
+pub const usual_cells = 1 << 17
 
 // Some whole rows, or a part of one row, so its cells are next to each other in a file.
 pub data Strip { number: Size, first_cell: Int, top: Int, left: Int, rows: Size, columns: Size }

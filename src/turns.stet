@@ -21,7 +21,7 @@ pub port type Rota {
 // Waking a core takes longer than most waits last. This many polls take about 2 ms.
 pub const usual_polls = 2000
 
-const strips_per_sync = 100
+const strips_per_sync = 80
 const passed = tasks.Notify.new()
 
 // A core looks `polls` times for its turn before it sleeps.
