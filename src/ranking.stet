@@ -24,8 +24,8 @@ pub fn Entry.needs_inspection(self) -> Bool {
 // Puts the sites that take the least rain first. Ties go by the other assumption, then by how
 // much ground is in the worst band, and then by how much has slid before.
 pub fn rank(edit entries: List<Entry>) {
-  tested claim is_permutation(entries, old entries)
-  tested claim every later in 0..entries.size {
+  claim is_permutation(entries, old entries)
+  claim every later in 0..entries.size {
     every earlier in 0..later {
       entries[earlier].worst.urgency() <= entries[later].worst.urgency()
     }
@@ -135,6 +135,14 @@ fn pile_number(entry: Entry) -> Int {
   by_both = by_worst + (coarse_urgency(entry.other) << 8)
   if entry.other.class() is :rain_dependent { return by_both }
   by_both + 255 - min(entry.cells_in_band, 255)
+}
+
+// If some rain tips one site and not another, the first is never on a later pile.
+pub proof fn piles_follow_the_rain(tipped: Entry, standing: Entry, rain: threshold.Rain) {
+  require tipped.worst.fails_in(rain), not standing.worst.fails_in(rain)
+  require tipped.cells_in_band >= 0, standing.cells_in_band >= 0
+
+  claim pile_number(tipped) <= pile_number(standing)
 }
 
 // Rainfalls share a number only if they're within a sixteenth of each other.

@@ -36,10 +36,10 @@ inline fn Worst.new(
 
 // Adds cells that come later in the grid.
 inline fn Worst.merge(edit self, later: Worst) {
-  tested claim @unknown_cells == old @unknown_cells + later.unknown_cells
+  claim @unknown_cells == old @unknown_cells + later.unknown_cells
 
   // The whole fails in just the rains that tip one of its cells.
-  tested claim every rain: threshold.Rain {
+  claim every rain: threshold.Rain {
     @place.threshold.fails_in(rain)
       == ((old @place).threshold.fails_in(rain) or later.place.threshold.fails_in(rain))
   }

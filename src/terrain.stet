@@ -51,7 +51,7 @@ pub simd fn Terrain.solve(
   require every run in @soils { run.start <= run.end and run.end + lanes <= @slopes.size }
   require every i in 1..@soils.size { @soils[i - 1].end == @soils[i].start }
 
-  tested claim every run in @soils {
+  claim every run in @soils {
     every at in run.start..run.end {
       @is_solved_at(at, strengths.weak.get(run.value), weak)
         and @is_solved_at(at, strengths.strong.get(run.value), strong)
@@ -59,7 +59,7 @@ pub simd fn Terrain.solve(
   }
 
   // Missing soil data is never stable ground.
-  tested claim every run in @soils {
+  claim every run in @soils {
     every at in run.start..run.end {
       if run.value >= strengths.weak.size or @depths[at].is_nan() {
         weak.cells[at].band() is :unknown and strong.cells[at].band() is :unknown
@@ -69,46 +69,114 @@ pub simd fn Terrain.solve(
 
   // The last group of a run goes beyond it, and the next run then puts those cells right.
   simd512.enable()
-  for run in @soils {
-    if run.value >= strengths.weak.size {
-      for at in run.start..run.end by lanes {
-        weak.store(at, [threshold.unknown.rain; lanes])
-        strong.store(at, [threshold.unknown.rain; lanes])
+  for i, run in @soils {
+    invariant every j in 0..i { @soils[j].end <= @soils[i - 1].end }
+    invariant every j in 0..i {
+      every at in @soils[j].start..@soils[j].end {
+        @is_solved_at(at, strengths.weak.get(@soils[j].value), weak)
+          and @is_solved_at(at, strengths.strong.get(@soils[j].value), strong)
       }
-
-      continue
     }
 
-    (weak_soil, strong_soil) = (strengths.weak[run.value], strengths.strong[run.value])
-    (weak_steepest, strong_steepest) = (steepest(weak_soil), steepest(strong_soil))
-    for at in run.start..run.end by lanes {
-      (slopes, depths) = (@slopes[at..at + lanes], @depths[at..at + lanes])
-      areas = @areas[at..at + lanes]
-      var weak_rains = [F32(0); lanes], strong_rains = [F32(0); lanes]
-      if masks.bitmask_x16(k => slopes[k] >= min(weak_steepest, strong_steepest)) == 0 {
-        // Both assumptions have the same angle, so they share its sine and cosine.
-        for k in 0..lanes {
-          weak_rains[k] = solve_lane(slopes[k], depths[k], areas[k], weak_soil, @cell_width)
-          strong_rains[k] = solve_lane(slopes[k], depths[k], areas[k], strong_soil, @cell_width)
-        }
-      } else {
-        for k in 0..lanes {
-          (weak_angle, strong_angle) =
-            (min(slopes[k], weak_steepest), min(slopes[k], strong_steepest))
-          weak_rains[k] = solve_lane(weak_angle, depths[k], areas[k], weak_soil, @cell_width)
-          strong_rains[k] = solve_lane(strong_angle, depths[k], areas[k], strong_soil, @cell_width)
-        }
-      }
+    soil = Both { weak: strengths.weak.get(run.value), strong: strengths.strong.get(run.value) }
+    @solve_run(run.start, run.end, soil, edit weak, edit strong)
+  }
+}
 
-      weak.store(at, weak_rains)
-      strong.store(at, strong_rains)
+spec fn Solved.agrees_before(self, end: Int, other: Solved) -> Bool {
+  every at in 0..end {
+    identical(@cells[at], other.cells[at]) and @bands[at] == other.bands[at]
+  }
+}
+
+inline fn Terrain.solve_run(
+  self,
+  start: Size,
+  end: Size,
+  soil: Both<Strength?>,
+  edit weak: Solved,
+  edit strong: Solved,
+) {
+  require @depths.size == @slopes.size, @areas.size == @slopes.size
+  require weak.cells.size == @slopes.size, strong.cells.size == @slopes.size
+  require start <= end, end + lanes <= @slopes.size, (soil.weak is none) == (soil.strong is none)
+
+  claim weak.cells.size == @slopes.size and strong.cells.size == @slopes.size
+  claim weak.agrees_before(start, old weak) and strong.agrees_before(start, old strong)
+  claim every i in start..end {
+    @is_solved_at(i, soil.weak, weak) and @is_solved_at(i, soil.strong, strong)
+  }
+
+  for at in start..end by lanes {
+    invariant weak.cells.size == @slopes.size and strong.cells.size == @slopes.size
+    invariant weak.agrees_before(start, old weak) and strong.agrees_before(start, old strong)
+    invariant every i in start..min(at, end) {
+      @is_solved_at(i, soil.weak, weak) and @is_solved_at(i, soil.strong, strong)
+    }
+
+    rains = @solve_group(at, soil)
+    weak.store(at, rains.weak)
+    strong.store(at, rains.strong)
+  }
+}
+
+spec fn Terrain.are_solved(
+  self,
+  at: Int,
+  count: Int,
+  soil: Strength?,
+  rains: [F32; lanes],
+) -> Bool {
+  every k in 0..count {
+    identical(rains[k], plain.solve(@cell(at + k, soil), @cell_width).rain)
+  }
+}
+
+inline fn Terrain.solve_group(self, at: Size, soil: Both<Strength?>) -> Both<[F32; lanes]> {
+  require @depths.size == @slopes.size, @areas.size == @slopes.size, at + lanes <= @slopes.size
+  require (soil.weak is none) == (soil.strong is none)
+
+  claim @are_solved(at, lanes, soil.weak, result.weak)
+  claim @are_solved(at, lanes, soil.strong, result.strong)
+
+  var weak = [threshold.unknown.rain; lanes], strong = [threshold.unknown.rain; lanes]
+  (some(weak_soil), some(strong_soil)) = (soil.weak, soil.strong) else return Both { weak, strong }
+  (slopes, depths, areas) =
+    (@slopes[at..at + lanes], @depths[at..at + lanes], @areas[at..at + lanes])
+  (weak_most, strong_most) = (steepest(weak_soil), steepest(strong_soil))
+  if masks.bitmask_x16(k => (slopes[k] < weak_most) & (slopes[k] < strong_most)) == 0xffff {
+    prove every k in 0..lanes { slopes[k] < weak_most and slopes[k] < strong_most }
+
+    // Both assumptions have the same angle, so they share its sine and cosine.
+    for k in 0..lanes {
+      invariant @are_solved(at, k, soil.weak, weak) and @are_solved(at, k, soil.strong, strong)
+
+      weak[k] = solve_lane(slopes[k], slopes[k], depths[k], areas[k], weak_soil, @cell_width)
+      strong[k] = solve_lane(slopes[k], slopes[k], depths[k], areas[k], strong_soil, @cell_width)
+    }
+  } else {
+    for k in 0..lanes {
+      invariant @are_solved(at, k, soil.weak, weak) and @are_solved(at, k, soil.strong, strong)
+
+      (weak_angle, strong_angle) = (min(slopes[k], weak_most), min(slopes[k], strong_most))
+      weak[k] = solve_lane(slopes[k], weak_angle, depths[k], areas[k], weak_soil, @cell_width)
+      strong[k] = solve_lane(slopes[k], strong_angle, depths[k], areas[k], strong_soil, @cell_width)
     }
   }
+
+  Both { weak, strong }
 }
 
 inline fn steepest(soil: Strength) -> F32 { 45.0 + soil.friction * 0.5 }
 
 inline fn Solved.store(edit self, at: Size, rains: [F32; lanes]) {
+  require at + lanes <= @cells.size
+
+  claim @cells.size == old @cells.size and @agrees_before(at, old self)
+  claim every i in at..at + lanes {
+    identical(@cells[i].rain, rains[i - at]) and @bands[i] == @cells[i].band().number()
+  }
+
   var numbers = [u32(0); lanes]
   for k in 0..lanes { numbers[k] = Threshold { rain: rains[k] }.band_number() }
   edit cells = @cells[at..at + lanes]
@@ -118,8 +186,19 @@ inline fn Solved.store(edit self, at: Size, rains: [F32; lanes]) {
 }
 
 // This is `plain.solve` without its branches: it works out every case, and then picks one.
-inline fn solve_lane(angle: F32, depth: F32, area: F32, soil: Strength, width: F32) -> F32 {
-  is_known = (angle >= 0.0) & (depth > 0.0) & (area >= 0.0)
+inline fn solve_lane(
+  slope: F32,
+  angle: F32,
+  depth: F32,
+  area: F32,
+  soil: Strength,
+  width: F32,
+) -> F32 {
+  claim if identical(angle, min(slope, steepest(soil))) {
+    identical(result, plain.solve(Cell { slope, depth, area, soil }, width).rain)
+  }
+
+  is_known = (slope >= 0.0) & (depth > 0.0) & (area >= 0.0)
   cosine = sine(90.0 - angle)
   thickness = depth * cosine
   dry_margin = soil.cohesion + soil.weight * thickness * sine(soil.friction - angle)

@@ -59,7 +59,7 @@ pub fn Threshold.band(self) -> Band {
 
 // This is `band` without its branches, for a SIMD loop.
 pub inline fn Threshold.band_number(self) -> u32 {
-  tested claim result == @band().number()
+  claim result == @band().number()
 
   var band: u32 = if @rain <= 0.0 { 0 } else { Band.unknown.number() }
   band = if @rain > 0.0 { 1 } else { band }
