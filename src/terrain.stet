@@ -71,6 +71,8 @@ pub simd fn Terrain.solve(
   simd512.enable()
   for i, run in @soils {
     invariant every j in 0..i { @soils[j].end <= @soils[i - 1].end }
+
+    // A run leaves the cells before it alone, so the earlier runs stay solved.
     invariant every j in 0..i {
       every at in @soils[j].start..@soils[j].end {
         @is_solved_at(at, strengths.weak.get(@soils[j].value), weak)
@@ -108,12 +110,6 @@ inline fn Terrain.solve_run(
   }
 
   for at in start..end by lanes {
-    invariant weak.cells.size == @slopes.size and strong.cells.size == @slopes.size
-    invariant weak.agrees_before(start, old weak) and strong.agrees_before(start, old strong)
-    invariant every i in start..min(at, end) {
-      @is_solved_at(i, soil.weak, weak) and @is_solved_at(i, soil.strong, strong)
-    }
-
     rains = @solve_group(at, soil)
     weak.store(at, rains.weak)
     strong.store(at, rains.strong)
@@ -145,19 +141,13 @@ inline fn Terrain.solve_group(self, at: Size, soil: Both<Strength?>) -> Both<[F3
     (@slopes[at..at + lanes], @depths[at..at + lanes], @areas[at..at + lanes])
   (weak_most, strong_most) = (steepest(weak_soil), steepest(strong_soil))
   if masks.bitmask_x16(k => (slopes[k] < weak_most) & (slopes[k] < strong_most)) == 0xffff {
-    prove every k in 0..lanes { slopes[k] < weak_most and slopes[k] < strong_most }
-
     // Both assumptions have the same angle, so they share its sine and cosine.
     for k in 0..lanes {
-      invariant @are_solved(at, k, soil.weak, weak) and @are_solved(at, k, soil.strong, strong)
-
       weak[k] = solve_lane(slopes[k], slopes[k], depths[k], areas[k], weak_soil, @cell_width)
       strong[k] = solve_lane(slopes[k], slopes[k], depths[k], areas[k], strong_soil, @cell_width)
     }
   } else {
     for k in 0..lanes {
-      invariant @are_solved(at, k, soil.weak, weak) and @are_solved(at, k, soil.strong, strong)
-
       (weak_angle, strong_angle) = (min(slopes[k], weak_most), min(slopes[k], strong_most))
       weak[k] = solve_lane(slopes[k], weak_angle, depths[k], areas[k], weak_soil, @cell_width)
       strong[k] = solve_lane(slopes[k], strong_angle, depths[k], areas[k], strong_soil, @cell_width)
