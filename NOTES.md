@@ -26,3 +26,4 @@
 - The list rounds rainfall down to 0.01 mm/day. If a site is stable under the chosen assumption, its coordinates are those of its worst cell under the other.
 - A grid of over 1200 cells a side is shrunk for the picture, and each pixel shows its most urgent cell.
 - Once its inputs are accepted, a run removes the folder's earlier results, and saves report.txt last. A folder without it is incomplete.
+- Until then it writes hidden drafts there, and keeps other runs waiting. A run that's killed may leave those, which the next one removes, or a new, empty folder.
