@@ -3,8 +3,6 @@
 // 1. The start of each word is copied to a *slot*, of 8 bytes if the words are short, or else 16.
 // 2. The slots are turned into floats. A float is NaN if there's any doubt about it.
 // 3. The plain parser settles those words. So it decides what's missing and what's refused.
-import chip
-import hint
 import masks
 import cpu/filters
 import cpu/simd512
@@ -33,11 +31,9 @@ fn expected_bytes() -> [u8; 64] {
   bytes
 }
 
-pub type Parser { slots: List<u8>, has_wide_shuffles: Bool }
+pub type Parser { slots: List<u8> }
 
-pub fn Parser.new(width: chip.VectorWidth) -> Parser {
-  Parser { slots: List.filled((batch_words + 64) * 16, 0), has_wide_shuffles: width is :bytes64 }
-}
+pub fn Parser.new() -> Parser { Parser { slots: List.filled((batch_words + 64) * 16, 0) } }
 
 // Reads up to `wanted` cells into `out`, which has 16 spare ones after those. `kind` has to accept
 // every number from 0 up to `most` as it is.
@@ -55,9 +51,9 @@ pub fn Parser.read(
   while cells < wanted and bytes < text.size - padding {
     (rest, count) = (text[bytes..], min(wanted - cells, batch_words))
     batch = if are_long {
-      fill_slots<16>(rest, count, @has_wide_shuffles, edit @slots)
+      fill_slots<16>(rest, count, edit @slots)
     } else {
-      fill_slots<8>(rest, count, @has_wide_shuffles, edit @slots)
+      fill_slots<8>(rest, count, edit @slots)
     }
 
     edit values = out[cells..][..batch.cells.round_up(lanes)]
@@ -110,12 +106,7 @@ inline fn nth_bit(mask: u64, earlier: Int) -> Int {
 
 // Fills a slot of `n` bytes for each of up to `wanted` words. A word that isn't digits with at most
 // one point gets a slot that begins with a point, which puts it in doubt.
-simd fn fill_slots<n>(
-  text: [u8],
-  wanted: Size,
-  has_wide_shuffles: Bool,
-  edit slots: [u8],
-) -> Progress {
+simd fn fill_slots<n>(text: [u8], wanted: Size, edit slots: [u8]) -> Progress {
   require text.size >= padding, wanted <= batch_words, slots.size >= (batch_words + 64) * 16
 
   simd512.enable()
@@ -133,15 +124,9 @@ simd fn fill_slots<n>(
     after_point = (~blanks & ~sum) >> 63
 
     high = marked(block[64..])
-    if has_wide_shuffles {
-      shuffle_words<n>(low, high, starts, edit slots[count * n..][..32 * n])
-    } else {
-      copy_words<n>(low, high, starts, edit slots[count * n..][..32 * n])
-    }
-
+    shuffle_words<n>(low, high, starts, edit slots[count * n..][..32 * n])
     var odd = strangers | (sum & points)
     while odd != 0 {
-      hint.cold_path()
       if (odd & blanks) != 0 { fail Damaged {} }  // This is a control character.
       slots[(count + (starts & (odd ^ (odd - 1))).count_ones() - 1) * n] = '.'
       odd = masks.clear_first_set_bit(odd)
@@ -191,20 +176,6 @@ inline fn shuffle_words<n>(low: [u8; 64], high: [u8; 64], starts: u64, edit slot
     }
 
     for k in 0..64 { slots[part * 64 + k] = shuffled[k] }
-  }
-}
-
-inline fn copy_words<n>(low: [u8; 64], high: [u8; 64], starts: u64, edit slots: [u8]) {
-  bytes = joined(low, high)
-  var rest = starts, at: Size = 0
-  while rest != 0 {
-    edit four = slots[at..][..4 * n]
-    for word in 0..4 {
-      four.chunk(word, n).copy_from(bytes[masks.first_set_bit(rest)..][..n])
-      rest = masks.clear_first_set_bit(rest)
-    }
-
-    at += 4 * n
   }
 }
 

@@ -2,15 +2,8 @@ import sim
 import ./spellings { any_text, bad_words, odd_words, padded, plain_cells }
 
 // Reads `step` cells at a time, each time from where the last read stopped.
-fn read_all(
-  text: Str,
-  step: Size,
-  no_data: F64,
-  kind: Layer<F32>,
-  most: F32,
-  has_wide_shuffles: Bool,
-) -> List<F32>? {
-  var parser = Parser { ..Parser(:bytes64), has_wide_shuffles }
+fn read_all(text: Str, step: Size, no_data: F64, kind: Layer<F32>, most: F32) -> List<F32>? {
+  var parser = Parser()
   var cells = List<F32>(), out = List.filled(step + lanes, F32(0)), at: Size = 0
   whole = padded(text).into_bytes()
   while at < text.size {
@@ -26,10 +19,7 @@ fn read_all(
 fn bits(cells: List<F32>?) -> List<u32>? { cells.map(found => found.map(F32.bits)) }
 
 fn expect_same_as_plain(text: Str, step: Size, no_data: F64, kind: Layer<F32>, most: F32) {
-  expected = bits(plain_cells(text, no_data, kind))
-  for has_wide_shuffles in [false, true] {
-    expect bits(read_all(text, step, no_data, kind, most, has_wide_shuffles)) == expected
-  }
+  expect bits(read_all(text, step, no_data, kind, most)) == bits(plain_cells(text, no_data, kind))
 }
 
 test "odd and bad words are judged as the plain parser judges them, among short or long ones" {
@@ -71,11 +61,11 @@ test "so is one whose words all have exponents, unless one of the last is bad" {
 
 test "usual words leave no doubt" {
   var slots = List.filled((batch_words + 64) * 16, u8(0)), values = [F32(0); lanes]
-  _ = fill_slots<8>(padded("0 7 12345.67 0.25"), 9, true, edit slots)
+  _ = fill_slots<8>(padded("0 7 12345.67 0.25"), 9, edit slots)
   limits = Limits { no_data: -9999.0, most: 1e5 }
   _ = convert_short(slots, limits, edit values)
   expect values[..4] == [0.0, 7.0, 12345.67, 0.25]
-  _ = fill_slots<16>(padded("0 25 14.810894012451171875 0.1"), 9, true, edit slots)
+  _ = fill_slots<16>(padded("0 25 14.810894012451171875 0.1"), 9, edit slots)
   _ = convert_long(slots, limits, edit values)
   expect values[..4] == [0.0, 25.0, 14.810894, 0.1]
 }

@@ -3,7 +3,6 @@
 // Each rainfall is laid out in a *slot* of 16 bytes, as "dddd.dddddddddd ", with a zero byte in
 // place of each digit that isn't needed. Dropping the zero bytes then leaves the text. Each stage
 // of that is a loop of its own, since the processor can only overlap the passes of a short one.
-import hint
 import masks
 import cpu/filters
 import cpu/simd512
@@ -71,7 +70,6 @@ pub fn Speller.write(edit self, cells: [Threshold], edit out: [u8], start: Size)
 }
 
 fn write_plainly(cells: [Threshold], edit out: [u8], start: Size) -> Size {
-  hint.no_inline()
   var at = start
   for cell in cells {
     word = text(cell)

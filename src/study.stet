@@ -1,5 +1,4 @@
 // Reads a study's files, and checks that they belong together.
-import chip
 import cli
 import io
 import ./command_line { Options }
@@ -106,7 +105,7 @@ fn Study.new(
 pub type Reader { buffer: List<u8>, parser: Parser, soil_codes: List<Run<Code>> = [] }
 
 pub fn Study.reader(self) -> Reader {
-  Reader { buffer: grid_file.new_buffer(@sizes.read_bytes), parser: Parser(Chip.vector_width()) }
+  Reader { buffer: grid_file.new_buffer(@sizes.read_bytes), parser: Parser() }
 }
 
 // Puts a strip's inputs in `here`.
