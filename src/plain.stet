@@ -21,6 +21,8 @@ pub data Cell {
   soil: Strength?,
 }
 
+pub fn Cell.is_measured(self) -> Bool { @slope >= 0.0 and @depth > 0.0 and @area >= 0.0 }
+
 pub fn solve(cell: Cell, width: F32) -> Threshold {
   claim if cell.soil is none or cell.depth.is_nan() or cell.depth == 0.0 {
     result.class() is :unknown
@@ -29,10 +31,17 @@ pub fn solve(cell: Cell, width: F32) -> Threshold {
   claim if cell.slope.is_nan() or cell.area.is_nan() { result.class() is :unknown }
 
   soil = cell.soil else return threshold.unknown
-  if not (cell.slope >= 0.0 and cell.depth > 0.0 and cell.area >= 0.0) { return threshold.unknown }
+  if not cell.is_measured() { return threshold.unknown }
+  if cell.slope <= soil.worst_dry { return solve_at(cell.slope, cell, soil, width) }
 
-  // Past this angle the formula thins the soil toward nothing, and would call a cliff stable.
-  angle = min(cell.slope, 45.0 + soil.friction * 0.5)
+  // On a cliff the formula thins the soil toward nothing, and would call it stable.
+  dry = solve_at(soil.worst_dry, cell, soil, width)
+  wet = solve_at(soil.worst_wet, cell, soil, width)
+  if wet.rain < dry.rain { wet } else { dry }
+}
+
+// Judges a cell as if its slope were `angle`.
+pub fn solve_at(angle: F32, cell: Cell, soil: Strength, width: F32) -> Threshold {
   cosine = sine(90.0 - angle)
   thickness = cell.depth * cosine
 

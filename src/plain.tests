@@ -20,6 +20,25 @@ test "a cliff isn't safer than a steep slope of the same soil" {
   expect sand(F32(each(60..=90)), depth: 2.0, cohesion: 5.0).class() == :always_unstable
 }
 
+// Saturated, this soil fails at 55 degrees, and stands at 62.5, where it's weakest dry.
+test "nor is it if the soil only fails when it's wet" {
+  expect sand(F32(each(55, 63, 90)), depth: 2.0, cohesion: 13.3).class() == :rain_dependent
+}
+
+test "whatever the soil, a cliff isn't in a safer class than any gentler slope" {
+  (friction, unit_weight) = (each(0.0, 20.0, 35.0, 50.0), each(10.0, 16.0, 24.0))
+  for tenths in 0..130 {
+    soil = Strength(F64(tenths) / 10.0 + 0.013, friction, unit_weight, 10.0)
+    classes = List.filled_by(91, slope => {
+      Int(solve(Cell { slope: F32(slope), depth: 1.0, area: 1000.0, soil }, 10.0).class())
+    })
+
+    for slope, class in classes {
+      if F64(slope) > 45.0 + friction / 2.0 { expect class == classes.min() }
+    }
+  }
+}
+
 // The textbook's factor of safety, worked forward from the rain. It shares no code with `solve`.
 data Textbook {
   slope: F64,
@@ -33,7 +52,15 @@ data Textbook {
 }
 
 fn Textbook.safety(self, mm_a_day: F64) -> F64 {
-  t = min(@slope, 45.0 + @friction / 2.0).to_radians()
+  worst_dry = 45.0 + @friction / 2.0
+  if @slope <= worst_dry { return @safety_at(@slope, mm_a_day) }
+  wet_grip = (@unit_weight - 9.81) / @unit_weight * @friction.to_radians().tan()
+  worst_wet = 45.0 + wet_grip.atan().to_degrees() / 2.0
+  min(@safety_at(worst_dry, mm_a_day), @safety_at(worst_wet, mm_a_day))
+}
+
+fn Textbook.safety_at(self, slope: F64, mm_a_day: F64) -> F64 {
+  t = slope.to_radians()
   transmissivity = @conductivity * @depth * t.cos()
   wetness = min(1.0, mm_a_day / 1000.0 * @area / (@width * transmissivity * t.sin()))
   normal_stress = (@unit_weight - wetness * 9.81) * @depth * t.cos() * t.cos()

@@ -16,6 +16,8 @@ pub type Strength {
   pub readonly weight: F32,        // the soil's unit weight / cos(friction), in kN/m3
   pub readonly uplift: F32,        // water's unit weight * tan(friction), in kN/m3
   pub readonly conductivity: F32,  // mm/day
+  pub readonly worst_dry: F32,     // the slope that leaves it the least to spare when it's dry
+  pub readonly worst_wet: F32,     // and when it's saturated, both in degrees
 }
 
 pub fn Strength.new(
@@ -25,12 +27,15 @@ pub fn Strength.new(
   conductivity: Conductivity,
 ) -> Strength {
   radians = friction.to_radians()
+  wet_friction = ((1.0 - water_unit_weight / unit_weight) * radians.tan()).atan().to_degrees()
   Strength {
     cohesion: F32(cohesion),
     friction: F32(friction),
     weight: F32(unit_weight / radians.cos()),
     uplift: F32(water_unit_weight * radians.tan()),
     conductivity: F32(conductivity * 1000.0),
+    worst_dry: 45.0 + F32(friction) * 0.5,
+    worst_wet: 45.0 + F32(wet_friction) * 0.5,
   }
 }
 

@@ -139,8 +139,8 @@ inline fn Terrain.solve_group(self, at: Size, soil: Both<Strength?>) -> Both<[F3
   (some(weak_soil), some(strong_soil)) = (soil.weak, soil.strong) else return Both { weak, strong }
   (slopes, depths, areas) =
     (@slopes[at..at + lanes], @depths[at..at + lanes], @areas[at..at + lanes])
-  (weak_most, strong_most) = (steepest(weak_soil), steepest(strong_soil))
-  if masks.bitmask_x16(k => (slopes[k] < weak_most) & (slopes[k] < strong_most)) == 0xffff {
+  (weak_most, strong_most) = (weak_soil.worst_dry, strong_soil.worst_dry)
+  if masks.bitmask_x16(k => (slopes[k] <= weak_most) & (slopes[k] <= strong_most)) == 0xffff {
     // Both assumptions have the same angle, so they share its sine and cosine.
     for k in 0..lanes {
       weak[k] = solve_lane(slopes[k], slopes[k], depths[k], areas[k], weak_soil, @cell_width)
@@ -148,16 +148,13 @@ inline fn Terrain.solve_group(self, at: Size, soil: Both<Strength?>) -> Both<[F3
     }
   } else {
     for k in 0..lanes {
-      (weak_angle, strong_angle) = (min(slopes[k], weak_most), min(slopes[k], strong_most))
-      weak[k] = solve_lane(slopes[k], weak_angle, depths[k], areas[k], weak_soil, @cell_width)
-      strong[k] = solve_lane(slopes[k], strong_angle, depths[k], areas[k], strong_soil, @cell_width)
+      weak[k] = solve_any_lane(slopes[k], depths[k], areas[k], weak_soil, @cell_width)
+      strong[k] = solve_any_lane(slopes[k], depths[k], areas[k], strong_soil, @cell_width)
     }
   }
 
   Both { weak, strong }
 }
-
-inline fn steepest(soil: Strength) -> F32 { 45.0 + soil.friction * 0.5 }
 
 inline fn Solved.store(edit self, at: Size, rains: [F32; lanes]) {
   require at + lanes <= @cells.size
@@ -176,6 +173,16 @@ inline fn Solved.store(edit self, at: Size, rains: [F32; lanes]) {
 }
 
 // This is `plain.solve` without its branches: it works out every case, and then picks one.
+inline fn solve_any_lane(slope: F32, depth: F32, area: F32, soil: Strength, width: F32) -> F32 {
+  claim identical(result, plain.solve(Cell { slope, depth, area, soil }, width).rain)
+
+  is_cliff = not (slope <= soil.worst_dry)
+  dry = solve_lane(slope, if is_cliff { soil.worst_dry } else { slope }, depth, area, soil, width)
+  wet = solve_lane(slope, soil.worst_wet, depth, area, soil, width)
+  if is_cliff & (wet < dry) { wet } else { dry }
+}
+
+// Judges a cell as if its slope were `angle`.
 inline fn solve_lane(
   slope: F32,
   angle: F32,
@@ -184,8 +191,11 @@ inline fn solve_lane(
   soil: Strength,
   width: F32,
 ) -> F32 {
-  claim if identical(angle, min(slope, steepest(soil))) {
-    identical(result, plain.solve(Cell { slope, depth, area, soil }, width).rain)
+  spec cell = Cell { slope, depth, area, soil }
+  claim if cell.is_measured() {
+    identical(result, plain.solve_at(angle, cell, soil, width).rain)
+  } else {
+    result.is_nan()
   }
 
   is_known = (slope >= 0.0) & (depth > 0.0) & (area >= 0.0)

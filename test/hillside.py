@@ -29,7 +29,8 @@ def safety(slope, depth, area, soil, assumption, mm_a_day):
     cohesion, friction, conductivity = (
         float(soil[f"{assumption}_{name}"]) for name in ("cohesion", "friction", "conductivity")
     )
-    weight, angle = float(soil["unit_weight"]), math.radians(min(slope, 45 + friction / 2))
+    weight, angle = float(soil["unit_weight"]), math.radians(slope)
+    assert slope <= 45 + friction / 2, "the example has no cliffs"
     sin, cos = math.sin(angle), math.cos(angle)
     if sin == 0:
         return math.inf
