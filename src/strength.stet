@@ -9,7 +9,8 @@ pub type Conductivity = F64 where 1e-12 <= it <= 1e6, "must be from 1e-12 to 1e6
 
 const water_unit_weight = 9.81  // kN/m3
 
-// The terms of the balance that are the same in every cell of a soil.
+// The terms of the balance that are the same in every cell of a soil. Their ranges follow from
+// those above, and are checked as each soil is made, since a proof can't follow `cos` or `tan`.
 pub type Strength {
   pub readonly cohesion: F32,      // kPa
   pub readonly friction: F32,      // degrees
@@ -19,6 +20,13 @@ pub type Strength {
   pub readonly worst_dry: F32,     // the slope that leaves it the least to spare when it's dry
   pub readonly worst_wet: F32,     // and when it's saturated, both in degrees
 }
+  where 0.0 <= cohesion <= 1000.0
+    and 0.0 <= friction <= 89.0
+    and 10.0 <= weight <= 6000.0
+    and 0.0 <= uplift <= 600.0
+    and 0.0 < conductivity <= 1e9
+    and 45.0 <= worst_dry <= 89.5
+    and 45.0 <= worst_wet <= 89.5
 
 pub fn Strength.new(
   cohesion: Cohesion,
@@ -42,6 +50,9 @@ pub fn Strength.new(
 // The sine of an angle from -90 to 90 degrees, by its Taylor series. Unlike `F32.sin` it needs no
 // range reduction, so it's eight vector instructions.
 pub inline fn sine(degrees: F32) -> F32 {
+  claim if -90.0 <= degrees <= 90.0 { -2.0 <= result <= 2.0 }
+  claim if 0.0 <= degrees <= 90.0 { result >= 0.0 }
+
   x = degrees * 0.017453292
   square = x * x
   var sum = square.mul_add(-2.5052108e-8, 2.7557319e-6)
@@ -57,4 +68,14 @@ test "the sine is right to a few units in the last place" {
     exact = F64(degrees).to_radians().sin()
     expect (F64(sine(degrees)) - exact).abs() <= 3e-7 * exact.abs()
   }
+}
+
+test "every soil that the table accepts has terms in range" (
+  cohesion: Cohesion,
+  friction: Friction,
+  unit_weight: UnitWeight,
+  conductivity: Conductivity,
+) {
+  soil = Strength(cohesion, friction, unit_weight, conductivity)
+  expect soil.worst_wet <= soil.worst_dry
 }

@@ -193,7 +193,7 @@ inline fn solve_lane(
 ) -> F32 {
   spec cell = Cell { slope, depth, area, soil }
   claim if cell.is_measured() {
-    identical(result, plain.solve_at(angle, cell, soil, width).rain)
+    identical(result, plain.Balance(angle, cell, soil, width).threshold().rain)
   } else {
     result.is_nan()
   }
