@@ -11,7 +11,7 @@
 //
 // The cell fails when driving reaches resisting, and `solve` returns the least such q.
 import ./strength { Strength, sine }
-import ./threshold { Threshold }
+import ./threshold { Rain, Threshold }
 
 // A missing measurement is NaN.
 pub data Cell {
@@ -82,4 +82,76 @@ pub fn Balance.threshold(self) -> Threshold {
   if @dry_margin <= 0.0 { return threshold.always_unstable }
   if @dry_margin > @lost_when_saturated { return threshold.always_stable }
   Threshold { rain: @dry_margin / @lost_when_saturated * @saturating_rain }
+}
+
+// Whether driving reaches resisting in this rain. It works forward from the rain, and knows nothing
+// of thresholds. The last line is `dry_margin <= w lost_when_saturated`, without its division.
+spec fn Balance.tips_in(self, rain: F64) -> Bool {
+  (dry, lost) = (F64(@dry_margin), F64(@lost_when_saturated))
+  dry <= 0.0 or (dry <= lost and dry * F64(@saturating_rain) <= lost * rain)
+}
+
+// The forces that a cell is judged by. They're the same twice, unless it's a cliff.
+spec fn Cell.balances(self, soil: Strength, width: F32) -> (Balance, Balance) {
+  is_cliff = @slope > soil.worst_dry
+  (
+    Balance(if is_cliff { soil.worst_dry } else { @slope }, self, soil, width),
+    Balance(if is_cliff { soil.worst_wet } else { @slope }, self, soil, width),
+  )
+}
+
+spec fn Cell.tips_in(self, width: F32, rain: F64) -> Bool {
+  soil = @soil else return false
+  (first, second) = @balances(soil, width)
+  first.tips_in(rain) or second.tips_in(rain)
+}
+
+// If a cell's forces give way in some rain, they give way in any more.
+pub proof fn more_rain_never_steadies(cell: Cell, width: F32, less: Rain, more: Rain) {
+  require cell.is_complete(width), less <= more
+
+  claim if cell.tips_in(width, less) { cell.tips_in(width, more) }
+
+  if cell.soil is some(soil) {
+    (first, second) = cell.balances(soil, width)
+    more_rain_keeps_it_tipped(first, less, more)
+    more_rain_keeps_it_tipped(second, less, more)
+  }
+}
+
+proof fn more_rain_keeps_it_tipped(forces: Balance, less: Rain, more: Rain) {
+  require forces.is_sound(), less <= more
+
+  claim if forces.tips_in(less) { forces.tips_in(more) }
+}
+
+// A cell is said to fail in just the rains in which its forces give way, to a part in a million.
+pub proof fn answers_follow_the_forces(cell: Cell, soil: Strength, width: F32, rain: Rain) {
+  (first, second) = (cell.balances(soil, width).0, cell.balances(soil, width).1)
+
+  require cell.is_complete(width), identical(cell.soil, some(soil))
+  require not first.is_vanishing(), not second.is_vanishing()
+
+  claim if solve(cell, width).fails_in(rain) {
+    cell.tips_in(width, a_little_over(rain))
+  } else {
+    not cell.tips_in(width, a_little_under(rain))
+  }
+
+  threshold_follows_the_forces(first, rain)
+  threshold_follows_the_forces(second, rain)
+}
+
+// The prover can't follow a division by a force this small. It takes soil that's thinner than an
+// atom, or a friction angle that's all but 0.
+spec fn Balance.is_vanishing(self) -> Bool { 0.0 < @lost_when_saturated < 1e-30 }
+
+spec fn a_little_over(rain: Rain) -> F64 { F64(rain) * 1.000001 + 1e-9 }
+spec fn a_little_under(rain: Rain) -> F64 { F64(rain) * 0.999999 - 1e-9 }
+
+proof fn threshold_follows_the_forces(forces: Balance, rain: Rain) {
+  require forces.is_sound(), not forces.is_vanishing()
+
+  claim if forces.threshold().fails_in(rain) { forces.tips_in(a_little_over(rain)) }
+  claim if not forces.threshold().fails_in(rain) { not forces.tips_in(a_little_under(rain)) }
 }
