@@ -5,16 +5,18 @@
 import leb128
 import ./threshold { Threshold }
 
+pub type Whole = Int where it >= 0
+
 // What the list says of a site, under the chosen assumption.
 pub data Entry {
-  id: Int,
+  id: Whole,
   worst: Threshold,
   other: Threshold,  // its worst cell under the other assumption
-  cell: Int,         // where to look
-  cells: Int,
-  cells_in_band: Int,
-  unknown_cells: Int,
-  slide_cells: Int,
+  cell: Whole,       // where to look
+  cells: Whole,
+  cells_in_band: Whole,
+  unknown_cells: Whole,
+  slide_cells: Whole,
 }
 
 pub fn Entry.needs_inspection(self) -> Bool {
@@ -42,39 +44,93 @@ pub fn rank(edit entries: List<Entry>) {
   )
 }
 
-pub type Pile { bytes: List<u8> = [], count: Size = 0, pub readonly first_rank: Int = 1 }
+pub type Pile {
+  bytes: List<u8> = [],
+  pub readonly count: Size = 0,
+  pub readonly first_rank: Int = 1,
+  pub readonly entries: ProofOnly<List<Entry>> = proof_only([]),
+}
+  claim @bytes == @entries.flat_map(entry => packed(entry)) and @count == @entries.size
+
+spec fn packed(entry: Entry) -> [u8] {
+  entry.worst.rain.bits().le_bytes()
+    + entry.other.rain.bits().le_bytes()
+    + leb128.encoding(entry.id)
+    + leb128.encoding(entry.cell)
+    + leb128.encoding(entry.cells)
+    + leb128.encoding(entry.cells_in_band)
+    + leb128.encoding(entry.unknown_cells)
+    + leb128.encoding(entry.slide_cells)
+}
 
 fn Pile.add(edit self, entry: Entry) {
-  @bytes.put_le32(entry.worst.rain.bits())
-  @bytes.put_le32(entry.other.rain.bits())
-  for number in [
-    entry.id,
-    entry.cell,
-    entry.cells,
-    entry.cells_in_band,
-    entry.unknown_cells,
-    entry.slide_cells,
-  ] {
-    leb128.put(edit @bytes, u64(number))
-  }
+  claim identical(@entries, old @entries + [entry])
 
+  pack(entry, edit @bytes)
   @count += 1
+  @entries = proof_only(@entries + [entry])
+}
+
+inline fn pack(entry: Entry, edit bytes: List<u8>) {
+  claim bytes == old bytes + packed(entry)
+
+  bytes.put_le32(entry.worst.rain.bits())
+  bytes.put_le32(entry.other.rain.bits())
+  leb128.put(edit bytes, u64(entry.id))
+  leb128.put(edit bytes, u64(entry.cell))
+  leb128.put(edit bytes, u64(entry.cells))
+  leb128.put(edit bytes, u64(entry.cells_in_band))
+  leb128.put(edit bytes, u64(entry.unknown_cells))
+  leb128.put(edit bytes, u64(entry.slide_cells))
+}
+
+// Reads the entry at `at`, and moves `at` past it.
+inline fn unpack(bytes: [u8], edit at: Int, expected: ProofOnly<Entry>) -> Entry {
+  proved require appears_at(bytes, packed(expected), at)
+
+  claim identical(result, expected) and at == old at + packed(expected).size
+
+  Entry {
+    worst: unpack_threshold(bytes, edit at, proof_only(expected.worst)),
+    other: unpack_threshold(bytes, edit at, proof_only(expected.other)),
+    id: unpack_whole(bytes, edit at, proof_only(expected.id)),
+    cell: unpack_whole(bytes, edit at, proof_only(expected.cell)),
+    cells: unpack_whole(bytes, edit at, proof_only(expected.cells)),
+    cells_in_band: unpack_whole(bytes, edit at, proof_only(expected.cells_in_band)),
+    unknown_cells: unpack_whole(bytes, edit at, proof_only(expected.unknown_cells)),
+    slide_cells: unpack_whole(bytes, edit at, proof_only(expected.slide_cells)),
+  }
+}
+
+inline fn unpack_threshold(bytes: [u8], edit at: Int, expected: ProofOnly<Threshold>) -> Threshold {
+  proved require appears_at(bytes, expected.rain.bits().le_bytes(), at)
+
+  claim identical(result, expected) and at == old at + 4
+
+  at += 4
+  Threshold { rain: F32.from_bits(bytes.load_le32(at - 4)) }
+}
+
+inline fn unpack_whole(bytes: [u8], edit at: Int, expected: ProofOnly<Whole>) -> Whole {
+  proved require appears_at(bytes, leb128.encoding(expected), at)
+
+  claim result == expected and at == old at + leb128.encoding(expected).size
+
+  proof leb128.reads_back(bytes[at..], u64(expected))
+  Int(leb128.read(bytes, edit at) else panic("an entry has six numbers"))
 }
 
 pub fn Pile.ranked(self) -> List<Entry> {
+  claim is_permutation(result, @entries)
+
   var entries = List<Entry>(), at = 0
   entries.reserve(@count)
-  while at < @bytes.size {
-    worst = Threshold { rain: F32.from_bits(@bytes.load_le32(at)) }
-    other = Threshold { rain: F32.from_bits(@bytes.load_le32(at + 4)) }
-    at += 8
-    var numbers = [0; 6]
-    for edit number in numbers {
-      number = Int(leb128.read(@bytes, edit at) else panic("an entry has six numbers"))
-    }
+  for i in 0..@count {
+    invariant identical(entries, @entries[..i])
+    invariant 0 <= at <= @bytes.size
+      and @bytes[at..] == @entries[i..].flat_map(entry => packed(entry))
 
-    [id, cell, cells, cells_in_band, unknown_cells, slide_cells] = numbers
-    entries.push(Entry { id, worst, other, cell, cells, cells_in_band, unknown_cells, slide_cells })
+    entries.push(unpack(@bytes, edit at, proof_only(@entries[i])))
   }
 
   rank(edit entries)
