@@ -23,15 +23,32 @@ pub fn Entry.needs_inspection(self) -> Bool {
   not (@worst.class() is :always_stable and @other.class() is :always_stable)
 }
 
-// Puts the sites that take the least rain first. Ties go by the other assumption, then by how
-// much ground is in the worst band, and then by how much has slid before.
+// The sites that take the least rain come first. Ties go by the other assumption, then by how much
+// ground is in the worst band, and then by how much has slid before.
+pub spec fn Entry.may_precede(self, later: Entry) -> Bool {
+  if @worst.urgency() != later.worst.urgency() { return @worst.urgency() < later.worst.urgency() }
+  if @other.urgency() != later.other.urgency() { return @other.urgency() < later.other.urgency() }
+  if @cells_in_band != later.cells_in_band { return @cells_in_band > later.cells_in_band }
+  @slide_cells >= later.slide_cells
+}
+
+pub spec fn is_ranked(entries: [Entry]) -> Bool {
+  every later in 0..entries.size {
+    every earlier in 0..later { entries[earlier].may_precede(entries[later]) }
+  }
+}
+
+// No site is below one that takes more rain to fail, and no unknown one is below a stable one.
+pub proof fn no_danger_is_ranked_lower(above: Entry, below: Entry, rain: threshold.Rain) {
+  require above.may_precede(below)
+
+  claim if below.worst.fails_in(rain) { above.worst.fails_in(rain) }
+  claim if above.worst.class() is :always_stable { below.worst.class() is :always_stable }
+}
+
 pub fn rank(edit entries: List<Entry>) {
   claim is_permutation(entries, old entries)
-  claim every later in 0..entries.size {
-    every earlier in 0..later {
-      entries[earlier].worst.urgency() <= entries[later].worst.urgency()
-    }
-  }
+  claim is_ranked(entries)
 
   entries.sort_by(
     entry => (
@@ -45,12 +62,14 @@ pub fn rank(edit entries: List<Entry>) {
 }
 
 pub type Pile {
+  number: Int,
   bytes: List<u8> = [],
   pub readonly count: Size = 0,
   pub readonly first_rank: Int = 1,
   pub readonly entries: ProofOnly<List<Entry>> = proof_only([]),
 }
   claim @bytes == @entries.flat_map(entry => packed(entry)) and @count == @entries.size
+  claim every entry in @entries { pile_number(entry) == @number }
 
 spec fn packed(entry: Entry) -> [u8] {
   entry.worst.rain.bits().le_bytes()
@@ -64,7 +83,9 @@ spec fn packed(entry: Entry) -> [u8] {
 }
 
 fn Pile.add(edit self, entry: Entry) {
-  claim identical(@entries, old @entries + [entry])
+  proved require pile_number(entry) == @number
+
+  claim identical(@entries, old @entries + [entry]) and @number == old @number
 
   pack(entry, edit @bytes)
   @count += 1
@@ -121,7 +142,7 @@ inline fn unpack_whole(bytes: [u8], edit at: Int, expected: ProofOnly<Whole>) ->
 }
 
 pub fn Pile.ranked(self) -> List<Entry> {
-  claim is_permutation(result, @entries)
+  claim is_permutation(result, @entries) and is_ranked(result)
 
   var entries = List<Entry>(), at = 0
   entries.reserve(@count)
@@ -138,21 +159,61 @@ pub fn Pile.ranked(self) -> List<Entry> {
 }
 
 pub type Piles { by_number: Map<Int, Pile> }
+  claim every number, pile in @by_number { pile.number == number }
 
-pub fn Piles.new() -> Piles { Piles { by_number: Map() } }
+pub spec fn Piles.count_of(self, entry: Entry) -> Int { copies_in(@by_number.values(), entry) }
+
+pub spec fn copies_in(piles: [Pile], entry: Entry) -> Int {
+  piles.sum(pile => pile.entries.count_of(entry))
+}
+
+pub fn Piles.new() -> Piles {
+  claim every entry: Entry { result.count_of(entry) == 0 }
+
+  Piles { by_number: Map() }
+}
 
 pub fn Piles.add(edit self, entry: Entry) {
-  @by_number.get_or_insert(pile_number(entry), Pile {}).add(entry)
+  claim every each: Entry {
+    @count_of(each) == (old self).count_of(each) + Int(identical(each, entry))
+  }
+
+  number = pile_number(entry)
+  @by_number.get_or_insert(number, Pile { number }).add(entry)
+}
+
+spec fn Pile.may_precede(self, later: Pile) -> Bool {
+  every above in @entries {
+    every below in later.entries { above.may_precede(below) }
+  }
+}
+
+// Ranking each of these piles by itself ranks them all, and skips or repeats no rank.
+pub spec fn are_in_order(piles: [Pile]) -> Bool {
+  every later in 1..piles.size {
+    piles[later].first_rank == piles[later - 1].first_rank + piles[later - 1].count
+      and every earlier in 0..later { piles[earlier].may_precede(piles[later]) }
+  }
 }
 
 // Returns the piles from the top of the list to its end.
 pub fn Piles.in_order(take self) -> List<Pile> {
+  claim every entry: Entry { copies_in(result, entry) == @count_of(entry) }
+  claim are_in_order(result) and (result.is_empty() or result[0].first_rank == 1)
+
   var piles = List<Pile>(), next_rank = 1
-  for number in @by_number.keys().sorted() {
-    var pile = @by_number.swap_remove(number) else panic("it's one of the keys")
+  for _, pile in take @by_number { piles.push(pile) }
+  piles.sort_by(pile => pile.number)
+  for edit pile in piles {
     pile.first_rank = next_rank
     next_rank += pile.count
-    piles.push(pile)
+  }
+
+  prove every later in 0..piles.size {
+    every earlier in 0..later { piles[earlier].may_precede(piles[later]) }
+  } by {
+    prove piles[earlier].number < piles[later].number
+    piles_follow_their_numbers(piles[earlier], piles[later])
   }
 
   piles
@@ -161,6 +222,12 @@ pub fn Piles.in_order(take self) -> List<Pile> {
 // Groups the piles so that each batch but the last has at least `rows` entries. Returns the
 // position of each batch's first pile, and the position after its last.
 pub fn in_batches(piles: [Pile], rows: Size) -> List<(Size, Size)> {
+  // Every pile is in just one batch.
+  claim (result.last()?.1 else 0) == piles.size
+  claim every at, (start, end) in result {
+    start < end and start == if at == 0 { 0 } else { result[at - 1].1 }
+  }
+
   var batches = List<(Size, Size)>(), first: Size = 0
   for at, pile in piles {
     if pile.first_rank + pile.count - piles[first].first_rank >= rows or at + 1 == piles.size {
@@ -193,16 +260,53 @@ fn pile_number(entry: Entry) -> Int {
   by_both + 255 - min(entry.cells_in_band, 255)
 }
 
-// If some rain tips one site and not another, the first is never on a later pile.
-pub proof fn piles_follow_the_rain(tipped: Entry, standing: Entry, rain: threshold.Rain) {
-  require tipped.worst.fails_in(rain), not standing.worst.fails_in(rain)
-  require tipped.cells_in_band >= 0, standing.cells_in_band >= 0
+proof fn piles_follow_their_numbers(earlier: Pile, later: Pile) {
+  require earlier.number < later.number
 
-  claim pile_number(tipped) <= pile_number(standing)
+  claim earlier.may_precede(later)
+
+  prove every above in earlier.entries {
+    every below in later.entries { above.may_precede(below) }
+  } by {
+    entries_follow_their_piles(above, below)
+  }
+}
+
+proof fn entries_follow_their_piles(above: Entry, below: Entry) {
+  require pile_number(above) < pile_number(below)
+
+  claim above.may_precede(below)
+
+  coarse_follows_urgency(above.worst, below.worst)
+  coarse_follows_urgency(above.other, below.other)
+}
+
+proof fn coarse_follows_urgency(first: Threshold, second: Threshold) {
+  claim if coarse_urgency(first) < coarse_urgency(second) { first.urgency() < second.urgency() }
+  claim if coarse_urgency(first) == coarse_urgency(second) {
+    first.class() == second.class()
+      and (first.class() is :rain_dependent or first.urgency() == second.urgency())
+  }
+
+  threshold.bits_follow_the_rain(first.rain, second.rain)
+  threshold.order_follows_the_classes(second, first)
+  prove if first.class() is :rain_dependent
+      and second.class() is :rain_dependent
+      and first.rain < second.rain {
+    first.urgency() < second.urgency()
+  }
+
+  prove if (first.rain.bits() >> 19) < (second.rain.bits() >> 19) {
+    first.rain.bits() < second.rain.bits()
+  }
+
+  cases first.class(), second.class()
 }
 
 // Rainfalls share a number only if they're within a sixteenth of each other.
 fn coarse_urgency(worst: Threshold) -> Int {
+  claim 0 <= result <= 0xffff
+
   match worst.class() {
     :always_unstable => 0
     :rain_dependent => 1 + Int(worst.rain.bits() >> 19)

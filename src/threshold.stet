@@ -75,7 +75,7 @@ pub inline fn Threshold.band_number(self) -> u32 {
 pub fn Threshold.urgency(self) -> F64 {
   claim not result.is_nan()
 
-  if @rain.is_nan() { F64.max_value() } else { F64(@rain) }
+  if @rain.is_nan() { F64.max_value() } else if @rain <= 0.0 { 0.0 } else { F64(@rain) }
 }
 
 pub proof fn more_rain_is_never_safer(cell: Threshold, less: Rain, more: Rain) {
@@ -98,4 +98,15 @@ pub proof fn order_follows_the_rain(tipped: Threshold, standing: Threshold, rain
 
   claim Int(tipped.band()) <= Int(standing.band())
   claim tipped.urgency() < standing.urgency()
+}
+
+// Whatever goes by urgency keeps the classes apart, so stable ground never comes before a gap.
+pub proof fn order_follows_the_classes(first: Threshold, second: Threshold) {
+  claim if first.urgency() <= second.urgency() {
+    Int(first.class()) <= Int(second.class()) and Int(first.band()) <= Int(second.band())
+  }
+}
+
+pub proof fn bits_follow_the_rain(first: F32, second: F32) {
+  claim if first > 0.0 and second > 0.0 { (first.bits() < second.bits()) == (first < second) }
 }
