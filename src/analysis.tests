@@ -8,7 +8,7 @@ import ./model { Model, Results }
 const command = "--slope slope.asc --depth depth.asc --soil soil.asc --area area.asc "
   + "--slides slides.asc --soil-table soils.csv --out out"
 
-const tiny = Sizes { strip_cells: 20, read_bytes: 100, polls: 1 }
+const tiny = Sizes { strip_cells: 20, read_bytes: 100, polls: 1, batch_rows: 2 }
 
 // A whole run falls back on the careful way, which would hide a fault in the quick one.
 type Way = whole | quickly | carefully

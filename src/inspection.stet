@@ -18,7 +18,11 @@ pub fn headings(has_paths: Bool) -> Text {
 }
 
 // The text of some of the list's rows. Each `add` method writes one column and a comma.
-pub type Rows { bytes: List<u8>, size: Size = 0 }
+pub type Rows {
+  bytes: List<u8>,
+  size: Size = 0,
+  entries: ProofOnly<List<Entry>> = proof_only([]),  // those that have a row
+}
 
 pub fn Rows.new() -> Rows { Rows { bytes: List.filled(max_row_bytes, 0) } }
 
@@ -26,9 +30,29 @@ pub fn Rows.text(self) -> [u8] { @bytes[..@size] }
 
 // Replaces the text with these piles' rows.
 pub fn Rows.spell(edit self, piles: [Pile], assumption: Assumption, whole: Frame) {
-  @size = 0
-  for pile in piles {
-    for at, entry in pile.ranked() {
+  claim every entry: Entry { @entries.count_of(entry) == ranking.copies_in(piles, entry) }
+  claim if ranking.are_in_order(piles) { ranking.is_ranked(@entries) }
+
+  (@size, @entries) = (0, proof_only([]))
+  for done, pile in piles {
+    invariant every entry: Entry {
+      @entries.count_of(entry) == ranking.copies_in(piles[..done], entry)
+    }
+
+    invariant if ranking.are_in_order(piles) { ranking.is_ranked(@entries) }
+    invariant if ranking.are_in_order(piles) {
+      every above in @entries {
+        every later in done..piles.size {
+          every below in piles[later].entries { above.may_precede(below) }
+        }
+      }
+    }
+
+    spec before = @entries
+    ranked = pile.ranked()
+    for at, entry in ranked {
+      invariant identical(@entries, before + ranked[..at])
+
       if @bytes.size - @size < max_row_bytes { @bytes.grow_by(64 * max_row_bytes, 0) }
       @add_row(pile.first_rank + at, entry, assumption, whole)
     }
@@ -36,6 +60,9 @@ pub fn Rows.spell(edit self, piles: [Pile], assumption: Assumption, whole: Frame
 }
 
 fn Rows.add_row(edit self, rank: Int, entry: Entry, assumption: Assumption, whole: Frame) {
+  claim identical(@entries, old @entries + [entry])
+
+  @entries = proof_only(@entries + [entry])
   @add_whole(rank)
   @add_whole(entry.id)
   @add_class(entry.worst.class())

@@ -20,6 +20,7 @@ pub data Sizes {
   strip_cells: Side = strips.usual_cells,
   read_bytes: Side = grid_file.usual_read_bytes,
   polls: Size = turns.usual_polls,
+  batch_rows: Size = 2048,  // of the list
 }
 
 pub type Study {

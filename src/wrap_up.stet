@@ -12,7 +12,6 @@ import ./study { Study }
 import ./sweep { Totals }
 import ./turns { Rota, Turns, in_turn }
 
-const least_batch_rows = 2048
 const batches_per_sync = 48
 
 type Chore = sync_grids | remove_rain | remove_the_rest
@@ -26,7 +25,7 @@ pub fn run(
   assumption: Assumption,
 ) {
   whole = inputs.plan.frame
-  batches = ranking.in_batches(totals.piles, least_batch_rows)
+  batches = ranking.in_batches(totals.piles, inputs.sizes.batch_rows)
   outputs.remove(folder, :report)
   start = drafts.list.write_at(0, inspection.headings(has_paths: inputs.block is none))
   workers = min(min(cores.count(), batches.size + 1), cores.most_threads - Chore.all.size)
