@@ -3,7 +3,7 @@ import ./layer { Code, Survey }
 import ./runs { Run }
 import ./soils { Assumption, Both }
 import ./strength { Strength }
-import ./strips { Plan }
+import ./strips { Plan, Strip }
 import ./terrain { Solved, Terrain }
 
 // SIMD loops read this far past a strip's last cell, and ignore what they find.
@@ -31,6 +31,9 @@ pub fn Ground.new(plan: Plan) -> Ground {
   }
 }
 
-pub fn Ground.solve(edit self, strengths: Both<List<Strength>>) {
-  @terrain.solve(strengths, edit @solved.weak, edit @solved.strong)
+// Replaces the answers for all of the strip's cells, so none is left from an earlier strip.
+pub fn Ground.solve(edit self, strip: Strip, strengths: Both<List<Strength>>) {
+  proved require runs.cover(@terrain.soils, strip.cell_count())
+
+  @terrain.solve(strip.cell_count(), strengths, edit @solved.weak, edit @solved.strong)
 }

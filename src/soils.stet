@@ -77,6 +77,9 @@ fn Row.strong(self) -> Strength {
 // Returns each run's position in the table. A code that the table lacks counts as missing data,
 // and is added to `unlisted`.
 pub fn Soils.look_up(self, codes: [Run<Code>], edit unlisted: Set<Code>) -> List<Run<u16>> {
+  claim result.size == codes.size
+  claim every i, run in result { run.start == codes[i].start and run.end == codes[i].end }
+
   codes.map(run => {
     position = @positions.get(run.value) else no_soil
     if position == no_soil and run.value != layer.no_code { unlisted.add(run.value) }

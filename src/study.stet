@@ -109,8 +109,19 @@ pub fn Study.reader(self) -> Reader {
   Reader { buffer: grid_file.new_buffer(@sizes.read_bytes), parser: Parser() }
 }
 
-// Puts a strip's inputs in `here`.
+spec fn Study.has_paths(self) -> Bool {
+  match @grids {
+    :in_files(files) => files.paths is not none
+    :held(held) => held.paths is not none
+  }
+}
+
+// Puts a strip's inputs in `here`. Its runs leave out none of the strip's cells.
 pub fn Study.read(self, strip: Strip, edit reader: Reader, edit here: Ground) {
+  claim if succeeds { runs.cover(here.terrain.soils, strip.cell_count()) }
+  claim if succeeds { runs.cover(here.slides, strip.cell_count()) }
+  claim if succeeds and @has_paths() { runs.cover(here.paths, strip.cell_count()) }
+
   match @grids {
     :in_files(files) => reader.read_files(files, strip, edit here)
     :held(held) => reader.copy_held(held, strip, edit here)
@@ -121,6 +132,12 @@ pub fn Study.read(self, strip: Strip, edit reader: Reader, edit here: Ground) {
 }
 
 fn Reader.read_files(edit self, files: Files, strip: Strip, edit here: Ground) {
+  claim if succeeds {
+    runs.cover(@soil_codes, strip.cell_count()) and runs.cover(here.slides, strip.cell_count())
+  }
+
+  claim if succeeds and files.paths is not none { runs.cover(here.paths, strip.cell_count()) }
+
   edit hillside = here.terrain
   @read_measurements(files.slope, strip, layer.slope(), layer.max_slope, edit hillside.slopes)
   @read_measurements(files.depth, strip, layer.depth(), layer.max_depth, edit hillside.depths)
@@ -153,6 +170,8 @@ fn read_runs<T: Plain + Equal>(
   edit buffer: [u8],
   edit found: List<Run<T>>,
 ) {
+  claim if succeeds { runs.cover(found, strip.cell_count()) }
+
   found.clear()
   file.read(strip, edit buffer, (text, done) => {
     words.read_runs(text, strip.cell_count() - done, file.header.no_data, kind, edit found)

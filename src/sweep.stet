@@ -97,7 +97,7 @@ fn each_strip<E>(inputs: Study, count: Size, visit: fn(Strip, Ground) fails E | 
     if number >= count { return }
     strip = inputs.plan.strip(number)
     inputs.read(strip, edit reader, edit here)
-    here.solve(inputs.soils.strengths)
+    here.solve(strip, inputs.soils.strengths)
     weak = fit.of(here.solved.weak.bands, here.slides)
     strong = fit.of(here.solved.strong.bands, here.slides)
     Scores.add(Both { weak, strong }, here.unlisted_soils)

@@ -38,9 +38,10 @@ spec fn Terrain.is_solved_at(self, at: Int, soil: Strength?, solved: Solved) -> 
     and solved.bands[at] == solved.cells[at].band().number()
 }
 
-// Solves every cell in the runs of soil, under both assumptions.
+// Solves the first `count` cells, under both assumptions.
 pub simd fn Terrain.solve(
   self,
+  count: Size,
   strengths: Both<List<Strength>>,
   edit weak: Solved,
   edit strong: Solved,
@@ -48,12 +49,16 @@ pub simd fn Terrain.solve(
   require strengths.weak.size == strengths.strong.size
   require @depths.size == @slopes.size, @areas.size == @slopes.size
   require weak.cells.size == @slopes.size, strong.cells.size == @slopes.size
+  require count + lanes <= @slopes.size
   require every run in @soils { run.start <= run.end and run.end + lanes <= @slopes.size }
   require every i in 1..@soils.size { @soils[i - 1].end == @soils[i].start }
+  proved require runs.cover(@soils, count)
 
-  claim every run in @soils {
-    every at in run.start..run.end {
-      @is_solved_at(at, strengths.weak.get(run.value), weak)
+  // No cell keeps an earlier strip's answer.
+  claim every at in 0..count {
+    any run in @soils {
+      run.has(at)
+        and @is_solved_at(at, strengths.weak.get(run.value), weak)
         and @is_solved_at(at, strengths.strong.get(run.value), strong)
     }
   }
@@ -66,6 +71,8 @@ pub simd fn Terrain.solve(
       }
     }
   }
+
+  proof runs.every_cell_is_in_a_run(@soils, count)
 
   // The last group of a run goes beyond it, and the next run then puts those cells right.
   simd512.enable()

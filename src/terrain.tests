@@ -30,7 +30,7 @@ test "the SIMD loop gives the plain version's answers, past the end of a vector 
   }
 
   var weak = Solved(count + lanes), strong = Solved(count + lanes)
-  terrain.solve(strengths, edit weak, edit strong)
+  terrain.solve(count, strengths, edit weak, edit strong)
   for (solved, assumed) in [(weak, strengths.weak), (strong, strengths.strong)] {
     for at, soil in codes {
       expected = plain.solve(terrain.cell(at, assumed.get(soil)), 5.0)

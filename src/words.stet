@@ -25,6 +25,8 @@ pub inline fn repeat_at<T: Plain>(
   no_data: F64,
   kind: Layer<T>,
 ) -> Repeat<T> {
+  claim if succeeds { result.count <= most }
+
   size = text.size - padding
   (number, end) = numbers.read(text, start)
   cell = kind.cell(number, no_data) else fail Damaged {}
@@ -75,10 +77,19 @@ pub simd fn read_runs<T: Plain + Equal>(
   kind: Layer<T>,
   edit found: List<Run<T>>,
 ) -> Progress {
+  claim if succeeds and runs.cover(old found, runs.end(old found)) {
+    result.cells <= wanted and runs.cover(found, runs.end(old found) + result.cells)
+  }
+
   simd512.enable()
   size = text.size - padding
   var at: Size = 0, cells: Size = 0
   while at < size and cells < wanted {
+    invariant cells <= wanted
+    invariant if runs.cover(old found, runs.end(old found)) {
+      runs.cover(found, runs.end(old found) + cells)
+    }
+
     if blank.has(text[at]) {
       at += 1
       continue
