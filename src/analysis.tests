@@ -55,7 +55,7 @@ fn any_model() -> Model {
   paths = any_words(count, () => sim.one_of(["0", "0", "3", "17.0", "4294967294"]))
   Model {
     frame: Frame { columns, rows, west: -12.125, south: 8676000.0, cell_width: 2.5 },
-    slopes: any_measurements(count, 45.0),
+    slopes: any_measurements(count, sim.one_of([45.0, 45.0, 87.0])),
     depths: any_measurements(count, 3.0),
     areas: any_measurements(count, 20_000.0),
     soils: any_words(count, () => sim.one_of(["1", "1", "200", "2e2", "5"])),
@@ -69,15 +69,18 @@ fn any_model() -> Model {
 fn write_study(made: Model) -> Text {
   write_file("soils.csv", model.soil_table)
   blank = sim.one_of([" ", "\r\n", " \t "])
-  for (name, words) in [
-    ("slope", made.slopes),
-    ("depth", made.depths),
-    ("area", made.areas),
-    ("soil", made.soils),
-    ("slides", made.slides),
-    ("paths", made.paths else []),
+
+  // A grid's own mark for missing data may be a number that it could otherwise hold.
+  for (name, words, own_mark) in [
+    ("slope", made.slopes, "88"),
+    ("depth", made.depths, "999"),
+    ("area", made.areas, "65535"),
+    ("soil", made.soils, "9"),
+    ("slides", made.slides, "2"),
+    ("paths", made.paths else [], "255"),
   ] {
-    write_file("{name}.asc", made.frame.header("-9999") + words.join(blank))
+    mark = sim.one_of(["-9999", "-3.4028234663852885981e+38", own_mark, own_mark])
+    write_file("{name}.asc", made.frame.header(mark) + words.join(blank).replace("-9999", mark))
   }
 
   command + if made.paths is none { " --block {made.block}" } else { " --paths paths.asc" }

@@ -16,8 +16,14 @@ pub data Layer<T> {
   accept: fn(F64) -> T?,  // This gives none for a number that the grid can't hold.
 }
 
+// Whether a number in a grid stands for missing data.
+pub spec fn is_mark(number: F64, no_data: F64) -> Bool { number == no_data or number.is_nan() }
+
 // Returns none if a word wasn't a number, or is one that the grid can't hold.
 pub inline fn Layer.cell<T: Plain>(self, number: F64?, no_data: F64) -> T? {
+  claim if number is none { result is none }
+  claim if number is some(value) and is_mark(value, no_data) { identical(result, some(@missing)) }
+
   value = try number
   if value == no_data or value.is_nan() { @missing } else { @accept(value) }
 }
@@ -69,4 +75,26 @@ fn code(value: F64) -> Code? {
 
 fn survey(value: F64) -> Survey? {
   if value > 0.0 { :slide } else if value == 0.0 { :no_slide } else { none }
+}
+
+// Whatever a grid's mark for missing data is, it's read as missing, and nothing else is.
+pub proof fn only_marks_are_missing(number: F64, no_data: F64) {
+  is_missing = is_mark(number, no_data)
+  claim (slope().cell(number, no_data) is some(cell) and cell.is_nan()) == is_missing
+  claim (depth().cell(number, no_data) is some(cell) and cell.is_nan()) == is_missing
+  claim (area().cell(number, no_data) is some(cell) and cell.is_nan()) == is_missing
+  claim (codes().cell(number, no_data) == some(no_code)) == is_missing
+  claim (slides().cell(number, no_data) is some(:not_surveyed)) == is_missing
+}
+
+// Any other measurement is accepted just if a hillside could have it.
+pub proof fn measurements_are_in_range(number: F64, no_data: F64) {
+  require not is_mark(number, no_data)
+
+  claim (slope().cell(number, no_data) is not none) == (0.0 <= number <= 90.0)
+  claim (depth().cell(number, no_data) is not none) == (0.0 <= number <= 1000.0)
+  claim (area().cell(number, no_data) is not none) == (0.0 <= number <= F64(F32.max_value()))
+  claim if slope().cell(number, no_data) is some(cell) { 0.0 <= cell <= 90.0 }
+  claim if depth().cell(number, no_data) is some(cell) { 0.0 <= cell <= 1000.0 }
+  claim if area().cell(number, no_data) is some(cell) { 0.0 <= cell <= F32.max_value() }
 }

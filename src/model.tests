@@ -11,9 +11,10 @@ import ./soils { Assumption, Both }
 import ./strength { Strength }
 import ./threshold { Band, Threshold }
 
+// No study uses soil 9, which would be stable anywhere, except as its mark for missing data.
 pub const soil_table = "code,unit_weight,weak_cohesion,strong_cohesion,weak_friction,"
   + "strong_friction,weak_conductivity,strong_conductivity\n1,18,0,1.5,29,34,4,10\n"
-  + "200,19,0.5,2.5,31,36,0.003,6000\n"
+  + "200,19,0.5,2.5,31,36,0.003,6000\n9,19,900,900,80,80,9,9\n"
 
 fn strength_of(code: F64?, assumption: Assumption) -> Strength? {
   is_weak = assumption is :weak

@@ -38,15 +38,46 @@ data Row {
 Row is csv.Csv
 
 pub type Soils { positions: Map<Code, u16>, pub readonly strengths: Both<List<Strength>> }
+  // Neither mark for a cell without soil can lead to one.
+  claim not @positions.has(layer.no_code) and @strengths.weak.size <= no_soil
+  claim @strengths.strong.size == @strengths.weak.size
+  claim every _, position in @positions { position < @strengths.weak.size }
+
+// The soil that the table gives for a code.
+pub spec fn Soils.strength(self, code: Code, assumption: Assumption) -> Strength? {
+  @strengths.under(assumption).get(try @positions.get(code))
+}
 
 pub fn parse(text: Str) -> Soils {
-  rows = csv.decode<Row>(text, ',') catch e { fail Invalid { message: "{e}" } }
+  Soils(csv.decode<Row>(text, ',') catch e { fail Invalid { message: "{e}" } })
+}
+
+fn Soils.new(rows: [Row]) -> Soils {
+  claim if succeeds {
+    every row in rows {
+      identical(result.strength(row.code, :weak), some(row.weak()))
+        and identical(result.strength(row.code, :strong), some(row.strong()))
+    }
+  }
+
+  claim every code: Code, assumption: Assumption {
+    if succeeds and result.strength(code, assumption) is not none {
+      any row in rows { row.code == code }
+    }
+  }
+
   if not (0 < rows.size <= no_soil) {
     fail Invalid { message: "it must list from 1 to {no_soil} soils" }
   }
 
   var positions = Map<Code, u16>()
   for at, row in rows {
+    invariant every code, position in positions {
+      position < at and rows[position].code == code and code != layer.no_code
+    }
+
+    invariant every i in 0..at { positions.get(rows[i].code) == some(u16(i)) }
+
     if row.problem() is some(problem) { fail Invalid { message: "soil {row.code}: {problem}" } }
     if positions.has(row.code) { fail Invalid { message: "soil {row.code} is listed twice" } }
     positions[row.code] = u16(at)
@@ -74,11 +105,22 @@ fn Row.strong(self) -> Strength {
   Strength(@strong_cohesion, @strong_friction, @unit_weight, @strong_conductivity)
 }
 
+// Whether the solver finds just this code's soil at this position, or none if it has none.
+pub spec fn Soils.gives(self, code: Code, position: u16) -> Bool {
+  identical(@strengths.weak.get(position), @strength(code, :weak))
+    and identical(@strengths.strong.get(position), @strength(code, :strong))
+}
+
+pub proof fn no_code_has_no_soil(known: Soils, assumption: Assumption) {
+  claim known.strength(layer.no_code, assumption) is none
+}
+
 // Returns each run's position in the table. A code that the table lacks counts as missing data,
 // and is added to `unlisted`.
 pub fn Soils.look_up(self, codes: [Run<Code>], edit unlisted: Set<Code>) -> List<Run<u16>> {
   claim result.size == codes.size
   claim every i, run in result { run.start == codes[i].start and run.end == codes[i].end }
+  claim every i, run in result { @gives(codes[i].value, run.value) }
 
   codes.map(run => {
     position = @positions.get(run.value) else no_soil

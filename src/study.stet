@@ -121,6 +121,10 @@ pub fn Study.read(self, strip: Strip, edit reader: Reader, edit here: Ground) {
   claim if succeeds { runs.cover(here.terrain.soils, strip.cell_count()) }
   claim if succeeds { runs.cover(here.slides, strip.cell_count()) }
   claim if succeeds and @has_paths() { runs.cover(here.paths, strip.cell_count()) }
+  claim if succeeds {
+    here.terrain.soils.size == reader.soil_codes.size
+      and every i, run in here.terrain.soils { @soils.gives(reader.soil_codes[i].value, run.value) }
+  }
 
   match @grids {
     :in_files(files) => reader.read_files(files, strip, edit here)
