@@ -1,5 +1,5 @@
 // The places to inspect, which are paths or blocks of hillside.
-import ./columns { Columns }
+import ./columns { Columns, Stripe }
 import ./frame { Frame, Side }
 import ./ground { Ground }
 import ./layer
@@ -100,7 +100,13 @@ pub fn Cutter.cut(edit self, strip: Strip, here: Ground) {
   (side, across) = (@side, @whole.columns.ceil_div(@side))
   @pieces.clear()
   each_square(strip.top, strip.top + strip.rows, side, (y, top, bottom) => {
-    @columns.sum_up(chosen, other, (top - strip.top) * strip.columns, bottom - top, strip.columns)
+    stripe = Stripe {
+      first: (top - strip.top) * strip.columns,
+      rows: bottom - top,
+      columns: strip.columns,
+    }
+
+    @columns.sum_up(stripe, chosen, other)
     ends_below = bottom == min((y + 1) * side, @whole.rows)
     each_square(strip.left, strip.left + strip.columns, side, (x, left, right) => {
       (at, other_at, in_band, unknown) = @columns.join(left - strip.left, right - strip.left)
