@@ -5,7 +5,7 @@ import ./runs { Run }
 pub const usual_cells = 1 << 17
 
 // Some whole rows, or a part of one row, so its cells are next to each other in a file.
-pub data Strip { number: Size, first_cell: Int, top: Int, left: Int, rows: Size, columns: Size }
+pub data Strip { number: Size, first_cell: Int, top: Size, left: Size, rows: Size, columns: Size }
 
 pub type Plan { pub readonly frame: Frame, rows: Side, columns: Side }
 
