@@ -2,8 +2,9 @@
 import ./columns { Columns, Stripe, cell_at }
 import ./frame { Frame, Side }
 import ./ground { Ground }
-import ./layer
+import ./layer { Code }
 import ./ranking { Entry, Pile, Piles }
+import ./runs { Run }
 import ./soils { Assumption }
 import ./strips { Strip, each_square }
 import ./terrain { Solved }
@@ -57,6 +58,13 @@ inline fn Worst.merge(edit self, later: Worst) {
 type Site { id: Int, worst: Worst, other: Place, cells: Int, slide_cells: Int = 0 }
 
 inline fn Site.merge(edit self, later: Site) {
+  claim @id == old @id
+  claim every asked: Question {
+    if later.id == @id {
+      asked.fits_site(self) == (asked.fits_site(old self) or asked.fits_site(later))
+    }
+  }
+
   @worst.merge(later.worst)
   if later.other.threshold.urgency() < @other.threshold.urgency() { @other = later.other }
   @cells += later.cells
@@ -251,15 +259,78 @@ pub type Sites {
   path_positions: Map<Int, Size> = Map(),
   recent_positions: List<Size> = List.filled(recent_paths, 0),  // by the end of a path's number
 }
+  claim every id, position in @path_positions {
+    position < @paths.size and @paths[position].id == id
+  }
+  claim every position, path in @paths { @path_positions.get(path.id) == some(position) }
+  claim every id, block in @open_blocks { block.id == id }
 
-pub fn Sites.new(assumption: Assumption) -> Sites { Sites { assumption, piles: Piles() } }
+// Asks whether the site with this number has a cell that's at least this urgent, under the mapped
+// assumption or under the other.
+spec data Question { id: Int, cell: Threshold, is_mapped: Bool }
+
+spec fn Question.fits(self, id: Int, mapped: Threshold, other: Threshold) -> Bool {
+  id == @id and (if @is_mapped { mapped } else { other }).urgency() <= @cell.urgency()
+}
+
+spec fn Question.fits_site(self, site: Site) -> Bool {
+  @fits(site.id, site.worst.place.threshold, site.other.threshold)
+}
+
+spec fn Sites.has_path(self, asked: Question) -> Bool {
+  @path_positions.get(asked.id) is some(position) and asked.fits_site(@paths[position])
+}
+
+spec fn Question.fits_piles(self, piles: Piles) -> Bool {
+  any entry: Entry {
+    piles.count_of(entry) > 0 and @fits(entry.id, entry.worst, entry.other)
+  }
+}
+
+spec fn Sites.has_block(self, asked: Question) -> Bool {
+  (@open_blocks.get(asked.id) is some(site) and asked.fits_site(site)) or asked.fits_piles(@piles)
+}
+
+pub fn Sites.new(assumption: Assumption) -> Sites {
+  claim every asked: Question { not result.has_path(asked) and not result.has_block(asked) }
+
+  Sites { assumption, piles: Piles() }
+}
+
+spec fn Question.fits_cells(self, run: Run<Code>, end: Int, chosen: Solved, other: Solved) -> Bool {
+  layer.is_path(run.value) and any at in run.start..end {
+    @fits(run.value, cell_at(chosen.cells, at), cell_at(other.cells, at))
+  }
+}
 
 pub fn Sites.add_paths(edit self, strip: Strip, here: Ground) {
+  spec mapped = here.solved.under(old @assumption)
+  spec unmapped = here.solved.under((old @assumption).other())
+
+  // A path is just as urgent as the worst of its cells so far.
+  claim every asked: Question {
+    @has_path(asked)
+      == ((old self).has_path(asked)
+        or any run in here.paths { asked.fits_cells(run, run.end, mapped, unmapped) })
+  }
+
   (chosen, other) = (here.solved.under(@assumption), here.solved.under(@assumption.other()))
   var survey: Size = 0
-  for run in here.paths {
+  for done, run in here.paths {
+    invariant every asked: Question {
+      @has_path(asked)
+        == ((old self).has_path(asked) or any i in 0..done {
+          asked.fits_cells(here.paths[i], here.paths[i].end, chosen, other)
+        })
+    }
+
     if not layer.is_path(run.value) { continue }
+    spec before = self
     for at in run.start..run.end {
+      invariant every asked: Question {
+        @has_path(asked) == (before.has_path(asked) or asked.fits_cells(run, at, chosen, other))
+      }
+
       while here.slides[survey].end <= at { survey += 1 }
       place = Place { threshold: chosen.cells[at], cell: strip.first_cell + at }
       @add_to_path(Site {
@@ -274,6 +345,10 @@ pub fn Sites.add_paths(edit self, strip: Strip, here: Ground) {
 }
 
 inline fn Sites.add_to_path(edit self, part: Site) {
+  claim every asked: Question {
+    @has_path(asked) == ((old self).has_path(asked) or asked.fits_site(part))
+  }
+
   edit position = @recent_positions[part.id % recent_paths]
   if position >= @paths.size or @paths[position].id != part.id {
     position = @path_positions.get_or_insert(part.id, @paths.size)
@@ -284,17 +359,42 @@ inline fn Sites.add_to_path(edit self, part: Site) {
 
 // A block that's stable under both assumptions is left off the list.
 pub fn Sites.add_blocks(edit self, pieces: [Piece]) {
-  for piece in pieces {
-    var site = piece.site
-    if not @open_blocks.is_empty() and @open_blocks.swap_remove(site.id) is some(earlier) {
-      site = earlier.merged(site)
+  // Any other is kept, and is just as urgent as the worst of its pieces so far.
+  claim every asked: Question {
+    if asked.cell.class() is not :always_stable {
+      @has_block(asked)
+        == ((old self).has_block(asked) or any piece in pieces { asked.fits_site(piece.site) })
+    }
+  }
+
+  for done, piece in pieces {
+    invariant every asked: Question {
+      if asked.cell.class() is not :always_stable {
+        @has_block(asked)
+          == ((old self).has_block(asked) or any i in 0..done { asked.fits_site(pieces[i].site) })
+      }
     }
 
-    if not piece.is_last {
-      @open_blocks[site.id] = site
-    } else if site.entry().needs_inspection() {
-      @piles.add(site.entry())
+    @add_block(piece)
+  }
+}
+
+inline fn Sites.add_block(edit self, piece: Piece) {
+  claim every asked: Question {
+    if asked.cell.class() is not :always_stable {
+      @has_block(asked) == ((old self).has_block(asked) or asked.fits_site(piece.site))
     }
+  }
+
+  var site = piece.site
+  if not @open_blocks.is_empty() and @open_blocks.swap_remove(site.id) is some(earlier) {
+    site = earlier.merged(site)
+  }
+
+  if not piece.is_last {
+    @open_blocks[site.id] = site
+  } else if site.entry().needs_inspection() {
+    pile_up(site, edit @piles)
   }
 }
 
@@ -305,6 +405,53 @@ fn Site.merged(take self, later: Site) -> Site {
 
 // Returns the whole list, once every strip has been added.
 pub fn Sites.finish(edit self) -> List<Pile> {
-  for path in @paths.take() { @piles.add(path.entry()) }
-  replace(edit @piles, Piles()).in_order()
+  require @open_blocks.is_empty()
+
+  claim ranking.are_in_order(result)
+  claim every asked: Question {
+    ((old self).has_path(asked) or (old self).has_block(asked)) == any entry: Entry {
+      ranking.copies_in(result, entry) > 0 and asked.fits(entry.id, entry.worst, entry.other)
+    }
+  }
+
+  // Each path is listed once.
+  claim every entry: Entry {
+    ranking.copies_in(result, entry)
+      == (old @piles).count_of(entry) + (old @paths).count(path => identical(path.entry(), entry))
+  }
+
+  var piles = replace(edit @piles, Piles())
+  for done, path in @paths {
+    invariant every entry: Entry {
+      piles.count_of(entry)
+        == (old @piles).count_of(entry)
+          + @paths[..done].count(each => identical(each.entry(), entry))
+    }
+
+    invariant every asked: Question {
+      asked.fits_piles(piles)
+        == (asked.fits_piles(old @piles) or any i in 0..done { asked.fits_site(@paths[i]) })
+    }
+
+    pile_up(path, edit piles)
+  }
+
+  prove every asked: Question {
+    (old self).has_path(asked) == any i in 0..@paths.size { asked.fits_site(@paths[i]) }
+  }
+
+  prove every asked: Question { (old self).has_block(asked) == asked.fits_piles(old @piles) }
+  piles.in_order()
+}
+
+inline fn pile_up(site: Site, edit piles: Piles) {
+  claim every entry: Entry {
+    piles.count_of(entry) == (old piles).count_of(entry) + Int(identical(site.entry(), entry))
+  }
+
+  claim every asked: Question {
+    asked.fits_piles(piles) == (asked.fits_piles(old piles) or asked.fits_site(site))
+  }
+
+  piles.add(site.entry())
 }
