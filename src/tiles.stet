@@ -11,12 +11,21 @@ import ./threshold { Band, BandNumber }
 pub const max_tiles = 1200
 
 const band_bits: u8 = 0x0f
+const blank = band_bits  // The tile has no cell yet, and any band is more urgent.
 const slide_bit: u8 = 0x10
 const path_bit: u8 = 0x20
 
 pub type Tile { bits: u8 }
 
-pub fn Tile.band(self) -> BandNumber { @bits & band_bits }
+spec fn Tile.level(self) -> Int { @bits & band_bits }
+
+// A tile that no strip reached is a gap in the map, and not stable ground.
+pub fn Tile.band(self) -> BandNumber {
+  claim result == if @level() == blank { Band.unknown.number() } else { @level() }
+
+  if (@bits & band_bits) == blank { Band.unknown.number() } else { @bits & band_bits }
+}
+
 pub fn Tile.has_slide(self) -> Bool { (@bits & slide_bit) != 0 }
 pub fn Tile.has_path(self) -> Bool { (@bits & path_bit) != 0 }
 
@@ -26,12 +35,28 @@ pub type Tiles {
   pub readonly down: Size,
   tiles: List<Tile>,
 }
+  claim @tiles.size == @across * @down
+
+spec fn level_at(tiles: [Tile], at: Int) -> Int {
+  if tiles.get(at) is some(tile) { tile.level() } else { blank }
+}
+
+// Whether the tile over this row and column of the grid shows this band, or a more urgent one.
+pub spec fn Tiles.shows(self, row: Int, column: Int, band: Int) -> Bool {
+  level_at(@tiles, row / @side * @across + column / @side) <= band
+}
+
+spec fn hides_nothing_of(tiles: [Tile], earlier: [Tile]) -> Bool {
+  tiles.size == earlier.size
+    and every at in 0..tiles.size { tiles[at].level() <= earlier[at].level() }
+}
 
 pub fn Tiles.new(whole: Frame) -> Tiles {
+  claim every tile in result.tiles { tile.level() == blank }
+
   side = max(whole.columns, whole.rows).ceil_div(max_tiles)
   (across, down) = (whole.columns.ceil_div(side), whole.rows.ceil_div(side))
-  stable = Tile { bits: Band.always_stable.number() }
-  Tiles { side, across, down, tiles: List.filled(across * down, stable) }
+  Tiles { side, across, down, tiles: List.filled(across * down, Tile { bits: blank }) }
 }
 
 pub fn Tiles.row(self, y: Int) -> [Tile] { @tiles.chunk(y, @across) }
@@ -43,10 +68,49 @@ pub fn Tiles.add(
   slides: [Run<Survey>],
   paths: [Run<Code>],
 ) {
+  claim every row in 0..strip.rows {
+    every column in 0..strip.columns {
+      bands.get(row * strip.columns + column) is some(band)
+        and @shows(strip.top + row, strip.left + column, band)
+    }
+  }
+
+  claim hides_nothing_of(@tiles, old @tiles)
+
+  @add_cells(strip, bands)
+  @add_marks(strip, slides, paths)
+}
+
+inline fn Tiles.add_cells(edit self, strip: Strip, bands: [BandNumber]) {
+  claim every row in 0..strip.rows {
+    every column in 0..strip.columns {
+      bands.get(row * strip.columns + column) is some(band)
+        and @shows(strip.top + row, strip.left + column, band)
+    }
+  }
+
+  claim hides_nothing_of(@tiles, old @tiles)
+
   each_square(strip.top, strip.top + strip.rows, @side, (y, top, bottom) => {
-    rows = bands[(top - strip.top) * strip.columns..(bottom - strip.top) * strip.columns]
-    @add_bands(y, strip.left, worst_in_columns(rows, strip.columns))
+    invariant hides_nothing_of(@tiles, old @tiles)
+    invariant every row in 0..top - strip.top {
+      every column in 0..strip.columns {
+        bands.get(row * strip.columns + column) is some(band)
+          and @shows(strip.top + row, strip.left + column, band)
+      }
+    }
+
+    prove every row in top..bottom { row / @side == y }
+    @add_bands(
+      y,
+      strip.left,
+      worst_in_columns(bands, top - strip.top, bottom - strip.top, strip.columns),
+    )
   })
+}
+
+inline fn Tiles.add_marks(edit self, strip: Strip, slides: [Run<Survey>], paths: [Run<Code>]) {
+  claim has_levels_of(@tiles, old @tiles)
 
   strip.each_stretch(
     slides,
@@ -57,25 +121,55 @@ pub fn Tiles.add(
   strip.each_stretch(paths, layer.is_path, (row, left, right) => @mark(row, left, right, path_bit))
 }
 
-fn Tiles.add_bands(edit self, y: Int, left: Int, bands: [u8]) {
-  edit row = @tiles.chunk(y, @across)
-  each_square(left, left + bands.size, @side, (x, start, end) => {
-    var worst = row[x].bits & band_bits
-    for band in bands[start - left..end - left] { worst = min(worst, band) }
-    row[x].bits = (row[x].bits & ~band_bits) | worst
+fn Tiles.add_bands(edit self, y: Int, left: Size, bands: [u8]) {
+  claim hides_nothing_of(@tiles, old @tiles)
+  claim every i, band in bands { level_at(@tiles, y * @across + (left + i) / @side) <= band }
+
+  (side, first) = (@side, y * @across)
+  edit tiles = @tiles
+  each_square(left, left + bands.size, side, (x, start, end) => {
+    invariant hides_nothing_of(tiles, old @tiles)
+    invariant every i in 0..start - left { level_at(tiles, first + (left + i) / side) <= bands[i] }
+
+    prove every column in start..end { column / side == x }
+    tiles[first + x].add(bands[start - left..end - left])
   })
 }
 
+inline fn Tile.add(edit self, bands: [u8]) {
+  claim @level() <= (old self).level() and every band in bands { @level() <= band }
+
+  var worst = @bits & band_bits
+  for band in bands { worst = min(worst, band) }
+  @bits = (@bits & ~band_bits) | worst
+}
+
 inline fn Tiles.mark(edit self, row: Int, left: Int, right: Int, bit: u8) {
+  require (bit & band_bits) == 0
+
+  claim has_levels_of(@tiles, old @tiles)
+
   edit tiles = @tiles.chunk(row / @side, @across)
   each_square(left, right, @side, (x, _, _) => { tiles[x].bits |= bit })
 }
 
-simd fn worst_in_columns(rows: [BandNumber], columns: Size) -> List<u8> {
+spec fn has_levels_of(tiles: [Tile], earlier: [Tile]) -> Bool {
+  tiles.size == earlier.size
+    and every at in 0..tiles.size { tiles[at].level() == earlier[at].level() }
+}
+
+simd fn worst_in_columns(bands: [BandNumber], top: Size, bottom: Size, columns: Size) -> List<u8> {
+  claim result.size == columns
+  claim every row in top..bottom {
+    every column in 0..columns {
+      bands.get(row * columns + column) is some(band) and result[column] <= band
+    }
+  }
+
   simd512.enable()
   var worst = List.filled(columns, u8.max_value())
-  for row in rows.chunks(columns) {
-    for i, band in row { worst[i] = min(worst[i], band) }
+  for row in top..bottom {
+    for i, band in bands.chunk(row, columns) { worst[i] = min(worst[i], band) }
   }
 
   worst

@@ -29,3 +29,11 @@ test "each tile shows the most urgent of its cells, wherever the strips are cut"
     }
   }
 }
+
+test "a tile that no strip has reached isn't stable" {
+  whole = Frame { columns: 2, rows: 2, west: 0.0, south: 0.0, cell_width: 1.0 }
+  var shrunk = Tiles(whole)
+  shrunk.add(strips.Plan(whole, 2, 1).strip(0), [Band.always_stable.number(); 2], [], [])
+  expect shrunk.row(0).all(tile => tile.band() == Band.always_stable.number())
+  expect shrunk.row(1).all(tile => tile.band() == Band.unknown.number())
+}
