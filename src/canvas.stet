@@ -3,6 +3,19 @@
 pub type Color = u8 where it < 16
 
 pub type Canvas { pub readonly width: Size, pub readonly height: Size, pixels: List<Color> }
+  claim @pixels.size == @width * @height
+
+// This is none outside the canvas.
+pub spec fn Canvas.pixel(self, x: Int, y: Int) -> Color? {
+  if 0 <= x < @width and 0 <= y < @height { @pixels.get(y * @width + x) } else { none }
+}
+
+// Whether any pixel that has changed now has this color.
+pub spec fn Canvas.only_gains(self, color: Color, earlier: Canvas) -> Bool {
+  @width == earlier.width and @height == earlier.height and every x: Int, y: Int {
+    @pixel(x, y) == earlier.pixel(x, y) or @pixel(x, y) == some(color)
+  }
+}
 
 const dot = 2  // pixels across one dot of a letter
 pub const letter_width = 6 * dot
@@ -16,6 +29,11 @@ pub fn Canvas.row(self, y: Int) -> [Color] { @pixels[y * @width..(y + 1) * @widt
 
 // Whatever falls outside the canvas is cut off.
 pub fn Canvas.fill(edit self, left: Int, top: Int, width: Int, height: Int, color: Color) {
+  claim @only_gains(color, old self)
+  claim every x: Int, y: Int {
+    if x < left { @pixel(x, y) == (old self).pixel(x, y) }
+  }
+
   for y in max(top, 0)..min(top + height, @height) {
     for x in max(left, 0)..min(left + width, @width) { @pixels[y * @width + x] = color }
   }
@@ -23,6 +41,17 @@ pub fn Canvas.fill(edit self, left: Int, top: Int, width: Int, height: Int, colo
 
 // Draws a row of squares, which have to be inside the canvas.
 pub fn Canvas.fill_squares(edit self, left: Int, top: Int, size: Int, colors: [Color]) {
+  require 0 <= left, left + colors.size * size <= @width, 0 <= top, top + size <= @height, size >= 1
+
+  claim @width == old @width and @height == old @height
+  claim every x: Int, y: Int {
+    if y < top { @pixel(x, y) == (old self).pixel(x, y) }
+  }
+
+  claim every y in top..top + size {
+    every x in 0..colors.size * size { @pixel(left + x, y) == colors.get(x / size) }
+  }
+
   edit first = @pixels[top * @width + left..][..colors.size * size]
   if size == 1 { return first.copy_from(colors) }
   for at, color in colors { first.chunk(at, size).fill(color) }
@@ -33,6 +62,8 @@ pub fn Canvas.fill_squares(edit self, left: Int, top: Int, size: Int, colors: [C
 
 // Letters are drawn as capitals.
 pub fn Canvas.write(edit self, left: Int, top: Int, text: Str, color: Color) {
+  claim @only_gains(color, old self)
+
   for at, letter in text.bytes {
     dots = glyph(letter)
     for x in 0..5 {

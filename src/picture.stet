@@ -3,7 +3,7 @@ import ./canvas { Canvas, Color, letter_height, letter_width }
 import ./frame { Frame }
 import ./ranking { Entry }
 import ./soils { Assumption }
-import ./threshold { Band }
+import ./threshold { Band, band_count }
 import ./tiles { Tiles, max_tiles }
 
 // The bands come first, in their order. Darker is more urgent, and no red is set against green.
@@ -31,18 +31,41 @@ fn Scale.pixel(self, cell: Int) -> Int {
 
 fn color(band: Band) -> Color { u8(Int(band)) }
 
-pub fn draw(whole: Frame, tiles: Tiles, assumption: Assumption, ranked: [Entry]) -> Canvas {
-  (across, down) = (tiles.across, tiles.down)
-  scale = Scale {
-    tile_cells: tiles.side,
-    tile_pixels: max(max_tiles / max(whole.columns, whole.rows), 1),
+// In the first rows of tiles, each pixel has its tile's band, or an ink that's no band's color.
+spec fn shows_tiles(drawn: Canvas, tiles: Tiles, size: Int, rows: Int) -> Bool {
+  size >= 1 and every y in 0..rows * size {
+    every x in 0..tiles.across * size {
+      drawn.pixel(margin + x, margin + y) is some(shown)
+        and (shown >= band_count or shown == tiles.band_at(x / size, y / size))
+    }
   }
+}
+
+spec fn is_inked_over(drawn: Canvas, earlier: Canvas, right: Int) -> Bool {
+  every x: Int, y: Int {
+    if x < right {
+      drawn.pixel(x, y) == earlier.pixel(x, y)
+        or (drawn.pixel(x, y) is some(ink) and ink >= band_count)
+    }
+  }
+}
+
+fn tile_pixels(whole: Frame) -> Int { max(max_tiles / max(whole.columns, whole.rows), 1) }
+
+pub fn draw(whole: Frame, tiles: Tiles, assumption: Assumption, ranked: [Entry]) -> Canvas {
+  claim shows_tiles(result, tiles, tile_pixels(whole), tiles.down)
+
+  (across, down) = (tiles.across, tiles.down)
+  scale = Scale { tile_cells: tiles.side, tile_pixels: tile_pixels(whole) }
 
   legend_left = across * scale.tile_pixels + 2 * margin
   height = max(down * scale.tile_pixels + 2 * margin, legend_height)
   var drawn = Canvas(legend_left + legend_width, height, white)
   draw_tiles(edit drawn, tiles, scale.tile_pixels)
+  spec map = drawn
   for at, site in reverse ranked.first_items(marked_sites) {
+    invariant is_inked_over(drawn, map, legend_left)
+
     if not site.needs_inspection() { continue }
     cell = site.cell
     draw_marker(
@@ -61,21 +84,40 @@ pub fn draw(whole: Frame, tiles: Tiles, assumption: Assumption, ranked: [Entry])
 
 // Paths are dotted and slides are outlined, so that the band beneath them can be seen.
 fn draw_tiles(edit drawn: Canvas, tiles: Tiles, size: Int) {
-  (inset, pen) = ((size + 1) / 4, size / 5 + 1)
-  for y in 0..tiles.down {
-    drawn.fill_squares(margin, margin + y * size, size, tiles.row(y).map(tile => tile.band()))
-    for x, tile in tiles.row(y) {
-      (left, top) = (margin + x * size, margin + y * size)
-      if tile.has_path() {
-        drawn.fill(left + inset, top + inset, size - 2 * inset, size - 2 * inset, blue)
-      }
+  require size >= 1
 
-      if not tile.has_slide() { continue }
-      if not has_slide(tiles, x, y - 1) { drawn.fill(left, top, size, pen, black) }
-      if not has_slide(tiles, x, y + 1) { drawn.fill(left, top + size - pen, size, pen, black) }
-      if not has_slide(tiles, x - 1, y) { drawn.fill(left, top, pen, size, black) }
-      if not has_slide(tiles, x + 1, y) { drawn.fill(left + size - pen, top, pen, size, black) }
+  claim shows_tiles(drawn, tiles, size, tiles.down)
+
+  for y in 0..tiles.down {
+    invariant shows_tiles(drawn, tiles, size, y)
+
+    drawn.fill_squares(
+      margin,
+      margin + y * size,
+      size,
+      tiles.bands_in_row(y).map(band => Color(band)),
+    )
+    prove every row in y * size..(y + 1) * size { row / size == y }
+    prove shows_tiles(drawn, tiles, size, y + 1)
+    draw_marks(edit drawn, tiles, y, size)
+  }
+}
+
+fn draw_marks(edit drawn: Canvas, tiles: Tiles, y: Int, size: Int) {
+  claim is_inked_over(drawn, old drawn, Int.max_value())
+
+  (inset, pen) = ((size + 1) / 4, size / 5 + 1)
+  for x, tile in tiles.row(y) {
+    (left, top) = (margin + x * size, margin + y * size)
+    if tile.has_path() {
+      drawn.fill(left + inset, top + inset, size - 2 * inset, size - 2 * inset, blue)
     }
+
+    if not tile.has_slide() { continue }
+    if not has_slide(tiles, x, y - 1) { drawn.fill(left, top, size, pen, black) }
+    if not has_slide(tiles, x, y + 1) { drawn.fill(left, top + size - pen, size, pen, black) }
+    if not has_slide(tiles, x - 1, y) { drawn.fill(left, top, pen, size, black) }
+    if not has_slide(tiles, x + 1, y) { drawn.fill(left + size - pen, top, pen, size, black) }
   }
 }
 
@@ -89,6 +131,8 @@ fn draw_box(edit drawn: Canvas, left: Int, top: Int, width: Int, height: Int, in
 }
 
 fn draw_marker(edit drawn: Canvas, x: Int, y: Int, rank: Int) {
+  claim is_inked_over(drawn, old drawn, Int.max_value())
+
   label = "{rank}"
   (width, height) = (label.size * letter_width + 8, letter_height + 10)
   draw_box(edit drawn, x - width / 2, y - height / 2, width, height, white)
@@ -96,6 +140,8 @@ fn draw_marker(edit drawn: Canvas, x: Int, y: Int, rank: Int) {
 }
 
 fn draw_legend(edit drawn: Canvas, left: Int, assumption: Assumption) {
+  claim is_inked_over(drawn, old drawn, left)
+
   drawn.write(left, margin, "steady rain to fail", black)
   drawn.write(left, margin + 22, "with {assumption.name} soil", black)
 

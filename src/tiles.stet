@@ -46,6 +46,11 @@ pub spec fn Tiles.shows(self, row: Int, column: Int, band: Int) -> Bool {
   level_at(@tiles, row / @side * @across + column / @side) <= band
 }
 
+pub spec fn Tiles.band_at(self, x: Int, y: Int) -> Int {
+  level = level_at(@tiles, y * @across + x)
+  if level == blank { Band.unknown.number() } else { level }
+}
+
 spec fn hides_nothing_of(tiles: [Tile], earlier: [Tile]) -> Bool {
   tiles.size == earlier.size
     and every at in 0..tiles.size { tiles[at].level() <= earlier[at].level() }
@@ -60,6 +65,12 @@ pub fn Tiles.new(whole: Frame) -> Tiles {
 }
 
 pub fn Tiles.row(self, y: Int) -> [Tile] { @tiles.chunk(y, @across) }
+
+pub fn Tiles.bands_in_row(self, y: Int) -> List<BandNumber> {
+  claim result.size == @across and every x, band in result { band == @band_at(x, y) }
+
+  @row(y).map(tile => tile.band())
+}
 
 pub fn Tiles.add(
   edit self,
