@@ -21,6 +21,14 @@ table band_code(band: Band) -> Str {
   :unknown         => no_data
 }
 
+// A band as the README gives it, and a space.
+spec fn band_word(number: BandNumber) -> [u8] {
+  if number == Band.unknown.number() { return ['-', '9', '9', '9', '9', ' '] }
+  if number == Band.always_stable.number() { ['8', ' '] } else { ['1' + number, ' '] }
+}
+
+spec fn band_words(bands: [BandNumber]) -> [u8] { bands.flat_map(band => band_word(band)) }
+
 // One strip's text in one of the grids. The first strip's begins with the header.
 pub type Page { whole: Frame, header: Text, speller: Speller, bytes: List<u8>, size: Size = 0 }
 
@@ -33,10 +41,30 @@ pub fn Page.new(plan: Plan) -> Page {
 pub fn Page.text(self) -> [u8] { @bytes[..@size] }
 
 pub fn Page.spell_bands(edit self, strip: Strip, bands: [BandNumber]) {
+  require strip.columns > 0, strip.rows * strip.columns <= bands.size
+
+  claim @size <= @bytes.size and @bytes[..@size] == @band_rows(strip, bands, strip.rows)
+
   @begin(strip)
-  for row in bands[..strip.cell_count()].chunks(strip.columns) {
+  for y in 0..strip.rows {
+    invariant @size <= @bytes.size and @bytes[..@size] == @band_rows(strip, bands, y)
+
+    row = bands.chunk(y, strip.columns)
+    prove band_words(row) == band_words(row[..row.size - 1]) + band_word(row[row.size - 1])
     @end_row(strip, write_bands(row, edit @bytes, @size))
   }
+}
+
+// The text of a strip's first rows in bands.asc.
+spec fn Page.band_rows(self, strip: Strip, bands: [BandNumber], rows: Int) -> [u8] {
+  if rows <= 0 or rows * strip.columns > bands.size {
+    return if strip.number == 0 { @header.bytes } else { [] }
+  }
+
+  words = band_words(bands[(rows - 1) * strip.columns..rows * strip.columns])
+  ends_line = strip.left + strip.columns == @whole.columns and words.size > 0
+  @band_rows(strip, bands, rows - 1)
+    + if ends_line { words[..words.size - 1] + ['\n'] } else { words }
 }
 
 pub fn Page.spell_rain(edit self, strip: Strip, cells: [Threshold]) {
@@ -60,36 +88,95 @@ fn Page.end_row(edit self, strip: Strip, end: Size) {
 // Writes each band's code and a space, from `start` on, and returns where they end. It writes 32
 // codes at a time, and keeps those before the first unknown cell.
 simd fn write_bands(bands: [BandNumber], edit out: [u8], start: Size) -> Size {
+  require start <= out.size
+
+  claim result <= out.size and out[..result] == (old out)[..start] + band_words(bands)
+
   simd512.enable()
   var at = start, first: Size = 0
   while first + 32 <= bands.size {
-    group = bands[first..first + 32]
-    var codes = [u16(0); 32]
-    for k in 0..32 { codes[k] = spaced_code(group[k]) }
-    edit room = out[at..][..64]
-    for k in 0..32 { room.store_le16(2 * k, codes[k]) }
-    unknown = masks.bitmask_x32(k => group[k] == Band.unknown.number())
-    if unknown == 0 {
-      (at, first) = (at + 64, first + 32)
-      continue
-    }
+    invariant first <= bands.size and at <= out.size
+    invariant out[..at] == (old out)[..start] + band_words(bands[..first])
 
-    known = unknown.trailing_zeros()
-    missing = (~(unknown >> known)).trailing_zeros()
-    at += 2 * known
-    edit gap = out[at..][..no_data_run.size]
-    for k in 0..no_data_run.size { gap[k] = no_data_run[k] }
-    (at, first) = (at + (no_data.size + 1) * missing, first + known + missing)
+    group = bands[first..first + 32]
+    (cells, end) = write_group(group, edit out, at)
+    prove bands[..first + cells] == bands[..first] + group[..cells]
+    (at, first) = (end, first + cells)
   }
 
-  for band in bands[first..] {
-    code = band_code(Band.all[band])
-    out[at..][..code.size].copy_from(code)
-    out[at + code.size] = ' '
-    at += code.size + 1
+  for i in first..bands.size {
+    invariant at <= out.size and out[..at] == (old out)[..start] + band_words(bands[..i])
+
+    at = write_band(bands[i], edit out, at)
   }
 
   at
+}
+
+inline fn write_band(band: BandNumber, edit out: [u8], at: Size) -> Size {
+  claim at <= result <= out.size and out[..result] == (old out)[..at] + band_word(band)
+
+  code = band_code(Band.all[band])
+  out[at..][..code.size].copy_from(code)
+  out[at + code.size] = ' '
+  at + code.size + 1
+}
+
+// Returns how many of the cells it wrote, and where they end.
+inline fn write_group(group: [BandNumber], edit out: [u8], at: Size) -> (Size, Size) {
+  require group.size == 32
+
+  claim result.0 <= 32 and at <= result.1 <= out.size
+  claim out[..result.1] == (old out)[..at] + band_words(group[..result.0])
+
+  var codes = [u16(0); 32]
+  for k in 0..32 { codes[k] = spaced_code(group[k]) }
+  edit room = out[at..][..64]
+  for k in 0..32 {
+    invariant every i in 0..k { room[2 * i] == codes[i] % 256 and room[2 * i + 1] == ' ' }
+
+    room.store_le16(2 * k, codes[k])
+  }
+
+  unknown = masks.bitmask_x32(k => group[k] == Band.unknown.number())
+  known = unknown.trailing_zeros()
+  prove every k in 0..known { group[k] != Band.unknown.number() }
+  proof known_words(group[..known], out[at..at + 2 * known])
+  if unknown == 0 { return (32, at + 64) }
+
+  missing = (~(unknown >> known)).trailing_zeros()
+  prove known + missing <= 32
+  prove every k in known..known + missing { group[k] == Band.unknown.number() }
+  edit gap = out[at + 2 * known..][..no_data_run.size]
+  for k in 0..no_data_run.size { gap[k] = no_data_run[k] }
+  proof unknown_words(group[known..known + missing], gap[..6 * missing])
+  prove group[..known + missing] == group[..known] + group[known..known + missing]
+  (known + missing, at + 2 * known + (no_data.size + 1) * missing)
+}
+
+proof fn known_words(bands: [BandNumber], text: [u8]) {
+  require text.size == 2 * bands.size
+  require every k, band in bands {
+    band != Band.unknown.number()
+      and text[2 * k] == spaced_code(band) % 256
+      and text[2 * k + 1] == ' '
+  }
+
+  claim text == band_words(bands)
+
+  if bands.size > 0 { known_words(bands[..bands.size - 1], text[..text.size - 2]) }
+}
+
+proof fn unknown_words(bands: [BandNumber], text: [u8]) {
+  require text.size == 6 * bands.size, bands.size <= 32
+  require every band in bands { band == Band.unknown.number() }
+  require every i, byte in text { byte == no_data_run[i] }
+
+  claim text == band_words(bands)
+
+  if bands.size > 0 {
+    unknown_words(bands[..bands.size - 1], text[..text.size - 6])
+  }
 }
 
 // A known band's code and a space. Codes count from 1, and stable ground takes unknown's place.

@@ -48,6 +48,9 @@ pub fn Speller.new() -> Speller { Speller {} }
 
 // The plain version.
 pub fn text(cell: Threshold) -> Text {
+  claim if cell.rain.is_nan() { result == "-9999" }
+  claim if cell.rain == F32.infinity() { result == "-1" }
+
   match cell.class() {
     :always_unstable => "0"
     :rain_dependent => "{cell.rain}"  // Rounding could take it into another band.
@@ -81,13 +84,36 @@ fn write_plainly(cells: [Threshold], edit out: [u8], start: Size) -> Size {
   at
 }
 
+spec fn Speller.mixed_before(self, group: Int) -> Int {
+  if 0 <= group <= batch_groups { @kinds[..group].count(kind => kind is :mixed) } else { 0 }
+}
+
+// Of the first groups, one is written as all stable or all unstable only if it is.
+spec fn Speller.has_sorted(self, cells: [Threshold], groups: Int) -> Bool {
+  groups <= batch_groups and groups * lanes <= cells.size and every g in 0..groups {
+    every k in 0..lanes {
+      rain = cells[g * lanes + k].rain
+      match @kinds[g] {
+        :stable => rain == F32.infinity()
+        :unstable => rain == 0.0
+        :mixed => identical(@rains[@mixed_before(g)][k], rain)
+        :too_many_digits => true
+      }
+    }
+  }
+}
+
 // Finds each group's kind, and returns how many are mixed. Their rains go at the start of `rains`.
 simd fn Speller.gather_mixed(edit self, cells: [Threshold]) -> Size {
   require cells.size <= batch_cells
 
+  claim @has_sorted(cells, cells.size / lanes) and result == @mixed_before(cells.size / lanes)
+
   simd512.enable()
   var mixed: Size = 0
   for g in 0..cells.size / lanes {
+    invariant @has_sorted(cells, g) and mixed == @mixed_before(g)
+
     group = cells[g * lanes..][..lanes]
     var rains = [F32(0); lanes]
     for k in 0..lanes { rains[k] = group[k].rain }
@@ -115,6 +141,10 @@ simd fn Speller.gather_mixed(edit self, cells: [Threshold]) -> Size {
 
 simd fn Speller.fill_slots(edit self, groups: Size) {
   require groups <= batch_groups
+
+  claim every g in 0..groups {
+    every k in 0..lanes { is_marked(@slots[g], k, @rains[g][k]) }
+  }
 
   simd512.enable()
   for g in 0..groups { @shortest[g] = Shortest.of(@rains[g]) }
@@ -221,8 +251,19 @@ inline fn four_digits(numbers: Row) -> Row {
   digits
 }
 
+// A stable cell's slot begins with "-1", and an unknown one's with "-9999".
+spec fn is_marked(slots: [Row; 4], k: Int, rain: F32) -> Bool {
+  require 0 <= k < lanes
+
+  (rain != F32.infinity() or slots[0][k].le_bytes() == ['-', '1', 0, 0])
+    and (not rain.is_nan()
+      or slots[0][k].le_bytes() + slots[1][k].le_bytes() == ['-', '9', '9', '9', '9', 0, 0, 0])
+}
+
 // Turns digits into characters, apart from the zeros before and after all the others.
 inline fn spelled(digits: [Row; 4], rains: [F32; lanes]) -> [Row; 4] {
+  claim every k in 0..lanes { is_marked(result, k, rains[k]) }
+
   var slots = digits
   for k in 0..lanes {
     last = spread_earlier(digits[3][k])

@@ -19,7 +19,18 @@ test "so is a group of one kind, and the longest text fits" {
   expect_same_as_plain(List.filled(each(0, 1, lanes, 2 * lanes + 1), rain))
 }
 
-test "so is any mixture" (_round: u8) {
+test "one unknown cell is written as no data, wherever it is and whatever is around it" {
+  around: F32 = each(F32.infinity(), 0.0, 12.5, 1e20)
+  for gap in 0..2 * lanes + 1 {
+    expect_same_as_plain(List.filled_by(2 * lanes + 1, at => if at == gap {
+      F32.nan()
+    } else {
+      around
+    }))
+  }
+}
+
+test "any mixture is written as the library writes it" (_round: u8) {
   var rains = List<F32>()
   while rains.size < batch_cells + 50 {
     kind = Sim.below(12)
