@@ -23,6 +23,10 @@ type Run { options: Options, known_soils: Soils, sizes: Sizes, has_warned: Bool 
 
 // Saves the results, and returns the report.
 pub fn run(options: Options, sizes: Sizes = Sizes {}) -> Text {
+  // Nothing is written until the results' names have been checked against the inputs.
+  claim before outputs.with_folder { outputs.refuse_to_replace_inputs returned _ }
+  claim before outputs.with_trial_folder { outputs.refuse_to_replace_inputs returned _ }
+
   outputs.refuse_to_replace_inputs(options)
   var this = Run { options, known_soils: study.read_soils(options), sizes }
 

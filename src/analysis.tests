@@ -133,7 +133,7 @@ fn misleading_model(first: [Text; 2], last: [Text; 2], count: Size) -> Model {
 test "a wrong guess is put right, on a grid that's long enough to be synced as it's written"
     with scenarios {
   (for_strong, for_weak): ([Text; 2], [Text; 2]) = (["50", "33"], ["15", "5"])
-  count = 20 * 35
+  count = 20 * 85
   (made, better) = each(
     (misleading_model(for_weak, for_strong, count), "strong"),
     (misleading_model(for_strong, for_weak, count), "weak"),
@@ -159,5 +159,18 @@ test "damage in the last strip leaves the earlier results as they were" with sce
     write_file(name, each(all_but_last + "", all_but_last + " x", text + " 0"))
     expect run_command(line).exit_code == 1
     expect saved_results() == made.results(none)
+  })
+}
+
+test "any number of blanks may follow the last cell, but no word may follow them" with scenarios {
+  made = any_model()
+  (ending, exit_code) = each(("", 0), ("0", 1))
+  with_tool(:quickly, () => {
+    line = write_study(made)
+    name = each("depth.asc", "soil.asc")
+    text = read_file(name) else panic("it was written")
+    write_file(name, text + "\n".repeat(3 * tiny.read_bytes) + ending)
+    expect run_command(line).exit_code == exit_code
+    expect saved_results() == if exit_code == 0 { made.results(none) } else { none }
   })
 }

@@ -154,6 +154,49 @@ test "an input is never replaced" with scenarios {
   })
 }
 
+const grid_names: List<Text> = [
+  "slope.asc", "depth.asc", "soil.asc", "area.asc", "slides.asc", "paths.asc",
+]
+
+test "nor is any other input, by any result" with scenarios {
+  input = each(grid_names + ["soils.csv"])
+  with_tool(() => {
+    write_file("paths.asc", header + "1 1 1 1 1 1")
+    text = read_file(input) else panic("it was written")
+    for result_name in ["report.txt", "bands.asc", "rain.asc", "map.png", "inspect.csv"] {
+      moved = "out/{result_name}"
+      write_file(moved, text)
+      expect run_command((command + " --paths paths.asc").replace(input, moved))
+        == refusal("{moved}: the results would replace it: choose another --out")
+      expect read_file(moved) == text
+    }
+  })
+}
+
+test "any one grid that's misaligned or damaged is refused, and nothing is saved" with scenarios {
+  name = each(grid_names)
+  cells = "1 1 1\n1 1 1\n"
+  with_tool(() => {
+    write_file("paths.asc", header + cells)
+    for text in [
+      header.replace("xllcorner 1000", "xllcorner 1001") + cells,
+      header.replace("yllcorner 2000", "yllcorner 1999") + cells,
+      header.replace("cellsize 10", "cellsize 11") + cells,
+      header.replace("ncols 3\nnrows 2", "ncols 2\nnrows 3") + cells,
+      header + "1 1 1\n1 1\n",
+      header + "1 1 1\n1 -2 1\n",
+      header + cells + "1",
+    ] {
+      write_file(name, text)
+      expect run_command(command + " --paths paths.asc").exit_code == 1
+      expect read_file("out/bands.asc") is none
+    }
+
+    write_file(name, header + cells)
+    expect run_command(command + " --paths paths.asc").exit_code == 0
+  })
+}
+
 test "two runs into one folder don't mix their results" with scenarios {
   with_tool(() => check_concurrent(command + " --assume weak", command + " --assume strong"))
 }

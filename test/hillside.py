@@ -1,6 +1,7 @@
 #!/usr/bin/env python3
 """Runs the built program, $PROGRAM, on the example hillside, and checks each cell by the textbook's
-formula. Then it tiles the hillside N by N times (10, or the argument), and expects the same map."""
+formula. Then it tiles the hillside N by N times (10, or the argument), and expects the same map.
+The lists and the pictures are checked against the saved grids."""
 import csv
 import math
 import os
@@ -15,8 +16,8 @@ GRIDS = ["slope", "depth", "soil", "area", "slides", "paths"]
 NO_DATA = -9999
 
 
-def run(folder, assumption):
-    options = [f"--{name}={folder}/{name}.asc" for name in GRIDS]
+def run(folder, assumption, grids=GRIDS):
+    options = [f"--{name}={folder}/{name}.asc" for name in grids]
     options += ["--soil-table=small/soils.csv", f"--out={folder}/out", f"--assume={assumption}"]
     subprocess.run([os.environ["PROGRAM"], *options], check=True, stdout=subprocess.DEVNULL)
 
@@ -53,8 +54,9 @@ def check_grids(assumption):
             assert band == 1 + sum(rain > edge for edge in (0, 10, 25, 50, 100, 200)), cell
 
 
-def check_picture():
-    rest, chunks = Path("small/out/map.png").read_bytes()[8:], {}
+def read_picture(folder):
+    """Returns a function that gives a pixel's position in the palette."""
+    rest, chunks = Path(f"{folder}/out/map.png").read_bytes()[8:], {}
     while rest:
         end = 8 + int.from_bytes(rest[:4], "big")
         assert zlib.crc32(rest[4:end]) == int.from_bytes(rest[end:end + 4], "big")
@@ -62,15 +64,78 @@ def check_picture():
     width, height = struct.unpack(">II", chunks[b"IHDR"][:8])
     lines, stride = zlib.decompress(chunks[b"IDAT"]), 1 + (width + 1) // 2
     assert len(lines) == height * stride
-    covered = 0
+    return lambda x, y: lines[y * stride + 1 + x // 2] >> (0 if x % 2 else 4) & 15
+
+
+def band_color(band):
+    return {NO_DATA: 7, 8: 8}.get(band, band - 1)
+
+
+def check_picture():
+    pixel, covered = read_picture("small"), 0
     for at, band in enumerate(cells("out/bands")):
-        x, y = 20 + at % 240 * 5, 20 + at // 240 * 5
-        color = lines[y * stride + 1 + x // 2] >> (0 if x % 2 else 4) & 15
+        color = pixel(20 + at % 240 * 5, 20 + at // 240 * 5)
         if color > 8:  # A slide's outline or a marker is drawn over the cell.
             covered += 1
         else:
-            assert color == {NO_DATA: 7, 8: 8}.get(band, band - 1), at
+            assert color == band_color(band), at
     assert 0 < covered < 600
+
+
+def check_shrunk_picture(times):
+    """Each pixel shows the most urgent of its cells. This looks at the last copy of the hillside."""
+    pixel, colors = read_picture("large"), [*map(band_color, cells("out/bands"))]
+    side, covered = math.ceil(240 * times / 1200), 0
+    for y in range(180 * (times - 1) // side, 180 * times // side):
+        for x in range(240 * (times - 1) // side, 240 * times // side):
+            under = [(y * side + down) % 180 * 240 + (x * side + across) % 240
+                     for down in range(side) for across in range(side)]
+            covered += pixel(20 + x, 20 + y) > 8
+            assert pixel(20 + x, 20 + y) in (min(colors[at] for at in under), 10, 11, 9), (x, y)
+    assert covered < 240 * 180 / side**2 / 4
+
+
+def urgency(rain):
+    """Sorts the values in rain.asc: by their rain, then unknown, and then always stable."""
+    return {NO_DATA: (1, 0), -1: (2, 0)}.get(rain, (0, rain))
+
+
+def check_list(folder, assumption, cells_of, expected_ids):
+    """Each site is listed once, in order, with the worst of its cells in the small rain.asc."""
+    rains = cells("out/rain")
+    rows = list(csv.DictReader(open(f"{folder}/out/inspect.csv")))
+    ids = [int(row.get("path") or row["block"]) for row in rows]
+    assert [int(row["rank"]) for row in rows] == [*range(1, len(rows) + 1)]
+    assert sorted(ids) == expected_ids
+    last = (0, 0)
+    for site, row in zip(ids, rows):
+        under = [rains[at] for at in cells_of(site)]
+        worst = min(set(under), key=urgency)
+        classes = {NO_DATA: "unknown", -1: "always_stable", 0: "always_unstable"}
+        assert row["class"] == classes.get(worst, "rain_dependent"), row
+        assert (int(row["cells"]), int(row["unknown_cells"])) == (len(under), under.count(NO_DATA)), row
+        if worst > 0:
+            exact = struct.unpack("f", struct.pack("f", worst))[0]
+            assert row[f"{assumption}_mm_day"] == f"{math.floor(exact * 100) / 100:.2f}", row
+        assert last <= urgency(worst), row
+        last = urgency(worst)
+
+
+def check_paths(assumption):
+    paths = cells("paths")
+    check_list("small", assumption, lambda path: [at for at, on in enumerate(paths) if on == path], [*range(1, 13)])
+
+
+def check_blocks(times, rains_under_both):
+    """A block is left off only if all of its cells are always stable under both assumptions."""
+    def cells_of(block):
+        top, left = (block - 1) // (24 * times) % 18 * 10, (block - 1) % 24 * 10
+        return [y * 240 + x for y in range(top, top + 10) for x in range(left, left + 10)]
+
+    run("large", "strong", grids=GRIDS[:-1])
+    doubtful = [block for block in range(1, 24 * 18 * times * times + 1)
+                if any(rains[at] != -1 for rains in rains_under_both for at in cells_of(block))]
+    check_list("large", "strong", cells_of, doubtful)
 
 
 def check_other_ways_in():
@@ -87,6 +152,19 @@ def check_other_ways_in():
         ran = subprocess.run([*command, "--area=bad.asc", f"--out={folder}"], capture_output=True)
         assert (ran.returncode, ran.stderr) == (1, b"slope-rain: bad.asc: it goes on after its 43200 cells\n")
         assert not Path("refused").exists()
+
+
+def check_linked_inputs():
+    """An input isn't replaced even if a result is the same file by another name."""
+    os.symlink("small/out/rain.asc", "soft.asc")
+    os.link("small/out/bands.asc", "hard.asc")
+    before = contents("small/out")
+    options = [f"--{name}=small/{name}.asc" for name in GRIDS if name != "area"]
+    for name in ("soft.asc", "hard.asc"):
+        command = [os.environ["PROGRAM"], *options, f"--area={name}", "--soil-table=small/soils.csv"]
+        ran = subprocess.run([*command, "--out=small/out"], capture_output=True, text=True)
+        assert ran.stderr == f"slope-rain: {name}: the results would replace it: choose another --out\n"
+        assert ran.returncode == 1 and contents("small/out") == before
 
 
 def contents(folder):
@@ -115,9 +193,16 @@ def check_large(times):
 
 
 subprocess.run([sys.executable, Path(__file__).parent / "../example/make_hillside.py", "small"], check=True)
+rains_under_both = []
 for assumption in ("weak", "strong"):
     run("small", assumption)
     check_grids(assumption)
     check_picture()
+    check_paths(assumption)
+    rains_under_both.append(cells("out/rain"))
 check_other_ways_in()
-check_large(int(sys.argv[1]) if len(sys.argv) > 1 else 10)
+check_linked_inputs()
+times = int(sys.argv[1]) if len(sys.argv) > 1 else 10
+check_large(times)
+check_shrunk_picture(times)
+check_blocks(times, rains_under_both)
