@@ -42,3 +42,13 @@ test "grids line up only if all four edges do" {
   expect not lima.lines_up_with(Frame { ..lima, cell_width: 5.04 })
   expect not lima.lines_up_with(Frame { ..lima, columns: 6, rows: 4, cell_width: 2.5 })
 }
+
+test "one edge is enough to be out of line" {
+  for (columns, rows) in [(100, 1), (1, 100)] {
+    long = Frame { ..lima, columns, rows }
+    wider = Frame { ..long, cell_width: 5.001 }
+    expect not long.lines_up_with(wider)
+    (west, south) = (long.west - 0.001 * F64(columns), long.south - 0.001 * F64(rows))
+    expect not long.lines_up_with(Frame { ..wider, west, south })
+  }
+}

@@ -100,6 +100,21 @@ test "a bad input is refused by name" with scenarios {
   })
 }
 
+// Such a depth is an undeclared mark for missing data, and would be stable on this gentle slope.
+test "a measurement that no hillside has stops the run" with scenarios {
+  (name, word, expected) = each(
+    ("depth.asc", "9999", "a depth from 0 to 1000 m"),
+    ("depth.asc", "1000.01", "a depth from 0 to 1000 m"),
+    ("slope.asc", "90.01", "a slope from 0 to 90 degrees"),
+    ("area.asc", "-1", "an area of 0 m2 or more"),
+  )
+  with_tool(() => {
+    write_file(name, header + "{word} 1 1\n1 1 1\n")
+    expect run_command(command)
+      == refusal("{name}: row 1, column 1: expected {expected}, but found {word}")
+  })
+}
+
 test "of two bad grids, the one that's named doesn't depend on which is noticed first"
     with scenarios {
   with_tool(() => {

@@ -27,3 +27,35 @@ test "the scale bar is a round length" {
   drawn = draw_row(List.filled(max_tiles, threshold.unknown), cell_width)
   expect drawn.row(legend_height - 55).count(pixel => pixel == black) == bar_pixels
 }
+
+test "the legend has each band's color beside its label, and only unknown is grey" {
+  drawn = draw_row([threshold.unknown])
+  left = max_tiles + 2 * margin
+  for at, band in Band.all {
+    swatch = drawn.row(margin + (2 + at) * line_height)[left]
+    expect swatch == band.number()
+    [_, red, green, blue_part] = palette[swatch].be_bytes()
+    expect (red == green and green == blue_part) == (band is :unknown)
+  }
+}
+
+test "a site is marked at its cell, unless it's stable under both assumptions" {
+  whole = Frame { columns: 12, rows: 5, west: 0.0, south: 0.0, cell_width: 1.0 }
+  other = each(threshold.unknown, threshold.always_stable)
+  site = Entry {
+    id: 1,
+    worst: threshold.always_stable,
+    other,
+    cell: 3 * 12 + 7,
+    cells: 1,
+    cells_in_band: 1,
+    unknown_cells: 0,
+    slide_cells: 0,
+  }
+
+  drawn = draw(whole, Tiles(whole), :weak, [site])
+  for cell in 0..whole.cell_count() {
+    middle = drawn.row(margin + cell / 12 * 100 + 50)[margin + cell % 12 * 100 + 50]
+    expect (middle != color(:unknown)) == (cell == site.cell and other.class() is :unknown)
+  }
+}

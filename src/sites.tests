@@ -99,3 +99,12 @@ test "a short path that only weak soil would tip comes before a long one that no
   expect found.map(site => (site.id, site.needs_inspection())) == [(2, true), (1, false)]
   expect found[0].cell == 4
 }
+
+test "a block counts just the cells that are in its worst band" {
+  samples = [Sample.storm, :deluge, :unknown, :stable]
+  spots = List.filled_by(4, _ => Spot { weak: each(samples), strong: :storm, path: 0 })
+  worst = spots.map(spot => Int(spot.weak)).min() else panic("it has cells")
+  [block] = ranked(spots, 2, 2, :weak) else panic("they make one block")
+  expect block.cells_in_band == spots.count(spot => Int(spot.weak) == worst)
+  expect block.unknown_cells == spots.count(spot => spot.weak is :unknown)
+}

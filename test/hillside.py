@@ -82,6 +82,20 @@ def check_picture():
     assert 0 < covered < 600
 
 
+def check_marks():
+    """The picture has the top ten of the list, and a dot in just the cells that have a path."""
+    pixel = read_picture("small")
+    top = list(csv.DictReader(open("small/out/inspect.csv")))[:10]
+    west, south = (float(word) for word in Path("small/slope.asc").read_text().split()[5:8:2])
+    markers = [(20 + int(float(row["easting"]) - west), 920 - math.ceil(float(row["northing"]) - south))
+               for row in top if (row["weak_class"], row["strong_class"]) != ("always_stable",) * 2]
+    assert markers and all(pixel(x, y) in (9, 10) for x, y in markers)
+    for at, (path, slide) in enumerate(zip(cells("paths"), cells("slides"))):
+        x, y = 22 + at % 240 * 5, 22 + at // 240 * 5
+        if not slide and all(abs(x - a) > 16 or abs(y - b) > 12 for a, b in markers):
+            assert (pixel(x, y) == 11) == (path > 0) and pixel(x, y) not in (9, 10), at
+
+
 def check_shrunk_picture(times):
     """Each pixel shows the most urgent of its cells. This looks at the last copy of the hillside."""
     pixel, colors = read_picture("large"), [*map(band_color, cells("out/bands"))]
@@ -199,6 +213,7 @@ for assumption in ("weak", "strong"):
     check_grids(assumption)
     check_picture()
     check_paths(assumption)
+    check_marks()
     rains_under_both.append(cells("out/rain"))
 check_other_ways_in()
 check_linked_inputs()
