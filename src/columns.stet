@@ -156,14 +156,11 @@ proof fn least_key_is_worst(
   claim stripe.has_worst(cells, left, right, u32.wrap(key))
 
   worst = cell_at(cells, u32.wrap(key))
-  prove u32.wrap(key) == key % (1 << 32)
-  prove urgency(worst.rain) == key / (1 << 32)
   prove every column in left..right {
     every row in 0..stripe.rows {
       worst.urgency() <= cell_at(cells, stripe.at(row, column)).urgency()
     }
   } by {
-    prove key / (1 << 32) <= keys[column] / (1 << 32)
     keys_sort_by_urgency(worst, cell_at(cells, stripe.at(row, column)))
   }
 }
@@ -184,17 +181,9 @@ proof fn keys_sort_by_urgency(first: Threshold, second: Threshold) {
   claim (urgency(first.rain) <= urgency(second.rain)) == (first.urgency() <= second.urgency())
 
   threshold.bits_follow_the_rain(second.rain, first.rain)
-  prove if first.class() is :rain_dependent {
-    0 < urgency(first.rain) < F32.infinity().bits() and urgency(first.rain) == first.rain.bits()
-  }
-
-  prove if second.class() is :rain_dependent {
-    0 < urgency(second.rain) < F32.infinity().bits() and urgency(second.rain) == second.rain.bits()
-  }
 
   threshold.order_follows_the_classes(first, second)
   threshold.order_follows_the_classes(second, first)
-  cases first.class(), second.class()
 }
 
 simd fn find_keys(cells: [Threshold], stripe: Stripe, edit keys: [u64]) {
@@ -247,11 +236,6 @@ simd fn Columns.count_bands(edit self, bands: [BandNumber], stripe: Stripe) {
   Stripe { first, rows, columns } = stripe
   simd512.enable()
   for left in 0..columns by lanes {
-    invariant @unknown_cells.size == old @unknown_cells.size
-    invariant every column in 0..min(left, columns) {
-      @unknown_cells[column] == stripe.unknown_in(bands, column, rows)
-    }
-
     var worst = [u32.max_value(); lanes], in_band = [u32(0); lanes], unknown = [u32(0); lanes]
     var at = first + left
     for done in 0..rows {

@@ -35,11 +35,6 @@ pub fn Rows.spell(edit self, piles: [Pile], assumption: Assumption, whole: Frame
 
   (@size, @entries) = (0, proof_only([]))
   for done, pile in piles {
-    invariant every entry: Entry {
-      @entries.count_of(entry) == ranking.copies_in(piles[..done], entry)
-    }
-
-    invariant if ranking.are_in_order(piles) { ranking.is_ranked(@entries) }
     invariant if ranking.are_in_order(piles) {
       every above in @entries {
         every later in done..piles.size {

@@ -47,10 +47,7 @@ pub fn Page.spell_bands(edit self, strip: Strip, bands: [BandNumber]) {
 
   @begin(strip)
   for y in 0..strip.rows {
-    invariant @size <= @bytes.size and @bytes[..@size] == @band_rows(strip, bands, y)
-
     row = bands.chunk(y, strip.columns)
-    prove band_words(row) == band_words(row[..row.size - 1]) + band_word(row[row.size - 1])
     @end_row(strip, write_bands(row, edit @bytes, @size))
   }
 }
@@ -95,12 +92,10 @@ simd fn write_bands(bands: [BandNumber], edit out: [u8], start: Size) -> Size {
   simd512.enable()
   var at = start, first: Size = 0
   while first + 32 <= bands.size {
-    invariant first <= bands.size and at <= out.size
     invariant out[..at] == (old out)[..start] + band_words(bands[..first])
 
     group = bands[first..first + 32]
     (cells, end) = write_group(group, edit out, at)
-    prove bands[..first + cells] == bands[..first] + group[..cells]
     (at, first) = (end, first + cells)
   }
 

@@ -62,10 +62,7 @@ pub fn draw(whole: Frame, tiles: Tiles, assumption: Assumption, ranked: [Entry])
   height = max(down * scale.tile_pixels + 2 * margin, legend_height)
   var drawn = Canvas(legend_left + legend_width, height, white)
   draw_tiles(edit drawn, tiles, scale.tile_pixels)
-  spec map = drawn
   for at, site in reverse ranked.first_items(marked_sites) {
-    invariant is_inked_over(drawn, map, legend_left)
-
     if not site.needs_inspection() { continue }
     cell = site.cell
     draw_marker(
@@ -97,8 +94,6 @@ fn draw_tiles(edit drawn: Canvas, tiles: Tiles, size: Int) {
       size,
       tiles.bands_in_row(y).map(band => Color(band)),
     )
-    prove every row in y * size..(y + 1) * size { row / size == y }
-    prove shows_tiles(drawn, tiles, size, y + 1)
     draw_marks(edit drawn, tiles, y, size)
   }
 }

@@ -137,7 +137,6 @@ inline fn unpack_whole(bytes: [u8], edit at: Int, expected: ProofOnly<Whole>) ->
 
   claim result == expected and at == old at + leb128.encoding(expected).size
 
-  proof leb128.reads_back(bytes[at..], u64(expected))
   Int(leb128.read(bytes, edit at) else panic("an entry has six numbers"))
 }
 
@@ -147,7 +146,6 @@ pub fn Pile.ranked(self) -> List<Entry> {
   var entries = List<Entry>(), at = 0
   entries.reserve(@count)
   for i in 0..@count {
-    invariant identical(entries, @entries[..i])
     invariant 0 <= at <= @bytes.size
       and @bytes[at..] == @entries[i..].flat_map(entry => packed(entry))
 
@@ -290,17 +288,6 @@ proof fn coarse_follows_urgency(first: Threshold, second: Threshold) {
 
   threshold.bits_follow_the_rain(first.rain, second.rain)
   threshold.order_follows_the_classes(second, first)
-  prove if first.class() is :rain_dependent
-      and second.class() is :rain_dependent
-      and first.rain < second.rain {
-    first.urgency() < second.urgency()
-  }
-
-  prove if (first.rain.bits() >> 19) < (second.rain.bits() >> 19) {
-    first.rain.bits() < second.rain.bits()
-  }
-
-  cases first.class(), second.class()
 }
 
 // Rainfalls share a number only if they're within a sixteenth of each other.

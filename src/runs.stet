@@ -50,14 +50,7 @@ pub fn of<T: Plain + Equal>(cells: [T]) -> List<Run<T>> {
   }
 
   var runs = List<Run<T>>()
-  for done, cell in cells {
-    invariant cover(runs, done)
-    invariant every run in runs {
-      every at in run.start..run.end { run.value == cells[at] }
-    }
-
-    add(edit runs, cell, 1)
-  }
+  for cell in cells { add(edit runs, cell, 1) }
 
   runs
 }

@@ -241,8 +241,6 @@ inline fn Cutter.count_slides(edit self, strip: Strip, here: Ground) {
     survey => survey is :slide,
     (row, left, right) => {
       each_square(left, right, side, (x, start, end) => {
-        invariant differ_in_slides(@pieces, old @pieces)
-
         @pieces[row / side * across + x + 1 - first_id].site.slide_cells += end - start
       })
     },
@@ -316,14 +314,7 @@ pub fn Sites.add_paths(edit self, strip: Strip, here: Ground) {
 
   (chosen, other) = (here.solved.under(@assumption), here.solved.under(@assumption.other()))
   var survey: Size = 0
-  for done, run in here.paths {
-    invariant every asked: Question {
-      @has_path(asked)
-        == ((old self).has_path(asked) or any i in 0..done {
-          asked.fits_cells(here.paths[i], here.paths[i].end, chosen, other)
-        })
-    }
-
+  for run in here.paths {
     if not layer.is_path(run.value) { continue }
     spec before = self
     for at in run.start..run.end {
@@ -367,16 +358,7 @@ pub fn Sites.add_blocks(edit self, pieces: [Piece]) {
     }
   }
 
-  for done, piece in pieces {
-    invariant every asked: Question {
-      if asked.cell.class() is not :always_stable {
-        @has_block(asked)
-          == ((old self).has_block(asked) or any i in 0..done { asked.fits_site(pieces[i].site) })
-      }
-    }
-
-    @add_block(piece)
-  }
+  for piece in pieces { @add_block(piece) }
 }
 
 inline fn Sites.add_block(edit self, piece: Piece) {

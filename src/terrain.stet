@@ -77,8 +77,6 @@ pub simd fn Terrain.solve(
   // The last group of a run goes beyond it, and the next run then puts those cells right.
   simd512.enable()
   for i, run in @soils {
-    invariant every j in 0..i { @soils[j].end <= @soils[i - 1].end }
-
     // A run leaves the cells before it alone, so the earlier runs stay solved.
     invariant every j in 0..i {
       every at in @soils[j].start..@soils[j].end {

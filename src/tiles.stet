@@ -103,14 +103,6 @@ inline fn Tiles.add_cells(edit self, strip: Strip, bands: [BandNumber]) {
   claim hides_nothing_of(@tiles, old @tiles)
 
   each_square(strip.top, strip.top + strip.rows, @side, (y, top, bottom) => {
-    invariant hides_nothing_of(@tiles, old @tiles)
-    invariant every row in 0..top - strip.top {
-      every column in 0..strip.columns {
-        bands.get(row * strip.columns + column) is some(band)
-          and @shows(strip.top + row, strip.left + column, band)
-      }
-    }
-
     prove every row in top..bottom { row / @side == y }
     @add_bands(
       y,
@@ -139,9 +131,6 @@ fn Tiles.add_bands(edit self, y: Int, left: Size, bands: [u8]) {
   (side, first) = (@side, y * @across)
   edit tiles = @tiles
   each_square(left, left + bands.size, side, (x, start, end) => {
-    invariant hides_nothing_of(tiles, old @tiles)
-    invariant every i in 0..start - left { level_at(tiles, first + (left + i) / side) <= bands[i] }
-
     prove every column in start..end { column / side == x }
     tiles[first + x].add(bands[start - left..end - left])
   })

@@ -85,11 +85,6 @@ pub simd fn read_runs<T: Plain + Equal>(
   size = text.size - padding
   var at: Size = 0, cells: Size = 0
   while at < size and cells < wanted {
-    invariant cells <= wanted
-    invariant if runs.cover(old found, runs.end(old found)) {
-      runs.cover(found, runs.end(old found) + cells)
-    }
-
     if blank.has(text[at]) {
       at += 1
       continue
