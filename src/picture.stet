@@ -41,6 +41,7 @@ spec fn shows_tiles(drawn: Canvas, tiles: Tiles, size: Int, rows: Int) -> Bool {
   }
 }
 
+// Whether nothing but such inks has been added to the left of `right`.
 spec fn is_inked_over(drawn: Canvas, earlier: Canvas, right: Int) -> Bool {
   every x: Int, y: Int {
     if x < right {

@@ -88,7 +88,8 @@ spec fn Speller.mixed_before(self, group: Int) -> Int {
   if 0 <= group <= batch_groups { @kinds[..group].count(kind => kind is :mixed) } else { 0 }
 }
 
-// Of the first groups, one is written as all stable or all unstable only if it is.
+// Of the first groups, one is written as all stable or all unstable only if it is, and the mixed
+// ones have their own rains, in order.
 spec fn Speller.has_sorted(self, cells: [Threshold], groups: Int) -> Bool {
   groups <= batch_groups and groups * lanes <= cells.size and every g in 0..groups {
     every k in 0..lanes {

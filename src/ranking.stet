@@ -61,6 +61,7 @@ pub fn rank(edit entries: List<Entry>) {
   )
 }
 
+// `entries` is what's packed in `bytes`. Only proofs have it, so it takes no memory.
 pub type Pile {
   number: Int,
   bytes: List<u8> = [],
@@ -105,7 +106,7 @@ inline fn pack(entry: Entry, edit bytes: List<u8>) {
   leb128.put(edit bytes, u64(entry.slide_cells))
 }
 
-// Reads the entry at `at`, and moves `at` past it.
+// Reads the entry at `at`, and moves `at` past it. Only the proof sees `expected`.
 inline fn unpack(bytes: [u8], edit at: Int, expected: ProofOnly<Entry>) -> Entry {
   proved require appears_at(bytes, packed(expected), at)
 

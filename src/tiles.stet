@@ -42,8 +42,17 @@ spec fn level_at(tiles: [Tile], at: Int) -> Int {
 }
 
 // Whether the tile over this row and column of the grid shows this band, or a more urgent one.
-pub spec fn Tiles.shows(self, row: Int, column: Int, band: Int) -> Bool {
+spec fn Tiles.shows(self, row: Int, column: Int, band: Int) -> Bool {
   level_at(@tiles, row / @side * @across + column / @side) <= band
+}
+
+spec fn Tiles.shows_strip(self, strip: Strip, bands: [BandNumber]) -> Bool {
+  every row in 0..strip.rows {
+    every column in 0..strip.columns {
+      bands.get(row * strip.columns + column) is some(band)
+        and @shows(strip.top + row, strip.left + column, band)
+    }
+  }
 }
 
 pub spec fn Tiles.band_at(self, x: Int, y: Int) -> Int {
@@ -51,6 +60,7 @@ pub spec fn Tiles.band_at(self, x: Int, y: Int) -> Int {
   if level == blank { Band.unknown.number() } else { level }
 }
 
+// Whether no tile is safer than it was.
 spec fn hides_nothing_of(tiles: [Tile], earlier: [Tile]) -> Bool {
   tiles.size == earlier.size
     and every at in 0..tiles.size { tiles[at].level() <= earlier[at].level() }
@@ -79,28 +89,14 @@ pub fn Tiles.add(
   slides: [Run<Survey>],
   paths: [Run<Code>],
 ) {
-  claim every row in 0..strip.rows {
-    every column in 0..strip.columns {
-      bands.get(row * strip.columns + column) is some(band)
-        and @shows(strip.top + row, strip.left + column, band)
-    }
-  }
-
-  claim hides_nothing_of(@tiles, old @tiles)
+  claim @shows_strip(strip, bands) and hides_nothing_of(@tiles, old @tiles)
 
   @add_cells(strip, bands)
   @add_marks(strip, slides, paths)
 }
 
 inline fn Tiles.add_cells(edit self, strip: Strip, bands: [BandNumber]) {
-  claim every row in 0..strip.rows {
-    every column in 0..strip.columns {
-      bands.get(row * strip.columns + column) is some(band)
-        and @shows(strip.top + row, strip.left + column, band)
-    }
-  }
-
-  claim hides_nothing_of(@tiles, old @tiles)
+  claim @shows_strip(strip, bands) and hides_nothing_of(@tiles, old @tiles)
 
   each_square(strip.top, strip.top + strip.rows, @side, (y, top, bottom) => {
     prove every row in top..bottom { row / @side == y }
