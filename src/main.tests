@@ -115,6 +115,20 @@ test "a measurement that no hillside has stops the run" with scenarios {
   })
 }
 
+// The header has the mark as it was typed, and the cells have it as a 32-bit float holds it.
+test "a gap is unknown even if its mark has more or fewer digits than the header's" with scenarios {
+  (mark, word) = each(
+    ("999.9", "999.9000244140625"),
+    ("99.90000152587890625", "99.9"),
+    ("-3.4e+38", "-3.3999999521443642491e+38"),
+  )
+  with_tool(() => {
+    write_file("depth.asc", header.replace("-9999", mark) + "1 1 1\n1 {word} 1\n")
+    expect run_command(command) == CommandResult { stdout: expected_report }
+    expect read_file("out/bands.asc") == header + "8 3 1\n6 -9999 -9999\n"
+  })
+}
+
 test "of two bad grids, the one that's named doesn't depend on which is noticed first"
     with scenarios {
   with_tool(() => {
