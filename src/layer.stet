@@ -98,3 +98,12 @@ pub proof fn measurements_are_in_range(number: F64, no_data: F64) {
   claim if depth().cell(number, no_data) is some(cell) { 0.0 <= cell <= 1000.0 }
   claim if area().cell(number, no_data) is some(cell) { 0.0 <= cell <= F32.max_value() }
 }
+
+// The solver is never handed a grid's mark as a measurement, however either of them is spelled. A
+// mark can be too small for an F32, and 0 is then still a measurement.
+pub proof fn no_mark_is_measured(number: F64, no_data: F64) {
+  mark = F32(no_data)
+  claim if slope().cell(number, no_data) is some(cell) { cell != mark or cell == 0.0 }
+  claim if depth().cell(number, no_data) is some(cell) { cell != mark or cell == 0.0 }
+  claim if area().cell(number, no_data) is some(cell) { cell != mark or cell == 0.0 }
+}
