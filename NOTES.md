@@ -20,6 +20,7 @@
 - A drainage area below one cell's area counts as one cell's, since a ridge catches its own rain.
 - A value that no hillside has stops the run, with its row and column: a slope outside 0 to 90, a depth over 1000 m, or a negative number that isn't the grid's NODATA_value. So does a cell size under 1 cm, which means degrees, or over 1000 km.
 - `nan` is missing data in any grid, and so is -9999 if the header has no NODATA_value.
+- A cell matches the NODATA_value if they're the same as 32-bit floats, as 999.9000244 and 999.9 are. But a valid soil or path code, or a 0, has to match it exactly.
 - The soil table has 1 to 65,535 rows with no blank values. Cohesion is 0 to 1000, friction 0 to 89, unit weight 10 to 100 and conductivity 1e-12 to 1e6, and no weak value is above its strong one.
 - A soil with neither cohesion nor friction is always unstable, even on flat ground.
 - Unknown cells, and cells where nobody looked for slides, are left out of the fit. It counts cells, so a large slide weighs more than a small one.

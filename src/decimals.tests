@@ -31,7 +31,7 @@ test "odd and bad words are judged as the plain parser judges them, among short 
   }
 }
 
-test "a number that only rounds to the mark for missing data isn't missing" {
+test "so is a number that only rounds to the mark for missing data" {
   expect_same_as_plain(
     "0.1 0.10000000001 0.10 0",
     9,

@@ -2,8 +2,8 @@ import system { FakeDisk }
 
 with Fs, Disk, FileInfo, FileControl = FakeDisk.new()
 
-fn save_grid(columns: frame.Side, rows: frame.Side, body: Str) {
-  header = Frame { columns, rows, west: 0.0, south: 0.0, cell_width: 5.0 }.header("-9999")
+fn save_grid(columns: frame.Side, rows: frame.Side, body: Str, mark: Str = "-9999") {
+  header = Frame { columns, rows, west: 0.0, south: 0.0, cell_width: 5.0 }.header(mark)
   io.save("grid.asc", header + body)
 }
 
@@ -20,6 +20,20 @@ test "missing cells are marked, however they're spelled" {
   gap = layer.no_code
   expect read("grid.asc", layer.codes()).cells == [1, gap, 0, gap, gap, 7]
   expect "{read("grid.asc", layer.depth()).cells}" == "[1, NaN, 0, NaN, NaN, 7]"
+}
+
+test "so are those whose mark was rounded to 32 bits, in any kind of grid" {
+  save_grid(2, 1, "1 1.0000000200408773e+20", mark: "1e+20")
+  expect read("grid.asc", layer.slides()).cells == [:slide, :not_surveyed]
+  expect read("grid.asc", layer.codes()).cells == [1, layer.no_code]
+  expect "{read("grid.asc", layer.area()).cells}" == "[1, NaN]"
+}
+
+test "a large code that's near the mark isn't missing, and nor is 0 if the mark is tiny" {
+  save_grid(2, 1, "4294967294 4294967295", mark: "4294967295")
+  expect read("grid.asc", layer.codes()).cells == [4294967294, layer.no_code]
+  save_grid(2, 1, "0 2.2250738585072014e-308", mark: "2.2250738585072014e-308")
+  expect read("grid.asc", layer.slides()).cells == [:no_slide, :not_surveyed]
 }
 
 test "the cells don't depend on where the pieces are cut" (extra_bytes: u8) {

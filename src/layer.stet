@@ -13,19 +13,32 @@ pub type Survey = not_surveyed | no_slide | slide
 pub data Layer<T> {
   expected: Text,
   missing: T,
-  accept: fn(F64) -> T?,  // This gives none for a number that the grid can't hold.
+  accept: fn(F64) -> T?,   // This gives none for a number that the grid can't hold.
+  is_exact: Bool = false,  // A number that it can hold is then missing only if it equals the mark.
 }
 
-// Whether a number in a grid stands for missing data.
-pub spec fn is_mark(number: F64, no_data: F64) -> Bool { number == no_data or number.is_nan() }
+// Whether a number is just the grid's mark for missing data, or nan.
+spec fn is_exact_mark(number: F64, no_data: F64) -> Bool { number == no_data or number.is_nan() }
+
+// Whether it's that, or the same mark as a 32-bit float holds it.
+spec fn is_mark(number: F64, no_data: F64) -> Bool {
+  is_exact_mark(number, no_data) or (F32(number) == F32(no_data) and F32(number) != 0.0)
+}
 
 // Returns none if a word wasn't a number, or is one that the grid can't hold.
 pub inline fn Layer.cell<T: Plain>(self, number: F64?, no_data: F64) -> T? {
   claim if number is none { result is none }
-  claim if number is some(value) and is_mark(value, no_data) { identical(result, some(@missing)) }
+  claim if number is some(value) and is_exact_mark(value, no_data) {
+    identical(result, some(@missing))
+  }
 
   value = try number
-  if value == no_data or value.is_nan() { @missing } else { @accept(value) }
+  if value == no_data or value.is_nan() { return @missing }
+
+  // A GIS that keeps its cells as 32-bit floats may round the mark in them, and not in the header.
+  accepted = @accept(value)
+  is_rounded_mark = F32(value) == F32(no_data) and F32(no_data) != 0.0
+  if is_rounded_mark and not (@is_exact and accepted is not none) { @missing } else { accepted }
 }
 
 pub const max_slope: F32 = 90.0
@@ -53,7 +66,12 @@ pub fn area() -> Layer<F32> {
 }
 
 pub fn codes() -> Layer<Code> {
-  Layer { expected: "a whole number from 0 to {no_code - 1}", missing: no_code, accept: code(_) }
+  Layer {
+    expected: "a whole number from 0 to {no_code - 1}",
+    missing: no_code,
+    accept: code(_),
+    is_exact: true,
+  }
 }
 
 pub fn slides() -> Layer<Survey> {
@@ -83,8 +101,11 @@ pub proof fn only_marks_are_missing(number: F64, no_data: F64) {
   claim (slope().cell(number, no_data) is some(cell) and cell.is_nan()) == is_missing
   claim (depth().cell(number, no_data) is some(cell) and cell.is_nan()) == is_missing
   claim (area().cell(number, no_data) is some(cell) and cell.is_nan()) == is_missing
-  claim (codes().cell(number, no_data) == some(no_code)) == is_missing
   claim (slides().cell(number, no_data) is some(:not_surveyed)) == is_missing
+
+  // A large code isn't lost for being near the mark.
+  claim (codes().cell(number, no_data) == some(no_code))
+    == if code(number) is none { is_missing } else { is_exact_mark(number, no_data) }
 }
 
 // Any other measurement is accepted just if a hillside could have it.
