@@ -78,6 +78,18 @@ test "the report says when the slides can't test anything" with scenarios {
   })
 }
 
+// The one slide was mapped on flat ground, where its debris stopped. Weak soil scores 0.167, and
+// strong soil 0.5, as it raises no alarm at all.
+test "a soil that calls everything stable doesn't count as the better fit" with scenarios {
+  with_tool(() => {
+    write_file("slope.asc", header + "5 30 5\n30 5 5\n")
+    write_file("slides.asc", header + "1 0 0\n0 0 0\n")
+    expect run_command(command).stdout
+      .ends_with("weak soil, to be cautious, since past slides don't favor either.\n")
+    expect read_file("out/bands.asc") == header + "8 3 8\n6 -9999 -9999\n"
+  })
+}
+
 test "a soil that the table lacks is unknown, with a warning" with scenarios {
   with_tool(() => {
     write_file("soil.asc", header + "4 4 4 4 9 2")
