@@ -80,6 +80,16 @@ pub fn choose(scores: Both<F64?>, asked_for: Assumption?) -> Choice {
       == (scores.weak is some(weak) and scores.strong is some(strong) and strong > weak)
   }
 
+  // Calling all ground stable scores 0.5, so that's never enough to get the more hopeful map.
+  claim if asked_for is none and result.assumption is :strong {
+    scores.strong is some(strong) and strong > 0.5
+  }
+
+  // Nor does the report credit a soil that does no better than that.
+  claim if result.reason is :fits_better {
+    scores.under(result.assumption) is some(score) and score > 0.5
+  }
+
   if asked_for is some(assumption) { return Choice { assumption, reason: :asked_for } }
   if scores.weak is some(weak) and scores.strong is some(strong) and weak != strong {
     return Choice { assumption: if strong > weak { :strong } else { :weak }, reason: :fits_better }
