@@ -4,7 +4,7 @@
 - **How should very steep ground be judged?** The spec doesn't say, and the formula makes it safer as it gets steeper, since its soil is thinner and drains faster. A cliff is judged at the worse of two angles (README.md), so it's never in a safer class than a gentler slope of the same soil. It may still take more rain than one, by up to about a tenth for usual soils. A slope just short of a cliff keeps the formula's own answer, so 62° can be always stable where 55° isn't.
 - **Which model?** The spec names none. This is the infinite slope with steady seepage and cohesion (SHALSTAB, after Montgomery and Dietrich), which takes exactly the four grids that the spec lists. It finds where a slide starts, and not where its debris goes.
 - **Where are the paths?** The spec's inputs don't include them. The list ranks paths if a grid of them is given, and square blocks of hillside otherwise.
-- **Which assumption is mapped?** The one that fits past slides better, or the weak one if the slides can't decide. The user can choose instead, and the list always gives the rainfall under both.
+- **Which assumption is mapped?** The one that fits past slides better, or the weak one if the slides can't decide, as when neither does better than chance. Any lead counts, however few slides it rests on, and even if the strong soil calls more of them stable. The alternative is to ask for a margin. The user can choose instead, and the list always gives the rainfall under both.
 - **Is a depth of 0 bare rock, or a gap?** A GIS often fills gaps with 0, and the model says nothing about rock, so the cell is unknown either way.
 - **What is "the plain version"?** It's taken to be the same calculation, done one cell at a time without SIMD.
 

@@ -46,6 +46,9 @@ pub fn Fit.known_count(self, survey: Survey) -> Int {
   Band.all.sum(band => @count(band, survey)) - @count(:unknown, survey)
 }
 
+// The score of a guess, or of putting every cell in one band.
+pub const chance = 0.5
+
 // The area under the ROC curve: the chance that a cell that slid is in a more urgent band than one
 // that didn't, with a tie as half. Unlike a count of slides caught, it doesn't reward an assumption
 // for calling everything unstable. It's none unless there are cells of both kinds.
@@ -75,14 +78,14 @@ pub data Choice { assumption: Assumption, reason: Reason }
 // Picks the assumption for the map and the list.
 pub fn choose(scores: Both<F64?>, asked_for: Assumption?) -> Choice {
   claim if asked_for is some(assumption) { result.assumption == assumption }
-  claim if asked_for is none {
-    (result.assumption is :strong)
-      == (scores.weak is some(weak) and scores.strong is some(strong) and strong > weak)
-  }
 
   // Calling all ground stable scores 0.5, so that's never enough to get the more hopeful map.
-  claim if asked_for is none and result.assumption is :strong {
-    scores.strong is some(strong) and strong > 0.5
+  claim if asked_for is none {
+    (result.assumption is :strong)
+      == (scores.weak is some(weak)
+        and scores.strong is some(strong)
+        and strong > weak
+        and strong > 0.5)
   }
 
   // Nor does the report credit a soil that does no better than that.
@@ -91,8 +94,12 @@ pub fn choose(scores: Both<F64?>, asked_for: Assumption?) -> Choice {
   }
 
   if asked_for is some(assumption) { return Choice { assumption, reason: :asked_for } }
-  if scores.weak is some(weak) and scores.strong is some(strong) and weak != strong {
-    return Choice { assumption: if strong > weak { :strong } else { :weak }, reason: :fits_better }
+  if scores.weak is some(weak) and scores.strong is some(strong) {
+    if strong > weak and strong > chance {
+      return Choice { assumption: :strong, reason: :fits_better }
+    }
+
+    if weak > strong and weak > chance { return Choice { assumption: :weak, reason: :fits_better } }
   }
 
   Choice { assumption: :weak, reason: :cautious }

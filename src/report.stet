@@ -30,7 +30,8 @@ fn section(assumption: Assumption, tested: Fit) -> Text {
 
 fn verdict(tested: Fit) -> Text {
   if tested.score() is some(score) {
-    return score.to_fixed(3) + if score <= 0.5 { ", which is no better than chance" } else { "" }
+    remark = if score <= fit.chance { ", which is no better than chance" } else { "" }
+    return score.to_fixed(3) + remark
   }
 
   if tested.known_count(:slide) == 0 { return "not tested, as no slide is on known ground" }
