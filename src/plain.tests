@@ -25,6 +25,10 @@ test "nor is it if the soil only fails when it's wet" {
   expect sand(F32(each(55, 63, 90)), depth: 2.0, cohesion: 13.3).class() == :rain_dependent
 }
 
+test "nor is a slope that's just short of a cliff" {
+  expect sand(F32(each(60.0, 62.0, 62.5)), depth: 2.0, cohesion: 13.3).class() == :rain_dependent
+}
+
 test "whatever the soil, a cliff isn't in a safer class than any gentler slope" {
   (friction, unit_weight) = (each(0.0, 20.0, 35.0, 50.0), each(10.0, 16.0, 24.0))
   for tenths in 0..130 {
