@@ -29,7 +29,7 @@ test "nor is a slope that's just short of a cliff" {
   expect sand(F32(each(60.0, 62.0, 62.5)), depth: 2.0, cohesion: 13.3).class() == :rain_dependent
 }
 
-test "whatever the soil, a cliff isn't in a safer class than any gentler slope" {
+test "whatever the soil, no slope is in a safer class than a gentler one" {
   (friction, unit_weight) = (each(0.0, 20.0, 35.0, 50.0), each(10.0, 16.0, 24.0))
   for tenths in 0..130 {
     soil = Strength(F64(tenths) / 10.0 + 0.013, friction, unit_weight, 10.0)
@@ -37,6 +37,7 @@ test "whatever the soil, a cliff isn't in a safer class than any gentler slope" 
       Int(solve(Cell { slope: F32(slope), depth: 1.0, area: 1000.0, soil }, 10.0).class())
     })
 
+    expect classes.reversed().is_sorted()
     for slope, class in classes {
       if F64(slope) > 45.0 + friction / 2.0 { expect class == classes.min() }
     }
