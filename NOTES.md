@@ -1,7 +1,7 @@
 # Notes
 
 ## Open questions
-- **How should very steep ground be judged?** The spec doesn't say, and the formula makes it safer as it gets steeper, since its soil is thinner and drains faster. A cliff is judged at the worse of two angles (README.md), so it's never in a safer class than a gentler slope of the same soil. It may still take more rain than one, by up to about a tenth for usual soils. A slope just short of a cliff keeps the formula's own answer, so 62° can be always stable where 55° isn't.
+- **How should very steep ground be judged?** The spec doesn't say, and the formula makes it safer as it gets steeper, since its soil is thinner and drains faster. A cliff is judged at the worse of two angles (README.md), so no slope is in a safer class than a gentler one of the same soil and depth. Steep ground may still take more rain than gentler ground, by up to 15% for friction of 15° to 45°, and so be one band safer. The alternative is to search each cell for its worst angle, which is slower, or to call cliffs unknown.
 - **Which model?** The spec names none. This is the infinite slope with steady seepage and cohesion (SHALSTAB, after Montgomery and Dietrich), which takes exactly the four grids that the spec lists. It finds where a slide starts, and not where its debris goes.
 - **Where are the paths?** The spec's inputs don't include them. The list ranks paths if a grid of them is given, and square blocks of hillside otherwise.
 - **Which assumption is mapped?** The one that fits past slides better, or the weak one if the slides can't decide, as when neither does better than chance. Any lead counts, however few slides it rests on, and even if the strong soil calls more of them stable. The alternative is to ask for a margin. The user can choose instead, and the list always gives the rainfall under both.
@@ -12,7 +12,7 @@
 1. Every cell is exactly one of always stable, rain dependent, always unstable or unknown, and the SIMD loop says the same as the plain version.
 2. More rain never makes a cell safer.
 3. Missing soil data is never shown as stable ground: not in a grid, the picture or the list.
-4. The rainfall given for a cell is the one at which its weight just matches its friction and cohesion, at the slope that it's judged at. A cliff is never in a safer class than a gentler slope.
+4. The rainfall given for a cell is the one at which its weight just matches its friction and cohesion, at the slope that it's judged at. No slope is in a safer class than a gentler one.
 5. No path is left off the list, or listed below one that takes more rain to fail.
 6. Damaged or misaligned input is refused, and no input is ever overwritten.
 

@@ -42,10 +42,11 @@ pub fn solve(cell: Cell, width: F32) -> Threshold {
 
   soil = cell.soil else return threshold.unknown
   if not cell.is_measured() { return threshold.unknown }
-  if cell.slope <= soil.worst_dry { return Balance(cell.slope, cell, soil, width).threshold() }
+  if cell.slope <= soil.worst_wet { return Balance(cell.slope, cell, soil, width).threshold() }
 
-  // On a cliff the formula thins the soil toward nothing, and would call it stable.
-  dry = Balance(soil.worst_dry, cell, soil, width).threshold()
+  // On a cliff the formula thins the soil toward nothing, and would call it stable. That begins at
+  // a gentler angle for saturated soil than for dry.
+  dry = Balance(min(cell.slope, soil.worst_dry), cell, soil, width).threshold()
   wet = Balance(soil.worst_wet, cell, soil, width).threshold()
   if wet.rain < dry.rain { wet } else { dry }
 }
@@ -93,9 +94,9 @@ spec fn Balance.tips_in(self, rain: F64) -> Bool {
 
 // The forces that a cell is judged by. They're the same twice, unless it's a cliff.
 spec fn Cell.balances(self, soil: Strength, width: F32) -> (Balance, Balance) {
-  is_cliff = @slope > soil.worst_dry
+  is_cliff = @slope > soil.worst_wet
   (
-    Balance(if is_cliff { soil.worst_dry } else { @slope }, self, soil, width),
+    Balance(if is_cliff { min(@slope, soil.worst_dry) } else { @slope }, self, soil, width),
     Balance(if is_cliff { soil.worst_wet } else { @slope }, self, soil, width),
   )
 }

@@ -25,7 +25,7 @@ test "nor is it if the soil only fails when it's wet" {
   expect sand(F32(each(55, 63, 90)), depth: 2.0, cohesion: 13.3).class() == :rain_dependent
 }
 
-test "nor is a slope that's just short of a cliff" {
+test "nor is a slope between the worst angles for wet and for dry soil" {
   expect sand(F32(each(60.0, 62.0, 62.5)), depth: 2.0, cohesion: 13.3).class() == :rain_dependent
 }
 
@@ -58,10 +58,9 @@ data Textbook {
 
 fn Textbook.safety(self, mm_a_day: F64) -> F64 {
   worst_dry = 45.0 + @friction / 2.0
-  if @slope <= worst_dry { return @safety_at(@slope, mm_a_day) }
   wet_grip = (@unit_weight - 9.81) / @unit_weight * @friction.to_radians().tan()
   worst_wet = 45.0 + wet_grip.atan().to_degrees() / 2.0
-  min(@safety_at(worst_dry, mm_a_day), @safety_at(worst_wet, mm_a_day))
+  min(@safety_at(min(@slope, worst_dry), mm_a_day), @safety_at(min(@slope, worst_wet), mm_a_day))
 }
 
 fn Textbook.safety_at(self, slope: F64, mm_a_day: F64) -> F64 {

@@ -144,7 +144,7 @@ inline fn Terrain.solve_group(self, at: Size, soil: Both<Strength?>) -> Both<[F3
   (some(weak_soil), some(strong_soil)) = (soil.weak, soil.strong) else return Both { weak, strong }
   (slopes, depths, areas) =
     (@slopes[at..at + lanes], @depths[at..at + lanes], @areas[at..at + lanes])
-  (weak_most, strong_most) = (weak_soil.worst_dry, strong_soil.worst_dry)
+  (weak_most, strong_most) = (weak_soil.worst_wet, strong_soil.worst_wet)
   if masks.bitmask_x16(k => (slopes[k] <= weak_most) & (slopes[k] <= strong_most)) == 0xffff {
     // Both assumptions have the same angle, so they share its sine and cosine.
     for k in 0..lanes {
@@ -181,8 +181,9 @@ inline fn Solved.store(edit self, at: Size, rains: [F32; lanes]) {
 inline fn solve_any_lane(slope: F32, depth: F32, area: F32, soil: Strength, width: F32) -> F32 {
   claim identical(result, plain.solve(Cell { slope, depth, area, soil }, width).rain)
 
-  is_cliff = not (slope <= soil.worst_dry)
-  dry = solve_lane(slope, if is_cliff { soil.worst_dry } else { slope }, depth, area, soil, width)
+  is_cliff = not (slope <= soil.worst_wet)
+  dry_angle = if is_cliff { min(slope, soil.worst_dry) } else { slope }
+  dry = solve_lane(slope, dry_angle, depth, area, soil, width)
   wet = solve_lane(slope, soil.worst_wet, depth, area, soil, width)
   if is_cliff & (wet < dry) { wet } else { dry }
 }

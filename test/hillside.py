@@ -31,7 +31,8 @@ def safety(slope, depth, area, soil, assumption, mm_a_day):
         float(soil[f"{assumption}_{name}"]) for name in ("cohesion", "friction", "conductivity")
     )
     weight, angle = float(soil["unit_weight"]), math.radians(slope)
-    assert slope <= 45 + friction / 2, "the example has no cliffs"
+    wet_friction = math.atan((1 - 9.81 / weight) * math.tan(math.radians(friction)))
+    assert slope <= 45 + math.degrees(wet_friction) / 2, "the example has no cliffs"
     sin, cos = math.sin(angle), math.cos(angle)
     if sin == 0:
         return math.inf
