@@ -1,11 +1,12 @@
+import ./runs
 import ./strips { Plan }
 import ./threshold { Threshold }
 
-fn draw_row(cells: List<Threshold>, cell_width: F64 = 5.0) -> Canvas {
+fn draw_row(cells: List<Threshold>, cell_width: F64 = 5.0, paths: [u32] = []) -> Canvas {
   whole = Frame { columns: cells.size, rows: 1, west: 0.0, south: 0.0, cell_width }
   var shrunk = Tiles(whole)
   strip = Plan(whole, cells.size, 1).strip(0)
-  shrunk.add(strip, cells.map(cell => cell.band().number()), [], [])
+  shrunk.add(strip, cells.map(cell => cell.band().number()), [], runs.of(paths))
   draw(whole, shrunk, :weak, [])
 }
 
@@ -20,6 +21,14 @@ test "shrinking the map doesn't hide one unknown or unstable cell among stable o
   pixels = drawn.row(margin)[margin..]
   expect pixels[..3] == [color(:always_stable), color(:unknown), color(:always_unstable)]
   expect pixels[max_tiles - 1..][..2] == [color(:unknown), white]
+}
+
+test "a path on a large map doesn't hide the unstable ground that it crosses" {
+  var cells = List.filled(700, threshold.always_stable), paths = List.filled(700, u32(0))
+  cells[100..105].fill(threshold.always_unstable)
+  paths[95..110].fill(1)
+  row = copy draw_row(cells, paths: paths).row(margin)
+  expect row.count(pixel => pixel == color(:always_unstable)) >= 5
 }
 
 test "the scale bar is a round length" {
