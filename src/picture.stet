@@ -41,6 +41,16 @@ spec fn shows_tiles(drawn: Canvas, tiles: Tiles, size: Int, rows: Int) -> Bool {
   }
 }
 
+// In the first rows of tiles, each one's band can be seen, at least in its north-west pixel.
+spec fn hides_no_tile(drawn: Canvas, tiles: Tiles, size: Int, rows: Int) -> Bool {
+  every y in 0..rows {
+    every x in 0..tiles.across {
+      drawn.pixel(margin + x * size, margin + y * size) is some(shown)
+        and shown == tiles.band_at(x, y)
+    }
+  }
+}
+
 // Whether nothing but such inks has been added to the left of `right`.
 spec fn is_inked_over(drawn: Canvas, earlier: Canvas, right: Int) -> Bool {
   every x: Int, y: Int {
@@ -85,6 +95,7 @@ fn draw_tiles(edit drawn: Canvas, tiles: Tiles, size: Int) {
   require size >= 1
 
   claim shows_tiles(drawn, tiles, size, tiles.down)
+  claim hides_no_tile(drawn, tiles, size, tiles.down)
 
   for y in 0..tiles.down {
     invariant shows_tiles(drawn, tiles, size, y)

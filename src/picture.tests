@@ -1,3 +1,5 @@
+import random
+import ./layer { Survey }
 import ./runs
 import ./strips { Plan }
 import ./threshold { Threshold }
@@ -29,6 +31,34 @@ test "a path on a large map doesn't hide the unstable ground that it crosses" {
   paths[95..110].fill(1)
   row = copy draw_row(cells, paths: paths).row(margin)
   expect row.count(pixel => pixel == color(:always_unstable)) >= 5
+}
+
+test "at any scale, a tile shows its band and its marks, and nothing else" {
+  (columns, rows) = (each(40, 120, 200, 240, 300, 400, 401, 600, 601, 1200, 2500), 9)
+  whole = Frame { columns, rows, west: 0.0, south: 0.0, cell_width: 1.0 }
+  var rng = random.new(1), shrunk = Tiles(whole)
+  bands = List.filled_by(whole.cell_count(), _ => Band.all[rng.below(band_count)].number())
+  slides: List<Survey> = bands.map(_ => if rng.below(3) == 0 { :slide } else { :no_slide })
+  paths = bands.map(_ => u32(rng.below(2)))
+  shrunk.add(Plan(whole, bands.size, 1).strip(0), bands, runs.of(slides), runs.of(paths))
+
+  (drawn, size) = (draw(whole, shrunk, :weak, []), tile_pixels(whole))
+  for y in 0..shrunk.down {
+    for x, tile in shrunk.row(y) {
+      var seen = Set<Color>(), expected = Set.of([Color(tile.band())])
+      for down in 0..size {
+        seen.extend(drawn.row(margin + y * size + down)[margin + x * size..][..size])
+      }
+
+      around = [(x, y - 1), (x, y + 1), (x - 1, y), (x + 1, y)]
+      is_outlined = tile.has_slide() and not around.all(at => has_slide(shrunk, at.0, at.1))
+      if is_outlined { expected.add(black) }
+
+      // An outline may cover a path's dot.
+      if tile.has_path() and (not is_outlined or seen.has(blue)) { expected.add(blue) }
+      expect seen == expected
+    }
+  }
 }
 
 test "the scale bar is a round length" {
