@@ -26,6 +26,6 @@
 - Unknown cells, and cells where nobody looked for slides, are left out of the fit. It counts cells, so a large slide weighs more than a small one.
 - Blocks are numbered from 1, row by row from the north-west. One that's always stable under both assumptions is left off the list. Such a path is listed last, and gets no marker on the map.
 - The list rounds rainfall down to 0.01 mm/day. If a site is stable under the chosen assumption, its coordinates are those of its worst cell under the other.
-- A grid of over 1200 cells a side is shrunk for the picture, and each pixel shows its most urgent cell.
+- A grid of over 1200 cells a side is shrunk for the picture, and each tile, of 2 by 2 pixels, shows its most urgent cell. A path or a slide never covers a whole tile. A rank's marker does, and may cover a lower rank's.
 - Once its inputs are accepted, a run removes the folder's earlier results, and saves report.txt last. A folder without it is incomplete.
 - Until then it writes hidden drafts there, and keeps other runs waiting. A run that's killed may leave those, which the next one removes, or a new, empty folder.

@@ -31,7 +31,9 @@ pub fn Canvas.row(self, y: Int) -> [Color] { @pixels[y * @width..(y + 1) * @widt
 pub fn Canvas.fill(edit self, left: Int, top: Int, width: Int, height: Int, color: Color) {
   claim @only_gains(color, old self)
   claim every x: Int, y: Int {
-    if x < left { @pixel(x, y) == (old self).pixel(x, y) }
+    if not (left <= x < left + width and top <= y < top + height) {
+      @pixel(x, y) == (old self).pixel(x, y)
+    }
   }
 
   for y in max(top, 0)..min(top + height, @height) {
@@ -53,7 +55,6 @@ pub fn Canvas.fill_squares(edit self, left: Int, top: Int, size: Int, colors: [C
   }
 
   edit first = @pixels[top * @width + left..][..colors.size * size]
-  if size == 1 { return first.copy_from(colors) }
   for at, color in colors { first.chunk(at, size).fill(color) }
   for y in top + 1..top + size {
     @pixels.copy_items(top * @width + left, y * @width + left, colors.size * size)

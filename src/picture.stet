@@ -61,7 +61,8 @@ spec fn is_inked_over(drawn: Canvas, earlier: Canvas, right: Int) -> Bool {
   }
 }
 
-fn tile_pixels(whole: Frame) -> Int { max(max_tiles / max(whole.columns, whole.rows), 1) }
+// A single pixel couldn't show both a band and a mark.
+fn tile_pixels(whole: Frame) -> Int { max(max_tiles / max(whole.columns, whole.rows), 2) }
 
 pub fn draw(whole: Frame, tiles: Tiles, assumption: Assumption, ranked: [Entry]) -> Canvas {
   claim shows_tiles(result, tiles, tile_pixels(whole), tiles.down)
@@ -92,13 +93,13 @@ pub fn draw(whole: Frame, tiles: Tiles, assumption: Assumption, ranked: [Entry])
 
 // Paths are dotted and slides are outlined, so that the band beneath them can be seen.
 fn draw_tiles(edit drawn: Canvas, tiles: Tiles, size: Int) {
-  require size >= 1
+  require size >= 2
 
   claim shows_tiles(drawn, tiles, size, tiles.down)
   claim hides_no_tile(drawn, tiles, size, tiles.down)
 
   for y in 0..tiles.down {
-    invariant shows_tiles(drawn, tiles, size, y)
+    invariant shows_tiles(drawn, tiles, size, y) and hides_no_tile(drawn, tiles, size, y)
 
     drawn.fill_squares(
       margin,
@@ -110,20 +111,25 @@ fn draw_tiles(edit drawn: Canvas, tiles: Tiles, size: Int) {
   }
 }
 
+// No mark touches a tile's north-west pixel.
 fn draw_marks(edit drawn: Canvas, tiles: Tiles, y: Int, size: Int) {
-  claim is_inked_over(drawn, old drawn, Int.max_value())
+  require size >= 2
 
-  (inset, pen) = ((size + 1) / 4, size / 5 + 1)
+  claim is_inked_over(drawn, old drawn, Int.max_value())
+  claim every x: Int, row: Int {
+    (left, top) = (margin + x * size, margin + row * size)
+    drawn.pixel(left, top) == (old drawn).pixel(left, top)
+  }
+
+  (inset, pen) = (max(size / 3, 1), size / 5 + 1)
+  dot = max(size - 2 * inset, 1)
   for x, tile in tiles.row(y) {
     (left, top) = (margin + x * size, margin + y * size)
-    if tile.has_path() {
-      drawn.fill(left + inset, top + inset, size - 2 * inset, size - 2 * inset, blue)
-    }
-
+    if tile.has_path() { drawn.fill(left + inset, top + inset, dot, dot, blue) }
     if not tile.has_slide() { continue }
-    if not has_slide(tiles, x, y - 1) { drawn.fill(left, top, size, pen, black) }
+    if not has_slide(tiles, x, y - 1) { drawn.fill(left + 1, top, size - 1, pen, black) }
     if not has_slide(tiles, x, y + 1) { drawn.fill(left, top + size - pen, size, pen, black) }
-    if not has_slide(tiles, x - 1, y) { drawn.fill(left, top, pen, size, black) }
+    if not has_slide(tiles, x - 1, y) { drawn.fill(left, top + 1, pen, size - 1, black) }
     if not has_slide(tiles, x + 1, y) { drawn.fill(left + size - pen, top, pen, size, black) }
   }
 }

@@ -20,7 +20,7 @@ test "shrinking the map doesn't hide one unknown or unstable cell among stable o
   cells[6] = threshold.always_unstable
   cells[cells.size - 1] = threshold.unknown
   drawn = draw_row(cells)
-  pixels = drawn.row(margin)[margin..]
+  pixels = drawn.row(margin)[margin..].chunks(2).map(tile => tile[0])
   expect pixels[..3] == [color(:always_stable), color(:unknown), color(:always_unstable)]
   expect pixels[max_tiles - 1..][..2] == [color(:unknown), white]
 }
@@ -62,7 +62,7 @@ test "at any scale, a tile shows its band and its marks, and nothing else" {
 }
 
 test "the scale bar is a round length" {
-  (cell_width, bar_pixels) = each((0.01, 200), (3.0, 167), (1e6, 200))
+  (cell_width, bar_pixels) = each((0.01, 200), (3.0, 133), (1e6, 200))
   drawn = draw_row(List.filled(max_tiles, threshold.unknown), cell_width)
   expect drawn.row(legend_height - 55).count(pixel => pixel == black) == bar_pixels
 }

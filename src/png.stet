@@ -1,5 +1,5 @@
 // Encodes a canvas as a PNG with four bits for each pixel. It isn't compressed, since a map's
-// picture is under a megabyte as it is.
+// picture is 3 MB at most as it is.
 import crc
 import ./canvas { Canvas }
 

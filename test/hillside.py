@@ -76,11 +76,11 @@ def check_picture():
     pixel, covered = read_picture("small"), 0
     for at, band in enumerate(cells("out/bands")):
         color = pixel(20 + at % 240 * 5, 20 + at // 240 * 5)
-        if color > 8:  # A slide's outline or a marker is drawn over the cell.
+        if color > 8:  # A marker is drawn over the cell.
             covered += 1
         else:
             assert color == band_color(band), at
-    assert 0 < covered < 600
+    assert 0 < covered < 300
 
 
 def check_marks():
@@ -98,16 +98,14 @@ def check_marks():
 
 
 def check_shrunk_picture(times):
-    """Each pixel shows the most urgent of its cells. This looks at the last copy of the hillside."""
+    """Each tile shows the most urgent of its cells. The last copy of the hillside has no markers."""
     pixel, colors = read_picture("large"), [*map(band_color, cells("out/bands"))]
-    side, covered = math.ceil(240 * times / 1200), 0
+    side = math.ceil(240 * times / 1200)
     for y in range(180 * (times - 1) // side, 180 * times // side):
         for x in range(240 * (times - 1) // side, 240 * times // side):
             under = [(y * side + down) % 180 * 240 + (x * side + across) % 240
                      for down in range(side) for across in range(side)]
-            covered += pixel(20 + x, 20 + y) > 8
-            assert pixel(20 + x, 20 + y) in (min(colors[at] for at in under), 10, 11, 9), (x, y)
-    assert covered < 240 * 180 / side**2 / 4
+            assert pixel(20 + 2 * x, 20 + 2 * y) == min(colors[at] for at in under), (x, y)
 
 
 def urgency(rain):
