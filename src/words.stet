@@ -77,6 +77,8 @@ pub simd fn read_runs<T: Plain + Equal>(
   kind: Layer<T>,
   edit found: List<Run<T>>,
 ) -> Progress {
+  require text.size >= padding
+
   claim if succeeds and runs.cover(old found, runs.end(old found)) {
     result.cells <= wanted and runs.cover(found, runs.end(old found) + result.cells)
   }
