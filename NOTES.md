@@ -6,6 +6,7 @@
 - **Where are the paths?** The spec's inputs don't include them. The list ranks paths if a grid of them is given, and square blocks of hillside otherwise.
 - **Which assumption is mapped?** The one that fits past slides better, or the weak one if the slides can't decide, as when neither does better than chance. Any lead counts, however few slides it rests on, and even if the strong soil calls more of them stable. The alternative is to ask for a margin. The user can choose instead, and the list always gives the rainfall under both.
 - **Is a depth of 0 bare rock, or a gap?** A GIS often fills gaps with 0, and the model says nothing about rock, so the cell is unknown either way.
+- **Should likely mistakes in the grids get a warning?** These are accepted without one: slopes in radians, which come out stable; a gap that's filled with a depth such as 255 and isn't declared, which is stable on gentle ground; and a grid of paths that's all 0, which gives an empty list. The alternative is to warn of each, or refuse it, by limits that the owner would have to choose.
 - **What is "the plain version"?** It's taken to be the same calculation, done one cell at a time without SIMD.
 
 ## Rules that must always hold
@@ -19,6 +20,7 @@
 ## Other rules that a user would notice
 - A drainage area below one cell's area counts as one cell's, since a ridge catches its own rain.
 - A value that no hillside has stops the run, with its row and column: a slope outside 0 to 90, a depth over 1000 m, or a negative number that isn't the grid's NODATA_value. So does a cell size under 1 cm, which means degrees, or over 1000 km.
+- Line ends mean nothing in a grid, and the last is optional. So a file that's cut short inside its last number is accepted.
 - `nan` is missing data in any grid, and so is -9999 if the header has no NODATA_value.
 - A cell matches the NODATA_value if they're the same as 32-bit floats, as 999.9000244 and 999.9 are. But a valid soil or path code, or a 0, has to match it exactly.
 - The soil table has 1 to 65,535 rows with no blank values. Cohesion is 0 to 1000, friction 0 to 89, unit weight 10 to 100 and conductivity 1e-12 to 1e6, and no weak value is above its strong one.
