@@ -5,6 +5,9 @@ import server/scenarios {
 
 const header = "ncols 3\nnrows 2\nxllcorner 1000\nyllcorner 2000\ncellsize 10\nNODATA_value -9999\n"
 
+const soil_headings = "code,unit_weight,weak_cohesion,strong_cohesion,weak_friction,"
+  + "strong_friction,weak_conductivity,strong_conductivity\n"
+
 // Under weak soil, the cells are stable, 15.2 mm/day, unstable, 151.95 mm/day, unknown and unknown.
 const files: List<(Text, Text)> = [
   ("slope.asc", header + "5 30 50\n30 5 5\n"),
@@ -12,11 +15,7 @@ const files: List<(Text, Text)> = [
   ("soil.asc", header + "4 4 4\n4 4 -9999\n"),
   ("area.asc", header + "100 1000 100\n100 100 100\n"),
   ("slides.asc", header + "0 1 1\n0 1 0\n"),
-  (
-    "soils.csv",
-    "code,unit_weight,weak_cohesion,strong_cohesion,weak_friction,strong_friction,"
-      + "weak_conductivity,strong_conductivity\n4,19.62,0,3,35,38,10,20\n",
-  ),
+  ("soils.csv", soil_headings + "4,19.62,0,3,35,38,10,20\n"),
 ]
 
 const command = "--slope slope.asc --depth depth.asc --soil soil.asc --area area.asc "
@@ -286,5 +285,78 @@ test "a failed run never mixes its results with older ones, or leaves a report e
     old_count = kept.count(file => file == "old".bytes)
     expect old_count == 0 or old_count == kept.size
     if read_file("out/report.txt") is not none { expect kept.size == names.size }
+  })
+}
+
+fn write_grid(name: Str, cells: Str, mark: Str = "-9999") {
+  place = "xllcorner 284000\nyllcorner 8676000\ncellsize 5"
+  write_file(name, "ncols 3\nnrows 2\n{place}\nNODATA_value {mark}\n{cells}\n")
+}
+
+const paths_command = command + " --paths paths.asc"
+
+// A sound study with three paths, for a test to change as a mistaken export would.
+fn with_three_paths(scene: fn()) {
+  with_tool(() => {
+    write_file("soils.csv", soil_headings + "2,19,0.5,2.5,31,36,3,6\n")
+    write_grid("slope.asc", "10 28 33\n45 15 30")
+    write_grid("depth.asc", "1 1.2 1\n1.5 1 0.8")
+    write_grid("soil.asc", "2 2 2\n2 2 2")
+    write_grid("area.asc", "100 900 400\n50 200 60")
+    write_grid("slides.asc", "0 1 0\n1 0 0")
+    write_grid("paths.asc", "1 1 0\n2 3 0")
+    scene()
+  })
+}
+
+test "a depth over 50 m is refused, with its likely causes" with scenarios {
+  (cells, column, word) = each(
+    ("1 1.2 1\n1.5 255 0.8", 2, "255"),
+    ("1 1.2 1\n1.5 1 50.01", 3, "50.01"),
+    ("1 1.2 1\n50.0000001 1 1", 1, "50.0000001"),
+  )
+  with_three_paths(() => {
+    write_grid("depth.asc", cells)
+    expect run_command(paths_command) == refusal(
+      "depth.asc: row 2, column {column}: expected a depth from 0 to 50 m, but found {word}: "
+        + "check for centimetres or an undeclared NODATA_value"
+    )
+  })
+}
+
+const deep_soil_report = """
+  weak soil                  cells    slide cells  slides caught   false alarms
+    always unstable              2              1          50.0%          33.3%
+    0-10 mm/day                  1              1         100.0%          33.3%
+    10-25 mm/day                 1              0         100.0%          66.7%
+    25-50 mm/day                 0              0         100.0%          66.7%
+    50-100 mm/day                0              0         100.0%          66.7%
+    100-200 mm/day               0              0         100.0%          66.7%
+    over 200 mm/day              0              0         100.0%          66.7%
+    unknown                      1              0
+    always stable                1              0
+    fit (AUC): 0.750
+
+  strong soil                cells    slide cells  slides caught   false alarms
+    always unstable              1              1          50.0%           0.0%
+    0-10 mm/day                  0              0          50.0%           0.0%
+    10-25 mm/day                 2              1         100.0%          33.3%
+    25-50 mm/day                 0              0         100.0%          33.3%
+    50-100 mm/day                0              0         100.0%          33.3%
+    100-200 mm/day               1              0         100.0%          66.7%
+    over 200 mm/day              0              0         100.0%          66.7%
+    unknown                      1              0
+    always stable                1              0
+    fit (AUC): 0.917
+
+  The map and the list use strong soil, which fits past slides better.
+
+  """
+
+test "a depth of just 50 m is accepted, and a declared mark above it is a gap" with scenarios {
+  mark = each("255", "999.9")
+  with_three_paths(() => {
+    write_grid("depth.asc", "50 1.2 1\n1.5 {mark} 0.8", mark)
+    expect run_command(paths_command) == CommandResult { stdout: deep_soil_report }
   })
 }
