@@ -59,6 +59,14 @@ test "so is one whose words all have exponents, unless one of the last is bad" {
   expect_same_as_plain(text, each(batch_words + 9, 9999), -9999.0, layer.area(), layer.max_area)
 }
 
+test "a depth is read just if it's 50 m or less, however it's spelled" (centimetres: u16) {
+  metres = sim.one_of([F64(centimetres) / 100.0, 50.0 + F64(Sim.below(41) - 20) / 1e6])
+  word = metres.to_fixed(Sim.below(20))
+  text = each("1.5 ", "14.810894012451171875 ") + word
+  expect (read_all(text, 9, -9999.0, layer.depth(), layer.max_depth) is not none)
+    == (word.to_float() is some(depth) and depth <= 50.0)
+}
+
 test "usual words leave no doubt" {
   var slots = List.filled((batch_words + 64) * 16, u8(0)), values = [F32(0); lanes]
   _ = fill_slots<8>(padded("0 7 12345.67 0.25"), 9, edit slots)

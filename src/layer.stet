@@ -113,10 +113,10 @@ pub proof fn measurements_are_in_range(number: F64, no_data: F64) {
   require not is_mark(number, no_data)
 
   claim (slope().cell(number, no_data) is not none) == (0.0 <= number <= 90.0)
-  claim (depth().cell(number, no_data) is not none) == (0.0 <= number <= 1000.0)
+  claim (depth().cell(number, no_data) is not none) == (0.0 <= number <= 50.0)
   claim (area().cell(number, no_data) is not none) == (0.0 <= number <= F64(F32.max_value()))
   claim if slope().cell(number, no_data) is some(cell) { 0.0 <= cell <= 90.0 }
-  claim if depth().cell(number, no_data) is some(cell) { 0.0 <= cell <= 1000.0 }
+  claim if depth().cell(number, no_data) is some(cell) { 0.0 <= cell <= 50.0 }
   claim if area().cell(number, no_data) is some(cell) { 0.0 <= cell <= F32.max_value() }
 }
 
