@@ -21,7 +21,7 @@ None. The owner has settled these:
 
 ## Other rules that a user would notice
 - A drainage area below one cell's area counts as one cell's, since a ridge catches its own rain.
-- A value that no hillside has stops the run, with its row and column: a slope outside 0 to 90, a depth over 1000 m, or a negative number that isn't the grid's NODATA_value. So does a cell size under 1 cm, which means degrees, or over 1000 km.
+- A value that no hillside has stops the run, with its row and column: a slope outside 0 to 90, a depth over 50 m, or a negative number that isn't the grid's NODATA_value. So does a cell size under 1 cm, which means degrees, or over 1000 km.
 - Line ends mean nothing in a grid, and the last is optional.
 - `nan` is missing data in any grid, and so is -9999 if the header has no NODATA_value.
 - A cell matches the NODATA_value if they're the same as 32-bit floats, as 999.9000244 and 999.9 are. But a valid soil or path code, or a 0, has to match it exactly.

@@ -10,7 +10,7 @@ import ./numbers
 pub data Grid<T> { frame: Frame, cells: List<T> }
 
 // The cells in a piece of text, as far as the first word that isn't one.
-type Piece<T> { cells: List<T>, refused: Text? }
+type Piece<T> { cells: List<T>, complaint: Text? }
 
 type Source { reader: io.Reader, piece_bytes: Size }
 
@@ -25,7 +25,7 @@ pub fn read<T: Plain>(path: Path, kind: Layer<T>, piece_bytes: Size = 1 << 18) -
     :in_order,
     List<T>(),
     text => parse_piece(text, header.no_data, kind),
-    (edit cells, take piece) => add_piece(edit cells, piece, header.frame, kind.expected),
+    (edit cells, take piece) => add_piece(edit cells, piece, header.frame),
   )
 
   wanted = header.frame.cell_count()
@@ -75,24 +75,26 @@ fn parse_piece<T: Plain>(text: [u8], no_data: F64, kind: Layer<T>) -> Piece<T> {
     }
 
     (number, end) = numbers.read(text, at)
-    cell = kind.cell(number, no_data)
-      else return Piece { cells, refused: text[at..end].first_items(40).utf8_lossy() }
+    cell = kind.cell(number, no_data) else {
+      word = text[at..end].first_items(40).utf8_lossy()
+      return Piece { cells, complaint: kind.complaint(word, number) }
+    }
 
     cells.push(cell)
     at = end + 1
   }
 
-  Piece { cells, refused: none }
+  Piece { cells, complaint: none }
 }
 
-fn add_piece<T: Plain>(edit cells: List<T>, piece: Piece<T>, whole: Frame, expected: Str) {
+fn add_piece<T: Plain>(edit cells: List<T>, piece: Piece<T>, whole: Frame) {
   cells.extend(piece.cells)
-  if cells.size + Int(piece.refused is not none) > whole.cell_count() {
+  if cells.size + Int(piece.complaint is not none) > whole.cell_count() {
     fail Invalid { message: "it goes on after its {whole.cell_count()} cells" }
   }
 
-  if piece.refused is some(word) {
+  if piece.complaint is some(complaint) {
     (row, column) = (cells.size / whole.columns + 1, cells.size % whole.columns + 1)
-    fail Invalid { message: "row {row}, column {column}: expected {expected}, but found {word}" }
+    fail Invalid { message: "row {row}, column {column}: {complaint}" }
   }
 }

@@ -49,7 +49,13 @@ test "a damaged grid is refused, with the place of the damage" {
   expect refusal(layer.slope(), "0 90\n90.1 4")
     == "row 2, column 1: expected a slope from 0 to 90 degrees, but found 90.1"
   expect refusal(layer.depth(), "1 9999\n3 4")
-    == "row 1, column 2: expected a depth from 0 to 1000 m, but found 9999"
+    == "row 1, column 2: expected a depth from 0 to 50 m, but found 9999: "
+      + "check for centimetres or an undeclared NODATA_value"
+  for word in ["-1", "1,5"] {
+    expect refusal(layer.depth(), "1 {word}\n3 4")
+      == "row 1, column 2: expected a depth from 0 to 50 m, but found {word}"
+  }
+
   expect refusal(layer.codes(), "1 2\n3 4.5")
     == "row 2, column 2: expected a whole number from 0 to 4294967294, but found 4.5"
   expect refusal(layer.slides(), "-1 2\n3 4")

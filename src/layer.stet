@@ -15,6 +15,7 @@ pub data Layer<T> {
   missing: T,
   accept: fn(F64) -> T?,   // This gives none for a number that the grid can't hold.
   is_exact: Bool = false,  // A number that it can hold is then missing only if it equals the mark.
+  advice: Text? = none,    // for a number that's too large
 }
 
 // Whether a number is just the grid's mark for missing data, or nan.
@@ -41,11 +42,18 @@ pub inline fn Layer.cell<T: Plain>(self, number: F64?, no_data: F64) -> T? {
   if is_rounded_mark and not (@is_exact and accepted is not none) { @missing } else { accepted }
 }
 
+// Says what's wrong with a word that `cell` refused.
+pub fn Layer.complaint<T>(self, word: Str, number: F64?) -> Text {
+  problem = "expected {@expected}, but found {word}"
+  is_too_large = number is some(value) and value > 0.0
+  if is_too_large and @advice is some(advice) { "{problem}: {advice}" } else { problem }
+}
+
 pub const max_slope: F32 = 90.0
 
-// This catches an undeclared mark for missing data, such as 9999, which would otherwise make flat
-// ground stable.
-pub const max_depth: F32 = 1000.0
+// This catches an undeclared mark for missing data, such as 99 or 255, which would otherwise make
+// gentle ground stable.
+pub const max_depth: F32 = 50.0
 
 pub const max_area = F32.max_value()
 
@@ -58,7 +66,12 @@ pub fn slope() -> Layer<F32> {
 }
 
 pub fn depth() -> Layer<F32> {
-  Layer { expected: "a depth from 0 to 1000 m", missing: F32.nan(), accept: up_to(_, max_depth) }
+  Layer {
+    expected: "a depth from 0 to 50 m",
+    missing: F32.nan(),
+    accept: up_to(_, max_depth),
+    advice: "check for centimetres or an undeclared NODATA_value",
+  }
 }
 
 pub fn area() -> Layer<F32> {

@@ -111,11 +111,8 @@ test "a bad input is refused by name" with scenarios {
   })
 }
 
-// Such a depth is an undeclared mark for missing data, and would be stable on this gentle slope.
 test "a measurement that no hillside has stops the run" with scenarios {
   (name, word, expected) = each(
-    ("depth.asc", "9999", "a depth from 0 to 1000 m"),
-    ("depth.asc", "1000.01", "a depth from 0 to 1000 m"),
     ("slope.asc", "90.01", "a slope from 0 to 90 degrees"),
     ("area.asc", "-1", "an area of 0 m2 or more"),
   )
@@ -314,6 +311,8 @@ test "a depth over 50 m is refused, with its likely causes" with scenarios {
     ("1 1.2 1\n1.5 255 0.8", 2, "255"),
     ("1 1.2 1\n1.5 1 50.01", 3, "50.01"),
     ("1 1.2 1\n50.0000001 1 1", 1, "50.0000001"),
+    ("1 1.2 1\n1000.01 1 1", 1, "1000.01"),
+    ("1 1.2 1\n9999 1 1", 1, "9999"),
   )
   with_three_paths(() => {
     write_grid("depth.asc", cells)

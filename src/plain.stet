@@ -23,7 +23,7 @@ pub data Cell {
 
 pub fn Cell.is_measured(self) -> Bool { @slope >= 0.0 and @depth > 0.0 and @area >= 0.0 }
 
-// Whether a cell has all of its inputs, and they're ones that the readers accept.
+// Whether a cell has all of its inputs, in ranges that take in all that the readers accept.
 pub spec fn Cell.is_complete(self, width: F32) -> Bool {
   @soil is not none
     and 0.0 <= @slope <= 90.0
