@@ -36,7 +36,7 @@ pub type Parser { slots: List<u8> }
 pub fn Parser.new() -> Parser { Parser { slots: List.filled((batch_words + 64) * 16, 0) } }
 
 // Reads up to `wanted` cells into `out`, which has 16 spare ones after those. `kind` has to accept
-// every number from 0 up to `most` as it is.
+// every number from 0 to `most`, which is whole, as it is.
 pub fn Parser.read(
   edit self,
   text: [u8],
@@ -205,8 +205,8 @@ inline fn eight_digits(digits: [u64; lanes]) -> [i32; lanes] {
 }
 
 // Seven digits and their power of ten are both exact as F32s, so one division rounds correctly. A
-// quotient that's rounded to an F64 first comes to the same F32. Both of these return whether any
-// value is in doubt.
+// quotient that's rounded to an F64 first comes to the same F32, and none is rounded down to a
+// whole number such as the limit. Both of these return whether any value is in doubt.
 simd fn convert_short(slots: [u8], limits: Limits, edit out: [F32]) -> Bool {
   simd512.enable()
   var doubts: u16 = 0
@@ -231,9 +231,13 @@ simd fn convert_short(slots: [u8], limits: Limits, edit out: [F32]) -> Bool {
 }
 
 // Fifteen digits put the number in a narrow range, which allows for the digits after them and for
-// rounding. There's no doubt if both ends of that range round to the same F32.
+// rounding. There's no doubt if both ends of that range round to the same F32, and it isn't over
+// the limit.
 simd fn convert_long(slots: [u8], limits: Limits, edit out: [F32]) -> Bool {
   simd512.enable()
+
+  // This is more than rounding adds to the limit, and less than a fifteenth digit does.
+  just_over = F64(limits.most) * (1.0 + 5e-16)
   var doubts: u16 = 0
   for group in 0..out.size / lanes {
     group_slots = slots.chunk(group, 16 * lanes)
@@ -254,7 +258,8 @@ simd fn convert_long(slots: [u8], limits: Limits, edit out: [F32]) -> Bool {
     for k in 0..lanes {
       value = F64(high[k]).mul_add(1e8, F64(low[k])) * scales[k]
       (least, most) = (F32(value * (1.0 - 1e-15)), F32(value.mul_add(1.0 + 1e-15, cut_off[k])))
-      values[k] = if least == most { least } else { F32.nan() }
+      is_certain = (least == most) & (value + cut_off[k] <= just_over)
+      values[k] = if is_certain { least } else { F32.nan() }
     }
 
     edit cells = out.chunk(group, lanes)
@@ -265,10 +270,10 @@ simd fn convert_long(slots: [u8], limits: Limits, edit out: [F32]) -> Bool {
   doubts != 0
 }
 
-// Rounding to an F32 hides whether a number is just at one of these, or a little way off.
+// Rounding to an F32 hides whether a number is just at the mark, or a little way off.
 data Limits { no_data: F32, most: F32 }
 
-inline fn Limits.doubts(self, value: F32) -> Bool { (not (value < @most)) | (value == @no_data) }
+inline fn Limits.doubts(self, value: F32) -> Bool { (not (value <= @most)) | (value == @no_data) }
 
 inline fn next_doubt(values: [F32], from: Size, limits: Limits) -> Size {
   var at = from

@@ -77,3 +77,24 @@ test "usual words leave no doubt" {
   _ = convert_long(slots, limits, edit values)
   expect values[..4] == [0.0, 25.0, 14.810894, 0.1]
 }
+
+// Many cells of a grid that's been capped are at the limit, and settling them is slow.
+test "nor does a word that's just at the limit" {
+  var slots = List.filled((batch_words + 64) * 16, u8(0)), values = [F32(0); lanes]
+  limits = Limits { no_data: -9999.0, most: layer.max_depth }
+  _ = fill_slots<8>(padded("50 50.0 050 50.00000 ".repeat(4)), lanes, edit slots)
+  expect not convert_short(slots, limits, edit values)
+  _ = fill_slots<16>(padded("50 50.0 050 50.0000000000000 ".repeat(4)), lanes, edit slots)
+  expect not convert_long(slots, limits, edit values)
+}
+
+test "a word that's off the limit by its last digit is judged as the plain parser judges it" {
+  (kind, most) = each((layer.depth(), layer.max_depth), (layer.slope(), layer.max_slope))
+  before = each("1.5 ", "14.810894012451171875 ") + "0".repeat(each(0..6))
+  for places in 0..20 {
+    (zeros, nines) = ("0".repeat(places), "9".repeat(places))
+    for word in ["{most}.{zeros}", "{most}.{zeros}1", "{most - 1.0}.{nines}"] {
+      expect_same_as_plain(before + word, 9, -9999.0, kind, most)
+    }
+  }
+}
