@@ -359,3 +359,56 @@ test "a depth of just 50 m is accepted, and a declared mark above it is a gap" w
     expect run_command(paths_command) == CommandResult { stdout: deep_soil_report }
   })
 }
+
+const radians_refusal = "slope.asc: its steepest slope is under 2: check for radians, "
+  + "since slopes must be in degrees"
+
+test "slopes in radians are refused, and a missing slope doesn't count" with scenarios {
+  (cells, mark) = each(
+    ("0.1745 0.4887 0.576\n0.7854 0.2618 0.5236", "-9999"),
+    ("0 1.99 255\n1.57 0 0.5", "255"),
+    ("0 1.9999999 2\n0 nan 0", "2"),
+    ("0 0 0\n0 0 1e-30", "-9999"),
+  )
+  with_three_paths(() => {
+    write_grid("slope.asc", cells, mark)
+    expect run_command(paths_command) == refusal(radians_refusal)
+  })
+}
+
+const flat_report = """
+  weak soil                  cells    slide cells  slides caught   false alarms
+    always unstable              0              0           0.0%           0.0%
+    0-10 mm/day                  0              0           0.0%           0.0%
+    10-25 mm/day                 0              0           0.0%           0.0%
+    25-50 mm/day                 0              0           0.0%           0.0%
+    50-100 mm/day                0              0           0.0%           0.0%
+    100-200 mm/day               0              0           0.0%           0.0%
+    over 200 mm/day              0              0           0.0%           0.0%
+    unknown                      1              0
+    always stable                5              2
+    fit (AUC): 0.500, which is no better than chance
+
+  strong soil                cells    slide cells  slides caught   false alarms
+    always unstable              0              0           0.0%           0.0%
+    0-10 mm/day                  0              0           0.0%           0.0%
+    10-25 mm/day                 0              0           0.0%           0.0%
+    25-50 mm/day                 0              0           0.0%           0.0%
+    50-100 mm/day                0              0           0.0%           0.0%
+    100-200 mm/day               0              0           0.0%           0.0%
+    over 200 mm/day              0              0           0.0%           0.0%
+    unknown                      1              0
+    always stable                5              2
+    fit (AUC): 0.500, which is no better than chance
+
+  The map and the list use weak soil, to be cautious, since past slides don't favor either.
+
+  """
+
+test "one slope of 2 degrees is enough, even where the soil is missing" with scenarios {
+  with_three_paths(() => {
+    write_grid("slope.asc", "0 1.99 0.5\n1.57 0 2")
+    write_grid("soil.asc", "2 2 2\n2 2 -9999")
+    expect run_command(paths_command) == CommandResult { stdout: flat_report }
+  })
+}
