@@ -65,6 +65,32 @@ fn any_model() -> Model {
   }
 }
 
+fn any_sound_model() -> Model {
+  loop {
+    made = any_model()
+    if not made.is_mistaken() { return made }
+  }
+}
+
+// Words that are all `usual`, but for up to two, which may be at either end.
+fn any_words_with_exceptions(count: Size, usual: [Text], exceptions: [Text]) -> List<Text> {
+  var words = any_words(count, () => sim.one_of(usual))
+  for _ in 0..Sim.below(3) {
+    words[sim.one_of([0, count - 1, Sim.below(count)])] = sim.one_of(exceptions)
+  }
+
+  words
+}
+
+// A study that's mistaken, or is only a cell or two from it.
+fn any_doubtful_model() -> Model {
+  var made = any_model()
+  count = made.slopes.size
+  usual: List<Text> = sim.one_of([["0"], ["-9999"], ["0", "0.7854", "1.5707963705062866211"]])
+  made.slopes = any_words_with_exceptions(count, usual, ["0.001", "1.999999", "2", "35"])
+  made
+}
+
 // Writes the model's files, and returns the command that runs it.
 fn write_study(made: Model) -> Text {
   write_file("soils.csv", model.soil_table)
@@ -97,7 +123,7 @@ fn saved_results() -> Results? {
 
 test "a run saves what the plain version would" (asked_for: Assumption?, _round: u8)
     with scenarios {
-  made = any_model()
+  made = any_sound_model()
   with_tool(each(:quickly, :carefully), () => {
     assume = if asked_for is some(assumption) { " --assume {assumption.name}" } else { "" }
     expect run_command(write_study(made) + assume).exit_code == 0
@@ -105,8 +131,18 @@ test "a run saves what the plain version would" (asked_for: Assumption?, _round:
   })
 }
 
+test "just the mistaken studies are refused, and they leave the earlier results" (_round: u8)
+    with scenarios {
+  (earlier, made) = (any_sound_model(), any_doubtful_model())
+  with_tool(each(:quickly, :carefully), () => {
+    expect run_command(write_study(earlier)).exit_code == 0
+    expect run_command(write_study(made)).exit_code == Int(made.is_mistaken())
+    expect saved_results() == (if made.is_mistaken() { earlier } else { made }).results(none)
+  })
+}
+
 test "however the cores are delayed, a run that succeeds saves the same" with scenarios {
-  made = any_model()
+  made = any_sound_model()
   with_tool(:whole, () => {
     line = write_study(made)
     var exit_code: Int? = none
@@ -149,7 +185,7 @@ test "a wrong guess is put right, on a grid that's long enough to be synced as i
 }
 
 test "damage in the last strip leaves the earlier results as they were" with scenarios {
-  made = any_model()
+  made = any_sound_model()
   with_tool(:whole, () => {
     line = write_study(made)
     expect run_command(line).exit_code == 0
@@ -163,7 +199,7 @@ test "damage in the last strip leaves the earlier results as they were" with sce
 }
 
 test "any number of blanks may follow the last cell, but no word may follow them" with scenarios {
-  made = any_model()
+  made = any_sound_model()
   (ending, exit_code) = each(("", 0), ("0", 1))
   with_tool(:quickly, () => {
     line = write_study(made)
