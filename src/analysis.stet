@@ -6,6 +6,7 @@
 import io
 import ./command_line { Options }
 import ./fit { Choice }
+import ./mistakes
 import ./outputs
 import ./report
 import ./soils { Assumption, Both, Soils }
@@ -27,22 +28,30 @@ pub fn run(options: Options, sizes: Sizes = Sizes {}) -> Text {
   claim before outputs.with_folder { outputs.refuse_to_replace_inputs returned _ }
   claim before outputs.with_trial_folder { outputs.refuse_to_replace_inputs returned _ }
 
+  // Nor is an earlier result removed, or a report given, until the study's been checked for
+  // mistakes.
+  claim before outputs.remove { mistakes.refuse returned _ }
+  claim if succeeds { mistakes.refuse returned _ }
+
   outputs.refuse_to_replace_inputs(options)
   var this = Run { options, known_soils: study.read_soils(options), sizes }
 
-  // Whatever stops the quick way, the careful one either gets past it or says what's wrong.
-  (this.quickly() catch _ { none }) else (this.carefully() catch WrongGuess { .. } | Damaged {} {
+  // The quick way refuses a mistaken study itself. Whatever else stops it, the careful one either
+  // gets past it or says what's wrong.
+  saved = this.quickly() catch io.Error { .. } | WrongGuess { .. } | Damaged {} { none }
+  saved else (this.carefully() catch WrongGuess { .. } | Damaged {} {
     panic("cells that are held in memory were accepted, and don't change")
   })
 }
 
 // Returns none if the grids can't be read a strip at a time.
 fn Run.quickly(edit self) -> Text? {
-  inputs = try study.open(@options, @known_soils, @sizes)
-  guessed = @options.assume else guess(inputs)
+  options = @options
+  inputs = try study.open(options, @known_soils, @sizes)
+  guessed = options.assume else guess(inputs)
   outputs.with_trial_folder(
-    @options.out.path(),
-    check_inputs: () => { _ = sweep.scout(inputs, inputs.plan.count()) },
+    options.out.path(),
+    check_inputs: () => { _ = check(inputs, options) },
     folder => {
       @save(folder, inputs, guessed) catch WrongGuess { better } { @save(folder, inputs, better) }
     },
@@ -52,12 +61,19 @@ fn Run.quickly(edit self) -> Text? {
 // Accepts all of the inputs before it touches the folder, and makes room there before it writes.
 fn Run.carefully(edit self) -> Text {
   inputs = study.load(@options, @known_soils, @sizes)
-  evidence = sweep.scout(inputs, inputs.plan.count())
+  evidence = check(inputs, @options)
   @warn_of_unlisted_soils(evidence)
   outputs.with_folder(@options.out.path(), folder => {
     outputs.clear(folder)
     @save(folder, inputs, choose(evidence, @options.assume).assumption)
   })
+}
+
+// Goes through the whole study without writing anything, and fails if it can't be used.
+fn check(inputs: Study, options: Options) -> Evidence {
+  evidence = sweep.scout(inputs, inputs.plan.count())
+  mistakes.refuse(evidence.signs, options)
+  evidence
 }
 
 fn guess(inputs: Study) -> Assumption {
@@ -74,10 +90,11 @@ fn choose(evidence: Evidence, asked_for: Assumption?) -> Choice {
   fit.choose(Both { weak: fits.weak.score(), strong: fits.strong.score() }, asked_for)
 }
 
-// The folder's earlier results stay unless every cell is accepted, and the assumption is right.
+// The folder's earlier results stay unless the study is accepted, and the assumption is right.
 fn Run.save(edit self, folder: io.Folder, inputs: Study, assumption: Assumption) -> Text {
   outputs.with_drafts(folder, drafts => {
     totals = sweep.map(inputs, assumption, drafts)
+    mistakes.refuse(totals.evidence.signs, @options)
     choice = choose(totals.evidence, @options.assume)
     if choice.assumption != assumption { fail WrongGuess { better: choice.assumption } }
 

@@ -2,6 +2,7 @@
 import io
 import ./frame { Header }
 import ./grid
+import ./invalid { Invalid }
 import ./numbers { blank }
 import ./strips { Strip }
 import ./turns { Stage, in_turn }
@@ -13,13 +14,13 @@ const least_read_bytes = 4096
 
 pub type GridFile { file: io.File, size: Size, stage: Stage, pub readonly header: Header }
 
-// Returns none for a pipe, which can't be read again, and for a file that's too short for its
-// header to be true.
+// Returns none for a pipe, which can't be read again, and for a file whose header is damaged, or
+// that's too short for its header to be true.
 pub fn open(path: Path, stage: Stage) -> GridFile? {
   if io.stat(path)?.kind is not some(:file) { return none }
   file = io.open(path)
   var reader = file.reader()
-  header = grid.read_header(edit reader)
+  header = grid.read_header(edit reader) catch Invalid { .. } { return none }
   size = file.size()
   if size / 2 < header.frame.cell_count() { return none }
   GridFile { file, size, stage, header }

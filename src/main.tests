@@ -108,6 +108,8 @@ test "a bad input is refused by name" with scenarios {
     )
     write_file("depth.asc", header + "1 1")
     expect run_command(command) == refusal("depth.asc: it ends after 2 of its 6 cells")
+    write_file("soil.asc", header.replace("nrows 2\n", "") + "4 4 4 4 4 4")
+    expect run_command(command).stderr.starts_with("slope-rain: soil.asc: ")
   })
 }
 
@@ -212,7 +214,7 @@ test "nor is any other input, by any result" with scenarios {
 
 test "any one grid that's misaligned or damaged is refused, and nothing is saved" with scenarios {
   name = each(grid_names)
-  cells = "1 1 1\n1 1 1\n"
+  cells = "2 2 2\n2 2 2\n"
   with_tool(() => {
     write_file("paths.asc", header + cells)
     for text in [
@@ -220,8 +222,8 @@ test "any one grid that's misaligned or damaged is refused, and nothing is saved
       header.replace("yllcorner 2000", "yllcorner 1999") + cells,
       header.replace("cellsize 10", "cellsize 11") + cells,
       header.replace("ncols 3\nnrows 2", "ncols 2\nnrows 3") + cells,
-      header + "1 1 1\n1 1\n",
-      header + "1 1 1\n1 -2 1\n",
+      header + "2 2 2\n2 2\n",
+      header + "2 2 2\n2 -2 2\n",
       header + cells + "1",
     ] {
       write_file(name, text)

@@ -7,7 +7,7 @@ import ./frame { Frame, Side }
 import ./grid { Grid }
 import ./grid_file { GridFile }
 import ./ground { Ground }
-import ./invalid { Invalid }
+import ./invalid { Invalid, in_file }
 import ./layer { Code, Layer, Survey }
 import ./runs { Run }
 import ./soils { Soils }
@@ -208,8 +208,4 @@ fn read_aligned<T: Plain>(file: cli.File, kind: Layer<T>, whole: Frame) -> List<
   }
 
   take found.cells
-}
-
-fn in_file(file: cli.File, message: Str) -> Invalid {
-  Invalid { message: "{file.text()}: {message}" }
 }

@@ -5,6 +5,7 @@ import ./fit { Fit }
 import ./ground { Ground }
 import ./layer { Code }
 import ./map_grids { Page }
+import ./mistakes { Signs }
 import ./outputs { Drafts }
 import ./ranking { Pile }
 import ./sites { Cutter, Piece, Sites }
@@ -14,10 +15,12 @@ import ./study { Study }
 import ./tiles { Tiles }
 import ./turns { Rota, Turns, in_turn }
 
-// How the strips so far compare with past slides, and what the soil table lacks.
+// How the strips so far compare with past slides, what the soil table lacks, and whether a grid
+// looks mistaken.
 pub data Evidence {
   fits: Both<Fit> = Both { weak: Fit(), strong: Fit() },
   unlisted_soils: Set<Code> = Set(),
+  signs: Signs = Signs {},
 }
 
 // All that's kept of the strips.
@@ -27,10 +30,11 @@ locked port Scores = Scorer
 
 port type Scorer { evidence: Evidence = Evidence {} }
 
-internal fn Scorer.add(edit self, fits: Both<Fit>, unlisted_soils: Set<Code>) {
+internal fn Scorer.add(edit self, fits: Both<Fit>, unlisted_soils: Set<Code>, signs: Signs) {
   @evidence.fits.weak.merge(fits.weak)
   @evidence.fits.strong.merge(fits.strong)
   @evidence.unlisted_soils.add_all(unlisted_soils)
+  @evidence.signs.merge(signs)
 }
 
 internal fn Scorer.finish(edit self) -> Evidence { replace(edit @evidence, Evidence {}) }
@@ -47,7 +51,7 @@ internal fn Mapper.add(edit self, strip: Strip, here: Ground, blocks: [Piece]) {
 
 internal fn Mapper.finish(edit self) -> (Tiles, List<Pile>) { (@tiles, @sites.finish()) }
 
-// Solves the first `count` strips, just to see which assumption fits them.
+// Solves the first `count` strips, just for their evidence.
 pub fn scout(inputs: Study, count: Size) -> Evidence {
   with Turns = Rota(inputs.sizes.polls), Scores = Scorer {} {
     cores.each(min(cores.count(), count), _ => each_strip(inputs, count, (_, _) => {}))
@@ -100,7 +104,8 @@ fn each_strip<E>(inputs: Study, count: Size, visit: fn(Strip, Ground) fails E | 
     here.solve(strip, inputs.soils.strengths)
     weak = fit.of(here.solved.weak.bands, here.slides)
     strong = fit.of(here.solved.strong.bands, here.slides)
-    Scores.add(Both { weak, strong }, here.unlisted_soils)
+    signs = Signs.of(here.terrain.slopes[..strip.cell_count()])
+    Scores.add(Both { weak, strong }, here.unlisted_soils, signs)
     visit(strip, here)
   }
 }
