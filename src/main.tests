@@ -414,3 +414,26 @@ test "one slope of 2 degrees is enough, even where the soil is missing" with sce
     expect run_command(paths_command) == CommandResult { stdout: flat_report }
   })
 }
+
+const no_path_refusal = "paths.asc: it has no path, as every cell is 0 or missing"
+
+test "a grid of paths that has no path is refused" with scenarios {
+  (cells, mark) = each(
+    ("0 0 255\n0 255 0", "255"),
+    ("0 0 0\n0 0 0", "-9999"),
+    ("nan nan nan\nnan nan nan", "-9999"),
+  )
+  with_three_paths(() => {
+    write_grid("paths.asc", cells, mark)
+    expect run_command(paths_command) == refusal(no_path_refusal)
+  })
+}
+
+test "one cell of a path is enough, even on unknown ground, and flat ground is accepted"
+    with scenarios {
+  with_three_paths(() => {
+    write_grid("slope.asc", "0 0 0\n0 0 -9999")
+    write_grid("paths.asc", "0 0 0\n0 0 4")
+    expect run_command(paths_command) == CommandResult { stdout: flat_report }
+  })
+}
