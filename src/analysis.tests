@@ -72,22 +72,28 @@ fn any_sound_model() -> Model {
   }
 }
 
-// Words that are all `usual`, but for up to two, which may be at either end.
-fn any_words_with_exceptions(count: Size, usual: [Text], exceptions: [Text]) -> List<Text> {
+// Words that are `usual` or missing, but for any one `exception`, which may be at either end.
+fn any_words_but_one(count: Size, usual: [Text], exception: Text?) -> List<Text> {
   var words = any_words(count, () => sim.one_of(usual))
-  for _ in 0..Sim.below(3) {
-    words[sim.one_of([0, count - 1, Sim.below(count)])] = sim.one_of(exceptions)
-  }
-
+  if exception is some(word) { words[sim.one_of([0, count - 1, Sim.below(count)])] = word }
   words
 }
 
-// A study that's mistaken, or is only a cell or two from it.
-fn any_doubtful_model() -> Model {
-  var made = any_model()
+// Each kind of study that's mistaken, or is only a cell from it.
+fn each_doubtful_model() -> Model {
+  var made = any_sound_model()
   count = made.slopes.size
-  usual: List<Text> = sim.one_of([["0"], ["-9999"], ["0", "0.7854", "1.5707963705062866211"]])
-  made.slopes = any_words_with_exceptions(count, usual, ["0.001", "1.999999", "2", "35"])
+  empty: List<Text> = sim.one_of([["0", "0.0"], ["-9999"]])
+  gentle: List<Text> = ["0", "0.7854", "1.5707963705062866211", "1.999999"]
+  match each(0..6) {
+    0 => made.slopes = any_words_but_one(count, empty, none)
+    1 => made.slopes = any_words_but_one(count, empty, sim.one_of(["0.001", "1.999999"]))
+    2 => made.slopes = any_words_but_one(count, gentle, none)
+    3 => made.slopes = any_words_but_one(count, gentle, sim.one_of(["2", "35"]))
+    4 => made.paths = any_words_but_one(count, empty, none)
+    else => made.paths = any_words_but_one(count, empty, sim.one_of(["1", "4294967294"]))
+  }
+
   made
 }
 
@@ -133,7 +139,7 @@ test "a run saves what the plain version would" (asked_for: Assumption?, _round:
 
 test "just the mistaken studies are refused, and they leave the earlier results" (_round: u8)
     with scenarios {
-  (earlier, made) = (any_sound_model(), any_doubtful_model())
+  (earlier, made) = (any_sound_model(), each_doubtful_model())
   with_tool(each(:quickly, :carefully), () => {
     expect run_command(write_study(earlier)).exit_code == 0
     expect run_command(write_study(made)).exit_code == Int(made.is_mistaken())
