@@ -18,7 +18,7 @@ None. The owner has settled these:
 4. The rainfall given for a cell is the one at which its weight just matches its friction and cohesion, at the slope that it's judged at. No slope is in a safer class than a gentler one.
 5. No path is left off the list, or listed below one that takes more rain to fail.
 6. Damaged or misaligned input is refused, and no input is ever overwritten.
-7. A study with a depth over 50 m or slopes in radians is refused, from a file or a pipe, and leaves the output folder as it was.
+7. A study with a depth over 50 m, slopes in radians or a grid of paths that has no path is refused, from a file or a pipe, and leaves the output folder as it was.
 
 ## Other rules that a user would notice
 - A drainage area below one cell's area counts as one cell's, since a ridge catches its own rain.

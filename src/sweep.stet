@@ -104,7 +104,7 @@ fn each_strip<E>(inputs: Study, count: Size, visit: fn(Strip, Ground) fails E | 
     here.solve(strip, inputs.soils.strengths)
     weak = fit.of(here.solved.weak.bands, here.slides)
     strong = fit.of(here.solved.strong.bands, here.slides)
-    signs = Signs.of(here.terrain.slopes[..strip.cell_count()])
+    signs = Signs.of(here.terrain.slopes[..strip.cell_count()], here.paths)
     Scores.add(Both { weak, strong }, here.unlisted_soils, signs)
     visit(strip, here)
   }
