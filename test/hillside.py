@@ -1,7 +1,7 @@
 #!/usr/bin/env python3
 """Runs the built program, $PROGRAM, on the example hillside, and checks each cell by the textbook's
 formula. Then it tiles the hillside N by N times (10, or the argument), and expects the same map.
-The lists and the pictures are checked against the saved grids."""
+The lists and the pictures are checked against the saved grids. Mistaken exports have to be refused."""
 import csv
 import math
 import os
@@ -180,6 +180,35 @@ def check_linked_inputs():
         assert ran.returncode == 1 and contents("small/out") == before
 
 
+def check_mistakes(folder):
+    """Each is refused from a file or a pipe, and leaves any folder as it was. A last cell that
+    rules it out is enough."""
+    def run_with(name, text, out, is_piped):
+        Path("mistaken.asc").write_text(text)
+        source = "/dev/stdin" if is_piped else "mistaken.asc"
+        options = [f"--{other}={folder}/{other}.asc" for other in GRIDS if other != name]
+        command = [os.environ["PROGRAM"], *options, f"--{name}={source}", "--soil-table=small/soils.csv"]
+        return source, subprocess.run([*command, f"--out={out}"], input=text, capture_output=True, text=True)
+
+    before = contents(f"{folder}/out")
+    for name, usual, mistaken, sound, hint in [
+        ("depth", "50", "99", "50", "check for centimetres or an undeclared NODATA_value"),
+        ("slope", "0.5236", "1.99", "2", "radians"),
+        ("slope", "0", "0.01", "0", "radians"),
+        ("paths", "0", NO_DATA, "7", "no path"),
+    ]:
+        header = Path(f"{folder}/{name}.asc").read_text().split(maxsplit=12)[:12]
+        all_but_last = ("{} {}\n" * 6).format(*header) + f"{usual} " * (int(header[1]) * int(header[3]) - 1)
+        for is_piped in (False, True):
+            for out in (f"{folder}/out", "refused", "refused/deeper"):
+                source, ran = run_with(name, f"{all_but_last}{mistaken}\n", out, is_piped)
+                assert (ran.returncode, ran.stdout) == (1, ""), ran
+                assert ran.stderr.startswith(f"slope-rain: {source}: ") and hint in ran.stderr, ran
+                assert contents(f"{folder}/out") == before and not Path("refused").exists(), ran
+            _, ran = run_with(name, f"{all_but_last}{sound}\n", "accepted", is_piped)
+            assert ran.returncode == 0, ran
+
+
 def contents(folder):
     return {file.name: file.read_bytes() for file in Path(folder).iterdir()}
 
@@ -220,3 +249,5 @@ times = int(sys.argv[1]) if len(sys.argv) > 1 else 10
 check_large(times)
 check_shrunk_picture(times)
 check_blocks(times, rains_under_both)
+check_mistakes("small")
+check_mistakes("large")
