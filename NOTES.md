@@ -1,7 +1,9 @@
 # Notes
 
 ## Open questions
-None. The owner has settled these:
+- **Does the 5 mm to spare apply to the limit of 100 cell widths?** It's taken not to. With 5 m cells, a reach of 500 is accepted, and 500.001 is refused.
+
+The owner has settled these:
 - **The model** is the infinite slope with steady seepage and cohesion (SHALSTAB, after Montgomery and Dietrich). It finds where a slide starts, and not where its debris goes.
 - **Paths are optional.** The list ranks paths if a grid of them is given, and square blocks of hillside otherwise.
 - **A depth of 0 is unknown,** whether it's bare rock or a gap.
@@ -18,7 +20,10 @@ None. The owner has settled these:
 4. The rainfall given for a cell is the one at which its weight just matches its friction and cohesion, at the slope that it's judged at. No slope is in a safer class than a gentler one.
 5. No path is left off the list, or listed below one that takes more rain to fail.
 6. Damaged or misaligned input is refused, and no input is ever overwritten.
-7. A study with a depth over 50 m, slopes in radians or a grid of paths that has no path is refused, from a file or a pipe, and leaves the output folder as it was.
+7. A study with a depth over 50 m, slopes in radians or a grid of paths that has no path is refused, from a file or a pipe, and leaves the output folder as it was. So is a reach of over 100 cell widths.
+8. With `--reach`, a path is just as urgent as the worst cell within its reach, whatever other paths are near. So a wider reach never makes a path safer.
+9. A path with unknown ground within reach is never shown as always stable. Ground beyond the grid's edge is unknown.
+10. A reach changes neither grid, nor the fit, nor the choice of assumption. A run without one pays nothing for it, in time or memory.
 
 ## Other rules that a user would notice
 - A drainage area below one cell's area counts as one cell's, since a ridge catches its own rain.
@@ -31,7 +36,10 @@ None. The owner has settled these:
 - A soil with neither cohesion nor friction is always unstable, even on flat ground.
 - Unknown cells, and cells where nobody looked for slides, are left out of the fit. It counts cells, so a large slide weighs more than a small one.
 - Blocks are numbered from 1, row by row from the north-west. One that's always stable under both assumptions is left off the list. Such a path is listed last, and gets no marker on the map.
-- The list rounds rainfall down to 0.01 mm/day. If a site is stable under the chosen assumption, its coordinates are those of its worst cell under the other.
+- The list rounds rainfall down to 0.01 mm/day. If a site is stable under the chosen assumption, its coordinates are those of its worst cell under the other. With a reach, its distance and where to stand go by that cell too.
+- With a reach, cells are equally bad only if their rainfalls are the same before rounding. A path gets no marker only if all of its ground is always stable under both assumptions.
+- A reach that's just on a limit, as it's written in decimals, is within it: 9.995 takes in a cell 10 m away, and 29 is accepted for cells of 0.29 m.
+- The warning about a reach of less than a cell is given only by a run that succeeds.
 - A grid of over 1200 cells a side is shrunk for the picture, and each tile, of 2 by 2 pixels, shows its most urgent cell. A path or a slide never covers a whole tile. A rank's marker does.
 - Once its inputs are accepted, a run removes the folder's earlier results, and saves report.txt last. A folder without it is incomplete.
 - Until then it writes hidden drafts there, and keeps other runs waiting. A run that's killed may leave those, which the next one removes, or a new, empty folder.
