@@ -1,0 +1,65 @@
+// Which cells are within reach of a path. Rows and columns go on beyond the grid's edges.
+import ./invalid { Invalid }
+
+pub type Metres = F64 where 0.0 <= it <= F64.max_value(), "has to be a number of metres, 0 or more"
+
+const most_cells = 100
+const spare_metres = 0.005
+
+// Floats round decimals, so that 100 times 0.29 is under 29. This makes up for just that.
+const rounding = 1.0 + 1e-14
+
+// Some cells of one row, from the column `left` up to `right`.
+pub data Span { left: Int, right: Int }
+
+// Some of a path's own cells.
+pub data Stretch { row: Int, left: Int, right: Int } where left < right
+
+pub type Reach {
+  pub readonly metres: F64,
+  most_squared: Size,       // the square of the longest distance, in cells
+  half_widths: List<Size>,  // how many columns it reaches to each side, by the rows between
+}
+
+pub fn Reach.new(metres: Metres, cell_width: F64) -> Reach {
+  if metres > F64(most_cells) * cell_width * rounding {
+    fail Invalid { message: "--reach can be at most {most_cells} cells, each of {cell_width} m" }
+  }
+
+  cells = (metres + spare_metres) / cell_width * rounding
+  most_squared = (cells * cells).floor().to_int() else panic("a cell has a width")
+  Reach {
+    metres: metres.abs(),  // It may be -0.
+    most_squared,
+    half_widths: List.filled_by(most_squared.isqrt() + 1, y => (most_squared - y * y).isqrt()),
+  }
+}
+
+// How many rows it reaches to the north, and to the south.
+pub fn Reach.rows(self) -> Int { @half_widths.size - 1 }
+
+// Replaces the spans with the cells of a row that are within reach of any of the stretches. They go
+// from west to east, and no cell is in two of them.
+pub fn Reach.find_spans(self, stretches: [Stretch], row: Int, edit spans: List<Span>) {
+  spans.clear()
+  for stretch in stretches {
+    half_width = @half_widths.get((stretch.row - row).abs()) else continue
+    add(edit spans, Span { left: stretch.left - half_width, right: stretch.right + half_width })
+  }
+
+  // Most paths cross a row once, and have one span by now.
+  if spans.size > 1 {
+    unjoined = spans.sorted_by(span => span.left)
+    spans.clear()
+    for span in unjoined { add(edit spans, span) }
+  }
+}
+
+// Joins the span to the last one, if they touch.
+inline fn add(edit spans: List<Span>, span: Span) {
+  if edit spans.last() is some(last) and span.left <= last.right and last.left <= span.right {
+    last = Span { left: min(last.left, span.left), right: max(last.right, span.right) }
+  } else {
+    spans.push(span)
+  }
+}
