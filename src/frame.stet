@@ -18,9 +18,11 @@ pub fn Frame.east(self) -> F64 { @west + F64(@columns) * @cell_width }
 pub fn Frame.north(self) -> F64 { @south + F64(@rows) * @cell_width }
 
 // The easting and northing of the middle of a cell.
-pub fn Frame.center(self, cell: Int) -> (F64, F64) {
-  (column, row) = (F64(cell % @columns), F64(cell / @columns))
-  (@west + (column + 0.5) * @cell_width, @north() - (row + 0.5) * @cell_width)
+pub fn Frame.center(self, cell: Int) -> (F64, F64) { @center_at(cell / @columns, cell % @columns) }
+
+// The row and column may be beyond the grid's edges.
+pub fn Frame.center_at(self, row: Int, column: Int) -> (F64, F64) {
+  (@west + (F64(column) + 0.5) * @cell_width, @north() - (F64(row) + 0.5) * @cell_width)
 }
 
 // Programs round coordinates differently, so edges may differ by a hundredth of a cell.

@@ -7,14 +7,18 @@ import ./threshold { Class, Threshold }
 const later_headings = "class,weak_class,weak_mm_day,strong_class,strong_mm_day,"
   + "easting,northing,cells,cells_in_worst_band,unknown_cells,past_slide_cells"
 
-// A row has 3 classes, 6 whole numbers, 2 rains of up to 42 bytes and 2 coordinates of up to 313.
-const max_row_bytes = 1024
+const reach_headings = ",distance_m,path_easting,path_northing,under_class,under_mm_day"
+
+// A row has up to 4 classes, 6 whole numbers, a distance, 3 rains of up to 42 bytes and 4
+// coordinates of up to 313.
+const max_row_bytes = 2048
 
 // Each class's name and a comma, padded to 16 bytes.
 const class_names: List<u8> = Class.all.flat_map(class => "{class.name},".pad_end(16).into_bytes())
 
-pub fn headings(has_paths: Bool) -> Text {
-  "rank,{if has_paths { "path" } else { "block" }},{later_headings}\n"
+pub fn headings(has_paths: Bool, has_reach: Bool) -> Text {
+  site = if has_paths { "path" } else { "block" }
+  "rank,{site},{later_headings}{if has_reach { reach_headings } else { "" }}\n"
 }
 
 // The text of some of the list's rows. Each `add` method writes one column and a comma.
@@ -48,7 +52,7 @@ pub fn Rows.spell(edit self, piles: [Pile], assumption: Assumption, whole: Frame
     for at, entry in ranked {
       invariant identical(@entries, before + ranked[..at])
 
-      if @bytes.size - @size < max_row_bytes { @bytes.grow_by(64 * max_row_bytes, 0) }
+      if @bytes.size - @size < max_row_bytes { @bytes.grow_by(32 * max_row_bytes, 0) }
       @add_row(pile.first_rank + at, entry, assumption, whole)
     }
   }
@@ -67,14 +71,26 @@ fn Rows.add_row(edit self, rank: Int, entry: Entry, assumption: Assumption, whol
     @add_rain(worst)
   }
 
-  (easting, northing) = whole.center(entry.cell)
-  @add_two_places(easting)
-  @add_two_places(northing)
+  row = entry.cell / whole.columns + (entry.beside?.south else 0)
+  column = entry.cell % whole.columns + (entry.beside?.east else 0)
+  @add_point(whole.center_at(row, column))
   for count in [entry.cells, entry.cells_in_band, entry.unknown_cells, entry.slide_cells] {
     @add_whole(count)
   }
 
+  if entry.beside is some(beside) {
+    @add_two_places(F64(entry.distance_squared()).sqrt() * whole.cell_width)
+    @add_point(whole.center(entry.cell))
+    @add_class(beside.under.class())
+    @add_rain(beside.under)
+  }
+
   @bytes[@size - 1] = '\n'
+}
+
+inline fn Rows.add_point(edit self, point: (F64, F64)) {
+  @add_two_places(point.0)
+  @add_two_places(point.1)
 }
 
 fn Rows.add_text(edit self, text: Str) {

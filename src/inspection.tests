@@ -1,4 +1,5 @@
 import sim
+import ./ranking { Beside }
 
 fn written(add: fn(edit Rows)) -> Text {
   var row = Rows()
@@ -35,4 +36,27 @@ test "the longest row fits" {
 
   whole = Frame { columns: 1, rows: 1, west: far, south: far, cell_width: 1.0 }
   expect written((edit row) => row.add_row(most, entry, :weak, whole)).ends_with(",{most}\n")
+
+  reaching = Entry { ..entry, beside: Beside { south: -100, east: 0, under: worst } }
+  expect written((edit row) => row.add_row(most, reaching, :weak, whole))
+    .ends_with(",rain_dependent,{F64(worst.rain).to_fixed(2)}\n")
+}
+
+test "a row gives where to look, even beyond the edge, and then where to stand" {
+  entry = Entry {
+    id: 7,
+    worst: Threshold { rain: 42.019 },
+    other: threshold.unknown,
+    cell: 4,
+    cells: 21,
+    cells_in_band: 2,
+    unknown_cells: 9,
+    slide_cells: 1,
+    beside: Beside { south: 1, east: -2, under: Threshold { rain: 99.999 } },
+  }
+
+  whole = Frame { columns: 3, rows: 2, west: 0.0, south: 100.0, cell_width: 3.0 }
+  expect written((edit row) => row.add_row(1, entry, :strong, whole))
+    == "1,7,rain_dependent,unknown,,rain_dependent,42.01,-1.50,98.50,21,2,9,1,"
+      + "6.71,4.50,101.50,rain_dependent,99.99\n"
 }

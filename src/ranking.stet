@@ -12,22 +12,37 @@ pub data Entry {
   id: Whole,
   worst: Threshold,
   other: Threshold,  // its worst cell under the other assumption
-  cell: Whole,       // where to look
+  cell: Whole,       // where to stand
   cells: Whole,
   cells_in_band: Whole,
   unknown_cells: Whole,
   slide_cells: Whole,
+  beside: Beside? = none,
+}
+
+// What it adds for a path that's judged by the ground within reach: how many cells to the south and
+// east to look, from where to stand, and the worst of the path's own cells.
+pub data Beside { south: i8, east: i8, under: Threshold }
+
+// The square of the distance to look, in cells.
+pub inline fn Entry.distance_squared(self) -> Int {
+  Beside { south, east, .. } = @beside else return 0
+  Int(south) * Int(south) + Int(east) * Int(east)
 }
 
 pub fn Entry.needs_inspection(self) -> Bool {
   not (@worst.class() is :always_stable and @other.class() is :always_stable)
 }
 
-// The sites that take the least rain come first. Ties go by the other assumption, then by how much
-// ground is in the worst band, and then by how much has slid before.
+// The sites that take the least rain come first. Ties go by the other assumption, then by the
+// distance, then by how much ground is in the worst band, and then by how much has slid before.
 pub spec fn Entry.may_precede(self, later: Entry) -> Bool {
   if @worst.urgency() != later.worst.urgency() { return @worst.urgency() < later.worst.urgency() }
   if @other.urgency() != later.other.urgency() { return @other.urgency() < later.other.urgency() }
+  if @distance_squared() != later.distance_squared() {
+    return @distance_squared() < later.distance_squared()
+  }
+
   if @cells_in_band != later.cells_in_band { return @cells_in_band > later.cells_in_band }
   @slide_cells >= later.slide_cells
 }
@@ -54,6 +69,7 @@ pub fn rank(edit entries: List<Entry>) {
     entry => (
       entry.worst.urgency(),
       entry.other.urgency(),
+      entry.distance_squared(),
       -entry.cells_in_band,
       -entry.slide_cells,
       entry.id,
@@ -80,7 +96,13 @@ spec fn packed(entry: Entry) -> [u8] {
     + leb128.encoding(entry.cells)
     + leb128.encoding(entry.cells_in_band)
     + leb128.encoding(entry.unknown_cells)
-    + leb128.encoding(entry.slide_cells)
+    + packed_end(entry.slide_cells, entry.beside)
+}
+
+// The last count's lowest bit says whether more follows, so a block spends no byte on that.
+spec fn packed_end(count: Whole, beside: Beside?) -> [u8] {
+  Beside { south, east, under } = beside else return leb128.encoding(2 * count)
+  leb128.encoding(2 * count + 1) + under.rain.bits().le_bytes() + [u8.wrap(south), u8.wrap(east)]
 }
 
 fn Pile.add(edit self, entry: Entry) {
@@ -103,7 +125,17 @@ inline fn pack(entry: Entry, edit bytes: List<u8>) {
   leb128.put(edit bytes, u64(entry.cells))
   leb128.put(edit bytes, u64(entry.cells_in_band))
   leb128.put(edit bytes, u64(entry.unknown_cells))
-  leb128.put(edit bytes, u64(entry.slide_cells))
+  pack_end(entry.slide_cells, entry.beside, edit bytes)
+}
+
+inline fn pack_end(count: Whole, beside: Beside?, edit bytes: List<u8>) {
+  claim bytes == old bytes + packed_end(count, beside)
+
+  leb128.put(edit bytes, 2 * u64(count) + u64(Int(beside is not none)))
+  Beside { south, east, under } = beside else return
+  bytes.put_le32(under.rain.bits())
+  bytes.push(u8.wrap(south))
+  bytes.push(u8.wrap(east))
 }
 
 // Reads the entry at `at`, and moves `at` past it. Only the proof sees `expected`.
@@ -112,16 +144,29 @@ inline fn unpack(bytes: [u8], edit at: Int, expected: ProofOnly<Entry>) -> Entry
 
   claim identical(result, expected) and at == old at + packed(expected).size
 
-  Entry {
-    worst: unpack_threshold(bytes, edit at, proof_only(expected.worst)),
-    other: unpack_threshold(bytes, edit at, proof_only(expected.other)),
-    id: unpack_whole(bytes, edit at, proof_only(expected.id)),
-    cell: unpack_whole(bytes, edit at, proof_only(expected.cell)),
-    cells: unpack_whole(bytes, edit at, proof_only(expected.cells)),
-    cells_in_band: unpack_whole(bytes, edit at, proof_only(expected.cells_in_band)),
-    unknown_cells: unpack_whole(bytes, edit at, proof_only(expected.unknown_cells)),
-    slide_cells: unpack_whole(bytes, edit at, proof_only(expected.slide_cells)),
-  }
+  worst = unpack_threshold(bytes, edit at, proof_only(expected.worst))
+  other = unpack_threshold(bytes, edit at, proof_only(expected.other))
+  id = unpack_whole(bytes, edit at, proof_only(expected.id))
+  cell = unpack_whole(bytes, edit at, proof_only(expected.cell))
+  cells = unpack_whole(bytes, edit at, proof_only(expected.cells))
+  cells_in_band = unpack_whole(bytes, edit at, proof_only(expected.cells_in_band))
+  unknown_cells = unpack_whole(bytes, edit at, proof_only(expected.unknown_cells))
+  (slide_cells, beside) = unpack_end(bytes, edit at, expected)
+  Entry { id, worst, other, cell, cells, cells_in_band, unknown_cells, slide_cells, beside }
+}
+
+inline fn unpack_end(bytes: [u8], edit at: Int, expected: ProofOnly<Entry>) -> (Whole, Beside?) {
+  proved require appears_at(bytes, packed_end(expected.slide_cells, expected.beside), at)
+
+  claim result.0 == expected.slide_cells and identical(result.1, expected.beside)
+  claim at == old at + packed_end(expected.slide_cells, expected.beside).size
+
+  flagged = leb128.read(bytes, edit at) else panic("an entry has six numbers")
+  if flagged % 2 == 0 { return (Int(flagged / 2), none) }
+  under =
+    unpack_threshold(bytes, edit at, proof_only(expected.beside?.under else threshold.unknown))
+  at += 2
+  (Int(flagged / 2), Beside { south: i8.wrap(bytes[at - 2]), east: i8.wrap(bytes[at - 1]), under })
 }
 
 inline fn unpack_threshold(bytes: [u8], edit at: Int, expected: ProofOnly<Threshold>) -> Threshold {
@@ -252,10 +297,11 @@ pub fn top(piles: [Pile], count: Size) -> List<Entry> {
 // A pile with a lower number has only entries that rank higher. Many sites have no rainfall to set
 // them apart, so those are spread over piles by the ways that ties are broken.
 fn pile_number(entry: Entry) -> Int {
-  by_worst = coarse_urgency(entry.worst) << 24
+  by_worst = coarse_urgency(entry.worst) << 25
   if entry.worst.class() is :rain_dependent { return by_worst }
-  by_both = by_worst + (coarse_urgency(entry.other) << 8)
+  by_both = by_worst + (coarse_urgency(entry.other) << 9)
   if entry.other.class() is :rain_dependent { return by_both }
+  if entry.distance_squared() > 0 { return by_both + 256 }
   by_both + 255 - min(entry.cells_in_band, 255)
 }
 

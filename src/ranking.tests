@@ -20,6 +20,12 @@ fn any_threshold() -> Threshold {
 
 fn any_count() -> Int { sim.one_of([0, 1, 127, 128, 254, 255, 256, 1 << 40]) }
 
+fn any_beside() -> Beside? {
+  if Sim.below(3) == 0 { return none }
+  offsets: [i8; 6] = [0, 0, 1, -1, 100, -100]
+  Beside { south: sim.one_of(offsets), east: sim.one_of(offsets), under: any_threshold() }
+}
+
 test "the piles, one after another, are the whole list in order" (size: u8) {
   var entries = List.filled_by(size, id => Entry {
     id,
@@ -30,6 +36,7 @@ test "the piles, one after another, are the whole list in order" (size: u8) {
     cells_in_band: any_count(),
     unknown_cells: any_count(),
     slide_cells: any_count(),
+    beside: any_beside(),
   })
 
   var unordered = Piles()
@@ -43,4 +50,30 @@ test "the piles, one after another, are the whole list in order" (size: u8) {
   for pile in piles {
     expect pile.ranked()[0].id == entries[pile.first_rank - 1].id
   }
+}
+
+test "the distance breaks a tie after the other assumption, and before the counts" {
+  worst = each(threshold.always_unstable, Threshold { rain: 42.0 })
+  var unordered = Piles()
+  for id, (other, south, east, count) in [
+    (threshold.unknown, 100, 0, 1),
+    (threshold.always_stable, 0, 0, 1),
+    (threshold.always_stable, -3, 4, 3),
+    (threshold.always_stable, 0, -5, 2),
+    (threshold.always_stable, 1, 5, 300),
+  ] {
+    unordered.add(Entry {
+      id: 9 - id,
+      worst,
+      other,
+      cell: 0,
+      cells: count,
+      cells_in_band: count,
+      unknown_cells: 0,
+      slide_cells: count,
+      beside: Beside { south: i8(south), east: i8(east), under: worst },
+    })
+  }
+
+  expect top(unordered.in_order(), 5).map(entry => entry.id) == [9, 8, 7, 6, 5]
 }

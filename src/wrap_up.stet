@@ -27,7 +27,8 @@ pub fn run(
   whole = inputs.plan.frame
   batches = ranking.in_batches(totals.piles, inputs.sizes.batch_rows)
   outputs.remove(folder, :report)
-  start = drafts.list.write_at(0, inspection.headings(has_paths: inputs.block is none))
+  start =
+    drafts.list.write_at(0, inspection.headings(has_paths: inputs.block is none, has_reach: false))
   workers = min(min(cores.count(), batches.size + 1), cores.most_threads - Chore.all.size)
   with Turns = Rota(inputs.sizes.polls) {
     cores.each(workers + Chore.all.size, core => {
