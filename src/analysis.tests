@@ -115,6 +115,7 @@ fn write_study(made: Model) -> Text {
     write_file("{name}.asc", made.frame.header(mark) + words.join(blank).replace("-9999", mark))
   }
 
+  if made.reach is some(metres) { return command + " --paths paths.asc --reach {metres}" }
   command + if made.paths is none { " --block {made.block}" } else { " --paths paths.asc" }
 }
 
@@ -130,6 +131,39 @@ fn saved_results() -> Results? {
 test "a run saves what the plain version would" (asked_for: Assumption?, _round: u8)
     with scenarios {
   made = any_sound_model()
+  with_tool(each(:quickly, :carefully), () => {
+    assume = if asked_for is some(assumption) { " --assume {assumption.name}" } else { "" }
+    expect run_command(write_study(made) + assume).exit_code == 0
+    expect saved_results() == made.results(asked_for)
+  })
+}
+
+// Paths are scattered or in stretches, on ground that's mixed, or has few kinds of cell and so has
+// many ties. The longest reach is more than a strip's rows, and some grids' width or height.
+fn any_model_with_reach() -> Model {
+  var made = any_sound_model()
+  count = made.slopes.size
+  numbers: List<Text> = ["1", "2", "3", "17.0", "4294967294"]
+  var paths: List<Text> = if Sim.below(2) == 0 {
+    any_words(count, () => if Sim.below(2) == 0 { "0" } else { sim.one_of(numbers) })
+  } else {
+    List.filled(count, "0")
+  }
+
+  for _ in 0..1 + Sim.below(9) { paths[Sim.below(count)] = sim.one_of(numbers) }
+  if Sim.below(3) > 0 {
+    rare: List<Text> = sim.one_of([["50"], ["20", "31"], ["nan"], ["20", "31", "50", "nan"]])
+    made.slopes = List.filled_by(count, _ => if Sim.below(9) == 0 { sim.one_of(rare) } else { "5" })
+    made.slopes[Sim.below(count)] = "5"
+    (made.depths, made.areas) = (List.filled(count, "1.5"), List.filled(count, "400"))
+    made.soils = List.filled(count, "1")
+  }
+
+  Model { ..made, paths, reach: sim.one_of([0.0, 2.0, 2.5, 2.5, 3.54, 5.0, 5.6, 7.5, 12.5, 21.0]) }
+}
+
+test "so does a run with a reach" (asked_for: Assumption?, _round: u8) with scenarios {
+  made = any_model_with_reach()
   with_tool(each(:quickly, :carefully), () => {
     assume = if asked_for is some(assumption) { " --assume {assumption.name}" } else { "" }
     expect run_command(write_study(made) + assume).exit_code == 0

@@ -155,7 +155,7 @@ inline fn Cutter.count_slides(edit self, strip: Strip, here: Ground) {
   strip.each_stretch(
     here.slides,
     survey => survey is :slide,
-    (row, left, right) => {
+    (_, row, left, right) => {
       each_square(left, right, side, (x, start, end) => {
         @pieces[row / side * across + x + 1 - first_id].site.slide_cells += end - start
       })

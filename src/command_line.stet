@@ -1,5 +1,6 @@
 import cli
 import ./frame { Side }
+import ./reach { Metres }
 import ./soils { Assumption }
 
 // Finds the steady rainfall that would tip each cell of a hillside, and compares it with past
@@ -13,11 +14,12 @@ pub data Options {
   soil_table: cli.File,  // CSV of each soil type's weak and strong values
   out: cli.File,         // folder for the results
   paths: cli.File?,      // grid of path and stairway numbers, with 0 for none
+  reach: Metres?,        // judge each path by the ground within this many metres of it
   block: Side = 10,      // without --paths, rank squares of N by N cells
   assume: Assumption?,   // map this soil, and not the one that fits past slides better
-}
+} where reach is none or paths is not none, "--reach needs --paths"
 
-pub Options is cli.Cli { assume as "--assume" }
+pub Options is cli.Cli { reach as "--reach METRES", assume as "--assume" }
 
 pub fn Options.inputs(self) -> List<cli.File> {
   var files: List<cli.File> = [@slope, @depth, @soil, @area, @slides, @soil_table]

@@ -36,6 +36,7 @@ pub data Model {
   slides: List<Text>,
   paths: List<Text>?,
   block: Side,
+  reach: F64? = none,
 }
 
 pub data Results { report: Text, bands: Text, rain: Text, list: Text }
@@ -139,6 +140,82 @@ fn Model.list(self, solved: Both<List<Threshold>>, assumption: Assumption) -> Te
   text
 }
 
+// A row and a column, which may be beyond the grid's edges.
+type Spot = (Int, Int)
+
+fn squared_distance(a: Spot, b: Spot) -> Int { (a.0 - b.0).pow(2) + (a.1 - b.1).pow(2) }
+
+fn Model.metres_between(self, a: Spot, b: Spot) -> F64 {
+  F64(squared_distance(a, b)).sqrt() * @frame.cell_width
+}
+
+fn Model.position(self, spot: Spot) -> Int? {
+  (row, column) = spot
+  is_inside = 0 <= row < @frame.rows and 0 <= column < @frame.columns
+  if is_inside { row * @frame.columns + column } else { none }
+}
+
+fn Model.cell(self, solved: [Threshold], spot: Spot) -> Threshold {
+  if @position(spot) is some(at) { solved[at] } else { threshold.unknown }
+}
+
+fn Model.point(self, spot: Spot) -> Text {
+  easting = @frame.west + (F64(spot.1) + 0.5) * @frame.cell_width
+  northing = @frame.north() - (F64(spot.0) + 0.5) * @frame.cell_width
+  "{easting.to_fixed(2)},{northing.to_fixed(2)}"
+}
+
+// Returns each cell of a path's ground, with the path's nearest own cell.
+fn Model.ground(self, cells: [Int], metres: F64) -> List<(Spot, Spot)> {
+  own: List<Spot> = cells.map(at => (at / @frame.columns, at % @frame.columns))
+  margin = 2 + ((metres / @frame.cell_width).to_int() else panic("the reach is short"))
+  var found = List<(Spot, Spot)>()
+  for row in -margin..@frame.rows + margin {
+    for column in -margin..@frame.columns + margin {
+      spot = (row, column)
+      nearest = own.min_by(each => (squared_distance(each, spot), each)) else panic("it has cells")
+      if @metres_between(nearest, spot) <= metres + 0.005 { found.push((spot, nearest)) }
+    }
+  }
+
+  found
+}
+
+fn Model.worst_in(self, ground: [(Spot, Spot)], solved: [Threshold]) -> (Spot, Spot) {
+  ground.min_by(((spot, own)) => (@cell(solved, spot).urgency(), squared_distance(spot, own), spot))
+    else panic("a path reaches its own cells")
+}
+
+fn Model.list_within(
+  self,
+  metres: F64,
+  solved: Both<List<Threshold>>,
+  assumption: Assumption,
+) -> Text {
+  (chosen, other) = (solved.under(assumption), solved.under(assumption.other()))
+  var rows = List<((F64, F64, Int, Int, Int, Int), Text)>()
+  for id, cells in @sites() {
+    ground = @ground(cells, metres)
+    weak = @cell(solved.weak, @worst_in(ground, solved.weak).0)
+    strong = @cell(solved.strong, @worst_in(ground, solved.strong).0)
+    (worst, other_worst) = if assumption is :weak { (weak, strong) } else { (strong, weak) }
+    (spot, own) = @worst_in(ground, if worst.class() is :always_stable { other } else { chosen })
+    in_band = ground.count(((cell, _)) => @cell(chosen, cell).band() == worst.band())
+    unknown = ground.count(((cell, _)) => @cell(chosen, cell).class() is :unknown)
+    slid = ground.count(((cell, _)) => @position(cell) is some(at) and @survey(at) is :slide)
+    row = "{id},{worst.class().name},{class_and_rain(weak)},{class_and_rain(strong)},"
+      + "{@point(spot)},{ground.size},{in_band},{unknown},{slid},"
+      + "{@metres_between(spot, own).to_fixed(2)},{@point(own)},"
+      + "{class_and_rain(chosen[worst_cell(cells, chosen)])}\n"
+    distance = squared_distance(spot, own)
+    rows.push(((worst.urgency(), other_worst.urgency(), distance, -in_band, -slid, id), row))
+  }
+
+  var text = ""
+  for at, (_, row) in rows.sorted_by(row => row.0) { text.add("{at + 1},{row}") }
+  text
+}
+
 // The list has no headings.
 pub fn Model.results(self, asked_for: Assumption?) -> Results {
   solved = Both { weak: @solve(:weak), strong: @solve(:strong) }
@@ -149,6 +226,9 @@ pub fn Model.results(self, asked_for: Assumption?) -> Results {
     report: report.text(fits, choice),
     bands: @grid(chosen.map(band_code)),
     rain: @grid(chosen.map(rain_text.text)),
-    list: @list(solved, choice.assumption),
+    list: match @reach {
+      none => @list(solved, choice.assumption)
+      some(metres) => @list_within(metres, solved, choice.assumption)
+    },
   }
 }

@@ -37,13 +37,13 @@ pub fn Plan.strip(self, number: Size) -> Strip {
 
 pub fn Strip.cell_count(self) -> Size { @rows * @columns }
 
-// Cuts the runs that are wanted at the ends of rows, and passes each piece's row, first column and
-// end column in the whole grid.
+// Cuts the runs that are wanted at the ends of rows, and passes each piece's value, and its row,
+// first column and end column in the whole grid.
 pub inline fn Strip.each_stretch<T: Plain>(
   self,
   runs: [Run<T>],
   is_wanted: fn(T) -> Bool,
-  visit: fn(Int, Int, Int),
+  visit: fn(T, Int, Int, Int),
 ) {
   var row = @top, row_start = 0
   for run in runs {
@@ -52,7 +52,7 @@ pub inline fn Strip.each_stretch<T: Plain>(
     while at < run.end {
       while at >= row_start + @columns { (row, row_start) = (row + 1, row_start + @columns) }
       end = min(run.end, row_start + @columns)
-      visit(row, @left + at - row_start, @left + end - row_start)
+      visit(run.value, row, @left + at - row_start, @left + end - row_start)
       at = end
     }
   }

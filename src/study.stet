@@ -9,6 +9,7 @@ import ./grid_file { GridFile }
 import ./ground { Ground }
 import ./invalid { Invalid, in_file }
 import ./layer { Code, Layer, Survey }
+import ./reach { Reach }
 import ./runs { Run }
 import ./soils { Soils }
 import ./strips { Plan, Strip }
@@ -27,6 +28,7 @@ pub type Study {
   pub readonly plan: Plan,
   pub readonly soils: Soils,
   pub readonly block: Side?,  // This is none if the sites are paths.
+  pub readonly reach: Reach?,
   pub readonly sizes: Sizes,
   grids: Grids,
 }
@@ -99,7 +101,8 @@ fn Study.new(
 ) -> Study {
   block: Side? = if options.paths is none { options.block } else { none }
   plan = Plan(whole, sizes.strip_cells, block else 1)
-  Study { plan, soils: known, block, sizes, grids }
+  within = options.reach.map(metres => Reach(metres, whole.cell_width))
+  Study { plan, soils: known, block, reach: within, sizes, grids }
 }
 
 // One core's scratch space for reading.

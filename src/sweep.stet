@@ -12,6 +12,7 @@ import ./sites { Cutter, Piece, Sites }
 import ./soils { Assumption, Both }
 import ./strips { Plan, Strip }
 import ./study { Study }
+import ./surroundings { Surroundings }
 import ./tiles { Tiles }
 import ./turns { Rota, Turns, in_turn }
 
@@ -41,15 +42,30 @@ internal fn Scorer.finish(edit self) -> Evidence { replace(edit @evidence, Evide
 
 locked port Places = Mapper
 
-port type Mapper { assumption: Assumption, tiles: Tiles, sites: Sites }
+port type Mapper { assumption: Assumption, tiles: Tiles, judge: Judge }
+
+// Which ground a site is judged by.
+type Judge = underneath(Sites) | within_reach(Surroundings)
 
 internal fn Mapper.add(edit self, strip: Strip, here: Ground, blocks: [Piece]) {
   @tiles.add(strip, here.solved.under(@assumption).bands, here.slides, here.paths)
-  @sites.add_paths(strip, here)
-  @sites.add_blocks(blocks)
+  match edit @judge {
+    :underneath(found) => {
+      found.add_paths(strip, here)
+      found.add_blocks(blocks)
+    }
+    :within_reach(found) => found.add(strip, here)
+  }
 }
 
-internal fn Mapper.finish(edit self) -> (Tiles, List<Pile>) { (@tiles, @sites.finish()) }
+internal fn Mapper.finish(edit self) -> (Tiles, List<Pile>) {
+  piles = match edit @judge {
+    :underneath(found) => found.finish()
+    :within_reach(found) => found.finish()
+  }
+
+  (@tiles, piles)
+}
 
 // Solves the first `count` strips, just for their evidence.
 pub fn scout(inputs: Study, count: Size) -> Evidence {
@@ -61,7 +77,13 @@ pub fn scout(inputs: Study, count: Size) -> Evidence {
 
 // Solves every strip, and writes the two grids under one assumption.
 pub fn map(inputs: Study, assumption: Assumption, drafts: Drafts) -> Totals {
-  mapper = Mapper { assumption, tiles: Tiles(inputs.plan.frame), sites: Sites(assumption) }
+  whole = inputs.plan.frame
+  judge: Judge = match inputs.reach {
+    none => :underneath(Sites(assumption))
+    some(within) => :within_reach(Surroundings(whole, assumption, within))
+  }
+
+  mapper = Mapper { assumption, tiles: Tiles(whole), judge }
   with Turns = Rota(inputs.sizes.polls), Scores = Scorer {}, Places = mapper {
     cores.each(min(cores.count(), inputs.plan.count()), _ => map_strips(inputs, assumption, drafts))
     (tiles, piles) = Places.finish()

@@ -114,10 +114,14 @@ inline fn Tiles.add_marks(edit self, strip: Strip, slides: [Run<Survey>], paths:
   strip.each_stretch(
     slides,
     survey => survey is :slide,
-    (row, left, right) => { @mark(row, left, right, slide_bit) },
+    (_, row, left, right) => { @mark(row, left, right, slide_bit) },
   )
 
-  strip.each_stretch(paths, layer.is_path, (row, left, right) => @mark(row, left, right, path_bit))
+  strip.each_stretch(
+    paths,
+    layer.is_path,
+    (_, row, left, right) => @mark(row, left, right, path_bit),
+  )
 }
 
 fn Tiles.add_bands(edit self, y: Int, left: Size, bands: [u8]) {

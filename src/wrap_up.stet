@@ -27,8 +27,10 @@ pub fn run(
   whole = inputs.plan.frame
   batches = ranking.in_batches(totals.piles, inputs.sizes.batch_rows)
   outputs.remove(folder, :report)
-  start =
-    drafts.list.write_at(0, inspection.headings(has_paths: inputs.block is none, has_reach: false))
+  start = drafts.list.write_at(
+    0,
+    inspection.headings(has_paths: inputs.block is none, has_reach: inputs.reach is not none),
+  )
   workers = min(min(cores.count(), batches.size + 1), cores.most_threads - Chore.all.size)
   with Turns = Rota(inputs.sizes.polls) {
     cores.each(workers + Chore.all.size, core => {
