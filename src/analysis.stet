@@ -100,7 +100,9 @@ fn Run.save(edit self, folder: io.Folder, inputs: Study, assumption: Assumption)
 
     @warn_of_unlisted_soils(totals.evidence)
     wrap_up.run(folder, drafts, inputs, totals, assumption)
-    report.text(totals.evidence.fits, choice)
+    var text = report.text(totals.evidence.fits, choice)
+    if inputs.reach is some(within) { text.add(report.of_paths(totals.piles, within.metres)) }
+    text
   })
 }
 

@@ -216,6 +216,19 @@ fn Model.list_within(
   text
 }
 
+fn Model.count_paths(self, metres: F64, chosen: [Threshold]) -> Text {
+  paths = @sites().values()
+  under = paths.map(cells => chosen[worst_cell(cells, chosen)].band())
+  within = paths.map(cells => @cell(chosen, @worst_in(@ground(cells, metres), chosen).0).band())
+  var text = "\npaths                 under path   within reach\n"
+  for band in Band.all {
+    counts = [under, within].map(bands => "{bands.count(each => each == band)}".pad_start(15))
+    text.add("  {band.label.pad_end(15)}{counts.join("")}\n")
+  }
+
+  text + "The list ranks paths by the ground within {metres.to_fixed(2)} m.\n"
+}
+
 // The list has no headings.
 pub fn Model.results(self, asked_for: Assumption?) -> Results {
   solved = Both { weak: @solve(:weak), strong: @solve(:strong) }
@@ -223,7 +236,8 @@ pub fn Model.results(self, asked_for: Assumption?) -> Results {
   choice = fit.choose(Both { weak: fits.weak.score(), strong: fits.strong.score() }, asked_for)
   chosen = solved.under(choice.assumption)
   Results {
-    report: report.text(fits, choice),
+    report: report.text(fits, choice)
+      + (@reach.map(metres => @count_paths(metres, chosen)) else ""),
     bands: @grid(chosen.map(band_code)),
     rain: @grid(chosen.map(rain_text.text)),
     list: match @reach {

@@ -1,12 +1,32 @@
-// The table that compares the two assumptions with past slides.
+// The tables that compare the two assumptions with past slides, and count the paths.
 import ./fit { Choice, Fit }
+import ./ranking { Pile }
 import ./soils { Assumption, Both }
-import ./threshold { Band }
+import ./threshold { Band, band_count }
 
 pub fn text(fits: Both<Fit>, choice: Choice) -> Text {
   var report = ""
   for assumption in Assumption.all { report.add(section(assumption, fits.under(assumption))) }
   report + "The map and the list use {choice.assumption.name} soil, {choice.reason.text}.\n"
+}
+
+// The end of the report, if the paths were judged by the ground within reach.
+pub fn of_paths(piles: [Pile], metres: F64) -> Text {
+  var under = [0; band_count], within = [0; band_count]
+  for pile in piles {
+    for entry in pile.ranked() {
+      beside = entry.beside else panic("every path was judged with the reach")
+      under[beside.under.band().number()] += 1
+      within[entry.worst.band().number()] += 1
+    }
+  }
+
+  var lines = "\n" + line("paths", ["under path", "within reach"])
+  for at, band in Band.all {
+    lines.add(line("  {band.label}", ["{under[at]}", "{within[at]}"]))
+  }
+
+  lines + "The list ranks paths by the ground within {metres.to_fixed(2)} m.\n"
 }
 
 fn section(assumption: Assumption, tested: Fit) -> Text {
