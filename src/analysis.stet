@@ -92,7 +92,7 @@ fn choose(evidence: Evidence, asked_for: Assumption?) -> Choice {
 
 // The folder's earlier results stay unless the study is accepted, and the assumption is right.
 fn Run.save(edit self, folder: io.Folder, inputs: Study, assumption: Assumption) -> Text {
-  outputs.with_drafts(folder, drafts => {
+  saved = outputs.with_drafts(folder, drafts => {
     totals = sweep.map(inputs, assumption, drafts)
     mistakes.refuse(totals.evidence.signs, @options)
     choice = choose(totals.evidence, @options.assume)
@@ -104,6 +104,18 @@ fn Run.save(edit self, folder: io.Folder, inputs: Study, assumption: Assumption)
     if inputs.reach is some(within) { text.add(report.of_paths(totals.piles, within.metres)) }
     text
   })
+
+  warn_of_short_reach(inputs)
+  saved
+}
+
+fn warn_of_short_reach(inputs: Study) {
+  if inputs.reach is some(within) and within.is_too_short() {
+    io.print_error(
+      "slope-rain: --reach is less than a cell, of {inputs.plan.frame.cell_width} m, "
+        + "so it takes in no ground beside the paths"
+    )
+  }
 }
 
 fn Run.warn_of_unlisted_soils(edit self, evidence: Evidence) {

@@ -437,3 +437,132 @@ test "one cell of a path is enough, even on unknown ground, and flat ground is a
     expect run_command(paths_command) == CommandResult { stdout: flat_report }
   })
 }
+
+// Writes a grid of 5 m cells that are all `usual`, but for some rows and columns, counted from 0.
+fn write_spots(name: Str, size: (Int, Int), usual: Str, spots: [(Int, Int, Int)] = []) {
+  (rows, columns) = size
+  var words = List.filled(rows * columns, "{usual}")
+  for (row, column, value) in spots { words[row * columns + column] = "{value}" }
+  place = "xllcorner 284000\nyllcorner 8676000\ncellsize 5\nNODATA_value -9999"
+  cells = words.chunks(columns).map(row => row.join(" ") + "\n").join("")
+  write_file(name, "ncols {columns}\nnrows {rows}\n{place}\n{cells}")
+}
+
+// Stable ground, but for these slopes and soils. 50 degrees is always unstable, and 31 needs rain.
+fn write_hillside(
+  size: (Int, Int),
+  slopes: [(Int, Int, Int)],
+  paths: [(Int, Int, Int)],
+  soils: [(Int, Int, Int)] = [],
+) {
+  write_file("soils.csv", soil_headings + "2,19,0.5,2.5,31,36,3,6\n")
+  write_spots("slope.asc", size, "5", slopes)
+  write_spots("depth.asc", size, "1.5")
+  write_spots("soil.asc", size, "2", soils)
+  write_spots("area.asc", size, "400")
+  write_spots("slides.asc", size, "0")
+  write_spots("paths.asc", size, "0", paths)
+}
+
+// The end of the report, for paths that are all always stable underneath.
+fn paths_table(within: [Int; 9], metres: Str) -> Text {
+  """
+
+    paths                 under path   within reach
+      always unstable              0              {within[0]}
+      0-10 mm/day                  0              {within[1]}
+      10-25 mm/day                 0              {within[2]}
+      25-50 mm/day                 0              {within[3]}
+      50-100 mm/day                0              {within[4]}
+      100-200 mm/day               0              {within[5]}
+      over 200 mm/day              0              {within[6]}
+      unknown                      0              {within[7]}
+      always stable                {within.sum()}              {within[8]}
+    The list ranks paths by the ground within {metres} m.
+
+    """
+}
+
+// Expects a reach to add this to the report and to change neither grid, and returns the list.
+fn listed_within(metres: Str, ending: Str, options: Str = "", stderr: Str = "") -> List<Text> {
+  stdout = run_command(paths_command + options).stdout + ending
+  grids = (read_file("out/bands.asc"), read_file("out/rain.asc"))
+  expect run_command("{paths_command}{options} --reach {metres}")
+    == CommandResult { stdout, stderr }
+  expect read_file("out/report.txt") == stdout
+  expect (read_file("out/bands.asc"), read_file("out/rain.asc")) == grids
+  lines = (read_file("out/inspect.csv") else panic("it was saved")).lines().map(line => "{line}")
+  expect lines[0]
+    == "rank,path,{headings},distance_m,path_easting,path_northing,under_class,under_mm_day"
+  copy lines[1..]
+}
+
+test "a path is judged by a cell that's just within reach, in a straight line" with scenarios {
+  with_tool(() => {
+    write_hillside((5, 5), slopes: [(0, 2, 50)], paths: [(2, 2, 1)])
+    _ = listed_within("10", paths_table([1, 0, 0, 0, 0, 0, 0, 0, 0], "10.00"))
+    _ = listed_within("9.99", paths_table([0, 0, 0, 0, 0, 0, 0, 0, 1], "9.99"))
+    write_hillside((5, 5), slopes: [(0, 2, 50), (3, 3, 31)], paths: [(2, 2, 1)])
+    _ = listed_within("7.07", paths_table([0, 1, 0, 0, 0, 0, 0, 0, 0], "7.07"))
+  })
+}
+
+test "of two paths that share a worst cell, the nearer comes first" with scenarios {
+  with_tool(() => {
+    write_hillside((5, 7), [(2, 4, 50)], paths: [(2, 2, 1), (2, 5, 2)], soils: [(2, 3, -9999)])
+    worst = "always_unstable,always_unstable,0.00,always_unstable,0.00,284022.50,8676012.50"
+    expect listed_within("10", paths_table([2, 0, 0, 0, 0, 0, 0, 0, 0], "10.00")) == [
+      "1,2,{worst},13,1,2,0,5.00,284027.50,8676012.50,always_stable,",
+      "2,1,{worst},13,1,1,0,10.00,284012.50,8676012.50,always_stable,",
+    ]
+  })
+}
+
+test "a path near a gap or the grid's edge isn't called stable" with scenarios {
+  with_tool(() => {
+    paths = [(2, 2, 3), (5, 6, 1), (7, 2, 2), (9, 4, 4)]
+    write_hillside((11, 7), slopes: [(6, 0, 50), (10, 4, 31)], paths, soils: [(5, 2, -9999)])
+    rows =
+      listed_within("10", paths_table([0, 0, 0, 1, 0, 0, 0, 2, 1], "10.00"), " --assume strong")
+    expect rows.map(row => row[..3]) == ["1,4", "2,1", "3,2", "4,3"]
+    expect rows[1]
+      == "2,1,unknown,unknown,,unknown,,284037.50,8676027.50,13,4,4,0,"
+        + "5.00,284032.50,8676027.50,always_stable,"
+  })
+}
+
+test "a reach above 0 that takes in no neighbour runs, with a warning" with scenarios {
+  warning = "slope-rain: --reach is less than a cell, of 5 m, "
+    + "so it takes in no ground beside the paths\n"
+  stable = [0, 0, 0, 0, 0, 0, 0, 0, 1]
+  with_tool(() => {
+    write_hillside((5, 5), slopes: [(1, 2, 50)], paths: [(2, 2, 1)])
+    _ = listed_within("4", paths_table(stable, "4.00"), stderr: warning)
+    _ = listed_within("0.001", paths_table(stable, "0.00"), stderr: warning)
+    _ = listed_within("0", paths_table(stable, "0.00"))
+    _ = listed_within("4.996", paths_table([1, 0, 0, 0, 0, 0, 0, 0, 0], "5.00"))
+  })
+}
+
+test "a reach that isn't a distance, or has no paths, is a wrong command line" with scenarios {
+  with_three_paths(() => {
+    for word in ["-1", "-0.001", "nan", "inf", "1e999", "10m"] {
+      ran = run_command("{paths_command} --reach {word}")
+      expect (ran.exit_code, ran.stdout) == (2, "") and ran.stderr.contains("--reach")
+    }
+
+    expect run_command("{command} --reach {each("10", "0")}")
+      == CommandResult { exit_code: 2, stderr: "slope-rain: --reach needs --paths (see --help)\n" }
+  })
+}
+
+test "a reach of over 100 cells is refused, and leaves the earlier results" with scenarios {
+  with_tool(() => {
+    write_hillside((5, 5), slopes: [(0, 2, 50)], paths: [(2, 2, 1)])
+    earlier = run_command(paths_command + " --reach 500")
+    expect earlier.stdout.ends_with(paths_table([1, 0, 0, 0, 0, 0, 0, 0, 0], "500.00"))
+    expect run_command("{paths_command} --reach {each("500.01", "1e308")}")
+      == refusal("--reach can be at most 100 cells, each of 5 m")
+    expect read_file("out/report.txt") == earlier.stdout
+  })
+}

@@ -38,6 +38,9 @@ pub fn Reach.new(metres: Metres, cell_width: F64) -> Reach {
 // How many rows it reaches to the north, and to the south.
 pub fn Reach.rows(self) -> Int { @half_widths.size - 1 }
 
+// Whether it asks for more than a path's own cells, and gets none.
+pub fn Reach.is_too_short(self) -> Bool { @metres > 0.0 and @most_squared == 0 }
+
 // Replaces the spans with the cells of a row that are within reach of any of the stretches. They go
 // from west to east, and no cell is in two of them.
 pub fn Reach.find_spans(self, stretches: [Stretch], row: Int, edit spans: List<Span>) {
