@@ -64,7 +64,13 @@ spec fn is_inked_over(drawn: Canvas, earlier: Canvas, right: Int) -> Bool {
 // A single pixel couldn't show both a band and a mark.
 fn tile_pixels(whole: Frame) -> Int { max(max_tiles / max(whole.columns, whole.rows), 2) }
 
-pub fn draw(whole: Frame, tiles: Tiles, assumption: Assumption, ranked: [Entry]) -> Canvas {
+pub fn draw(
+  whole: Frame,
+  tiles: Tiles,
+  assumption: Assumption,
+  ranked: [Entry],
+  reach: F64? = none,
+) -> Canvas {
   claim shows_tiles(result, tiles, tile_pixels(whole), tiles.down)
 
   (across, down) = (tiles.across, tiles.down)
@@ -86,8 +92,9 @@ pub fn draw(whole: Frame, tiles: Tiles, assumption: Assumption, ranked: [Entry])
   }
 
   metres_per_pixel = whole.cell_width * F64(scale.tile_cells) / F64(scale.tile_pixels)
-  draw_legend(edit drawn, legend_left, assumption)
-  draw_scale_bar(edit drawn, legend_left, legend_height - 55, metres_per_pixel)
+  draw_legend(edit drawn, legend_left, assumption, reach)
+  bar_top = legend_height - if reach is none { 55 } else { 35 }
+  draw_scale_bar(edit drawn, legend_left, bar_top, metres_per_pixel)
   drawn
 }
 
@@ -152,7 +159,7 @@ fn draw_marker(edit drawn: Canvas, x: Int, y: Int, rank: Int) {
   drawn.write(x - width / 2 + 5, y - height / 2 + 5, label, black)
 }
 
-fn draw_legend(edit drawn: Canvas, left: Int, assumption: Assumption) {
+fn draw_legend(edit drawn: Canvas, left: Int, assumption: Assumption, reach: F64?) {
   claim is_inked_over(drawn, old drawn, left)
 
   drawn.write(left, margin, "steady rain to fail", black)
@@ -174,6 +181,10 @@ fn draw_legend(edit drawn: Canvas, left: Int, assumption: Assumption) {
   draw_marker(edit drawn, left + 12, top + 2 * line_height + 10, 1)
   for at, label in ["past slide", "path or stairway", "rank in the list"] {
     drawn.write(left + 36, top + at * line_height + 3, label, black)
+  }
+
+  if reach is some(metres) {
+    drawn.write(left, top + 3 * line_height, "reach {metres.to_fixed(2)} m", black)
   }
 }
 

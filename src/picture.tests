@@ -1,5 +1,6 @@
 import random
 import ./layer { Survey }
+import ./ranking { Beside }
 import ./runs
 import ./strips { Plan }
 import ./threshold { Threshold }
@@ -78,7 +79,7 @@ test "the legend has each band's color beside its label, and only unknown is gre
   }
 }
 
-test "a site is marked at its cell, unless it's stable under both assumptions" {
+test "a site is marked where to stand, unless it's stable under both assumptions" {
   whole = Frame { columns: 12, rows: 5, west: 0.0, south: 0.0, cell_width: 1.0 }
   other = each(threshold.unknown, threshold.always_stable)
   site = Entry {
@@ -90,11 +91,25 @@ test "a site is marked at its cell, unless it's stable under both assumptions" {
     cells_in_band: 1,
     unknown_cells: 0,
     slide_cells: 0,
+    beside: each(none, Beside { south: -2, east: 9, under: threshold.always_stable }),
   }
 
   drawn = draw(whole, Tiles(whole), :weak, [site])
   for cell in 0..whole.cell_count() {
     middle = drawn.row(margin + cell / 12 * 100 + 50)[margin + cell % 12 * 100 + 50]
     expect (middle != color(:unknown)) == (cell == site.cell and other.class() is :unknown)
+  }
+}
+
+test "the legend gives any reach in full, and clear of the scale bar" {
+  (metres, label) =
+    each((0.0, "reach 0.00 m"), (7.071, "reach 7.07 m"), (1e8, "reach 100000000.00 m"))
+  whole = Frame { columns: 1, rows: 1, west: 0.0, south: 0.0, cell_width: 1e6 }
+  drawn = draw(whole, Tiles(whole), :weak, [], metres)
+  var expected = Canvas(legend_width, letter_height + 20, white)
+  expect label.size * letter_width <= expected.width
+  expected.write(0, 5, label, black)
+  for y in 0..expected.height {
+    expect drawn.row(445 + y)[max_tiles + 2 * margin..] == expected.row(y)
   }
 }
