@@ -1,5 +1,5 @@
-"""Times programs on the study that example/make_city.py wrote, with and without its paths, and
-checks that they all write the same results: python3 time_city.py FOLDER PROGRAM..."""
+"""Times programs on the study that example/make_city.py wrote, by its paths, by blocks and with a
+reach of 25 m, and checks that they all write the same results: python3 time_city.py FOLDER PROGRAM..."""
 import hashlib
 import os
 import shutil
@@ -10,12 +10,14 @@ import time
 from pathlib import Path
 
 ROUNDS = 5
+SITES = ("paths", "blocks", "reach")
 
 
-def run(program, folder, digits, has_paths):
+def run(program, folder, digits, sites):
     """Returns the seconds that it took, those on all cores, and its most memory in MB."""
     options = [f"--{name}={folder}/{digits}/{name}.asc" for name in ("slope", "depth", "area")]
-    options += [f"--{name}={folder}/{name}.asc" for name in ["soil", "slides"] + ["paths"] * has_paths]
+    options += [f"--{name}={folder}/{name}.asc" for name in ["soil", "slides"] + ["paths"] * (sites != "blocks")]
+    options += ["--reach=25"] * (sites == "reach")
     options += [f"--soil-table={folder}/soils.csv", f"--out={folder}/out"]
     shutil.rmtree(folder / "out", ignore_errors=True)
     os.sync()
@@ -31,12 +33,11 @@ def results(folder):
 
 folder, programs = Path(sys.argv[1]), sys.argv[2:]
 for digits in ("long", "short"):
-    for has_paths in (True, False):
+    for sites in SITES:
         expected = None
         for program in programs:
-            rounds = [run(program, folder, digits, has_paths) for _ in range(ROUNDS)]
+            rounds = [run(program, folder, digits, sites) for _ in range(ROUNDS)]
             seconds, cpu, memory = map(statistics.median, zip(*rounds))
-            sites = "paths" if has_paths else "blocks"
             print(f"{digits:5} {sites:6} {seconds:.3f} s {cpu:6.2f} s of CPU {memory:5.0f} MB  {program}")
             written = results(folder / "out")
             assert written == (expected := expected or written), "its results differ"

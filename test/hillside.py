@@ -1,7 +1,8 @@
 #!/usr/bin/env python3
 """Runs the built program, $PROGRAM, on the example hillside, and checks each cell by the textbook's
 formula. Then it tiles the hillside N by N times (10, or the argument), and expects the same map.
-The lists and the pictures are checked against the saved grids. Mistaken exports have to be refused."""
+The lists and the pictures are checked against the saved grids. Mistaken exports have to be refused.
+Lists with a reach are checked against a search of every cell around each path."""
 import csv
 import math
 import os
@@ -16,8 +17,8 @@ GRIDS = ["slope", "depth", "soil", "area", "slides", "paths"]
 NO_DATA = -9999
 
 
-def run(folder, assumption, grids=GRIDS):
-    options = [f"--{name}={folder}/{name}.asc" for name in grids]
+def run(folder, assumption, grids=GRIDS, reach=None):
+    options = [f"--{name}={folder}/{name}.asc" for name in grids] + [f"--reach={reach}"] * (reach is not None)
     options += ["--soil-table=small/soils.csv", f"--out={folder}/out", f"--assume={assumption}"]
     subprocess.run([os.environ["PROGRAM"], *options], check=True, stdout=subprocess.DEVNULL)
 
@@ -88,7 +89,8 @@ def check_marks():
     pixel = read_picture("small")
     top = list(csv.DictReader(open("small/out/inspect.csv")))[:10]
     west, south = (float(word) for word in Path("small/slope.asc").read_text().split()[5:8:2])
-    markers = [(20 + int(float(row["easting"]) - west), 920 - math.ceil(float(row["northing"]) - south))
+    stand = "path_" if "path_easting" in top[0] else ""
+    markers = [(20 + int(float(row[f"{stand}easting"]) - west), 920 - math.ceil(float(row[f"{stand}northing"]) - south))
                for row in top if (row["weak_class"], row["strong_class"]) != ("always_stable",) * 2]
     assert markers and all(pixel(x, y) in (9, 10) for x, y in markers)
     for at, (path, slide) in enumerate(zip(cells("paths"), cells("slides"))):
@@ -149,6 +151,84 @@ def check_blocks(times, rains_under_both):
     doubtful = [block for block in range(1, 24 * 18 * times * times + 1)
                 if any(rains[at] != -1 for rains in rains_under_both for at in cells_of(block))]
     check_list("large", "strong", cells_of, doubtful)
+
+
+def listed(folder):
+    return list(csv.DictReader(open(f"{folder}/out/inspect.csv")))
+
+
+def check_ground(folder, times, metres, rains_under_both):
+    """Under strong soil, each path's row is that of the cells around it. In the large grid, each
+    path has a copy in every tile, so its ground crosses all of the strips."""
+    run(folder, "strong", reach=metres)
+    columns, rows, far = 240 * times, 180 * times, int(metres / 5) + 1
+    offsets = [(y * y + x * x, y, x) for y in range(-far, far + 1) for x in range(-far, far + 1)
+               if 5 * math.hypot(x, y) <= metres + 0.005]
+    paths, slides = cells("paths"), cells("slides")
+
+    def value(grid, y, x):
+        return grid[y % 180 * 240 + x % 240] if 0 <= y < rows and 0 <= x < columns else NO_DATA
+
+    def point(y, x):
+        return [f"{284002.5 + 5 * x:.2f}", f"{8675997.5 + 5 * (rows - y):.2f}"]
+
+    weak, strong = rains_under_both
+    for row in listed(folder):
+        own = sorted((at // 240 + 180 * down, at % 240 + 240 * across) for at, on in enumerate(paths)
+                     if on == int(row["path"]) for down in range(times) for across in range(times))
+        ground = {}
+        for squared, south, east in sorted(offsets):
+            for y, x in own:
+                near = ground.get((y + south, x + east))
+                if near is None or (squared, y, x) < near:
+                    ground[y + south, x + east] = (squared, y, x)
+        rains = [value(strong, *cell) for cell in ground]
+        guide = weak if set(rains) == {-1} else strong
+        worst = min(ground, key=lambda cell: (urgency(value(guide, *cell)), ground[cell][0], cell))
+        squared, *stand = ground[worst]
+        names = ["easting", "northing", "path_easting", "path_northing", "distance_m"]
+        assert [row[name] for name in names] == [*point(*worst), *point(*stand), f"{5 * math.sqrt(squared):.2f}"], row
+        counts = [len(ground), rains.count(NO_DATA), sum(value(slides, *cell) > 0 for cell in ground)]
+        assert [int(row[name]) for name in ("cells", "unknown_cells", "past_slide_cells")] == counts, row
+
+
+def check_wider_reaches():
+    """A reach of 0 only adds columns, a wider one makes no path safer, and none changes a grid."""
+    def danger(row, assumption):
+        classes = ["always_unstable", "rain_dependent", "unknown", "always_stable"]
+        return classes.index(row[f"{assumption}_class"]), float(row[f"{assumption}_mm_day"] or 0)
+
+    run("small", "strong")
+    before, plain = contents("small/out"), {row["path"]: row for row in listed("small")}
+    narrower = plain
+    for metres in (0, 5, 10, 25, 60, 500):
+        run("small", "strong", reach=metres)
+        rows, after = {row["path"]: row for row in listed("small")}, contents("small/out")
+        assert all(after[name] == before[name] for name in ("bands.asc", "rain.asc"))
+        assert after["report.txt"].startswith(before["report.txt"]) and rows.keys() == plain.keys()
+        for path, row in rows.items():
+            assert all(danger(row, soil) <= danger(narrower[path], soil) for soil in ("weak", "strong")), row
+            assert (row["under_class"], row["under_mm_day"]) == (plain[path]["class"], plain[path]["strong_mm_day"])
+            assert row["unknown_cells"] == "0" or "always_stable" not in (row["weak_class"], row["strong_class"])
+            assert metres > 0 or row.items() >= plain[path].items(), row
+        assert metres != 10 or [*map(int, rows)] == [3, 5, 10, 1, 12, 8, 6, 11, 4, 9, 2, 7]
+        check_marks()
+        narrower = rows
+
+
+def check_longest_reach():
+    """From a file or a pipe, 100 cells gives the same, and more leaves any folder as it was."""
+    options = [f"--{name}=large/{name}.asc" for name in GRIDS if name != "paths"]
+    command = [os.environ["PROGRAM"], *options, "--soil-table=small/soils.csv", "--assume=strong"]
+    run("large", "strong", reach=500)
+    before, paths = contents("large/out"), Path("large/paths.asc").read_bytes()
+    subprocess.run([*command, "--paths=/dev/stdin", "--reach=500", "--out=piped"], input=paths, check=True, capture_output=True)
+    assert contents("piped") == before
+    for source in ("large/paths.asc", "/dev/stdin"):
+        for out in ("large/out", "refused", "refused/deeper"):
+            ran = subprocess.run([*command, f"--paths={source}", "--reach=500.01", f"--out={out}"], input=paths, capture_output=True)
+            assert (ran.returncode, ran.stdout) == (1, b"") and b"100 cells" in ran.stderr, ran.stderr
+            assert contents("large/out") == before and not Path("refused").exists()
 
 
 def check_other_ways_in():
@@ -251,3 +331,8 @@ check_shrunk_picture(times)
 check_blocks(times, rains_under_both)
 check_mistakes("small")
 check_mistakes("large")
+check_wider_reaches()
+for metres in (10, 25, 120):
+    check_ground("small", 1, metres, rains_under_both)
+check_ground("large", times, 10, rains_under_both)
+check_longest_reach()
