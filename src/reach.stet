@@ -10,7 +10,7 @@ const spare_metres = 0.005
 const rounding = 1.0 + 1e-14
 
 // Some cells of one row, from the column `left` up to `right`.
-pub data Span { left: Int, right: Int }
+pub data Span { left: Int, right: Int } where left < right
 
 // Some of a path's own cells.
 pub data Stretch { row: Int, left: Int, right: Int } where left < right
@@ -19,6 +19,25 @@ pub type Reach {
   pub readonly metres: F64,
   most_squared: Size,       // the square of the longest distance, in cells
   half_widths: List<Size>,  // how many columns it reaches to each side, by the rows between
+}
+  claim @half_widths.size > 0 and @most_squared < @half_widths.size * @half_widths.size
+  claim every y, x in @half_widths { x * x + y * y <= @most_squared < (x + 1) * (x + 1) + y * y }
+
+// Whether a cell is within reach of one of the stretch's, in a straight line.
+pub spec fn Reach.takes_in(self, stretch: Stretch, row: Int, column: Int) -> Bool {
+  any own in stretch.left..stretch.right {
+    (row - stretch.row) * (row - stretch.row) + (column - own) * (column - own) <= @most_squared
+  }
+}
+
+pub spec fn have(spans: [Span], column: Int) -> Bool {
+  any span in spans { span.left <= column < span.right }
+}
+
+spec fn are_apart(spans: [Span]) -> Bool {
+  every later in 0..spans.size {
+    every earlier in 0..later { spans[earlier].right < spans[later].left }
+  }
 }
 
 pub fn Reach.new(metres: Metres, cell_width: F64) -> Reach {
@@ -36,7 +55,13 @@ pub fn Reach.new(metres: Metres, cell_width: F64) -> Reach {
 }
 
 // How many rows it reaches to the north, and to the south.
-pub fn Reach.rows(self) -> Int { @half_widths.size - 1 }
+pub fn Reach.rows(self) -> Int {
+  claim every stretch: Stretch, row: Int, column: Int {
+    if @takes_in(stretch, row, column) { row - result <= stretch.row <= row + result }
+  }
+
+  @half_widths.size - 1
+}
 
 // Whether it asks for more than a path's own cells, and gets none.
 pub fn Reach.is_too_short(self) -> Bool { @metres > 0.0 and @most_squared == 0 }
@@ -44,8 +69,19 @@ pub fn Reach.is_too_short(self) -> Bool { @metres > 0.0 and @most_squared == 0 }
 // Replaces the spans with the cells of a row that are within reach of any of the stretches. They go
 // from west to east, and no cell is in two of them.
 pub fn Reach.find_spans(self, stretches: [Stretch], row: Int, edit spans: List<Span>) {
+  claim every column: Int {
+    have(spans, column) == any stretch in stretches { @takes_in(stretch, row, column) }
+  }
+
+  claim are_apart(spans)
+
   spans.clear()
-  for stretch in stretches {
+  for done, stretch in stretches {
+    invariant every column: Int {
+      have(spans, column) == any i in 0..done { @takes_in(stretches[i], row, column) }
+    }
+
+    proof widths_make_a_circle(self, stretch, row)
     half_width = @half_widths.get((stretch.row - row).abs()) else continue
     add(edit spans, Span { left: stretch.left - half_width, right: stretch.right + half_width })
   }
@@ -54,15 +90,34 @@ pub fn Reach.find_spans(self, stretches: [Stretch], row: Int, edit spans: List<S
   if spans.size > 1 {
     unjoined = spans.sorted_by(span => span.left)
     spans.clear()
-    for span in unjoined { add(edit spans, span) }
+    for done, span in unjoined {
+      invariant every column: Int { have(spans, column) == have(unjoined[..done], column) }
+      invariant are_apart(spans)
+      invariant spans.is_empty()
+        or (done > 0 and spans[spans.size - 1].left <= unjoined[done - 1].left)
+
+      add(edit spans, span)
+    }
   }
 }
 
 // Joins the span to the last one, if they touch.
 inline fn add(edit spans: List<Span>, span: Span) {
+  claim every column: Int {
+    have(spans, column) == (have(old spans, column) or span.left <= column < span.right)
+  }
+
   if edit spans.last() is some(last) and span.left <= last.right and last.left <= span.right {
     last = Span { left: min(last.left, span.left), right: max(last.right, span.right) }
   } else {
     spans.push(span)
+  }
+}
+
+proof fn widths_make_a_circle(within: Reach, stretch: Stretch, row: Int) {
+  claim every column: Int {
+    within.takes_in(stretch, row, column)
+      == (within.half_widths.get(max(stretch.row - row, row - stretch.row)) is some(half_width)
+        and stretch.left - half_width <= column < stretch.right + half_width)
   }
 }
