@@ -9,7 +9,44 @@ pub data Row { number: Int, chosen: [Threshold], other: [Threshold], slid: [Bool
 
 // Nobody measured what lies beyond the grid's edge.
 inline fn cell_in(cells: [Threshold], column: Int) -> Threshold {
+  claim if 0 <= column < cells.size {
+    identical(result, cells[column])
+  } else {
+    result.class() is :unknown
+  }
+
   cells.get(column) else threshold.unknown
+}
+
+// Asks whether some ground has a cell that's at least this urgent, under the mapped assumption or
+// under the other.
+pub spec data Question { cell: Threshold, is_mapped: Bool }
+
+pub spec fn Question.fits(self, mapped: Threshold, other: Threshold) -> Bool {
+  (if @is_mapped { mapped } else { other }).urgency() <= @cell.urgency()
+}
+
+// Whether the row has such a cell within reach of the stretches.
+pub spec fn Question.fits_row(self, row: Row, stretches: [Stretch], within: Reach) -> Bool {
+  any column: Int {
+    (any stretch in stretches { within.takes_in(stretch, row.number, column) })
+      and @fits(cell_in(row.chosen, column), cell_in(row.other, column))
+  }
+}
+
+spec fn is_worst_of(
+  worst: Threshold,
+  earlier: Threshold,
+  cells: [Threshold],
+  spans: [Span],
+) -> Bool {
+  worst.urgency() <= earlier.urgency()
+    and (every column: Int {
+      if reach.have(spans, column) { worst.urgency() <= cell_in(cells, column).urgency() }
+    })
+    and (worst.urgency() == earlier.urgency() or any column: Int {
+      reach.have(spans, column) and worst.urgency() == cell_in(cells, column).urgency()
+    })
 }
 
 // A cell of the path's ground, and the path's own cell that's nearest to it.
@@ -36,6 +73,11 @@ fn Sight.look_along(
   stretches: [Stretch],
   edit scratch: Scratch,
 ) {
+  claim identical(scratch.spans, old scratch.spans)
+  claim if scratch.spans.is_empty() or not stretches.is_empty() {
+    is_worst_of(@threshold, old @threshold, cells, scratch.spans)
+  }
+
   worst = worst_in(cells, scratch.spans)
   if worst.urgency() > @threshold.urgency() { return }
 
@@ -44,16 +86,33 @@ fn Sight.look_along(
 
   edit ties = scratch.ties
   ties.clear()
-  for span in scratch.spans {
+  for done, span in scratch.spans {
+    invariant if ties.is_empty() {
+      every i in 0..done {
+        every column in scratch.spans[i].left..scratch.spans[i].right {
+          cell_in(cells, column).urgency() != worst.urgency()
+        }
+      }
+    }
+
     for column in span.left..span.right {
       if cell_in(cells, column).urgency() == worst.urgency() { ties.push(column) }
     }
   }
 
   // The nearest to a stretch is the last before its west end, or else the next.
-  for stretch in stretches {
+  spec earlier = @threshold
+  prove worst.urgency() == earlier.urgency() or not ties.is_empty()
+  for done, stretch in stretches {
+    invariant @threshold.urgency() == (if done == 0 { earlier } else { worst }).urgency()
+
     next = ties.partition_point(column => column < stretch.left)
-    for column in ties[max(next - 1, 0)..min(next + 1, ties.size)] {
+    first = max(next - 1, 0)
+    for at in first..min(next + 1, ties.size) {
+      invariant @threshold.urgency()
+        == (if done == 0 and at == first { earlier } else { worst }).urgency()
+
+      column = ties[at]
       own_column = column.clamp(stretch.left, stretch.right - 1)
       found = Sight { threshold: worst, row, column, own_row: stretch.row, own_column }
       if found.key() < @key() { self = found }
@@ -62,6 +121,8 @@ fn Sight.look_along(
 }
 
 inline fn worst_in(cells: [Threshold], spans: [Span]) -> Threshold {
+  claim is_worst_of(result, threshold.always_stable, cells, spans)
+
   var worst = threshold.always_stable
   for span in spans {
     for column in span.left..span.right {
@@ -81,8 +142,16 @@ pub type PathGround {
   slide_cells: Whole = 0,
 }
 
+pub spec fn PathGround.has(self, asked: Question) -> Bool {
+  asked.fits(@worst.threshold, @other.threshold)
+}
+
 // Starts from the path's first cell in the grid. That isn't counted until its row is added.
 pub fn PathGround.new(row: Row, column: Int) -> PathGround {
+  claim every asked: Question {
+    result.has(asked) == asked.fits(cell_in(row.chosen, column), cell_in(row.other, column))
+  }
+
   under = cell_in(row.chosen, column)
   worst = Sight {
     threshold: under,
@@ -104,6 +173,19 @@ pub fn PathGround.add_row(
   within: Reach,
   edit scratch: Scratch,
 ) {
+  // The path is just as urgent as the worst cell within its reach so far.
+  claim every asked: Question {
+    @has(asked) == ((old self).has(asked) or asked.fits_row(row, stretches, within))
+  }
+
+  // Neither a gap nor the grid's edge is ever taken for stable ground.
+  claim every column: Int {
+    is_known = row.chosen.get(column) is some(cell) and not cell.rain.is_nan()
+    if not is_known and any stretch in stretches { within.takes_in(stretch, row.number, column) } {
+      @worst.threshold.class() is not :always_stable
+    }
+  }
+
   within.find_spans(stretches, row.number, edit scratch.spans)
   @worst.look_along(row.number, row.chosen, stretches, edit scratch)
   @other.look_along(row.number, row.other, stretches, edit scratch)
@@ -126,6 +208,9 @@ inline fn PathGround.count(edit self, row: Row, spans: [Span]) {
 
 // If the ground is stable under this assumption, the other one may still say where to look.
 pub fn PathGround.entry(self, id: Whole, whole: Frame) -> Entry {
+  claim result.id == id
+  claim every asked: Question { @has(asked) == asked.fits(result.worst, result.other) }
+
   worst = @worst.threshold
   sight = if worst.class() is :always_stable { @other } else { @worst }
   Entry {

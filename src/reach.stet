@@ -41,17 +41,29 @@ spec fn are_apart(spans: [Span]) -> Bool {
 }
 
 pub fn Reach.new(metres: Metres, cell_width: F64) -> Reach {
-  if metres > F64(most_cells) * cell_width * rounding {
+  claim if succeeds {
+    F64(result.most_squared) == squared_cells(metres, cell_width)
+  }
+
+  if is_too_long(metres, cell_width) {
     fail Invalid { message: "--reach can be at most {most_cells} cells, each of {cell_width} m" }
   }
 
-  cells = (metres + spare_metres) / cell_width * rounding
-  most_squared = (cells * cells).floor().to_int() else panic("a cell has a width")
+  most_squared = squared_cells(metres, cell_width).to_int() else panic("a cell has a width")
   Reach {
     metres: metres.abs(),  // It may be -0.
     most_squared,
     half_widths: List.filled_by(most_squared.isqrt() + 1, y => (most_squared - y * y).isqrt()),
   }
+}
+
+fn is_too_long(metres: F64, cell_width: F64) -> Bool {
+  metres > F64(most_cells) * cell_width * rounding
+}
+
+fn squared_cells(metres: F64, cell_width: F64) -> F64 {
+  cells = (metres + spare_metres) / cell_width * rounding
+  (cells * cells).floor()
 }
 
 // How many rows it reaches to the north, and to the south.
@@ -120,4 +132,16 @@ proof fn widths_make_a_circle(within: Reach, stretch: Stretch, row: Int) {
       == (within.half_widths.get(max(stretch.row - row, row - stretch.row)) is some(half_width)
         and stretch.left - half_width <= column < stretch.right + half_width)
   }
+}
+
+pub proof fn a_wider_reach_loses_no_ground(less: Metres, more: Metres, cell_width: F64) {
+  require less <= more, not is_too_long(more, cell_width), 0.01 <= cell_width <= 1e6
+
+  claim if Reach(less, cell_width) returns narrow and Reach(more, cell_width) returns wide {
+    every stretch: Stretch, row: Int, column: Int {
+      if narrow.takes_in(stretch, row, column) { wide.takes_in(stretch, row, column) }
+    }
+  }
+
+  prove squared_cells(less, cell_width) <= squared_cells(more, cell_width)
 }

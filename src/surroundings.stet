@@ -5,8 +5,8 @@
 import ./frame { Frame }
 import ./ground { Ground }
 import ./layer { Code }
-import ./path_ground { PathGround, Row, Scratch }
-import ./ranking { Pile, Piles }
+import ./path_ground { PathGround, Question, Row, Scratch }
+import ./ranking { Entry, Pile, Piles }
 import ./reach { Reach, Stretch }
 import ./soils { Assumption }
 import ./strips { Strip }
@@ -63,6 +63,15 @@ pub type Surroundings {
   scratch: Scratch = Scratch {},
 }
 
+spec fn Surroundings.has(self, id: Code, asked: Question) -> Bool {
+  @paths.get(id) is some(path) and path.has(asked)
+}
+
+spec fn Surroundings.reaches(self, id: Code, row: Int, column: Int) -> Bool {
+  @nearby.get(id) is some(stretches)
+    and any stretch in stretches { @within.takes_in(stretch, row, column) }
+}
+
 pub fn Surroundings.new(whole: Frame, assumption: Assumption, within: Reach) -> Surroundings {
   backlog = Backlog { columns: whole.columns }
   Surroundings { whole, assumption, within, backlog, next_row: -within.rows() }
@@ -101,11 +110,36 @@ fn Surroundings.admit_stretches(edit self) {
 }
 
 fn Surroundings.judge_row(edit self) {
+  // Each path gains just the cells within its own reach, whatever other paths are near.
+  claim every id: Code, asked: Question {
+    @has(id, asked)
+      == ((old self).has(id, asked)
+        or (@nearby.get(id) is some(stretches)
+          and asked.fits_row(@backlog.row(@next_row), stretches, @within)))
+  }
+
   row = @backlog.row(@next_row)
-  for id, stretches in @nearby { @paths[id].add_row(row, stretches, @within, edit @scratch) }
+  for id, stretches in @nearby {
+    invariant every each: Code, asked: Question {
+      @has(each, asked)
+        == ((old self).has(each, asked)
+          or (not _rest.has(each)
+            and @nearby.get(each) is some(near)
+            and asked.fits_row(row, near, @within)))
+    }
+
+    @paths[id].add_row(row, stretches, @within, edit @scratch)
+  }
 }
 
 fn Surroundings.forget_stretches(edit self) {
+  // No path loses any ground that's still to be judged.
+  claim every id: Code, row: Int, column: Int {
+    if row >= @next_row {
+      @reaches(id, row, column) == (old self).reaches(id, row, column)
+    }
+  }
+
   northernmost = @next_row - @within.rows()
   for _, edit stretches in @nearby { stretches.retain(stretch => stretch.row >= northernmost) }
   @nearby.retain((_, stretches) => not stretches.is_empty())
@@ -113,8 +147,30 @@ fn Surroundings.forget_stretches(edit self) {
 
 // Returns the whole list, once every strip has been added.
 pub fn Surroundings.finish(edit self) -> List<Pile> {
+  claim ranking.are_in_order(result)
+
   @judge_rows_before(@whole.rows + @within.rows())
+  @pile_up().in_order()
+}
+
+spec fn is_listed(piles: Piles, id: Code, asked: Question) -> Bool {
+  any entry: Entry {
+    piles.count_of(entry) > 0 and entry.id == id and asked.fits(entry.worst, entry.other)
+  }
+}
+
+fn Surroundings.pile_up(self) -> Piles {
+  // Each path is listed, and is just as urgent as its ground.
+  claim every id: Code, asked: Question { is_listed(result, id, asked) == @has(id, asked) }
+
   var piles = Piles()
-  for id, path in @paths { piles.add(path.entry(id, @whole)) }
-  piles.in_order()
+  for id, path in @paths {
+    invariant every each: Code, asked: Question {
+      is_listed(piles, each, asked) == (not _rest.has(each) and @has(each, asked))
+    }
+
+    piles.add(path.entry(id, @whole))
+  }
+
+  piles
 }
