@@ -89,6 +89,7 @@ pub fn Reach.find_spans(self, stretches: [Stretch], row: Int, edit spans: List<S
 
   spans.clear()
   for done, stretch in stretches {
+    // The spans have just what the earlier stretches reach. Without this, the proof is slow.
     invariant every column: Int {
       have(spans, column) == any i in 0..done { @takes_in(stretches[i], row, column) }
     }
