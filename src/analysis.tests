@@ -182,7 +182,7 @@ test "just the mistaken studies are refused, and they leave the earlier results"
 }
 
 test "however the cores are delayed, a run that succeeds saves the same" with scenarios {
-  made = any_sound_model()
+  made = if each(false, true) { any_model_with_reach() } else { any_sound_model() }
   with_tool(:whole, () => {
     line = write_study(made)
     var exit_code: Int? = none
@@ -221,6 +221,16 @@ test "a wrong guess is put right, on a grid that's long enough to be synced as i
   with_tool(:quickly, () => {
     expect run_command(write_study(made)).exit_code == 0
     expect saved_results() == expected
+  })
+}
+
+test "a wrong guess leaves nothing in the paths' ground" with scenarios {
+  count = 20 * 85
+  paths = List.filled_by(count, at => if at % 47 == 0 { "{1 + at / 400}" } else { "0" })
+  made = Model { ..misleading_model(["15", "5"], ["50", "33"], count), paths, reach: 10.0 }
+  with_tool(:quickly, () => {
+    expect run_command(write_study(made)).exit_code == 0
+    expect saved_results() == made.results(none)
   })
 }
 
