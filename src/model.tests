@@ -186,7 +186,7 @@ fn Model.worst_in(self, ground: [(Spot, Spot)], solved: [Threshold]) -> (Spot, S
     else panic("a path reaches its own cells")
 }
 
-fn Model.list_within(
+pub fn Model.list_within(
   self,
   metres: F64,
   solved: Both<List<Threshold>>,
