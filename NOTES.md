@@ -1,7 +1,7 @@
 # Notes
 
 ## Open questions
-- **Does the 5 mm to spare apply to the limit of 100 cell widths?** It's taken not to. With 5 m cells, a reach of 500 is accepted, and 500.001 is refused.
+- **May a default soil show a gap as always stable?** It's taken not to. The ticket for `--default-soil` puts every answer of the default's on the map, but SPEC.md says that missing soil data is never shown as stable ground (rule 3), and the ticket doesn't lift that. So under each assumption, a cell that the default would call always stable stays unknown: in the grids, the map, the report and the list. Like any unknown cell, it's left out of that assumption's fit, so the two fits may rest on different cells.
 
 The owner has settled these:
 - **The model** is the infinite slope with steady seepage and cohesion (SHALSTAB, after Montgomery and Dietrich). It finds where a slide starts, and not where its debris goes.
@@ -10,13 +10,14 @@ The owner has settled these:
 - **"The plain version"** is the same calculation, done one cell at a time without SIMD.
 - **A cliff** is judged at the worse of two angles (README.md). Steeper ground may take up to 15% more rain than gentler ground of the same soil and depth, so long as its class is never safer.
 - **The better fit is mapped if it beats chance,** with no margin, however few slides it rests on. Otherwise weak soil is mapped, unless the user chooses.
+- **The 5 mm to spare doesn't apply to the limit of 100 cell widths.** With 5 m cells, a reach of 500 is accepted, and 500.001 is refused.
 - **Rank markers may cover each other.**
 - **A file that's cut inside its last number is accepted,** and so is a gap that's filled with a believable value, since neither can be told from good data.
 
 ## Rules that must always hold
 1. Every cell is exactly one of always stable, rain dependent, always unstable or unknown, and the SIMD loop says the same as the plain version.
 2. More rain never makes a cell safer.
-3. Missing soil data is never shown as stable ground: not in a grid, the picture or the list.
+3. Missing soil data is never shown as stable ground: not in a grid, the picture or the list, and not with a default soil.
 4. The rainfall given for a cell is the one at which its weight just matches its friction and cohesion, at the slope that it's judged at. No slope is in a safer class than a gentler one.
 5. No path is left off the list, or listed below one that takes more rain to fail.
 6. Damaged or misaligned input is refused, and no input is ever overwritten.
@@ -24,6 +25,9 @@ The owner has settled these:
 8. With `--reach`, a path is just as urgent as the worst cell within its reach, whatever other paths are near. So a wider reach never makes a path safer.
 9. A path with unknown ground within reach is never shown as always stable. Ground beyond the grid's edge is unknown.
 10. A reach changes neither grid, nor the fit, nor the choice of assumption. A run without one pays nothing for it, in time or memory.
+11. With `--default-soil`, a cell whose soil is missing or isn't in the table fails in just the rains that it would with that soil. Only soil is supplied: a cell with no slope, depth or area, or a depth of 0, is still unknown, and so is ground beyond the edge.
+12. Under each assumption, a cell whose own soil is in the table gets the same answer with or without a default. A run without one pays nothing for it, in time or memory.
+13. A default soil that isn't in the table is refused, and leaves the output folder as it was.
 
 ## Other rules that a user would notice
 - A drainage area below one cell's area counts as one cell's, since a ridge catches its own rain.
@@ -33,6 +37,7 @@ The owner has settled these:
 - `nan` is missing data in any grid, and so is -9999 if the header has no NODATA_value.
 - A cell matches the NODATA_value if they're the same as 32-bit floats, as 999.9000244 and 999.9 are. But a valid soil or path code, or a 0, has to match it exactly.
 - The soil table has 1 to 65,535 rows with no blank values. Cohesion is 0 to 1000, friction 0 to 89, unit weight 10 to 100 and conductivity 1e-12 to 1e6, and no weak value is above its strong one.
+- `--default-soil` takes a whole number from 0 to 4294967294, written without a point or an exponent. Anything else is a wrong command line.
 - A soil with neither cohesion nor friction is always unstable, even on flat ground.
 - Unknown cells, and cells where nobody looked for slides, are left out of the fit. It counts cells, so a large slide weighs more than a small one.
 - Blocks are numbered from 1, row by row from the north-west. One that's always stable under both assumptions is left off the list. Such a path is listed last, and gets no marker on the map.
