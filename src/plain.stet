@@ -51,6 +51,26 @@ pub fn solve(cell: Cell, width: F32) -> Threshold {
   if wet.rain < dry.rain { wet } else { dry }
 }
 
+// A cell that has no soil is judged with the default, if there is one. That can show that it fails,
+// but nobody knows that it's stable.
+pub fn solve_with_default(cell: Cell, default_soil: Strength?, width: F32) -> Threshold {
+  claim if cell.soil is not none or default_soil is none { identical(result, solve(cell, width)) }
+  claim if not cell.is_measured() { result.class() is :unknown }
+  claim every rain: Rain {
+    if cell.soil is none {
+      result.fails_in(rain) == solve(Cell { ..cell, soil: default_soil }, width).fails_in(rain)
+    }
+  }
+
+  // Missing soil data is never stable ground, and no default makes a cell safer than it was.
+  claim if cell.soil is none { result.class() is not :always_stable }
+  claim result.urgency() <= solve(cell, width).urgency()
+
+  if cell.soil is not none { return solve(cell, width) }
+  supposed = solve(Cell { ..cell, soil: default_soil }, width)
+  if supposed.class() is :always_stable { threshold.unknown } else { supposed }
+}
+
 // The forces in a cell. Resisting less driving is `dry_margin - w lost_when_saturated`, in kPa, and
 // w is the rain's share of `saturating_rain`.
 pub data Balance { dry_margin: F32, lost_when_saturated: F32, saturating_rain: F32 }

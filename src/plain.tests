@@ -44,6 +44,31 @@ test "whatever the soil, no slope is in a safer class than a gentler one" {
   }
 }
 
+test "a default soil can show that a gap fails, but not that it's stable" {
+  default_soil = Strength(0.0, 35.0, 19.62, 10.0)
+  (slope, depth, area, class) = each<(F32, F32, F32, threshold.Class)>(
+    (35.0, 1.0, 1000.0, :always_unstable),
+    (19.4, 1.0, 1000.0, :rain_dependent),
+    (19.2, 1.0, 1000.0, :unknown),
+    (0.0, 1.0, 1000.0, :unknown),
+    (F32.nan(), 1.0, 1000.0, :unknown),
+    (35.0, F32.nan(), 1000.0, :unknown),
+    (35.0, 0.0, 1000.0, :unknown),
+    (35.0, 1.0, F32.nan(), :unknown),
+  )
+
+  gap = Cell { slope, depth, area, soil: none }
+  solved = solve_with_default(gap, default_soil, 10.0)
+  expect solved.class() == class
+  if class is not :unknown { expect solved == sand(gap.slope) }
+}
+
+test "a default soil changes nothing for a cell that has its own" {
+  slope = F32(each(5.0, 30.0, 50.0))
+  cell = Cell { slope, depth: 1.0, area: 1000.0, soil: Strength(0.0, 35.0, 19.62, 10.0) }
+  expect solve_with_default(cell, Strength(each(0.0, 900.0), 1.0, 18.0, 1.0), 10.0) == sand(slope)
+}
+
 // The textbook's factor of safety, worked forward from the rain. It shares no code with `solve`.
 data Textbook {
   slope: F64,
