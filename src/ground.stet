@@ -35,5 +35,6 @@ pub fn Ground.new(plan: Plan) -> Ground {
 pub fn Ground.solve(edit self, strip: Strip, strengths: Both<List<Strength>>) {
   proved require runs.cover(@terrain.soils, strip.cell_count())
 
-  @terrain.solve(strip.cell_count(), strengths, edit @solved.weak, edit @solved.strong)
+  no_default: Both<Strength?> = Both { weak: none, strong: none }
+  @terrain.solve(strip.cell_count(), strengths, no_default, edit @solved.weak, edit @solved.strong)
 }

@@ -5,7 +5,7 @@ import ./plain { Cell }
 import ./runs { Run }
 import ./soils { Both }
 import ./strength { Strength, sine }
-import ./threshold { BandNumber, Threshold }
+import ./threshold { Band, BandNumber, Threshold }
 
 // The soil of a cell that has none. No table of soils is long enough to have this position.
 pub const no_soil: u16 = 65_535
@@ -38,15 +38,28 @@ spec fn Terrain.is_solved_at(self, at: Int, soil: Strength?, solved: Solved) -> 
     and solved.bands[at] == solved.cells[at].band().number()
 }
 
+spec fn Terrain.is_judged_at(
+  self,
+  at: Int,
+  soil: Strength?,
+  default_soil: Strength?,
+  solved: Solved,
+) -> Bool {
+  identical(solved.cells[at], plain.solve_with_default(@cell(at, soil), default_soil, @cell_width))
+    and solved.bands[at] == solved.cells[at].band().number()
+}
+
 // Solves the first `count` cells, under both assumptions.
 pub simd fn Terrain.solve(
   self,
   count: Size,
   strengths: Both<List<Strength>>,
+  default_soil: Both<Strength?>,
   edit weak: Solved,
   edit strong: Solved,
 ) {
   require strengths.weak.size == strengths.strong.size
+  require (default_soil.weak is none) == (default_soil.strong is none)
   require @depths.size == @slopes.size, @areas.size == @slopes.size
   require weak.cells.size == @slopes.size, strong.cells.size == @slopes.size
   require count + lanes <= @slopes.size
@@ -58,16 +71,26 @@ pub simd fn Terrain.solve(
   claim every at in 0..count {
     any run in @soils {
       run.has(at)
-        and @is_solved_at(at, strengths.weak.get(run.value), weak)
-        and @is_solved_at(at, strengths.strong.get(run.value), strong)
+        and @is_judged_at(at, strengths.weak.get(run.value), default_soil.weak, weak)
+        and @is_judged_at(at, strengths.strong.get(run.value), default_soil.strong, strong)
     }
   }
 
-  // Missing soil data is never stable ground.
+  // Missing soil data is unknown, unless a default supplies it.
   claim every run in @soils {
     every at in run.start..run.end {
-      if run.value >= strengths.weak.size or @depths[at].is_nan() {
+      if (run.value >= strengths.weak.size and default_soil.weak is none) or @depths[at].is_nan() {
         weak.cells[at].band() is :unknown and strong.cells[at].band() is :unknown
+      }
+    }
+  }
+
+  // Even then, it's never stable ground.
+  claim every run in @soils {
+    every at in run.start..run.end {
+      if run.value >= strengths.weak.size {
+        weak.cells[at].band() is not :always_stable
+          and strong.cells[at].band() is not :always_stable
       }
     }
   }
@@ -80,19 +103,37 @@ pub simd fn Terrain.solve(
     // A run leaves the cells before it alone, so the earlier runs stay solved.
     invariant every j in 0..i {
       every at in @soils[j].start..@soils[j].end {
-        @is_solved_at(at, strengths.weak.get(@soils[j].value), weak)
-          and @is_solved_at(at, strengths.strong.get(@soils[j].value), strong)
+        @is_judged_at(at, strengths.weak.get(@soils[j].value), default_soil.weak, weak)
+          and @is_judged_at(at, strengths.strong.get(@soils[j].value), default_soil.strong, strong)
       }
     }
 
-    soil = Both { weak: strengths.weak.get(run.value), strong: strengths.strong.get(run.value) }
+    own = Both { weak: strengths.weak.get(run.value), strong: strengths.strong.get(run.value) }
+    takes_default = own.weak is none and default_soil.weak is not none
+    soil = if takes_default { default_soil } else { own }
     @solve_run(run.start, run.end, soil, edit weak, edit strong)
+    if takes_default {
+      weak.make_stable_unknown(run.start, run.end)
+      strong.make_stable_unknown(run.start, run.end)
+    }
   }
 }
 
 spec fn Solved.agrees_before(self, end: Int, other: Solved) -> Bool {
   every at in 0..end {
     identical(@cells[at], other.cells[at]) and @bands[at] == other.bands[at]
+  }
+}
+
+inline fn Solved.make_stable_unknown(edit self, start: Size, end: Size) {
+  require start <= end <= @cells.size
+
+  edit cells = @cells[start..end]
+  edit bands = @bands[start..end]
+  for k in 0..cells.size {
+    is_stable = cells[k].rain == threshold.always_stable.rain
+    cells[k].rain = if is_stable { threshold.unknown.rain } else { cells[k].rain }
+    bands[k] = if is_stable { Band.unknown.number() } else { bands[k] }
   }
 }
 

@@ -30,10 +30,17 @@ test "the SIMD loop gives the plain version's answers, past the end of a vector 
   }
 
   var weak = Solved(count + lanes), strong = Solved(count + lanes)
-  terrain.solve(count, strengths, edit weak, edit strong)
+  position = each(no_soil, 0, 1)
+  default_soil = Both { weak: strengths.weak.get(position), strong: strengths.strong.get(position) }
+  terrain.solve(count, strengths, default_soil, edit weak, edit strong)
   for (solved, assumed) in [(weak, strengths.weak), (strong, strengths.strong)] {
     for at, soil in codes {
-      expected = plain.solve(terrain.cell(at, assumed.get(soil)), 5.0)
+      cell = terrain.cell(at, assumed.get(soil))
+      expected = match assumed.get(position) {
+        none => plain.solve(cell, 5.0)
+        some(supposed) => plain.solve_with_default(cell, supposed, 5.0)
+      }
+
       expect solved.cells[at].rain.bits() == expected.rain.bits()
       expect solved.bands[at] == expected.band().number()
     }
