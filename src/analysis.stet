@@ -101,6 +101,7 @@ fn Run.save(edit self, folder: io.Folder, inputs: Study, assumption: Assumption)
     @warn_of_unlisted_soils(totals.evidence)
     wrap_up.run(folder, drafts, inputs, totals, assumption)
     var text = report.text(totals.evidence.fits, choice)
+    if inputs.soils.default_code is some(code) { text.add(report.of_default_soil(code)) }
     if inputs.reach is some(within) { text.add(report.of_paths(totals.piles, within.metres)) }
     text
   })
@@ -124,7 +125,6 @@ fn Run.warn_of_unlisted_soils(edit self, evidence: Evidence) {
   @has_warned = true
   var listed = codes.first_items(10).map(code => "{code}").join(", ")
   if codes.size > 10 { listed.add(" and {codes.size - 10} more") }
-  io.print_error(
-    "slope-rain: these soils aren't in the table, so their cells are unknown: {listed}"
-  )
+  fate = if @known_soils.default_code is some(code) { "judged as soil {code}" } else { "unknown" }
+  io.print_error("slope-rain: these soils aren't in the table, so their cells are {fate}: {listed}")
 }

@@ -1,25 +1,31 @@
 import cli
 import ./frame { Side }
+import ./layer { Code }
 import ./reach { Metres }
 import ./soils { Assumption }
+
+type SoilCode = Code where it != layer.no_code, "is too large to be a soil's code"
 
 // Finds the steady rainfall that would tip each cell of a hillside, and compares it with past
 // slides. Every grid is an Esri ASCII file, in metres, and all must line up.
 pub data Options {
-  slope: cli.File,       // grid of slope, in degrees
-  depth: cli.File,       // grid of vertical soil depth, in m
-  soil: cli.File,        // grid of soil type codes
-  area: cli.File,        // grid of uphill drainage area, in m2
-  slides: cli.File,      // grid of past slides: 1 where one started, 0 where none did
-  soil_table: cli.File,  // CSV of each soil type's weak and strong values
-  out: cli.File,         // folder for the results
-  paths: cli.File?,      // grid of path and stairway numbers, with 0 for none
-  reach: Metres?,        // judge each path by the ground within this many metres of it
-  block: Side = 10,      // without --paths, rank squares of N by N cells
-  assume: Assumption?,   // map this soil, and not the one that fits past slides better
+  slope: cli.File,          // grid of slope, in degrees
+  depth: cli.File,          // grid of vertical soil depth, in m
+  soil: cli.File,           // grid of soil type codes
+  area: cli.File,           // grid of uphill drainage area, in m2
+  slides: cli.File,         // grid of past slides: 1 where one started, 0 where none did
+  soil_table: cli.File,     // CSV of each soil type's weak and strong values
+  out: cli.File,            // folder for the results
+  paths: cli.File?,         // grid of path and stairway numbers, with 0 for none
+  reach: Metres?,           // judge each path by the ground within this many metres of it
+  block: Side = 10,         // without --paths, rank squares of N by N cells
+  assume: Assumption?,      // map this soil, and not the one that fits past slides better
+  default_soil: SoilCode?,  // judge gaps in the soil map as this soil, but never as stable
 } where reach is none or paths is not none, "--reach needs --paths"
 
-pub Options is cli.Cli { reach as "--reach METRES", assume as "--assume" }
+pub Options is cli.Cli {
+  reach as "--reach METRES", assume as "--assume", default_soil as "--default-soil CODE"
+}
 
 pub fn Options.inputs(self) -> List<cli.File> {
   var files: List<cli.File> = [@slope, @depth, @soil, @area, @slides, @soil_table]

@@ -1,8 +1,7 @@
 // One strip's inputs and answers. Each core has one of these, and uses it for strip after strip.
 import ./layer { Code, Survey }
 import ./runs { Run }
-import ./soils { Assumption, Both }
-import ./strength { Strength }
+import ./soils { Assumption, Both, Soils }
 import ./strips { Plan, Strip }
 import ./terrain { Solved, Terrain }
 
@@ -32,9 +31,14 @@ pub fn Ground.new(plan: Plan) -> Ground {
 }
 
 // Replaces the answers for all of the strip's cells, so none is left from an earlier strip.
-pub fn Ground.solve(edit self, strip: Strip, strengths: Both<List<Strength>>) {
+pub fn Ground.solve(edit self, strip: Strip, known: Soils) {
   proved require runs.cover(@terrain.soils, strip.cell_count())
 
-  no_default: Both<Strength?> = Both { weak: none, strong: none }
-  @terrain.solve(strip.cell_count(), strengths, no_default, edit @solved.weak, edit @solved.strong)
+  @terrain.solve(
+    strip.cell_count(),
+    known.strengths,
+    known.default_soil(),
+    edit @solved.weak,
+    edit @solved.strong,
+  )
 }

@@ -566,3 +566,127 @@ test "a reach of over 100 cells is refused, and leaves the earlier results" with
     expect read_file("out/report.txt") == earlier.stdout
   })
 }
+
+const three_soils =
+  soil_headings + "1,18,0,1.5,29,34,4,10\n2,19,0.5,2.5,31,36,3,6\n3,21,0,2,36,42,20,60\n"
+
+// Three cells have no soil, and the one that slid is among them.
+fn with_gaps(scene: fn()) {
+  with_tool(() => {
+    write_file("soils.csv", three_soils)
+    write_grid("slope.asc", "10 30 45\n30 30 28")
+    write_grid("depth.asc", "1.5 1.5 1.5\n1.5 1.5 1.5")
+    write_grid("soil.asc", "2 -9999 -9999\n2 1 -9999")
+    write_grid("area.asc", "100 100 100\n100 100 400")
+    write_grid("slides.asc", "0 0 1\n0 0 0")
+    scene()
+  })
+}
+
+// A saved grid's rows, without its header.
+fn saved_rows(name: Str) -> List<Text> {
+  (read_file("out/{name}") else panic("it was saved")).lines()[6..].map(line => "{line}")
+}
+
+fn listed_rows() -> List<Text> {
+  (read_file("out/inspect.csv") else panic("it was saved")).lines()[1..].map(line => "{line}")
+}
+
+const filled_report = """
+  weak soil                  cells    slide cells  slides caught   false alarms
+    always unstable              2              1         100.0%          20.0%
+    0-10 mm/day                  1              0         100.0%          40.0%
+    10-25 mm/day                 2              0         100.0%          80.0%
+    25-50 mm/day                 0              0         100.0%          80.0%
+    50-100 mm/day                0              0         100.0%          80.0%
+    100-200 mm/day               0              0         100.0%          80.0%
+    over 200 mm/day              0              0         100.0%          80.0%
+    unknown                      0              0
+    always stable                1              0
+    fit (AUC): 0.900
+
+  strong soil                cells    slide cells  slides caught   false alarms
+    always unstable              1              1         100.0%           0.0%
+    0-10 mm/day                  0              0         100.0%           0.0%
+    10-25 mm/day                 0              0         100.0%           0.0%
+    25-50 mm/day                 1              0         100.0%          20.0%
+    50-100 mm/day                0              0         100.0%          20.0%
+    100-200 mm/day               3              0         100.0%          80.0%
+    over 200 mm/day              0              0         100.0%          80.0%
+    unknown                      0              0
+    always stable                1              0
+    fit (AUC): 1.000
+
+  The map and the list use strong soil, which fits past slides better.
+  Cells with no soil from the table are judged as soil 2.
+
+  """
+
+test "gaps are judged as the default soil" with scenarios {
+  with_gaps(() => {
+    expect run_command(command + " --default-soil 2") == CommandResult { stdout: filled_report }
+    expect read_file("out/report.txt") == filled_report
+    expect saved_rows("bands.asc") == ["8 6 1", "6 6 4"]
+  })
+}
+
+test "the report names the default even if no cell needs it" with scenarios {
+  with_three_paths(() => {
+    stdout = run_command(paths_command).stdout
+      + "Cells with no soil from the table are judged as soil 2.\n"
+    expect run_command(paths_command + " --default-soil 2") == CommandResult { stdout }
+  })
+}
+
+test "a default that the table lacks is refused, and leaves the earlier results" with scenarios {
+  code = each(7, 0, 4294967294)
+  refused = refusal("soils.csv: it has no soil {code}, which --default-soil asks for")
+  with_gaps(() => {
+    expect run_command("{command} --default-soil {code}") == refused
+    expect read_file("out/report.txt") is none
+    expect run_command(command + " --default-soil 2").exit_code == 0
+    expect run_command("{command} --default-soil {code}") == refused
+    expect read_file("out/report.txt") == filled_report
+    expect saved_rows("bands.asc") == ["8 6 1", "6 6 4"]
+  })
+}
+
+test "a default that can't be a code is a wrong command line" with scenarios {
+  with_gaps(() => {
+    for word in ["sand", "-1", "-9999", "2.5", "nan", "4294967295", "4294967296", ""] {
+      ran = run_command("{command} --default-soil {word}")
+      expect (ran.exit_code, ran.stdout) == (2, "") and ran.stderr.contains("--default-soil")
+    }
+  })
+}
+
+// Soil 2 stands at 10 degrees. At 22 it stands only if it's strong.
+test "a gap that the default would call stable stays unknown, under each assumption"
+    with scenarios {
+  (gap, stderr) = each(
+    ("-9999", ""),
+    ("9", "slope-rain: these soils aren't in the table, so their cells are judged as soil 2: 9\n"),
+  )
+  with_gaps(() => {
+    write_grid("slope.asc", "10 22 45\n10 22 45")
+    write_grid("soil.asc", "2 2 2\n{gap} {gap} {gap}")
+    write_grid("area.asc", "100 100 100\n100 100 100")
+    write_grid("paths.asc", "1 2 3\n4 5 6")
+    expect run_command(paths_command + " --default-soil 2 --assume weak").stderr == stderr
+    expect saved_rows("bands.asc") == ["8 5 1", "-9999 5 1"]
+
+    ran = run_command(paths_command + " --default-soil 2 --assume strong")
+    expect saved_rows("bands.asc") == ["8 8 1", "-9999 -9999 1"]
+    expect saved_rows("rain.asc") == ["-1 -1 0", "-9999 -9999 0"]
+    expect ran.stdout.lines().filter(line => line.contains("unknown")).map(line => line[31])
+      == ['1', '2']
+    expect listed_rows().map(row => row.split(',').list()[1..4].join(" ")) == [
+      "3 always_unstable always_unstable",
+      "6 always_unstable always_unstable",
+      "5 unknown rain_dependent",
+      "4 unknown unknown",
+      "2 always_stable rain_dependent",
+      "1 always_stable always_stable",
+    ]
+  })
+}

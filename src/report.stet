@@ -1,5 +1,6 @@
 // The tables that compare the two assumptions with past slides, and count the paths.
 import ./fit { Choice, Fit }
+import ./layer { Code }
 import ./ranking { Pile }
 import ./soils { Assumption, Both }
 import ./threshold { Band, band_count }
@@ -8,6 +9,10 @@ pub fn text(fits: Both<Fit>, choice: Choice) -> Text {
   var report = ""
   for assumption in Assumption.all { report.add(section(assumption, fits.under(assumption))) }
   report + "The map and the list use {choice.assumption.name} soil, {choice.reason.text}.\n"
+}
+
+pub fn of_default_soil(code: Code) -> Text {
+  "Cells with no soil from the table are judged as soil {code}.\n"
 }
 
 // The end of the report, if the paths were judged by the ground within reach.

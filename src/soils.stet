@@ -37,7 +37,11 @@ data Row {
 
 Row is csv.Csv
 
-pub type Soils { positions: Map<Code, u16>, pub readonly strengths: Both<List<Strength>> }
+pub type Soils {
+  positions: Map<Code, u16>,
+  pub readonly strengths: Both<List<Strength>>,
+  pub readonly default_code: Code? = none,  // for cells with no soil from the table
+}
   // Neither mark for a cell without soil can lead to one.
   claim not @positions.has(layer.no_code) and @strengths.weak.size <= no_soil
   claim @strengths.strong.size == @strengths.weak.size
@@ -84,6 +88,20 @@ fn Soils.new(rows: [Row]) -> Soils {
   }
 
   Soils { positions, strengths: Both { weak: rows.map(Row.weak), strong: rows.map(Row.strong) } }
+}
+
+pub fn Soils.set_default(edit self, code: Code) {
+  if not @positions.has(code) {
+    fail Invalid { message: "it has no soil {code}, which --default-soil asks for" }
+  }
+
+  @default_code = code
+}
+
+pub fn Soils.default_soil(self) -> Both<Strength?> {
+  code = @default_code else return Both { weak: none, strong: none }
+  position = @positions[code]
+  Both { weak: @strengths.weak[position], strong: @strengths.strong[position] }
 }
 
 fn Row.problem(self) -> Str? {

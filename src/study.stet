@@ -55,7 +55,11 @@ data Held {
 }
 
 pub fn read_soils(options: Options) -> Soils {
-  soils.parse(io.read(options.soil_table.path()).utf8_lossy()) catch Invalid(e) {
+  {
+    var known = soils.parse(io.read(options.soil_table.path()).utf8_lossy())
+    if options.default_soil is some(code) { known.set_default(code) }
+    known
+  } catch Invalid(e) {
     fail in_file(options.soil_table, e.message)
   }
 }

@@ -123,7 +123,7 @@ fn each_strip<E>(inputs: Study, count: Size, visit: fn(Strip, Ground) fails E | 
     if number >= count { return }
     strip = inputs.plan.strip(number)
     inputs.read(strip, edit reader, edit here)
-    here.solve(strip, inputs.soils.strengths)
+    here.solve(strip, inputs.soils)
     weak = fit.of(here.solved.weak.bands, here.slides)
     strong = fit.of(here.solved.strong.bands, here.slides)
     signs = Signs.of(here.terrain.slopes[..strip.cell_count()], here.paths)
