@@ -690,3 +690,220 @@ test "a gap that the default would call stable stays unknown, under each assumpt
     ]
   })
 }
+
+const unlisted_report = """
+  weak soil                  cells    slide cells  slides caught   false alarms
+    always unstable              2              1         100.0%          20.0%
+    0-10 mm/day                  1              0         100.0%          40.0%
+    10-25 mm/day                 1              0         100.0%          60.0%
+    25-50 mm/day                 0              0         100.0%          60.0%
+    50-100 mm/day                0              0         100.0%          60.0%
+    100-200 mm/day               0              0         100.0%          60.0%
+    over 200 mm/day              1              0         100.0%          80.0%
+    unknown                      0              0
+    always stable                1              0
+    fit (AUC): 0.900
+
+  strong soil                cells    slide cells  slides caught   false alarms
+    always unstable              1              1         100.0%           0.0%
+    0-10 mm/day                  0              0         100.0%           0.0%
+    10-25 mm/day                 0              0         100.0%           0.0%
+    25-50 mm/day                 1              0         100.0%          20.0%
+    50-100 mm/day                0              0         100.0%          20.0%
+    100-200 mm/day               2              0         100.0%          60.0%
+    over 200 mm/day              1              0         100.0%          80.0%
+    unknown                      0              0
+    always stable                1              0
+    fit (AUC): 1.000
+
+  The map and the list use strong soil, which fits past slides better.
+  Cells with no soil from the table are judged as soil 1.
+
+  """
+
+test "soils that the table lacks get the default, and the warning says so" with scenarios {
+  with_gaps(() => {
+    write_grid("soil.asc", "2 9 -9999\n2 3 9")
+    stderr = "slope-rain: these soils aren't in the table, so their cells are judged as soil 1: 9\n"
+    expect run_command(command + " --default-soil 1")
+      == CommandResult { stdout: unlisted_report, stderr }
+  })
+}
+
+const unmeasured_report = """
+  weak soil                  cells    slide cells  slides caught   false alarms
+    always unstable              0              0           0.0%           0.0%
+    0-10 mm/day                  0              0           0.0%           0.0%
+    10-25 mm/day                 1              1         100.0%           0.0%
+    25-50 mm/day                 0              0         100.0%           0.0%
+    50-100 mm/day                0              0         100.0%           0.0%
+    100-200 mm/day               0              0         100.0%           0.0%
+    over 200 mm/day              0              0         100.0%           0.0%
+    unknown                      4              0
+    always stable                1              0
+    fit (AUC): 1.000
+
+  strong soil                cells    slide cells  slides caught   false alarms
+    always unstable              0              0           0.0%           0.0%
+    0-10 mm/day                  0              0           0.0%           0.0%
+    10-25 mm/day                 0              0           0.0%           0.0%
+    25-50 mm/day                 0              0           0.0%           0.0%
+    50-100 mm/day                0              0           0.0%           0.0%
+    100-200 mm/day               1              1         100.0%           0.0%
+    over 200 mm/day              0              0         100.0%           0.0%
+    unknown                      4              0
+    always stable                1              0
+    fit (AUC): 1.000
+
+  The map and the list use weak soil, to be cautious, since past slides don't favor either.
+  Cells with no soil from the table are judged as soil 2.
+
+  """
+
+test "a default supplies no slope, depth or area" with scenarios {
+  with_gaps(() => {
+    write_grid("slope.asc", "-9999 30 30\n30 30 10")
+    write_grid("depth.asc", "1.5 -9999 0\n1.5 1.5 1.5")
+    write_grid("soil.asc", "-9999 -9999 -9999\n-9999 -9999 2")
+    write_grid("area.asc", "100 100 100\n-9999 100 100")
+    write_grid("slides.asc", "0 0 0\n0 1 0")
+    expect run_command(command + " --default-soil 2") == CommandResult { stdout: unmeasured_report }
+  })
+}
+
+const slid_gaps_report = """
+  weak soil                  cells    slide cells  slides caught   false alarms
+    always unstable              4              2         100.0%          50.0%
+    0-10 mm/day                  0              0         100.0%          50.0%
+    10-25 mm/day                 0              0         100.0%          50.0%
+    25-50 mm/day                 0              0         100.0%          50.0%
+    50-100 mm/day                0              0         100.0%          50.0%
+    100-200 mm/day               0              0         100.0%          50.0%
+    over 200 mm/day              0              0         100.0%          50.0%
+    unknown                      0              0
+    always stable                2              0
+    fit (AUC): 0.750
+
+  strong soil                cells    slide cells  slides caught   false alarms
+    always unstable              2              2         100.0%           0.0%
+    0-10 mm/day                  0              0         100.0%           0.0%
+    10-25 mm/day                 0              0         100.0%           0.0%
+    25-50 mm/day                 0              0         100.0%           0.0%
+    50-100 mm/day                2              0         100.0%          50.0%
+    100-200 mm/day               0              0         100.0%          50.0%
+    over 200 mm/day              0              0         100.0%          50.0%
+    unknown                      0              0
+    always stable                2              0
+    fit (AUC): 1.000
+
+  The map and the list use strong soil, which fits past slides better.
+  Cells with no soil from the table are judged as soil 2.
+
+  """
+
+test "slides in the gaps count toward the fit, and can decide the assumption" with scenarios {
+  with_gaps(() => {
+    write_grid("slope.asc", "42 42 35\n35 10 10")
+    write_grid("depth.asc", "2 2 2\n2 2 2")
+    write_grid("soil.asc", "-9999 -9999 2\n2 2 2")
+    write_grid("area.asc", "100 100 100\n100 100 100")
+    write_grid("slides.asc", "1 1 0\n0 0 0")
+    expect run_command(command + " --default-soil 2") == CommandResult { stdout: slid_gaps_report }
+  })
+}
+
+const gap_within_reach_report = """
+  weak soil                  cells    slide cells  slides caught   false alarms
+    always unstable              0              0              -           0.0%
+    0-10 mm/day                  0              0              -           0.0%
+    10-25 mm/day                 1              0              -           4.8%
+    25-50 mm/day                 0              0              -           4.8%
+    50-100 mm/day                0              0              -           4.8%
+    100-200 mm/day               0              0              -           4.8%
+    over 200 mm/day              0              0              -           4.8%
+    unknown                      0              0
+    always stable               20              0
+    fit (AUC): not tested, as no slide is on known ground
+
+  strong soil                cells    slide cells  slides caught   false alarms
+    always unstable              0              0              -           0.0%
+    0-10 mm/day                  0              0              -           0.0%
+    10-25 mm/day                 0              0              -           0.0%
+    25-50 mm/day                 0              0              -           0.0%
+    50-100 mm/day                0              0              -           0.0%
+    100-200 mm/day               1              0              -           4.8%
+    over 200 mm/day              0              0              -           4.8%
+    unknown                      0              0
+    always stable               20              0
+    fit (AUC): not tested, as no slide is on known ground
+
+  The map and the list use weak soil, to be cautious, since past slides don't favor either.
+  Cells with no soil from the table are judged as soil 2.
+
+  paths                 under path   within reach
+    always unstable              0              0
+    0-10 mm/day                  0              0
+    10-25 mm/day                 0              1
+    25-50 mm/day                 0              0
+    50-100 mm/day                0              0
+    100-200 mm/day               0              0
+    over 200 mm/day              0              0
+    unknown                      0              1
+    always stable                3              1
+  The list ranks paths by the ground within 5.00 m.
+
+  """
+
+test "a gap within reach gets the default, and ground beyond the edge doesn't" with scenarios {
+  with_tool(() => {
+    paths = [(1, 1, 1), (1, 4, 2), (1, 6, 3)]
+    write_hillside((3, 7), slopes: [], paths, soils: [(1, 2, -9999)])
+    write_file("soils.csv", three_soils)
+    write_spots("slope.asc", (3, 7), "10", [(1, 2, 30)])
+    write_spots("area.asc", (3, 7), "100")
+    expect run_command(paths_command + " --reach 5 --default-soil 2")
+      == CommandResult { stdout: gap_within_reach_report }
+    rows = listed_rows()
+    expect rows.map(row => row[..3]) == ["1,1", "2,3", "3,2"]
+    expect rows[0].starts_with("1,1,rain_dependent,rain_dependent,14.72,")
+  })
+}
+
+const soil_zero_report = """
+  weak soil                  cells    slide cells  slides caught   false alarms
+    always unstable              3              1         100.0%          40.0%
+    0-10 mm/day                  1              0         100.0%          60.0%
+    10-25 mm/day                 1              0         100.0%          80.0%
+    25-50 mm/day                 0              0         100.0%          80.0%
+    50-100 mm/day                0              0         100.0%          80.0%
+    100-200 mm/day               0              0         100.0%          80.0%
+    over 200 mm/day              0              0         100.0%          80.0%
+    unknown                      0              0
+    always stable                1              0
+    fit (AUC): 0.800
+
+  strong soil                cells    slide cells  slides caught   false alarms
+    always unstable              1              1         100.0%           0.0%
+    0-10 mm/day                  0              0         100.0%           0.0%
+    10-25 mm/day                 0              0         100.0%           0.0%
+    25-50 mm/day                 1              0         100.0%          20.0%
+    50-100 mm/day                0              0         100.0%          20.0%
+    100-200 mm/day               3              0         100.0%          80.0%
+    over 200 mm/day              0              0         100.0%          80.0%
+    unknown                      0              0
+    always stable                1              0
+    fit (AUC): 1.000
+
+  The map and the list use strong soil, as asked.
+  Cells with no soil from the table are judged as soil 0.
+
+  """
+
+test "the default may be soil 0" with scenarios {
+  with_gaps(() => {
+    write_file("soils.csv", soil_headings + "2,19,0.5,2.5,31,36,3,6\n0,18,0,1.5,29,34,4,10\n")
+    write_grid("soil.asc", "2 -9999 -9999\n2 0 -9999")
+    expect run_command(command + " --assume strong --default-soil 0")
+      == CommandResult { stdout: soil_zero_report }
+  })
+}
