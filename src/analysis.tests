@@ -115,8 +115,9 @@ fn write_study(made: Model) -> Text {
     write_file("{name}.asc", made.frame.header(mark) + words.join(blank).replace("-9999", mark))
   }
 
-  if made.reach is some(metres) { return command + " --paths paths.asc --reach {metres}" }
-  command + if made.paths is none { " --block {made.block}" } else { " --paths paths.asc" }
+  line = command + (made.default_soil.map(code => " --default-soil {code}") else "")
+  if made.reach is some(metres) { return line + " --paths paths.asc --reach {metres}" }
+  line + if made.paths is none { " --block {made.block}" } else { " --paths paths.asc" }
 }
 
 fn saved_results() -> Results? {
@@ -168,6 +169,33 @@ test "so does a run with a reach" (asked_for: Assumption?, _round: u8) with scen
     assume = if asked_for is some(assumption) { " --assume {assumption.name}" } else { "" }
     expect run_command(write_study(made) + assume).exit_code == 0
     expect saved_results() == made.results(asked_for)
+  })
+}
+
+// About half of the cells have no soil from the table.
+fn any_model_with_default() -> Model {
+  made = if Sim.below(2) == 0 { any_model_with_reach() } else { any_sound_model() }
+  soils = any_words(made.soils.size, () => sim.one_of(["1", "200", "5", "-9999"]))
+  Model { ..made, soils, default_soil: sim.one_of([1.0, 200.0, 9.0]) }
+}
+
+test "so does a run with a default soil" (asked_for: Assumption?, _round: u8) with scenarios {
+  made = any_model_with_default()
+  with_tool(each(:quickly, :carefully), () => {
+    assume = if asked_for is some(assumption) { " --assume {assumption.name}" } else { "" }
+    expect run_command(write_study(made) + assume).exit_code == 0
+    expect saved_results() == made.results(asked_for)
+  })
+}
+
+test "a default that would stand anywhere changes neither grid, nor the list" (_round: u8)
+    with scenarios {
+  made = any_model_with_default()
+  with_tool(:whole, () => {
+    expect run_command(write_study(Model { ..made, default_soil: none })).exit_code == 0
+    without = saved_results() else panic("they were saved")
+    expect run_command(write_study(Model { ..made, default_soil: 9.0 })).exit_code == 0
+    expect saved_results().map(saved => Results { ..saved, report: without.report }) == without
   })
 }
 

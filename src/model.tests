@@ -11,7 +11,8 @@ import ./soils { Assumption, Both }
 import ./strength { Strength }
 import ./threshold { Band, Threshold }
 
-// No study uses soil 9, which would be stable anywhere, except as its mark for missing data.
+// No study uses soil 9, which would be stable anywhere, except as its mark for missing data or as
+// its default.
 pub const soil_table = "code,unit_weight,weak_cohesion,strong_cohesion,weak_friction,"
   + "strong_friction,weak_conductivity,strong_conductivity\n1,18,0,1.5,29,34,4,10\n"
   + "200,19,0.5,2.5,31,36,0.003,6000\n9,19,900,900,80,80,9,9\n"
@@ -22,6 +23,7 @@ fn strength_of(code: F64?, assumption: Assumption) -> Strength? {
     return if is_weak { Strength(0.0, 29.0, 18.0, 4.0) } else { Strength(1.5, 34.0, 18.0, 10.0) }
   }
 
+  if code == 9.0 { return Strength(900.0, 80.0, 19.0, 9.0) }
   if code != 200.0 { return none }
   if is_weak { Strength(0.5, 31.0, 19.0, 0.003) } else { Strength(2.5, 36.0, 19.0, 6000.0) }
 }
@@ -37,6 +39,7 @@ pub data Model {
   paths: List<Text>?,
   block: Side,
   reach: F64? = none,
+  default_soil: F64? = none,
 }
 
 pub data Results { report: Text, bands: Text, rain: Text, list: Text }
@@ -57,14 +60,16 @@ pub fn Model.is_mistaken(self) -> Bool {
 
 fn Model.solve(self, assumption: Assumption) -> List<Threshold> {
   List.filled_by(@slopes.size, at => {
+    own = strength_of(value(@soils[at]), assumption)
     cell = Cell {
       slope: measurement(@slopes[at]),
       depth: measurement(@depths[at]),
       area: measurement(@areas[at]),
-      soil: strength_of(value(@soils[at]), assumption),
+      soil: own else strength_of(@default_soil, assumption),
     }
 
-    plain.solve(cell, F32(@frame.cell_width))
+    solved = plain.solve(cell, F32(@frame.cell_width))
+    if own is none and solved.class() is :always_stable { threshold.unknown } else { solved }
   })
 }
 
@@ -237,6 +242,8 @@ pub fn Model.results(self, asked_for: Assumption?) -> Results {
   chosen = solved.under(choice.assumption)
   Results {
     report: report.text(fits, choice)
+      + (@default_soil.map(code => "Cells with no soil from the table are judged as soil {code}.\n")
+        else "")
       + (@reach.map(metres => @count_paths(metres, chosen)) else ""),
     bands: @grid(chosen.map(band_code)),
     rain: @grid(chosen.map(rain_text.text)),
