@@ -907,3 +907,15 @@ test "the default may be soil 0" with scenarios {
       == CommandResult { stdout: soil_zero_report }
   })
 }
+
+test "the map names the default, even if no cell needs it" with scenarios {
+  with_three_paths(() => {
+    write_file("soils.csv", three_soils)
+    maps = ["", " --default-soil 1", " --default-soil 3"].map(option => {
+      expect run_command(paths_command + option).exit_code == 0
+      read_file_bytes("out/map.png") else panic("it was saved")
+    })
+
+    expect Set.of(maps).size == 3
+  })
+}

@@ -1,6 +1,7 @@
 // Draws the banded map, with past slides, paths, the top of the list and a legend.
 import ./canvas { Canvas, Color, letter_height, letter_width }
 import ./frame { Frame }
+import ./layer { Code }
 import ./ranking { Entry }
 import ./soils { Assumption }
 import ./threshold { Band, band_count }
@@ -20,6 +21,7 @@ const margin = 20
 const legend_width = 270
 const legend_height = 520
 const line_height = 30
+const note_height = 20
 pub const marked_sites = 10
 
 data Scale { tile_cells: Int, tile_pixels: Int }
@@ -70,15 +72,20 @@ pub fn draw(
   assumption: Assumption,
   ranked: [Entry],
   reach: F64? = none,
+  default_soil: Code? = none,
 ) -> Canvas {
   claim shows_tiles(result, tiles, tile_pixels(whole), tiles.down)
 
   (across, down) = (tiles.across, tiles.down)
   scale = Scale { tile_cells: tiles.side, tile_pixels: tile_pixels(whole) }
 
+  // The legend has room for one note, and grows for a second or a long one.
+  notes = legend_notes(reach, default_soil)
   legend_left = across * scale.tile_pixels + 2 * margin
-  height = max(down * scale.tile_pixels + 2 * margin, legend_height)
-  var drawn = Canvas(legend_left + legend_width, height, white)
+  notes_width = notes.map(note => note.size * letter_width + margin).max() else 0
+  legend_bottom = legend_height + max(notes.size - 1, 0) * note_height
+  height = max(down * scale.tile_pixels + 2 * margin, legend_bottom)
+  var drawn = Canvas(legend_left + max(legend_width, notes_width), height, white)
   draw_tiles(edit drawn, tiles, scale.tile_pixels)
   for at, site in reverse ranked.first_items(marked_sites) {
     if not site.needs_inspection() { continue }
@@ -92,8 +99,8 @@ pub fn draw(
   }
 
   metres_per_pixel = whole.cell_width * F64(scale.tile_cells) / F64(scale.tile_pixels)
-  draw_legend(edit drawn, legend_left, assumption, reach)
-  bar_top = legend_height - if reach is none { 55 } else { 35 }
+  draw_legend(edit drawn, legend_left, assumption, notes)
+  bar_top = legend_height - 55 + notes.size * note_height
   draw_scale_bar(edit drawn, legend_left, bar_top, metres_per_pixel)
   drawn
 }
@@ -159,7 +166,14 @@ fn draw_marker(edit drawn: Canvas, x: Int, y: Int, rank: Int) {
   drawn.write(x - width / 2 + 5, y - height / 2 + 5, label, black)
 }
 
-fn draw_legend(edit drawn: Canvas, left: Int, assumption: Assumption, reach: F64?) {
+fn legend_notes(reach: F64?, default_soil: Code?) -> List<Text> {
+  var notes = List<Text>()
+  if reach is some(metres) { notes.push("reach {metres.to_fixed(2)} m") }
+  if default_soil is some(code) { notes.push("default soil {code}") }
+  notes
+}
+
+fn draw_legend(edit drawn: Canvas, left: Int, assumption: Assumption, notes: [Text]) {
   claim is_inked_over(drawn, old drawn, left)
 
   drawn.write(left, margin, "steady rain to fail", black)
@@ -183,8 +197,8 @@ fn draw_legend(edit drawn: Canvas, left: Int, assumption: Assumption, reach: F64
     drawn.write(left + 36, top + at * line_height + 3, label, black)
   }
 
-  if reach is some(metres) {
-    drawn.write(left, top + 3 * line_height, "reach {metres.to_fixed(2)} m", black)
+  for at, note in notes {
+    drawn.write(left, top + 3 * line_height + at * note_height, note, black)
   }
 }
 

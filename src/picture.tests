@@ -113,3 +113,20 @@ test "the legend gives any reach in full, and clear of the scale bar" {
     expect drawn.row(445 + y)[max_tiles + 2 * margin..] == expected.row(y)
   }
 }
+
+test "the legend gives any default soil in full, between the reach and the scale bar" {
+  (code, label) = each((0, "default soil 0"), (4294967294, "default soil 4294967294"))
+  (reach, top) = each<(F64?, Int)>((none, 450), (10.0, 470))
+  whole = Frame { columns: 9, rows: 1, west: 0.0, south: 0.0, cell_width: 5.0 }
+  drawn = draw(whole, Tiles(whole), :weak, [], reach, Code(code))
+  left = 9 * tile_pixels(whole) + 2 * margin
+  var expected = Canvas(drawn.width - left, letter_height + 20, white)
+  expect label.size * letter_width <= expected.width
+  expected.write(0, 5, label, black)
+  for y in 0..expected.height { expect drawn.row(top - 5 + y)[left..] == expected.row(y) }
+
+  // The rest of the legend is as it was, with the scale bar a line lower.
+  plain = draw(whole, Tiles(whole), :weak, [], reach)
+  for y in 0..top { expect drawn.row(y)[..plain.width] == plain.row(y) }
+  for y in top..top + 50 { expect drawn.row(y + 20)[..plain.width] == plain.row(y) }
+}

@@ -37,7 +37,8 @@ pub fn run(
       if core >= workers { return do_chore(Chore.all[core - workers], folder, drafts) }
       if core == 0 {
         top = ranking.top(totals.piles, picture.marked_sites)
-        drawn = picture.draw(whole, totals.tiles, assumption, top, inputs.reach?.metres)
+        (metres, default_code) = (inputs.reach?.metres, inputs.soils.default_code)
+        drawn = picture.draw(whole, totals.tiles, assumption, top, metres, default_code)
         _ = drafts.picture.write_at(0, png.encode(drawn, picture.palette))
       }
 
