@@ -1,10 +1,10 @@
 import cli
 import ./frame { Side }
-import ./layer { Code }
 import ./reach { Metres }
 import ./soils { Assumption }
 
-type SoilCode = Code where it != layer.no_code, "is too large to be a soil's code"
+// These are the codes below `layer.no_code`, written out so that a refusal can give their range.
+type SoilCode = Int where 0 <= it <= 4_294_967_294
 
 // Finds the steady rainfall that would tip each cell of a hillside, and compares it with past
 // slides. Every grid is an Esri ASCII file, in metres, and all must line up.

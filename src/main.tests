@@ -657,6 +657,9 @@ test "a default that can't be a code is a wrong command line" with scenarios {
       ran = run_command("{command} --default-soil {word}")
       expect (ran.exit_code, ran.stdout) == (2, "") and ran.stderr.contains("--default-soil")
     }
+
+    expect run_command("{command} --default-soil -1").stderr
+      == "slope-rain: --default-soil must be 0 to 4294967294 (see --help)\n"
   })
 }
 

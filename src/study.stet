@@ -57,7 +57,7 @@ data Held {
 pub fn read_soils(options: Options) -> Soils {
   {
     var known = soils.parse(io.read(options.soil_table.path()).utf8_lossy())
-    if options.default_soil is some(code) { known.set_default(code) }
+    if options.default_soil is some(code) { known.set_default(Code(code)) }
     known
   } catch Invalid(e) {
     fail in_file(options.soil_table, e.message)
