@@ -2,7 +2,8 @@
 """Runs the built program, $PROGRAM, on the example hillside, and checks each cell by the textbook's
 formula. Then it tiles the hillside N by N times (10, or the argument), and expects the same map.
 The lists and the pictures are checked against the saved grids. Mistaken exports have to be refused.
-Lists with a reach are checked against a search of every cell around each path."""
+Lists with a reach are checked against a search of every cell around each path. A default soil
+is checked against a soil map whose gaps are filled with it."""
 import csv
 import math
 import os
@@ -17,9 +18,10 @@ GRIDS = ["slope", "depth", "soil", "area", "slides", "paths"]
 NO_DATA = -9999
 
 
-def run(folder, assumption, grids=GRIDS, reach=None):
+def run(folder, assumption, grids=GRIDS, reach=None, default_soil=None):
     options = [f"--{name}={folder}/{name}.asc" for name in grids] + [f"--reach={reach}"] * (reach is not None)
     options += ["--soil-table=small/soils.csv", f"--out={folder}/out", f"--assume={assumption}"]
+    options += [f"--default-soil={default_soil}"] * (default_soil is not None)
     subprocess.run([os.environ["PROGRAM"], *options], check=True, stdout=subprocess.DEVNULL)
 
 
@@ -289,6 +291,42 @@ def check_mistakes(folder):
             assert ran.returncode == 0, ran
 
 
+def check_default_soil():
+    """A gap gets the answer that filling it would give, unless that's always stable."""
+    Path("filled").mkdir()
+    for name in GRIDS:
+        lines = Path(f"small/{name}.asc").read_text().splitlines(keepends=True)
+        body = "".join(lines[6:])
+        Path(f"filled/{name}.asc").write_text("".join(lines[:6]) + (body.replace(str(NO_DATA), "1") if name == "soil" else body))
+    soils = cells("soil")
+    for assumption, failing in (("weak", 402), ("strong", 147)):
+        run("filled", assumption)
+        run("small", assumption, default_soil=1)
+        for name, stable in (("out/rain", -1), ("out/bands", 8)):
+            filled = cells(f"../filled/{name}")
+            assert cells(name) == [NO_DATA if (code, cell) == (NO_DATA, stable) else cell for code, cell in zip(soils, filled)]
+        assert (soils.count(NO_DATA), cells("out/rain").count(NO_DATA)) == (1289, 1289 - failing)
+        assert [row["weak_mm_day"] for row in listed("small") if row["path"] == "11"] == ["17.35"]
+        check_picture()
+        check_paths(assumption)
+
+
+def check_large_default_soil(times):
+    """From a file or a pipe, it gives the small grids again. One that the table lacks leaves any
+    folder as it was."""
+    run("large", "strong", default_soil=1)
+    check_tiled_grids(times)
+    options = [f"--{name}=large/{name}.asc" for name in GRIDS if name != "soil"]
+    command = [os.environ["PROGRAM"], *options, "--soil-table=small/soils.csv", "--assume=strong"]
+    before, soil = contents("large/out"), Path("large/soil.asc").read_bytes()
+    subprocess.run([*command, "--soil=/dev/stdin", "--default-soil=1", "--out=piped"], input=soil, check=True, capture_output=True)
+    assert contents("piped") == before
+    for out in ("large/out", "refused", "refused/deeper"):
+        ran = subprocess.run([*command, "--soil=large/soil.asc", "--default-soil=7", f"--out={out}"], capture_output=True)
+        assert (ran.returncode, ran.stdout) == (1, b"") and b"--default-soil" in ran.stderr, ran.stderr
+        assert contents("large/out") == before and not Path("refused").exists()
+
+
 def contents(folder):
     return {file.name: file.read_bytes() for file in Path(folder).iterdir()}
 
@@ -308,6 +346,10 @@ def check_large(times):
     start = time.monotonic()
     run("large", "strong")
     print(f"{240 * 180 * times * times} cells in {time.monotonic() - start:.2f} s")
+    check_tiled_grids(times)
+
+
+def check_tiled_grids(times):
     for name in ("out/bands", "out/rain"):
         with open(f"large/{name}.asc") as file:
             assert all(file.read(len(part)) == part for part in tiled(name, times)), name
@@ -336,3 +378,5 @@ for metres in (10, 25, 120):
     check_ground("small", 1, metres, rains_under_both)
 check_ground("large", times, 10, rains_under_both)
 check_longest_reach()
+check_default_soil()
+check_large_default_soil(times)
