@@ -37,7 +37,7 @@ pub fn Ground.solve(edit self, strip: Strip, known: Soils) {
   @terrain.solve(
     strip.cell_count(),
     known.strengths,
-    known.default_soil(),
+    known.default_position(),
     edit @solved.weak,
     edit @solved.strong,
   )

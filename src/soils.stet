@@ -98,10 +98,8 @@ pub fn Soils.set_default(edit self, code: Code) {
   @default_code = code
 }
 
-pub fn Soils.default_soil(self) -> Both<Strength?> {
-  code = @default_code else return Both { weak: none, strong: none }
-  position = @positions[code]
-  Both { weak: @strengths.weak[position], strong: @strengths.strong[position] }
+pub fn Soils.default_position(self) -> u16 {
+  if @default_code is some(code) { @positions[code] } else { no_soil }
 }
 
 fn Row.problem(self) -> Str? {

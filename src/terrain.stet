@@ -41,25 +41,26 @@ spec fn Terrain.is_solved_at(self, at: Int, soil: Strength?, solved: Solved) -> 
 spec fn Terrain.is_judged_at(
   self,
   at: Int,
-  soil: Strength?,
-  default_soil: Strength?,
+  strengths: [Strength],
+  soil: u16,
+  default_soil: u16,
   solved: Solved,
 ) -> Bool {
-  identical(solved.cells[at], plain.solve_with_default(@cell(at, soil), default_soil, @cell_width))
+  (cell, supposed) = (@cell(at, strengths.get(soil)), strengths.get(default_soil))
+  identical(solved.cells[at], plain.solve_with_default(cell, supposed, @cell_width))
     and solved.bands[at] == solved.cells[at].band().number()
 }
 
-// Solves the first `count` cells, under both assumptions.
+// Solves the first `count` cells, under both assumptions. The default is a position, or `no_soil`.
 pub simd fn Terrain.solve(
   self,
   count: Size,
   strengths: Both<List<Strength>>,
-  default_soil: Both<Strength?>,
+  default_soil: u16,
   edit weak: Solved,
   edit strong: Solved,
 ) {
   require strengths.weak.size == strengths.strong.size
-  require (default_soil.weak is none) == (default_soil.strong is none)
   require @depths.size == @slopes.size, @areas.size == @slopes.size
   require weak.cells.size == @slopes.size, strong.cells.size == @slopes.size
   require count + lanes <= @slopes.size
@@ -71,15 +72,15 @@ pub simd fn Terrain.solve(
   claim every at in 0..count {
     any run in @soils {
       run.has(at)
-        and @is_judged_at(at, strengths.weak.get(run.value), default_soil.weak, weak)
-        and @is_judged_at(at, strengths.strong.get(run.value), default_soil.strong, strong)
+        and @is_judged_at(at, strengths.weak, run.value, default_soil, weak)
+        and @is_judged_at(at, strengths.strong, run.value, default_soil, strong)
     }
   }
 
   // Missing soil data is unknown, unless a default supplies it.
   claim every run in @soils {
     every at in run.start..run.end {
-      if (run.value >= strengths.weak.size and default_soil.weak is none) or @depths[at].is_nan() {
+      if min(run.value, default_soil) >= strengths.weak.size or @depths[at].is_nan() {
         weak.cells[at].band() is :unknown and strong.cells[at].band() is :unknown
       }
     }
@@ -103,14 +104,14 @@ pub simd fn Terrain.solve(
     // A run leaves the cells before it alone, so the earlier runs stay solved.
     invariant every j in 0..i {
       every at in @soils[j].start..@soils[j].end {
-        @is_judged_at(at, strengths.weak.get(@soils[j].value), default_soil.weak, weak)
-          and @is_judged_at(at, strengths.strong.get(@soils[j].value), default_soil.strong, strong)
+        @is_judged_at(at, strengths.weak, @soils[j].value, default_soil, weak)
+          and @is_judged_at(at, strengths.strong, @soils[j].value, default_soil, strong)
       }
     }
 
-    own = Both { weak: strengths.weak.get(run.value), strong: strengths.strong.get(run.value) }
-    takes_default = own.weak is none and default_soil.weak is not none
-    soil = if takes_default { default_soil } else { own }
+    takes_default = default_soil < strengths.weak.size <= run.value
+    position = if takes_default { default_soil } else { run.value }
+    soil = Both { weak: strengths.weak.get(position), strong: strengths.strong.get(position) }
     @solve_run(run.start, run.end, soil, edit weak, edit strong)
     if takes_default {
       weak.make_stable_unknown(run.start, run.end)

@@ -31,8 +31,7 @@ test "the SIMD loop gives the plain version's answers, past the end of a vector 
 
   var weak = Solved(count + lanes), strong = Solved(count + lanes)
   position = each(no_soil, 0, 1)
-  default_soil = Both { weak: strengths.weak.get(position), strong: strengths.strong.get(position) }
-  terrain.solve(count, strengths, default_soil, edit weak, edit strong)
+  terrain.solve(count, strengths, position, edit weak, edit strong)
   for (solved, assumed) in [(weak, strengths.weak), (strong, strengths.strong)] {
     for at, soil in codes {
       cell = terrain.cell(at, assumed.get(soil))
