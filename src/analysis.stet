@@ -28,6 +28,10 @@ pub fn run(options: Options, sizes: Sizes = Sizes {}) -> Text {
   claim before outputs.with_folder { outputs.refuse_to_replace_inputs returned _ }
   claim before outputs.with_trial_folder { outputs.refuse_to_replace_inputs returned _ }
 
+  // Nor until the soil table has been read, and has any default that was asked for.
+  claim before outputs.with_folder { study.read_soils returned _ }
+  claim before outputs.with_trial_folder { study.read_soils returned _ }
+
   // Nor is an earlier result removed, or a report given, until the study's been checked for
   // mistakes.
   claim before outputs.remove { mistakes.refuse returned _ }

@@ -46,6 +46,7 @@ pub type Soils {
   claim not @positions.has(layer.no_code) and @strengths.weak.size <= no_soil
   claim @strengths.strong.size == @strengths.weak.size
   claim every _, position in @positions { position < @strengths.weak.size }
+  claim if @default_code is some(code) { @positions.has(code) }
 
 // The soil that the table gives for a code.
 pub spec fn Soils.strength(self, code: Code, assumption: Assumption) -> Strength? {
@@ -53,10 +54,13 @@ pub spec fn Soils.strength(self, code: Code, assumption: Assumption) -> Strength
 }
 
 pub fn parse(text: Str) -> Soils {
+  claim if succeeds { result.default_code is none }
+
   Soils(csv.decode<Row>(text, ',') catch e { fail Invalid { message: "{e}" } })
 }
 
 fn Soils.new(rows: [Row]) -> Soils {
+  claim if succeeds { result.default_code is none }
   claim if succeeds {
     every row in rows {
       identical(result.strength(row.code, :weak), some(row.weak()))
@@ -91,6 +95,9 @@ fn Soils.new(rows: [Row]) -> Soils {
 }
 
 pub fn Soils.set_default(edit self, code: Code) {
+  claim succeeds == ((old self).strength(code, :weak) is not none)
+  claim if succeeds { identical(self, Soils { ..old self, default_code: code }) }
+
   if not @positions.has(code) {
     fail Invalid { message: "it has no soil {code}, which --default-soil asks for" }
   }
@@ -99,6 +106,8 @@ pub fn Soils.set_default(edit self, code: Code) {
 }
 
 pub fn Soils.default_position(self) -> u16 {
+  claim @gives(@default_code else layer.no_code, result)
+
   if @default_code is some(code) { @positions[code] } else { no_soil }
 }
 

@@ -55,6 +55,11 @@ data Held {
 }
 
 pub fn read_soils(options: Options) -> Soils {
+  // There's a default just if one was asked for.
+  claim if succeeds {
+    result.default_code.map(code => Int(code)) == options.default_soil
+  }
+
   {
     var known = soils.parse(io.read(options.soil_table.path()).utf8_lossy())
     if options.default_soil is some(code) { known.set_default(Code(code)) }

@@ -129,6 +129,15 @@ spec fn Solved.agrees_before(self, end: Int, other: Solved) -> Bool {
 inline fn Solved.make_stable_unknown(edit self, start: Size, end: Size) {
   require start <= end <= @cells.size
 
+  claim @cells.size == old @cells.size and @agrees_before(start, old self)
+  claim every at in start..end {
+    if (old self).cells[at].class() is :always_stable {
+      identical(@cells[at], threshold.unknown) and @bands[at] == Band.unknown.number()
+    } else {
+      identical(@cells[at], (old self).cells[at]) and @bands[at] == (old self).bands[at]
+    }
+  }
+
   edit cells = @cells[start..end]
   edit bands = @bands[start..end]
   for k in 0..cells.size {
