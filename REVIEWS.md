@@ -44,3 +44,49 @@ NOTES.md and README.md do say that the two fits may rest on different cells. It'
 - Grids that were cut short, doubled, swapped or replaced during a run, results given as inputs, and links and folders in place of results.
 - On the 50-million-cell city: three runs into one folder at once, and runs killed at six moments. No results were mixed. The slowest run, with the longest reach, took 15 s. `--block 1` took 8 s and 1.5 GB.
 - The picture was looked at only for the example. Everything ran on a processor with AVX-512.
+
+## 2027-01-09, second review, at 3467ff8
+
+One small bug was found. The code hasn't changed since the first review, so its bug, which is the worse, and its questions are still open.
+
+### Bug: steeper ground can take far more than 15% more rain
+
+**Input.** One row of two 5 m cells, run with `--paths`. Soil 1 is light, as peat or volcanic ash is: unit weight 12, and under both assumptions cohesion 0, friction 30 and conductivity 4.
+
+    slope    6.5     15
+    depth    1.5    1.5
+    area     160    160
+    soil       1      1
+    slides     0      0
+    paths      1      2
+
+**The right answer.** Path 2 takes at most 15% more rain than path 1, which is 23.81 mm/day if path 1 takes 20.70. NOTES.md gives that limit as settled by the owner, for any "gentler ground of the same soil and depth".
+
+**What it did.** It exited with 0 and no warning. Path 1 takes 20.70 mm/day, and the steeper path 2 takes 30.72, which is 48% more. Path 2 is listed second, and mapped a band safer.
+
+A cliff can break the limit too. With unit weight 18, cohesion 4.2, friction 55, conductivity 4, depth 1 and area 250, a slope of 68.5° takes 21.96 mm/day, and one of 80° takes 26.33, which is 20% more.
+
+These are the worst excesses among 3,000 random soils of each kind, at every quarter of a degree. No slope's class was ever safer than a gentler one's.
+
+| Unit weight | Friction | Most extra rain |
+|-|-|-|
+| 14.5 to 24 | 15° to 45° | 11% |
+| 16 to 24 | 45° to 60° | 27% |
+| 11 to 14 | 15° to 45° | 144% |
+| 10 to 100 | 0° to 89° | 1,010% |
+
+So ordinary soils keep to the limit. The rainfalls are what README.md's formula gives, so the owner may prefer to restate the limit. It was put to the owner as holding for friction of 15° to 45°, with no word of unit weight (b1b4f76).
+
+### For the owner to decide
+
+1. **Should one grid given as two inputs be refused?** With the example's depth.asc as both `--slope` and `--depth`, the run exits with 0, every known cell is always stable, and so are 10 of the 12 stairways. The only sign is a fit that's "no better than chance". The test for radians misses it, as the deepest soil is over 2 m.
+2. **Is a long reach on a street network fast enough?** Over the 50-million-cell city, put a street along every 12th row and column, and number each 60 m piece, which makes 693,600 paths. A reach of 25 m takes 3 s, 100 m takes 21 s, and 500 m takes over 6 minutes, on one core. README.md warns that the time grows, but its figure for 500 m is 15 to 30 s.
+3. **Should README.md say that a drainage area includes the cell itself?** It says only to multiply a flow accumulation by a cell's area, and some programs leave the cell itself out of that count. With 25 m² taken off the example's areas, stairway 8 takes 43.29 mm/day instead of 36.75. A cell with one other above it would take twice the rain.
+
+### What was tried
+
+- The AVX2 code, built with `--no-avx512`: about 8,000 random studies, each run with AVX-512, with AVX2 on one to four cores, and with AVX2 and one grid from a pipe. In about 2,500, a byte or two of a grid was changed. Every result and message was the same all three ways. The city's results were the same with AVX2 too.
+- About 3,800 of those pictures were decoded, and each tile's band and marks and the first rank's marker were checked, as were the report's counts for the mapped assumption. They had up to 270,001 cells a side. The only flaw is that the scale bar's label is cut off when cells are 1000 km wide.
+- `--out` as a dangling link, a loop of links, a file, a deleted folder, an odd name, and a way back to an input through `..`. No input was overwritten, and nothing hung.
+- Closed and full standard streams, the report redirected onto report.txt, few open files, interrupted runs, and all seven inputs from pipes.
+- Soil tables with decimal commas, stray quotes, a repeated column, UTF-16 or doubled contents, and grids given under the wrong option.
