@@ -922,3 +922,159 @@ test "the map names the default, even if no cell needs it" with scenarios {
     expect Set.of(maps).size == 3
   })
 }
+
+// Writes a grid that's one row of 5 m cells.
+fn write_row(name: Str, cells: Str) {
+  place = "xllcorner 284000\nyllcorner 8676000\ncellsize 5\nNODATA_value -9999"
+  write_file(name, "ncols {cells.words().count()}\nnrows 1\n{place}\n{cells}\n")
+}
+
+const missed_slides_report = """
+  weak soil                  cells    slide cells  slides caught   false alarms
+    always unstable              1              1          25.0%           0.0%
+    0-10 mm/day                  4              3         100.0%          50.0%
+    10-25 mm/day                 0              0         100.0%          50.0%
+    25-50 mm/day                 0              0         100.0%          50.0%
+    50-100 mm/day                0              0         100.0%          50.0%
+    100-200 mm/day               0              0         100.0%          50.0%
+    over 200 mm/day              0              0         100.0%          50.0%
+    unknown                      0              0
+    always stable                1              0
+    fit (AUC): 0.813
+
+  strong soil                cells    slide cells  slides caught   false alarms
+    always unstable              0              0           0.0%           0.0%
+    0-10 mm/day                  0              0           0.0%           0.0%
+    10-25 mm/day                 1              1          25.0%           0.0%
+    25-50 mm/day                 0              0          25.0%           0.0%
+    50-100 mm/day                0              0          25.0%           0.0%
+    100-200 mm/day               0              0          25.0%           0.0%
+    over 200 mm/day              0              0          25.0%           0.0%
+    unknown                      3              3
+    always stable                2              0
+    fit (AUC): 0.625
+
+  The map and the list use weak soil, which fits past slides better.
+  Cells with no soil from the table are judged as soil 1.
+  Those it calls stable count so in the fit, but are shown as unknown: 0 under weak soil, 3 under strong.
+
+  """
+
+test "slides in gaps that strong soil calls stable count against it" with scenarios {
+  with_tool(() => {
+    write_file("soils.csv", three_soils)
+    write_row("slope.asc", "30 19 19 19 19 10")
+    write_row("depth.asc", "1.5 ".repeat(6))
+    write_row("soil.asc", "1 -9999 -9999 -9999 1 1")
+    write_row("area.asc", "1000 ".repeat(6))
+    write_row("slides.asc", "1 1 1 1 0 0")
+    write_row("paths.asc", "0 0 0 0 7 0")
+    expect run_command(paths_command + " --default-soil 1")
+      == CommandResult { stdout: missed_slides_report }
+    expect listed_rows()[0].starts_with("1,7,rain_dependent,rain_dependent,6.41,")
+  })
+}
+
+const chance_report = """
+  weak soil                  cells    slide cells  slides caught   false alarms
+    always unstable              3              1          25.0%          33.3%
+    0-10 mm/day                  0              0          25.0%          33.3%
+    10-25 mm/day                 3              3         100.0%          33.3%
+    25-50 mm/day                 0              0         100.0%          33.3%
+    50-100 mm/day                0              0         100.0%          33.3%
+    100-200 mm/day               0              0         100.0%          33.3%
+    over 200 mm/day              0              0         100.0%          33.3%
+    unknown                      0              0
+    always stable                4              0
+    fit (AUC): 0.708
+
+  strong soil                cells    slide cells  slides caught   false alarms
+    always unstable              1              1          25.0%           0.0%
+    0-10 mm/day                  0              0          25.0%           0.0%
+    10-25 mm/day                 2              0          25.0%          33.3%
+    25-50 mm/day                 0              0          25.0%          33.3%
+    50-100 mm/day                0              0          25.0%          33.3%
+    100-200 mm/day               0              0          25.0%          33.3%
+    over 200 mm/day              0              0          25.0%          33.3%
+    unknown                      3              3
+    always stable                4              0
+    fit (AUC): 0.500, which is no better than chance
+
+  The map and the list use weak soil, which fits past slides better.
+  Cells with no soil from the table are judged as soil 2.
+  Those it calls stable count so in the fit, but are shown as unknown: 0 under weak soil, 3 under strong.
+
+  """
+
+test "they can bring its fit down to chance" with scenarios {
+  with_tool(() => {
+    write_file("soils.csv", three_soils)
+    write_row("slope.asc", "45 20 20 20 34 34 5 5 5 5")
+    write_row("depth.asc", "1.5 ".repeat(10))
+    write_row("soil.asc", "2 -9999 -9999 -9999 2 2 2 2 2 2")
+    write_row("area.asc", "500 ".repeat(10))
+    write_row("slides.asc", "1 1 1 1 0 0 0 0 0 0")
+    write_row("paths.asc", "1 2 2 2 3 3 4 4 4 4")
+    expect run_command(paths_command + " --default-soil 2")
+      == CommandResult { stdout: chance_report }
+  })
+}
+
+const stable_gaps_report = """
+  weak soil                  cells    slide cells  slides caught   false alarms
+    always unstable              0              0           0.0%           0.0%
+    0-10 mm/day                  1              0           0.0%          33.3%
+    10-25 mm/day                 1              0           0.0%          66.7%
+    25-50 mm/day                 0              0           0.0%          66.7%
+    50-100 mm/day                0              0           0.0%          66.7%
+    100-200 mm/day               0              0           0.0%          66.7%
+    over 200 mm/day              0              0           0.0%          66.7%
+    unknown                      3              2
+    always stable                1              0
+    fit (AUC): 0.167, which is no better than chance
+
+  strong soil                cells    slide cells  slides caught   false alarms
+    always unstable              0              0           0.0%           0.0%
+    0-10 mm/day                  0              0           0.0%           0.0%
+    10-25 mm/day                 0              0           0.0%           0.0%
+    25-50 mm/day                 1              0           0.0%          33.3%
+    50-100 mm/day                0              0           0.0%          33.3%
+    100-200 mm/day               0              0           0.0%          33.3%
+    over 200 mm/day              0              0           0.0%          33.3%
+    unknown                      4              2
+    always stable                1              0
+    fit (AUC): 0.333, which is no better than chance
+
+  The map and the list use strong soil, as asked.
+  Cells with no soil from the table are judged as soil 2.
+  Those it calls stable count so in the fit, but are shown as unknown: 2 under weak soil, 3 under strong.
+
+  paths                 under path   within reach
+    always unstable              0              0
+    0-10 mm/day                  0              0
+    10-25 mm/day                 0              0
+    25-50 mm/day                 1              1
+    50-100 mm/day                0              0
+    100-200 mm/day               0              0
+    over 200 mm/day              0              0
+    unknown                      2              2
+    always stable                1              1
+  The list ranks paths by the ground within 0.00 m.
+
+  """
+
+test "the report counts the stable gaps, surveyed or not, but none that lacks a depth"
+    with scenarios {
+  with_gaps(() => {
+    write_grid("slope.asc", "5 5 22\n30 5 5")
+    write_grid("depth.asc", "1.5 1.5 1.5\n1.5 0 1.5")
+    write_grid("soil.asc", "-9999 9 -9999\n2 -9999 2")
+    write_grid("area.asc", "500 500 500\n500 500 500")
+    write_grid("slides.asc", "1 -9999 0\n0 1 0")
+    write_grid("paths.asc", "1 1 2\n3 0 4")
+    stderr = "slope-rain: these soils aren't in the table, so their cells are judged as soil 2: 9\n"
+    expect run_command(paths_command + " --assume strong --reach 0 --default-soil 2")
+      == CommandResult { stdout: stable_gaps_report, stderr }
+    expect saved_rows("bands.asc") == ["-9999 -9999 -9999", "4 -9999 8"]
+  })
+}
