@@ -4,6 +4,7 @@ import sim
 import server/scenarios { read_file, run_command, write_file }
 import ./frame { Frame }
 import ./model { Model, Results }
+import ./threshold
 
 const command = "--slope slope.asc --depth depth.asc --soil soil.asc --area area.asc "
   + "--slides slides.asc --soil-table soils.csv --out out"
@@ -185,6 +186,27 @@ test "so does a run with a default soil" (asked_for: Assumption?, _round: u8) wi
     assume = if asked_for is some(assumption) { " --assume {assumption.name}" } else { "" }
     expect run_command(write_study(made) + assume).exit_code == 0
     expect saved_results() == made.results(asked_for)
+  })
+}
+
+// A report as far as its choice, without the two columns that count cells.
+fn fits_and_choice(report: Str) -> List<Text> {
+  report.cut_text("Cells with no soil").0.cut_text("\npaths ").0.lines().map(line => {
+    is_band = threshold.Band.all.any(band => line.starts_with("  {band.label}"))
+    if is_band { line[..17] + line[47..] } else { "{line}" }
+  })
+}
+
+test "a default gives the fits, shares and choice that filling the gaps by hand does" (_round: u8)
+    with scenarios {
+  made = any_model_with_default()
+  code = made.default_soil else panic("it has one")
+  soils = made.soils.map(word => if word is "1" | "200" { word } else { "{code}" })
+  by_hand = Model { ..made, soils, default_soil: none }.results(none)
+  with_tool(each(:quickly, :carefully), () => {
+    expect run_command(write_study(made)).exit_code == 0
+    saved = saved_results() else panic("they were saved")
+    expect fits_and_choice(saved.report) == fits_and_choice(by_hand.report)
   })
 }
 
