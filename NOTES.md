@@ -1,13 +1,14 @@
 # Notes
 
 ## Open questions
-- **May a default soil show a gap as always stable?** It's taken not to. The ticket for `--default-soil` puts every answer of the default's on the map, but SPEC.md says that missing soil data is never shown as stable ground (rule 3), and the ticket doesn't lift that. So under each assumption, a cell that the default would call always stable stays unknown: in the grids, the map, the report and the list. Like any unknown cell, it's left out of that assumption's fit, so the two fits may rest on different cells.
+None.
 
 The owner has settled these:
 - **The model** is the infinite slope with steady seepage and cohesion (SHALSTAB, after Montgomery and Dietrich). It finds where a slide starts, and not where its debris goes.
 - **Paths are optional.** The list ranks paths if a grid of them is given, and square blocks of hillside otherwise.
 - **A depth of 0 is unknown,** whether it's bare rock or a gap.
 - **"The plain version"** is the same calculation, done one cell at a time without SIMD.
+- **A gap that a default soil calls stable** is shown as unknown in the grids, the map, the list and the report's counts, but counts as stable in the fit.
 - **A cliff** is judged at the worse of two angles (README.md). Steeper ground may take up to 15% more rain than gentler ground of the same soil and depth, so long as its class is never safer.
 - **The better fit is mapped if it beats chance,** with no margin, however few slides it rests on. Otherwise weak soil is mapped, unless the user chooses.
 - **The 5 mm to spare doesn't apply to the limit of 100 cell widths.** With 5 m cells, a reach of 500 is accepted, and 500.001 is refused.
@@ -28,6 +29,7 @@ The owner has settled these:
 11. With `--default-soil`, a cell whose soil is missing or isn't in the table fails in just the rains that it would with that soil. Only soil is supplied: a cell with no slope, depth or area, or a depth of 0, is still unknown, and so is ground beyond the edge.
 12. Under each assumption, a cell whose own soil is in the table gets the same answer with or without a default. A run without one pays nothing for it, in time or memory.
 13. A default soil that isn't in the table is refused, and leaves the output folder as it was.
+14. A default soil gives the same fits, shares of slides caught and false alarms, and choice of assumption as filling the gaps with its code by hand.
 
 ## Other rules that a user would notice
 - A drainage area below one cell's area counts as one cell's, since a ridge catches its own rain.
@@ -39,7 +41,7 @@ The owner has settled these:
 - The soil table has 1 to 65,535 rows with no blank values. Cohesion is 0 to 1000, friction 0 to 89, unit weight 10 to 100 and conductivity 1e-12 to 1e6, and no weak value is above its strong one.
 - `--default-soil` takes a whole number from 0 to 4294967294, written without a point or an exponent. Anything else is a wrong command line.
 - A soil with neither cohesion nor friction is always unstable, even on flat ground.
-- Unknown cells, and cells where nobody looked for slides, are left out of the fit. It counts cells, so a large slide weighs more than a small one.
+- Cells that no soil can judge, and cells where nobody looked for slides, are left out of the fit. It counts cells, so a large slide weighs more than a small one.
 - Blocks are numbered from 1, row by row from the north-west. One that's always stable under both assumptions is left off the list. Such a path is listed last, and gets no marker on the map.
 - The list rounds rainfall down to 0.01 mm/day. If a site is stable under the chosen assumption, its coordinates are those of its worst cell under the other. With a reach, its distance and where to stand go by that cell too.
 - With a reach, cells are equally bad only if their rainfalls are the same before rounding. A path gets no marker only if all of its ground is always stable under both assumptions.

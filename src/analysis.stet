@@ -104,8 +104,9 @@ fn Run.save(edit self, folder: io.Folder, inputs: Study, assumption: Assumption)
 
     @warn_of_unlisted_soils(totals.evidence)
     wrap_up.run(folder, drafts, inputs, totals, assumption)
-    var text = report.text(totals.evidence.fits, choice)
-    if inputs.soils.default_code is some(code) { text.add(report.of_default_soil(code)) }
+    fits = totals.evidence.fits
+    var text = report.text(fits, choice)
+    if inputs.soils.default_code is some(code) { text.add(report.of_default_soil(code, fits)) }
     if inputs.reach is some(within) { text.add(report.of_paths(totals.piles, within.metres)) }
     text
   })

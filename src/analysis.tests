@@ -210,13 +210,15 @@ test "a default gives the fits, shares and choice that filling the gaps by hand 
   })
 }
 
-test "a default that would stand anywhere changes neither grid, nor the list" (_round: u8)
-    with scenarios {
-  made = any_model_with_default()
+test "under one assumption, a default that would stand anywhere changes no grid, nor the list" (
+  assumption: Assumption,
+  _round: u8,
+) with scenarios {
+  (made, assume) = (any_model_with_default(), " --assume {assumption.name}")
   with_tool(:whole, () => {
-    expect run_command(write_study(Model { ..made, default_soil: none })).exit_code == 0
+    expect run_command(write_study(Model { ..made, default_soil: none }) + assume).exit_code == 0
     without = saved_results() else panic("they were saved")
-    expect run_command(write_study(Model { ..made, default_soil: 9.0 })).exit_code == 0
+    expect run_command(write_study(Model { ..made, default_soil: 9.0 }) + assume).exit_code == 0
     expect saved_results().map(saved => Results { ..saved, report: without.report }) == without
   })
 }

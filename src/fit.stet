@@ -6,8 +6,12 @@ import ./runs { Run }
 import ./soils { Assumption, Both }
 import ./threshold { Band, BandNumber, band_count }
 
-// How many cells there are of each band and survey result.
-pub type Fit { counts: [[Int; 3]; band_count] }
+// How many cells there are of each band and survey result. A gap in the soil map has the band that
+// a default soil gives it.
+pub type Fit {
+  counts: [[Int; 3]; band_count],
+  hidden: [Int; 3] = [0; 3],  // the gaps that count as stable here, but are shown as unknown
+}
 
 pub fn Fit.new() -> Fit { Fit { counts: [[0; 3]; band_count] } }
 
@@ -31,15 +35,36 @@ pub simd fn of(bands: [BandNumber], slides: [Run<Survey>]) -> Fit {
   tested
 }
 
+// `shown` has the same cells, once the stable gaps have been made unknown.
+pub fn Fit.note_hidden(edit self, shown: Fit) {
+  for survey in Survey.all {
+    @hidden[Int(survey)] = @count(:always_stable, survey) - shown.count(:always_stable, survey)
+  }
+}
+
 pub fn Fit.merge(edit self, other: Fit) {
-  for band in 0..band_count {
-    for survey in 0..3 { @counts[band][survey] += other.counts[band][survey] }
+  for survey in 0..3 {
+    for band in 0..band_count { @counts[band][survey] += other.counts[band][survey] }
+    @hidden[survey] += other.hidden[survey]
   }
 }
 
 pub fn Fit.count(self, band: Band, survey: Survey) -> Int { @counts[Int(band)][Int(survey)] }
 
-pub fn Fit.cells_in(self, band: Band) -> Int { @counts[Int(band)].sum() }
+// How many of these cells the grids show in a band.
+pub fn Fit.shown_count(self, band: Band, survey: Survey) -> Int {
+  match band {
+    :unknown => @count(band, survey) + @hidden[Int(survey)]
+    :always_stable => @count(band, survey) - @hidden[Int(survey)]
+    else => @count(band, survey)
+  }
+}
+
+pub fn Fit.shown_in(self, band: Band) -> Int {
+  Survey.all.sum(survey => @shown_count(band, survey))
+}
+
+pub fn Fit.hidden_count(self) -> Int { @hidden.sum() }
 
 // Unknown ground predicts nothing, so it counts neither for an assumption nor against it.
 pub fn Fit.known_count(self, survey: Survey) -> Int {

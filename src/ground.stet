@@ -1,4 +1,5 @@
 // One strip's inputs and answers. Each core has one of these, and uses it for strip after strip.
+import ./fit { Fit }
 import ./layer { Code, Survey }
 import ./runs { Run }
 import ./soils { Assumption, Both, Soils }
@@ -30,15 +31,64 @@ pub fn Ground.new(plan: Plan) -> Ground {
   }
 }
 
-// Replaces the answers for all of the strip's cells, so none is left from an earlier strip.
-pub fn Ground.solve(edit self, strip: Strip, known: Soils) {
+// Replaces the answers for all of the strip's cells, and returns how they fit its slides.
+pub fn Ground.solve(edit self, strip: Strip, known: Soils) -> Both<Fit> {
   proved require runs.cover(@terrain.soils, strip.cell_count())
 
-  @terrain.solve(
+  spec strengths = known.strengths
+  spec default_soil = known.default_position()
+
+  // No cell keeps an earlier strip's answer.
+  claim every at in 0..strip.cell_count() {
+    any run in @terrain.soils {
+      run.has(at)
+        and @terrain.is_judged_at(at, strengths.weak, run.value, default_soil, @solved.weak)
+        and @terrain.is_judged_at(at, strengths.strong, run.value, default_soil, @solved.strong)
+    }
+  }
+
+  // Missing soil data is unknown, unless a default supplies it.
+  claim every run in @terrain.soils {
+    every at in run.start..run.end {
+      if min(run.value, default_soil) >= strengths.weak.size or @terrain.depths[at].is_nan() {
+        @solved.weak.cells[at].band() is :unknown and @solved.strong.cells[at].band() is :unknown
+      }
+    }
+  }
+
+  // Even then, it's never stable ground.
+  claim every run in @terrain.soils {
+    every at in run.start..run.end {
+      if run.value >= strengths.weak.size {
+        @solved.weak.cells[at].band() is not :always_stable
+          and @solved.strong.cells[at].band() is not :always_stable
+      }
+    }
+  }
+
+  proof runs.every_cell_is_in_a_run(@terrain.soils, strip.cell_count())
+
+  @terrain.solve_filled(
     strip.cell_count(),
     known.strengths,
     known.default_position(),
     edit @solved.weak,
     edit @solved.strong,
   )
+
+  // The fits come first, so that a slide in a gap counts against a soil that calls it stable.
+  var fits = @fits()
+  if known.default_code is not none {
+    @solved.weak.hide_stable_gaps(@terrain.soils, known.strengths.weak.size)
+    @solved.strong.hide_stable_gaps(@terrain.soils, known.strengths.strong.size)
+    shown = @fits()
+    fits.weak.note_hidden(shown.weak)
+    fits.strong.note_hidden(shown.strong)
+  }
+
+  fits
+}
+
+fn Ground.fits(self) -> Both<Fit> {
+  Both { weak: fit.of(@solved.weak.bands, @slides), strong: fit.of(@solved.strong.bands, @slides) }
 }

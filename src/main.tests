@@ -681,8 +681,9 @@ test "a gap that the default would call stable stays unknown, under each assumpt
     ran = run_command(paths_command + " --default-soil 2 --assume strong")
     expect saved_rows("bands.asc") == ["8 8 1", "-9999 -9999 1"]
     expect saved_rows("rain.asc") == ["-1 -1 0", "-9999 -9999 0"]
-    expect ran.stdout.lines().filter(line => line.contains("unknown")).map(line => line[31])
+    expect ran.stdout.lines().filter(line => line.starts_with("  unknown")).map(line => line[31])
       == ['1', '2']
+    expect ran.stdout.ends_with("shown as unknown: 1 under weak soil, 2 under strong.\n")
     expect listed_rows().map(row => row.split(',').list()[1..4].join(" ")) == [
       "3 always_unstable always_unstable",
       "6 always_unstable always_unstable",

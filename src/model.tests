@@ -58,19 +58,43 @@ pub fn Model.is_mistaken(self) -> Bool {
     or (@paths is some(words) and words.all(word => (value(word) else 0.0) == 0.0))
 }
 
-fn Model.solve(self, assumption: Assumption) -> List<Threshold> {
+// Solves each cell as if the gaps in the soil map had been filled with the default.
+fn Model.solve_filled(self, assumption: Assumption) -> List<Threshold> {
   List.filled_by(@slopes.size, at => {
-    own = strength_of(value(@soils[at]), assumption)
     cell = Cell {
       slope: measurement(@slopes[at]),
       depth: measurement(@depths[at]),
       area: measurement(@areas[at]),
-      soil: own else strength_of(@default_soil, assumption),
+      soil: strength_of(value(@soils[at]), assumption) else strength_of(@default_soil, assumption),
     }
 
-    solved = plain.solve(cell, F32(@frame.cell_width))
-    if own is none and solved.class() is :always_stable { threshold.unknown } else { solved }
+    plain.solve(cell, F32(@frame.cell_width))
   })
+}
+
+fn Model.is_stable_gap(self, filled: [Threshold], at: Int) -> Bool {
+  strength_of(value(@soils[at]), :weak) is none and filled[at].class() is :always_stable
+}
+
+fn Model.shown(self, filled: [Threshold]) -> List<Threshold> {
+  List.filled_by(filled.size, at => {
+    if @is_stable_gap(filled, at) { threshold.unknown } else { filled[at] }
+  })
+}
+
+fn Model.describe_default(self, filled: Both<List<Threshold>>) -> Text {
+  code = @default_soil else return ""
+  [weak, strong] = [filled.weak, filled.strong].map(cells => {
+    List.filled_by(cells.size, at => Int(@is_stable_gap(cells, at))).sum()
+  }) else panic("there are two")
+
+  var text = "Cells with no soil from the table are judged as soil {code}.\n"
+  if weak + strong > 0 {
+    text.add("Those it calls stable count so in the fit, but are shown as unknown: ")
+    text.add("{weak} under weak soil, {strong} under strong.\n")
+  }
+
+  text
 }
 
 fn Model.survey(self, at: Int) -> Survey {
@@ -236,14 +260,16 @@ fn Model.count_paths(self, metres: F64, chosen: [Threshold]) -> Text {
 
 // The list has no headings.
 pub fn Model.results(self, asked_for: Assumption?) -> Results {
-  solved = Both { weak: @solve(:weak), strong: @solve(:strong) }
-  fits = Both { weak: @fit(solved.weak), strong: @fit(solved.strong) }
+  filled = Both { weak: @solve_filled(:weak), strong: @solve_filled(:strong) }
+  solved = Both { weak: @shown(filled.weak), strong: @shown(filled.strong) }
+  var fits = Both { weak: @fit(filled.weak), strong: @fit(filled.strong) }
+  fits.weak.note_hidden(@fit(solved.weak))
+  fits.strong.note_hidden(@fit(solved.strong))
   choice = fit.choose(Both { weak: fits.weak.score(), strong: fits.strong.score() }, asked_for)
   chosen = solved.under(choice.assumption)
   Results {
     report: report.text(fits, choice)
-      + (@default_soil.map(code => "Cells with no soil from the table are judged as soil {code}.\n")
-        else "")
+      + @describe_default(filled)
       + (@reach.map(metres => @count_paths(metres, chosen)) else ""),
     bands: @grid(chosen.map(band_code)),
     rain: @grid(chosen.map(rain_text.text)),

@@ -11,8 +11,13 @@ pub fn text(fits: Both<Fit>, choice: Choice) -> Text {
   report + "The map and the list use {choice.assumption.name} soil, {choice.reason.text}.\n"
 }
 
-pub fn of_default_soil(code: Code) -> Text {
-  "Cells with no soil from the table are judged as soil {code}.\n"
+pub fn of_default_soil(code: Code, fits: Both<Fit>) -> Text {
+  judged = "Cells with no soil from the table are judged as soil {code}.\n"
+  (weak, strong) = (fits.weak.hidden_count(), fits.strong.hidden_count())
+  if weak == 0 and strong == 0 { return judged }
+  judged
+    + "Those it calls stable count so in the fit, but are shown as unknown: "
+    + "{weak} under weak soil, {strong} under strong.\n"
 }
 
 // The end of the report, if the paths were judged by the ground within reach.
@@ -39,7 +44,7 @@ fn section(assumption: Assumption, tested: Fit) -> Text {
     line("{assumption.name} soil", ["cells", "slide cells", "slides caught", "false alarms"])
   var caught = 0, false_alarms = 0
   for band in Band.all {
-    var columns: List<Text> = ["{tested.cells_in(band)}", "{tested.count(band, :slide)}"]
+    var columns: List<Text> = ["{tested.shown_in(band)}", "{tested.shown_count(band, :slide)}"]
     if band.class is :always_unstable | :rain_dependent {
       caught += tested.count(band, :slide)
       false_alarms += tested.count(band, :no_slide)

@@ -123,11 +123,9 @@ fn each_strip<E>(inputs: Study, count: Size, visit: fn(Strip, Ground) fails E | 
     if number >= count { return }
     strip = inputs.plan.strip(number)
     inputs.read(strip, edit reader, edit here)
-    here.solve(strip, inputs.soils)
-    weak = fit.of(here.solved.weak.bands, here.slides)
-    strong = fit.of(here.solved.strong.bands, here.slides)
+    fits = here.solve(strip, inputs.soils)
     signs = Signs.of(here.terrain.slopes[..strip.cell_count()], here.paths)
-    Scores.add(Both { weak, strong }, here.unlisted_soils, signs)
+    Scores.add(fits, here.unlisted_soils, signs)
     visit(strip, here)
   }
 }

@@ -38,7 +38,20 @@ spec fn Terrain.is_solved_at(self, at: Int, soil: Strength?, solved: Solved) -> 
     and solved.bands[at] == solved.cells[at].band().number()
 }
 
-spec fn Terrain.is_judged_at(
+// Whether a cell has the answer that it would if the gaps in the soil map held the default.
+spec fn Terrain.is_filled_at(
+  self,
+  at: Int,
+  strengths: [Strength],
+  soil: u16,
+  default_soil: u16,
+  solved: Solved,
+) -> Bool {
+  @is_solved_at(at, strengths.get(soil) else strengths.get(default_soil), solved)
+}
+
+// Whether it has the answer that's shown.
+pub spec fn Terrain.is_judged_at(
   self,
   at: Int,
   strengths: [Strength],
@@ -51,8 +64,9 @@ spec fn Terrain.is_judged_at(
     and solved.bands[at] == solved.cells[at].band().number()
 }
 
-// Solves the first `count` cells, under both assumptions. The default is a position, or `no_soil`.
-pub simd fn Terrain.solve(
+// Solves the first `count` cells, under both assumptions, as if the gaps in the soil map held the
+// default. That's a position, or `no_soil`.
+pub simd fn Terrain.solve_filled(
   self,
   count: Size,
   strengths: Both<List<Strength>>,
@@ -66,37 +80,14 @@ pub simd fn Terrain.solve(
   require count + lanes <= @slopes.size
   require every run in @soils { run.start <= run.end and run.end + lanes <= @slopes.size }
   require every i in 1..@soils.size { @soils[i - 1].end == @soils[i].start }
-  proved require runs.cover(@soils, count)
 
-  // No cell keeps an earlier strip's answer.
-  claim every at in 0..count {
-    any run in @soils {
-      run.has(at)
-        and @is_judged_at(at, strengths.weak, run.value, default_soil, weak)
-        and @is_judged_at(at, strengths.strong, run.value, default_soil, strong)
-    }
-  }
-
-  // Missing soil data is unknown, unless a default supplies it.
+  claim weak.cells.size == @slopes.size and strong.cells.size == @slopes.size
   claim every run in @soils {
     every at in run.start..run.end {
-      if min(run.value, default_soil) >= strengths.weak.size or @depths[at].is_nan() {
-        weak.cells[at].band() is :unknown and strong.cells[at].band() is :unknown
-      }
+      @is_filled_at(at, strengths.weak, run.value, default_soil, weak)
+        and @is_filled_at(at, strengths.strong, run.value, default_soil, strong)
     }
   }
-
-  // Even then, it's never stable ground.
-  claim every run in @soils {
-    every at in run.start..run.end {
-      if run.value >= strengths.weak.size {
-        weak.cells[at].band() is not :always_stable
-          and strong.cells[at].band() is not :always_stable
-      }
-    }
-  }
-
-  proof runs.every_cell_is_in_a_run(@soils, count)
 
   // The last group of a run goes beyond it, and the next run then puts those cells right.
   simd512.enable()
@@ -104,39 +95,65 @@ pub simd fn Terrain.solve(
     // A run leaves the cells before it alone, so the earlier runs stay solved.
     invariant every j in 0..i {
       every at in @soils[j].start..@soils[j].end {
-        @is_judged_at(at, strengths.weak, @soils[j].value, default_soil, weak)
-          and @is_judged_at(at, strengths.strong, @soils[j].value, default_soil, strong)
+        @is_filled_at(at, strengths.weak, @soils[j].value, default_soil, weak)
+          and @is_filled_at(at, strengths.strong, @soils[j].value, default_soil, strong)
       }
     }
 
-    takes_default = default_soil < strengths.weak.size <= run.value
-    position = if takes_default { default_soil } else { run.value }
+    position = if run.value < strengths.weak.size { run.value } else { default_soil }
     soil = Both { weak: strengths.weak.get(position), strong: strengths.strong.get(position) }
     @solve_run(run.start, run.end, soil, edit weak, edit strong)
-    if takes_default {
-      weak.make_stable_unknown(run.start, run.end)
-      strong.make_stable_unknown(run.start, run.end)
-    }
   }
 }
 
-spec fn Solved.agrees_before(self, end: Int, other: Solved) -> Bool {
-  every at in 0..end {
-    identical(@cells[at], other.cells[at]) and @bands[at] == other.bands[at]
+// Makes a cell unknown if it's stable and its soil isn't one of the table's `soil_count`.
+pub simd fn Solved.hide_stable_gaps(edit self, soils: [Run<u16>], soil_count: Size) {
+  require every run in soils { run.start <= run.end <= @cells.size }
+  require every i in 1..soils.size { soils[i - 1].end == soils[i].start }
+
+  claim @cells.size == old @cells.size
+  claim every run in soils {
+    every at in run.start..run.end { @shows(old self, at, is_gap: run.value >= soil_count) }
   }
+
+  simd512.enable()
+  for i, run in soils {
+    invariant @cells.size == old @cells.size
+    invariant every j in 0..i {
+      soils[j].end <= runs.end(soils[..i]) and every at in soils[j].start..soils[j].end {
+        @shows(old self, at, is_gap: soils[j].value >= soil_count)
+      }
+    }
+
+    invariant every at in runs.end(soils[..i])..@cells.size { @agrees_at(at, old self) }
+
+    if run.value >= soil_count { @make_stable_unknown(run.start, run.end) }
+  }
+}
+
+// Whether a cell has the answer that's shown for the one in `filled`.
+spec fn Solved.shows(self, filled: Solved, at: Int, is_gap: Bool) -> Bool {
+  if is_gap and filled.cells[at].class() is :always_stable {
+    identical(@cells[at], threshold.unknown) and @bands[at] == Band.unknown.number()
+  } else {
+    @agrees_at(at, filled)
+  }
+}
+
+spec fn Solved.agrees_at(self, at: Int, other: Solved) -> Bool {
+  identical(@cells[at], other.cells[at]) and @bands[at] == other.bands[at]
+}
+
+spec fn Solved.agrees_before(self, end: Int, other: Solved) -> Bool {
+  every at in 0..end { @agrees_at(at, other) }
 }
 
 inline fn Solved.make_stable_unknown(edit self, start: Size, end: Size) {
   require start <= end <= @cells.size
 
   claim @cells.size == old @cells.size and @agrees_before(start, old self)
-  claim every at in start..end {
-    if (old self).cells[at].class() is :always_stable {
-      identical(@cells[at], threshold.unknown) and @bands[at] == Band.unknown.number()
-    } else {
-      identical(@cells[at], (old self).cells[at]) and @bands[at] == (old self).bands[at]
-    }
-  }
+  claim every at in start..end { @shows(old self, at, is_gap: true) }
+  claim every at in end..@cells.size { @agrees_at(at, old self) }
 
   edit cells = @cells[start..end]
   edit bands = @bands[start..end]

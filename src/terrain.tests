@@ -31,7 +31,9 @@ test "the SIMD loop gives the plain version's answers, past the end of a vector 
 
   var weak = Solved(count + lanes), strong = Solved(count + lanes)
   position = each(no_soil, 0, 1)
-  terrain.solve(count, strengths, position, edit weak, edit strong)
+  terrain.solve_filled(count, strengths, position, edit weak, edit strong)
+  weak.hide_stable_gaps(terrain.soils, strengths.weak.size)
+  strong.hide_stable_gaps(terrain.soils, strengths.strong.size)
   for (solved, assumed) in [(weak, strengths.weak), (strong, strengths.strong)] {
     for at, soil in codes {
       cell = terrain.cell(at, assumed.get(soil))

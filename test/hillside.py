@@ -292,7 +292,12 @@ def check_mistakes(folder):
 
 
 def check_default_soil():
-    """A gap gets the answer that filling it would give, unless that's always stable."""
+    """A gap gets the answer that filling it would give, unless that's always stable. The fits and
+    their shares are the same even then."""
+    def fits(folder):
+        tables = Path(f"{folder}/out/report.txt").read_text().splitlines()[:23]
+        return [line if "AUC" in line else line[47:] for line in tables]
+
     Path("filled").mkdir()
     for name in GRIDS:
         lines = Path(f"small/{name}.asc").read_text().splitlines(keepends=True)
@@ -305,6 +310,9 @@ def check_default_soil():
         for name, stable in (("out/rain", -1), ("out/bands", 8)):
             filled = cells(f"../filled/{name}")
             assert cells(name) == [NO_DATA if (code, cell) == (NO_DATA, stable) else cell for code, cell in zip(soils, filled)]
+        assert fits("small") == fits("filled")
+        assert Path("small/out/report.txt").read_text().endswith(
+            "\nThose it calls stable count so in the fit, but are shown as unknown: 887 under weak soil, 1142 under strong.\n")
         assert (soils.count(NO_DATA), cells("out/rain").count(NO_DATA)) == (1289, 1289 - failing)
         assert [row["weak_mm_day"] for row in listed("small") if row["path"] == "11"] == ["17.35"]
         check_picture()
