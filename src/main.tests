@@ -287,8 +287,8 @@ test "a failed run never mixes its results with older ones, or leaves a report e
   })
 }
 
-fn write_grid(name: Str, cells: Str, mark: Str = "-9999") {
-  place = "xllcorner 284000\nyllcorner 8676000\ncellsize 5"
+fn write_grid(name: Str, cells: Str, mark: Str = "-9999", width: Str = "5") {
+  place = "xllcorner 284000\nyllcorner 8676000\ncellsize {width}"
   write_file(name, "ncols 3\nnrows 2\n{place}\nNODATA_value {mark}\n{cells}\n")
 }
 
@@ -1077,5 +1077,116 @@ test "the report counts the stable gaps, surveyed or not, but none that lacks a 
     expect run_command(paths_command + " --assume strong --reach 0 --default-soil 2")
       == CommandResult { stdout: stable_gaps_report, stderr }
     expect saved_rows("bands.asc") == ["-9999 -9999 -9999", "4 -9999 8"]
+  })
+}
+
+// A study that's sound, unless its areas aren't.
+fn with_areas(width: Str, areas: Str, scene: fn()) {
+  with_tool(() => {
+    write_file("soils.csv", three_soils)
+    write_grid("slope.asc", "10 28 33\n36 15 30", width: width)
+    write_grid("depth.asc", "1 1.2 1\n1.5 1 0.8", width: width)
+    write_grid("soil.asc", "2 2 2\n2 2 2", width: width)
+    write_grid("area.asc", areas, width: width)
+    write_grid("slides.asc", "0 1 0\n1 0 0", width: width)
+    write_grid("paths.asc", "1 1 2\n2 3 3", width: width)
+    scene()
+  })
+}
+
+test "an area above 0 and at most 1 is refused, even where the other inputs are missing"
+    with scenarios {
+  word = each("1", "1.0", "0.04", "1e-50")
+  refused = refusal(
+    "area.asc: row 2, column 3: expected an area of 0 or over 1 m2, but found {word}: "
+      + "check for a count of cells, or an area that leaves out the cell itself"
+  )
+  with_areas("2", "4 36 16\n2 8 {word}", () => {
+    expect run_command(paths_command) == refused
+    for name in ["slope.asc", "depth.asc", "soil.asc"] {
+      write_grid(name, "2 2 2\n2 2 -9999", width: "2")
+    }
+
+    expect run_command(paths_command) == refused
+    expect read_file("out/bands.asc") is none
+  })
+}
+
+const small_areas_report = """
+  weak soil                  cells    slide cells  slides caught   false alarms
+    always unstable              2              1          50.0%          25.0%
+    0-10 mm/day                  1              1         100.0%          25.0%
+    10-25 mm/day                 0              0         100.0%          25.0%
+    25-50 mm/day                 1              0         100.0%          50.0%
+    50-100 mm/day                0              0         100.0%          50.0%
+    100-200 mm/day               0              0         100.0%          50.0%
+    over 200 mm/day              0              0         100.0%          50.0%
+    unknown                      0              0
+    always stable                2              0
+    fit (AUC): 0.813
+
+  strong soil                cells    slide cells  slides caught   false alarms
+    always unstable              0              0           0.0%           0.0%
+    0-10 mm/day                  0              0           0.0%           0.0%
+    10-25 mm/day                 1              1          50.0%           0.0%
+    25-50 mm/day                 0              0          50.0%           0.0%
+    50-100 mm/day                0              0          50.0%           0.0%
+    100-200 mm/day               1              1         100.0%           0.0%
+    over 200 mm/day              2              0         100.0%          50.0%
+    unknown                      0              0
+    always stable                2              0
+    fit (AUC): 1.000
+
+  The map and the list use strong soil, which fits past slides better.
+
+  """
+
+test "any other small area counts as one cell's" with scenarios {
+  with_areas("5", "100 900 {each("1.01", "1.00000001", "25")}\n50 200 0", () => {
+    expect run_command(paths_command) == CommandResult { stdout: small_areas_report }
+  })
+}
+
+test "a small area that's the grid's mark is missing" with scenarios {
+  (mark, word) = each(("1", "1"), ("0.1", "0.10000000149011611938"))
+  with_areas("5", "", () => {
+    write_grid("area.asc", "100 900 400\n50 200 {word}", mark)
+    expect run_command(paths_command + " --assume weak").exit_code == 0
+    expect saved_rows("bands.asc")[1].ends_with(" -9999")
+  })
+}
+
+const narrow_cells_report = """
+  weak soil                  cells    slide cells  slides caught   false alarms
+    always unstable              2              1          50.0%          25.0%
+    0-10 mm/day                  0              0          50.0%          25.0%
+    10-25 mm/day                 0              0          50.0%          25.0%
+    25-50 mm/day                 1              1         100.0%          25.0%
+    50-100 mm/day                0              0         100.0%          25.0%
+    100-200 mm/day               1              0         100.0%          50.0%
+    over 200 mm/day              0              0         100.0%          50.0%
+    unknown                      0              0
+    always stable                2              0
+    fit (AUC): 0.813
+
+  strong soil                cells    slide cells  slides caught   false alarms
+    always unstable              0              0           0.0%           0.0%
+    0-10 mm/day                  0              0           0.0%           0.0%
+    10-25 mm/day                 0              0           0.0%           0.0%
+    25-50 mm/day                 0              0           0.0%           0.0%
+    50-100 mm/day                0              0           0.0%           0.0%
+    100-200 mm/day               1              1          50.0%           0.0%
+    over 200 mm/day              3              1         100.0%          50.0%
+    unknown                      0              0
+    always stable                2              0
+    fit (AUC): 0.875
+
+  The map and the list use strong soil, which fits past slides better.
+
+  """
+
+test "an area of 1 is accepted if the cells are under 2 m wide" with scenarios {
+  with_areas("1.99", "4 36 16\n2 8 1", () => {
+    expect run_command(paths_command) == CommandResult { stdout: narrow_cells_report }
   })
 }
