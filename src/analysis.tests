@@ -233,6 +233,26 @@ test "just the mistaken studies are refused, and they leave the earlier results"
   })
 }
 
+// One area, among short or long ones, is at or near an end of those that a count of cells gives.
+fn each_model_with_small_area() -> Model {
+  var made = any_sound_model()
+  (places, count) = (Sim.below(20), made.areas.size)
+  (zeros, nines) = ("0".repeat(places), "9".repeat(places))
+  made.areas[sim.one_of([0, count - 1, Sim.below(count)])] =
+    each("0.{zeros}", "0.{zeros}1", "0.{nines}", "1.{zeros}", "1.{zeros}1", "1e-{5 * places}")
+  made.frame.cell_width = each(sim.one_of([2.0, 30.0]), sim.one_of([0.5, 1.99999999]))
+  made
+}
+
+test "so are just those with an area that means a count of cells" (_round: u8) with scenarios {
+  (earlier, made) = (any_sound_model(), each_model_with_small_area())
+  with_tool(each(:quickly, :carefully), () => {
+    expect run_command(write_study(earlier)).exit_code == 0
+    expect run_command(write_study(made)).exit_code == Int(made.is_mistaken())
+    expect saved_results() == (if made.is_mistaken() { earlier } else { made }).results(none)
+  })
+}
+
 test "however the cores are delayed, a run that succeeds saves the same" with scenarios {
   made = if each(false, true) { any_model_with_reach() } else { any_sound_model() }
   with_tool(:whole, () => {

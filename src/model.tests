@@ -51,10 +51,11 @@ fn value(word: Str) -> F64? {
 
 fn measurement(word: Str) -> F32 { F32(value(word) else F64.nan()) }
 
-// Whether a run has to refuse the study, though each of its cells could be right.
+// Whether a run has to refuse the study, though each of its cells is in range.
 pub fn Model.is_mistaken(self) -> Bool {
   steepest = @slopes.filter_map(word => value(word)).max() else 0.0
   0.0 < steepest < 2.0
+    or (@frame.cell_width >= 2.0 and @areas.any(word => 0.0 < (value(word) else 0.0) <= 1.0))
     or (@paths is some(words) and words.all(word => (value(word) else 0.0) == 0.0))
 }
 
