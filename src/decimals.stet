@@ -36,7 +36,7 @@ pub type Parser { slots: List<u8> }
 pub fn Parser.new() -> Parser { Parser { slots: List.filled((batch_words + 64) * 16, 0) } }
 
 // Reads up to `wanted` cells into `out`, which has 16 spare ones after those. `kind` has to accept
-// every number from 0 to `most`, which is whole, as it is.
+// every number from 0 to `most`, which is whole, as it is, unless it's `kind.too_small`.
 pub fn Parser.read(
   edit self,
   text: [u8],
@@ -46,7 +46,7 @@ pub fn Parser.read(
   most: F32,
   edit out: [F32],
 ) -> Progress {
-  limits = Limits { no_data: F32(no_data), most }
+  limits = Limits { no_data: F32(no_data), most, too_small: kind.too_small }
   var cells: Size = 0, bytes: Size = 0, are_long = starts_with_long_words(text)
   while cells < wanted and bytes < text.size - padding {
     (rest, count) = (text[bytes..], min(wanted - cells, batch_words))
@@ -271,9 +271,11 @@ simd fn convert_long(slots: [u8], limits: Limits, edit out: [F32]) -> Bool {
 }
 
 // Rounding to an F32 hides whether a number is just at the mark, or a little way off.
-data Limits { no_data: F32, most: F32 }
+data Limits { no_data: F32, most: F32, too_small: F32 = 0.0 }
 
-inline fn Limits.doubts(self, value: F32) -> Bool { (not (value <= @most)) | (value == @no_data) }
+inline fn Limits.doubts(self, value: F32) -> Bool {
+  (not (value <= @most)) | (value == @no_data) | ((value > 0.0) & (value <= @too_small))
+}
 
 inline fn next_doubt(values: [F32], from: Size, limits: Limits) -> Size {
   var at = from

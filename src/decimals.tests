@@ -26,7 +26,8 @@ test "odd and bad words are judged as the plain parser judges them, among short 
   (before, shift) = (each("1.5 ", "14.810894012451171875 "), each(0, 28, 41, 59))
   for word in odd_words + bad_words {
     text = before + " ".repeat(shift) + word + " 2"
-    expect_same_as_plain(text, 9, -9999.0, layer.area(), layer.max_area)
+    expect_same_as_plain(text, 9, -9999.0, layer.area(1.0), layer.max_area)
+    expect_same_as_plain(text, 9, -9999.0, layer.area(5.0), layer.max_area)
     expect_same_as_plain(text, 9, 9999.0, layer.slope(), layer.max_slope)
   }
 }
@@ -45,18 +46,19 @@ test "so is any text" (count: u8) {
   step = sim.one_of([1, 17, batch_words + 3])
   no_data = sim.one_of([-9999.0, 0.0, 5.0, F64.nan(), -3.4028234663852885981e+38])
   text = any_text(if step == 1 { count / 16 } else { count })
-  expect_same_as_plain(text, step, no_data, layer.area(), layer.max_area)
+  expect_same_as_plain(text, step, no_data, layer.area(1.0), layer.max_area)
+  expect_same_as_plain(text, step, no_data, layer.area(5.0), layer.max_area)
 }
 
 test "a text of several batches, whose words become long, is read whole" {
   text =
     List.filled_by(2 * batch_words + 70, i => (F64(i) / 7.0).to_fixed(if i < 900 { 1 } else { 9 }))
-  expect_same_as_plain(text.join(" "), 9999, -9999.0, layer.area(), layer.max_area)
+  expect_same_as_plain(text.join(" "), 9999, -9999.0, layer.area(1.0), layer.max_area)
 }
 
 test "so is one whose words all have exponents, unless one of the last is bad" {
   text = List.filled_by(batch_words + 70, i => "{i}.25000000e-01").join(" ") + each(" 1", " x")
-  expect_same_as_plain(text, each(batch_words + 9, 9999), -9999.0, layer.area(), layer.max_area)
+  expect_same_as_plain(text, each(batch_words + 9, 9999), -9999.0, layer.area(1.0), layer.max_area)
 }
 
 test "a depth is read just if it's 50 m or less, however it's spelled" (centimetres: u16) {
@@ -95,6 +97,17 @@ test "a word that's off the limit by its last digit is judged as the plain parse
     (zeros, nines) = ("0".repeat(places), "9".repeat(places))
     for word in ["{most}.{zeros}", "{most}.{zeros}1", "{most - 1.0}.{nines}"] {
       expect_same_as_plain(before + word, 9, -9999.0, kind, most)
+    }
+  }
+}
+
+test "an area is read just if it's 0 or over 1, however near it is to either" {
+  before = each("1.5 ", "14.810894012451171875 ") + "0".repeat(each(0..6))
+  for places in 0..60 {
+    (zeros, nines) = ("0".repeat(places), "9".repeat(places))
+    for word in ["0.{zeros}", "0.{zeros}1", "0.{nines}", "1.{zeros}", "1.{zeros}1"] {
+      expect (read_all(before + word, 9, -9999.0, layer.area(2.0), layer.max_area) is none)
+        == (word.to_float() is some(area) and 0.0 < area <= 1.0)
     }
   }
 }

@@ -26,7 +26,7 @@ test "so are those whose mark was rounded to 32 bits, in any kind of grid" {
   save_grid(2, 1, "1 1.0000000200408773e+20", mark: "1e+20")
   expect read("grid.asc", layer.slides()).cells == [:slide, :not_surveyed]
   expect read("grid.asc", layer.codes()).cells == [1, layer.no_code]
-  expect "{read("grid.asc", layer.area()).cells}" == "[1, NaN]"
+  expect "{read("grid.asc", layer.area(1.0)).cells}" == "[1, NaN]"
 }
 
 test "a large code that's near the mark isn't missing, and nor is 0 if the mark is tiny" {
@@ -61,7 +61,7 @@ test "a damaged grid is refused, with the place of the damage" {
   expect refusal(layer.slides(), "-1 2\n3 4")
     == "row 1, column 1: expected 0 for no slide, or more for a slide, but found -1"
   for word in ["-1", "1,5", "inf", "1e39"] {
-    expect refusal(layer.area(), "{word} 2\n3 4")
+    expect refusal(layer.area(each(1.0, 5.0)), "{word} 2\n3 4")
       == "row 1, column 1: expected an area of 0 m2 or more, but found {word}"
   }
 }

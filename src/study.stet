@@ -93,7 +93,7 @@ pub fn load(options: Options, known_soils: Soils, sizes: Sizes) -> Study {
     slopes,
     soils: read_aligned(options.soil, layer.codes(), whole),
     depths: read_aligned(options.depth, layer.depth(), whole),
-    areas: read_aligned(options.area, layer.area(), whole),
+    areas: read_aligned(options.area, layer.area(whole.cell_width), whole),
     slides: read_aligned(options.slides, layer.slides(), whole),
     paths: options.paths.map(file => read_aligned(file, layer.codes(), whole)),
   }
@@ -157,7 +157,8 @@ fn Reader.read_files(edit self, files: Files, strip: Strip, edit here: Ground) {
   edit hillside = here.terrain
   @read_measurements(files.slope, strip, layer.slope(), layer.max_slope, edit hillside.slopes)
   @read_measurements(files.depth, strip, layer.depth(), layer.max_depth, edit hillside.depths)
-  @read_measurements(files.area, strip, layer.area(), layer.max_area, edit hillside.areas)
+  areas = layer.area(files.slope.header.frame.cell_width)
+  @read_measurements(files.area, strip, areas, layer.max_area, edit hillside.areas)
   read_runs(files.soil, strip, layer.codes(), edit @buffer, edit @soil_codes)
   read_runs(files.slides, strip, layer.slides(), edit @buffer, edit here.slides)
   if files.paths is some(file) {

@@ -277,6 +277,7 @@ def check_mistakes(folder):
         ("depth", "50", "99", "50", "check for centimetres or an undeclared NODATA_value"),
         ("slope", "0.5236", "1.99", "2", "radians"),
         ("slope", "0", "0.01", "0", "radians"),
+        ("area", "25", "1", "1.01", "check for a count of cells, or an area that leaves out the cell itself"),
         ("paths", "0", NO_DATA, "7", "no path"),
     ]:
         header = Path(f"{folder}/{name}.asc").read_text().split(maxsplit=12)[:12]
