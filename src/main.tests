@@ -1190,3 +1190,12 @@ test "an area of 1 is accepted if the cells are under 2 m wide" with scenarios {
     expect run_command(paths_command) == CommandResult { stdout: narrow_cells_report }
   })
 }
+
+test "one grid isn't accepted as both slope and depth" with scenarios {
+  with_three_paths(() => {
+    write_grid("depth.asc", "1 1.2 2.5\n1.5 1 0.8")
+    expect run_command(paths_command.replace("slope.asc", "./depth.asc"))
+      == refusal("--slope and --depth name the same file: depth.asc")
+    expect read_file("out/bands.asc") is none
+  })
+}
