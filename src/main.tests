@@ -1199,3 +1199,24 @@ test "one grid isn't accepted as both slope and depth" with scenarios {
     expect read_file("out/bands.asc") is none
   })
 }
+
+const grid_options: List<Text> = ["slope", "depth", "soil", "area", "slides", "paths"]
+
+// Any of the six grids could hold these cells.
+test "no two grids may be one file, though they may be copies" with scenarios {
+  first = each(0..5)
+  with_three_paths(() => {
+    for option in grid_options { write_grid("{option}.asc", "2 2 2\n2 2 2") }
+    earlier = run_command(paths_command)
+    expect earlier.exit_code == 0
+
+    name = "{grid_options[first]}.asc"
+    for second in grid_options[first + 1..] {
+      for other_name in [name, "out/../{name}"] {
+        expect run_command(paths_command.replace("{second}.asc", other_name))
+          == refusal("--{grid_options[first]} and --{second} name the same file: {other_name}")
+        expect read_file("out/report.txt") == earlier.stdout
+      }
+    }
+  })
+}

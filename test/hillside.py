@@ -5,6 +5,7 @@ The lists and the pictures are checked against the saved grids. Mistaken exports
 Lists with a reach are checked against a search of every cell around each path. A default soil
 is checked against a soil map whose gaps are filled with it."""
 import csv
+import itertools
 import math
 import os
 import struct
@@ -262,6 +263,22 @@ def check_linked_inputs():
         assert ran.returncode == 1 and contents("small/out") == before
 
 
+def check_repeated_grids():
+    """No two grids may be one file, by a link or as one pipe, and any folder is left as it was."""
+    before = contents("small/out")
+    for first, second in itertools.permutations(GRIDS, 2):
+        os.symlink(f"small/{first}.asc", f"soft-{first}-{second}")
+        os.link(f"small/{first}.asc", f"hard-{first}-{second}")
+        for names in ({second: f"soft-{first}-{second}"}, {second: f"hard-{first}-{second}"}, {first: "/dev/stdin", second: "/dev/fd/0"}):
+            options = [f"--{name}={names.get(name, f'small/{name}.asc')}" for name in GRIDS]
+            for out in ("small/out", "refused/deeper"):
+                command = [os.environ["PROGRAM"], *options, "--soil-table=small/soils.csv", f"--out={out}"]
+                ran = subprocess.run(command, input="", capture_output=True, text=True)
+                assert (ran.returncode, ran.stdout) == (1, ""), ran
+                assert all(words in ran.stderr for words in (f"--{first} ", f"--{second} ", "same file")), ran
+                assert contents("small/out") == before and not Path("refused").exists(), ran
+
+
 def check_mistakes(folder):
     """Each is refused from a file or a pipe, and leaves any folder as it was. A last cell that
     rules it out is enough."""
@@ -376,6 +393,7 @@ for assumption in ("weak", "strong"):
     rains_under_both.append(cells("out/rain"))
 check_other_ways_in()
 check_linked_inputs()
+check_repeated_grids()
 times = int(sys.argv[1]) if len(sys.argv) > 1 else 10
 check_large(times)
 check_shrunk_picture(times)
