@@ -22,7 +22,7 @@ The owner has settled these:
 4. The rainfall given for a cell is the one at which its weight just matches its friction and cohesion, at the slope that it's judged at. No slope is in a safer class than a gentler one.
 5. No path is left off the list, or listed below one that takes more rain to fail.
 6. Damaged or misaligned input is refused, and no input is ever overwritten.
-7. A study with a depth over 50 m, an area above 0 and at most 1 on cells of 2 m or more, slopes in radians or a grid of paths that has no path is refused, from a file or a pipe, and leaves the output folder as it was. So is a reach of over 100 cell widths.
+7. A study with a depth over 50 m, an area above 0 and at most 1 on cells of 2 m or more, slopes in radians or a grid of paths that has no path is refused, from a file or a pipe, and leaves the output folder as it was. So is a reach of over 100 cell widths, and a run in which two grid options name one file, by any path or link.
 8. With `--reach`, a path is just as urgent as the worst cell within its reach, whatever other paths are near. So a wider reach never makes a path safer.
 9. A path with unknown ground within reach is never shown as always stable. Ground beyond the grid's edge is unknown.
 10. A reach changes neither grid, nor the fit, nor the choice of assumption. A run without one pays nothing for it, in time or memory.
@@ -36,6 +36,7 @@ The owner has settled these:
 - The test for a count of cells goes by the slope grid's cell size, and by an area before it's rounded to 32 bits. So 1e-50 is refused, and 1.00000001 isn't.
 - A value that no hillside has stops the run, with its row and column: a slope outside 0 to 90, a depth over 50 m, or a negative number that isn't the grid's NODATA_value. So does a cell size under 1 cm, which means degrees, or over 1000 km.
 - Slopes are kept as 32-bit floats, and the test for radians goes by those. So 1.9999999 is under 2 but 1.99999999 is 2, and 1e-50 is 0.
+- One pipe that's given as two grids counts as one file.
 - Line ends mean nothing in a grid, and the last is optional.
 - `nan` is missing data in any grid, and so is -9999 if the header has no NODATA_value.
 - A cell matches the NODATA_value if they're the same as 32-bit floats, as 999.9000244 and 999.9 are. But a valid soil or path code, or a 0, has to match it exactly.

@@ -28,6 +28,10 @@ pub fn run(options: Options, sizes: Sizes = Sizes {}) -> Text {
   claim before outputs.with_folder { outputs.refuse_to_replace_inputs returned _ }
   claim before outputs.with_trial_folder { outputs.refuse_to_replace_inputs returned _ }
 
+  // Nor until the grids have been found to be different files.
+  claim before outputs.with_folder { study.refuse_repeated_grids returned _ }
+  claim before outputs.with_trial_folder { study.refuse_repeated_grids returned _ }
+
   // Nor until the soil table has been read, and has any default that was asked for.
   claim before outputs.with_folder { study.read_soils returned _ }
   claim before outputs.with_trial_folder { study.read_soils returned _ }
@@ -38,6 +42,7 @@ pub fn run(options: Options, sizes: Sizes = Sizes {}) -> Text {
   claim if succeeds { mistakes.refuse returned _ }
 
   outputs.refuse_to_replace_inputs(options)
+  study.refuse_repeated_grids(options)
   var this = Run { options, known_soils: study.read_soils(options), sizes }
 
   // The quick way refuses a mistaken study itself. Whatever else stops it, the careful one either

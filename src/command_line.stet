@@ -27,8 +27,18 @@ pub Options is cli.Cli {
   reach as "--reach METRES", assume as "--assume", default_soil as "--default-soil CODE"
 }
 
-pub fn Options.inputs(self) -> List<cli.File> {
-  var files: List<cli.File> = [@slope, @depth, @soil, @area, @slides, @soil_table]
-  if @paths is some(file) { files.push(file) }
-  files
+// Each grid's option, and its file.
+pub fn Options.grids(self) -> List<(Text, cli.File)> {
+  var named: List<(Text, cli.File)> = [
+    ("--slope", @slope),
+    ("--depth", @depth),
+    ("--soil", @soil),
+    ("--area", @area),
+    ("--slides", @slides),
+  ]
+
+  if @paths is some(file) { named.push(("--paths", file)) }
+  named
 }
+
+pub fn Options.inputs(self) -> List<cli.File> { @grids().map(((_, file)) => file) + [@soil_table] }

@@ -69,6 +69,17 @@ pub fn read_soils(options: Options) -> Soils {
   }
 }
 
+pub fn refuse_repeated_grids(options: Options) {
+  grids = options.grids()
+  for at, (option, file) in grids {
+    for (earlier_option, earlier) in grids[..at] {
+      if io.is_same_file(earlier.path(), file.path()) {
+        fail Invalid { message: "{earlier_option} and {option} name the same file: {file.text()}" }
+      }
+    }
+  }
+}
+
 // Reads only the headers, and leaves the cells to be read as they're needed. Returns none if the
 // grids aren't all files that line up.
 pub fn open(options: Options, known_soils: Soils, sizes: Sizes) -> Study? {
