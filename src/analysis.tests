@@ -1,8 +1,10 @@
 // These run whole studies in tiny strips, so that the cores take many turns.
 import cli
 import sim
-import server/scenarios { read_file, run_command, write_file }
+import system
+import server/scenarios { CommandResult, read_file, run_command, write_file }
 import ./frame { Frame }
+import ./invalid { Invalid }
 import ./model { Model, Results }
 import ./threshold
 
@@ -23,8 +25,8 @@ fn main_by(way: Way) -> u8 {
       :quickly => _ = this.quickly() else return 1
       :carefully => _ = this.carefully()
     }
-  } catch _ {
-    return 1
+  } catch failure {
+    return if failure is Invalid(e) { io.report(1, "{system.unquoted_line(e.message)}") } else { 1 }
   }
 
   0
@@ -330,5 +332,50 @@ test "any number of blanks may follow the last cell, but no word may follow them
     write_file(name, text + "\n".repeat(3 * tiny.read_bytes) + ending)
     expect run_command(line).exit_code == exit_code
     expect saved_results() == if exit_code == 0 { made.results(none) } else { none }
+  })
+}
+
+// Two strips of cells that are all alike, but for their slides.
+fn even_model() -> Model {
+  Model {
+    frame: Frame { columns: 20, rows: 2, west: 0.0, south: 0.0, cell_width: 5.0 },
+    slopes: List.filled(40, "25"),
+    depths: List.filled(40, "1"),
+    areas: List.filled(40, "100"),
+    soils: List.filled(40, "1"),
+    slides: List.filled_by(40, at => "{at % 2}"),
+    paths: List.filled(40, "1"),
+    block: 10,
+  }
+}
+
+fn changed_refusal(name: Str) -> CommandResult {
+  CommandResult { exit_code: 1, stderr: "{name}: it changed during the run\n" }
+}
+
+test "a depth grid that's rewritten during a run gives one version's results, or is refused"
+    with scenarios {
+  before = even_model()
+  after = Model { ..before, depths: List.filled(40, "2") }
+  with_tool(:whole, () => {
+    line = write_study(before)
+    for operation in 1..999 {
+      write_file("depth.asc", before.frame.header("-9999") + before.depths.join(" "))
+      (ran, rewrite) = sim.pause_at_file_operation(
+        operation,
+        1m,
+        () => run_command(line),
+        _ => write_file("depth.asc", after.frame.header("-9999") + after.depths.join(" ")),
+      )
+
+      if rewrite is none { return }
+      if ran.exit_code == 0 {
+        expect saved_results() == before.results(none) or saved_results() == after.results(none)
+      } else {
+        expect ran == changed_refusal("depth.asc")
+      }
+    }
+
+    panic("a run has fewer file operations than that")
   })
 }
