@@ -379,3 +379,80 @@ test "a depth grid that's rewritten during a run gives one version's results, or
     panic("a run has fewer file operations than that")
   })
 }
+
+// Returns a grid's name, and a study that differs from `even_model` in every cell of that grid.
+fn any_other_version() -> (Text, Model) {
+  before = even_model()
+  sim.one_of([
+    ("slope", Model { ..before, slopes: List.filled(40, "27") }),
+    ("depth", Model { ..before, depths: List.filled(40, "2") }),
+    ("area", Model { ..before, areas: List.filled(40, "900") }),
+    ("soil", Model { ..before, soils: List.filled(40, "5") }),
+    ("slides", Model { ..before, slides: List.filled(40, "1") }),
+    ("paths", Model { ..before, paths: List.filled(40, "2") }),
+  ])
+}
+
+type Change = same_size | shorter | longer | renamed
+
+// With a `gap` of thousands of blanks between its rows, neither way gets a grid in one read.
+fn grid_text(made: Model, name: Str, gap: Size) -> Text {
+  words = match name {
+    "slope" => made.slopes
+    "depth" => made.depths
+    "area" => made.areas
+    "soil" => made.soils
+    "slides" => made.slides
+    else => made.paths else []
+  }
+
+  made.frame.header("-9999") + words[..20].join(" ") + " ".repeat(gap) + words[20..].join(" ")
+}
+
+test "no result mixes two versions of any grid, and only a rewrite is refused" (_round: u8)
+    with scenarios {
+  (change, falls_back) = (each(Change.all), each(false, true))
+  (earlier, (name, after)) = (any_sound_model(), any_other_version())
+  (before, file_name) = (even_model(), "{name}.asc")
+
+  // The quick way gives up at a word that's longer than its reads.
+  var written = even_model()
+  if falls_back {
+    edit words = if name == "slope" { written.depths } else { written.slopes }
+    words[39] = "0".repeat(tiny.read_bytes) + words[39]
+  }
+
+  gap = if falls_back { 4200 } else { 200 }
+  new_text = grid_text(after, name, gap + Int(change is :longer) - Int(change is :shorter))
+  with_tool(:whole, () => {
+    expect run_command(write_study(earlier)).exit_code == 0
+    line = write_study(written)
+    var operation = 0
+    loop {
+      operation += 1 + Sim.below(50)
+      write_file(file_name, grid_text(before, name, gap))
+      kept = saved_results()
+      (ran, changed) = sim.pause_at_file_operation(
+        operation,
+        1m,
+        () => run_command(line),
+        _ => {
+          if change is :renamed {
+            io.save("./{file_name}", new_text)
+          } else {
+            write_file(file_name, new_text)
+          }
+        },
+      )
+
+      if ran.exit_code == 0 {
+        expect saved_results() == before.results(none) or saved_results() == after.results(none)
+      } else {
+        expect change is not :renamed and changed is not none
+        expect ran == changed_refusal(file_name) and saved_results() == kept
+      }
+
+      if changed is none { return }
+    }
+  })
+}

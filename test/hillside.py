@@ -5,6 +5,7 @@ The lists and the pictures are checked against the saved grids. Mistaken exports
 Lists with a reach are checked against a search of every cell around each path. A default soil
 is checked against a soil map whose gaps are filled with it."""
 import csv
+import fcntl
 import itertools
 import math
 import os
@@ -279,6 +280,63 @@ def check_repeated_grids():
                 assert contents("small/out") == before and not Path("refused").exists(), ran
 
 
+def check_changed_grids():
+    """While a run waits for a pipe or for the folder, half of a grid is rewritten, or the whole of
+    it is replaced. The first is refused, and the second gives one version's results."""
+    def rewrite():
+        with open("changing.asc", "r+") as file:
+            file.write(deeper[:len(deeper) // 2])
+
+    def replace():
+        Path("new.asc").write_text(deeper)
+        os.rename("new.asc", "changing.asc")
+
+    def start(slope, out):
+        options = [f"--{name}=small/{name}.asc" for name in GRIDS[2:]] + [f"--slope={slope}", "--depth=changing.asc"]
+        command = [os.environ["PROGRAM"], *options, "--soil-table=small/soils.csv", "--assume=strong", f"--out={out}"]
+        return subprocess.Popen(command, stdin=subprocess.PIPE, stdout=subprocess.PIPE, stderr=subprocess.PIPE, text=True)
+
+    def during_pipe(change, out):
+        running, slopes = start("/dev/stdin", out), Path("small/slope.asc").read_text()
+        running.stdin.write(slopes[:-100])  # This is more than a pipe holds, so the run has begun.
+        running.stdin.flush()
+        change()
+        return running, running.communicate(slopes[-100:])
+
+    def during_lock(change, out):
+        folder = os.open(out, os.O_RDONLY)
+        fcntl.flock(folder, fcntl.LOCK_EX)
+        running = start("small/slope.asc", out)
+        while running.poll() is None and not has_open(running, out):
+            time.sleep(0.01)
+        change()
+        os.close(folder)
+        return running, running.communicate()
+
+    lines = Path("small/depth.asc").read_text().splitlines(keepends=True)
+    deeper = "".join(lines[:6]) + "".join(lines[6:]).replace("1.", "2.")
+    Path("changing.asc").write_text(deeper)
+    assert start("small/slope.asc", "deeper").communicate()[1] == ""
+    before, versions = contents("small/out"), [contents("small/out"), contents("deeper")]
+    for during, change, out in [(during_pipe, rewrite, "small/out"), (during_pipe, rewrite, "refused/deeper"),
+                                (during_lock, rewrite, "small/out"), (during_pipe, replace, "deeper"), (during_lock, replace, "deeper")]:
+        Path("changing.asc").write_text("".join(lines))
+        os.utime("changing.asc", (0, 0))  # The rewrite's time differs, however coarse the disk's clock is.
+        running, printed = during(change, out)
+        if change is rewrite:
+            assert (running.returncode, *printed) == (1, "", "slope-rain: changing.asc: it changed during the run\n"), printed
+            assert contents("small/out") == before and not Path("refused").exists()
+        else:
+            assert running.returncode == 0 and contents(out) == versions[during is during_pipe], printed
+
+
+def has_open(process, path):
+    try:
+        return any(os.path.samefile(link, path) for link in Path(f"/proc/{process.pid}/fd").iterdir())
+    except FileNotFoundError:  # It has just closed one.
+        return False
+
+
 def check_mistakes(folder):
     """Each is refused from a file or a pipe, and leaves any folder as it was. A last cell that
     rules it out is enough."""
@@ -394,6 +452,7 @@ for assumption in ("weak", "strong"):
 check_other_ways_in()
 check_linked_inputs()
 check_repeated_grids()
+check_changed_grids()
 times = int(sys.argv[1]) if len(sys.argv) > 1 else 10
 check_large(times)
 check_shrunk_picture(times)
