@@ -12,6 +12,8 @@ The owner has settled these:
 - **A cliff** is judged at the worse of two angles (README.md). Steeper ground may take up to 15% more rain than gentler ground of the same soil and depth, so long as its class is never safer.
 - **The better fit is mapped if it beats chance,** with no margin, however few slides it rests on. Otherwise weak soil is mapped, unless the user chooses.
 - **The 5 mm to spare doesn't apply to the limit of 100 cell widths.** With 5 m cells, a reach of 500 is accepted, and 500.001 is refused.
+- **A failed write may lose the earlier results.**
+- **A changed grid is told by its size and time of change,** so a change that keeps both is missed.
 - **Rank markers may cover each other.**
 - **A file that's cut inside its last number is accepted,** and so is a gap that's filled with a believable value, since neither can be told from good data.
 
@@ -30,6 +32,7 @@ The owner has settled these:
 12. Under each assumption, a cell whose own soil is in the table gets the same answer with or without a default. A run without one pays nothing for it, in time or memory.
 13. A default soil that isn't in the table is refused, and leaves the output folder as it was.
 14. A default soil gives the same fits, shares of slides caught and false alarms, and choice of assumption as filling the gaps with its code by hand.
+15. No result mixes two versions of a grid. A run that may have read two is refused, and leaves the output folder as it was.
 
 ## Other rules that a user would notice
 - An accepted drainage area below one cell's area, including 0, counts as one cell's, since a ridge catches its own rain.
@@ -37,6 +40,8 @@ The owner has settled these:
 - A value that no hillside has stops the run, with its row and column: a slope outside 0 to 90, a depth over 50 m, or a negative number that isn't the grid's NODATA_value. So does a cell size under 1 cm, which means degrees, or over 1000 km.
 - Slopes are kept as 32-bit floats, and the test for radians goes by those. So 1.9999999 is under 2 but 1.99999999 is 2, and 1e-50 is 0.
 - One pipe that's given as two grids counts as one file.
+- A grid has changed if its size or time of change differs from when the run began, even if its cells don't, or it hadn't been read yet. That's checked once every cell has been read.
+- If `--out` needs new folders above it, a run that's refused for a changed grid may leave those, empty.
 - Line ends mean nothing in a grid, and the last is optional.
 - `nan` is missing data in any grid, and so is -9999 if the header has no NODATA_value.
 - A cell matches the NODATA_value if they're the same as 32-bit floats, as 999.9000244 and 999.9 are. But a valid soil or path code, or a 0, has to match it exactly.

@@ -12,6 +12,7 @@ import ./report
 import ./soils { Assumption, Both, Soils }
 import ./study { Sizes, Study }
 import ./sweep { Evidence }
+import ./watch { Watch }
 import ./words { Damaged }
 import ./wrap_up
 
@@ -37,52 +38,71 @@ pub fn run(options: Options, sizes: Sizes = Sizes {}) -> Text {
   claim before outputs.with_trial_folder { study.read_soils returned _ }
 
   // Nor is an earlier result removed, or a report given, until the study's been checked for
-  // mistakes.
-  claim before outputs.remove { mistakes.refuse returned _ }
-  claim if succeeds { mistakes.refuse returned _ }
+  // mistakes, and its grids for changes.
+  claim before outputs.remove {
+    mistakes.refuse returned _ and Watch.refuse_changes returned _
+  }
+
+  claim if succeeds {
+    mistakes.refuse returned _ and Watch.refuse_changes returned _
+  }
 
   outputs.refuse_to_replace_inputs(options)
   study.refuse_repeated_grids(options)
   var this = Run { options, known_soils: study.read_soils(options), sizes }
+  var watched = Watch(options)
 
-  // The quick way refuses a mistaken study itself. Whatever else stops it, the careful one either
-  // gets past it or says what's wrong.
-  saved = this.quickly() catch io.Error { .. } | WrongGuess { .. } | Damaged {} { none }
-  saved else (this.carefully() catch WrongGuess { .. } | Damaged {} {
+  // The quick way refuses a mistaken or changed study itself. Whatever else stops it, the careful
+  // one either gets past it or says what's wrong.
+  saved = this.quickly(edit watched) catch io.Error { .. } | WrongGuess { .. } | Damaged {} { none }
+  saved else (this.carefully(edit watched) catch WrongGuess { .. } | Damaged {} {
     panic("cells that are held in memory were accepted, and don't change")
   })
 }
 
 // Returns none if the grids can't be read a strip at a time.
-fn Run.quickly(edit self) -> Text? {
+fn Run.quickly(edit self, edit watched: Watch) -> Text? {
   options = @options
-  inputs = try study.open(options, @known_soils, @sizes)
+  inputs = try study.open(options, @known_soils, @sizes, edit watched)
   guessed = options.assume else guess(inputs)
   outputs.with_trial_folder(
     options.out.path(),
-    check_inputs: () => { _ = check(inputs, options) },
+    check_inputs: () => { _ = check(inputs, options, watched) },
     folder => {
-      @save(folder, inputs, guessed) catch WrongGuess { better } { @save(folder, inputs, better) }
+      @save(folder, inputs, watched, guessed) catch WrongGuess { better } {
+        @save(folder, inputs, watched, better)
+      }
     },
   )
 }
 
 // Accepts all of the inputs before it touches the folder, and makes room there before it writes.
-fn Run.carefully(edit self) -> Text {
-  inputs = study.load(@options, @known_soils, @sizes)
-  evidence = check(inputs, @options)
+fn Run.carefully(edit self, edit watched: Watch) -> Text {
+  inputs = study.load(@options, @known_soils, @sizes, edit watched) catch e {
+    watched.refuse_changes()  // A grid that's being rewritten may look damaged.
+    fail e
+  }
+
+  evidence = check(inputs, @options, watched)
+  watched.stop()
   @warn_of_unlisted_soils(evidence)
   outputs.with_folder(@options.out.path(), folder => {
     outputs.clear(folder)
-    @save(folder, inputs, choose(evidence, @options.assume).assumption)
+    @save(folder, inputs, watched, choose(evidence, @options.assume).assumption)
   })
 }
 
 // Goes through the whole study without writing anything, and fails if it can't be used.
-fn check(inputs: Study, options: Options) -> Evidence {
+fn check(inputs: Study, options: Options, watched: Watch) -> Evidence {
   evidence = sweep.scout(inputs, inputs.plan.count())
-  mistakes.refuse(evidence.signs, options)
+  refuse_faults(evidence, options, watched)
   evidence
+}
+
+// Refuses what only shows once every cell has been read.
+fn refuse_faults(evidence: Evidence, options: Options, watched: Watch) {
+  watched.refuse_changes()
+  mistakes.refuse(evidence.signs, options)
 }
 
 fn guess(inputs: Study) -> Assumption {
@@ -100,10 +120,16 @@ fn choose(evidence: Evidence, asked_for: Assumption?) -> Choice {
 }
 
 // The folder's earlier results stay unless the study is accepted, and the assumption is right.
-fn Run.save(edit self, folder: io.Folder, inputs: Study, assumption: Assumption) -> Text {
+fn Run.save(
+  edit self,
+  folder: io.Folder,
+  inputs: Study,
+  watched: Watch,
+  assumption: Assumption,
+) -> Text {
   saved = outputs.with_drafts(folder, drafts => {
     totals = sweep.map(inputs, assumption, drafts)
-    mistakes.refuse(totals.evidence.signs, @options)
+    refuse_faults(totals.evidence, @options, watched)
     choice = choose(totals.evidence, @options.assume)
     if choice.assumption != assumption { fail WrongGuess { better: choice.assumption } }
 

@@ -2,7 +2,7 @@
 import cli
 import sim
 import system
-import server/scenarios { CommandResult, read_file, run_command, write_file }
+import server/scenarios { CommandResult, main_host, read_file, run_command, write_file }
 import ./frame { Frame }
 import ./invalid { Invalid }
 import ./model { Model, Results }
@@ -20,10 +20,11 @@ fn main_by(way: Way) -> u8 {
   options = cli.read<Options>("slope-rain") catch e { return cli.report(e) }
   {
     var this = Run { options, known_soils: study.read_soils(options), sizes: tiny }
+    var watched = Watch(options)
     match way {
       :whole => _ = run(options, tiny)
-      :quickly => _ = this.quickly() else return 1
-      :carefully => _ = this.carefully()
+      :quickly => _ = this.quickly(edit watched) else return 1
+      :carefully => _ = this.carefully(edit watched)
     }
   } catch failure {
     return if failure is Invalid(e) { io.report(1, "{system.unquoted_line(e.message)}") } else { 1 }
@@ -454,5 +455,29 @@ test "no result mixes two versions of any grid, and only a rewrite is refused" (
 
       if changed is none { return }
     }
+  })
+}
+
+test "a run that's refused for a change leaves no new output folder" with scenarios {
+  is_nested = each(false, true)
+  with_tool(:whole, () => {
+    line = write_study(even_model())
+    text = read_file("depth.asc") else panic("it was written")
+    var refused = 0
+    for operation in 1..999 by 15 {
+      out = if is_nested { "{operation}/out" } else { "out{operation}" }
+      (ran, changed) = sim.pause_at_file_operation(
+        operation,
+        1m,
+        () => run_command(line.replace("--out out", "--out {out}")),
+        _ => write_file("depth.asc", text),
+      )
+
+      if changed is none { break }
+      expect main_host().edit_disk(disk => disk.is_folder(out)) == (ran.exit_code == 0)
+      refused += Int(ran == changed_refusal("depth.asc"))
+    }
+
+    expect refused > 0
   })
 }

@@ -14,8 +14,11 @@ type Piece<T> { cells: List<T>, complaint: Text? }
 
 type Source { reader: io.Reader, piece_bytes: Size }
 
-pub fn read<T: Plain>(path: Path, kind: Layer<T>, piece_bytes: Size = 1 << 18) -> Grid<T> {
-  var reader = io.reader(path)
+pub fn read<T: Plain>(
+  take reader: io.Reader,
+  kind: Layer<T>,
+  piece_bytes: Size = 1 << 18,
+) -> Grid<T> {
   header = read_header(edit reader)
 
   // The list grows as cells arrive, so a damaged header can't ask for memory.

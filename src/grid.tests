@@ -9,38 +9,39 @@ fn save_grid(columns: frame.Side, rows: frame.Side, body: Str, mark: Str = "-999
 
 fn refusal<T: Plain>(kind: Layer<T>, body: Str) -> Text {
   save_grid(2, 2, body)
-  _ = read("grid.asc", kind) catch Invalid(e) { return e.message }
+  _ = read(io.reader("grid.asc"), kind) catch Invalid(e) { return e.message }
   "accepted"
 }
 
 test "missing cells are marked, however they're spelled" {
   save_grid(3, 2, " 1 -9999 0\r\n-9999.0\tnan  7.0")
-  expect read("grid.asc", layer.slides()).cells
+  expect read(io.reader("grid.asc"), layer.slides()).cells
     == [:slide, :not_surveyed, :no_slide, :not_surveyed, :not_surveyed, :slide]
   gap = layer.no_code
-  expect read("grid.asc", layer.codes()).cells == [1, gap, 0, gap, gap, 7]
-  expect "{read("grid.asc", layer.depth()).cells}" == "[1, NaN, 0, NaN, NaN, 7]"
+  expect read(io.reader("grid.asc"), layer.codes()).cells == [1, gap, 0, gap, gap, 7]
+  expect "{read(io.reader("grid.asc"), layer.depth()).cells}" == "[1, NaN, 0, NaN, NaN, 7]"
 }
 
 test "so are those whose mark was rounded to 32 bits, in any kind of grid" {
   save_grid(2, 1, "1 1.0000000200408773e+20", mark: "1e+20")
-  expect read("grid.asc", layer.slides()).cells == [:slide, :not_surveyed]
-  expect read("grid.asc", layer.codes()).cells == [1, layer.no_code]
-  expect "{read("grid.asc", layer.area(1.0)).cells}" == "[1, NaN]"
+  expect read(io.reader("grid.asc"), layer.slides()).cells == [:slide, :not_surveyed]
+  expect read(io.reader("grid.asc"), layer.codes()).cells == [1, layer.no_code]
+  expect "{read(io.reader("grid.asc"), layer.area(1.0)).cells}" == "[1, NaN]"
 }
 
 test "a large code that's near the mark isn't missing, and nor is 0 if the mark is tiny" {
   save_grid(2, 1, "4294967294 4294967295", mark: "4294967295")
-  expect read("grid.asc", layer.codes()).cells == [4294967294, layer.no_code]
+  expect read(io.reader("grid.asc"), layer.codes()).cells == [4294967294, layer.no_code]
   save_grid(2, 1, "0 2.2250738585072014e-308", mark: "2.2250738585072014e-308")
-  expect read("grid.asc", layer.slides()).cells == [:no_slide, :not_surveyed]
+  expect read(io.reader("grid.asc"), layer.slides()).cells == [:no_slide, :not_surveyed]
 }
 
 test "the cells don't depend on where the pieces are cut" (extra_bytes: u8) {
   codes = List.filled_by(200, i => u32(i * i * i))
   longer_than_a_piece = "0".repeat(400)
   save_grid(20, 10, longer_than_a_piece + codes.map(code => "{code}").join(" "))
-  expect read("grid.asc", layer.codes(), piece_bytes: 1 + Int(extra_bytes)).cells == codes
+  expect read(io.reader("grid.asc"), layer.codes(), piece_bytes: 1 + Int(extra_bytes)).cells
+    == codes
 }
 
 test "a damaged grid is refused, with the place of the damage" {
@@ -68,5 +69,5 @@ test "a damaged grid is refused, with the place of the damage" {
 
 test "a header that promises a huge grid costs no memory" {
   save_grid(2_000_000_000, 2_000_000_000, "1")
-  expect read("grid.asc", layer.slope()) fails Invalid { .. }
+  expect read(io.reader("grid.asc"), layer.slope()) fails Invalid { .. }
 }

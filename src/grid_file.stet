@@ -1,5 +1,6 @@
 // A grid that's read from its file a strip at a time, by whichever core has that strip.
 import io
+import system { FileId, OpenFile }
 import ./frame { Header }
 import ./grid
 import ./invalid { Invalid }
@@ -12,18 +13,22 @@ pub const usual_read_bytes = 1 << 17
 
 const least_read_bytes = 4096
 
-pub type GridFile { file: io.File, size: Size, stage: Stage, pub readonly header: Header }
+// It works for as long as its file is kept open.
+pub type GridFile {
+  file: FileId,
+  name: Text,
+  size: Size,
+  stage: Stage,
+  pub readonly header: Header,
+}
 
-// Returns none for a pipe, which can't be read again, and for a file whose header is damaged, or
-// that's too short for its header to be true.
-pub fn open(path: Path, stage: Stage) -> GridFile? {
-  if io.stat(path)?.kind is not some(:file) { return none }
-  file = io.open(path)
+// Returns none for a file whose header is damaged, or that's too short for its header to be true.
+pub fn open(file: io.File, stage: Stage) -> GridFile? {
   var reader = file.reader()
   header = grid.read_header(edit reader) catch Invalid { .. } { return none }
   size = file.size()
   if size / 2 < header.frame.cell_count() { return none }
-  GridFile { file, size, stage, header }
+  GridFile { file: file.handle.id(), name: file.name, size, stage, header }
 }
 
 // Room for a piece of any grid's text.
@@ -62,7 +67,11 @@ pub fn GridFile.read(
 // A word that's thousands of bytes long is left to the plain reader too.
 fn GridFile.fill(self, offset: Size, wanted: Size, edit buffer: [u8]) -> Size {
   var size = min(min(wanted + least_read_bytes, buffer.size - padding), @size - offset)
-  if size == 0 or @file.read_at(offset, edit buffer[..size]) < size { fail Damaged {} }
+  got = OpenFile.read(@file, offset, edit buffer[..size]) catch reason {
+    fail io.Error { path: @name, reason }
+  }
+
+  if size == 0 or got < size { fail Damaged {} }
   if offset + size < @size {
     size = 1 + (buffer[..size].find_last_where(byte => blank.has(byte)) else fail Damaged {})
   }

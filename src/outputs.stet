@@ -49,7 +49,7 @@ pub fn with_trial_folder<E>(
 ) -> Text {
   var is_new = true
   file_details.make_folder(path, 0o777, durable: false) catch e {
-    is_new = false
+    is_new = e.reason is :missing
     if e.reason is not :exists { check_inputs() }
   }
 

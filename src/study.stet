@@ -14,6 +14,7 @@ import ./runs { Run }
 import ./soils { Soils }
 import ./strips { Plan, Strip }
 import ./turns { Stage }
+import ./watch { Watch }
 import ./words
 
 // Tests make these small.
@@ -82,31 +83,35 @@ pub fn refuse_repeated_grids(options: Options) {
 
 // Reads only the headers, and leaves the cells to be read as they're needed. Returns none if the
 // grids aren't all files that line up.
-pub fn open(options: Options, known_soils: Soils, sizes: Sizes) -> Study? {
-  slope = try grid_file.open(options.slope.path(), :slope)
+pub fn open(options: Options, known_soils: Soils, sizes: Sizes, edit watched: Watch) -> Study? {
+  slope = try grid_file.open(try watched.open(options.slope), :slope)
   whole = slope.header.frame
   files = Files {
     slope,
-    soil: try open_aligned(options.soil, :soil, whole),
-    depth: try open_aligned(options.depth, :depth, whole),
-    area: try open_aligned(options.area, :area, whole),
-    slides: try open_aligned(options.slides, :slides, whole),
-    paths: if options.paths is some(file) { try open_aligned(file, :paths, whole) } else { none },
+    soil: try open_aligned(options.soil, :soil, whole, edit watched),
+    depth: try open_aligned(options.depth, :depth, whole, edit watched),
+    area: try open_aligned(options.area, :area, whole, edit watched),
+    slides: try open_aligned(options.slides, :slides, whole, edit watched),
+    paths: if options.paths is some(file) {
+      try open_aligned(file, :paths, whole, edit watched)
+    } else {
+      none
+    },
   }
 
   Study(options, known_soils, sizes, whole, :in_files(files))
 }
 
 // Reads every cell now, and says what's wrong with the first grid that can't be used.
-pub fn load(options: Options, known_soils: Soils, sizes: Sizes) -> Study {
-  Grid { frame: whole, cells: slopes } = read_grid(options.slope, layer.slope())
+pub fn load(options: Options, known_soils: Soils, sizes: Sizes, edit watched: Watch) -> Study {
+  Grid { frame: whole, cells: slopes } = read_grid(options.slope, layer.slope(), edit watched)
   held = Held {
     slopes,
-    soils: read_aligned(options.soil, layer.codes(), whole),
-    depths: read_aligned(options.depth, layer.depth(), whole),
-    areas: read_aligned(options.area, layer.area(whole.cell_width), whole),
-    slides: read_aligned(options.slides, layer.slides(), whole),
-    paths: options.paths.map(file => read_aligned(file, layer.codes(), whole)),
+    soils: read_aligned(options.soil, layer.codes(), whole, edit watched),
+    depths: read_aligned(options.depth, layer.depth(), whole, edit watched),
+    areas: read_aligned(options.area, layer.area(whole.cell_width), whole, edit watched),
+    slides: read_aligned(options.slides, layer.slides(), whole, edit watched),
+    paths: options.paths.map(file => read_aligned(file, layer.codes(), whole, edit watched)),
   }
 
   Study(options, known_soils, sizes, whole, :held(held))
@@ -216,17 +221,23 @@ fn Reader.copy_held(edit self, held: Held, strip: Strip, edit here: Ground) {
   if held.paths is some(codes) { here.paths = runs.of(codes[first..][..count]) }
 }
 
-fn open_aligned(file: cli.File, stage: Stage, whole: Frame) -> GridFile? {
-  opened = try grid_file.open(file.path(), stage)
+fn open_aligned(file: cli.File, stage: Stage, whole: Frame, edit watched: Watch) -> GridFile? {
+  opened = try grid_file.open(try watched.open(file), stage)
   if whole.lines_up_with(opened.header.frame) { opened } else { none }
 }
 
-fn read_grid<T: Plain>(file: cli.File, kind: Layer<T>) -> Grid<T> {
-  grid.read(file.path(), kind) catch Invalid(e) { fail in_file(file, e.message) }
+fn read_grid<T: Plain>(file: cli.File, kind: Layer<T>, edit watched: Watch) -> Grid<T> {
+  reader = if watched.open(file) is some(opened) { opened.reader() } else { io.reader(file.path()) }
+  grid.read(reader, kind) catch Invalid(e) { fail in_file(file, e.message) }
 }
 
-fn read_aligned<T: Plain>(file: cli.File, kind: Layer<T>, whole: Frame) -> List<T> {
-  found = read_grid(file, kind)
+fn read_aligned<T: Plain>(
+  file: cli.File,
+  kind: Layer<T>,
+  whole: Frame,
+  edit watched: Watch,
+) -> List<T> {
+  found = read_grid(file, kind, edit watched)
   if not whole.lines_up_with(found.frame) {
     fail in_file(file, "it has {found.frame.describe()}, but the slope grid has {whole.describe()}")
   }
