@@ -1,7 +1,7 @@
 # Notes
 
 ## Open questions
-None.
+- **May rounding decide the class of a cell that's just on the edge of two?** It's taken to. Forces are 32-bit floats, so where they balance to about a part in ten million, a steeper slope can get the safer class (rule 4). With unit weight 18, cohesion 9, friction 0 and depth 1, the factor of safety at 45° is exactly 1. There 44.998° is always unstable, and 45° always stable. Working it out another way would change the last digits of other studies' rainfalls, which have to stay as they are.
 
 The owner has settled these:
 - **The model** is the infinite slope with steady seepage and cohesion (SHALSTAB, after Montgomery and Dietrich). It finds where a slide starts, and not where its debris goes.
@@ -9,7 +9,8 @@ The owner has settled these:
 - **A depth of 0 is unknown,** whether it's bare rock or a gap.
 - **"The plain version"** is the same calculation, done one cell at a time without SIMD.
 - **A gap that a default soil calls stable** is shown as unknown in the grids, the map, the list and the report's counts, but counts as stable in the fit.
-- **A cliff** is judged at the worse of two angles (README.md). Steeper ground may take up to 15% more rain than gentler ground of the same soil and depth, so long as its class is never safer.
+- **A cliff** is judged at the worse of two angles (README.md).
+- **Steeper ground** may take up to 15% more rain than gentler ground of the same soil, depth and area, for unit weights of 16 to 24 with friction of 15° to 45°. Other soils may exceed that. For every soil, its class is never safer.
 - **The better fit is mapped if it beats chance,** with no margin, however few slides it rests on. Otherwise weak soil is mapped, unless the user chooses.
 - **The 5 mm to spare doesn't apply to the limit of 100 cell widths.** With 5 m cells, a reach of 500 is accepted, and 500.001 is refused.
 - **A failed write may lose the earlier results.**

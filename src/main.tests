@@ -1220,3 +1220,46 @@ test "no two grids may be one file, though they may be copies" with scenarios {
     }
   })
 }
+
+const light_soil_report = """
+  weak soil                  cells    slide cells  slides caught   false alarms
+    always unstable              0              0              -           0.0%
+    0-10 mm/day                  0              0              -           0.0%
+    10-25 mm/day                 1              0              -          50.0%
+    25-50 mm/day                 1              0              -         100.0%
+    50-100 mm/day                0              0              -         100.0%
+    100-200 mm/day               0              0              -         100.0%
+    over 200 mm/day              0              0              -         100.0%
+    unknown                      0              0
+    always stable                0              0
+    fit (AUC): not tested, as no slide is on known ground
+
+  strong soil                cells    slide cells  slides caught   false alarms
+    always unstable              0              0              -           0.0%
+    0-10 mm/day                  0              0              -           0.0%
+    10-25 mm/day                 1              0              -          50.0%
+    25-50 mm/day                 1              0              -         100.0%
+    50-100 mm/day                0              0              -         100.0%
+    100-200 mm/day               0              0              -         100.0%
+    over 200 mm/day              0              0              -         100.0%
+    unknown                      0              0
+    always stable                0              0
+    fit (AUC): not tested, as no slide is on known ground
+
+  The map and the list use weak soil, to be cautious, since past slides don't favor either.
+
+  """
+
+test "a light soil may take far more rain on steeper ground" with scenarios {
+  with_tool(() => {
+    write_file("soils.csv", soil_headings + "1,12,0,0,30,30,4,4\n")
+    write_row("slope.asc", "6.5 15")
+    write_row("depth.asc", "1.5 1.5")
+    write_row("soil.asc", "1 1")
+    write_row("area.asc", "160 160")
+    write_row("slides.asc", "0 0")
+    write_row("paths.asc", "1 2")
+    expect run_command(paths_command) == CommandResult { stdout: light_soil_report }
+    expect listed_rows().map(row => row.split(',').list()[4] + "") == ["20.70", "30.72"]
+  })
+}

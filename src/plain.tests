@@ -135,3 +135,46 @@ test "at the ends of every range, a complete cell is known, and flat ground with
     if slope == 0.0 and friction > 0.0 { expect class == :always_stable }
   }
 }
+
+// The answers at every quarter of a degree, from flat ground to a wall.
+fn by_slope(soil: Strength, depth: F32, area: F32) -> List<Threshold> {
+  List.filled_by(361, at => solve(Cell { slope: F32(at) / 4.0, depth, area, soil }, 5.0))
+}
+
+fn expect_at_most_15_percent_more(answers: [Threshold]) {
+  var least = F32.infinity()
+  for answer in answers {
+    expect answer.rain <= 1.15 * least
+    least = min(least, answer.rain)
+  }
+}
+
+// The ratio depends only on the unit weight, the friction and the cohesion for each metre of depth.
+// With over 10 kPa of that, these soils stand at any slope.
+test "in an ordinary soil, steeper ground takes at most 15% more rain" {
+  (unit_weight, friction) = (each(16.0, 18.0, 21.0, 24.0), each(15.0, 25.0, 35.0, 40.0, 45.0))
+  for hundredths in 0..=1100 {
+    soil = Strength(F64(hundredths) / 100.0, friction, unit_weight, 4.0)
+    expect_at_most_15_percent_more(by_slope(soil, 1.0, 250.0))
+  }
+}
+
+test "so it does at any depth, area and conductivity" (_round: u8) {
+  depth = between(0.05, 50.0)
+  soil = Strength(
+    depth * max(0.0, between(-1.0, 10.0)),
+    between(15.0, 45.0),
+    between(16.0, 24.0),
+    between(0.01, 80.0),
+  )
+
+  expect_at_most_15_percent_more(by_slope(soil, F32(depth), F32(between(0.0, 1e5))))
+}
+
+test "in any soil that the table accepts, a steeper slope's class is never safer" (_round: u8) {
+  (depth, unit_weight) = (between(0.05, 20.0), between(10.0, sim.one_of([16.0, 100.0])))
+  cohesion = depth * unit_weight * max(0.0, between(-0.1, 0.5))
+  soil = Strength(cohesion, between(0.0, 89.0), unit_weight, between(0.01, 80.0))
+  answers = by_slope(soil, F32(depth), F32(between(0.0, 1e5)))
+  expect answers.map(answer => Int(answer.class())).reversed().is_sorted()
+}
