@@ -13,6 +13,7 @@ The owner has settled these:
 - **Steeper ground** may take up to 15% more rain than gentler ground of the same soil, depth and area, for unit weights of 16 to 24 with friction of 15° to 45°. Other soils may exceed that. For every soil, its class is never safer.
 - **The better fit is mapped if it beats chance,** with no margin, however few slides it rests on. Otherwise weak soil is mapped, unless the user chooses.
 - **The 5 mm to spare doesn't apply to the limit of 100 cell widths.** With 5 m cells, a reach of 500 is accepted, and 500.001 is refused.
+- **A long reach may be slow,** as it is on a street network (README.md).
 - **A failed write may lose the earlier results.**
 - **A changed grid is told by its size and time of change,** so a change that keeps both is missed.
 - **Rank markers may cover each other.**
