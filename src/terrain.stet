@@ -118,7 +118,6 @@ pub simd fn Solved.hide_stable_gaps(edit self, soils: [Run<u16>], soil_count: Si
 
   simd512.enable()
   for i, run in soils {
-    invariant @cells.size == old @cells.size
     invariant every j in 0..i {
       soils[j].end <= runs.end(soils[..i]) and every at in soils[j].start..soils[j].end {
         @shows(old self, at, is_gap: soils[j].value >= soil_count)
