@@ -50,7 +50,7 @@ The owner has settled these:
 - The soil table has 1 to 65,535 rows with no blank values. Cohesion is 0 to 1000, friction 0 to 89, unit weight 10 to 100 and conductivity 1e-12 to 1e6, and no weak value is above its strong one.
 - `--default-soil` takes a whole number from 0 to 4294967294, written without a point or an exponent. Anything else is a wrong command line.
 - A soil with neither cohesion nor friction is always unstable, even on flat ground.
-- Cells that no soil can judge, and cells where nobody looked for slides, are left out of the fit. It counts cells, so a large slide weighs more than a small one.
+- Unknown cells, other than the gaps that a default calls stable, and cells where nobody looked for slides, are left out of the fit. It counts cells, so a large slide weighs more than a small one.
 - Blocks are numbered from 1, row by row from the north-west. One that's always stable under both assumptions is left off the list. Such a path is listed last, and gets no marker on the map.
 - The list rounds rainfall down to 0.01 mm/day. If a site is stable under the chosen assumption, its coordinates are those of its worst cell under the other. With a reach, its distance and where to stand go by that cell too.
 - With a reach, cells are equally bad only if their rainfalls are the same before rounding. A path gets no marker only if all of its ground is always stable under both assumptions.

@@ -12,7 +12,7 @@ pub data Options {
   slope: cli.File,          // grid of slope, in degrees
   depth: cli.File,          // grid of vertical soil depth, in m
   soil: cli.File,           // grid of soil type codes
-  area: cli.File,           // grid of uphill drainage area, in m2
+  area: cli.File,           // grid of uphill drainage area, in m2, including the cell itself
   slides: cli.File,         // grid of past slides: 1 where one started, 0 where none did
   soil_table: cli.File,     // CSV of each soil type's weak and strong values
   out: cli.File,            // folder for the results

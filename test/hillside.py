@@ -1,7 +1,8 @@
 #!/usr/bin/env python3
 """Runs the built program, $PROGRAM, on the example hillside, and checks each cell by the textbook's
 formula. Then it tiles the hillside N by N times (10, or the argument), and expects the same map.
-The lists and the pictures are checked against the saved grids. Mistaken exports have to be refused.
+The lists and the pictures are checked against the saved grids. Mistaken exports have to be refused,
+and so do grids that are given twice or rewritten during a run.
 Lists with a reach are checked against a search of every cell around each path. A default soil
 is checked against a soil map whose gaps are filled with it."""
 import csv
