@@ -2,31 +2,17 @@
 import server/scenarios {
   CommandResult, check_concurrent, read_file, read_file_bytes, run_command, write_file,
 }
-
-const header = "ncols 3\nnrows 2\nxllcorner 1000\nyllcorner 2000\ncellsize 10\nNODATA_value -9999\n"
-
-const soil_headings = "code,unit_weight,weak_cohesion,strong_cohesion,weak_friction,"
-  + "strong_friction,weak_conductivity,strong_conductivity\n"
-
-// Under weak soil, the cells are stable, 15.2 mm/day, unstable, 151.95 mm/day, unknown and unknown.
-const files: List<(Text, Text)> = [
-  ("slope.asc", header + "5 30 50\n30 5 5\n"),
-  ("depth.asc", header + "1 1 1\n1 -9999 1\n"),
-  ("soil.asc", header + "4 4 4\n4 4 -9999\n"),
-  ("area.asc", header + "100 1000 100\n100 100 100\n"),
-  ("slides.asc", header + "0 1 1\n0 1 0\n"),
-  ("soils.csv", soil_headings + "4,19.62,0,3,35,38,10,20\n"),
-]
-
-const command = "--slope slope.asc --depth depth.asc --soil soil.asc --area area.asc "
-  + "--slides slides.asc --soil-table soils.csv --out out"
-
-fn with_tool(scene: fn()) {
-  scenarios.run(main, autostart: false, files: files.map(file => (file.0[..], file.1.bytes)), scene)
+import ./command/samples {
+  Sample, colluvium, command, every_class, filled, hillside, list_headings, listed_rows,
+  paths_command, refusal, saved_lines, saved_rows, three_paths, three_soils,
 }
 
-fn refusal(message: Str) -> CommandResult {
-  CommandResult { exit_code: 1, stderr: "slope-rain: {message}\n" }
+const header = every_class.header()
+
+// Plays a scene on a machine that has the sample's files.
+pub fn with_study(sample: Sample, scene: fn()) {
+  files = sample.files()
+  scenarios.run(main, autostart: false, files: files.map(file => (file.0[..], file.1.bytes)), scene)
 }
 
 const expected_report = """
@@ -59,7 +45,7 @@ const expected_report = """
   """
 
 test "both assumptions are compared with past slides" with scenarios {
-  with_tool(() => {
+  with_study(every_class, () => {
     expect run_command(command) == CommandResult { stdout: expected_report }
   })
 }
@@ -70,7 +56,7 @@ test "the report says when the slides can't test anything" with scenarios {
     ("nan 1 1 nan nan nan", "not tested, as no known ground is marked 0 for no slide"),
     ("1 nan 0 nan 0 0", "0.000, which is no better than chance"),
   )
-  with_tool(() => {
+  with_study(every_class, () => {
     write_file("slides.asc", header + cells)
     expect run_command(command).stdout
       .contains("{verdict}\n\nThe map and the list use weak soil, to be cautious")
@@ -80,7 +66,7 @@ test "the report says when the slides can't test anything" with scenarios {
 // The one slide was mapped on flat ground, where its debris stopped. Weak soil scores 0.167, and
 // strong soil 0.5, as it raises no alarm at all.
 test "a soil that calls everything stable doesn't count as the better fit" with scenarios {
-  with_tool(() => {
+  with_study(every_class, () => {
     write_file("slope.asc", header + "5 30 5\n30 5 5\n")
     write_file("slides.asc", header + "1 0 0\n0 0 0\n")
     expect run_command(command).stdout
@@ -90,7 +76,7 @@ test "a soil that calls everything stable doesn't count as the better fit" with 
 }
 
 test "a soil that the table lacks is unknown, with a warning" with scenarios {
-  with_tool(() => {
+  with_study(every_class, () => {
     write_file("soil.asc", header + "4 4 4 4 9 2")
     stderr = "slope-rain: these soils aren't in the table, so their cells are unknown: 2, 9\n"
     expect run_command(command) == CommandResult { stdout: expected_report, stderr }
@@ -98,7 +84,7 @@ test "a soil that the table lacks is unknown, with a warning" with scenarios {
 }
 
 test "a bad input is refused by name" with scenarios {
-  with_tool(() => {
+  with_study(every_class, () => {
     expect run_command("--slope slope.asc").exit_code == 2
     expect run_command(command.replace("area.asc", "x")) == refusal("x: no such file or folder")
     write_file("slides.asc", header.replace("1000", "1005") + "0 0 0 0 0 0")
@@ -118,7 +104,7 @@ test "a measurement that no hillside has stops the run" with scenarios {
     ("slope.asc", "90.01", "a slope from 0 to 90 degrees"),
     ("area.asc", "-1", "an area of 0 m2 or more"),
   )
-  with_tool(() => {
+  with_study(every_class, () => {
     write_file(name, header + "{word} 1 1\n1 1 1\n")
     expect run_command(command)
       == refusal("{name}: row 1, column 1: expected {expected}, but found {word}")
@@ -132,7 +118,7 @@ test "a gap is unknown even if its mark has more or fewer digits than the header
     ("99.90000152587890625", "99.9"),
     ("-3.4e+38", "-3.3999999521443642491e+38"),
   )
-  with_tool(() => {
+  with_study(every_class, () => {
     write_file("depth.asc", header.replace("-9999", mark) + "1 1 1\n1 {word} 1\n")
     expect run_command(command) == CommandResult { stdout: expected_report }
     expect read_file("out/bands.asc") == header + "8 3 1\n6 -9999 -9999\n"
@@ -141,7 +127,7 @@ test "a gap is unknown even if its mark has more or fewer digits than the header
 
 test "of two bad grids, the one that's named doesn't depend on which is noticed first"
     with scenarios {
-  with_tool(() => {
+  with_study(every_class, () => {
     write_file("depth.asc", header + "x 1 1 1 1 1")
     write_file("soil.asc", header + "4 4 4 4 4 4.5")
     expect run_command(command) == refusal(
@@ -151,7 +137,7 @@ test "of two bad grids, the one that's named doesn't depend on which is noticed 
 }
 
 test "a run that's refused doesn't disturb one that shares its new folder" with scenarios {
-  with_tool(() => {
+  with_study(every_class, () => {
     write_file("bad.asc", header + "1 1 1 1 1 x")
     check_concurrent(command, command.replace("area.asc", "bad.asc"))
   })
@@ -162,11 +148,12 @@ test "damaged input is used or refused, and never crashes the program" (
   position: u16,
   new_byte: u8?,
 ) with scenarios {
+  files = every_class.files()
   (name, text) = files[Int(which) % files.size]
   var damaged = copy text.bytes
   at = Int(position) % damaged.size
   if new_byte is some(byte) { damaged[at] = byte } else { damaged.truncate(at) }
-  with_tool(() => {
+  with_study(every_class, () => {
     write_file(name, damaged)
     ran = run_command(command)
     expect ran.exit_code == if ran.stdout.is_empty() { 1 } else { 0 }
@@ -174,7 +161,7 @@ test "damaged input is used or refused, and never crashes the program" (
 }
 
 test "the map is saved under the assumption that was chosen" with scenarios {
-  with_tool(() => {
+  with_study(every_class, () => {
     expect run_command(command).exit_code == 0
     expect read_file("out/bands.asc") == header + "8 3 1\n6 -9999 -9999\n"
     expect read_file("out/report.txt") == expected_report
@@ -185,7 +172,7 @@ test "the map is saved under the assumption that was chosen" with scenarios {
 }
 
 test "an input is never replaced" with scenarios {
-  with_tool(() => {
+  with_study(every_class, () => {
     write_file("rain.asc", header + "1 1 1 1 1 1")
     expect run_command(command.replace("area.asc", "rain.asc").replace("--out out", "--out ."))
       == refusal("rain.asc: the results would replace it: choose another --out")
@@ -199,7 +186,7 @@ const grid_names: List<Text> = [
 
 test "nor is any other input, by any result" with scenarios {
   input = each(grid_names + ["soils.csv"])
-  with_tool(() => {
+  with_study(every_class, () => {
     write_file("paths.asc", header + "1 1 1 1 1 1")
     text = read_file(input) else panic("it was written")
     for result_name in ["report.txt", "bands.asc", "rain.asc", "map.png", "inspect.csv"] {
@@ -215,7 +202,7 @@ test "nor is any other input, by any result" with scenarios {
 test "any one grid that's misaligned or damaged is refused, and nothing is saved" with scenarios {
   name = each(grid_names)
   cells = "2 2 2\n2 2 2\n"
-  with_tool(() => {
+  with_study(every_class, () => {
     write_file("paths.asc", header + cells)
     for text in [
       header.replace("xllcorner 1000", "xllcorner 1001") + cells,
@@ -237,19 +224,20 @@ test "any one grid that's misaligned or damaged is refused, and nothing is saved
 }
 
 test "two runs into one folder don't mix their results" with scenarios {
-  with_tool(() => check_concurrent(command + " --assume weak", command + " --assume strong"))
+  set_time_limit(120s)
+  with_study(
+    every_class,
+    () => check_concurrent(command + " --assume weak", command + " --assume strong"),
+  )
 }
 
-const headings = "class,weak_class,weak_mm_day,strong_class,strong_mm_day,"
-  + "easting,northing,cells,cells_in_worst_band,unknown_cells,past_slide_cells"
-
 test "every path is listed, and one with a gap in its soil isn't called stable" with scenarios {
-  with_tool(() => {
+  with_study(every_class, () => {
     write_file("slope.asc", header + "5 30 5\n30 5 5\n")
     write_file("paths.asc", header + "11 14 12\n14 0 12\n")
     expect run_command(command + " --paths paths.asc --assume weak").exit_code == 0
     expect read_file("out/inspect.csv") == """
-      rank,path,{headings}
+      rank,path,{list_headings}
       1,14,rain_dependent,rain_dependent,15.19,always_stable,,1015.00,2015.00,2,1,0,1
       2,12,unknown,unknown,,unknown,,1025.00,2005.00,2,1,1,1
       3,11,always_stable,always_stable,,always_stable,,1005.00,2015.00,1,1,0,0
@@ -259,10 +247,10 @@ test "every path is listed, and one with a gap in its soil isn't called stable" 
 }
 
 test "without paths, a block is left out only if both assumptions call it stable" with scenarios {
-  with_tool(() => {
+  with_study(every_class, () => {
     expect run_command(command + " --block 1 --assume strong").exit_code == 0
     expect read_file("out/inspect.csv") == """
-      rank,block,{headings}
+      rank,block,{list_headings}
       1,3,always_unstable,always_unstable,0.00,always_unstable,0.00,1025.00,2015.00,1,1,0,1
       2,5,unknown,unknown,,unknown,,1015.00,2005.00,1,1,1,1
       3,6,unknown,unknown,,unknown,,1025.00,2005.00,1,1,1,0
@@ -276,7 +264,7 @@ test "without paths, a block is left out only if both assumptions call it stable
 test "a failed run never mixes its results with older ones, or leaves a report early"
     with scenarios {
   names = ["report.txt", "bands.asc", "rain.asc", "map.png", "inspect.csv"]
-  with_tool(() => {
+  with_study(every_class, () => {
     for name in names { write_file("out/{name}", "old") }
     simulate(() => { _ = run_command(command) })
 
@@ -284,27 +272,6 @@ test "a failed run never mixes its results with older ones, or leaves a report e
     old_count = kept.count(file => file == "old".bytes)
     expect old_count == 0 or old_count == kept.size
     if read_file("out/report.txt") is not none { expect kept.size == names.size }
-  })
-}
-
-fn write_grid(name: Str, cells: Str, mark: Str = "-9999", width: Str = "5") {
-  place = "xllcorner 284000\nyllcorner 8676000\ncellsize {width}"
-  write_file(name, "ncols 3\nnrows 2\n{place}\nNODATA_value {mark}\n{cells}\n")
-}
-
-const paths_command = command + " --paths paths.asc"
-
-// A sound study with three paths, for a test to change as a mistaken export would.
-fn with_three_paths(scene: fn()) {
-  with_tool(() => {
-    write_file("soils.csv", soil_headings + "2,19,0.5,2.5,31,36,3,6\n")
-    write_grid("slope.asc", "10 28 33\n45 15 30")
-    write_grid("depth.asc", "1 1.2 1\n1.5 1 0.8")
-    write_grid("soil.asc", "2 2 2\n2 2 2")
-    write_grid("area.asc", "100 900 400\n50 200 60")
-    write_grid("slides.asc", "0 1 0\n1 0 0")
-    write_grid("paths.asc", "1 1 0\n2 3 0")
-    scene()
   })
 }
 
@@ -316,8 +283,7 @@ test "a depth over 50 m is refused, with its likely causes" with scenarios {
     ("1 1.2 1\n1000.01 1 1", 1, "1000.01"),
     ("1 1.2 1\n9999 1 1", 1, "9999"),
   )
-  with_three_paths(() => {
-    write_grid("depth.asc", cells)
+  with_study(Sample { ..three_paths, depth: cells }, () => {
     expect run_command(paths_command) == refusal(
       "depth.asc: row 2, column {column}: expected a depth from 0 to 50 m, but found {word}: "
         + "check for centimetres or an undeclared NODATA_value"
@@ -356,8 +322,8 @@ const deep_soil_report = """
 
 test "a depth of just 50 m is accepted, and a declared mark above it is a gap" with scenarios {
   mark = each("255", "999.9")
-  with_three_paths(() => {
-    write_grid("depth.asc", "50 1.2 1\n1.5 {mark} 0.8", mark)
+  with_study(three_paths, () => {
+    write_file("depth.asc", three_paths.grid("50 1.2 1\n1.5 {mark} 0.8", mark))
     expect run_command(paths_command) == CommandResult { stdout: deep_soil_report }
   })
 }
@@ -372,8 +338,8 @@ test "slopes in radians are refused, and a missing slope doesn't count" with sce
     ("0 1.9999999 2\n0 nan 0", "2"),
     ("0 0 0\n0 0 1e-30", "-9999"),
   )
-  with_three_paths(() => {
-    write_grid("slope.asc", cells, mark)
+  with_study(three_paths, () => {
+    write_file("slope.asc", three_paths.grid(cells, mark))
     expect run_command(paths_command) == refusal(radians_refusal)
   })
 }
@@ -408,9 +374,8 @@ const flat_report = """
   """
 
 test "one slope of 2 degrees is enough, even where the soil is missing" with scenarios {
-  with_three_paths(() => {
-    write_grid("slope.asc", "0 1.99 0.5\n1.57 0 2")
-    write_grid("soil.asc", "2 2 2\n2 2 -9999")
+  sample = Sample { ..three_paths, slope: "0 1.99 0.5\n1.57 0 2", soil: "2 2 2\n2 2 -9999" }
+  with_study(sample, () => {
     expect run_command(paths_command) == CommandResult { stdout: flat_report }
   })
 }
@@ -423,45 +388,17 @@ test "a grid of paths that has no path is refused" with scenarios {
     ("0 0 0\n0 0 0", "-9999"),
     ("nan nan nan\nnan nan nan", "-9999"),
   )
-  with_three_paths(() => {
-    write_grid("paths.asc", cells, mark)
+  with_study(three_paths, () => {
+    write_file("paths.asc", three_paths.grid(cells, mark))
     expect run_command(paths_command) == refusal(no_path_refusal)
   })
 }
 
 test "one cell of a path is enough, even on unknown ground, and flat ground is accepted"
     with scenarios {
-  with_three_paths(() => {
-    write_grid("slope.asc", "0 0 0\n0 0 -9999")
-    write_grid("paths.asc", "0 0 0\n0 0 4")
+  with_study(Sample { ..three_paths, slope: "0 0 0\n0 0 -9999", paths: "0 0 0\n0 0 4" }, () => {
     expect run_command(paths_command) == CommandResult { stdout: flat_report }
   })
-}
-
-// Writes a grid of 5 m cells that are all `usual`, but for some rows and columns, counted from 0.
-fn write_spots(name: Str, size: (Int, Int), usual: Str, spots: [(Int, Int, Int)] = []) {
-  (rows, columns) = size
-  var words = List.filled(rows * columns, "{usual}")
-  for (row, column, value) in spots { words[row * columns + column] = "{value}" }
-  place = "xllcorner 284000\nyllcorner 8676000\ncellsize 5\nNODATA_value -9999"
-  cells = words.chunks(columns).map(row => row.join(" ") + "\n").join("")
-  write_file(name, "ncols {columns}\nnrows {rows}\n{place}\n{cells}")
-}
-
-// Stable ground, but for these slopes and soils. 50 degrees is always unstable, and 31 needs rain.
-fn write_hillside(
-  size: (Int, Int),
-  slopes: [(Int, Int, Int)],
-  paths: [(Int, Int, Int)],
-  soils: [(Int, Int, Int)] = [],
-) {
-  write_file("soils.csv", soil_headings + "2,19,0.5,2.5,31,36,3,6\n")
-  write_spots("slope.asc", size, "5", slopes)
-  write_spots("depth.asc", size, "1.5")
-  write_spots("soil.asc", size, "2", soils)
-  write_spots("area.asc", size, "400")
-  write_spots("slides.asc", size, "0")
-  write_spots("paths.asc", size, "0", paths)
 }
 
 // The end of the report, for paths that are all always stable underneath.
@@ -491,25 +428,24 @@ fn listed_within(metres: Str, ending: Str, options: Str = "", stderr: Str = "") 
     == CommandResult { stdout, stderr }
   expect read_file("out/report.txt") == stdout
   expect (read_file("out/bands.asc"), read_file("out/rain.asc")) == grids
-  lines = (read_file("out/inspect.csv") else panic("it was saved")).lines().map(line => "{line}")
+  lines = saved_lines("inspect.csv")
   expect lines[0]
-    == "rank,path,{headings},distance_m,path_easting,path_northing,under_class,under_mm_day"
+    == "rank,path,{list_headings},distance_m,path_easting,path_northing,under_class,under_mm_day"
   copy lines[1..]
 }
 
 test "a path is judged by a cell that's just within reach, in a straight line" with scenarios {
-  with_tool(() => {
-    write_hillside((5, 5), slopes: [(0, 2, 50)], paths: [(2, 2, 1)])
+  with_study(hillside((5, 5), slopes: [(0, 2, 50)], paths: [(2, 2, 1)]), () => {
     _ = listed_within("10", paths_table([1, 0, 0, 0, 0, 0, 0, 0, 0], "10.00"))
     _ = listed_within("9.99", paths_table([0, 0, 0, 0, 0, 0, 0, 0, 1], "9.99"))
-    write_hillside((5, 5), slopes: [(0, 2, 50), (3, 3, 31)], paths: [(2, 2, 1)])
+    hillside((5, 5), slopes: [(0, 2, 50), (3, 3, 31)], paths: [(2, 2, 1)]).write()
     _ = listed_within("7.07", paths_table([0, 1, 0, 0, 0, 0, 0, 0, 0], "7.07"))
   })
 }
 
 test "of two paths that share a worst cell, the nearer comes first" with scenarios {
-  with_tool(() => {
-    write_hillside((5, 7), [(2, 4, 50)], paths: [(2, 2, 1), (2, 5, 2)], soils: [(2, 3, -9999)])
+  sample = hillside((5, 7), [(2, 4, 50)], paths: [(2, 2, 1), (2, 5, 2)], soils: [(2, 3, -9999)])
+  with_study(sample, () => {
     worst = "always_unstable,always_unstable,0.00,always_unstable,0.00,284022.50,8676012.50"
     expect listed_within("10", paths_table([2, 0, 0, 0, 0, 0, 0, 0, 0], "10.00")) == [
       "1,2,{worst},13,1,2,0,5.00,284027.50,8676012.50,always_stable,",
@@ -519,9 +455,9 @@ test "of two paths that share a worst cell, the nearer comes first" with scenari
 }
 
 test "a path near a gap or the grid's edge isn't called stable" with scenarios {
-  with_tool(() => {
-    paths = [(2, 2, 3), (5, 6, 1), (7, 2, 2), (9, 4, 4)]
-    write_hillside((11, 7), slopes: [(6, 0, 50), (10, 4, 31)], paths, soils: [(5, 2, -9999)])
+  paths = [(2, 2, 3), (5, 6, 1), (7, 2, 2), (9, 4, 4)]
+  sample = hillside((11, 7), slopes: [(6, 0, 50), (10, 4, 31)], paths, soils: [(5, 2, -9999)])
+  with_study(sample, () => {
     rows =
       listed_within("10", paths_table([0, 0, 0, 1, 0, 0, 0, 2, 1], "10.00"), " --assume strong")
     expect rows.map(row => row[..3]) == ["1,4", "2,1", "3,2", "4,3"]
@@ -535,8 +471,7 @@ test "a reach above 0 that takes in no neighbour runs, with a warning" with scen
   warning = "slope-rain: --reach is less than a cell, of 5 m, "
     + "so it takes in no ground beside the paths\n"
   stable = [0, 0, 0, 0, 0, 0, 0, 0, 1]
-  with_tool(() => {
-    write_hillside((5, 5), slopes: [(1, 2, 50)], paths: [(2, 2, 1)])
+  with_study(hillside((5, 5), slopes: [(1, 2, 50)], paths: [(2, 2, 1)]), () => {
     _ = listed_within("4", paths_table(stable, "4.00"), stderr: warning)
     _ = listed_within("0.001", paths_table(stable, "0.00"), stderr: warning)
     _ = listed_within("0", paths_table(stable, "0.00"))
@@ -545,7 +480,7 @@ test "a reach above 0 that takes in no neighbour runs, with a warning" with scen
 }
 
 test "a reach that isn't a distance, or has no paths, is a wrong command line" with scenarios {
-  with_three_paths(() => {
+  with_study(three_paths, () => {
     for word in ["-1", "-0.001", "nan", "inf", "1e999", "10m"] {
       ran = run_command("{paths_command} --reach {word}")
       expect (ran.exit_code, ran.stdout) == (2, "") and ran.stderr.contains("--reach")
@@ -557,8 +492,7 @@ test "a reach that isn't a distance, or has no paths, is a wrong command line" w
 }
 
 test "a reach of over 100 cells is refused, and leaves the earlier results" with scenarios {
-  with_tool(() => {
-    write_hillside((5, 5), slopes: [(0, 2, 50)], paths: [(2, 2, 1)])
+  with_study(hillside((5, 5), slopes: [(0, 2, 50)], paths: [(2, 2, 1)]), () => {
     earlier = run_command(paths_command + " --reach 500")
     expect earlier.stdout.ends_with(paths_table([1, 0, 0, 0, 0, 0, 0, 0, 0], "500.00"))
     expect run_command("{paths_command} --reach {each("500.01", "1e308")}")
@@ -567,29 +501,14 @@ test "a reach of over 100 cells is refused, and leaves the earlier results" with
   })
 }
 
-const three_soils =
-  soil_headings + "1,18,0,1.5,29,34,4,10\n2,19,0.5,2.5,31,36,3,6\n3,21,0,2,36,42,20,60\n"
-
 // Three cells have no soil, and the one that slid is among them.
-fn with_gaps(scene: fn()) {
-  with_tool(() => {
-    write_file("soils.csv", three_soils)
-    write_grid("slope.asc", "10 30 45\n30 30 28")
-    write_grid("depth.asc", "1.5 1.5 1.5\n1.5 1.5 1.5")
-    write_grid("soil.asc", "2 -9999 -9999\n2 1 -9999")
-    write_grid("area.asc", "100 100 100\n100 100 400")
-    write_grid("slides.asc", "0 0 1\n0 0 0")
-    scene()
-  })
-}
-
-// A saved grid's rows, without its header.
-fn saved_rows(name: Str) -> List<Text> {
-  (read_file("out/{name}") else panic("it was saved")).lines()[6..].map(line => "{line}")
-}
-
-fn listed_rows() -> List<Text> {
-  (read_file("out/inspect.csv") else panic("it was saved")).lines()[1..].map(line => "{line}")
+const gaps = Sample {
+  soil_table: three_soils,
+  slope: "10 30 45\n30 30 28",
+  depth: "1.5 1.5 1.5\n1.5 1.5 1.5",
+  soil: "2 -9999 -9999\n2 1 -9999",
+  area: "100 100 100\n100 100 400",
+  slides: "0 0 1\n0 0 0",
 }
 
 const filled_report = """
@@ -623,7 +542,7 @@ const filled_report = """
   """
 
 test "gaps are judged as the default soil" with scenarios {
-  with_gaps(() => {
+  with_study(gaps, () => {
     expect run_command(command + " --default-soil 2") == CommandResult { stdout: filled_report }
     expect read_file("out/report.txt") == filled_report
     expect saved_rows("bands.asc") == ["8 6 1", "6 6 4"]
@@ -631,7 +550,7 @@ test "gaps are judged as the default soil" with scenarios {
 }
 
 test "the report names the default even if no cell needs it" with scenarios {
-  with_three_paths(() => {
+  with_study(three_paths, () => {
     stdout = run_command(paths_command).stdout
       + "Cells with no soil from the table are judged as soil 2.\n"
     expect run_command(paths_command + " --default-soil 2") == CommandResult { stdout }
@@ -641,7 +560,7 @@ test "the report names the default even if no cell needs it" with scenarios {
 test "a default that the table lacks is refused, and leaves the earlier results" with scenarios {
   code = each(7, 0, 4294967294)
   refused = refusal("soils.csv: it has no soil {code}, which --default-soil asks for")
-  with_gaps(() => {
+  with_study(gaps, () => {
     expect run_command("{command} --default-soil {code}") == refused
     expect read_file("out/report.txt") is none
     expect run_command(command + " --default-soil 2").exit_code == 0
@@ -652,7 +571,7 @@ test "a default that the table lacks is refused, and leaves the earlier results"
 }
 
 test "a default that can't be a code is a wrong command line" with scenarios {
-  with_gaps(() => {
+  with_study(gaps, () => {
     for word in ["sand", "-1", "-9999", "2.5", "nan", "4294967295", "4294967296", ""] {
       ran = run_command("{command} --default-soil {word}")
       expect (ran.exit_code, ran.stdout) == (2, "") and ran.stderr.contains("--default-soil")
@@ -670,11 +589,15 @@ test "a gap that the default would call stable stays unknown, under each assumpt
     ("-9999", ""),
     ("9", "slope-rain: these soils aren't in the table, so their cells are judged as soil 2: 9\n"),
   )
-  with_gaps(() => {
-    write_grid("slope.asc", "10 22 45\n10 22 45")
-    write_grid("soil.asc", "2 2 2\n{gap} {gap} {gap}")
-    write_grid("area.asc", "100 100 100\n100 100 100")
-    write_grid("paths.asc", "1 2 3\n4 5 6")
+  sample = Sample {
+    ..gaps,
+    slope: "10 22 45\n10 22 45",
+    soil: "2 2 2\n{gap} {gap} {gap}",
+    area: "100 100 100\n100 100 100",
+    paths: "1 2 3\n4 5 6",
+  }
+
+  with_study(sample, () => {
     expect run_command(paths_command + " --default-soil 2 --assume weak").stderr == stderr
     expect saved_rows("bands.asc") == ["8 5 1", "-9999 5 1"]
 
@@ -726,8 +649,7 @@ const unlisted_report = """
   """
 
 test "soils that the table lacks get the default, and the warning says so" with scenarios {
-  with_gaps(() => {
-    write_grid("soil.asc", "2 9 -9999\n2 3 9")
+  with_study(Sample { ..gaps, soil: "2 9 -9999\n2 3 9" }, () => {
     stderr = "slope-rain: these soils aren't in the table, so their cells are judged as soil 1: 9\n"
     expect run_command(command + " --default-soil 1")
       == CommandResult { stdout: unlisted_report, stderr }
@@ -765,12 +687,16 @@ const unmeasured_report = """
   """
 
 test "a default supplies no slope, depth or area" with scenarios {
-  with_gaps(() => {
-    write_grid("slope.asc", "-9999 30 30\n30 30 10")
-    write_grid("depth.asc", "1.5 -9999 0\n1.5 1.5 1.5")
-    write_grid("soil.asc", "-9999 -9999 -9999\n-9999 -9999 2")
-    write_grid("area.asc", "100 100 100\n-9999 100 100")
-    write_grid("slides.asc", "0 0 0\n0 1 0")
+  sample = Sample {
+    ..gaps,
+    slope: "-9999 30 30\n30 30 10",
+    depth: "1.5 -9999 0\n1.5 1.5 1.5",
+    soil: "-9999 -9999 -9999\n-9999 -9999 2",
+    area: "100 100 100\n-9999 100 100",
+    slides: "0 0 0\n0 1 0",
+  }
+
+  with_study(sample, () => {
     expect run_command(command + " --default-soil 2") == CommandResult { stdout: unmeasured_report }
   })
 }
@@ -806,12 +732,16 @@ const slid_gaps_report = """
   """
 
 test "slides in the gaps count toward the fit, and can decide the assumption" with scenarios {
-  with_gaps(() => {
-    write_grid("slope.asc", "42 42 35\n35 10 10")
-    write_grid("depth.asc", "2 2 2\n2 2 2")
-    write_grid("soil.asc", "-9999 -9999 2\n2 2 2")
-    write_grid("area.asc", "100 100 100\n100 100 100")
-    write_grid("slides.asc", "1 1 0\n0 0 0")
+  sample = Sample {
+    ..gaps,
+    slope: "42 42 35\n35 10 10",
+    depth: "2 2 2\n2 2 2",
+    soil: "-9999 -9999 2\n2 2 2",
+    area: "100 100 100\n100 100 100",
+    slides: "1 1 0\n0 0 0",
+  }
+
+  with_study(sample, () => {
     expect run_command(command + " --default-soil 2") == CommandResult { stdout: slid_gaps_report }
   })
 }
@@ -859,12 +789,16 @@ const gap_within_reach_report = """
   """
 
 test "a gap within reach gets the default, and ground beyond the edge doesn't" with scenarios {
-  with_tool(() => {
-    paths = [(1, 1, 1), (1, 4, 2), (1, 6, 3)]
-    write_hillside((3, 7), slopes: [], paths, soils: [(1, 2, -9999)])
-    write_file("soils.csv", three_soils)
-    write_spots("slope.asc", (3, 7), "10", [(1, 2, 30)])
-    write_spots("area.asc", (3, 7), "100")
+  sample = Sample {
+    ..hillside((3, 7), slopes: [], paths: [(1, 1, 1), (1, 4, 2), (1, 6, 3)], soils: [
+      (1, 2, -9999),
+    ]),
+    soil_table: three_soils,
+    slope: filled((3, 7), "10", [(1, 2, 30)]),
+    area: filled((3, 7), "100"),
+  }
+
+  with_study(sample, () => {
     expect run_command(paths_command + " --reach 5 --default-soil 2")
       == CommandResult { stdout: gap_within_reach_report }
     rows = listed_rows()
@@ -904,17 +838,20 @@ const soil_zero_report = """
   """
 
 test "the default may be soil 0" with scenarios {
-  with_gaps(() => {
-    write_file("soils.csv", soil_headings + "2,19,0.5,2.5,31,36,3,6\n0,18,0,1.5,29,34,4,10\n")
-    write_grid("soil.asc", "2 -9999 -9999\n2 0 -9999")
+  sample = Sample {
+    ..gaps,
+    soil_table: colluvium + "0,18,0,1.5,29,34,4,10\n",
+    soil: "2 -9999 -9999\n2 0 -9999",
+  }
+
+  with_study(sample, () => {
     expect run_command(command + " --assume strong --default-soil 0")
       == CommandResult { stdout: soil_zero_report }
   })
 }
 
 test "the map names the default, even if no cell needs it" with scenarios {
-  with_three_paths(() => {
-    write_file("soils.csv", three_soils)
+  with_study(Sample { ..three_paths, soil_table: three_soils }, () => {
     maps = ["", " --default-soil 1", " --default-soil 3"].map(option => {
       expect run_command(paths_command + option).exit_code == 0
       read_file_bytes("out/map.png") else panic("it was saved")
@@ -922,12 +859,6 @@ test "the map names the default, even if no cell needs it" with scenarios {
 
     expect Set.of(maps).size == 3
   })
-}
-
-// Writes a grid that's one row of 5 m cells.
-fn write_row(name: Str, cells: Str) {
-  place = "xllcorner 284000\nyllcorner 8676000\ncellsize 5\nNODATA_value -9999"
-  write_file(name, "ncols {cells.words().count()}\nnrows 1\n{place}\n{cells}\n")
 }
 
 const missed_slides_report = """
@@ -962,14 +893,17 @@ const missed_slides_report = """
   """
 
 test "slides in gaps that strong soil calls stable count against it" with scenarios {
-  with_tool(() => {
-    write_file("soils.csv", three_soils)
-    write_row("slope.asc", "30 19 19 19 19 10")
-    write_row("depth.asc", "1.5 ".repeat(6))
-    write_row("soil.asc", "1 -9999 -9999 -9999 1 1")
-    write_row("area.asc", "1000 ".repeat(6))
-    write_row("slides.asc", "1 1 1 1 0 0")
-    write_row("paths.asc", "0 0 0 0 7 0")
+  sample = Sample {
+    soil_table: three_soils,
+    slope: "30 19 19 19 19 10",
+    depth: "1.5 ".repeat(6),
+    soil: "1 -9999 -9999 -9999 1 1",
+    area: "1000 ".repeat(6),
+    slides: "1 1 1 1 0 0",
+    paths: "0 0 0 0 7 0",
+  }
+
+  with_study(sample, () => {
     expect run_command(paths_command + " --default-soil 1")
       == CommandResult { stdout: missed_slides_report }
     expect listed_rows()[0].starts_with("1,7,rain_dependent,rain_dependent,6.41,")
@@ -1008,14 +942,17 @@ const chance_report = """
   """
 
 test "they can bring its fit down to chance" with scenarios {
-  with_tool(() => {
-    write_file("soils.csv", three_soils)
-    write_row("slope.asc", "45 20 20 20 34 34 5 5 5 5")
-    write_row("depth.asc", "1.5 ".repeat(10))
-    write_row("soil.asc", "2 -9999 -9999 -9999 2 2 2 2 2 2")
-    write_row("area.asc", "500 ".repeat(10))
-    write_row("slides.asc", "1 1 1 1 0 0 0 0 0 0")
-    write_row("paths.asc", "1 2 2 2 3 3 4 4 4 4")
+  sample = Sample {
+    soil_table: three_soils,
+    slope: "45 20 20 20 34 34 5 5 5 5",
+    depth: "1.5 ".repeat(10),
+    soil: "2 -9999 -9999 -9999 2 2 2 2 2 2",
+    area: "500 ".repeat(10),
+    slides: "1 1 1 1 0 0 0 0 0 0",
+    paths: "1 2 2 2 3 3 4 4 4 4",
+  }
+
+  with_study(sample, () => {
     expect run_command(paths_command + " --default-soil 2")
       == CommandResult { stdout: chance_report }
   })
@@ -1066,13 +1003,17 @@ const stable_gaps_report = """
 
 test "the report counts the stable gaps, surveyed or not, but none that lacks a depth"
     with scenarios {
-  with_gaps(() => {
-    write_grid("slope.asc", "5 5 22\n30 5 5")
-    write_grid("depth.asc", "1.5 1.5 1.5\n1.5 0 1.5")
-    write_grid("soil.asc", "-9999 9 -9999\n2 -9999 2")
-    write_grid("area.asc", "500 500 500\n500 500 500")
-    write_grid("slides.asc", "1 -9999 0\n0 1 0")
-    write_grid("paths.asc", "1 1 2\n3 0 4")
+  sample = Sample {
+    ..gaps,
+    slope: "5 5 22\n30 5 5",
+    depth: "1.5 1.5 1.5\n1.5 0 1.5",
+    soil: "-9999 9 -9999\n2 -9999 2",
+    area: "500 500 500\n500 500 500",
+    slides: "1 -9999 0\n0 1 0",
+    paths: "1 1 2\n3 0 4",
+  }
+
+  with_study(sample, () => {
     stderr = "slope-rain: these soils aren't in the table, so their cells are judged as soil 2: 9\n"
     expect run_command(paths_command + " --assume strong --reach 0 --default-soil 2")
       == CommandResult { stdout: stable_gaps_report, stderr }
@@ -1081,17 +1022,8 @@ test "the report counts the stable gaps, surveyed or not, but none that lacks a 
 }
 
 // A study that's sound, unless its areas aren't.
-fn with_areas(width: Str, areas: Str, scene: fn()) {
-  with_tool(() => {
-    write_file("soils.csv", three_soils)
-    write_grid("slope.asc", "10 28 33\n36 15 30", width: width)
-    write_grid("depth.asc", "1 1.2 1\n1.5 1 0.8", width: width)
-    write_grid("soil.asc", "2 2 2\n2 2 2", width: width)
-    write_grid("area.asc", areas, width: width)
-    write_grid("slides.asc", "0 1 0\n1 0 0", width: width)
-    write_grid("paths.asc", "1 1 2\n2 3 3", width: width)
-    scene()
-  })
+fn of_areas(cell_width: Str, area: Str) -> Sample {
+  Sample { ..three_paths, slope: "10 28 33\n36 15 30", area, paths: "1 1 2\n2 3 3", cell_width }
 }
 
 test "an area above 0 and at most 1 is refused, even where the other inputs are missing"
@@ -1101,12 +1033,11 @@ test "an area above 0 and at most 1 is refused, even where the other inputs are 
     "area.asc: row 2, column 3: expected an area of 0 or over 1 m2, but found {word}: "
       + "check for a count of cells, or an area that leaves out the cell itself"
   )
-  with_areas("2", "4 36 16\n2 8 {word}", () => {
+  sample = of_areas("2", "4 36 16\n2 8 {word}")
+  with_study(sample, () => {
     expect run_command(paths_command) == refused
-    for name in ["slope.asc", "depth.asc", "soil.asc"] {
-      write_grid(name, "2 2 2\n2 2 -9999", width: "2")
-    }
-
+    missing = "2 2 2\n2 2 -9999"
+    Sample { ..sample, slope: missing, depth: missing, soil: missing }.write()
     expect run_command(paths_command) == refused
     expect read_file("out/bands.asc") is none
   })
@@ -1142,15 +1073,16 @@ const small_areas_report = """
   """
 
 test "any other small area counts as one cell's" with scenarios {
-  with_areas("5", "100 900 {each("1.01", "1.00000001", "25")}\n50 200 0", () => {
+  with_study(of_areas("5", "100 900 {each("1.01", "1.00000001", "25")}\n50 200 0"), () => {
     expect run_command(paths_command) == CommandResult { stdout: small_areas_report }
   })
 }
 
 test "a small area that's the grid's mark is missing" with scenarios {
   (mark, word) = each(("1", "1"), ("0.1", "0.10000000149011611938"))
-  with_areas("5", "", () => {
-    write_grid("area.asc", "100 900 400\n50 200 {word}", mark)
+  sample = of_areas("5", "100 900 400\n50 200 {word}")
+  with_study(sample, () => {
+    write_file("area.asc", sample.grid(sample.area, mark))
     expect run_command(paths_command + " --assume weak").exit_code == 0
     expect saved_rows("bands.asc")[1].ends_with(" -9999")
   })
@@ -1186,14 +1118,13 @@ const narrow_cells_report = """
   """
 
 test "an area of 1 is accepted if the cells are under 2 m wide" with scenarios {
-  with_areas("1.99", "4 36 16\n2 8 1", () => {
+  with_study(of_areas("1.99", "4 36 16\n2 8 1"), () => {
     expect run_command(paths_command) == CommandResult { stdout: narrow_cells_report }
   })
 }
 
 test "one grid isn't accepted as both slope and depth" with scenarios {
-  with_three_paths(() => {
-    write_grid("depth.asc", "1 1.2 2.5\n1.5 1 0.8")
+  with_study(Sample { ..three_paths, depth: "1 1.2 2.5\n1.5 1 0.8" }, () => {
     expect run_command(paths_command.replace("slope.asc", "./depth.asc"))
       == refusal("--slope and --depth name the same file: depth.asc")
     expect read_file("out/bands.asc") is none
@@ -1205,8 +1136,8 @@ const grid_options: List<Text> = ["slope", "depth", "soil", "area", "slides", "p
 // Any of the six grids could hold these cells.
 test "no two grids may be one file, though they may be copies" with scenarios {
   first = each(0..5)
-  with_three_paths(() => {
-    for option in grid_options { write_grid("{option}.asc", "2 2 2\n2 2 2") }
+  with_study(three_paths, () => {
+    for option in grid_options { write_file("{option}.asc", three_paths.grid("2 2 2\n2 2 2")) }
     earlier = run_command(paths_command)
     expect earlier.exit_code == 0
 
@@ -1251,14 +1182,17 @@ const light_soil_report = """
   """
 
 test "a light soil may take far more rain on steeper ground" with scenarios {
-  with_tool(() => {
-    write_file("soils.csv", soil_headings + "1,12,0,0,30,30,4,4\n")
-    write_row("slope.asc", "6.5 15")
-    write_row("depth.asc", "1.5 1.5")
-    write_row("soil.asc", "1 1")
-    write_row("area.asc", "160 160")
-    write_row("slides.asc", "0 0")
-    write_row("paths.asc", "1 2")
+  sample = Sample {
+    soil_table: "1,12,0,0,30,30,4,4\n",
+    slope: "6.5 15",
+    depth: "1.5 1.5",
+    soil: "1 1",
+    area: "160 160",
+    slides: "0 0",
+    paths: "1 2",
+  }
+
+  with_study(sample, () => {
     expect run_command(paths_command) == CommandResult { stdout: light_soil_report }
     expect listed_rows().map(row => row.split(',').list()[4] + "") == ["20.70", "30.72"]
   })
