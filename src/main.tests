@@ -2,6 +2,9 @@
 import server/scenarios {
   CommandResult, check_concurrent, read_file, read_file_bytes, run_command, write_file,
 }
+import ./command/reports {
+  Outcome, Report, cautious, fits_better, no_better, no_slide_known, paths_table,
+}
 import ./command/samples {
   Sample, colluvium, command, every_class, filled, hillside, list_headings, listed_rows,
   paths_command, refusal, saved_lines, saved_rows, three_paths, three_soils,
@@ -291,40 +294,17 @@ test "a depth over 50 m is refused, with its likely causes" with scenarios {
   })
 }
 
-const deep_soil_report = """
-  weak soil                  cells    slide cells  slides caught   false alarms
-    always unstable              2              1          50.0%          33.3%
-    0-10 mm/day                  1              1         100.0%          33.3%
-    10-25 mm/day                 1              0         100.0%          66.7%
-    25-50 mm/day                 0              0         100.0%          66.7%
-    50-100 mm/day                0              0         100.0%          66.7%
-    100-200 mm/day               0              0         100.0%          66.7%
-    over 200 mm/day              0              0         100.0%          66.7%
-    unknown                      1              0
-    always stable                1              0
-    fit (AUC): 0.750
-
-  strong soil                cells    slide cells  slides caught   false alarms
-    always unstable              1              1          50.0%           0.0%
-    0-10 mm/day                  0              0          50.0%           0.0%
-    10-25 mm/day                 2              1         100.0%          33.3%
-    25-50 mm/day                 0              0         100.0%          33.3%
-    50-100 mm/day                0              0         100.0%          33.3%
-    100-200 mm/day               1              0         100.0%          66.7%
-    over 200 mm/day              0              0         100.0%          66.7%
-    unknown                      1              0
-    always stable                1              0
-    fit (AUC): 0.917
-
-  The map and the list use strong soil, which fits past slides better.
-
-  """
-
 test "a depth of just 50 m is accepted, and a declared mark above it is a gap" with scenarios {
   mark = each("255", "999.9")
+  report = Report {
+    weak: Outcome { bands: "8 2 1\n1 ? 3", fit: "0.750" },
+    strong: Outcome { bands: "8 3 3\n1 ? 6", fit: "0.917" },
+    mapped: "strong soil, {fits_better}",
+  }
+
   with_study(three_paths, () => {
     write_file("depth.asc", three_paths.grid("50 1.2 1\n1.5 {mark} 0.8", mark))
-    expect run_command(paths_command) == CommandResult { stdout: deep_soil_report }
+    expect run_command(paths_command) == CommandResult { stdout: report.text(three_paths) }
   })
 }
 
@@ -344,34 +324,11 @@ test "slopes in radians are refused, and a missing slope doesn't count" with sce
   })
 }
 
-const flat_report = """
-  weak soil                  cells    slide cells  slides caught   false alarms
-    always unstable              0              0           0.0%           0.0%
-    0-10 mm/day                  0              0           0.0%           0.0%
-    10-25 mm/day                 0              0           0.0%           0.0%
-    25-50 mm/day                 0              0           0.0%           0.0%
-    50-100 mm/day                0              0           0.0%           0.0%
-    100-200 mm/day               0              0           0.0%           0.0%
-    over 200 mm/day              0              0           0.0%           0.0%
-    unknown                      1              0
-    always stable                5              2
-    fit (AUC): 0.500, which is no better than chance
-
-  strong soil                cells    slide cells  slides caught   false alarms
-    always unstable              0              0           0.0%           0.0%
-    0-10 mm/day                  0              0           0.0%           0.0%
-    10-25 mm/day                 0              0           0.0%           0.0%
-    25-50 mm/day                 0              0           0.0%           0.0%
-    50-100 mm/day                0              0           0.0%           0.0%
-    100-200 mm/day               0              0           0.0%           0.0%
-    over 200 mm/day              0              0           0.0%           0.0%
-    unknown                      1              0
-    always stable                5              2
-    fit (AUC): 0.500, which is no better than chance
-
-  The map and the list use weak soil, to be cautious, since past slides don't favor either.
-
-  """
+const flat_report = Report {
+  weak: Outcome { bands: "8 8 8\n8 8 ?", fit: "0.500, {no_better}" },
+  strong: Outcome { bands: "8 8 8\n8 8 ?", fit: "0.500, {no_better}" },
+  mapped: "weak soil, {cautious}",
+}.text(three_paths)
 
 test "one slope of 2 degrees is enough, even where the soil is missing" with scenarios {
   sample = Sample { ..three_paths, slope: "0 1.99 0.5\n1.57 0 2", soil: "2 2 2\n2 2 -9999" }
@@ -401,25 +358,6 @@ test "one cell of a path is enough, even on unknown ground, and flat ground is a
   })
 }
 
-// The end of the report, for paths that are all always stable underneath.
-fn paths_table(within: [Int; 9], metres: Str) -> Text {
-  """
-
-    paths                 under path   within reach
-      always unstable              0              {within[0]}
-      0-10 mm/day                  0              {within[1]}
-      10-25 mm/day                 0              {within[2]}
-      25-50 mm/day                 0              {within[3]}
-      50-100 mm/day                0              {within[4]}
-      100-200 mm/day               0              {within[5]}
-      over 200 mm/day              0              {within[6]}
-      unknown                      0              {within[7]}
-      always stable                {within.sum()}              {within[8]}
-    The list ranks paths by the ground within {metres} m.
-
-    """
-}
-
 // Expects a reach to add this to the report and to change neither grid, and returns the list.
 fn listed_within(metres: Str, ending: Str, options: Str = "", stderr: Str = "") -> List<Text> {
   stdout = run_command(paths_command + options).stdout + ending
@@ -436,10 +374,10 @@ fn listed_within(metres: Str, ending: Str, options: Str = "", stderr: Str = "") 
 
 test "a path is judged by a cell that's just within reach, in a straight line" with scenarios {
   with_study(hillside((5, 5), slopes: [(0, 2, 50)], paths: [(2, 2, 1)]), () => {
-    _ = listed_within("10", paths_table([1, 0, 0, 0, 0, 0, 0, 0, 0], "10.00"))
-    _ = listed_within("9.99", paths_table([0, 0, 0, 0, 0, 0, 0, 0, 1], "9.99"))
+    _ = listed_within("10", paths_table("8", "1", "10.00"))
+    _ = listed_within("9.99", paths_table("8", "8", "9.99"))
     hillside((5, 5), slopes: [(0, 2, 50), (3, 3, 31)], paths: [(2, 2, 1)]).write()
-    _ = listed_within("7.07", paths_table([0, 1, 0, 0, 0, 0, 0, 0, 0], "7.07"))
+    _ = listed_within("7.07", paths_table("8", "2", "7.07"))
   })
 }
 
@@ -447,7 +385,7 @@ test "of two paths that share a worst cell, the nearer comes first" with scenari
   sample = hillside((5, 7), [(2, 4, 50)], paths: [(2, 2, 1), (2, 5, 2)], soils: [(2, 3, -9999)])
   with_study(sample, () => {
     worst = "always_unstable,always_unstable,0.00,always_unstable,0.00,284022.50,8676012.50"
-    expect listed_within("10", paths_table([2, 0, 0, 0, 0, 0, 0, 0, 0], "10.00")) == [
+    expect listed_within("10", paths_table("8 8", "1 1", "10.00")) == [
       "1,2,{worst},13,1,2,0,5.00,284027.50,8676012.50,always_stable,",
       "2,1,{worst},13,1,1,0,10.00,284012.50,8676012.50,always_stable,",
     ]
@@ -458,8 +396,7 @@ test "a path near a gap or the grid's edge isn't called stable" with scenarios {
   paths = [(2, 2, 3), (5, 6, 1), (7, 2, 2), (9, 4, 4)]
   sample = hillside((11, 7), slopes: [(6, 0, 50), (10, 4, 31)], paths, soils: [(5, 2, -9999)])
   with_study(sample, () => {
-    rows =
-      listed_within("10", paths_table([0, 0, 0, 1, 0, 0, 0, 2, 1], "10.00"), " --assume strong")
+    rows = listed_within("10", paths_table("8 8 8 8", "? ? 8 4", "10.00"), " --assume strong")
     expect rows.map(row => row[..3]) == ["1,4", "2,1", "3,2", "4,3"]
     expect rows[1]
       == "2,1,unknown,unknown,,unknown,,284037.50,8676027.50,13,4,4,0,"
@@ -470,12 +407,11 @@ test "a path near a gap or the grid's edge isn't called stable" with scenarios {
 test "a reach above 0 that takes in no neighbour runs, with a warning" with scenarios {
   warning = "slope-rain: --reach is less than a cell, of 5 m, "
     + "so it takes in no ground beside the paths\n"
-  stable = [0, 0, 0, 0, 0, 0, 0, 0, 1]
   with_study(hillside((5, 5), slopes: [(1, 2, 50)], paths: [(2, 2, 1)]), () => {
-    _ = listed_within("4", paths_table(stable, "4.00"), stderr: warning)
-    _ = listed_within("0.001", paths_table(stable, "0.00"), stderr: warning)
-    _ = listed_within("0", paths_table(stable, "0.00"))
-    _ = listed_within("4.996", paths_table([1, 0, 0, 0, 0, 0, 0, 0, 0], "5.00"))
+    _ = listed_within("4", paths_table("8", "8", "4.00"), stderr: warning)
+    _ = listed_within("0.001", paths_table("8", "8", "0.00"), stderr: warning)
+    _ = listed_within("0", paths_table("8", "8", "0.00"))
+    _ = listed_within("4.996", paths_table("8", "1", "5.00"))
   })
 }
 
@@ -494,7 +430,7 @@ test "a reach that isn't a distance, or has no paths, is a wrong command line" w
 test "a reach of over 100 cells is refused, and leaves the earlier results" with scenarios {
   with_study(hillside((5, 5), slopes: [(0, 2, 50)], paths: [(2, 2, 1)]), () => {
     earlier = run_command(paths_command + " --reach 500")
-    expect earlier.stdout.ends_with(paths_table([1, 0, 0, 0, 0, 0, 0, 0, 0], "500.00"))
+    expect earlier.stdout.ends_with(paths_table("8", "1", "500.00"))
     expect run_command("{paths_command} --reach {each("500.01", "1e308")}")
       == refusal("--reach can be at most 100 cells, each of 5 m")
     expect read_file("out/report.txt") == earlier.stdout
@@ -511,35 +447,12 @@ const gaps = Sample {
   slides: "0 0 1\n0 0 0",
 }
 
-const filled_report = """
-  weak soil                  cells    slide cells  slides caught   false alarms
-    always unstable              2              1         100.0%          20.0%
-    0-10 mm/day                  1              0         100.0%          40.0%
-    10-25 mm/day                 2              0         100.0%          80.0%
-    25-50 mm/day                 0              0         100.0%          80.0%
-    50-100 mm/day                0              0         100.0%          80.0%
-    100-200 mm/day               0              0         100.0%          80.0%
-    over 200 mm/day              0              0         100.0%          80.0%
-    unknown                      0              0
-    always stable                1              0
-    fit (AUC): 0.900
-
-  strong soil                cells    slide cells  slides caught   false alarms
-    always unstable              1              1         100.0%           0.0%
-    0-10 mm/day                  0              0         100.0%           0.0%
-    10-25 mm/day                 0              0         100.0%           0.0%
-    25-50 mm/day                 1              0         100.0%          20.0%
-    50-100 mm/day                0              0         100.0%          20.0%
-    100-200 mm/day               3              0         100.0%          80.0%
-    over 200 mm/day              0              0         100.0%          80.0%
-    unknown                      0              0
-    always stable                1              0
-    fit (AUC): 1.000
-
-  The map and the list use strong soil, which fits past slides better.
-  Cells with no soil from the table are judged as soil 2.
-
-  """
+const filled_report = Report {
+  weak: Outcome { bands: "8 3 1\n3 1 2", fit: "0.900" },
+  strong: Outcome { bands: "8 6 1\n6 6 4", fit: "1.000" },
+  mapped: "strong soil, {fits_better}",
+  default_soil: 2,
+}.text(gaps)
 
 test "gaps are judged as the default soil" with scenarios {
   with_study(gaps, () => {
@@ -618,73 +531,21 @@ test "a gap that the default would call stable stays unknown, under each assumpt
   })
 }
 
-const unlisted_report = """
-  weak soil                  cells    slide cells  slides caught   false alarms
-    always unstable              2              1         100.0%          20.0%
-    0-10 mm/day                  1              0         100.0%          40.0%
-    10-25 mm/day                 1              0         100.0%          60.0%
-    25-50 mm/day                 0              0         100.0%          60.0%
-    50-100 mm/day                0              0         100.0%          60.0%
-    100-200 mm/day               0              0         100.0%          60.0%
-    over 200 mm/day              1              0         100.0%          80.0%
-    unknown                      0              0
-    always stable                1              0
-    fit (AUC): 0.900
-
-  strong soil                cells    slide cells  slides caught   false alarms
-    always unstable              1              1         100.0%           0.0%
-    0-10 mm/day                  0              0         100.0%           0.0%
-    10-25 mm/day                 0              0         100.0%           0.0%
-    25-50 mm/day                 1              0         100.0%          20.0%
-    50-100 mm/day                0              0         100.0%          20.0%
-    100-200 mm/day               2              0         100.0%          60.0%
-    over 200 mm/day              1              0         100.0%          80.0%
-    unknown                      0              0
-    always stable                1              0
-    fit (AUC): 1.000
-
-  The map and the list use strong soil, which fits past slides better.
-  Cells with no soil from the table are judged as soil 1.
-
-  """
-
 test "soils that the table lacks get the default, and the warning says so" with scenarios {
-  with_study(Sample { ..gaps, soil: "2 9 -9999\n2 3 9" }, () => {
+  sample = Sample { ..gaps, soil: "2 9 -9999\n2 3 9" }
+  report = Report {
+    weak: Outcome { bands: "8 1 1\n3 7 2", fit: "0.900" },
+    strong: Outcome { bands: "8 6 1\n6 7 4", fit: "1.000" },
+    mapped: "strong soil, {fits_better}",
+    default_soil: 1,
+  }
+
+  with_study(sample, () => {
     stderr = "slope-rain: these soils aren't in the table, so their cells are judged as soil 1: 9\n"
     expect run_command(command + " --default-soil 1")
-      == CommandResult { stdout: unlisted_report, stderr }
+      == CommandResult { stdout: report.text(sample), stderr }
   })
 }
-
-const unmeasured_report = """
-  weak soil                  cells    slide cells  slides caught   false alarms
-    always unstable              0              0           0.0%           0.0%
-    0-10 mm/day                  0              0           0.0%           0.0%
-    10-25 mm/day                 1              1         100.0%           0.0%
-    25-50 mm/day                 0              0         100.0%           0.0%
-    50-100 mm/day                0              0         100.0%           0.0%
-    100-200 mm/day               0              0         100.0%           0.0%
-    over 200 mm/day              0              0         100.0%           0.0%
-    unknown                      4              0
-    always stable                1              0
-    fit (AUC): 1.000
-
-  strong soil                cells    slide cells  slides caught   false alarms
-    always unstable              0              0           0.0%           0.0%
-    0-10 mm/day                  0              0           0.0%           0.0%
-    10-25 mm/day                 0              0           0.0%           0.0%
-    25-50 mm/day                 0              0           0.0%           0.0%
-    50-100 mm/day                0              0           0.0%           0.0%
-    100-200 mm/day               1              1         100.0%           0.0%
-    over 200 mm/day              0              0         100.0%           0.0%
-    unknown                      4              0
-    always stable                1              0
-    fit (AUC): 1.000
-
-  The map and the list use weak soil, to be cautious, since past slides don't favor either.
-  Cells with no soil from the table are judged as soil 2.
-
-  """
 
 test "a default supplies no slope, depth or area" with scenarios {
   sample = Sample {
@@ -696,40 +557,18 @@ test "a default supplies no slope, depth or area" with scenarios {
     slides: "0 0 0\n0 1 0",
   }
 
+  report = Report {
+    weak: Outcome { bands: "? ? ?\n? 3 8", fit: "1.000" },
+    strong: Outcome { bands: "? ? ?\n? 6 8", fit: "1.000" },
+    mapped: "weak soil, {cautious}",
+    default_soil: 2,
+  }
+
   with_study(sample, () => {
-    expect run_command(command + " --default-soil 2") == CommandResult { stdout: unmeasured_report }
+    expect run_command(command + " --default-soil 2")
+      == CommandResult { stdout: report.text(sample) }
   })
 }
-
-const slid_gaps_report = """
-  weak soil                  cells    slide cells  slides caught   false alarms
-    always unstable              4              2         100.0%          50.0%
-    0-10 mm/day                  0              0         100.0%          50.0%
-    10-25 mm/day                 0              0         100.0%          50.0%
-    25-50 mm/day                 0              0         100.0%          50.0%
-    50-100 mm/day                0              0         100.0%          50.0%
-    100-200 mm/day               0              0         100.0%          50.0%
-    over 200 mm/day              0              0         100.0%          50.0%
-    unknown                      0              0
-    always stable                2              0
-    fit (AUC): 0.750
-
-  strong soil                cells    slide cells  slides caught   false alarms
-    always unstable              2              2         100.0%           0.0%
-    0-10 mm/day                  0              0         100.0%           0.0%
-    10-25 mm/day                 0              0         100.0%           0.0%
-    25-50 mm/day                 0              0         100.0%           0.0%
-    50-100 mm/day                2              0         100.0%          50.0%
-    100-200 mm/day               0              0         100.0%          50.0%
-    over 200 mm/day              0              0         100.0%          50.0%
-    unknown                      0              0
-    always stable                2              0
-    fit (AUC): 1.000
-
-  The map and the list use strong soil, which fits past slides better.
-  Cells with no soil from the table are judged as soil 2.
-
-  """
 
 test "slides in the gaps count toward the fit, and can decide the assumption" with scenarios {
   sample = Sample {
@@ -741,52 +580,18 @@ test "slides in the gaps count toward the fit, and can decide the assumption" wi
     slides: "1 1 0\n0 0 0",
   }
 
+  report = Report {
+    weak: Outcome { bands: "1 1 1\n1 8 8", fit: "0.750" },
+    strong: Outcome { bands: "1 1 5\n5 8 8", fit: "1.000" },
+    mapped: "strong soil, {fits_better}",
+    default_soil: 2,
+  }
+
   with_study(sample, () => {
-    expect run_command(command + " --default-soil 2") == CommandResult { stdout: slid_gaps_report }
+    expect run_command(command + " --default-soil 2")
+      == CommandResult { stdout: report.text(sample) }
   })
 }
-
-const gap_within_reach_report = """
-  weak soil                  cells    slide cells  slides caught   false alarms
-    always unstable              0              0              -           0.0%
-    0-10 mm/day                  0              0              -           0.0%
-    10-25 mm/day                 1              0              -           4.8%
-    25-50 mm/day                 0              0              -           4.8%
-    50-100 mm/day                0              0              -           4.8%
-    100-200 mm/day               0              0              -           4.8%
-    over 200 mm/day              0              0              -           4.8%
-    unknown                      0              0
-    always stable               20              0
-    fit (AUC): not tested, as no slide is on known ground
-
-  strong soil                cells    slide cells  slides caught   false alarms
-    always unstable              0              0              -           0.0%
-    0-10 mm/day                  0              0              -           0.0%
-    10-25 mm/day                 0              0              -           0.0%
-    25-50 mm/day                 0              0              -           0.0%
-    50-100 mm/day                0              0              -           0.0%
-    100-200 mm/day               1              0              -           4.8%
-    over 200 mm/day              0              0              -           4.8%
-    unknown                      0              0
-    always stable               20              0
-    fit (AUC): not tested, as no slide is on known ground
-
-  The map and the list use weak soil, to be cautious, since past slides don't favor either.
-  Cells with no soil from the table are judged as soil 2.
-
-  paths                 under path   within reach
-    always unstable              0              0
-    0-10 mm/day                  0              0
-    10-25 mm/day                 0              1
-    25-50 mm/day                 0              0
-    50-100 mm/day                0              0
-    100-200 mm/day               0              0
-    over 200 mm/day              0              0
-    unknown                      0              1
-    always stable                3              1
-  The list ranks paths by the ground within 5.00 m.
-
-  """
 
 test "a gap within reach gets the default, and ground beyond the edge doesn't" with scenarios {
   sample = Sample {
@@ -798,44 +603,21 @@ test "a gap within reach gets the default, and ground beyond the edge doesn't" w
     area: filled((3, 7), "100"),
   }
 
+  report = Report {
+    weak: Outcome { bands: filled((3, 7), "8", [(1, 2, 3)]), fit: no_slide_known },
+    strong: Outcome { bands: filled((3, 7), "8", [(1, 2, 6)]), fit: no_slide_known },
+    mapped: "weak soil, {cautious}",
+    default_soil: 2,
+  }
+
+  stdout = report.text(sample) + paths_table("8 8 8", "3 8 ?", "5.00")
   with_study(sample, () => {
-    expect run_command(paths_command + " --reach 5 --default-soil 2")
-      == CommandResult { stdout: gap_within_reach_report }
+    expect run_command(paths_command + " --reach 5 --default-soil 2") == CommandResult { stdout }
     rows = listed_rows()
     expect rows.map(row => row[..3]) == ["1,1", "2,3", "3,2"]
     expect rows[0].starts_with("1,1,rain_dependent,rain_dependent,14.72,")
   })
 }
-
-const soil_zero_report = """
-  weak soil                  cells    slide cells  slides caught   false alarms
-    always unstable              3              1         100.0%          40.0%
-    0-10 mm/day                  1              0         100.0%          60.0%
-    10-25 mm/day                 1              0         100.0%          80.0%
-    25-50 mm/day                 0              0         100.0%          80.0%
-    50-100 mm/day                0              0         100.0%          80.0%
-    100-200 mm/day               0              0         100.0%          80.0%
-    over 200 mm/day              0              0         100.0%          80.0%
-    unknown                      0              0
-    always stable                1              0
-    fit (AUC): 0.800
-
-  strong soil                cells    slide cells  slides caught   false alarms
-    always unstable              1              1         100.0%           0.0%
-    0-10 mm/day                  0              0         100.0%           0.0%
-    10-25 mm/day                 0              0         100.0%           0.0%
-    25-50 mm/day                 1              0         100.0%          20.0%
-    50-100 mm/day                0              0         100.0%          20.0%
-    100-200 mm/day               3              0         100.0%          80.0%
-    over 200 mm/day              0              0         100.0%          80.0%
-    unknown                      0              0
-    always stable                1              0
-    fit (AUC): 1.000
-
-  The map and the list use strong soil, as asked.
-  Cells with no soil from the table are judged as soil 0.
-
-  """
 
 test "the default may be soil 0" with scenarios {
   sample = Sample {
@@ -844,9 +626,16 @@ test "the default may be soil 0" with scenarios {
     soil: "2 -9999 -9999\n2 0 -9999",
   }
 
+  report = Report {
+    weak: Outcome { bands: "8 1 1\n3 1 2", fit: "0.800" },
+    strong: Outcome { bands: "8 6 1\n6 6 4", fit: "1.000" },
+    mapped: "strong soil, as asked",
+    default_soil: 0,
+  }
+
   with_study(sample, () => {
     expect run_command(command + " --assume strong --default-soil 0")
-      == CommandResult { stdout: soil_zero_report }
+      == CommandResult { stdout: report.text(sample) }
   })
 }
 
@@ -861,37 +650,6 @@ test "the map names the default, even if no cell needs it" with scenarios {
   })
 }
 
-const missed_slides_report = """
-  weak soil                  cells    slide cells  slides caught   false alarms
-    always unstable              1              1          25.0%           0.0%
-    0-10 mm/day                  4              3         100.0%          50.0%
-    10-25 mm/day                 0              0         100.0%          50.0%
-    25-50 mm/day                 0              0         100.0%          50.0%
-    50-100 mm/day                0              0         100.0%          50.0%
-    100-200 mm/day               0              0         100.0%          50.0%
-    over 200 mm/day              0              0         100.0%          50.0%
-    unknown                      0              0
-    always stable                1              0
-    fit (AUC): 0.813
-
-  strong soil                cells    slide cells  slides caught   false alarms
-    always unstable              0              0           0.0%           0.0%
-    0-10 mm/day                  0              0           0.0%           0.0%
-    10-25 mm/day                 1              1          25.0%           0.0%
-    25-50 mm/day                 0              0          25.0%           0.0%
-    50-100 mm/day                0              0          25.0%           0.0%
-    100-200 mm/day               0              0          25.0%           0.0%
-    over 200 mm/day              0              0          25.0%           0.0%
-    unknown                      3              3
-    always stable                2              0
-    fit (AUC): 0.625
-
-  The map and the list use weak soil, which fits past slides better.
-  Cells with no soil from the table are judged as soil 1.
-  Those it calls stable count so in the fit, but are shown as unknown: 0 under weak soil, 3 under strong.
-
-  """
-
 test "slides in gaps that strong soil calls stable count against it" with scenarios {
   sample = Sample {
     soil_table: three_soils,
@@ -903,43 +661,19 @@ test "slides in gaps that strong soil calls stable count against it" with scenar
     paths: "0 0 0 0 7 0",
   }
 
+  report = Report {
+    weak: Outcome { bands: "1 2 2 2 2 8", fit: "0.813" },
+    strong: Outcome { bands: "3 s s s 8 8", fit: "0.625" },
+    mapped: "weak soil, {fits_better}",
+    default_soil: 1,
+  }
+
   with_study(sample, () => {
     expect run_command(paths_command + " --default-soil 1")
-      == CommandResult { stdout: missed_slides_report }
+      == CommandResult { stdout: report.text(sample) }
     expect listed_rows()[0].starts_with("1,7,rain_dependent,rain_dependent,6.41,")
   })
 }
-
-const chance_report = """
-  weak soil                  cells    slide cells  slides caught   false alarms
-    always unstable              3              1          25.0%          33.3%
-    0-10 mm/day                  0              0          25.0%          33.3%
-    10-25 mm/day                 3              3         100.0%          33.3%
-    25-50 mm/day                 0              0         100.0%          33.3%
-    50-100 mm/day                0              0         100.0%          33.3%
-    100-200 mm/day               0              0         100.0%          33.3%
-    over 200 mm/day              0              0         100.0%          33.3%
-    unknown                      0              0
-    always stable                4              0
-    fit (AUC): 0.708
-
-  strong soil                cells    slide cells  slides caught   false alarms
-    always unstable              1              1          25.0%           0.0%
-    0-10 mm/day                  0              0          25.0%           0.0%
-    10-25 mm/day                 2              0          25.0%          33.3%
-    25-50 mm/day                 0              0          25.0%          33.3%
-    50-100 mm/day                0              0          25.0%          33.3%
-    100-200 mm/day               0              0          25.0%          33.3%
-    over 200 mm/day              0              0          25.0%          33.3%
-    unknown                      3              3
-    always stable                4              0
-    fit (AUC): 0.500, which is no better than chance
-
-  The map and the list use weak soil, which fits past slides better.
-  Cells with no soil from the table are judged as soil 2.
-  Those it calls stable count so in the fit, but are shown as unknown: 0 under weak soil, 3 under strong.
-
-  """
 
 test "they can bring its fit down to chance" with scenarios {
   sample = Sample {
@@ -952,54 +686,18 @@ test "they can bring its fit down to chance" with scenarios {
     paths: "1 2 2 2 3 3 4 4 4 4",
   }
 
+  report = Report {
+    weak: Outcome { bands: "1 3 3 3 1 1 8 8 8 8", fit: "0.708" },
+    strong: Outcome { bands: "1 s s s 3 3 8 8 8 8", fit: "0.500, {no_better}" },
+    mapped: "weak soil, {fits_better}",
+    default_soil: 2,
+  }
+
   with_study(sample, () => {
     expect run_command(paths_command + " --default-soil 2")
-      == CommandResult { stdout: chance_report }
+      == CommandResult { stdout: report.text(sample) }
   })
 }
-
-const stable_gaps_report = """
-  weak soil                  cells    slide cells  slides caught   false alarms
-    always unstable              0              0           0.0%           0.0%
-    0-10 mm/day                  1              0           0.0%          33.3%
-    10-25 mm/day                 1              0           0.0%          66.7%
-    25-50 mm/day                 0              0           0.0%          66.7%
-    50-100 mm/day                0              0           0.0%          66.7%
-    100-200 mm/day               0              0           0.0%          66.7%
-    over 200 mm/day              0              0           0.0%          66.7%
-    unknown                      3              2
-    always stable                1              0
-    fit (AUC): 0.167, which is no better than chance
-
-  strong soil                cells    slide cells  slides caught   false alarms
-    always unstable              0              0           0.0%           0.0%
-    0-10 mm/day                  0              0           0.0%           0.0%
-    10-25 mm/day                 0              0           0.0%           0.0%
-    25-50 mm/day                 1              0           0.0%          33.3%
-    50-100 mm/day                0              0           0.0%          33.3%
-    100-200 mm/day               0              0           0.0%          33.3%
-    over 200 mm/day              0              0           0.0%          33.3%
-    unknown                      4              2
-    always stable                1              0
-    fit (AUC): 0.333, which is no better than chance
-
-  The map and the list use strong soil, as asked.
-  Cells with no soil from the table are judged as soil 2.
-  Those it calls stable count so in the fit, but are shown as unknown: 2 under weak soil, 3 under strong.
-
-  paths                 under path   within reach
-    always unstable              0              0
-    0-10 mm/day                  0              0
-    10-25 mm/day                 0              0
-    25-50 mm/day                 1              1
-    50-100 mm/day                0              0
-    100-200 mm/day               0              0
-    over 200 mm/day              0              0
-    unknown                      2              2
-    always stable                1              1
-  The list ranks paths by the ground within 0.00 m.
-
-  """
 
 test "the report counts the stable gaps, surveyed or not, but none that lacks a depth"
     with scenarios {
@@ -1013,10 +711,18 @@ test "the report counts the stable gaps, surveyed or not, but none that lacks a 
     paths: "1 1 2\n3 0 4",
   }
 
+  report = Report {
+    weak: Outcome { bands: "s s 3\n2 ? 8", fit: "0.167, {no_better}" },
+    strong: Outcome { bands: "s s s\n4 ? 8", fit: "0.333, {no_better}" },
+    mapped: "strong soil, as asked",
+    default_soil: 2,
+  }
+
+  stdout = report.text(sample) + paths_table("? ? 4 8", "? ? 4 8", "0.00")
   with_study(sample, () => {
     stderr = "slope-rain: these soils aren't in the table, so their cells are judged as soil 2: 9\n"
     expect run_command(paths_command + " --assume strong --reach 0 --default-soil 2")
-      == CommandResult { stdout: stable_gaps_report, stderr }
+      == CommandResult { stdout, stderr }
     expect saved_rows("bands.asc") == ["-9999 -9999 -9999", "4 -9999 8"]
   })
 }
@@ -1043,38 +749,16 @@ test "an area above 0 and at most 1 is refused, even where the other inputs are 
   })
 }
 
-const small_areas_report = """
-  weak soil                  cells    slide cells  slides caught   false alarms
-    always unstable              2              1          50.0%          25.0%
-    0-10 mm/day                  1              1         100.0%          25.0%
-    10-25 mm/day                 0              0         100.0%          25.0%
-    25-50 mm/day                 1              0         100.0%          50.0%
-    50-100 mm/day                0              0         100.0%          50.0%
-    100-200 mm/day               0              0         100.0%          50.0%
-    over 200 mm/day              0              0         100.0%          50.0%
-    unknown                      0              0
-    always stable                2              0
-    fit (AUC): 0.813
-
-  strong soil                cells    slide cells  slides caught   false alarms
-    always unstable              0              0           0.0%           0.0%
-    0-10 mm/day                  0              0           0.0%           0.0%
-    10-25 mm/day                 1              1          50.0%           0.0%
-    25-50 mm/day                 0              0          50.0%           0.0%
-    50-100 mm/day                0              0          50.0%           0.0%
-    100-200 mm/day               1              1         100.0%           0.0%
-    over 200 mm/day              2              0         100.0%          50.0%
-    unknown                      0              0
-    always stable                2              0
-    fit (AUC): 1.000
-
-  The map and the list use strong soil, which fits past slides better.
-
-  """
-
 test "any other small area counts as one cell's" with scenarios {
-  with_study(of_areas("5", "100 900 {each("1.01", "1.00000001", "25")}\n50 200 0"), () => {
-    expect run_command(paths_command) == CommandResult { stdout: small_areas_report }
+  sample = of_areas("5", "100 900 {each("1.01", "1.00000001", "25")}\n50 200 0")
+  report = Report {
+    weak: Outcome { bands: "8 2 1\n1 8 4", fit: "0.813" },
+    strong: Outcome { bands: "8 3 7\n6 8 7", fit: "1.000" },
+    mapped: "strong soil, {fits_better}",
+  }
+
+  with_study(sample, () => {
+    expect run_command(paths_command) == CommandResult { stdout: report.text(sample) }
   })
 }
 
@@ -1088,38 +772,16 @@ test "a small area that's the grid's mark is missing" with scenarios {
   })
 }
 
-const narrow_cells_report = """
-  weak soil                  cells    slide cells  slides caught   false alarms
-    always unstable              2              1          50.0%          25.0%
-    0-10 mm/day                  0              0          50.0%          25.0%
-    10-25 mm/day                 0              0          50.0%          25.0%
-    25-50 mm/day                 1              1         100.0%          25.0%
-    50-100 mm/day                0              0         100.0%          25.0%
-    100-200 mm/day               1              0         100.0%          50.0%
-    over 200 mm/day              0              0         100.0%          50.0%
-    unknown                      0              0
-    always stable                2              0
-    fit (AUC): 0.813
-
-  strong soil                cells    slide cells  slides caught   false alarms
-    always unstable              0              0           0.0%           0.0%
-    0-10 mm/day                  0              0           0.0%           0.0%
-    10-25 mm/day                 0              0           0.0%           0.0%
-    25-50 mm/day                 0              0           0.0%           0.0%
-    50-100 mm/day                0              0           0.0%           0.0%
-    100-200 mm/day               1              1          50.0%           0.0%
-    over 200 mm/day              3              1         100.0%          50.0%
-    unknown                      0              0
-    always stable                2              0
-    fit (AUC): 0.875
-
-  The map and the list use strong soil, which fits past slides better.
-
-  """
-
 test "an area of 1 is accepted if the cells are under 2 m wide" with scenarios {
-  with_study(of_areas("1.99", "4 36 16\n2 8 1"), () => {
-    expect run_command(paths_command) == CommandResult { stdout: narrow_cells_report }
+  sample = of_areas("1.99", "4 36 16\n2 8 1")
+  report = Report {
+    weak: Outcome { bands: "8 4 1\n1 8 6", fit: "0.813" },
+    strong: Outcome { bands: "8 6 7\n7 8 7", fit: "0.875" },
+    mapped: "strong soil, {fits_better}",
+  }
+
+  with_study(sample, () => {
+    expect run_command(paths_command) == CommandResult { stdout: report.text(sample) }
   })
 }
 
@@ -1152,35 +814,6 @@ test "no two grids may be one file, though they may be copies" with scenarios {
   })
 }
 
-const light_soil_report = """
-  weak soil                  cells    slide cells  slides caught   false alarms
-    always unstable              0              0              -           0.0%
-    0-10 mm/day                  0              0              -           0.0%
-    10-25 mm/day                 1              0              -          50.0%
-    25-50 mm/day                 1              0              -         100.0%
-    50-100 mm/day                0              0              -         100.0%
-    100-200 mm/day               0              0              -         100.0%
-    over 200 mm/day              0              0              -         100.0%
-    unknown                      0              0
-    always stable                0              0
-    fit (AUC): not tested, as no slide is on known ground
-
-  strong soil                cells    slide cells  slides caught   false alarms
-    always unstable              0              0              -           0.0%
-    0-10 mm/day                  0              0              -           0.0%
-    10-25 mm/day                 1              0              -          50.0%
-    25-50 mm/day                 1              0              -         100.0%
-    50-100 mm/day                0              0              -         100.0%
-    100-200 mm/day               0              0              -         100.0%
-    over 200 mm/day              0              0              -         100.0%
-    unknown                      0              0
-    always stable                0              0
-    fit (AUC): not tested, as no slide is on known ground
-
-  The map and the list use weak soil, to be cautious, since past slides don't favor either.
-
-  """
-
 test "a light soil may take far more rain on steeper ground" with scenarios {
   sample = Sample {
     soil_table: "1,12,0,0,30,30,4,4\n",
@@ -1192,8 +825,14 @@ test "a light soil may take far more rain on steeper ground" with scenarios {
     paths: "1 2",
   }
 
+  report = Report {
+    weak: Outcome { bands: "3 4", fit: no_slide_known },
+    strong: Outcome { bands: "3 4", fit: no_slide_known },
+    mapped: "weak soil, {cautious}",
+  }
+
   with_study(sample, () => {
-    expect run_command(paths_command) == CommandResult { stdout: light_soil_report }
+    expect run_command(paths_command) == CommandResult { stdout: report.text(sample) }
     expect listed_rows().map(row => row.split(',').list()[4] + "") == ["20.70", "30.72"]
   })
 }
