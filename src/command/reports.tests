@@ -3,7 +3,7 @@
 //
 // Bands are written as in bands.asc: 1 is always unstable, 2 to 7 need more and more rain, and 8 is
 // always stable. ? is unknown, and s is a gap in the soil map that the default calls stable.
-import ./samples { Sample }
+import ./samples { Sample, every_class }
 
 const band_labels: List<(Text, Text)> = [
   ("1", "always unstable"),
@@ -90,4 +90,44 @@ fn share(cells: [Text], band: Str) -> Text {
 
 fn line(label: Str, columns: [Text]) -> Text {
   "  {label.pad_end(15)}{columns.map(column => column.pad_start(15)).join("")}\n"
+}
+
+// One report in full, to show the layout.
+pub const every_class_report = """
+  weak soil                  cells    slide cells  slides caught   false alarms
+    always unstable              1              1          50.0%           0.0%
+    0-10 mm/day                  0              0          50.0%           0.0%
+    10-25 mm/day                 1              1         100.0%           0.0%
+    25-50 mm/day                 0              0         100.0%           0.0%
+    50-100 mm/day                0              0         100.0%           0.0%
+    100-200 mm/day               1              0         100.0%          50.0%
+    over 200 mm/day              0              0         100.0%          50.0%
+    unknown                      2              1
+    always stable                1              0
+    fit (AUC): 1.000
+
+  strong soil                cells    slide cells  slides caught   false alarms
+    always unstable              1              1          50.0%           0.0%
+    0-10 mm/day                  0              0          50.0%           0.0%
+    10-25 mm/day                 0              0          50.0%           0.0%
+    25-50 mm/day                 0              0          50.0%           0.0%
+    50-100 mm/day                0              0          50.0%           0.0%
+    100-200 mm/day               0              0          50.0%           0.0%
+    over 200 mm/day              0              0          50.0%           0.0%
+    unknown                      2              1
+    always stable                3              1
+    fit (AUC): 0.750
+
+  The map and the list use weak soil, which fits past slides better.
+
+  """
+
+test "a report is laid out from its bands as it's written in full" {
+  report = Report {
+    weak: Outcome { bands: "8 3 1\n6 ? ?", fit: "1.000" },
+    strong: Outcome { bands: "8 8 1\n8 ? ?", fit: "0.750" },
+    mapped: "weak soil, {fits_better}",
+  }
+
+  expect report.text(every_class) == every_class_report
 }

@@ -6,8 +6,10 @@ pub const command = "--slope slope.asc --depth depth.asc --soil soil.asc --area 
 
 pub const paths_command = command + " --paths paths.asc"
 
+pub const grid_names: List<Text> = ["slope", "depth", "soil", "area", "slides", "paths"]
+
 // Rows of the soil table.
-pub const sand = "1,18,0,1.5,29,34,4,10\n"
+const sand = "1,18,0,1.5,29,34,4,10\n"
 pub const colluvium = "2,19,0.5,2.5,31,36,3,6\n"
 pub const three_soils = sand + colluvium + "3,21,0,2,36,42,20,60\n"
 
