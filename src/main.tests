@@ -1,8 +1,12 @@
 // These tests run the real main on a simulated machine, and look at a sound study's results. Those
 // in command/ do the same for other subjects.
 import server/scenarios { CommandResult, read_file, run_command, write_file }
-import ./command/reports { Outcome, Report, cautious, every_class_report, no_slide_known }
-import ./command/samples { Sample, command, every_class, list_headings, listed_rows, paths_command }
+import ./command/reports {
+  Outcome, Report, cautious, every_class_report, fits_better, no_better, no_slide_known,
+}
+import ./command/samples {
+  Sample, command, every_class, list_headings, listed_rows, paths_command, six_slopes,
+}
 
 const header = every_class.header()
 
@@ -112,5 +116,43 @@ test "a light soil may take far more rain on steeper ground" with scenarios {
   with_study(sample, () => {
     expect run_command(paths_command) == CommandResult { stdout: report.text(sample) }
     expect listed_rows().map(row => row.split(',').list()[4] + "") == ["20.70", "30.72"]
+  })
+}
+
+// Weak soil stands at 30 and 45 degrees. By the formula alone, it would at 75 and 90 too.
+test "a cliff is no safer than the gentler slopes that fail" with scenarios {
+  sample = Sample {
+    soil_table: "4,19.62,13,20,35,38,10,20\n",
+    slope: "30 45 55\n63 75 90",
+    depth: "2 2 2\n2 2 2",
+    soil: "4 4 4\n4 4 4",
+    area: "1000 1000 1000\n1000 1000 1000",
+    slides: "0 0 1\n0 1 0",
+  }
+
+  report = Report {
+    weak: Outcome { bands: "8 8 4\n4 4 4", fit: "0.750" },
+    strong: Outcome { bands: "8 8 8\n8 8 8", fit: "0.500, {no_better}" },
+    mapped: "weak soil, {fits_better}",
+  }
+
+  with_study(sample, () => {
+    expect run_command(command + " --block 2") == CommandResult { stdout: report.text(sample) }
+  })
+}
+
+test "a cell whose soil the table lacks tests no fit, even if it's the only one that didn't slide"
+    with scenarios {
+  sample = Sample { ..six_slopes, soil: "9 2 2\n2 7 2", slides: "-9999 1 -9999\n1 0 -9999" }
+  fit = "not tested, as no known ground is marked 0 for no slide"
+  report = Report {
+    weak: Outcome { bands: "? 2 2\n1 ? 3", fit },
+    strong: Outcome { bands: "? 3 4\n3 ? 6", fit },
+    mapped: "weak soil, {cautious}",
+  }
+
+  stderr = "slope-rain: these soils aren't in the table, so their cells are unknown: 7, 9\n"
+  with_study(sample, () => {
+    expect run_command(command) == CommandResult { stdout: report.text(sample), stderr }
   })
 }

@@ -1,16 +1,17 @@
 // What a run may do to the output folder, even beside another run or on a failing disk.
 import server/scenarios { check_concurrent, read_file, read_file_bytes, run_command, write_file }
 import ../main { with_study }
-import ./samples { command, every_class, grid_names, refusal }
+import ./samples { command, every_class, grid_names, refusal, six_slopes }
 
 const header = every_class.header()
 
 test "an input is never replaced" with scenarios {
-  with_study(every_class, () => {
-    write_file("rain.asc", header + "1 1 1 1 1 1")
+  area = six_slopes.grid(six_slopes.area)
+  with_study(six_slopes, () => {
+    write_file("rain.asc", area)
     expect run_command(command.replace("area.asc", "rain.asc").replace("--out out", "--out ."))
       == refusal("rain.asc: the results would replace it: choose another --out")
-    expect read_file("rain.asc") == header + "1 1 1 1 1 1"
+    expect read_file("rain.asc") == area
   })
 }
 

@@ -3,10 +3,65 @@ import server/scenarios { CommandResult, read_file, run_command, write_file }
 import ../main { with_study }
 import ./reports { Outcome, Report, cautious, every_class_report, fits_better, no_better }
 import ./samples {
-  Sample, command, every_class, grid_names, paths_command, refusal, saved_rows, three_paths,
+  Sample, command, every_class, grid_names, paths_command, refusal, saved_rows, six_slopes,
+  three_paths,
 }
 
 const header = every_class.header()
+
+test "grids and the table are read however their headers, numbers and lines are spelled"
+    with scenarios {
+  sample = Sample { ..six_slopes, area: "100 900 400\n50 200 nan", slides: "0 3 0\n1 -9999 0" }
+  report = Report {
+    weak: Outcome { bands: "8 2 ?\n1 3 ?", fit: "1.000" },
+    strong: Outcome { bands: "8 3 ?\n3 8 ?", fit: "1.000" },
+    mapped: "weak soil, {cautious}",
+  }
+
+  with_study(sample, () => {
+    write_file(
+      "soils.csv",
+      "name,strong_conductivity,weak_conductivity,strong_friction,weak_friction,strong_cohesion,"
+        + "weak_cohesion,unit_weight,code\r\ncolluvium,6,3,36,31,2.5,0.5,19,2\r\n",
+    )
+    write_file(
+      "slope.asc",
+      "NROWS 2\r\nNCOLS 3\r\nCELLSIZE 5\r\nXLLCENTER 284002.5\r\nYLLCENTER 8676002.5\r\n"
+        + "1.2e1 27 32 41\r\n24\t30",
+    )
+    write_file("depth.asc", sample.grid("1 1.2 999.9000244140625\n1.5 0.9 0.8", mark: "999.9"))
+    write_file("slides.asc", sample.grid(sample.slides).replace("NODATA_value -9999\n", ""))
+    expect run_command(command) == CommandResult { stdout: report.text(sample) }
+  })
+}
+
+test "a refusal says what's wrong, and where" with scenarios {
+  (sample, message) = each(
+    (
+      Sample { ..six_slopes, depth: "1 1.2 1\n1.5 0.9" },
+      "depth.asc: it ends after 5 of its 6 cells",
+    ),
+    (
+      Sample { ..six_slopes, slope: "12 27 32\n41 90 90.01" },
+      "slope.asc: row 2, column 3: expected a slope from 0 to 90 degrees, but found 90.01",
+    ),
+    (
+      Sample { ..six_slopes, soil_table: "2,19,0.5,2.5,36,31,3,6\n" },
+      "soils.csv: soil 2: its weak friction is above its strong one",
+    ),
+  )
+  with_study(sample, () => { expect run_command(command) == refusal(message) })
+}
+
+test "a grid that's half a cell out of line is refused" with scenarios {
+  with_study(six_slopes, () => {
+    write_file("slides.asc", six_slopes.grid(six_slopes.slides).replace("284000", "284002.5"))
+    expect run_command(command) == refusal(
+      "slides.asc: it has 3 x 2 cells of 5 m from (284002.5, 8676000), "
+        + "but the slope grid has 3 x 2 cells of 5 m from (284000, 8676000)"
+    )
+  })
+}
 
 test "a bad input is refused by name" with scenarios {
   with_study(every_class, () => {

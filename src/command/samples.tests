@@ -52,6 +52,14 @@ pub const three_paths = Sample {
   paths: "1 1 0\n2 3 0",
 }
 
+// The same study on other slopes, with no paths.
+pub const six_slopes = Sample {
+  ..three_paths,
+  slope: "12 27 32\n41 24 30",
+  depth: "1 1.2 1\n1.5 0.9 0.8",
+  paths: none,
+}
+
 // A cell's row and column, counted from 0, and its value.
 pub type Spot = (Int, Int, Int)
 
