@@ -133,14 +133,17 @@ fn saved_results() -> Results? {
   }
 }
 
-test "a run saves what the plain version would" (asked_for: Assumption?, _round: u8)
-    with scenarios {
-  made = any_sound_model()
+fn expect_plain_results(made: Model, asked_for: Assumption?) {
+  assume = if asked_for is some(assumption) { " --assume {assumption.name}" } else { "" }
   with_tool(each(:quickly, :carefully), () => {
-    assume = if asked_for is some(assumption) { " --assume {assumption.name}" } else { "" }
     expect run_command(write_study(made) + assume).exit_code == 0
     expect saved_results() == made.results(asked_for)
   })
+}
+
+test "a run saves what the plain version would" (asked_for: Assumption?, _round: u8)
+    with scenarios {
+  expect_plain_results(any_sound_model(), asked_for)
 }
 
 // Paths are scattered or in stretches, on ground that's mixed, or has few kinds of cell and so has
@@ -167,13 +170,9 @@ fn any_model_with_reach() -> Model {
   Model { ..made, paths, reach: sim.one_of([0.0, 2.0, 2.5, 2.5, 3.54, 5.0, 5.6, 7.5, 12.5, 21.0]) }
 }
 
-test "so does a run with a reach" (asked_for: Assumption?, _round: u8) with scenarios {
-  made = any_model_with_reach()
-  with_tool(each(:quickly, :carefully), () => {
-    assume = if asked_for is some(assumption) { " --assume {assumption.name}" } else { "" }
-    expect run_command(write_study(made) + assume).exit_code == 0
-    expect saved_results() == made.results(asked_for)
-  })
+test "a run with a reach saves what the plain version would" (asked_for: Assumption?, _round: u8)
+    with scenarios {
+  expect_plain_results(any_model_with_reach(), asked_for)
 }
 
 // About half of the cells have no soil from the table.
@@ -183,13 +182,11 @@ fn any_model_with_default() -> Model {
   Model { ..made, soils, default_soil: sim.one_of([1.0, 200.0, 9.0]) }
 }
 
-test "so does a run with a default soil" (asked_for: Assumption?, _round: u8) with scenarios {
-  made = any_model_with_default()
-  with_tool(each(:quickly, :carefully), () => {
-    assume = if asked_for is some(assumption) { " --assume {assumption.name}" } else { "" }
-    expect run_command(write_study(made) + assume).exit_code == 0
-    expect saved_results() == made.results(asked_for)
-  })
+test "a run with a default soil saves what the plain version would" (
+  asked_for: Assumption?,
+  _round: u8,
+) with scenarios {
+  expect_plain_results(any_model_with_default(), asked_for)
 }
 
 // A report as far as its choice, without the two columns that count cells.
@@ -226,14 +223,20 @@ test "under one assumption, a default that would stand anywhere changes no grid,
   })
 }
 
-test "just the mistaken studies are refused, and they leave the earlier results" (_round: u8)
-    with scenarios {
-  (earlier, made) = (any_sound_model(), each_doubtful_model())
+// A study that's refused has to leave the earlier results.
+fn expect_refusal_just_if_mistaken(made: Model) {
+  earlier = any_sound_model()
   with_tool(each(:quickly, :carefully), () => {
     expect run_command(write_study(earlier)).exit_code == 0
     expect run_command(write_study(made)).exit_code == Int(made.is_mistaken())
     expect saved_results() == (if made.is_mistaken() { earlier } else { made }).results(none)
   })
+}
+
+test "a study is refused just if its slopes are in radians, or its grid of paths has none" (
+  _round: u8,
+) with scenarios {
+  expect_refusal_just_if_mistaken(each_doubtful_model())
 }
 
 // One area, among short or long ones, is at or near an end of those that a count of cells gives.
@@ -247,13 +250,8 @@ fn each_model_with_small_area() -> Model {
   made
 }
 
-test "so are just those with an area that means a count of cells" (_round: u8) with scenarios {
-  (earlier, made) = (any_sound_model(), each_model_with_small_area())
-  with_tool(each(:quickly, :carefully), () => {
-    expect run_command(write_study(earlier)).exit_code == 0
-    expect run_command(write_study(made)).exit_code == Int(made.is_mistaken())
-    expect saved_results() == (if made.is_mistaken() { earlier } else { made }).results(none)
-  })
+test "a small area is refused just if it means a count of cells" (_round: u8) with scenarios {
+  expect_refusal_just_if_mistaken(each_model_with_small_area())
 }
 
 test "however the cores are delayed, a run that succeeds saves the same" with scenarios {

@@ -32,7 +32,7 @@ test "odd and bad words are judged as the plain parser judges them, among short 
   }
 }
 
-test "so is a number that only rounds to the mark for missing data" {
+test "a number that only rounds to the mark for missing data is read as the plain parser reads it" {
   expect_same_as_plain(
     "0.1 0.10000000001 0.10 0",
     9,
@@ -42,7 +42,7 @@ test "so is a number that only rounds to the mark for missing data" {
   )
 }
 
-test "so is any text" (count: u8) {
+test "any text is read as the plain parser reads it" (count: u8) {
   step = sim.one_of([1, 17, batch_words + 3])
   no_data = sim.one_of([-9999.0, 0.0, 5.0, F64.nan(), -3.4028234663852885981e+38])
   text = any_text(if step == 1 { count / 16 } else { count })
@@ -56,7 +56,7 @@ test "a text of several batches, whose words become long, is read whole" {
   expect_same_as_plain(text.join(" "), 9999, -9999.0, layer.area(1.0), layer.max_area)
 }
 
-test "so is one whose words all have exponents, unless one of the last is bad" {
+test "a long text whose words all have exponents is read whole, unless one of the last is bad" {
   text = List.filled_by(batch_words + 70, i => "{i}.25000000e-01").join(" ") + each(" 1", " x")
   expect_same_as_plain(text, each(batch_words + 9, 9999), -9999.0, layer.area(1.0), layer.max_area)
 }
@@ -81,7 +81,7 @@ test "usual words leave no doubt" {
 }
 
 // Many cells of a grid that's been capped are at the limit, and settling them is slow.
-test "nor does a word that's just at the limit" {
+test "a word that's just at the limit leaves no doubt" {
   var slots = List.filled((batch_words + 64) * 16, u8(0)), values = [F32(0); lanes]
   limits = Limits { no_data: -9999.0, most: layer.max_depth }
   _ = fill_slots<8>(padded("50 50.0 050 50.00000 ".repeat(4)), lanes, edit slots)

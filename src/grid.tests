@@ -22,7 +22,7 @@ test "missing cells are marked, however they're spelled" {
   expect "{read(io.reader("grid.asc"), layer.depth()).cells}" == "[1, NaN, 0, NaN, NaN, 7]"
 }
 
-test "so are those whose mark was rounded to 32 bits, in any kind of grid" {
+test "a cell whose mark was rounded to 32 bits is missing, in any kind of grid" {
   save_grid(2, 1, "1 1.0000000200408773e+20", mark: "1e+20")
   expect read(io.reader("grid.asc"), layer.slides()).cells == [:slide, :not_surveyed]
   expect read(io.reader("grid.asc"), layer.codes()).cells == [1, layer.no_code]

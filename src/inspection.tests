@@ -12,7 +12,9 @@ test "whole numbers are written as the library writes them" {
   expect written((edit row) => row.add_whole(number)) == "{number},"
 }
 
-test "so are those with two places, even near a tie" (any_number: F64) {
+test "two decimal places are written as the library writes them, even near a tie" (
+  any_number: F64,
+) {
   for _ in 0..50 {
     thousandths = F64(Sim.below(Int(10).pow(1 + Sim.below(15)))) / 1000.0
     number = sim.one_of([thousandths, -thousandths, thousandths / 8.0, -0.0, any_number])

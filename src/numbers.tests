@@ -14,7 +14,7 @@ test "odd words are read as the library's parser reads them" {
   for word in words.words() { expect_same_as_parse(word) }
 }
 
-test "so are decimals of any length" (_round: u8) {
+test "decimals of any length are read as the library's parser reads them" (_round: u8) {
   for size in 1..=22 {
     point = Sim.below(size + 3)
     var word = ""

@@ -21,11 +21,11 @@ test "a cliff isn't safer than a steep slope of the same soil" {
 }
 
 // Saturated, this soil fails at 55 degrees, and stands at 62.5, where it's weakest dry.
-test "nor is it if the soil only fails when it's wet" {
+test "a cliff isn't called stable if its soil only fails when it's wet" {
   expect sand(F32(each(55, 63, 90)), depth: 2.0, cohesion: 13.3).class() == :rain_dependent
 }
 
-test "nor is a slope between the worst angles for wet and for dry soil" {
+test "a slope between the worst angles for wet and for dry soil isn't called stable" {
   expect sand(F32(each(60.0, 62.0, 62.5)), depth: 2.0, cohesion: 13.3).class() == :rain_dependent
 }
 
@@ -159,7 +159,7 @@ test "in an ordinary soil, steeper ground takes at most 15% more rain" {
   }
 }
 
-test "so it does at any depth, area and conductivity" (_round: u8) {
+test "steeper ground takes at most 15% more rain at any depth, area and conductivity" (_round: u8) {
   depth = between(0.05, 50.0)
   soil = Strength(
     depth * max(0.0, between(-1.0, 10.0)),

@@ -14,7 +14,7 @@ test "ties, round numbers and the ends of a slot's range are written as the libr
   }
 }
 
-test "so is a group of one kind, and the longest text fits" {
+test "a group of one kind is written as the library writes it, and the longest text fits" {
   rain: F32 = each(0.0, -0.0, F32.infinity(), F32.nan(), 1e20, 1.2345678e-6, 1e-45, 3e38)
   expect_same_as_plain(List.filled(each(0, 1, lanes, 2 * lanes + 1), rain))
 }
