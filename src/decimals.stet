@@ -6,7 +6,7 @@
 import masks
 import cpu/filters
 import cpu/simd512
-import ./layer { Layer }
+import ./layer { Layer, Range }
 import ./words { Damaged, Progress, padding }
 
 const batch_words = 1024
@@ -35,18 +35,16 @@ pub type Parser { slots: List<u8> }
 
 pub fn Parser.new() -> Parser { Parser { slots: List.filled((batch_words + 64) * 16, 0) } }
 
-// Reads up to `wanted` cells into `out`, which has 16 spare ones after those. `kind` has to accept
-// every number from 0 to `most`, which is whole, as it is, unless it's `kind.too_small`.
+// Reads up to `wanted` cells into `out`, which has 16 spare ones after those.
 pub fn Parser.read(
   edit self,
   text: [u8],
   wanted: Size,
   no_data: F64,
   kind: Layer<F32>,
-  most: F32,
   edit out: [F32],
 ) -> Progress {
-  limits = Limits { no_data: F32(no_data), most, too_small: kind.too_small }
+  limits = Limits { no_data: F32(no_data), range: kind.range }
   var cells: Size = 0, bytes: Size = 0, are_long = starts_with_long_words(text)
   while cells < wanted and bytes < text.size - padding {
     (rest, count) = (text[bytes..], min(wanted - cells, batch_words))
@@ -237,7 +235,7 @@ simd fn convert_long(slots: [u8], limits: Limits, edit out: [F32]) -> Bool {
   simd512.enable()
 
   // This is more than rounding adds to the limit, and less than a fifteenth digit does.
-  just_over = F64(limits.most) * (1.0 + 5e-16)
+  just_over = limits.range.most * (1.0 + 5e-16)
   var doubts: u16 = 0
   for group in 0..out.size / lanes {
     group_slots = slots.chunk(group, 16 * lanes)
@@ -270,11 +268,13 @@ simd fn convert_long(slots: [u8], limits: Limits, edit out: [F32]) -> Bool {
   doubts != 0
 }
 
-// Rounding to an F32 hides whether a number is just at the mark, or a little way off.
-data Limits { no_data: F32, most: F32, too_small: F32 = 0.0 }
+// Rounding to an F32 hides whether a number is just at the mark or an end of the range, or a little
+// way off.
+data Limits { no_data: F32, range: Range }
 
 inline fn Limits.doubts(self, value: F32) -> Bool {
-  (not (value <= @most)) | (value == @no_data) | ((value > 0.0) & (value <= @too_small))
+  (too_small, most) = (F32(@range.too_small), F32(@range.most))
+  (not (value <= most)) | (value == @no_data) | ((value > 0.0) & (value <= too_small))
 }
 
 inline fn next_doubt(values: [F32], from: Size, limits: Limits) -> Size {

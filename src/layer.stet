@@ -10,17 +10,24 @@ pub fn is_path(number: Code) -> Bool { number != 0 and number != no_code }
 
 pub type Survey = not_surveyed | no_slide | slide
 
-pub data Layer<T> {
-  expected: Text,
-  missing: T,
-  accept: fn(F64) -> T?,   // This gives none for a number that the grid can't hold.
-  is_exact: Bool = false,  // A number that it can hold is then missing only if it equals the mark.
-  too_small: F32 = 0.0,    // It can't hold a number that's above 0 and at most this.
-  hint: Hint? = none,
-}
+// It has 0, and the numbers that are above `too_small` and at most `most`. The SIMD reader needs
+// `most` to be a whole number that an F32 holds exactly.
+pub data Range { too_small: F64 = 0.0, most: F64 = F64.infinity() }
+  where most == F64(F32(most).floor())
 
-// What to say of a refused number that's above 0 and at most `most`.
-pub data Hint { most: F64, expected: Text, advice: Text }
+// A usual number takes just the first two comparisons, which matters in a grid from a pipe.
+inline fn Range.has(self, value: F64) -> Bool { @too_small < value <= @most or value == 0.0 }
+
+type Quantity = slope | depth | area | code | survey
+
+// Only `measurement` makes a Layer<F32>, so one of those holds just the numbers in its range.
+pub type Layer<T> {
+  quantity: Quantity,
+  pub readonly range: Range = Range {},
+  convert: fn(F64) -> T?,  // This is given a number in the range, and may still refuse it.
+  missing: T,
+  is_exact: Bool = false,  // A number that it can hold is then missing only if it equals the mark.
+}
 
 // Whether a number is just the grid's mark for missing data, or nan.
 spec fn is_exact_mark(number: F64, no_data: F64) -> Bool { number == no_data or number.is_nan() }
@@ -41,90 +48,59 @@ pub inline fn Layer.cell<T: Plain>(self, number: F64?, no_data: F64) -> T? {
   if value == no_data or value.is_nan() { return @missing }
 
   // A GIS that keeps its cells as 32-bit floats may round the mark in them, and not in the header.
-  accepted = @accept(value)
+  accepted = if @range.has(value) { @convert(value) } else { none }
   is_rounded_mark = F32(value) == F32(no_data) and F32(no_data) != 0.0
   if is_rounded_mark and not (@is_exact and accepted is not none) { @missing } else { accepted }
 }
 
 // Says what's wrong with a word that `cell` refused.
 pub fn Layer.complaint<T>(self, word: Str, number: F64?) -> Text {
-  if @hint is some(hint) and number is some(value) and 0.0 < value <= hint.most {
-    return "expected {hint.expected}, but found {word}: {hint.advice}"
-  }
-
-  "expected {@expected}, but found {word}"
-}
-
-pub const max_slope: F32 = 90.0
-
-// This catches an undeclared mark for missing data, such as 99 or 255, which would otherwise make
-// gentle ground stable.
-pub const max_depth: F32 = 50.0
-
-pub const max_area = F32.max_value()
-
-pub fn slope() -> Layer<F32> {
-  Layer {
-    expected: "a slope from 0 to 90 degrees",
-    missing: F32.nan(),
-    accept: up_to(_, max_slope),
+  usual = "expected {@expected()}, but found {word}"
+  value = number else return usual
+  match @quantity {
+    :depth if value > @range.most => "{usual}: check for centimetres or an undeclared NODATA_value"
+    :area if 0.0 < value <= @range.too_small =>
+      "expected an area of 0 or over {@range.too_small} m2, but found {word}: "
+        + "check for a count of cells, or an area that leaves out the cell itself"
+    else => usual
   }
 }
 
-pub fn depth() -> Layer<F32> {
-  expected = "a depth from 0 to 50 m"
-  Layer {
-    expected,
-    missing: F32.nan(),
-    accept: up_to(_, max_depth),
-    hint: Hint {
-      most: F64.infinity(),
-      expected,
-      advice: "check for centimetres or an undeclared NODATA_value",
-    },
+fn Layer.expected<T>(self) -> Text {
+  match @quantity {
+    :slope => "a slope from 0 to {@range.most} degrees"
+    :depth => "a depth from 0 to {@range.most} m"
+    :area => "an area of 0 m2 or more"
+    :code => "a whole number from 0 to {no_code - 1}"
+    :survey => "0 for no slide, or more for a slide"
   }
 }
+
+pub fn slope() -> Layer<F32> { measurement(:slope, Range { most: 90.0 }) }
+
+// The limit catches an undeclared mark for missing data, such as 99 or 255, which would otherwise
+// make gentle ground stable.
+pub fn depth() -> Layer<F32> { measurement(:depth, Range { most: 50.0 }) }
 
 // Counted in cells, a ridge's area is 1. In m2 it's 4 or more, if the cells are 2 m wide or more.
 pub fn area(cell_width: F64) -> Layer<F32> {
-  too_small: F32 = if cell_width >= 2.0 { 1.0 } else { 0.0 }
-  Layer {
-    expected: "an area of 0 m2 or more",
-    missing: F32.nan(),
-    accept: drainage_area(_, too_small),
-    too_small,
-    hint: Hint {
-      most: too_small,
-      expected: "an area of 0 or over 1 m2",
-      advice: "check for a count of cells, or an area that leaves out the cell itself",
-    },
-  }
+  too_small = if cell_width >= 2.0 { 1.0 } else { 0.0 }
+  measurement(:area, Range { too_small, most: F32.max_value() })
+}
+
+fn measurement(quantity: Quantity, range: Range) -> Layer<F32> {
+  Layer { quantity, range, convert: rounded(_), missing: F32.nan() }
 }
 
 pub fn codes() -> Layer<Code> {
-  Layer {
-    expected: "a whole number from 0 to {no_code - 1}",
-    missing: no_code,
-    accept: code(_),
-    is_exact: true,
-  }
+  Layer { quantity: :code, convert: code(_), missing: no_code, is_exact: true }
 }
 
 pub fn slides() -> Layer<Survey> {
-  Layer {
-    expected: "0 for no slide, or more for a slide",
-    missing: :not_surveyed,
-    accept: survey(_),
-  }
+  Layer { quantity: :survey, convert: survey(_), missing: :not_surveyed }
 }
 
-fn up_to(value: F64, most: F32) -> F32? {
-  if 0.0 <= value <= F64(most) { F32(value) } else { none }
-}
-
-fn drainage_area(value: F64, too_small: F32) -> F32? {
-  if 0.0 < value <= F64(too_small) { none } else { up_to(value, max_area) }
-}
+fn rounded(value: F64) -> F32? { F32(value) }
 
 fn code(value: F64) -> Code? {
   whole = try value.to_int(0, no_code - 1)
@@ -132,7 +108,7 @@ fn code(value: F64) -> Code? {
 }
 
 fn survey(value: F64) -> Survey? {
-  if value > 0.0 { :slide } else if value == 0.0 { :no_slide } else { none }
+  if value > 0.0 { :slide } else { :no_slide }
 }
 
 // Whatever a grid's mark for missing data is, it's read as missing, and nothing else is.

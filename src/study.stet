@@ -171,10 +171,10 @@ fn Reader.read_files(edit self, files: Files, strip: Strip, edit here: Ground) {
   claim if succeeds and files.paths is not none { runs.cover(here.paths, strip.cell_count()) }
 
   edit hillside = here.terrain
-  @read_measurements(files.slope, strip, layer.slope(), layer.max_slope, edit hillside.slopes)
-  @read_measurements(files.depth, strip, layer.depth(), layer.max_depth, edit hillside.depths)
+  @read_measurements(files.slope, strip, layer.slope(), edit hillside.slopes)
+  @read_measurements(files.depth, strip, layer.depth(), edit hillside.depths)
   areas = layer.area(files.slope.header.frame.cell_width)
-  @read_measurements(files.area, strip, areas, layer.max_area, edit hillside.areas)
+  @read_measurements(files.area, strip, areas, edit hillside.areas)
   read_runs(files.soil, strip, layer.codes(), edit @buffer, edit @soil_codes)
   read_runs(files.slides, strip, layer.slides(), edit @buffer, edit here.slides)
   if files.paths is some(file) {
@@ -187,12 +187,11 @@ fn Reader.read_measurements(
   file: GridFile,
   strip: Strip,
   kind: Layer<F32>,
-  most: F32,
   edit out: [F32],
 ) {
   edit parser = @parser
   file.read(strip, edit @buffer, (text, done) => {
-    parser.read(text, strip.cell_count() - done, file.header.no_data, kind, most, edit out[done..])
+    parser.read(text, strip.cell_count() - done, file.header.no_data, kind, edit out[done..])
   })
 }
 
