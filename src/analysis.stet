@@ -138,7 +138,10 @@ fn Run.save(
     fits = totals.evidence.fits
     var text = report.text(fits, choice)
     if inputs.soils.default_code is some(code) { text.add(report.of_default_soil(code, fits)) }
-    if inputs.reach is some(within) { text.add(report.of_paths(totals.piles, within.metres)) }
+    if inputs.site_kind is :paths_within(within) {
+      text.add(report.of_paths(totals.piles, within.metres))
+    }
+
     text
   })
 
@@ -147,7 +150,7 @@ fn Run.save(
 }
 
 fn warn_of_short_reach(inputs: Study) {
-  if inputs.reach is some(within) and within.is_too_short() {
+  if inputs.site_kind is :paths_within(within) and within.is_too_short() {
     io.print_error(
       "slope-rain: --reach is less than a cell, of {inputs.plan.frame.cell_width} m, "
         + "so it takes in no ground beside the paths"

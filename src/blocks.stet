@@ -24,19 +24,16 @@ spec fn differ_in_slides(pieces: [Piece], others: [Piece]) -> Bool {
   }
 }
 
-// Cuts strips into blocks, which are squares of `side` cells, numbered row by row from 1 in the
+// Cuts strips into blocks, which are squares of cells, numbered row by row from 1 in the
 // north-west. It sums up the columns of a row of blocks, and then each block from its columns.
 pub type Cutter {
   whole: Frame,
-  side: Side,
   assumption: Assumption,
   columns: Columns = Columns(),
   pub readonly pieces: List<Piece> = [],
 }
 
-pub fn Cutter.new(whole: Frame, side: Side, assumption: Assumption) -> Cutter {
-  Cutter { whole, side, assumption }
-}
+pub fn Cutter.new(whole: Frame, assumption: Assumption) -> Cutter { Cutter { whole, assumption } }
 
 // The number of the block that has this row and column of the grid.
 spec fn block_at(whole: Frame, side: Side, row: Int, column: Int) -> Int {
@@ -74,32 +71,36 @@ spec fn are_cut(pieces: [Piece], top: Int, bottom: Int, right: Int) -> Bool {
   }
 }
 
-// Replaces the pieces with this strip's.
-pub fn Cutter.cut(edit self, strip: Strip, here: Ground) {
+// Replaces the pieces with this strip's. A block has `side` cells each way.
+pub fn Cutter.cut(edit self, strip: Strip, here: Ground, side: Side) {
   spec chosen = here.solved.under(old @assumption)
   spec other = here.solved.under((old @assumption).other())
   claim every piece in @pieces {
-    piece.sums_up(strip, chosen, other) and piece.is_in_block(strip, @whole, @side)
+    piece.sums_up(strip, chosen, other) and piece.is_in_block(strip, @whole, side)
   }
 
   claim are_cut(@pieces, 0, strip.rows, strip.columns)
 
-  @sum_up_blocks(strip, here.solved.under(@assumption), here.solved.under(@assumption.other()))
-  @count_slides(strip, here)
+  @sum_up_blocks(
+    strip,
+    side,
+    here.solved.under(@assumption),
+    here.solved.under(@assumption.other()),
+  )
+  @count_slides(strip, here, side)
 }
 
-inline fn Cutter.sum_up_blocks(edit self, strip: Strip, chosen: Solved, other: Solved) {
+inline fn Cutter.sum_up_blocks(edit self, strip: Strip, side: Side, chosen: Solved, other: Solved) {
   claim every piece in @pieces {
-    piece.sums_up(strip, chosen, other) and piece.is_in_block(strip, @whole, @side)
+    piece.sums_up(strip, chosen, other) and piece.is_in_block(strip, @whole, side)
   }
 
   claim are_cut(@pieces, 0, strip.rows, strip.columns)
 
-  side = @side
   @pieces.clear()
   each_square(strip.top, strip.top + strip.rows, side, (y, top, bottom) => {
     invariant every piece in @pieces {
-      piece.sums_up(strip, chosen, other) and piece.is_in_block(strip, @whole, @side)
+      piece.sums_up(strip, chosen, other) and piece.is_in_block(strip, @whole, side)
     }
 
     invariant are_cut(@pieces, 0, top - strip.top, strip.columns)
@@ -115,7 +116,7 @@ inline fn Cutter.sum_up_blocks(edit self, strip: Strip, chosen: Solved, other: S
     across = @whole.columns.ceil_div(side)
     each_square(strip.left, strip.left + strip.columns, side, (x, left, right) => {
       invariant every piece in @pieces {
-        piece.sums_up(strip, chosen, other) and piece.is_in_block(strip, @whole, @side)
+        piece.sums_up(strip, chosen, other) and piece.is_in_block(strip, @whole, side)
       }
 
       invariant are_cut(@pieces, 0, top - strip.top, strip.columns)
@@ -139,16 +140,16 @@ inline fn Cutter.sum_up_blocks(edit self, strip: Strip, chosen: Solved, other: S
       prove x * side <= left and right <= (x + 1) * side
       prove every row in top..bottom { row / side == y }
       prove every column in left..right { column / side == x }
-      prove piece.is_in_block(strip, @whole, @side)
+      prove piece.is_in_block(strip, @whole, side)
       @pieces.push(piece)
     })
   })
 }
 
-inline fn Cutter.count_slides(edit self, strip: Strip, here: Ground) {
+inline fn Cutter.count_slides(edit self, strip: Strip, here: Ground, side: Side) {
   claim differ_in_slides(@pieces, old @pieces)
 
-  (side, across) = (@side, @whole.columns.ceil_div(@side))
+  across = @whole.columns.ceil_div(side)
 
   // A strip is whole rows or a part of one, so its blocks have consecutive numbers.
   first_id = @pieces[0].site.id

@@ -1,13 +1,14 @@
 // The ranked inspection list.
 import ./frame { Frame }
 import ./ranking { Entry, Pile }
+import ./site_kind { SiteKind }
 import ./soils { Assumption }
 import ./threshold { Class, Threshold }
 
 const later_headings = "class,weak_class,weak_mm_day,strong_class,strong_mm_day,"
   + "easting,northing,cells,cells_in_worst_band,unknown_cells,past_slide_cells"
 
-const reach_headings = ",distance_m,path_easting,path_northing,under_class,under_mm_day"
+const reach_headings = "distance_m,path_easting,path_northing,under_class,under_mm_day"
 
 // A row has up to 4 classes, 6 whole numbers, a distance, 3 rains of up to 42 bytes and 4
 // coordinates of up to 313.
@@ -16,9 +17,12 @@ const max_row_bytes = 2048
 // Each class's name and a comma, padded to 16 bytes.
 const class_names: List<u8> = Class.all.flat_map(class => "{class.name},".pad_end(16).into_bytes())
 
-pub fn headings(has_paths: Bool, has_reach: Bool) -> Text {
-  site = if has_paths { "path" } else { "block" }
-  "rank,{site},{later_headings}{if has_reach { reach_headings } else { "" }}\n"
+pub fn headings(kind: SiteKind) -> Text {
+  match kind {
+    :blocks(_) => "rank,block,{later_headings}\n"
+    :paths => "rank,path,{later_headings}\n"
+    :paths_within(_) => "rank,path,{later_headings},{reach_headings}\n"
+  }
 }
 
 // The text of some of the list's rows. Each `add` method writes one column and a comma.

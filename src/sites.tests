@@ -25,14 +25,14 @@ fn solved_as(samples: [Sample]) -> Solved {
   Solved { cells, bands: cells.map(cell => cell.band().number()) }
 }
 
-// Ranks the blocks if there's a side, and otherwise the paths.
-fn ranked(spots: [Spot], columns: Side, side: Side?, assumption: Assumption) -> List<Entry> {
+// Ranks the blocks if they have a size, and otherwise the paths.
+fn ranked(spots: [Spot], columns: Side, block: Side?, assumption: Assumption) -> List<Entry> {
   if spots.is_empty() { return [] }
   whole = Frame { columns, rows: spots.size / columns, west: 0.0, south: 0.0, cell_width: 1.0 }
-  plan = strips.Plan(whole, each(2, 5, 100), 1)
+  plan = strips.Plan(whole, each(2, 5, 100))
   var found = Sites(assumption)
   var here = Ground(plan)
-  var cutter = Cutter(whole, side else 1, assumption)
+  var cutter = Cutter(whole, assumption)
   for number in 0..plan.count() {
     strip = plan.strip(number)
     part = spots[strip.first_cell..][..strip.cell_count()]
@@ -40,8 +40,8 @@ fn ranked(spots: [Spot], columns: Side, side: Side?, assumption: Assumption) -> 
     here.solved.strong = solved_as(part.map(spot => spot.strong))
     here.slides = runs.of(part.map(spot => spot.survey))
     here.paths = runs.of(part.map(spot => u32(spot.path)))
-    if side is not none {
-      cutter.cut(strip, here)
+    if block is some(side) {
+      cutter.cut(strip, here, side)
       found.add_blocks(cutter.pieces)
     } else {
       found.add_paths(strip, here)

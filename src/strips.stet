@@ -10,7 +10,7 @@ pub data Strip { number: Size, first_cell: Int, top: Size, left: Size, rows: Siz
 pub type Plan { pub readonly frame: Frame, rows: Side, columns: Side }
 
 // A strip has up to twice `cells`. Where it can, it ends at a multiple of `row_step` rows.
-pub fn Plan.new(whole: Frame, cells: Side, row_step: Side) -> Plan {
+pub fn Plan.new(whole: Frame, cells: Side, row_step: Side = 1) -> Plan {
   if whole.columns > 2 * cells { return Plan { frame: whole, rows: 1, columns: cells } }
   step = if row_step * whole.columns <= 2 * cells { row_step } else { 1 }
   rows = max(cells / whole.columns / step, 1) * step

@@ -9,8 +9,8 @@ import ./grid_file { GridFile }
 import ./ground { Ground }
 import ./invalid { Invalid, in_file }
 import ./layer { Code, Layer, Survey }
-import ./reach { Reach }
 import ./runs { Run }
+import ./site_kind { SiteKind }
 import ./soils { Soils }
 import ./strips { Plan, Strip }
 import ./turns { Stage }
@@ -28,8 +28,7 @@ pub data Sizes {
 pub type Study {
   pub readonly plan: Plan,
   pub readonly soils: Soils,
-  pub readonly block: Side?,  // This is none if the sites are paths.
-  pub readonly reach: Reach?,
+  pub readonly site_kind: SiteKind,
   pub readonly sizes: Sizes,
   grids: Grids,
 }
@@ -124,10 +123,13 @@ fn Study.new(
   whole: Frame,
   take grids: Grids,
 ) -> Study {
-  block: Side? = if options.paths is none { options.block } else { none }
-  plan = Plan(whole, sizes.strip_cells, block else 1)
-  within = options.reach.map(metres => Reach(metres, whole.cell_width))
-  Study { plan, soils: known, block, reach: within, sizes, grids }
+  kind = SiteKind.of(options, whole.cell_width)
+  plan = match kind {
+    :blocks(side) => Plan(whole, sizes.strip_cells, row_step: side)
+    :paths | :paths_within(_) => Plan(whole, sizes.strip_cells)
+  }
+
+  Study { plan, soils: known, site_kind: kind, sizes, grids }
 }
 
 // One core's scratch space for reading.

@@ -49,7 +49,7 @@ test "however the strips are cut, the list is the plain version's, ties included
   slides: List<Survey> = List.filled_by(count, _ => sim.one_of(Survey.all))
   paths = any_paths(whole)
 
-  plan = Plan(whole, sim.one_of([4, 11, 35, 200]), 1)
+  plan = Plan(whole, sim.one_of([4, 11, 35, 200]))
   var found = Surroundings(whole, assumption, Reach(metres, 1.0)), here = Ground(plan)
   for number in 0..plan.count() {
     strip = plan.strip(number)

@@ -44,24 +44,22 @@ locked port Places = Mapper
 
 port type Mapper { assumption: Assumption, tiles: Tiles, judge: Judge }
 
-// Which ground a site is judged by.
-type Judge = underneath(Sites) | within_reach(Surroundings)
+// What's known so far of each kind of site.
+type Judge = blocks(Sites) | paths(Sites) | paths_within(Surroundings)
 
-internal fn Mapper.add(edit self, strip: Strip, here: Ground, blocks: [Piece]) {
+internal fn Mapper.add(edit self, strip: Strip, here: Ground, pieces: [Piece]) {
   @tiles.add(strip, here.solved.under(@assumption).bands, here.slides, here.paths)
   match edit @judge {
-    :underneath(found) => {
-      found.add_paths(strip, here)
-      found.add_blocks(blocks)
-    }
-    :within_reach(found) => found.add(strip, here)
+    :blocks(found) => found.add_blocks(pieces)
+    :paths(found) => found.add_paths(strip, here)
+    :paths_within(found) => found.add(strip, here)
   }
 }
 
 internal fn Mapper.finish(edit self) -> (Tiles, List<Pile>) {
   piles = match edit @judge {
-    :underneath(found) => found.finish()
-    :within_reach(found) => found.finish()
+    :blocks(found) | :paths(found) => found.finish()
+    :paths_within(found) => found.finish()
   }
 
   (@tiles, piles)
@@ -78,9 +76,10 @@ pub fn scout(inputs: Study, count: Size) -> Evidence {
 // Solves every strip, and writes the two grids under one assumption.
 pub fn map(inputs: Study, assumption: Assumption, drafts: Drafts) -> Totals {
   whole = inputs.plan.frame
-  judge: Judge = match inputs.reach {
-    none => :underneath(Sites(assumption))
-    some(within) => :within_reach(Surroundings(whole, assumption, within))
+  judge: Judge = match inputs.site_kind {
+    :blocks(_) => :blocks(Sites(assumption))
+    :paths => :paths(Sites(assumption))
+    :paths_within(within) => :paths_within(Surroundings(whole, assumption, within))
   }
 
   mapper = Mapper { assumption, tiles: Tiles(whole), judge }
@@ -93,7 +92,7 @@ pub fn map(inputs: Study, assumption: Assumption, drafts: Drafts) -> Totals {
 
 fn map_strips(inputs: Study, assumption: Assumption, drafts: Drafts) {
   plan = inputs.plan
-  var page = Page(plan), cutter = Cutter(plan.frame, inputs.block else 1, assumption)
+  var page = Page(plan), cutter = Cutter(plan.frame, assumption)
   each_strip(inputs, plan.count(), (strip, here) => {
     solved = here.solved.under(assumption)
     page.spell_bands(strip, solved.bands)
@@ -101,7 +100,7 @@ fn map_strips(inputs: Study, assumption: Assumption, drafts: Drafts) {
     page.spell_rain(strip, solved.cells)
     in_turn(:rain, strip.number, offset => drafts.rain.write_at(offset, page.text()))
 
-    if inputs.block is not none { cutter.cut(strip, here) }
+    if inputs.site_kind is :blocks(side) { cutter.cut(strip, here, side) }
     in_turn(:places, strip.number, _ => {
       Places.add(strip, here, cutter.pieces)
       0

@@ -27,17 +27,14 @@ pub fn run(
   whole = inputs.plan.frame
   batches = ranking.in_batches(totals.piles, inputs.sizes.batch_rows)
   outputs.remove(folder, :report)
-  start = drafts.list.write_at(
-    0,
-    inspection.headings(has_paths: inputs.block is none, has_reach: inputs.reach is not none),
-  )
+  start = drafts.list.write_at(0, inspection.headings(inputs.site_kind))
   workers = min(min(cores.count(), batches.size + 1), cores.most_threads - Chore.all.size)
   with Turns = Rota(inputs.sizes.polls) {
     cores.each(workers + Chore.all.size, core => {
       if core >= workers { return do_chore(Chore.all[core - workers], folder, drafts) }
       if core == 0 {
         top = ranking.top(totals.piles, picture.marked_sites)
-        (metres, default_code) = (inputs.reach?.metres, inputs.soils.default_code)
+        (metres, default_code) = (inputs.site_kind.reach_metres(), inputs.soils.default_code)
         drawn = picture.draw(whole, totals.tiles, assumption, top, metres, default_code)
         _ = drafts.picture.write_at(0, png.encode(drawn, picture.palette))
       }
