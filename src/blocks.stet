@@ -42,14 +42,14 @@ spec fn block_at(whole: Frame, side: Side, row: Int, column: Int) -> Int {
 
 // Whether a piece has the worst of its patch's cells under each assumption, and their number of
 // unknown ones.
-spec fn Piece.sums_up(self, strip: Strip, chosen: Solved, other: Solved) -> Bool {
+spec fn Piece.sums_up(self, strip: Strip, mapped: Solved, other: Solved) -> Bool {
   Patch { stripe, left, right, .. } = @patch
   (at, other_at) = (@site.worst.place.cell - strip.first_cell, @site.other.cell - strip.first_cell)
-  stripe.has_worst(chosen.cells, left, right, at)
+  stripe.has_worst(mapped.cells, left, right, at)
     and stripe.has_worst(other.cells, left, right, other_at)
-    and identical(@site.worst.place.threshold, cell_at(chosen.cells, at))
+    and identical(@site.worst.place.threshold, cell_at(mapped.cells, at))
     and identical(@site.other.threshold, cell_at(other.cells, other_at))
-    and @site.worst.unknown_cells == stripe.unknown_between(chosen.bands, left, right)
+    and @site.worst.unknown_cells == stripe.unknown_between(mapped.bands, left, right)
     and stripe.first == @patch.top * strip.columns
     and stripe.columns == strip.columns
 }
@@ -73,10 +73,10 @@ spec fn are_cut(pieces: [Piece], top: Int, bottom: Int, right: Int) -> Bool {
 
 // Replaces the pieces with this strip's. A block has `side` cells each way.
 pub fn Cutter.cut(edit self, strip: Strip, here: Ground, side: Side) {
-  spec chosen = here.solved.under(old @assumption)
+  spec mapped = here.solved.under(old @assumption)
   spec other = here.solved.under((old @assumption).other())
   claim every piece in @pieces {
-    piece.sums_up(strip, chosen, other) and piece.is_in_block(strip, @whole, side)
+    piece.sums_up(strip, mapped, other) and piece.is_in_block(strip, @whole, side)
   }
 
   claim are_cut(@pieces, 0, strip.rows, strip.columns)
@@ -90,9 +90,9 @@ pub fn Cutter.cut(edit self, strip: Strip, here: Ground, side: Side) {
   @count_slides(strip, here, side)
 }
 
-inline fn Cutter.sum_up_blocks(edit self, strip: Strip, side: Side, chosen: Solved, other: Solved) {
+inline fn Cutter.sum_up_blocks(edit self, strip: Strip, side: Side, mapped: Solved, other: Solved) {
   claim every piece in @pieces {
-    piece.sums_up(strip, chosen, other) and piece.is_in_block(strip, @whole, side)
+    piece.sums_up(strip, mapped, other) and piece.is_in_block(strip, @whole, side)
   }
 
   claim are_cut(@pieces, 0, strip.rows, strip.columns)
@@ -100,7 +100,7 @@ inline fn Cutter.sum_up_blocks(edit self, strip: Strip, side: Side, chosen: Solv
   @pieces.clear()
   each_square(strip.top, strip.top + strip.rows, side, (y, top, bottom) => {
     invariant every piece in @pieces {
-      piece.sums_up(strip, chosen, other) and piece.is_in_block(strip, @whole, side)
+      piece.sums_up(strip, mapped, other) and piece.is_in_block(strip, @whole, side)
     }
 
     invariant are_cut(@pieces, 0, top - strip.top, strip.columns)
@@ -111,22 +111,22 @@ inline fn Cutter.sum_up_blocks(edit self, strip: Strip, side: Side, chosen: Solv
       columns: strip.columns,
     }
 
-    @columns.sum_up(stripe, chosen, other)
+    @columns.sum_up(stripe, mapped, other)
     ends_below = bottom == min((y + 1) * side, @whole.rows)
     across = @whole.columns.ceil_div(side)
     each_square(strip.left, strip.left + strip.columns, side, (x, left, right) => {
       invariant every piece in @pieces {
-        piece.sums_up(strip, chosen, other) and piece.is_in_block(strip, @whole, side)
+        piece.sums_up(strip, mapped, other) and piece.is_in_block(strip, @whole, side)
       }
 
       invariant are_cut(@pieces, 0, top - strip.top, strip.columns)
       invariant are_cut(@pieces, top - strip.top, bottom - strip.top, left - strip.left)
 
       (at, other_at, in_band, unknown) = @columns.join(left - strip.left, right - strip.left)
-      place = Place { threshold: chosen.cells[at], cell: strip.first_cell + at }
+      place = Place { threshold: mapped.cells[at], cell: strip.first_cell + at }
       site = Site {
         id: y * across + x + 1,
-        worst: Worst(place, chosen.bands[at], in_band, unknown),
+        worst: Worst(place, mapped.bands[at], in_band, unknown),
         other: Place { threshold: other.cells[other_at], cell: strip.first_cell + other_at },
         cells: (bottom - top) * (right - left),
       }
@@ -134,8 +134,8 @@ inline fn Cutter.sum_up_blocks(edit self, strip: Strip, side: Side, chosen: Solv
       is_last = ends_below and right == min((x + 1) * side, @whole.columns)
       patch = patch_of(stripe, top - strip.top, left - strip.left, right - strip.left)
       piece = Piece { site, is_last, patch }
-      prove @columns.are_of(stripe, chosen, other)
-      prove piece.sums_up(strip, chosen, other)
+      prove @columns.are_of(stripe, mapped, other)
+      prove piece.sums_up(strip, mapped, other)
       prove y * side <= top and bottom <= (y + 1) * side
       prove x * side <= left and right <= (x + 1) * side
       prove every row in top..bottom { row / side == y }

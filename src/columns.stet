@@ -67,17 +67,17 @@ pub type Columns {
 pub fn Columns.new() -> Columns { Columns {} }
 
 // Whether these are the sums of this stripe's columns.
-pub spec fn Columns.are_of(self, stripe: Stripe, chosen: Solved, other: Solved) -> Bool {
+pub spec fn Columns.are_of(self, stripe: Stripe, mapped: Solved, other: Solved) -> Bool {
   stripe.columns <= min(min(@keys.size, @other_keys.size), @unknown_cells.size)
     and every column in 0..stripe.columns {
-      stripe.has_key(chosen.cells, column, @keys[column])
+      stripe.has_key(mapped.cells, column, @keys[column])
         and stripe.has_key(other.cells, column, @other_keys[column])
-        and @unknown_cells[column] == stripe.unknown_in(chosen.bands, column, stripe.rows)
+        and @unknown_cells[column] == stripe.unknown_in(mapped.bands, column, stripe.rows)
     }
 }
 
-pub fn Columns.sum_up(edit self, stripe: Stripe, chosen: Solved, other: Solved) {
-  claim @are_of(stripe, chosen, other)
+pub fn Columns.sum_up(edit self, stripe: Stripe, mapped: Solved, other: Solved) {
+  claim @are_of(stripe, mapped, other)
 
   size = stripe.columns.round_up(lanes)
   @keys.grow_to(size, 0)
@@ -85,9 +85,9 @@ pub fn Columns.sum_up(edit self, stripe: Stripe, chosen: Solved, other: Solved) 
   @bands.grow_to(size, 0)
   @cells_in_band.grow_to(size, 0)
   @unknown_cells.grow_to(size, 0)
-  find_keys(chosen.cells, stripe, edit @keys)
+  find_keys(mapped.cells, stripe, edit @keys)
   find_keys(other.cells, stripe, edit @other_keys)
-  @count_bands(chosen.bands, stripe)
+  @count_bands(mapped.bands, stripe)
 }
 
 // For the columns from `left` up to `right`, returns the position of the first worst cell under
@@ -95,11 +95,11 @@ pub fn Columns.sum_up(edit self, stripe: Stripe, chosen: Solved, other: Solved) 
 pub inline fn Columns.join(self, left: Size, right: Size) -> (Size, Size, Int, Int) {
   require left < right
 
-  claim every stripe: Stripe, chosen: Solved, other: Solved {
-    if @are_of(stripe, chosen, other) and right <= stripe.columns {
-      stripe.has_worst(chosen.cells, left, right, result.0)
+  claim every stripe: Stripe, mapped: Solved, other: Solved {
+    if @are_of(stripe, mapped, other) and right <= stripe.columns {
+      stripe.has_worst(mapped.cells, left, right, result.0)
         and stripe.has_worst(other.cells, left, right, result.1)
-        and result.3 == stripe.unknown_between(chosen.bands, left, right)
+        and result.3 == stripe.unknown_between(mapped.bands, left, right)
     }
   }
 
@@ -121,14 +121,14 @@ pub inline fn Columns.join(self, left: Size, right: Size) -> (Size, Size, Int, I
     unknown_cells += unknown[i]
   }
 
-  prove every stripe: Stripe, chosen: Solved, other: Solved {
-    if @are_of(stripe, chosen, other) and right <= stripe.columns {
-      stripe.has_worst(chosen.cells, left, right, u32.wrap(key))
+  prove every stripe: Stripe, mapped: Solved, other: Solved {
+    if @are_of(stripe, mapped, other) and right <= stripe.columns {
+      stripe.has_worst(mapped.cells, left, right, u32.wrap(key))
         and stripe.has_worst(other.cells, left, right, u32.wrap(other_key))
-        and unknown_cells == stripe.unknown_between(chosen.bands, left, right)
+        and unknown_cells == stripe.unknown_between(mapped.bands, left, right)
     }
   } by {
-    least_key_is_worst(stripe, chosen.cells, @keys, left, right, key)
+    least_key_is_worst(stripe, mapped.cells, @keys, left, right, key)
     least_key_is_worst(stripe, other.cells, @other_keys, left, right, other_key)
   }
 

@@ -147,22 +147,22 @@ fn class_and_rain(worst: Threshold) -> Text {
 }
 
 fn Model.list(self, solved: Both<List<Threshold>>, assumption: Assumption) -> Text {
-  (chosen, other) = (solved.under(assumption), solved.under(assumption.other()))
+  (mapped, other) = (solved.under(assumption), solved.under(assumption.other()))
   var rows = List<((F64, F64, Int, Int, Int), Text)>()
   for id, cells in @sites() {
-    (at, other_at) = (worst_cell(cells, chosen), worst_cell(cells, other))
-    is_stable = chosen[at].class() is :always_stable
+    (at, other_at) = (worst_cell(cells, mapped), worst_cell(cells, other))
+    is_stable = mapped[at].class() is :always_stable
     if @paths is none and is_stable and other[other_at].class() is :always_stable { continue }
 
-    in_band = cells.count(cell => chosen[cell].band() == chosen[at].band())
-    unknown = cells.count(cell => chosen[cell].class() is :unknown)
+    in_band = cells.count(cell => mapped[cell].band() == mapped[at].band())
+    unknown = cells.count(cell => mapped[cell].class() is :unknown)
     slid = cells.count(cell => @survey(cell) is :slide)
     weak = class_and_rain(solved.weak[worst_cell(cells, solved.weak)])
     strong = class_and_rain(solved.strong[worst_cell(cells, solved.strong)])
     (easting, northing) = @frame.center(if is_stable { other_at } else { at })
-    row = "{id},{chosen[at].class().name},{weak},{strong},"
+    row = "{id},{mapped[at].class().name},{weak},{strong},"
       + "{easting.to_fixed(2)},{northing.to_fixed(2)},{cells.size},{in_band},{unknown},{slid}\n"
-    rows.push(((chosen[at].urgency(), other[other_at].urgency(), -in_band, -slid, id), row))
+    rows.push(((mapped[at].urgency(), other[other_at].urgency(), -in_band, -slid, id), row))
   }
 
   var text = ""
@@ -222,21 +222,21 @@ pub fn Model.list_within(
   solved: Both<List<Threshold>>,
   assumption: Assumption,
 ) -> Text {
-  (chosen, other) = (solved.under(assumption), solved.under(assumption.other()))
+  (mapped, other) = (solved.under(assumption), solved.under(assumption.other()))
   var rows = List<((F64, F64, Int, Int, Int, Int), Text)>()
   for id, cells in @sites() {
     ground = @ground(cells, metres)
     weak = @cell(solved.weak, @worst_in(ground, solved.weak).0)
     strong = @cell(solved.strong, @worst_in(ground, solved.strong).0)
     (worst, other_worst) = if assumption is :weak { (weak, strong) } else { (strong, weak) }
-    (spot, own) = @worst_in(ground, if worst.class() is :always_stable { other } else { chosen })
-    in_band = ground.count(((cell, _)) => @cell(chosen, cell).band() == worst.band())
-    unknown = ground.count(((cell, _)) => @cell(chosen, cell).class() is :unknown)
+    (spot, own) = @worst_in(ground, if worst.class() is :always_stable { other } else { mapped })
+    in_band = ground.count(((cell, _)) => @cell(mapped, cell).band() == worst.band())
+    unknown = ground.count(((cell, _)) => @cell(mapped, cell).class() is :unknown)
     slid = ground.count(((cell, _)) => @position(cell) is some(at) and @survey(at) is :slide)
     row = "{id},{worst.class().name},{class_and_rain(weak)},{class_and_rain(strong)},"
       + "{@point(spot)},{ground.size},{in_band},{unknown},{slid},"
       + "{@metres_between(spot, own).to_fixed(2)},{@point(own)},"
-      + "{class_and_rain(chosen[worst_cell(cells, chosen)])}\n"
+      + "{class_and_rain(mapped[worst_cell(cells, mapped)])}\n"
     distance = squared_distance(spot, own)
     rows.push(((worst.urgency(), other_worst.urgency(), distance, -in_band, -slid, id), row))
   }
@@ -246,10 +246,10 @@ pub fn Model.list_within(
   text
 }
 
-fn Model.count_paths(self, metres: F64, chosen: [Threshold]) -> Text {
+fn Model.count_paths(self, metres: F64, mapped: [Threshold]) -> Text {
   paths = @sites().values()
-  under = paths.map(cells => chosen[worst_cell(cells, chosen)].band())
-  within = paths.map(cells => @cell(chosen, @worst_in(@ground(cells, metres), chosen).0).band())
+  under = paths.map(cells => mapped[worst_cell(cells, mapped)].band())
+  within = paths.map(cells => @cell(mapped, @worst_in(@ground(cells, metres), mapped).0).band())
   var text = "\npaths                 under path   within reach\n"
   for band in Band.all {
     counts = [under, within].map(bands => "{bands.count(each => each == band)}".pad_start(15))
@@ -267,13 +267,13 @@ pub fn Model.results(self, asked_for: Assumption?) -> Results {
   fits.weak.note_hidden(@fit(solved.weak))
   fits.strong.note_hidden(@fit(solved.strong))
   choice = fit.choose(Both { weak: fits.weak.score(), strong: fits.strong.score() }, asked_for)
-  chosen = solved.under(choice.assumption)
+  mapped = solved.under(choice.assumption)
   Results {
     report: report.text(fits, choice)
       + @describe_default(filled)
-      + (@reach.map(metres => @count_paths(metres, chosen)) else ""),
-    bands: @grid(chosen.map(band_code)),
-    rain: @grid(chosen.map(rain_text.text)),
+      + (@reach.map(metres => @count_paths(metres, mapped)) else ""),
+    bands: @grid(mapped.map(band_code)),
+    rain: @grid(mapped.map(rain_text.text)),
     list: match @reach {
       none => @list(solved, choice.assumption)
       some(metres) => @list_within(metres, solved, choice.assumption)

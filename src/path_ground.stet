@@ -1,11 +1,12 @@
 // Sums up the ground that's within reach of one path, a row at a time from north to south.
 import ./frame { Frame }
+import ./question { Question }
 import ./ranking { Beside, Entry, Whole }
 import ./reach { Reach, Span, Stretch }
 import ./threshold { Band, Threshold, band_count }
 
 // A row's cells, under the mapped assumption and the other. A row beyond the grid has none.
-pub data Row { number: Int, chosen: [Threshold], other: [Threshold], slid: [Bool] }
+pub data Row { number: Int, mapped: [Threshold], other: [Threshold], slid: [Bool] }
 
 // Nobody measured what lies beyond the grid's edge.
 inline fn cell_in(cells: [Threshold], column: Int) -> Threshold {
@@ -18,19 +19,11 @@ inline fn cell_in(cells: [Threshold], column: Int) -> Threshold {
   cells.get(column) else threshold.unknown
 }
 
-// Asks whether some ground has a cell that's at least this urgent, under the mapped assumption or
-// under the other.
-pub spec data Question { cell: Threshold, is_mapped: Bool }
-
-pub spec fn Question.fits(self, mapped: Threshold, other: Threshold) -> Bool {
-  (if @is_mapped { mapped } else { other }).urgency() <= @cell.urgency()
-}
-
-// Whether the row has such a cell within reach of the stretches.
-pub spec fn Question.fits_row(self, row: Row, stretches: [Stretch], within: Reach) -> Bool {
+// Whether the row has the cell that's asked for, within reach of the stretches.
+pub spec fn Row.has(self, asked: Question, stretches: [Stretch], within: Reach) -> Bool {
   any column: Int {
-    (any stretch in stretches { within.takes_in(stretch, row.number, column) })
-      and @fits(cell_in(row.chosen, column), cell_in(row.other, column))
+    (any stretch in stretches { within.takes_in(stretch, @number, column) })
+      and asked.fits(cell_in(@mapped, column), cell_in(@other, column))
   }
 }
 
@@ -149,10 +142,10 @@ pub spec fn PathGround.has(self, asked: Question) -> Bool {
 // Starts from the path's first cell in the grid. That isn't counted until its row is added.
 pub fn PathGround.new(row: Row, column: Int) -> PathGround {
   claim every asked: Question {
-    result.has(asked) == asked.fits(cell_in(row.chosen, column), cell_in(row.other, column))
+    result.has(asked) == asked.fits(cell_in(row.mapped, column), cell_in(row.other, column))
   }
 
-  under = cell_in(row.chosen, column)
+  under = cell_in(row.mapped, column)
   worst = Sight {
     threshold: under,
     row: row.number,
@@ -175,24 +168,24 @@ pub fn PathGround.add_row(
 ) {
   // The path is just as urgent as the worst cell within its reach so far.
   claim every asked: Question {
-    @has(asked) == ((old self).has(asked) or asked.fits_row(row, stretches, within))
+    @has(asked) == ((old self).has(asked) or row.has(asked, stretches, within))
   }
 
   // Neither a gap nor the grid's edge is ever taken for stable ground.
   claim every column: Int {
-    is_known = row.chosen.get(column) is some(cell) and not cell.rain.is_nan()
+    is_known = row.mapped.get(column) is some(cell) and not cell.rain.is_nan()
     if not is_known and any stretch in stretches { within.takes_in(stretch, row.number, column) } {
       @worst.threshold.class() is not :always_stable
     }
   }
 
   within.find_spans(stretches, row.number, edit scratch.spans)
-  @worst.look_along(row.number, row.chosen, stretches, edit scratch)
+  @worst.look_along(row.number, row.mapped, stretches, edit scratch)
   @other.look_along(row.number, row.other, stretches, edit scratch)
   @count(row, scratch.spans)
   for stretch in stretches {
     if stretch.row != row.number { continue }
-    own = worst_in(row.chosen, [Span { left: stretch.left, right: stretch.right }])
+    own = worst_in(row.mapped, [Span { left: stretch.left, right: stretch.right }])
     if own.urgency() < @under.urgency() { @under = own }
   }
 }
@@ -200,7 +193,7 @@ pub fn PathGround.add_row(
 inline fn PathGround.count(edit self, row: Row, spans: [Span]) {
   for span in spans {
     for column in span.left..span.right {
-      @cells_by_band[cell_in(row.chosen, column).band_number()] += 1
+      @cells_by_band[cell_in(row.mapped, column).band_number()] += 1
       @slide_cells += Int(row.slid.get(column) == true)
     }
   }

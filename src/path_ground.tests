@@ -9,10 +9,10 @@ table solved(letter: u8, is_mapped: Bool) -> Threshold {
 
 fn with_row(picture: [Str], number: Int, visit: fn(Row)) {
   letters = (picture.get(number) else "").bytes
-  chosen = letters.map(letter => solved(letter, true))
+  mapped = letters.map(letter => solved(letter, true))
   other = letters.map(letter => solved(letter, false))
   slid = letters.map(letter => letter == 'X')
-  visit(Row { number, chosen, other, slid })
+  visit(Row { number, mapped, other, slid })
 }
 
 // The grid is taken to be 10 cells wide, so the digits of `cell` are its row and column.
@@ -25,7 +25,7 @@ fn judged(metres: F64, picture: [Str]) -> Entry {
   }
 
   stable = [threshold.always_stable; 10]
-  first = Row { number: stretches[0].row, chosen: stable, other: stable, slid: [] }
+  first = Row { number: stretches[0].row, mapped: stable, other: stable, slid: [] }
   var found = PathGround(first, stretches[0].left), scratch = Scratch {}
   for number in -9..picture.size + 9 {
     with_row(

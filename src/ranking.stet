@@ -3,11 +3,12 @@
 // A city has hundreds of thousands of blocks. So as each site is finished, its entry is packed into
 // a few bytes, on a *pile* of entries that rank near it. Each pile is later ranked by itself.
 import leb128
+import ./question { Question }
 import ./threshold { Threshold }
 
 pub type Whole = Int where it >= 0
 
-// What the list says of a site, under the chosen assumption.
+// What the list says of a site, under the mapped assumption.
 pub data Entry {
   id: Whole,
   worst: Threshold,
@@ -32,6 +33,11 @@ pub inline fn Entry.distance_squared(self) -> Int {
 
 pub fn Entry.needs_inspection(self) -> Bool {
   not (@worst.class() is :always_stable and @other.class() is :always_stable)
+}
+
+// Whether it's the site with this number, and has the cell that's asked for.
+pub spec fn Entry.has(self, id: Int, asked: Question) -> Bool {
+  @id == id and asked.fits(@worst, @other)
 }
 
 // The sites that take the least rain come first. Ties go by the other assumption, then by the
@@ -206,6 +212,10 @@ pub type Piles { by_number: Map<Int, Pile> }
   claim every number, pile in @by_number { pile.number == number }
 
 pub spec fn Piles.count_of(self, entry: Entry) -> Int { copies_in(@by_number.values(), entry) }
+
+pub spec fn Piles.has(self, id: Int, asked: Question) -> Bool {
+  any entry: Entry { @count_of(entry) > 0 and entry.has(id, asked) }
+}
 
 pub spec fn copies_in(piles: [Pile], entry: Entry) -> Int {
   piles.sum(pile => pile.entries.count_of(entry))

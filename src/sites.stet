@@ -5,6 +5,7 @@ import ./columns { Columns, Stripe, cell_at }
 import ./frame { Frame, Side }
 import ./ground { Ground }
 import ./layer { Code }
+import ./question { Question }
 import ./ranking { Entry, Pile, Piles }
 import ./runs { Run }
 import ./soils { Assumption }
@@ -59,11 +60,16 @@ inline fn Worst.merge(edit self, later: Worst) {
 
 type Site { id: Int, worst: Worst, other: Place, cells: Int, slide_cells: Int = 0 }
 
+// Whether it's the site with this number, and has the cell that's asked for.
+spec fn Site.has(self, id: Int, asked: Question) -> Bool {
+  @id == id and asked.fits(@worst.place.threshold, @other.threshold)
+}
+
 inline fn Site.merge(edit self, later: Site) {
   claim @id == old @id
-  claim every asked: Question {
+  claim every id: Int, asked: Question {
     if later.id == @id {
-      asked.fits_site(self) == (asked.fits_site(old self) or asked.fits_site(later))
+      @has(id, asked) == ((old self).has(id, asked) or later.has(id, asked))
     }
   }
 
@@ -104,71 +110,62 @@ pub type Sites {
   claim every position, path in @paths { @path_positions.get(path.id) == some(position) }
   claim every id, block in @open_blocks { block.id == id }
 
-// Asks whether the site with this number has a cell that's at least this urgent, under the mapped
-// assumption or under the other.
-spec data Question { id: Int, cell: Threshold, is_mapped: Bool }
-
-spec fn Question.fits(self, id: Int, mapped: Threshold, other: Threshold) -> Bool {
-  id == @id and (if @is_mapped { mapped } else { other }).urgency() <= @cell.urgency()
+spec fn Sites.has_path(self, id: Int, asked: Question) -> Bool {
+  @path_positions.get(id) is some(position) and @paths[position].has(id, asked)
 }
 
-spec fn Question.fits_site(self, site: Site) -> Bool {
-  @fits(site.id, site.worst.place.threshold, site.other.threshold)
-}
-
-spec fn Sites.has_path(self, asked: Question) -> Bool {
-  @path_positions.get(asked.id) is some(position) and asked.fits_site(@paths[position])
-}
-
-spec fn Question.fits_piles(self, piles: Piles) -> Bool {
-  any entry: Entry {
-    piles.count_of(entry) > 0 and @fits(entry.id, entry.worst, entry.other)
-  }
-}
-
-spec fn Sites.has_block(self, asked: Question) -> Bool {
-  (@open_blocks.get(asked.id) is some(site) and asked.fits_site(site)) or asked.fits_piles(@piles)
+spec fn Sites.has_block(self, id: Int, asked: Question) -> Bool {
+  (@open_blocks.get(id) is some(site) and site.has(id, asked)) or @piles.has(id, asked)
 }
 
 pub fn Sites.new(assumption: Assumption) -> Sites {
-  claim every asked: Question { not result.has_path(asked) and not result.has_block(asked) }
+  claim every id: Int, asked: Question {
+    not result.has_path(id, asked) and not result.has_block(id, asked)
+  }
 
   Sites { assumption, piles: Piles() }
 }
 
-// Whether the run is a part of the path that's asked about, and has such a cell before `end`.
-spec fn Question.fits_cells(self, run: Run<Code>, end: Int, chosen: Solved, other: Solved) -> Bool {
-  0 < run.value < layer.no_code and any at in run.start..end {
-    @fits(run.value, cell_at(chosen.cells, at), cell_at(other.cells, at))
+// Whether the run is a part of this path, and has the cell that's asked for before `end`.
+spec fn run_has(
+  run: Run<Code>,
+  end: Int,
+  id: Int,
+  asked: Question,
+  mapped: Solved,
+  other: Solved,
+) -> Bool {
+  0 < run.value < layer.no_code and run.value == id and any at in run.start..end {
+    asked.fits(cell_at(mapped.cells, at), cell_at(other.cells, at))
   }
 }
 
 pub fn Sites.add_paths(edit self, strip: Strip, here: Ground) {
-  spec mapped = here.solved.under(old @assumption)
-  spec unmapped = here.solved.under((old @assumption).other())
-
   // A path is just as urgent as the worst of its cells so far.
-  claim every asked: Question {
-    @has_path(asked)
-      == ((old self).has_path(asked)
-        or any run in here.paths { asked.fits_cells(run, run.end, mapped, unmapped) })
+  claim every id: Int, asked: Question {
+    (mapped, other) =
+      (here.solved.under(old @assumption), here.solved.under((old @assumption).other()))
+    @has_path(id, asked)
+      == ((old self).has_path(id, asked)
+        or any run in here.paths { run_has(run, run.end, id, asked, mapped, other) })
   }
 
-  (chosen, other) = (here.solved.under(@assumption), here.solved.under(@assumption.other()))
+  (mapped, other) = (here.solved.under(@assumption), here.solved.under(@assumption.other()))
   var survey: Size = 0
   for run in here.paths {
     if not layer.is_path(run.value) { continue }
     spec before = self
     for at in run.start..run.end {
-      invariant every asked: Question {
-        @has_path(asked) == (before.has_path(asked) or asked.fits_cells(run, at, chosen, other))
+      invariant every id: Int, asked: Question {
+        @has_path(id, asked)
+          == (before.has_path(id, asked) or run_has(run, at, id, asked, mapped, other))
       }
 
       while here.slides[survey].end <= at { survey += 1 }
-      place = Place { threshold: chosen.cells[at], cell: strip.first_cell + at }
+      place = Place { threshold: mapped.cells[at], cell: strip.first_cell + at }
       @add_to_path(Site {
         id: run.value,
-        worst: Worst(place, chosen.bands[at], 1, Int(place.threshold.class() is :unknown)),
+        worst: Worst(place, mapped.bands[at], 1, Int(place.threshold.class() is :unknown)),
         other: Place { threshold: other.cells[at], cell: place.cell },
         cells: 1,
         slide_cells: Int(here.slides[survey].value is :slide),
@@ -178,8 +175,8 @@ pub fn Sites.add_paths(edit self, strip: Strip, here: Ground) {
 }
 
 inline fn Sites.add_to_path(edit self, part: Site) {
-  claim every asked: Question {
-    @has_path(asked) == ((old self).has_path(asked) or asked.fits_site(part))
+  claim every id: Int, asked: Question {
+    @has_path(id, asked) == ((old self).has_path(id, asked) or part.has(id, asked))
   }
 
   edit position = @recent_positions[part.id % recent_paths]
@@ -193,10 +190,10 @@ inline fn Sites.add_to_path(edit self, part: Site) {
 // A block that's stable under both assumptions is left off the list.
 pub fn Sites.add_blocks(edit self, pieces: [Piece]) {
   // Any other is kept, and is just as urgent as the worst of its pieces so far.
-  claim every asked: Question {
+  claim every id: Int, asked: Question {
     if asked.cell.class() is not :always_stable {
-      @has_block(asked)
-        == ((old self).has_block(asked) or any piece in pieces { asked.fits_site(piece.site) })
+      @has_block(id, asked)
+        == ((old self).has_block(id, asked) or any piece in pieces { piece.site.has(id, asked) })
     }
   }
 
@@ -204,9 +201,9 @@ pub fn Sites.add_blocks(edit self, pieces: [Piece]) {
 }
 
 inline fn Sites.add_block(edit self, piece: Piece) {
-  claim every asked: Question {
+  claim every id: Int, asked: Question {
     if asked.cell.class() is not :always_stable {
-      @has_block(asked) == ((old self).has_block(asked) or asked.fits_site(piece.site))
+      @has_block(id, asked) == ((old self).has_block(id, asked) or piece.site.has(id, asked))
     }
   }
 
@@ -232,9 +229,9 @@ pub fn Sites.finish(edit self) -> List<Pile> {
   require @open_blocks.is_empty()
 
   claim ranking.are_in_order(result)
-  claim every asked: Question {
-    ((old self).has_path(asked) or (old self).has_block(asked)) == any entry: Entry {
-      ranking.copies_in(result, entry) > 0 and asked.fits(entry.id, entry.worst, entry.other)
+  claim every id: Int, asked: Question {
+    ((old self).has_path(id, asked) or (old self).has_block(id, asked)) == any entry: Entry {
+      ranking.copies_in(result, entry) > 0 and entry.has(id, asked)
     }
   }
 
@@ -252,19 +249,22 @@ pub fn Sites.finish(edit self) -> List<Pile> {
           + @paths[..done].count(each => identical(each.entry(), entry))
     }
 
-    invariant every asked: Question {
-      asked.fits_piles(piles)
-        == (asked.fits_piles(old @piles) or any i in 0..done { asked.fits_site(@paths[i]) })
+    invariant every id: Int, asked: Question {
+      piles.has(id, asked)
+        == ((old @piles).has(id, asked) or any i in 0..done { @paths[i].has(id, asked) })
     }
 
     pile_up(path, edit piles)
   }
 
-  prove every asked: Question {
-    (old self).has_path(asked) == any i in 0..@paths.size { asked.fits_site(@paths[i]) }
+  prove every id: Int, asked: Question {
+    (old self).has_path(id, asked) == any i in 0..@paths.size { @paths[i].has(id, asked) }
   }
 
-  prove every asked: Question { (old self).has_block(asked) == asked.fits_piles(old @piles) }
+  prove every id: Int, asked: Question {
+    (old self).has_block(id, asked) == (old @piles).has(id, asked)
+  }
+
   (@paths, @path_positions) = ([], Map())
   piles.in_order()
 }
@@ -274,8 +274,8 @@ inline fn pile_up(site: Site, edit piles: Piles) {
     piles.count_of(entry) == (old piles).count_of(entry) + Int(identical(site.entry(), entry))
   }
 
-  claim every asked: Question {
-    asked.fits_piles(piles) == (asked.fits_piles(old piles) or asked.fits_site(site))
+  claim every id: Int, asked: Question {
+    piles.has(id, asked) == ((old piles).has(id, asked) or site.has(id, asked))
   }
 
   piles.add(site.entry())

@@ -5,7 +5,8 @@
 import ./frame { Frame }
 import ./ground { Ground }
 import ./layer { Code }
-import ./path_ground { PathGround, Question, Row, Scratch }
+import ./path_ground { PathGround, Row, Scratch }
+import ./question { Question }
 import ./ranking { Entry, Pile, Piles }
 import ./reach { Reach, Stretch }
 import ./soils { Assumption }
@@ -16,26 +17,26 @@ import ./threshold { Threshold }
 type Backlog {
   columns: Size,
   top: Int = 0,
-  chosen: List<Threshold> = [],
+  mapped: List<Threshold> = [],
   other: List<Threshold> = [],
   slid: List<Bool> = [],
 }
 
 fn Backlog.add(edit self, strip: Strip, here: Ground, assumption: Assumption) {
-  @chosen.extend(here.solved.under(assumption).cells[..strip.cell_count()])
+  @mapped.extend(here.solved.under(assumption).cells[..strip.cell_count()])
   @other.extend(here.solved.under(assumption.other()).cells[..strip.cell_count()])
   for run in here.slides { @slid.grow_by(run.end - run.start, run.value is :slide) }
 }
 
 // The first row that isn't complete.
-fn Backlog.bottom(self) -> Int { @top + @chosen.size / @columns }
+fn Backlog.bottom(self) -> Int { @top + @mapped.size / @columns }
 
 fn Backlog.row(self, number: Int) -> Row {
-  if not (@top <= number < @bottom()) { return Row { number, chosen: [], other: [], slid: [] } }
+  if not (@top <= number < @bottom()) { return Row { number, mapped: [], other: [], slid: [] } }
   at = number - @top
   Row {
     number,
-    chosen: @chosen.chunk(at, @columns),
+    mapped: @mapped.chunk(at, @columns),
     other: @other.chunk(at, @columns),
     slid: @slid.chunk(at, @columns),
   }
@@ -44,7 +45,7 @@ fn Backlog.row(self, number: Int) -> Row {
 fn Backlog.drop_before(edit self, row: Int) {
   if row <= @top { return }
   count = (row - @top) * @columns
-  @chosen.remove_range(0, count)
+  @mapped.remove_range(0, count)
   @other.remove_range(0, count)
   @slid.remove_range(0, count)
   @top = row
@@ -115,7 +116,7 @@ fn Surroundings.judge_row(edit self) {
     @has(id, asked)
       == ((old self).has(id, asked)
         or (@nearby.get(id) is some(stretches)
-          and asked.fits_row(@backlog.row(@next_row), stretches, @within)))
+          and @backlog.row(@next_row).has(asked, stretches, @within)))
   }
 
   row = @backlog.row(@next_row)
@@ -125,7 +126,7 @@ fn Surroundings.judge_row(edit self) {
         == ((old self).has(each, asked)
           or (not _rest.has(each)
             and @nearby.get(each) is some(near)
-            and asked.fits_row(row, near, @within)))
+            and row.has(asked, near, @within)))
     }
 
     @paths[id].add_row(row, stretches, @within, edit @scratch)
@@ -153,20 +154,14 @@ pub fn Surroundings.finish(edit self) -> List<Pile> {
   @pile_up().in_order()
 }
 
-spec fn is_listed(piles: Piles, id: Code, asked: Question) -> Bool {
-  any entry: Entry {
-    piles.count_of(entry) > 0 and entry.id == id and asked.fits(entry.worst, entry.other)
-  }
-}
-
 fn Surroundings.pile_up(self) -> Piles {
   // Each path is listed, and is just as urgent as its ground.
-  claim every id: Code, asked: Question { is_listed(result, id, asked) == @has(id, asked) }
+  claim every id: Code, asked: Question { result.has(id, asked) == @has(id, asked) }
 
   var piles = Piles()
   for id, path in @paths {
     invariant every each: Code, asked: Question {
-      is_listed(piles, each, asked) == (not _rest.has(each) and @has(each, asked))
+      piles.has(each, asked) == (not _rest.has(each) and @has(each, asked))
     }
 
     piles.add(path.entry(id, @whole))
