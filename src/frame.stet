@@ -17,11 +17,11 @@ pub fn Frame.cell_count(self) -> Int { @columns * @rows }
 pub fn Frame.east(self) -> F64 { @west + F64(@columns) * @cell_width }
 pub fn Frame.north(self) -> F64 { @south + F64(@rows) * @cell_width }
 
-// The easting and northing of the middle of a cell.
-pub fn Frame.center(self, cell: Int) -> (F64, F64) { @center_at(cell / @columns, cell % @columns) }
+pub fn Frame.row_and_column(self, cell: Int) -> (Int, Int) { (cell / @columns, cell % @columns) }
 
-// The row and column may be beyond the grid's edges.
-pub fn Frame.center_at(self, row: Int, column: Int) -> (F64, F64) {
+// The easting and northing of the middle of a cell, which may be beyond the grid's edges.
+pub fn Frame.center(self, row_and_column: (Int, Int)) -> (F64, F64) {
+  (row, column) = row_and_column
   (@west + (F64(column) + 0.5) * @cell_width, @north() - (F64(row) + 0.5) * @cell_width)
 }
 

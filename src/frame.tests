@@ -5,8 +5,8 @@ fn refusal(part: Str, replacement: Str) -> Text {
   "accepted"
 }
 
-expect lima.center(0) == (284002.5, 8672008.0)
-expect lima.center(5) == (284012.5, 8672003.0)
+expect lima.center(lima.row_and_column(0)) == (284002.5, 8672008.0)
+expect lima.center(lima.row_and_column(5)) == (284012.5, 8672003.0)
 
 test "a header reads back, and stops before the first cell" {
   text = lima.header("-1")

@@ -75,16 +75,14 @@ fn Rows.add_row(edit self, rank: Int, entry: Entry, assumption: Assumption, whol
     @add_rain(worst)
   }
 
-  row = entry.cell / whole.columns + (entry.beside?.south else 0)
-  column = entry.cell % whole.columns + (entry.beside?.east else 0)
-  @add_point(whole.center_at(row, column))
+  @add_point(whole.center(entry.worst_cell(whole)))
   for count in [entry.cells, entry.cells_in_band, entry.unknown_cells, entry.slide_cells] {
     @add_whole(count)
   }
 
-  if entry.beside is some(beside) {
+  if entry.location is :within_reach(beside) {
     @add_two_places(F64(entry.distance_squared()).sqrt() * whole.cell_width)
-    @add_point(whole.center(entry.cell))
+    @add_point(whole.center(entry.own_cell(whole)))
     @add_class(beside.under.class())
     @add_rain(beside.under)
   }

@@ -29,7 +29,7 @@ test "the longest row fits" {
     id: most,
     worst,
     other: worst,
-    cell: 0,
+    location: :on_site(0),
     cells: most,
     cells_in_band: most,
     unknown_cells: most,
@@ -39,22 +39,23 @@ test "the longest row fits" {
   whole = Frame { columns: 1, rows: 1, west: far, south: far, cell_width: 1.0 }
   expect written((edit row) => row.add_row(most, entry, :weak, whole)).ends_with(",{most}\n")
 
-  reaching = Entry { ..entry, beside: Beside { south: -100, east: 0, under: worst } }
+  beside = Beside { row: -100, column: 0, south: -100, east: 0, under: worst }
+  reaching = Entry { ..entry, location: :within_reach(beside) }
   expect written((edit row) => row.add_row(most, reaching, :weak, whole))
     .ends_with(",rain_dependent,{F64(worst.rain).to_fixed(2)}\n")
 }
 
 test "a row gives where to look, even beyond the edge, and then where to stand" {
+  beside = Beside { row: 2, column: -1, south: 1, east: -2, under: Threshold { rain: 99.999 } }
   entry = Entry {
     id: 7,
     worst: Threshold { rain: 42.019 },
     other: threshold.unknown,
-    cell: 4,
+    location: :within_reach(beside),
     cells: 21,
     cells_in_band: 2,
     unknown_cells: 9,
     slide_cells: 1,
-    beside: Beside { south: 1, east: -2, under: Threshold { rain: 99.999 } },
   }
 
   whole = Frame { columns: 3, rows: 2, west: 0.0, south: 100.0, cell_width: 3.0 }

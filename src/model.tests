@@ -159,9 +159,10 @@ fn Model.list(self, solved: Both<List<Threshold>>, assumption: Assumption) -> Te
     slid = cells.count(cell => @survey(cell) is :slide)
     weak = class_and_rain(solved.weak[worst_cell(cells, solved.weak)])
     strong = class_and_rain(solved.strong[worst_cell(cells, solved.strong)])
-    (easting, northing) = @frame.center(if is_stable { other_at } else { at })
+    spot = if is_stable { other_at } else { at }
+    point = @point((spot / @frame.columns, spot % @frame.columns))
     row = "{id},{mapped[at].class().name},{weak},{strong},"
-      + "{easting.to_fixed(2)},{northing.to_fixed(2)},{cells.size},{in_band},{unknown},{slid}\n"
+      + "{point},{cells.size},{in_band},{unknown},{slid}\n"
     rows.push(((mapped[at].urgency(), other[other_at].urgency(), -in_band, -slid, id), row))
   }
 

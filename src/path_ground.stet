@@ -1,5 +1,4 @@
 // Sums up the ground that's within reach of one path, a row at a time from north to south.
-import ./frame { Frame }
 import ./question { Question }
 import ./ranking { Beside, Entry, Whole }
 import ./reach { Reach, Span, Stretch }
@@ -200,25 +199,28 @@ inline fn PathGround.count(edit self, row: Row, spans: [Span]) {
 }
 
 // If the ground is stable under this assumption, the other one may still say where to look.
-pub fn PathGround.entry(self, id: Whole, whole: Frame) -> Entry {
+pub fn PathGround.entry(self, id: Whole) -> Entry {
   claim result.id == id
   claim every asked: Question { @has(asked) == asked.fits(result.worst, result.other) }
 
   worst = @worst.threshold
   sight = if worst.class() is :always_stable { @other } else { @worst }
+  beside = Beside {
+    row: sight.row,
+    column: sight.column,
+    south: i8(sight.row - sight.own_row),
+    east: i8(sight.column - sight.own_column),
+    under: @under,
+  }
+
   Entry {
     id,
     worst,
     other: @other.threshold,
-    cell: sight.own_row * whole.columns + sight.own_column,
+    location: :within_reach(beside),
     cells: @cells_by_band.sum(),
     cells_in_band: @cells_by_band[worst.band().number()],
     unknown_cells: @cells_by_band[Band.unknown.number()],
     slide_cells: @slide_cells,
-    beside: Beside {
-      south: i8(sight.row - sight.own_row),
-      east: i8(sight.column - sight.own_column),
-      under: @under,
-    },
   }
 }

@@ -15,7 +15,6 @@ fn with_row(picture: [Str], number: Int, visit: fn(Row)) {
   visit(Row { number, mapped, other, slid })
 }
 
-// The grid is taken to be 10 cells wide, so the digits of `cell` are its row and column.
 fn judged(metres: F64, picture: [Str]) -> Entry {
   var stretches = List<Stretch>()
   for row, line in picture {
@@ -35,13 +34,18 @@ fn judged(metres: F64, picture: [Str]) -> Entry {
     )
   }
 
-  found.entry(1, Frame { columns: 10, rows: picture.size, west: 0.0, south: 0.0, cell_width: 1.0 })
+  found.entry(1)
 }
 
-// Where to stand, and how far south and east to look.
+fn beside(entry: Entry) -> Beside {
+  :within_reach(found) = entry.location else panic("it was judged with a reach")
+  found
+}
+
+// Where to stand, with a digit each for the row and the column, and how far south and east to look.
 fn directions(entry: Entry) -> (Int, Int, Int) {
-  beside = entry.beside else panic("it was judged with a reach")
-  (entry.cell, beside.south, beside.east)
+  Beside { row, column, south, east, .. } = beside(entry)
+  (10 * (row - south) + column - east, south, east)
 }
 
 test "of equally bad cells, the worst is the nearest, then the northernmost, then the westernmost" {
@@ -60,7 +64,7 @@ test "a cell counts once, however many of the path's cells reach it, and a gap d
   entry = judged(2.0, ["P?X?P"])
   expect (entry.cells, entry.cells_in_band, entry.unknown_cells, entry.slide_cells)
     == (25, 1, 22, 1)
-  expect entry.beside?.under.class() == :always_stable
+  expect beside(entry).under.class() == :always_stable
 }
 
 test "ground beyond the edge is unknown, and may be the worst" {

@@ -89,13 +89,8 @@ pub fn draw(
   draw_tiles(edit drawn, tiles, scale.tile_pixels)
   for at, site in reverse ranked.first_items(marked_sites) {
     if not site.needs_inspection() { continue }
-    cell = site.cell
-    draw_marker(
-      edit drawn,
-      scale.pixel(cell % whole.columns),
-      scale.pixel(cell / whole.columns),
-      at + 1,
-    )
+    (row, column) = site.own_cell(whole)
+    draw_marker(edit drawn, scale.pixel(column), scale.pixel(row), at + 1)
   }
 
   metres_per_pixel = whole.cell_width * F64(scale.tile_cells) / F64(scale.tile_pixels)

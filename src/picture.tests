@@ -82,22 +82,23 @@ test "the legend has each band's color beside its label, and only unknown is gre
 test "a site is marked where to stand, unless it's stable under both assumptions" {
   whole = Frame { columns: 12, rows: 5, west: 0.0, south: 0.0, cell_width: 1.0 }
   other = each(threshold.unknown, threshold.always_stable)
+  own = 3 * 12 + 7
+  beside = Beside { row: 1, column: 16, south: -2, east: 9, under: threshold.always_stable }
   site = Entry {
     id: 1,
     worst: threshold.always_stable,
     other,
-    cell: 3 * 12 + 7,
+    location: each(:on_site(own), :within_reach(beside)),
     cells: 1,
     cells_in_band: 1,
     unknown_cells: 0,
     slide_cells: 0,
-    beside: each(none, Beside { south: -2, east: 9, under: threshold.always_stable }),
   }
 
   drawn = draw(whole, Tiles(whole), :weak, [site])
   for cell in 0..whole.cell_count() {
     middle = drawn.row(margin + cell / 12 * 100 + 50)[margin + cell % 12 * 100 + 50]
-    expect (middle != color(:unknown)) == (cell == site.cell and other.class() is :unknown)
+    expect (middle != color(:unknown)) == (cell == own and other.class() is :unknown)
   }
 }
 

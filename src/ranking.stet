@@ -3,6 +3,7 @@
 // A city has hundreds of thousands of blocks. So as each site is finished, its entry is packed into
 // a few bytes, on a *pile* of entries that rank near it. Each pile is later ranked by itself.
 import leb128
+import ./frame { Frame }
 import ./question { Question }
 import ./threshold { Threshold }
 
@@ -13,21 +14,44 @@ pub data Entry {
   id: Whole,
   worst: Threshold,
   other: Threshold,  // its worst cell under the other assumption
-  cell: Whole,       // where to stand
+  location: Location,
   cells: Whole,
   cells_in_band: Whole,
   unknown_cells: Whole,
   slide_cells: Whole,
-  beside: Beside? = none,
 }
 
-// What it adds for a path that's judged by the ground within reach: how many cells to the south and
-// east to look, from where to stand, and the worst of the path's own cells.
-pub data Beside { south: i8, east: i8, under: Threshold }
+// Where a site's worst cell is. If it's stable, that goes by the other assumption.
+pub type Location = on_site(cell: Whole) | within_reach(Beside)
 
-// The square of the distance to look, in cells.
+// The worst cell within a path's reach, and what the list says of the path beside it.
+pub data Beside {
+  row: Int,  // The row and the column may be beyond the grid's edges.
+  column: Int,
+  south: i8,  // how many cells it is from the path's nearest own cell
+  east: i8,
+  under: Threshold,  // the worst of the path's own cells
+}
+
+// Returns a row and a column.
+pub inline fn Entry.worst_cell(self, whole: Frame) -> (Int, Int) {
+  match @location {
+    :on_site(cell) => whole.row_and_column(cell)
+    :within_reach(beside) => (beside.row, beside.column)
+  }
+}
+
+// Returns the row and column of where to stand, which is the site's nearest cell to the worst.
+pub inline fn Entry.own_cell(self, whole: Frame) -> (Int, Int) {
+  match @location {
+    :on_site(cell) => whole.row_and_column(cell)
+    :within_reach(beside) => (beside.row - beside.south, beside.column - beside.east)
+  }
+}
+
+// The square of the distance between those two, in cells.
 pub inline fn Entry.distance_squared(self) -> Int {
-  Beside { south, east, .. } = @beside else return 0
+  :within_reach(Beside { south, east, .. }) = @location else return 0
   Int(south) * Int(south) + Int(east) * Int(east)
 }
 
@@ -98,17 +122,25 @@ spec fn packed(entry: Entry) -> [u8] {
   entry.worst.rain.bits().le_bytes()
     + entry.other.rain.bits().le_bytes()
     + leb128.encoding(entry.id)
-    + leb128.encoding(entry.cell)
     + leb128.encoding(entry.cells)
     + leb128.encoding(entry.cells_in_band)
     + leb128.encoding(entry.unknown_cells)
-    + packed_end(entry.slide_cells, entry.beside)
+    + packed_end(entry.slide_cells, entry.location)
 }
 
-// The last count's lowest bit says whether more follows, so a block spends no byte on that.
-spec fn packed_end(count: Whole, beside: Beside?) -> [u8] {
-  Beside { south, east, under } = beside else return leb128.encoding(2 * count)
-  leb128.encoding(2 * count + 1) + under.rain.bits().le_bytes() + [u8.wrap(south), u8.wrap(east)]
+// The last count's lowest bit says which kind of location follows, so that takes no byte.
+spec fn packed_end(count: Whole, location: Location) -> [u8] {
+  match location {
+    :on_site(cell) => leb128.encoding(2 * count) + leb128.encoding(cell)
+    :within_reach(beside) => leb128.encoding(2 * count + 1) + packed_beside(beside)
+  }
+}
+
+spec fn packed_beside(beside: Beside) -> [u8] {
+  leb128.signed_encoding(beside.row)
+    + leb128.signed_encoding(beside.column)
+    + beside.under.rain.bits().le_bytes()
+    + [u8.wrap(beside.south), u8.wrap(beside.east)]
 }
 
 fn Pile.add(edit self, entry: Entry) {
@@ -127,21 +159,30 @@ inline fn pack(entry: Entry, edit bytes: List<u8>) {
   bytes.put_le32(entry.worst.rain.bits())
   bytes.put_le32(entry.other.rain.bits())
   leb128.put(edit bytes, u64(entry.id))
-  leb128.put(edit bytes, u64(entry.cell))
   leb128.put(edit bytes, u64(entry.cells))
   leb128.put(edit bytes, u64(entry.cells_in_band))
   leb128.put(edit bytes, u64(entry.unknown_cells))
-  pack_end(entry.slide_cells, entry.beside, edit bytes)
+  pack_end(entry.slide_cells, entry.location, edit bytes)
 }
 
-inline fn pack_end(count: Whole, beside: Beside?, edit bytes: List<u8>) {
-  claim bytes == old bytes + packed_end(count, beside)
+inline fn pack_end(count: Whole, location: Location, edit bytes: List<u8>) {
+  claim bytes == old bytes + packed_end(count, location)
 
-  leb128.put(edit bytes, 2 * u64(count) + u64(Int(beside is not none)))
-  Beside { south, east, under } = beside else return
-  bytes.put_le32(under.rain.bits())
-  bytes.push(u8.wrap(south))
-  bytes.push(u8.wrap(east))
+  leb128.put(edit bytes, 2 * u64(count) + u64(Int(location is :within_reach(_))))
+  match location {
+    :on_site(cell) => leb128.put(edit bytes, u64(cell))
+    :within_reach(beside) => pack_beside(beside, edit bytes)
+  }
+}
+
+fn pack_beside(beside: Beside, edit bytes: List<u8>) {
+  claim bytes == old bytes + packed_beside(beside)
+
+  leb128.put_signed(edit bytes, beside.row)
+  leb128.put_signed(edit bytes, beside.column)
+  bytes.put_le32(beside.under.rain.bits())
+  bytes.push(u8.wrap(beside.south))
+  bytes.push(u8.wrap(beside.east))
 }
 
 // Reads the entry at `at`, and moves `at` past it. Only the proof sees `expected`.
@@ -153,26 +194,41 @@ inline fn unpack(bytes: [u8], edit at: Int, expected: ProofOnly<Entry>) -> Entry
   worst = unpack_threshold(bytes, edit at, proof_only(expected.worst))
   other = unpack_threshold(bytes, edit at, proof_only(expected.other))
   id = unpack_whole(bytes, edit at, proof_only(expected.id))
-  cell = unpack_whole(bytes, edit at, proof_only(expected.cell))
   cells = unpack_whole(bytes, edit at, proof_only(expected.cells))
   cells_in_band = unpack_whole(bytes, edit at, proof_only(expected.cells_in_band))
   unknown_cells = unpack_whole(bytes, edit at, proof_only(expected.unknown_cells))
-  (slide_cells, beside) = unpack_end(bytes, edit at, expected)
-  Entry { id, worst, other, cell, cells, cells_in_band, unknown_cells, slide_cells, beside }
+  (slide_cells, location) = unpack_end(bytes, edit at, expected)
+  Entry { id, worst, other, location, cells, cells_in_band, unknown_cells, slide_cells }
 }
 
-inline fn unpack_end(bytes: [u8], edit at: Int, expected: ProofOnly<Entry>) -> (Whole, Beside?) {
-  proved require appears_at(bytes, packed_end(expected.slide_cells, expected.beside), at)
+inline fn unpack_end(bytes: [u8], edit at: Int, expected: ProofOnly<Entry>) -> (Whole, Location) {
+  proved require appears_at(bytes, packed_end(expected.slide_cells, expected.location), at)
 
-  claim result.0 == expected.slide_cells and identical(result.1, expected.beside)
-  claim at == old at + packed_end(expected.slide_cells, expected.beside).size
+  claim result.0 == expected.slide_cells and identical(result.1, expected.location)
+  claim at == old at + packed_end(expected.slide_cells, expected.location).size
 
-  flagged = leb128.read(bytes, edit at) else panic("an entry has six numbers")
-  if flagged % 2 == 0 { return (Int(flagged / 2), none) }
-  under =
-    unpack_threshold(bytes, edit at, proof_only(expected.beside?.under else threshold.unknown))
-  at += 2
-  (Int(flagged / 2), Beside { south: i8.wrap(bytes[at - 2]), east: i8.wrap(bytes[at - 1]), under })
+  flagged = read_number(bytes, edit at)
+  count = Int(flagged / 2)
+  if flagged % 2 == 0 { return (count, :on_site(Int(read_number(bytes, edit at)))) }
+  (count, :within_reach(unpack_beside(bytes, edit at)))
+}
+
+inline fn unpack_beside(bytes: [u8], edit at: Int) -> Beside {
+  claim every expected: Beside {
+    if appears_at(bytes, packed_beside(expected), old at) {
+      identical(result, expected) and at == old at + packed_beside(expected).size
+    }
+  }
+
+  row = leb128.read_signed(bytes, edit at) else panic("a whole entry was packed")
+  column = leb128.read_signed(bytes, edit at) else panic("a whole entry was packed")
+  under = Threshold { rain: F32.from_bits(bytes.load_le32(at)) }
+  at += 6
+  Beside { row, column, south: i8.wrap(bytes[at - 2]), east: i8.wrap(bytes[at - 1]), under }
+}
+
+inline fn read_number(bytes: [u8], edit at: Int) -> u64 {
+  leb128.read(bytes, edit at) else panic("a whole entry was packed")
 }
 
 inline fn unpack_threshold(bytes: [u8], edit at: Int, expected: ProofOnly<Threshold>) -> Threshold {
@@ -189,7 +245,7 @@ inline fn unpack_whole(bytes: [u8], edit at: Int, expected: ProofOnly<Whole>) ->
 
   claim result == expected and at == old at + leb128.encoding(expected).size
 
-  Int(leb128.read(bytes, edit at) else panic("an entry has six numbers"))
+  Int(read_number(bytes, edit at))
 }
 
 pub fn Pile.ranked(self) -> List<Entry> {

@@ -20,10 +20,16 @@ fn any_threshold() -> Threshold {
 
 fn any_count() -> Int { sim.one_of([0, 1, 127, 128, 254, 255, 256, 1 << 40]) }
 
-fn any_beside() -> Beside? {
-  if Sim.below(3) == 0 { return none }
+fn any_location() -> Location {
+  if Sim.below(3) == 0 { return :on_site(any_count()) }
   offsets: [i8; 6] = [0, 0, 1, -1, 100, -100]
-  Beside { south: sim.one_of(offsets), east: sim.one_of(offsets), under: any_threshold() }
+  :within_reach(Beside {
+    row: any_count() - sim.one_of([0, 100]),
+    column: any_count() - sim.one_of([0, 100]),
+    south: sim.one_of(offsets),
+    east: sim.one_of(offsets),
+    under: any_threshold(),
+  })
 }
 
 test "the piles, one after another, are the whole list in order" (size: u8) {
@@ -31,12 +37,11 @@ test "the piles, one after another, are the whole list in order" (size: u8) {
     id,
     worst: any_threshold(),
     other: any_threshold(),
-    cell: any_count(),
+    location: any_location(),
     cells: any_count(),
     cells_in_band: any_count(),
     unknown_cells: any_count(),
     slide_cells: any_count(),
-    beside: any_beside(),
   })
 
   var unordered = Piles()
@@ -62,16 +67,16 @@ test "the distance breaks a tie after the other assumption, and before the count
     (threshold.always_stable, 0, -5, 2),
     (threshold.always_stable, 1, 5, 300),
   ] {
+    beside = Beside { row: south, column: east, south: i8(south), east: i8(east), under: worst }
     unordered.add(Entry {
       id: 9 - id,
       worst,
       other,
-      cell: 0,
+      location: :within_reach(beside),
       cells: count,
       cells_in_band: count,
       unknown_cells: 0,
       slide_cells: count,
-      beside: Beside { south: i8(south), east: i8(east), under: worst },
     })
   }
 

@@ -25,7 +25,7 @@ pub fn of_paths(piles: [Pile], metres: F64) -> Text {
   var under = [0; band_count], within = [0; band_count]
   for pile in piles {
     for entry in pile.ranked() {
-      beside = entry.beside else panic("every path was judged with the reach")
+      :within_reach(beside) = entry.location else panic("every path was judged with the reach")
       under[beside.under.band().number()] += 1
       within[entry.worst.band().number()] += 1
     }

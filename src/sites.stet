@@ -82,11 +82,12 @@ inline fn Site.merge(edit self, later: Site) {
 // If the site is stable under this assumption, the other one may still say where to look.
 inline fn Site.entry(self) -> Entry {
   worst = @worst.place
+  place = if worst.threshold.class() is :always_stable { @other } else { worst }
   Entry {
     id: @id,
     worst: worst.threshold,
     other: @other.threshold,
-    cell: if worst.threshold.class() is :always_stable { @other.cell } else { worst.cell },
+    location: :on_site(place.cell),
     cells: @cells,
     cells_in_band: @worst.cells_in_band,
     unknown_cells: @worst.unknown_cells,

@@ -51,6 +51,11 @@ fn ranked(spots: [Spot], columns: Side, block: Side?, assumption: Assumption) ->
   ranking.top(found.finish(), spots.size)
 }
 
+fn worst_at(entry: Entry) -> Int {
+  :on_site(cell) = entry.location else panic("there's no reach")
+  cell
+}
+
 test "paths are summed up and ranked as a slow model does it" (
   spots: List<Spot>,
   assumption: Assumption,
@@ -75,7 +80,7 @@ test "paths are summed up and ranked as a slow model does it" (
     expect found[at].worst.rain.bits() == Sample.all[sample].rain.bits()
     expect (found[at].cells_in_band, found[at].unknown_cells) == (-in_band, unknown_cells)
     expect (found[at].id, found[at].slide_cells) == (path, -slid)
-    spot = spots[found[at].cell]
+    spot = spots[worst_at(found[at])]
     samples = if assumption is :weak { (spot.weak, spot.strong) } else { (spot.strong, spot.weak) }
     expect spot.path == path and Int(samples.0) == sample
     if samples.0 is :stable { expect Int(samples.1) == other }
@@ -89,7 +94,7 @@ test "blocks cover every cell once, even at ragged edges" {
   found = ranked(spots, 5, 2, :weak)
   expect found.map(site => site.id) == [6, 2, 1, 3, 4, 5]
   expect found.map(site => site.cells) == [1, 4, 4, 2, 2, 2]
-  expect found.map(site => site.cell) == [14, 8, 0, 4, 10, 12]
+  expect found.map(worst_at) == [14, 8, 0, 4, 10, 12]
 }
 
 test "a short path that only weak soil would tip comes before a long one that nothing would" {
@@ -97,7 +102,7 @@ test "a short path that only weak soil would tip comes before a long one that no
   spots[4].weak = :storm
   found = ranked(spots, 5, none, :strong)
   expect found.map(site => (site.id, site.needs_inspection())) == [(2, true), (1, false)]
-  expect found[0].cell == 4
+  expect worst_at(found[0]) == 4
 }
 
 test "a block counts just the cells that are in its worst band" {

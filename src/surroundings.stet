@@ -164,7 +164,7 @@ fn Surroundings.pile_up(self) -> Piles {
       piles.has(each, asked) == (not _rest.has(each) and @has(each, asked))
     }
 
-    piles.add(path.entry(id, @whole))
+    piles.add(path.entry(id))
   }
 
   piles
