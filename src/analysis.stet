@@ -30,8 +30,8 @@ pub fn run(options: Options, sizes: Sizes = Sizes {}) -> Text {
   claim before outputs.with_trial_folder { outputs.refuse_to_replace_inputs returned _ }
 
   // Nor until the grids have been found to be different files.
-  claim before outputs.with_folder { study.refuse_repeated_grids returned _ }
-  claim before outputs.with_trial_folder { study.refuse_repeated_grids returned _ }
+  claim before outputs.with_folder { command_line.refuse_repeated_grids returned _ }
+  claim before outputs.with_trial_folder { command_line.refuse_repeated_grids returned _ }
 
   // Nor until the soil table has been read, and has any default that was asked for.
   claim before outputs.with_folder { study.read_soils returned _ }
@@ -48,7 +48,7 @@ pub fn run(options: Options, sizes: Sizes = Sizes {}) -> Text {
   }
 
   outputs.refuse_to_replace_inputs(options)
-  study.refuse_repeated_grids(options)
+  command_line.refuse_repeated_grids(options)
   var this = Run { options, known_soils: study.read_soils(options), sizes }
   var watched = Watch(options)
 

@@ -1,5 +1,7 @@
 import cli
+import io
 import ./frame { Side }
+import ./invalid { Invalid }
 import ./reach { Metres }
 import ./soils { Assumption }
 
@@ -42,3 +44,14 @@ pub fn Options.grids(self) -> List<(Text, cli.File)> {
 }
 
 pub fn Options.inputs(self) -> List<cli.File> { @grids().map(((_, file)) => file) + [@soil_table] }
+
+pub fn refuse_repeated_grids(options: Options) {
+  grids = options.grids()
+  for at, (option, file) in grids {
+    for (earlier_option, earlier) in grids[..at] {
+      if io.is_same_file(earlier.path(), file.path()) {
+        fail Invalid { message: "{earlier_option} and {option} name the same file: {file.text()}" }
+      }
+    }
+  }
+}

@@ -1,21 +1,17 @@
-// Reads a study's files, and checks that they belong together.
+// Opens or loads a study's files, and checks that they line up.
 import cli
 import io
 import ./command_line { Options }
-import ./decimals { Parser }
 import ./frame { Frame, Side }
 import ./grid { Grid }
 import ./grid_file { GridFile }
-import ./ground { Ground }
 import ./invalid { Invalid, in_file }
 import ./layer { Code, Layer, Survey }
-import ./runs { Run }
 import ./site_kind { SiteKind }
 import ./soils { Soils }
-import ./strips { Plan, Strip }
+import ./strips { Plan }
 import ./turns { Stage }
 import ./watch { Watch }
-import ./words
 
 // Tests make these small.
 pub data Sizes {
@@ -30,12 +26,12 @@ pub type Study {
   pub readonly soils: Soils,
   pub readonly site_kind: SiteKind,
   pub readonly sizes: Sizes,
-  grids: Grids,
+  pub readonly grids: Grids,
 }
 
-type Grids = in_files(Files) | held(Held)
+pub type Grids = in_files(Files) | held(Held)
 
-type Files {
+pub data Files {
   slope: GridFile,
   soil: GridFile,
   depth: GridFile,
@@ -45,7 +41,7 @@ type Files {
 }
 
 // Every cell of every grid.
-data Held {
+pub data Held {
   slopes: List<F32>,
   soils: List<Code>,
   depths: List<F32>,
@@ -66,17 +62,6 @@ pub fn read_soils(options: Options) -> Soils {
     known
   } catch Invalid(e) {
     fail in_file(options.soil_table, e.message)
-  }
-}
-
-pub fn refuse_repeated_grids(options: Options) {
-  grids = options.grids()
-  for at, (option, file) in grids {
-    for (earlier_option, earlier) in grids[..at] {
-      if io.is_same_file(earlier.path(), file.path()) {
-        fail Invalid { message: "{earlier_option} and {option} name the same file: {file.text()}" }
-      }
-    }
   }
 }
 
@@ -132,94 +117,11 @@ fn Study.new(
   Study { plan, soils: known, site_kind: kind, sizes, grids }
 }
 
-// One core's scratch space for reading.
-pub type Reader { buffer: List<u8>, parser: Parser, soil_codes: List<Run<Code>> = [] }
-
-pub fn Study.reader(self) -> Reader {
-  Reader { buffer: grid_file.new_buffer(@sizes.read_bytes), parser: Parser() }
-}
-
-spec fn Study.has_paths(self) -> Bool {
+pub spec fn Study.has_paths(self) -> Bool {
   match @grids {
     :in_files(files) => files.paths is not none
     :held(held) => held.paths is not none
   }
-}
-
-// Puts a strip's inputs in `here`. Its runs leave out none of the strip's cells.
-pub fn Study.read(self, strip: Strip, edit reader: Reader, edit here: Ground) {
-  claim if succeeds { runs.cover(here.terrain.soils, strip.cell_count()) }
-  claim if succeeds { runs.cover(here.slides, strip.cell_count()) }
-  claim if succeeds and @has_paths() { runs.cover(here.paths, strip.cell_count()) }
-  claim if succeeds {
-    here.terrain.soils.size == reader.soil_codes.size
-      and every i, run in here.terrain.soils { @soils.gives(reader.soil_codes[i].value, run.value) }
-  }
-
-  match @grids {
-    :in_files(files) => reader.read_files(files, strip, edit here)
-    :held(held) => reader.copy_held(held, strip, edit here)
-  }
-
-  here.unlisted_soils.clear()
-  here.terrain.soils = @soils.look_up(reader.soil_codes, edit here.unlisted_soils)
-}
-
-fn Reader.read_files(edit self, files: Files, strip: Strip, edit here: Ground) {
-  claim if succeeds {
-    runs.cover(@soil_codes, strip.cell_count()) and runs.cover(here.slides, strip.cell_count())
-  }
-
-  claim if succeeds and files.paths is not none { runs.cover(here.paths, strip.cell_count()) }
-
-  edit hillside = here.terrain
-  @read_measurements(files.slope, strip, layer.slope(), edit hillside.slopes)
-  @read_measurements(files.depth, strip, layer.depth(), edit hillside.depths)
-  areas = layer.area(files.slope.header.frame.cell_width)
-  @read_measurements(files.area, strip, areas, edit hillside.areas)
-  read_runs(files.soil, strip, layer.codes(), edit @buffer, edit @soil_codes)
-  read_runs(files.slides, strip, layer.slides(), edit @buffer, edit here.slides)
-  if files.paths is some(file) {
-    read_runs(file, strip, layer.codes(), edit @buffer, edit here.paths)
-  }
-}
-
-fn Reader.read_measurements(
-  edit self,
-  file: GridFile,
-  strip: Strip,
-  kind: Layer<F32>,
-  edit out: [F32],
-) {
-  edit parser = @parser
-  file.read(strip, edit @buffer, (text, done) => {
-    parser.read(text, strip.cell_count() - done, file.header.no_data, kind, edit out[done..])
-  })
-}
-
-fn read_runs<T: Plain + Equal>(
-  file: GridFile,
-  strip: Strip,
-  kind: Layer<T>,
-  edit buffer: [u8],
-  edit found: List<Run<T>>,
-) {
-  claim if succeeds { runs.cover(found, strip.cell_count()) }
-
-  found.clear()
-  file.read(strip, edit buffer, (text, done) => {
-    words.read_runs(text, strip.cell_count() - done, file.header.no_data, kind, edit found)
-  })
-}
-
-fn Reader.copy_held(edit self, held: Held, strip: Strip, edit here: Ground) {
-  (first, count) = (strip.first_cell, strip.cell_count())
-  here.terrain.slopes[..count].copy_from(held.slopes[first..][..count])
-  here.terrain.depths[..count].copy_from(held.depths[first..][..count])
-  here.terrain.areas[..count].copy_from(held.areas[first..][..count])
-  @soil_codes = runs.of(held.soils[first..][..count])
-  here.slides = runs.of(held.slides[first..][..count])
-  if held.paths is some(codes) { here.paths = runs.of(codes[first..][..count]) }
 }
 
 fn open_aligned(file: cli.File, stage: Stage, whole: Frame, edit watched: Watch) -> GridFile? {

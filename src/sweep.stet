@@ -10,6 +10,7 @@ import ./outputs { Drafts }
 import ./ranking { Pile }
 import ./sites { Cutter, Piece, Sites }
 import ./soils { Assumption, Both }
+import ./strip_reader { Reader }
 import ./strips { Plan, Strip }
 import ./study { Study }
 import ./surroundings { Surroundings }
@@ -116,12 +117,12 @@ fn map_strips(inputs: Study, assumption: Assumption, drafts: Drafts) {
 
 // Reads, solves and scores the strips that this core is dealt.
 fn each_strip<E>(inputs: Study, count: Size, visit: fn(Strip, Ground) fails E | io.Error) {
-  var here = Ground(inputs.plan), reader = inputs.reader()
+  var here = Ground(inputs.plan), reader = Reader(inputs)
   loop {
     number = Turns.deal()
     if number >= count { return }
     strip = inputs.plan.strip(number)
-    inputs.read(strip, edit reader, edit here)
+    reader.read(inputs, strip, edit here)
     fits = here.solve(strip, inputs.soils)
     signs = Signs.of(here.terrain.slopes[..strip.cell_count()], here.paths)
     Scores.add(fits, here.unlisted_soils, signs)
