@@ -2,7 +2,8 @@
 //
 // Which assumption is mapped depends on every cell, but keeping them all takes time and memory. So
 // a run guesses from the first rows, and writes drafts as it reads. If it guessed wrong, it reads
-// the grids again.
+// the grids again. That's the quick way. If it can't be taken, or fails, the careful way holds
+// every cell in memory, and accepts the study before it writes anything.
 import io
 import ./command_line { Options }
 import ./fit { Choice }
@@ -12,6 +13,7 @@ import ./report
 import ./soils { Assumption, Both, Soils }
 import ./study { Sizes, Study }
 import ./sweep { Evidence }
+import ./warnings { SoilWarning }
 import ./watch { Watch }
 import ./words { Damaged }
 import ./wrap_up
@@ -21,7 +23,16 @@ const scouted_shares: [Int; 2] = [32, 8]
 
 data WrongGuess { better: Assumption }
 
-type Run { options: Options, known_soils: Soils, sizes: Sizes, has_warned: Bool = false }
+// What the two ways share.
+type Analysis {
+  options: Options,
+  known_soils: Soils,
+  sizes: Sizes,
+  watched: Watch,
+  soil_warning: SoilWarning = SoilWarning(),
+}
+
+data Saved { inputs: Study, report: Text }
 
 // Saves the results, and returns the report.
 pub fn run(options: Options, sizes: Sizes = Sizes {}) -> Text {
@@ -49,60 +60,83 @@ pub fn run(options: Options, sizes: Sizes = Sizes {}) -> Text {
 
   outputs.refuse_to_replace_inputs(options)
   command_line.refuse_repeated_grids(options)
-  var this = Run { options, known_soils: study.read_soils(options), sizes }
-  var watched = Watch(options)
+  var this = Analysis(options, sizes)
+  saved = this.either_way()
+  warnings.of_short_reach(saved.inputs)
+  saved.report
+}
 
-  // The quick way refuses a mistaken or changed study itself. Whatever else stops it, the careful
-  // one either gets past it or says what's wrong.
-  saved = this.quickly(edit watched) catch io.Error { .. } | WrongGuess { .. } | Damaged {} { none }
-  saved else (this.carefully(edit watched) catch WrongGuess { .. } | Damaged {} {
+fn Analysis.new(options: Options, sizes: Sizes) -> Analysis {
+  known_soils = study.read_soils(options)
+  Analysis { options, known_soils, sizes, watched: Watch(options) }
+}
+
+// The quick way refuses a mistaken or changed study itself. Whatever else stops it, the careful one
+// either gets past it or says what's wrong.
+fn Analysis.either_way(edit self) -> Saved {
+  saved = @quickly() catch io.Error { .. } | WrongGuess { .. } | Damaged {} { none }
+  saved else (@carefully() catch WrongGuess { .. } | Damaged {} {
     panic("cells that are held in memory were accepted, and don't change")
   })
 }
 
 // Returns none if the grids can't be read a strip at a time.
-fn Run.quickly(edit self, edit watched: Watch) -> Text? {
-  options = @options
-  inputs = try study.open(options, @known_soils, @sizes, edit watched)
-  guessed = options.assume else guess(inputs)
-  outputs.with_trial_folder(
-    options.out.path(),
-    check_inputs: () => { _ = check(inputs, options, watched) },
-    folder => {
-      @save(folder, inputs, watched, guessed) catch WrongGuess { better } {
-        @save(folder, inputs, watched, better)
-      }
+fn Analysis.quickly(edit self) -> Saved? {
+  inputs = try study.open(@options, @known_soils, @sizes, edit @watched)
+  guessed = @options.assume else guess(inputs)
+  report = outputs.with_trial_folder(
+    @options.out.path(),
+    edit self,
+    check_inputs: this => this.refuse_faults(sweep.scout(inputs, inputs.plan.count())),
+    (edit this, folder) => this.save(folder, inputs, guessed) catch WrongGuess { better } {
+      this.save(folder, inputs, better)
     },
   )
+
+  Saved { inputs, report }
 }
 
 // Accepts all of the inputs before it touches the folder, and makes room there before it writes.
-fn Run.carefully(edit self, edit watched: Watch) -> Text {
-  inputs = study.load(@options, @known_soils, @sizes, edit watched) catch e {
-    watched.refuse_changes()  // A grid that's being rewritten may look damaged.
+fn Analysis.carefully(edit self) -> Saved {
+  inputs = study.load(@options, @known_soils, @sizes, edit @watched) catch e {
+    @watched.refuse_changes()  // A grid that's being rewritten may look damaged.
     fail e
   }
 
-  evidence = check(inputs, @options, watched)
-  watched.stop()
-  @warn_of_unlisted_soils(evidence)
-  outputs.with_folder(@options.out.path(), folder => {
+  choice = @accept(sweep.scout(inputs, inputs.plan.count()), drafted: none)
+  @watched.stop()
+  report = outputs.with_folder(@options.out.path(), folder => {
     outputs.clear(folder)
-    @save(folder, inputs, watched, choose(evidence, @options.assume).assumption)
+    @save(folder, inputs, choice.assumption)
+  })
+
+  Saved { inputs, report }
+}
+
+// The folder's earlier results stay unless the study is accepted, and the assumption is right.
+fn Analysis.save(edit self, folder: io.Folder, inputs: Study, mapped: Assumption) -> Text {
+  outputs.with_drafts(folder, drafts => {
+    totals = sweep.map(inputs, mapped, drafts)
+    choice = @accept(totals.evidence, drafted: mapped)
+    wrap_up.run(folder, drafts, inputs, totals, mapped)
+    report.text(inputs, totals, choice)
   })
 }
 
-// Goes through the whole study without writing anything, and fails if it can't be used.
-fn check(inputs: Study, options: Options, watched: Watch) -> Evidence {
-  evidence = sweep.scout(inputs, inputs.plan.count())
-  refuse_faults(evidence, options, watched)
-  evidence
+// Takes the evidence of every cell, and returns which assumption to map. Fails if the study can't
+// be used, or if its drafts have been written under the other one.
+fn Analysis.accept(edit self, evidence: Evidence, drafted: Assumption?) -> Choice {
+  @refuse_faults(evidence)
+  choice = choose(evidence, @options.assume)
+  if drafted == choice.assumption.other() { fail WrongGuess { better: choice.assumption } }
+  @soil_warning.give_once(evidence.unlisted_soils, @known_soils)
+  choice
 }
 
 // Refuses what only shows once every cell has been read.
-fn refuse_faults(evidence: Evidence, options: Options, watched: Watch) {
-  watched.refuse_changes()
-  mistakes.refuse(evidence.signs, options)
+fn Analysis.refuse_faults(self, evidence: Evidence) {
+  @watched.refuse_changes()
+  mistakes.refuse(evidence.signs, @options)
 }
 
 fn guess(inputs: Study) -> Assumption {
@@ -117,53 +151,4 @@ fn guess(inputs: Study) -> Assumption {
 fn choose(evidence: Evidence, asked_for: Assumption?) -> Choice {
   fits = evidence.fits
   fit.choose(Both { weak: fits.weak.score(), strong: fits.strong.score() }, asked_for)
-}
-
-// The folder's earlier results stay unless the study is accepted, and the assumption is right.
-fn Run.save(
-  edit self,
-  folder: io.Folder,
-  inputs: Study,
-  watched: Watch,
-  assumption: Assumption,
-) -> Text {
-  saved = outputs.with_drafts(folder, drafts => {
-    totals = sweep.map(inputs, assumption, drafts)
-    refuse_faults(totals.evidence, @options, watched)
-    choice = choose(totals.evidence, @options.assume)
-    if choice.assumption != assumption { fail WrongGuess { better: choice.assumption } }
-
-    @warn_of_unlisted_soils(totals.evidence)
-    wrap_up.run(folder, drafts, inputs, totals, assumption)
-    fits = totals.evidence.fits
-    var text = report.text(fits, choice)
-    if inputs.soils.default_code is some(code) { text.add(report.of_default_soil(code, fits)) }
-    if inputs.site_kind is :paths_within(within) {
-      text.add(report.of_paths(totals.piles, within.metres))
-    }
-
-    text
-  })
-
-  warn_of_short_reach(inputs)
-  saved
-}
-
-fn warn_of_short_reach(inputs: Study) {
-  if inputs.site_kind is :paths_within(within) and within.is_too_short() {
-    io.print_error(
-      "slope-rain: --reach is less than a cell, of {inputs.plan.frame.cell_width} m, "
-        + "so it takes in no ground beside the paths"
-    )
-  }
-}
-
-fn Run.warn_of_unlisted_soils(edit self, evidence: Evidence) {
-  codes = evidence.unlisted_soils.keys().sorted()
-  if codes.is_empty() or @has_warned { return }
-  @has_warned = true
-  var listed = codes.first_items(10).map(code => "{code}").join(", ")
-  if codes.size > 10 { listed.add(" and {codes.size - 10} more") }
-  fate = if @known_soils.default_code is some(code) { "judged as soil {code}" } else { "unknown" }
-  io.print_error("slope-rain: these soils aren't in the table, so their cells are {fate}: {listed}")
 }

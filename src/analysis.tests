@@ -19,12 +19,11 @@ type Way = whole | quickly | carefully
 fn main_by(way: Way) -> u8 {
   options = cli.read<Options>("slope-rain") catch e { return cli.report(e) }
   {
-    var this = Run { options, known_soils: study.read_soils(options), sizes: tiny }
-    var watched = Watch(options)
+    var this = Analysis(options, tiny)
     match way {
       :whole => _ = run(options, tiny)
-      :quickly => _ = this.quickly(edit watched) else return 1
-      :carefully => _ = this.carefully(edit watched)
+      :quickly => _ = this.quickly() else return 1
+      :carefully => _ = this.carefully()
     }
   } catch failure {
     return if failure is Invalid(e) { io.report(1, "{system.unquoted_line(e.message)}") } else { 1 }

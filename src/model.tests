@@ -270,7 +270,7 @@ pub fn Model.results(self, asked_for: Assumption?) -> Results {
   choice = fit.choose(Both { weak: fits.weak.score(), strong: fits.strong.score() }, asked_for)
   mapped = solved.under(choice.assumption)
   Results {
-    report: report.text(fits, choice)
+    report: report.of_fits(fits, choice)
       + @describe_default(filled)
       + (@reach.map(metres => @count_paths(metres, mapped)) else ""),
     bands: @grid(mapped.map(band_code)),

@@ -41,19 +41,20 @@ pub fn with_folder<E>(path: Path, save: fn(io.Folder) -> Text fails E | io.Error
 
 // Like `with_folder`, for inputs that may yet be refused, which mustn't leave a new folder behind.
 // The program may not remove the folders above this one, so before it makes those, it has the
-// inputs checked.
-pub fn with_trial_folder<E>(
+// inputs checked. Both functions are passed `context`, as they couldn't otherwise share it.
+pub fn with_trial_folder<C: Any, E>(
   path: Path,
-  check_inputs: fn() fails E | io.Error,
-  save: fn(io.Folder) -> Text fails E | io.Error,
+  edit context: C,
+  check_inputs: fn(C) fails E | io.Error,
+  save: fn(edit C, io.Folder) -> Text fails E | io.Error,
 ) -> Text {
   var is_new = true
   file_details.make_folder(path, 0o777, durable: false) catch e {
     is_new = e.reason is :missing
-    if e.reason is not :exists { check_inputs() }
+    if e.reason is not :exists { check_inputs(context) }
   }
 
-  with_folder(path, folder => save(folder) catch e {
+  with_folder(path, folder => save(edit context, folder) catch e {
     if is_new { _ = io.remove_folder_if_empty(path) }
     fail e
   })

@@ -3,15 +3,25 @@ import ./fit { Choice, Fit }
 import ./layer { Code }
 import ./ranking { Pile }
 import ./soils { Assumption, Both }
+import ./study { Study }
+import ./sweep { Totals }
 import ./threshold { Band, band_count }
 
-pub fn text(fits: Both<Fit>, choice: Choice) -> Text {
+pub fn text(inputs: Study, totals: Totals, choice: Choice) -> Text {
+  fits = totals.evidence.fits
+  var report = of_fits(fits, choice)
+  if inputs.soils.default_code is some(code) { report.add(of_default_soil(code, fits)) }
+  if inputs.site_kind.reach_metres() is some(metres) { report.add(of_paths(totals.piles, metres)) }
+  report
+}
+
+pub fn of_fits(fits: Both<Fit>, choice: Choice) -> Text {
   var report = ""
   for assumption in Assumption.all { report.add(section(assumption, fits.under(assumption))) }
   report + "The map and the list use {choice.assumption.name} soil, {choice.reason.text}.\n"
 }
 
-pub fn of_default_soil(code: Code, fits: Both<Fit>) -> Text {
+fn of_default_soil(code: Code, fits: Both<Fit>) -> Text {
   judged = "Cells with no soil from the table are judged as soil {code}.\n"
   (weak, strong) = (fits.weak.hidden_count(), fits.strong.hidden_count())
   if weak == 0 and strong == 0 { return judged }
@@ -21,7 +31,7 @@ pub fn of_default_soil(code: Code, fits: Both<Fit>) -> Text {
 }
 
 // The end of the report, if the paths were judged by the ground within reach.
-pub fn of_paths(piles: [Pile], metres: F64) -> Text {
+fn of_paths(piles: [Pile], metres: F64) -> Text {
   var under = [0; band_count], within = [0; band_count]
   for pile in piles {
     for entry in pile.ranked() {

@@ -1,7 +1,9 @@
 // What a run may do to the output folder, even beside another run or on a failing disk.
 import server/scenarios { check_concurrent, read_file, read_file_bytes, run_command, write_file }
 import ../main { with_study }
-import ./samples { command, every_class, grid_names, refusal, six_slopes }
+import ./samples {
+  Sample, command, every_class, grid_names, paths_command, refusal, six_slopes, three_paths,
+}
 
 const header = every_class.header()
 
@@ -56,5 +58,15 @@ test "a failed run never mixes its results with older ones, or leaves a report e
     old_count = kept.count(file => file == "old".bytes)
     expect old_count == 0 or old_count == kept.size
     if read_file("out/report.txt") is not none { expect kept.size == names.size }
+  })
+}
+
+test "a run that can't save still warns of unlisted soils, but not of a short reach"
+    with scenarios {
+  with_study(Sample { ..three_paths, soil: "2 2 2\n2 2 9" }, () => {
+    ran = run_command(paths_command.replace("--out out", "--out soils.csv/out") + " --reach 1")
+    [warning, error] = ran.stderr.lines() else panic("it has to say just two things")
+    expect warning == "slope-rain: these soils aren't in the table, so their cells are unknown: 9"
+    expect ran.exit_code == 1 and error.starts_with("slope-rain: soils.csv")
   })
 }
