@@ -4,29 +4,30 @@ import cpu/simd512
 import ./layer { Survey }
 import ./runs { Run }
 import ./soils { Assumption, Both }
+import ./terrain { Solved }
 import ./threshold { Band, BandNumber, band_count }
 
-// How many cells there are of each band and survey result. A gap in the soil map has the band that
-// a default soil gives it.
+// A number of cells for each survey result.
+pub type BySurvey = [Int; 3]
+
+pub const no_stable_gaps: Both<BySurvey> = Both { weak: [0; 3], strong: [0; 3] }
+
+// One assumption's cells, by the band that they're shown in.
 pub type Fit {
-  counts: [[Int; 3]; band_count],
-  hidden: [Int; 3] = [0; 3],  // the gaps that count as stable here, but are shown as unknown
+  counts: [BySurvey; band_count],
+  stable_gaps: BySurvey,  // These are among the unknown cells.
 }
 
-pub fn Fit.new() -> Fit { Fit { counts: [[0; 3]; band_count] } }
+pub fn Fit.new() -> Fit { Fit { counts: [[0; 3]; band_count], stable_gaps: [0; 3] } }
 
 // Counts the cells in the runs, 64 at a time. `bands` has that many spare ones at its end.
-pub simd fn of(bands: [BandNumber], slides: [Run<Survey>]) -> Fit {
+pub simd fn of(bands: [BandNumber], slides: [Run<Survey>], stable_gaps: BySurvey = [0; 3]) -> Fit {
   simd512.enable()
-  var tested = Fit()
+  var tested = Fit { ..Fit(), stable_gaps }
   for run in slides {
     var counts = [0; band_count]
     for at in run.start..run.end by 64 {
-      group = bands[at..at + 64]
-      in_run = u64.max_value() >> (64 - min(run.end - at, 64))
-      for band in 0..band_count {
-        counts[band] += (masks.bitmask_x64(k => group[k] == u8(band)) & in_run).count_ones()
-      }
+      for band in 0..band_count { counts[band] += count_in_group(bands, at, run.end, u8(band)) }
     }
 
     for band in 0..band_count { tested.counts[band][Int(run.value)] += counts[band] }
@@ -35,41 +36,64 @@ pub simd fn of(bands: [BandNumber], slides: [Run<Survey>]) -> Fit {
   tested
 }
 
-// `shown` has the same cells, once the stable gaps have been made unknown.
-pub fn Fit.note_hidden(edit self, shown: Fit) {
-  for survey in Survey.all {
-    @hidden[Int(survey)] = @count(:always_stable, survey) - shown.count(:always_stable, survey)
+// Counts the cells that are stable in `filled`, and whose soil isn't one of the table's
+// `soil_count`. Going through the runs takes most of the time, so both assumptions share that.
+pub simd fn count_stable_gaps(
+  filled: Both<Solved>,
+  slides: [Run<Survey>],
+  soils: [Run<u16>],
+  soil_count: Size,
+) -> Both<BySurvey> {
+  simd512.enable()
+  stable = Band.always_stable.number()
+  var counts = no_stable_gaps, next: Size = 0
+  for run in soils {
+    if run.value < soil_count { continue }
+    var at = run.start
+    while at < run.end {
+      while slides[next].end <= at { next += 1 }
+      (end, survey) = (min(min(run.end, slides[next].end), at + 64), Int(slides[next].value))
+      counts.weak[survey] += count_in_group(filled.weak.bands, at, end, stable)
+      counts.strong[survey] += count_in_group(filled.strong.bands, at, end, stable)
+      at = end
+    }
   }
+
+  counts
+}
+
+// Counts a band's cells among the 64 from `start`, but for any from `end` on.
+inline fn count_in_group(bands: [BandNumber], start: Int, end: Int, band: u8) -> Int {
+  group = bands[start..start + 64]
+  wanted = u64.max_value() >> (64 - min(end - start, 64))
+  (masks.bitmask_x64(k => group[k] == band) & wanted).count_ones()
 }
 
 pub fn Fit.merge(edit self, other: Fit) {
   for survey in 0..3 {
     for band in 0..band_count { @counts[band][survey] += other.counts[band][survey] }
-    @hidden[survey] += other.hidden[survey]
+    @stable_gaps[survey] += other.stable_gaps[survey]
   }
 }
 
 pub fn Fit.count(self, band: Band, survey: Survey) -> Int { @counts[Int(band)][Int(survey)] }
 
-// How many of these cells the grids show in a band.
-pub fn Fit.shown_count(self, band: Band, survey: Survey) -> Int {
-  match band {
-    :unknown => @count(band, survey) + @hidden[Int(survey)]
-    :always_stable => @count(band, survey) - @hidden[Int(survey)]
+pub fn Fit.cells_in(self, band: Band) -> Int { @counts[Int(band)].sum() }
+
+pub fn Fit.stable_gap_count(self) -> Int { @stable_gaps.sum() }
+
+// The cells that the assumption says something about, from its most urgent band to its least.
+// Unknown ground counts neither for it nor against it. A stable gap counts as stable, so that it
+// can't win by leaving out the slides that it missed.
+fn Fit.predictions(self, survey: Survey) -> List<Int> {
+  Band.all.filter_map(band => match band {
+    :unknown => none
+    :always_stable => @count(band, survey) + @stable_gaps[Int(survey)]
     else => @count(band, survey)
-  }
+  })
 }
 
-pub fn Fit.shown_in(self, band: Band) -> Int {
-  Survey.all.sum(survey => @shown_count(band, survey))
-}
-
-pub fn Fit.hidden_count(self) -> Int { @hidden.sum() }
-
-// Unknown ground predicts nothing, so it counts neither for an assumption nor against it.
-pub fn Fit.known_count(self, survey: Survey) -> Int {
-  Band.all.sum(band => @count(band, survey)) - @count(:unknown, survey)
-}
+pub fn Fit.known_count(self, survey: Survey) -> Int { @predictions(survey).sum() }
 
 // The score of a guess, or of putting every cell in one band.
 pub const chance = 0.5
@@ -82,10 +106,9 @@ pub fn Fit.score(self) -> F64? {
   if pairs == 0 { return none }
 
   var half_points = i128(0), more_urgent_slides = 0
-  for band in Band.all {
-    if band is :unknown { continue }
-    slides = @count(band, :slide)
-    half_points += i128(2 * more_urgent_slides + slides) * @count(band, :no_slide)
+  stood = @predictions(:no_slide)
+  for at, slides in @predictions(:slide) {
+    half_points += i128(2 * more_urgent_slides + slides) * stood[at]
     more_urgent_slides += slides
   }
 

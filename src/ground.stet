@@ -1,4 +1,8 @@
 // One strip's inputs and answers. Each core has one of these, and uses it for strip after strip.
+//
+// A *gap* is a cell that has no soil from the table. Its *filled* answer is the one that it would
+// have with the default soil. That's also its *shown* answer, which the results have, unless it's
+// always stable. Such a *stable gap* is shown as unknown, and only the fit takes it as stable.
 import ./fit { Fit }
 import ./layer { Code, Survey }
 import ./runs { Run }
@@ -42,8 +46,8 @@ pub fn Ground.solve(edit self, strip: Strip, known: Soils) -> Both<Fit> {
   claim every at in 0..strip.cell_count() {
     any run in @terrain.soils {
       run.has(at)
-        and @terrain.is_judged_at(at, strengths.weak, run.value, default_soil, @solved.weak)
-        and @terrain.is_judged_at(at, strengths.strong, run.value, default_soil, @solved.strong)
+        and @terrain.is_shown_at(at, strengths.weak, run.value, default_soil, @solved.weak)
+        and @terrain.is_shown_at(at, strengths.strong, run.value, default_soil, @solved.strong)
     }
   }
 
@@ -76,19 +80,16 @@ pub fn Ground.solve(edit self, strip: Strip, known: Soils) -> Both<Fit> {
     edit @solved.strong,
   )
 
-  // The fits come first, so that a slide in a gap counts against a soil that calls it stable.
-  var fits = @fits()
+  var stable_gaps = fit.no_stable_gaps
   if known.default_code is not none {
-    @solved.weak.hide_stable_gaps(@terrain.soils, known.strengths.weak.size)
-    @solved.strong.hide_stable_gaps(@terrain.soils, known.strengths.strong.size)
-    shown = @fits()
-    fits.weak.note_hidden(shown.weak)
-    fits.strong.note_hidden(shown.strong)
+    (soils, soil_count) = (@terrain.soils, known.strengths.weak.size)
+    stable_gaps = fit.count_stable_gaps(@solved, @slides, soils, soil_count)
+    @solved.weak.make_stable_gaps_unknown(soils, soil_count)
+    @solved.strong.make_stable_gaps_unknown(soils, soil_count)
   }
 
-  fits
-}
-
-fn Ground.fits(self) -> Both<Fit> {
-  Both { weak: fit.of(@solved.weak.bands, @slides), strong: fit.of(@solved.strong.bands, @slides) }
+  Both {
+    weak: fit.of(@solved.weak.bands, @slides, stable_gaps.weak),
+    strong: fit.of(@solved.strong.bands, @slides, stable_gaps.strong),
+  }
 }

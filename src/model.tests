@@ -73,22 +73,22 @@ fn Model.solve_filled(self, assumption: Assumption) -> List<Threshold> {
   })
 }
 
-fn Model.is_stable_gap(self, filled: [Threshold], at: Int) -> Bool {
-  strength_of(value(@soils[at]), :weak) is none and filled[at].class() is :always_stable
+// Returns their positions.
+fn Model.stable_gaps(self, filled: [Threshold]) -> List<Int> {
+  List.filled_by(filled.size, at => at).filter(at => {
+    strength_of(value(@soils[at]), :weak) is none and filled[at].class() is :always_stable
+  })
 }
 
 fn Model.shown(self, filled: [Threshold]) -> List<Threshold> {
-  List.filled_by(filled.size, at => {
-    if @is_stable_gap(filled, at) { threshold.unknown } else { filled[at] }
-  })
+  var cells = copy filled
+  for at in @stable_gaps(filled) { cells[at] = threshold.unknown }
+  cells
 }
 
 fn Model.describe_default(self, filled: Both<List<Threshold>>) -> Text {
   code = @default_soil else return ""
-  [weak, strong] = [filled.weak, filled.strong].map(cells => {
-    List.filled_by(cells.size, at => Int(@is_stable_gap(cells, at))).sum()
-  }) else panic("there are two")
-
+  (weak, strong) = (@stable_gaps(filled.weak).size, @stable_gaps(filled.strong).size)
   var text = "Cells with no soil from the table are judged as soil {code}.\n"
   if weak + strong > 0 {
     text.add("Those it calls stable count so in the fit, but are shown as unknown: ")
@@ -103,10 +103,12 @@ fn Model.survey(self, at: Int) -> Survey {
   if number > 0.0 { :slide } else { :no_slide }
 }
 
-fn Model.fit(self, solved: [Threshold]) -> Fit {
+fn Model.fit(self, solved: [Threshold], stable_gaps: [Int] = []) -> Fit {
   var total = Fit()
   for at, cell in solved {
-    total.merge(fit.of([cell.band().number(); 64], runs.of([@survey(at)])))
+    var gap = [0; 3]
+    gap[Int(@survey(at))] = Int(stable_gaps.has(at))
+    total.merge(fit.of([cell.band().number(); 64], runs.of([@survey(at)]), gap))
   }
 
   total
@@ -264,10 +266,13 @@ fn Model.count_paths(self, metres: F64, mapped: [Threshold]) -> Text {
 pub fn Model.results(self, asked_for: Assumption?) -> Results {
   filled = Both { weak: @solve_filled(:weak), strong: @solve_filled(:strong) }
   solved = Both { weak: @shown(filled.weak), strong: @shown(filled.strong) }
-  var fits = Both { weak: @fit(filled.weak), strong: @fit(filled.strong) }
-  fits.weak.note_hidden(@fit(solved.weak))
-  fits.strong.note_hidden(@fit(solved.strong))
-  choice = fit.choose(Both { weak: fits.weak.score(), strong: fits.strong.score() }, asked_for)
+  scores = Both { weak: @fit(filled.weak).score(), strong: @fit(filled.strong).score() }
+  choice = fit.choose(scores, asked_for)
+  fits = Both {
+    weak: @fit(solved.weak, @stable_gaps(filled.weak)),
+    strong: @fit(solved.strong, @stable_gaps(filled.strong)),
+  }
+
   mapped = solved.under(choice.assumption)
   Results {
     report: report.of_fits(fits, choice)

@@ -67,8 +67,8 @@ pub fn solve_with_default(cell: Cell, default_soil: Strength?, width: F32) -> Th
   claim result.urgency() <= solve(cell, width).urgency()
 
   if cell.soil is not none { return solve(cell, width) }
-  supposed = solve(Cell { ..cell, soil: default_soil }, width)
-  if supposed.class() is :always_stable { threshold.unknown } else { supposed }
+  filled = solve(Cell { ..cell, soil: default_soil }, width)
+  if filled.class() is :always_stable { threshold.unknown } else { filled }
 }
 
 // The forces in a cell. Resisting less driving is `dry_margin - w lost_when_saturated`, in kPa, and

@@ -23,7 +23,7 @@ pub fn of_fits(fits: Both<Fit>, choice: Choice) -> Text {
 
 fn of_default_soil(code: Code, fits: Both<Fit>) -> Text {
   judged = "Cells with no soil from the table are judged as soil {code}.\n"
-  (weak, strong) = (fits.weak.hidden_count(), fits.strong.hidden_count())
+  (weak, strong) = (fits.weak.stable_gap_count(), fits.strong.stable_gap_count())
   if weak == 0 and strong == 0 { return judged }
   judged
     + "Those it calls stable count so in the fit, but are shown as unknown: "
@@ -54,7 +54,7 @@ fn section(assumption: Assumption, tested: Fit) -> Text {
     line("{assumption.name} soil", ["cells", "slide cells", "slides caught", "false alarms"])
   var caught = 0, false_alarms = 0
   for band in Band.all {
-    var columns: List<Text> = ["{tested.shown_in(band)}", "{tested.shown_count(band, :slide)}"]
+    var columns: List<Text> = ["{tested.cells_in(band)}", "{tested.count(band, :slide)}"]
     if band.class is :always_unstable | :rain_dependent {
       caught += tested.count(band, :slide)
       false_alarms += tested.count(band, :no_slide)

@@ -51,7 +51,7 @@ spec fn Terrain.is_filled_at(
 }
 
 // Whether it has the answer that's shown.
-pub spec fn Terrain.is_judged_at(
+pub spec fn Terrain.is_shown_at(
   self,
   at: Int,
   strengths: [Strength],
@@ -59,8 +59,8 @@ pub spec fn Terrain.is_judged_at(
   default_soil: u16,
   solved: Solved,
 ) -> Bool {
-  (cell, supposed) = (@cell(at, strengths.get(soil)), strengths.get(default_soil))
-  identical(solved.cells[at], plain.solve_with_default(cell, supposed, @cell_width))
+  (cell, default_strength) = (@cell(at, strengths.get(soil)), strengths.get(default_soil))
+  identical(solved.cells[at], plain.solve_with_default(cell, default_strength, @cell_width))
     and solved.bands[at] == solved.cells[at].band().number()
 }
 
@@ -107,7 +107,7 @@ pub simd fn Terrain.solve_filled(
 }
 
 // Makes a cell unknown if it's stable and its soil isn't one of the table's `soil_count`.
-pub simd fn Solved.hide_stable_gaps(edit self, soils: [Run<u16>], soil_count: Size) {
+pub simd fn Solved.make_stable_gaps_unknown(edit self, soils: [Run<u16>], soil_count: Size) {
   require every run in soils { run.start <= run.end <= @cells.size }
   require every i in 1..soils.size { soils[i - 1].end == soils[i].start }
 
