@@ -4,12 +4,13 @@ large grid, the picture, pipes and links.
 
 It has two studies. SMALL is the example hillside, and LARGE repeats that N times across and down,
 where N is the argument, or 10. Each check starts in an empty folder and makes its own runs, so it
-can be read, moved or run alone."""
+can be read or moved alone, and several run at once."""
 import contextlib
 import csv
 import fcntl
 import itertools
 import math
+import multiprocessing
 import os
 import struct
 import subprocess
@@ -297,8 +298,16 @@ def check_damaged_grid():
     assert refusal(SMALL, run(SMALL), area="bad.asc") == "slope-rain: bad.asc: it goes on after its 43200 cells\n"
 
 
-def check_mistakes():
-    """Each is refused, from a file or a pipe. A last cell that rules it out is enough."""
+def check_mistakes_in_a_file():
+    expect_mistakes_refused("grid.asc")
+
+
+def check_mistakes_in_a_pipe():
+    expect_mistakes_refused(PIPE)
+
+
+def expect_mistakes_refused(source):
+    """A last cell that rules a mistake out is enough."""
     mistakes = [
         ("depth", "50", "99", "50", "check for centimetres or an undeclared NODATA_value"),
         ("slope", "0.5236", "1.99", "2", "radians"),
@@ -307,7 +316,7 @@ def check_mistakes():
         ("paths", "0", NO_DATA, "7", "no path"),
     ]
 
-    def supplied(name, text, source):
+    def supplied(name, text):
         Path("grid.asc").write_text(text)
         return {"piped": text, "assume": None, name: source}
 
@@ -315,10 +324,9 @@ def check_mistakes():
         earlier, (header, _) = run(study), header_and_body(study.text("slope"))
         for name, usual, mistaken, sound, hint in mistakes:
             all_but_last = header + f"{usual} " * (240 * 180 * study.times ** 2 - 1)
-            for source in ("grid.asc", PIPE):
-                message = refusal(study, earlier, **supplied(name, f"{all_but_last}{mistaken}\n", source))
-                assert message.startswith(f"slope-rain: {source}: ") and hint in message, message
-                run(study, "accepted", **supplied(name, f"{all_but_last}{sound}\n", source))
+            message = refusal(study, earlier, **supplied(name, f"{all_but_last}{mistaken}\n"))
+            assert message.startswith(f"slope-rain: {source}: ") and hint in message, message
+            run(study, "accepted", **supplied(name, f"{all_but_last}{sound}\n"))
 
 
 def check_linked_inputs():
@@ -504,14 +512,15 @@ def check_large_default_soil():
     assert "--default-soil" in refusal(LARGE, large, default_soil=7)
 
 
-def main():
+def run_alone(check):
+    with tempfile.TemporaryDirectory(dir=SMALL.folder.parent) as folder, contextlib.chdir(folder):
+        began = time.monotonic()
+        check()
+        return f"{check.__name__} passed in {time.monotonic() - began:.1f} s"
+
+
+if __name__ == "__main__":
     write_studies()
-    for name, check in globals().items():
-        if name.startswith("check_"):
-            with tempfile.TemporaryDirectory(dir=SMALL.folder.parent) as folder, contextlib.chdir(folder):
-                began = time.monotonic()
-                check()
-                print(f"{name} passed in {time.monotonic() - began:.1f} s")
-
-
-main()
+    checks = [check for name, check in globals().items() if name.startswith("check_")]
+    with multiprocessing.Pool(3) as pool:
+        print(*pool.map(run_alone, checks, chunksize=1), sep="\n")
