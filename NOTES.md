@@ -10,7 +10,7 @@ There are none.
 4. The rainfall given for a cell is the one at which its weight just matches its friction and cohesion, at the slope that it's judged at. No slope is in a safer class than a gentler one, except by rounding, where the forces balance to about a part in ten million.
 5. No path is left off the list, or listed below one that takes more rain to fail.
 6. A path is just as urgent as the worst cell within its reach, whatever other paths are near. So a wider reach never makes a path safer.
-7. A default soil gives the same rains of failure, fits, shares of slides caught and false alarms, and choice of assumption as filling the gaps with its code by hand. It supplies only soil, and never a slope, depth or area.
+7. With a default soil, each cell fails in just the rains that it would if the gaps were filled with that code by hand. The fits, their shares of slides caught and false alarms, and the choice of assumption are the same too. Only soil is supplied, and never a slope, depth or area.
 8. No input is ever overwritten, and no result mixes two versions of a grid.
 9. A run is refused, and leaves the output folder as it was, whether its grids come from files or pipes, if it has:
    - an input that's damaged or misaligned, or a grid that changed while it was being read
@@ -41,7 +41,7 @@ There are none.
 - The list rounds rainfall down to 0.01 mm/day. With a reach, cells are equally bad only if their rainfalls are the same before rounding.
 - If a site is stable under the mapped assumption, its coordinates are those of its worst cell under the other. With a reach, its distance and where to stand go by that cell too.
 - A grid of over 1200 cells a side is shrunk for the picture, and each tile, of 2 by 2 pixels, shows its most urgent cell. A path or a slide never covers a whole tile. A rank's marker does, and may cover another marker.
-- The warning about soils that aren't in the table is given once the inputs are accepted, even if a write then fails. The one about a reach of less than a cell is given only by a run that succeeds.
+- The warning about soils that aren't in the table is given once the inputs are accepted, even if a write then fails. It names any default soil. The one about a reach of less than a cell is given only by a run that succeeds.
 
 ### The output folder
 - Once its inputs are accepted, a run removes the folder's earlier results, and saves report.txt last. A folder without it is incomplete.
