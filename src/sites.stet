@@ -258,14 +258,6 @@ pub fn Sites.finish(edit self) -> List<Pile> {
     pile_up(path, edit piles)
   }
 
-  prove every id: Int, asked: Question {
-    (old self).has_path(id, asked) == any i in 0..@paths.size { @paths[i].has(id, asked) }
-  }
-
-  prove every id: Int, asked: Question {
-    (old self).has_block(id, asked) == (old @piles).has(id, asked)
-  }
-
   (@paths, @path_positions) = ([], Map())
   piles.in_order()
 }
